@@ -1,0 +1,23 @@
+// The geometry of what the microscope sees.
+import math { pi }
+
+// Far beyond any measurement, and small enough that sums and squares stay finite.
+pub const largest_number = 1e15
+
+pub type Length = F64 where 0.0 < it <= largest_number, "has to be above 0, and at most 1e15"
+
+// A cell, or several that touch, in one frame. Only its area is known, so it's taken to be round.
+pub data Blob { x: F64, y: F64, area: F64 }
+
+pub fn Blob.radius(self) -> F64 { (@area / pi).sqrt() }
+
+// The field of view, which has a corner at 0, 0.
+pub data Picture { width: Length, height: Length }
+
+// How far the blob's center is from the nearest edge. It's negative outside the picture.
+fn Picture.depth(self, blob: Blob) -> F64 {
+  min(min(blob.x, @width - blob.x), min(blob.y, @height - blob.y))
+}
+
+// Whether any of the blob is in view. A fitted center may lie a little outside.
+pub fn Picture.shows(self, blob: Blob) -> Bool { @depth(blob) >= -blob.radius() }
