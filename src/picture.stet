@@ -11,6 +11,8 @@ pub data Blob { x: F64, y: F64, area: F64 }
 
 pub fn Blob.radius(self) -> F64 { (@area / pi).sqrt() }
 
+pub fn Blob.distance_to(self, other: Blob) -> F64 { (@x - other.x).hypot(@y - other.y) }
+
 // The field of view, which has a corner at 0, 0.
 pub data Picture { width: Length, height: Length }
 

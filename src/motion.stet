@@ -1,0 +1,113 @@
+// How the cells of one film move and grow, measured on the tracks that the tracker did follow.
+import sorted
+import ./film { Film, Frame, Sighting }
+import ./picture { Blob, Length, largest_number }
+
+pub type Ratio = F64 where 1.0 < it <= largest_number, "has to be above 1, and at most 1e15"
+
+// The user's limits on what may be joined.
+pub data Limits {
+  max_gap: Frame = 3,        // The most frames in a row that a cell may be missing from.
+  max_step: Length? = none,  // If it's none, it's measured.
+  max_size_ratio: Ratio = 1.5,
+}
+
+pub data Motion {
+  max_gap: Frame,
+  max_step: F64,
+  max_size_ratio: Ratio,
+  growth: F64,       // The usual change in the logarithm of a cell's area, in one frame.
+  persistence: F64,  // The share of one step that the next repeats, from 0 (a random walk) to 1.
+}
+
+// What a cell did between one frame and the next.
+data Step { dx: F64, dy: F64, growth: F64 }
+
+fn log_ratio(from: Blob, to: Blob) -> F64 { to.area.ln() - from.area.ln() }
+
+// A change in size past the limit is a division or a collision, and so isn't a step.
+fn step_between(from: Sighting, to: Sighting, limits: Limits) -> Step? {
+  growth = log_ratio(from.blob, to.blob)
+  if to.frame != from.frame + 1 or growth.abs() > limits.max_size_ratio.ln() { return none }
+  Step { dx: to.blob.x - from.blob.x, dy: to.blob.y - from.blob.y, growth }
+}
+
+// Returns none if there are no values.
+pub fn quantile(values: [F64], fraction: F64) -> F64? {
+  (try sorted.quantiles(values, [fraction]))[0]
+}
+
+pub fn measure(film: Film, limits: Limits) -> Motion {
+  var distances = List<F64>(), growths = List<F64>(), repeated = 0.0, traveled = 0.0
+  for track in film.tracks {
+    var previous: Step? = none
+    for i in 1..track.sightings.size {
+      current = step_between(track.sightings[i - 1], track.sightings[i], limits)
+      if current is some(step) {
+        distances.push(step.dx.hypot(step.dy))
+        growths.push(step.growth)
+        if previous is some(before) {
+          repeated += before.dx * step.dx + before.dy * step.dy
+          traveled += before.dx * before.dx + before.dy * before.dy
+        }
+      }
+
+      previous = current
+    }
+  }
+
+  Motion {
+    max_gap: limits.max_gap,
+    max_step: limits.max_step else generous_step(film, distances),
+    max_size_ratio: limits.max_size_ratio,
+    growth: quantile(growths, 0.5) else 0.0,
+    persistence: if traveled > 0.0 { (repeated / traveled).clamp(0.0, 1.0) } else { 0.0 },
+  }
+}
+
+// Well beyond the longer steps that were seen. Even a cell that sits still can be placed a radius
+// away when it's found again.
+fn generous_step(film: Film, distances: [F64]) -> F64 {
+  radius = quantile(film.tracks.map(track => track.sightings[0].blob.radius()), 0.5)
+    else panic("a film has a track")
+  max(radius, 2.5 * (quantile(distances, 0.9) else 0.0))
+}
+
+// How far a cell may stray from its expected place in so many frames.
+pub fn Motion.reach(self, frames: Int) -> F64 { @max_step * F64(frames).sqrt() }
+
+// Where the cell with these consecutive sightings should be in a later frame, and how large.
+pub fn Motion.expected(self, sightings: [Sighting], frame: Frame) -> Blob {
+  require sightings.size > 0
+
+  last = sightings[sightings.size - 1]
+  before = sightings[max(sightings.size - 2, 0)]
+  frames = F64(frame - last.frame)
+
+  // The sum of persistence to the powers 1 to frames.
+  coasting = if @persistence == 1.0 {
+    frames
+  } else {
+    @persistence * (1.0 - @persistence.pow(frames)) / (1.0 - @persistence)
+  }
+
+  Blob {
+    x: last.blob.x + (last.blob.x - before.blob.x) * coasting,
+    y: last.blob.y + (last.blob.y - before.blob.y) * coasting,
+    area: last.blob.area * (@growth * frames).exp(),
+  }
+}
+
+// How far a sighting is from what was expected. Each part is 0 for a match, and 1 at its limit.
+pub data Misfit { place: F64, size: F64 }
+
+pub fn Misfit.cost(self) -> F64 { @place * @place + @size * @size }
+
+pub fn Misfit.is_plausible(self) -> Bool { @place <= 1.0 and @size <= 1.0 }
+
+pub fn Motion.misfit(self, expected: Blob, found: Blob, frames: Int) -> Misfit {
+  Misfit {
+    place: expected.distance_to(found) / @reach(frames),
+    size: log_ratio(expected, found).abs() / @max_size_ratio.ln(),
+  }
+}

@@ -1,0 +1,24 @@
+// Helpers that build small films for the tests. Each is 200 by 200, with frames 10 minutes apart.
+import ./film { Film }
+import ./picture { Picture }
+
+// The rows for something that stays at x, y from the first frame to the last.
+pub fn still(track: Str, first: Int, last: Int, x: Int, y: Int, area: Int) -> Text {
+  moving(track, first, last, x, y, area, 0)
+}
+
+// The same, but it adds `speed` to x in each frame.
+pub fn moving(track: Str, first: Int, last: Int, x: Int, y: Int, area: Int, speed: Int) -> Text {
+  var rows = ""
+  for frame in first..=last {
+    rows.add("{frame},{track},{x + speed * (frame - first)},{y},{area}\n")
+  }
+
+  rows
+}
+
+pub fn csv_of(rows: [Text]) -> Text { "frame,track,x,y,area\n" + rows.join("") }
+
+pub fn film_of(rows: [Text]) -> Film {
+  film.parse(csv_of(rows), Picture { width: 200.0, height: 200.0 }, 10.0)
+}
