@@ -11,6 +11,30 @@ pub data Track { name: Text, sightings: List<Sighting> }
   where sightings.size > 0
     and every i in 1..sightings.size { sightings[i - 1].frame < sightings[i].frame }
 
+pub spec fn share_a_frame(a: Track, b: Track) -> Bool {
+  any one in a.sightings {
+    any other in b.sightings { one.frame == other.frame }
+  }
+}
+
+pub fn Track.is_seen_with(self, other: Track) -> Bool {
+  claim result == share_a_frame(self, other)
+
+  if @ends_before(other) or other.ends_before(self) { return false }
+  @sightings.any(sighting => other.is_seen_in(sighting.frame))
+}
+
+fn Track.ends_before(self, other: Track) -> Bool {
+  @sightings[@sightings.size - 1].frame < other.sightings[0].frame
+}
+
+fn Track.is_seen_in(self, frame: Frame) -> Bool {
+  claim result == any sighting in @sightings { sighting.frame == frame }
+
+  at = @sightings.partition_point(sighting => sighting.frame < frame)
+  at < @sightings.size and @sightings[at].frame == frame
+}
+
 pub data Film {
   picture: Picture,
   tracks: List<Frozen<Track>>,  // In order of appearance, and then of name.
