@@ -1,0 +1,104 @@
+// Decides what became of each fragment, by weighing every way in which it could go on.
+import ./choice { Gain, Offer }
+import ./fragments { Fragment }
+import ./motion { Misfit, Motion }
+import ./neighbors
+
+// Fragments are named by their positions.
+pub type Shape = join(Size, Size)
+
+pub fn Shape.sources(self) -> List<Size> {
+  match self {
+    :join(from, _) => [from]
+  }
+}
+
+pub fn Shape.targets(self) -> List<Size> {
+  match self {
+    :join(_, to) => [to]
+  }
+}
+
+// A link's score is 1 for each loose end that it explains, less the cost of its misfit and gap.
+data Candidate { shape: Shape, misfit: Misfit, score: F64 }
+
+const cost_of_missed_frame = 0.1
+const same_number_bonus = 1.0
+
+// A link that's allowed at all is better than loose ends, however long its gap.
+const least_score = 0.1
+
+// `margin` is how much lower the next best explanation scores, if there is one.
+pub data Link { shape: Shape, misfit: Misfit, margin: F64? }
+
+const gain_per_point = 1000.0
+
+// No fragment is the source of two links, or the target of two.
+pub fn find(fragments: [Fragment], motion: Motion) -> List<Link> {
+  candidates = find_candidates(fragments, motion)
+  offers = candidates.map(candidate => candidate.offer(fragments.size))
+  choice.choose(offers, 2 * fragments.size).map(chosen => Link {
+    shape: candidates[chosen.offer].shape,
+    misfit: candidates[chosen.offer].misfit,
+    margin: chosen.margin.map(gain => F64(gain) / gain_per_point),
+  })
+}
+
+// There's a slot for each fragment's end, and then one for each start.
+fn Candidate.offer(self, fragment_count: Size) -> Offer {
+  var slots = @shape.sources()
+  for target in @shape.targets() { slots.push(fragment_count + target) }
+  score = @score.max_ignoring_nan(least_score)
+  Offer { slots, gain: Gain((score * gain_per_point).round().to_int() else panic("it's small")) }
+}
+
+fn find_candidates(fragments: [Fragment], motion: Motion) -> List<Candidate> {
+  near = neighbors.find(fragments, motion)
+  var candidates = same_number_joins(fragments, motion)
+  for id in 0..fragments.size {
+    candidates.append(near.after[id].filter_map(to => new_number_join(fragments, id, to, motion)))
+  }
+
+  candidates
+}
+
+// The number of frames between two fragments.
+pub fn gap(earlier: Fragment, later: Fragment) -> Int {
+  later.first().frame - earlier.last().frame - 1
+}
+
+// How well `later` fits as the same thing as `earlier`.
+pub fn misfit_between(earlier: Fragment, later: Fragment, motion: Motion) -> Misfit {
+  expected = motion.expected(earlier.sightings(), later.first().frame)
+  motion.misfit(expected, later.first().blob, gap(earlier, later) + 1)
+}
+
+fn join(fragments: [Fragment], from: Size, to: Size, motion: Motion) -> Candidate {
+  misfit = misfit_between(fragments[from], fragments[to], motion)
+  score = 2.0 - misfit.cost() - cost_of_missed_frame * F64(gap(fragments[from], fragments[to]))
+  Candidate { shape: :join(from, to), misfit, score }
+}
+
+// The tracker's own word is always a candidate across a short gap, however badly it fits.
+fn same_number_joins(fragments: [Fragment], motion: Motion) -> List<Candidate> {
+  var candidates = List<Candidate>(), latest = Map<Text, Size>()
+  for to, fragment in fragments {
+    if latest.get(fragment.track.name) is some(from)
+        and gap(fragments[from], fragment) <= motion.max_gap {
+      candidate = join(fragments, from, to, motion)
+      candidates.push(Candidate { ..candidate, score: candidate.score + same_number_bonus })
+    }
+
+    latest[fragment.track.name] = to
+  }
+
+  candidates
+}
+
+// A track is seen with itself, so this leaves out the joins that keep their number.
+fn new_number_join(fragments: [Fragment], from: Size, to: Size, motion: Motion) -> Candidate? {
+  candidate = join(fragments, from, to, motion)
+  if not candidate.misfit.is_plausible() { return none }
+  if fragments[from].track.is_seen_with(fragments[to].track.value) { return none }
+  candidate
+}

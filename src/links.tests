@@ -1,0 +1,49 @@
+import ./scenes { film_of, moving, still }
+
+// Each link, as the track numbers before and after it.
+fn linked(rows: [Text]) -> List<Text> {
+  film = film_of(rows)
+  measured = motion.measure(film, motion.Limits {})
+  pieces = fragments.cut(film, measured)
+  find(pieces, measured)
+    .map(link => {
+      sources = link.shape.sources().map(id => pieces[id].track.name).join("+")
+      targets = link.shape.targets().map(id => pieces[id].track.name).join("+")
+      "{sources}>{targets}"
+    })
+    .sorted()
+}
+
+const lost_cell = still("a", 0, 9, 50, 50, 100)
+
+test "a fragment is joined across a short gap, but not a long one" {
+  name = each("a", "b")
+  expect linked([lost_cell, still(name, each(11..=13), 20, 53, 50, 105)]) == ["a>{name}"]
+  expect linked([lost_cell, still(name, 14, 20, 53, 50, 105)]).is_empty()
+}
+
+test "a fragment that's far off, the wrong size or in the same frame isn't joined" {
+  expect linked([lost_cell, still("b", 11, 20, 60, 50, 100)]).is_empty()
+  expect linked([lost_cell, still("b", 11, 20, 50, 50, each(60, 160))]).is_empty()
+  expect linked([lost_cell, still("b", 9, 20, 50, 50, 100)]).is_empty()
+}
+
+test "the tracker's number holds across a leap, if nothing else explains it" {
+  expect linked([lost_cell, still("a", 10, 20, 150, 50, 100)]) == ["a>a"]
+}
+
+test "cells that cross while they're out of sight keep going" {
+  before = [moving("a", 0, 9, 50, 50, 100, 5), moving("b", 0, 9, 160, 52, 100, -5)]
+  after = [moving("c", 13, 20, 115, 50, 100, 5), moving("d", 13, 20, 95, 52, 100, -5)]
+  expect linked([before.join(""), after.join("")]) == ["a>c", "b>d"]
+}
+
+test "a cell gives up its nearest match if that's another's only one" {
+  rows = [
+    lost_cell,
+    still("b", 0, 9, 59, 50, 100),
+    still("c", 11, 20, 45, 50, 100),
+    still("d", 11, 20, 54, 50, 100),
+  ]
+  expect linked(rows) == ["a>c", "b>d"]
+}

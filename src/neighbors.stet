@@ -1,0 +1,68 @@
+// Finds which fragments begin soon after and close to where another ends.
+import ./fragments { Fragment }
+import ./motion { Motion }
+
+// Only this many of the closest are tried for each end, which keeps a crowded film quick.
+const most_neighbors = 8
+
+// Both lists have an entry for each fragment, and name fragments by their positions.
+pub data Neighbors { after: List<List<Size>>, before: List<List<Size>> }
+
+data Start { frame: Int, x: F64, y: F64, fragment: Size }
+
+// `remoteness` is in steps, and counts a frame of waiting as one.
+data Neighbor { fragment: Size, remoteness: F64 }
+
+pub fn find(fragments: [Fragment], motion: Motion) -> Neighbors {
+  var starts = List<Start>()
+  for id, fragment in fragments {
+    first = fragment.first()
+    starts.push(Start { frame: first.frame, x: first.blob.x, y: first.blob.y, fragment: id })
+  }
+
+  starts.sort_by(start => (start.frame, start.x))
+  by_frame = starts.chunks_by(start => start.frame)
+
+  var before = List.filled(fragments.size, List<Neighbor>())
+  for id, fragment in fragments {
+    for next in closest_after(fragment, by_frame, motion) {
+      keep_closest(edit before[next.fragment], Neighbor { ..next, fragment: id })
+    }
+  }
+
+  var after = List.filled(fragments.size, List<Size>())
+  for id, earlier in before {
+    for neighbor in earlier { after[neighbor.fragment].push(id) }
+  }
+
+  Neighbors { after, before: before.map(earlier => earlier.map(neighbor => neighbor.fragment)) }
+}
+
+// Each item of `by_frame` has the starts in one frame, from left to right.
+fn closest_after(fragment: Fragment, by_frame: [[Start]], motion: Motion) -> List<Neighbor> {
+  last = fragment.last()
+  var closest = List<Neighbor>()
+  for starts in by_frame[by_frame.partition_point(starts => starts[0].frame <= last.frame)..] {
+    frames = starts[0].frame - last.frame
+    if frames > motion.max_gap + 1 { break }
+
+    // This is wider than a cell's reach, since daughters and clumps are off to one side.
+    range = 2.0 * motion.reach(frames) + 4.0 * last.blob.radius()
+    center = motion.expected(fragment.sightings(), starts[0].frame)
+    for start in starts[starts.partition_point(start => start.x < center.x - range)..] {
+      if start.x > center.x + range { break }
+      if (start.y - center.y).abs() > range { continue }
+
+      distance = (start.x - center.x).hypot(start.y - center.y)
+      remoteness = distance / motion.max_step + F64(frames)
+      keep_closest(edit closest, Neighbor { fragment: start.fragment, remoteness })
+    }
+  }
+
+  closest
+}
+
+fn keep_closest(edit closest: List<Neighbor>, neighbor: Neighbor) {
+  closest.insert(closest.partition_point(kept => kept.remoteness <= neighbor.remoteness), neighbor)
+  closest.truncate(most_neighbors)
+}
