@@ -82,6 +82,9 @@ fn parse_row(reader: csv.Reader, picture: Picture, interval: F64) -> Row {
     else fail bad_line(line, "frame has to be a whole number, from 0 up")
   track = field(reader, "track")
   if track.is_empty() { fail bad_line(line, "track is empty") }
+  if track.char_list().any(char => char.is_unsafe_to_print()) {
+    fail bad_line(line, "track has a control character in it")
+  }
 
   blob = Blob { x: number(reader, "x"), y: number(reader, "y"), area: number(reader, "area") }
   if blob.area <= 0.0 { fail bad_line(line, "area has to be above 0") }

@@ -28,6 +28,19 @@ pub fn Cell.first(self) -> Sighting { @fragments[0].first() }
 
 pub fn Cell.last(self) -> Sighting { @last_fragment().last() }
 
+pub fn Cell.sightings(self) -> List<Sighting> {
+  var sightings = List<Sighting>()
+  for fragment in @fragments { sightings.extend(fragment.sightings()) }
+  sightings
+}
+
+// The numbers that the tracker gave this cell, in turn.
+pub fn Cell.track_names(self) -> List<Text> {
+  var names = @fragments.map(fragment => fragment.track.name)
+  names.dedup()
+  names
+}
+
 fn Cell.can_continue_as(self, next: Fragment) -> Bool {
   claim result == every fragment in @fragments { may_be_one_cell(fragment, next) }
 

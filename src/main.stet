@@ -2,16 +2,22 @@
 import cli
 import io
 import system
-import ./film
+import ./analysis
+import ./film { Frame }
+import ./motion { Limits, Ratio }
 import ./picture { Length, Picture }
+import ./report
 
 // Stitches broken cell tracks into family trees. FILE is a CSV with the columns frame, track, x, y
 // and area, and perhaps time. With no FILE, it reads standard input.
 data Options {
   file: cli.FileOrDash?,
-  width: Length,           // the picture's width, in the units of x
-  height: Length,          // the picture's height, in the units of y
-  interval: Length = 1.0,  // the time between frames, if there's no time column
+  width: Length,                // the picture's width, in the units of x
+  height: Length,               // the picture's height, in the units of y
+  interval: Length = 1.0,       // the time between frames, if there's no time column
+  max_gap: Frame = 3,           // the most frames in a row that a cell may be missing from
+  max_step: Length?,            // the farthest that a cell moves in one frame (default: measured)
+  max_size_ratio: Ratio = 1.5,  // how many times larger or smaller a cell may be after a gap
 }
 
 Options is cli.Cli { file as "FILE" }
@@ -31,7 +37,13 @@ fn main() -> u8 {
     return report_error(1, e.message)
   }
 
-  output = "{recording.tracks.size.with_noun("track", "tracks")}\n"
+  limits = Limits {
+    max_gap: options.max_gap,
+    max_step: options.max_step,
+    max_size_ratio: options.max_size_ratio,
+  }
+
+  output = report.text(analysis.analyze(recording, limits))
   io.with_stdout(add => add(output)) catch e {
     return report_error(3, "the output is incomplete: {e.text()}")
   }

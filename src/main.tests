@@ -27,3 +27,13 @@ test "bad data exits with 1, and a bad command with 2" with scenarios {
     expect run_command("in.csv --width 0 --height 200").exit_code == 2
   })
 }
+
+test "each limit decides whether a fragment is joined" with scenarios {
+  input = one_cell + "4,b,56,50,120\n"
+  with_tool(() => {
+    expect run_command(picture_size, input: input).stdout.contains("track a > b")
+    for limit in ["--max-gap 1", "--max-step 2", "--max-size-ratio 1.1"] {
+      expect run_command("{picture_size} {limit}", input: input).stdout.contains("2 cells")
+    }
+  })
+}

@@ -23,3 +23,8 @@ fn Picture.depth(self, blob: Blob) -> F64 {
 
 // Whether any of the blob is in view. A fitted center may lie a little outside.
 pub fn Picture.shows(self, blob: Blob) -> Bool { @depth(blob) >= -blob.radius() }
+
+// Whether the blob touches the edge, or an ordinary step, of half the longest, would take it out.
+pub fn Picture.is_at_edge(self, blob: Blob, max_step: F64) -> Bool {
+  @depth(blob) <= max(blob.radius(), max_step / 2.0)
+}

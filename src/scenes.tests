@@ -1,5 +1,7 @@
 // Helpers that build small films for the tests. Each is 200 by 200, with frames 10 minutes apart.
+import ./analysis { Analysis }
 import ./film { Film }
+import ./motion { Limits }
 import ./picture { Picture }
 
 // The rows for something that stays at x, y from the first frame to the last.
@@ -22,3 +24,5 @@ pub fn csv_of(rows: [Text]) -> Text { "frame,track,x,y,area\n" + rows.join("") }
 pub fn film_of(rows: [Text]) -> Film {
   film.parse(csv_of(rows), Picture { width: 200.0, height: 200.0 }, 10.0)
 }
+
+pub fn analysis_of(rows: [Text]) -> Analysis { analysis.analyze(film_of(rows), Limits {}) }

@@ -1,0 +1,59 @@
+// Runs each stage in turn, and says how each cell began and ended.
+import ./film { Film, Sighting }
+import ./fragments
+import ./lineage { Cell, CellId }
+import ./links
+import ./motion { Limits, Motion }
+import ./stitch { Stitched }
+
+pub data Analysis { film: Film, motion: Motion, stitched: Stitched }
+
+pub fn analyze(take film: Film, limits: Limits) -> Analysis {
+  measured = motion.measure(film, limits)
+  pieces = fragments.cut(film, measured)
+  stitched = stitch.stitch(pieces, links.find(pieces, measured))
+  Analysis { film, motion: measured, stitched }
+}
+
+pub fn Analysis.cells(self) -> [Cell] { @stitched.lineage.cells }
+
+pub table Origin | text: Str {
+  at_start       | "there at the start"
+  entered        | "entered the picture"
+  appeared       | "appeared"
+}
+
+pub table Fate | text: Str {
+  at_end       | "there at the end"
+  left         | "left the picture"
+  died         | "died"
+  lost         | "lost"
+}
+
+pub fn Analysis.origin(self, id: CellId) -> Origin {
+  first = @cells()[id].first()
+  if first.frame == @film.first_frame { return :at_start }
+  if @is_at_edge(first) { :entered } else { :appeared }
+}
+
+// The edge is tried before death, because a cell that's partly out of view looks smaller too.
+pub fn Analysis.fate(self, id: CellId) -> Fate {
+  cell = @cells()[id]
+  if cell.last().frame == @film.last_frame { return :at_end }
+  if @is_at_edge(cell.last()) { return :left }
+  if has_withered(cell) { :died } else { :lost }
+}
+
+fn Analysis.is_at_edge(self, sighting: Sighting) -> Bool {
+  @film.picture.is_at_edge(sighting.blob, @motion.max_step)
+}
+
+// A cell has withered if it ends below this share of its largest area in its last few sightings.
+const withered_share = 0.7
+const withering_sightings = 10
+
+fn has_withered(cell: Cell) -> Bool {
+  cell.sightings()
+    .last_items(withering_sightings)
+    .any(sighting => cell.last().blob.area < withered_share * sighting.blob.area)
+}
