@@ -18,12 +18,14 @@ pub fn analyze(take film: Film, limits: Limits) -> Analysis {
 pub fn Analysis.cells(self) -> [Cell] { @stitched.lineage.cells }
 
 pub table Origin | text: Str {
+  born           | "born"
   at_start       | "there at the start"
   entered        | "entered the picture"
   appeared       | "appeared"
 }
 
 pub table Fate | text: Str {
+  divided      | "divided"
   at_end       | "there at the end"
   left         | "left the picture"
   died         | "died"
@@ -31,6 +33,7 @@ pub table Fate | text: Str {
 }
 
 pub fn Analysis.origin(self, id: CellId) -> Origin {
+  if @cells()[id].mother is not none { return :born }
   first = @cells()[id].first()
   if first.frame == @film.first_frame { return :at_start }
   if @is_at_edge(first) { :entered } else { :appeared }
@@ -39,6 +42,7 @@ pub fn Analysis.origin(self, id: CellId) -> Origin {
 // The edge is tried before death, because a cell that's partly out of view looks smaller too.
 pub fn Analysis.fate(self, id: CellId) -> Fate {
   cell = @cells()[id]
+  if cell.daughters is not none { return :divided }
   if cell.last().frame == @film.last_frame { return :at_end }
   if @is_at_edge(cell.last()) { return :left }
   if has_withered(cell) { :died } else { :lost }

@@ -3,19 +3,21 @@ import ./choice { Gain, Offer }
 import ./fragments { Fragment }
 import ./motion { Misfit, Motion }
 import ./neighbors
+import ./picture { Blob }
 
-// Fragments are named by their positions.
-pub type Shape = join(Size, Size)
+// Fragments are named by their positions, and the earlier ones come first.
+pub type Shape = join(Size, Size) | split(Size, Size, Size)
 
 pub fn Shape.sources(self) -> List<Size> {
   match self {
-    :join(from, _) => [from]
+    :join(from, _) | :split(from, _, _) => [from]
   }
 }
 
 pub fn Shape.targets(self) -> List<Size> {
   match self {
     :join(_, to) => [to]
+    :split(_, a, b) => [a, b]
   }
 }
 
@@ -57,9 +59,21 @@ fn find_candidates(fragments: [Fragment], motion: Motion) -> List<Candidate> {
   var candidates = same_number_joins(fragments, motion)
   for id in 0..fragments.size {
     candidates.append(near.after[id].filter_map(to => new_number_join(fragments, id, to, motion)))
+    for (a, b) in pairs_of(near.after[id]) {
+      if split(fragments, id, a, b, motion) is some(candidate) { candidates.push(candidate) }
+    }
   }
 
   candidates
+}
+
+fn pairs_of(ids: [Size]) -> List<(Size, Size)> {
+  var pairs = List<(Size, Size)>()
+  for i, later in ids {
+    for earlier in ids[..i] { pairs.push((earlier, later)) }
+  }
+
+  pairs
 }
 
 // The number of frames between two fragments.
@@ -101,4 +115,36 @@ fn new_number_join(fragments: [Fragment], from: Size, to: Size, motion: Motion) 
   if not candidate.misfit.is_plausible() { return none }
   if fragments[from].track.is_seen_with(fragments[to].track.value) { return none }
   candidate
+}
+
+fn split(fragments: [Fragment], from: Size, a: Size, b: Size, motion: Motion) -> Candidate? {
+  (whole, one, other) = (fragments[from], fragments[a], fragments[b])
+  gaps = (gap(whole, one), gap(whole, other))
+  frames = max(gaps.0, gaps.1) + 1
+  parts = (one.first().blob, other.first().blob)
+
+  expected = motion.expected(whole.sightings(), min(one.first().frame, other.first().frame))
+  misfit = motion.misfit(expected, parts.0.combined_with(parts.1), frames)
+  if not misfit.is_plausible() or not are_two_things(one, other) { return none }
+
+  cost = misfit.cost() + (try cost_as_parts(parts.0, parts.1, motion.reach(frames)))
+  score = 3.0 - cost - cost_of_missed_frame * F64(gaps.0 + gaps.1)
+  Candidate { shape: :split(from, a, b), misfit, score }
+}
+
+// Two that are never seen together may be one cell under two numbers.
+fn are_two_things(one: Fragment, other: Fragment) -> Bool {
+  one.track.name != other.track.name and one.track.is_seen_with(other.track.value)
+}
+
+const most_uneven_parts = 3.0
+
+// The parts of one thing are best when they're equal and side by side. Returns none if they're too
+// uneven or too far apart. The allowance for distance is wide, since rods part end to end.
+fn cost_as_parts(one: Blob, other: Blob, reach: F64) -> F64? {
+  unevenness = one.size_ratio(other).ln() / most_uneven_parts.ln()
+  touching = one.radius() + other.radius()
+  spread = max(one.distance_to(other) - touching, 0.0) / (touching + 2.0 * reach)
+  if unevenness > 1.0 or spread > 1.0 { return none }
+  0.5 * unevenness * unevenness + spread * spread
 }

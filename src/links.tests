@@ -47,3 +47,35 @@ test "a cell gives up its nearest match if that's another's only one" {
   ]
   expect linked(rows) == ["a>c", "b>d"]
 }
+
+const mother = still("m", 0, 9, 50, 50, 200)
+
+test "two halves replace a mother, whether or not one keeps her number" {
+  name = each("m", "n")
+  expect linked([mother, still(name, 10, 20, 44, 50, 100), still("o", 10, 20, 56, 50, 100)])
+    == ["m>{name}+o"]
+}
+
+test "daughters may be found late, and in different frames" {
+  expect linked([mother, still("a", 11, 20, 44, 50, 100), still("b", 13, 20, 56, 50, 100)])
+    == ["m>a+b"]
+}
+
+test "two that are too large, too uneven or too far apart aren't daughters" {
+  expect linked([mother, still("a", 10, 20, 49, 50, 200), still("b", 10, 20, 64, 50, 200)])
+    == ["m>a"]
+  expect linked([mother, still("a", 10, 20, 49, 50, 170), still("b", 10, 20, 60, 50, 30)])
+    == ["m>a"]
+  expect linked([mother, still("a", 10, 20, 30, 50, 100), still("b", 10, 20, 70, 50, 100)])
+    .is_empty()
+}
+
+test "one half under two numbers isn't two daughters" {
+  expect linked([mother, still("a", 10, 10, 48, 50, 100), still("b", 11, 20, 50, 50, 100)])
+    == ["a>b"]
+}
+
+test "a mother who is still in sight hasn't divided" {
+  expect linked([mother, still("a", 9, 20, 44, 50, 100), still("b", 10, 20, 56, 50, 100)])
+    .is_empty()
+}

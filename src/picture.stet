@@ -13,6 +13,16 @@ pub fn Blob.radius(self) -> F64 { (@area / pi).sqrt() }
 
 pub fn Blob.distance_to(self, other: Blob) -> F64 { (@x - other.x).hypot(@y - other.y) }
 
+// The two as one blob, at their center of mass.
+pub fn Blob.combined_with(self, other: Blob) -> Blob {
+  area = @area + other.area
+  share = other.area / area
+  Blob { x: @x + (other.x - @x) * share, y: @y + (other.y - @y) * share, area }
+}
+
+// How many times larger the larger one is.
+pub fn Blob.size_ratio(self, other: Blob) -> F64 { max(@area / other.area, other.area / @area) }
+
 // The field of view, which has a corner at 0, 0.
 pub data Picture { width: Length, height: Length }
 

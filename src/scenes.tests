@@ -26,3 +26,11 @@ pub fn film_of(rows: [Text]) -> Film {
 }
 
 pub fn analysis_of(rows: [Text]) -> Analysis { analysis.analyze(film_of(rows), Limits {}) }
+
+// Track a divides in frame 10, and its daughter b in frame 30. The other daughter, c, lives on.
+pub const grandmother = still("a", 0, 9, 50, 50, 200)
+pub const aunt = still("c", 10, 40, 57, 50, 100)
+pub const granddaughters = still("d", 30, 40, 43, 46, 55) + still("e", 30, 40, 43, 54, 55)
+
+// The rows for part of b's life.
+pub fn middle(track: Str, first: Int, last: Int) -> Text { still(track, first, last, 43, 50, 100) }

@@ -25,6 +25,7 @@ pub fn stitch(fragments: [Fragment], links: [Link]) -> Stitched {
   }
 
   for fragment, arrival in arrivals {
+    if stitcher.contents[fragment] is not none { continue }  // It was settled with its sister.
     if arrival is some(id) { stitcher.follow(links[id]) } else { stitcher.found_cell(fragment) }
   }
 
@@ -38,6 +39,7 @@ fn Stitcher.content(self, fragment: Size) -> CellId {
 fn Stitcher.follow(edit self, link: Link) {
   match link.shape {
     :join(from, to) => if not @continue_cell(@content(from), to) { @found_cell(to) }
+    :split(from, a, b) => @divide(@content(from), a, b)
   }
 }
 
@@ -50,4 +52,10 @@ fn Stitcher.continue_cell(edit self, cell: CellId, fragment: Size) -> Bool {
   is_joined = @stitched.lineage.join(cell, @fragments[fragment])
   if is_joined { @contents[fragment] = cell }
   is_joined
+}
+
+fn Stitcher.divide(edit self, mother: CellId, a: Size, b: Size) {
+  (first, second) = @stitched.lineage.divide(mother, @fragments[a], @fragments[b])
+  @contents[a] = first
+  @contents[b] = second
 }
