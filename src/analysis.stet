@@ -11,7 +11,7 @@ pub data Analysis { film: Film, motion: Motion, stitched: Stitched }
 pub fn analyze(take film: Film, limits: Limits) -> Analysis {
   measured = motion.measure(film, limits)
   pieces = fragments.cut(film, measured)
-  stitched = stitch.stitch(pieces, links.find(pieces, measured))
+  stitched = stitch.stitch(pieces, links.find(pieces, measured), measured)
   Analysis { film, motion: measured, stitched }
 }
 
@@ -20,6 +20,7 @@ pub fn Analysis.cells(self) -> [Cell] { @stitched.lineage.cells }
 pub table Origin | text: Str {
   born           | "born"
   at_start       | "there at the start"
+  from_clump     | "came out of a clump"
   entered        | "entered the picture"
   appeared       | "appeared"
 }
@@ -27,6 +28,7 @@ pub table Origin | text: Str {
 pub table Fate | text: Str {
   divided      | "divided"
   at_end       | "there at the end"
+  in_clump     | "last seen joining a clump"
   left         | "left the picture"
   died         | "died"
   lost         | "lost"
@@ -34,6 +36,7 @@ pub table Fate | text: Str {
 
 pub fn Analysis.origin(self, id: CellId) -> Origin {
   if @cells()[id].mother is not none { return :born }
+  if @stitched.from_clump.has(id) { return :from_clump }
   first = @cells()[id].first()
   if first.frame == @film.first_frame { return :at_start }
   if @is_at_edge(first) { :entered } else { :appeared }
@@ -43,6 +46,7 @@ pub fn Analysis.origin(self, id: CellId) -> Origin {
 pub fn Analysis.fate(self, id: CellId) -> Fate {
   cell = @cells()[id]
   if cell.daughters is not none { return :divided }
+  if @stitched.in_clump.has(id) { return :in_clump }
   if cell.last().frame == @film.last_frame { return :at_end }
   if @is_at_edge(cell.last()) { return :left }
   if has_withered(cell) { :died } else { :lost }

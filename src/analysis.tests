@@ -38,3 +38,63 @@ test "tracks that are seen together aren't joined through a third" {
     still("a", 30, 40, 150, 150, 100),
   ]) == ["a>b at_start lost", "c appeared at_end", "a appeared at_end"]
 }
+
+// A small cell and a larger one touch from frame 10 to 14.
+const neighbors = still("a", 0, 9, 44, 50, 100) + still("b", 0, 9, 56, 50, 140)
+
+fn clump(track: Str) -> Text { still(track, 10, 14, 51, 50, 235) }
+
+test "cells that touch and part haven't divided, whatever number the clump had" {
+  parted = still("d", 15, 20, 44, 50, 100) + still("e", 15, 20, 56, 50, 140)
+  expect stories([neighbors, clump(each("a", "b", "c", "d")), parted])
+    == ["a>d at_start at_end", "b>e at_start at_end"]
+}
+
+test "a cell may keep its number while another touches it" {
+  parted = still("a", 15, 20, 44, 50, 100) + still("e", 15, 20, 56, 50, 140)
+  expect stories([neighbors, clump("a"), parted]) == ["a at_start at_end", "b>e at_start at_end"]
+}
+
+test "sizes tell cells apart after a long touch, even if they changed sides" {
+  rows = [
+    neighbors,
+    still("c", 10, 19, 51, 50, 235),
+    still("f", 22, 39, 51, 50, 235),
+    still("d", 40, 45, 44, 50, 140),
+    still("e", 40, 45, 56, 50, 100),
+  ]
+  expect stories(rows) == ["a>e at_start at_end", "b>d at_start at_end"]
+}
+
+// By their sizes, a became d and b became a. But each of those pairs of tracks shares a frame.
+test "cells aren't followed through a touch if that would join tracks that are seen together" {
+  parted = still("d", 15, 20, 44, 50, 100) + still("a", 15, 20, 56, 50, 140)
+  expect stories([neighbors, clump("c"), parted])
+    == ["a at_start in_clump", "b at_start in_clump", "a from_clump at_end", "d from_clump at_end"]
+}
+
+test "cells that never part are last seen joining the clump" {
+  expect stories([neighbors, clump("c")]) == ["a at_start in_clump", "b at_start in_clump"]
+}
+
+// Two cells touch, a third joins them, and then they leave one at a time.
+const crowd = still("a", 0, 9, 44, 50, 100)
+  + still("b", 0, 9, 56, 50, 100)
+  + still("c", 0, 12, 50, 62, 100)
+  + still("ab", 10, 12, 50, 50, 200)
+  + still("abc", 13, 15, 50, 54, 300)
+  + still("two", 16, 18, 50, 50, 200)
+  + still("d", 16, 40, 50, 62, 100)
+  + still("e", 19, 40, 44, 50, 100)
+  + still("f", 19, 40, 56, 50, 100)
+
+test "three cells that touch lose their identities, but don't seem to divide" {
+  expect stories([crowd]) == [
+    "a at_start in_clump",
+    "b at_start in_clump",
+    "c at_start in_clump",
+    "d from_clump at_end",
+    "e from_clump at_end",
+    "f from_clump at_end",
+  ]
+}

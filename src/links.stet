@@ -5,18 +5,20 @@ import ./motion { Misfit, Motion }
 import ./neighbors
 import ./picture { Blob }
 
-// Fragments are named by their positions, and the earlier ones come first.
-pub type Shape = join(Size, Size) | split(Size, Size, Size)
+// Fragments are named by their positions, and the earlier ones come first. A split isn't always a
+// division, since it may be a clump that comes apart.
+pub type Shape = join(Size, Size) | split(Size, Size, Size) | merge(Size, Size, Size)
 
 pub fn Shape.sources(self) -> List<Size> {
   match self {
     :join(from, _) | :split(from, _, _) => [from]
+    :merge(a, b, _) => [a, b]
   }
 }
 
 pub fn Shape.targets(self) -> List<Size> {
   match self {
-    :join(_, to) => [to]
+    :join(_, to) | :merge(_, _, to) => [to]
     :split(_, a, b) => [a, b]
   }
 }
@@ -59,9 +61,12 @@ fn find_candidates(fragments: [Fragment], motion: Motion) -> List<Candidate> {
   var candidates = same_number_joins(fragments, motion)
   for id in 0..fragments.size {
     candidates.append(near.after[id].filter_map(to => new_number_join(fragments, id, to, motion)))
-    for (a, b) in pairs_of(near.after[id]) {
-      if split(fragments, id, a, b, motion) is some(candidate) { candidates.push(candidate) }
-    }
+    candidates.append(
+      pairs_of(near.after[id]).filter_map(((a, b)) => split(fragments, id, a, b, motion))
+    )
+    candidates.append(
+      pairs_of(near.before[id]).filter_map(((a, b)) => merge(fragments, a, b, id, motion))
+    )
   }
 
   candidates
@@ -130,6 +135,21 @@ fn split(fragments: [Fragment], from: Size, a: Size, b: Size, motion: Motion) ->
   cost = misfit.cost() + (try cost_as_parts(parts.0, parts.1, motion.reach(frames)))
   score = 3.0 - cost - cost_of_missed_frame * F64(gaps.0 + gaps.1)
   Candidate { shape: :split(from, a, b), misfit, score }
+}
+
+fn merge(fragments: [Fragment], a: Size, b: Size, to: Size, motion: Motion) -> Candidate? {
+  (one, other, whole) = (fragments[a], fragments[b], fragments[to])
+  gaps = (gap(one, whole), gap(other, whole))
+  frames = max(gaps.0, gaps.1) + 1
+  frame = whole.first().frame
+  parts = (motion.expected(one.sightings(), frame), motion.expected(other.sightings(), frame))
+
+  misfit = motion.misfit(parts.0.combined_with(parts.1), whole.first().blob, frames)
+  if not misfit.is_plausible() or not are_two_things(one, other) { return none }
+
+  cost = misfit.cost() + (try cost_as_parts(parts.0, parts.1, motion.reach(frames)))
+  score = 3.0 - cost - cost_of_missed_frame * F64(gaps.0 + gaps.1)
+  Candidate { shape: :merge(a, b, to), misfit, score }
 }
 
 // Two that are never seen together may be one cell under two numbers.

@@ -1,7 +1,7 @@
 // How the cells of one film move and grow, measured on the tracks that the tracker did follow.
 import sorted
 import ./film { Film, Frame, Sighting }
-import ./picture { Blob, Length, largest_number }
+import ./picture { Blob, Length, largest_number, radius_of }
 
 pub type Ratio = F64 where 1.0 < it <= largest_number, "has to be above 1, and at most 1e15"
 
@@ -16,6 +16,7 @@ pub data Motion {
   max_gap: Frame,
   max_step: F64,
   max_size_ratio: Ratio,
+  usual_area: F64,
   growth: F64,       // The usual change in the logarithm of a cell's area, in one frame.
   persistence: F64,  // The share of one step that the next repeats, from 0 (a random walk) to 1.
 }
@@ -56,10 +57,13 @@ pub fn measure(film: Film, limits: Limits) -> Motion {
     }
   }
 
+  areas = film.tracks.flat_map(track => track.sightings.map(sighting => sighting.blob.area))
+  usual_area = quantile(areas, 0.5) else panic("a film has a sighting")
   Motion {
     max_gap: limits.max_gap,
-    max_step: limits.max_step else generous_step(film, distances),
+    max_step: limits.max_step else generous_step(usual_area, distances),
     max_size_ratio: limits.max_size_ratio,
+    usual_area,
     growth: quantile(growths, 0.5) else 0.0,
     persistence: if traveled > 0.0 { (repeated / traveled).clamp(0.0, 1.0) } else { 0.0 },
   }
@@ -67,10 +71,8 @@ pub fn measure(film: Film, limits: Limits) -> Motion {
 
 // Well beyond the longer steps that were seen. Even a cell that sits still can be placed a radius
 // away when it's found again.
-fn generous_step(film: Film, distances: [F64]) -> F64 {
-  radius = quantile(film.tracks.map(track => track.sightings[0].blob.radius()), 0.5)
-    else panic("a film has a track")
-  max(radius, 2.5 * (quantile(distances, 0.9) else 0.0))
+fn generous_step(usual_area: F64, distances: [F64]) -> F64 {
+  max(radius_of(usual_area), 2.5 * (quantile(distances, 0.9) else 0.0))
 }
 
 // How far a cell may stray from its expected place in so many frames.

@@ -9,7 +9,9 @@ pub type Length = F64 where 0.0 < it <= largest_number, "has to be above 0, and 
 // A cell, or several that touch, in one frame. Only its area is known, so it's taken to be round.
 pub data Blob { x: F64, y: F64, area: F64 }
 
-pub fn Blob.radius(self) -> F64 { (@area / pi).sqrt() }
+pub fn radius_of(area: F64) -> F64 { (area / pi).sqrt() }
+
+pub fn Blob.radius(self) -> F64 { radius_of(@area) }
 
 pub fn Blob.distance_to(self, other: Blob) -> F64 { (@x - other.x).hypot(@y - other.y) }
 

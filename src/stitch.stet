@@ -1,18 +1,28 @@
 // Follows the links through the film, and so works out which cell each fragment shows.
 import ./fragments { Fragment }
 import ./lineage { CellId, Lineage }
-import ./links { Link }
+import ./links { Link, misfit_between }
+import ./motion { Motion }
 
-pub data Stitched { lineage: Lineage }
+pub data Stitched {
+  lineage: Lineage,
+  clumps: List<Fragment> = [],      // The fragments that show several cells, and so belong to none.
+  in_clump: Set<CellId> = Set(),    // The cells that were last seen joining a clump.
+  from_clump: Set<CellId> = Set(),  // The cells that came out of one and weren't recognized.
+}
+
+// What a fragment shows. Cells are followed through a pair, but not through a larger crowd.
+type Content = single(CellId) | pair(CellId, CellId) | crowd
 
 type Stitcher {
   fragments: [Fragment],
-  contents: List<CellId?>,  // What each fragment shows, once that's known.
+  motion: Motion,
+  contents: List<Content?>,  // For each fragment, once it's known.
   stitched: Stitched,
 }
 
 // The fragments are in order of their first frames, so a link's sources are settled before it is.
-pub fn stitch(fragments: [Fragment], links: [Link]) -> Stitched {
+pub fn stitch(fragments: [Fragment], links: [Link], motion: Motion) -> Stitched {
   var arrivals: List<Size?> = List.filled(fragments.size, none)
   for id, link in links {
     for target in link.shape.targets() { arrivals[target] = id }
@@ -20,42 +30,99 @@ pub fn stitch(fragments: [Fragment], links: [Link]) -> Stitched {
 
   var stitcher = Stitcher {
     fragments,
+    motion,
     contents: List.filled(fragments.size, none),
     stitched: Stitched { lineage: Lineage.new() },
   }
 
   for fragment, arrival in arrivals {
     if stitcher.contents[fragment] is not none { continue }  // It was settled with its sister.
-    if arrival is some(id) { stitcher.follow(links[id]) } else { stitcher.found_cell(fragment) }
+    if arrival is some(id) { stitcher.follow(links[id]) } else { _ = stitcher.found_cell(fragment) }
   }
 
   stitcher.stitched
 }
 
-fn Stitcher.content(self, fragment: Size) -> CellId {
+fn Stitcher.content(self, fragment: Size) -> Content {
   @contents[fragment] else panic("a link's sources come before its targets")
 }
 
 fn Stitcher.follow(edit self, link: Link) {
   match link.shape {
-    :join(from, to) => if not @continue_cell(@content(from), to) { @found_cell(to) }
-    :split(from, a, b) => @divide(@content(from), a, b)
+    :join(from, to) => match @content(from) {
+      :single(cell) => if not @continue_cell(cell, to) { _ = @found_cell(to) }
+      :pair(_, _) | :crowd => @add_clump(to, @content(from))
+    }
+    :split(from, a, b) => match @content(from) {
+      :single(mother) => @divide(mother, a, b)
+      :pair(one, other) => @part(one, other, a, b)
+      :crowd => for piece in [a, b] { @leave_crowd(piece) }
+    }
+    :merge(a, b, to) => @touch(@content(a), @content(b), to)
   }
 }
 
-fn Stitcher.found_cell(edit self, fragment: Size) {
-  @contents[fragment] = @stitched.lineage.add_founder(@fragments[fragment])
+fn Stitcher.found_cell(edit self, fragment: Size) -> CellId {
+  cell = @stitched.lineage.add_founder(@fragments[fragment])
+  @contents[fragment] = :single(cell)
+  cell
 }
 
 // Returns false if the cell's earlier tracks rule it out.
 fn Stitcher.continue_cell(edit self, cell: CellId, fragment: Size) -> Bool {
-  is_joined = @stitched.lineage.join(cell, @fragments[fragment])
-  if is_joined { @contents[fragment] = cell }
-  is_joined
+  if not @stitched.lineage.join(cell, @fragments[fragment]) { return false }
+  @contents[fragment] = :single(cell)
+  _ = @stitched.in_clump.swap_remove(cell)
+  true
 }
 
 fn Stitcher.divide(edit self, mother: CellId, a: Size, b: Size) {
   (first, second) = @stitched.lineage.divide(mother, @fragments[a], @fragments[b])
-  @contents[a] = first
-  @contents[b] = second
+  @contents[a] = :single(first)
+  @contents[b] = :single(second)
+}
+
+fn Stitcher.add_clump(edit self, fragment: Size, content: Content) {
+  @contents[fragment] = content
+  @stitched.clumps.push(@fragments[fragment])
+}
+
+fn Stitcher.touch(edit self, one: Content, other: Content, clump: Size) {
+  for content in [one, other] {
+    if content is :single(cell) { @stitched.in_clump.add(cell) }
+  }
+
+  @add_clump(clump, if (one, other) is (:single(a), :single(b)) { :pair(a, b) } else { :crowd })
+}
+
+// Gives each cell of a pair the piece that suits it better.
+fn Stitcher.part(edit self, one: CellId, other: CellId, a: Size, b: Size) {
+  straight = @cost_as(one, a) + @cost_as(other, b)
+  crossed = @cost_as(one, b) + @cost_as(other, a)
+  matches = if crossed < straight { [(one, b), (other, a)] } else { [(one, a), (other, b)] }
+  for (cell, piece) in matches {
+    if not @continue_cell(cell, piece) { @found_from_clump(piece) }
+  }
+}
+
+// This settles a tie, and little else, as a tracker is seldom sure who is who after a touch.
+const cost_of_new_number = 0.05
+
+fn Stitcher.cost_as(self, cell: CellId, piece: Size) -> F64 {
+  (before, after) = (@stitched.lineage.cells[cell].last_fragment(), @fragments[piece])
+  renumbering = if before.track.name == after.track.name { 0.0 } else { cost_of_new_number }
+  misfit_between(before, after, @motion).cost() + renumbering
+}
+
+// A cell that's about to divide is about this many times the usual area.
+const largest_single_cell = 1.5
+
+fn Stitcher.leave_crowd(edit self, piece: Size) {
+  is_single = @fragments[piece].first().blob.area <= largest_single_cell * @motion.usual_area
+  if is_single { @found_from_clump(piece) } else { @add_clump(piece, :crowd) }
+}
+
+fn Stitcher.found_from_clump(edit self, piece: Size) {
+  cell = @found_cell(piece)
+  @stitched.from_clump.add(cell)
 }
