@@ -1,4 +1,5 @@
 // Runs each stage in turn, and says how each cell began and ended.
+import ./doubts { Doubt }
 import ./film { Film, Sighting }
 import ./fragments
 import ./lineage { Cell, CellId }
@@ -6,13 +7,14 @@ import ./links
 import ./motion { Limits, Motion }
 import ./stitch { Stitched }
 
-pub data Analysis { film: Film, motion: Motion, stitched: Stitched }
+pub data Analysis { film: Film, motion: Motion, stitched: Stitched, doubts: List<Doubt> }
 
 pub fn analyze(take film: Film, limits: Limits) -> Analysis {
   measured = motion.measure(film, limits)
   pieces = fragments.cut(film, measured)
   stitched = stitch.stitch(pieces, links.find(pieces, measured), measured)
-  Analysis { film, motion: measured, stitched }
+  doubtful = doubts.find(film, measured, pieces, stitched)
+  Analysis { film, motion: measured, stitched, doubts: doubtful }
 }
 
 pub fn Analysis.cells(self) -> [Cell] { @stitched.lineage.cells }

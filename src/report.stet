@@ -1,8 +1,11 @@
 // The report that a person reads.
 import ./analysis { Analysis }
+import ./doubts { Doubt }
 import ./lineage { CellId }
 
-pub fn text(analysis: Analysis) -> Text { [summary(analysis), trees(analysis)].join("\n") }
+pub fn text(analysis: Analysis) -> Text {
+  [summary(analysis), trees(analysis), doubt_list(analysis)].join("\n")
+}
 
 fn summary(analysis: Analysis) -> Text {
   tracks = analysis.film.tracks.size.with_noun("track", "tracks")
@@ -51,4 +54,23 @@ fn describe_cell(analysis: Analysis, id: CellId) -> Text {
   frames = "frames {cell.first().frame}-{cell.last().frame}"
   story = "{analysis.origin(id).text}, {analysis.fate(id).text}"
   "cell {cell_number(id)}: {frames}, track {cell.track_names().join(" > ")}, {story}"
+}
+
+fn doubt_list(analysis: Analysis) -> Text {
+  if analysis.doubts.is_empty() { return "Doubtful joins: none\n" }
+  var output = "Doubtful joins, to check by eye\n"
+  for index, doubt in analysis.doubts {
+    output.add("doubt {index + 1}: {describe_doubt(doubt)}\n")
+    for reason in doubt.reasons { output.add("  - {reason.text}\n") }
+  }
+
+  output
+}
+
+fn describe_doubt(doubt: Doubt) -> Text {
+  frames = "frames {doubt.before.frame}-{doubt.after.frame}"
+  place = "({doubt.after.blob.x.to_fixed(1)}, {doubt.after.blob.y.to_fixed(1)})"
+  tracks = "track {doubt.from.join(" + ")} > {doubt.to.join(" + ")}"
+  cells = doubt.cells.map(id => "{cell_number(id)}").join(", ")
+  "{frames} at {place}, {tracks}, {doubt.kind.text} of cell {cells}"
 }

@@ -1,4 +1,4 @@
-import ./scenes { analysis_of, aunt, granddaughters, grandmother, middle }
+import ./scenes { analysis_of, aunt, granddaughters, grandmother, middle, still }
 
 test "a family is drawn as a tree" {
   rows = [grandmother, middle("b", 10, 19), middle("f", 22, 29), aunt, granddaughters]
@@ -9,6 +9,16 @@ test "a family is drawn as a tree" {
     │  ├─ cell 4: frames 30-40, track d, born, there at the end
     │  └─ cell 5: frames 30-40, track e, born, there at the end
     └─ cell 3: frames 10-40, track c, born, there at the end
+
+    """
+}
+
+test "a doubt says where to look, and why" {
+  rows = [middle("a", 0, 9), still("b", 11, 20, 50, 50, 100)]
+  expect doubt_list(analysis_of(rows)) == """
+    Doubtful joins, to check by eye
+    doubt 1: frames 9-11 at (50.0, 50.0), track a > b, join of cell 1
+      - it moved a long way
 
     """
 }

@@ -4,8 +4,20 @@ import ./lineage { CellId, Lineage }
 import ./links { Link, misfit_between }
 import ./motion { Motion }
 
+pub table EventKind | text: Str {
+  join              | "join"
+  division          | "division"
+  touch             | "touch"
+  parting           | "parting"
+  unclear_parting   | "parting"
+}
+
+// What a link turned out to be, and for which cells. A division has the mother first.
+pub data Event { kind: EventKind, link: Link, cells: List<CellId> }
+
 pub data Stitched {
   lineage: Lineage,
+  events: List<Event> = [],         // Each cell's are in order of time.
   clumps: List<Fragment> = [],      // The fragments that show several cells, and so belong to none.
   in_clump: Set<CellId> = Set(),    // The cells that were last seen joining a clump.
   from_clump: Set<CellId> = Set(),  // The cells that came out of one and weren't recognized.
@@ -13,6 +25,14 @@ pub data Stitched {
 
 // What a fragment shows. Cells are followed through a pair, but not through a larger crowd.
 type Content = single(CellId) | pair(CellId, CellId) | crowd
+
+fn Content.cells(self) -> List<CellId> {
+  match self {
+    :single(cell) => [cell]
+    :pair(one, other) => [one, other]
+    :crowd => []
+  }
+}
 
 type Stitcher {
   fragments: [Fragment],
@@ -49,17 +69,32 @@ fn Stitcher.content(self, fragment: Size) -> Content {
 
 fn Stitcher.follow(edit self, link: Link) {
   match link.shape {
-    :join(from, to) => match @content(from) {
-      :single(cell) => if not @continue_cell(cell, to) { _ = @found_cell(to) }
-      :pair(_, _) | :crowd => @add_clump(to, @content(from))
-    }
+    :join(from, to) => @join(link, @content(from), to)
     :split(from, a, b) => match @content(from) {
-      :single(mother) => @divide(mother, a, b)
-      :pair(one, other) => @part(one, other, a, b)
+      :single(mother) => @divide(link, mother, a, b)
+      :pair(one, other) => @part(link, one, other, a, b)
       :crowd => for piece in [a, b] { @leave_crowd(piece) }
     }
-    :merge(a, b, to) => @touch(@content(a), @content(b), to)
+    :merge(a, b, to) => @touch(link, @content(a), @content(b), to)
   }
+}
+
+// What happens inside a crowd has no bearing on any cell.
+fn Stitcher.record(edit self, kind: EventKind, link: Link, take cells: List<CellId>) {
+  if not cells.is_empty() { @stitched.events.push(Event { kind, link, cells }) }
+}
+
+fn Stitcher.join(edit self, link: Link, content: Content, to: Size) {
+  if content is :single(cell) {
+    if not @continue_cell(cell, to) {
+      _ = @found_cell(to)
+      return
+    }
+  } else {
+    @add_clump(to, content)
+  }
+
+  @record(:join, link, content.cells())
 }
 
 fn Stitcher.found_cell(edit self, fragment: Size) -> CellId {
@@ -76,10 +111,11 @@ fn Stitcher.continue_cell(edit self, cell: CellId, fragment: Size) -> Bool {
   true
 }
 
-fn Stitcher.divide(edit self, mother: CellId, a: Size, b: Size) {
+fn Stitcher.divide(edit self, link: Link, mother: CellId, a: Size, b: Size) {
   (first, second) = @stitched.lineage.divide(mother, @fragments[a], @fragments[b])
   @contents[a] = :single(first)
   @contents[b] = :single(second)
+  @record(:division, link, [mother, first, second])
 }
 
 fn Stitcher.add_clump(edit self, fragment: Size, content: Content) {
@@ -87,22 +123,33 @@ fn Stitcher.add_clump(edit self, fragment: Size, content: Content) {
   @stitched.clumps.push(@fragments[fragment])
 }
 
-fn Stitcher.touch(edit self, one: Content, other: Content, clump: Size) {
+fn Stitcher.touch(edit self, link: Link, one: Content, other: Content, clump: Size) {
   for content in [one, other] {
     if content is :single(cell) { @stitched.in_clump.add(cell) }
   }
 
   @add_clump(clump, if (one, other) is (:single(a), :single(b)) { :pair(a, b) } else { :crowd })
+  @record(:touch, link, one.cells() + other.cells())
 }
 
+// How much better one way of matching a pair has to be than the other, for it to be believed.
+const clear_lead = 0.5
+
 // Gives each cell of a pair the piece that suits it better.
-fn Stitcher.part(edit self, one: CellId, other: CellId, a: Size, b: Size) {
+fn Stitcher.part(edit self, link: Link, one: CellId, other: CellId, a: Size, b: Size) {
   straight = @cost_as(one, a) + @cost_as(other, b)
   crossed = @cost_as(one, b) + @cost_as(other, a)
   matches = if crossed < straight { [(one, b), (other, a)] } else { [(one, a), (other, b)] }
+  var is_clear = (straight - crossed).abs() >= clear_lead
+    and matches.all(((cell, piece)) => @cost_as(cell, piece) <= 1.0)
   for (cell, piece) in matches {
-    if not @continue_cell(cell, piece) { @found_from_clump(piece) }
+    if not @continue_cell(cell, piece) {
+      @found_from_clump(piece)
+      is_clear = false
+    }
   }
+
+  @record(if is_clear { :parting } else { :unclear_parting }, link, [one, other])
 }
 
 // This settles a tie, and little else, as a tracker is seldom sure who is who after a touch.

@@ -1,0 +1,154 @@
+// Picks out the joins that someone should check by eye.
+import ./film { Film, Sighting }
+import ./fragments { Fragment }
+import ./lineage { Cell, CellId }
+import ./links { gap }
+import ./motion { Motion, quantile }
+import ./stitch { Event, EventKind, Stitched }
+
+pub table Reason | text: Str {
+  rival          | "another match is nearly as good"
+  far            | "it moved a long way"
+  shrank         | "it shrank, and may have divided"
+  swelled        | "it swelled, and may be touching another cell"
+  edge           | "it's at the edge, where another cell could have come in"
+  swapped        | "the two cells may be mixed up"
+  uneven         | "the daughters are very uneven"
+  brief          | "the mother or a daughter was hardly seen"
+  maybe_clump    | "the mother may be several cells"
+}
+
+pub data Doubt {
+  kind: EventKind,
+  from: List<Text>,  // The tracks before and after.
+  to: List<Text>,
+  before: Sighting,  // The earliest of the sightings that were joined, and the latest.
+  after: Sighting,
+  cells: List<CellId>,  // Those whose lives would change if it were wrong.
+  reasons: List<Reason>,
+}
+
+const close_margin = 0.4
+const doubtful_misfit = 0.7
+const uneven_ratio = 2.0
+const few_sightings = 3
+
+type Reviewer {
+  film: read Film,
+  motion: Motion,
+  fragments: [Fragment],
+  stitched: read Stitched,
+  largest_mother: F64?,
+  swollen: Set<CellId> = Set(),  // The cells that may have picked up another, so far.
+}
+
+// Returns the doubts in order of frame.
+pub fn find(film: Film, motion: Motion, fragments: [Fragment], stitched: Stitched) -> List<Doubt> {
+  largest_mother = largest_ordinary_mother(stitched.lineage.cells)
+  var reviewer = Reviewer { film, motion, fragments, stitched, largest_mother }
+  var doubts = List<Doubt>()
+  for event in stitched.events {
+    if reviewer.review(event) is some(doubt) { doubts.push(doubt) }
+  }
+
+  doubts.sort_by_int(doubt => doubt.after.frame)
+  doubts
+}
+
+fn Reviewer.review(edit self, event: Event) -> Doubt? {
+  sources = event.link.shape.sources().map(id => @fragments[id])
+  targets = event.link.shape.targets().map(id => @fragments[id])
+  var reasons = @doubts_of_fit(event, sources, targets)
+  if reasons.has(:swelled) { @swollen.extend(event.cells) }
+  if event.kind == :unclear_parting { reasons.push(:swapped) }
+  if event.kind == :division { reasons.append(@doubts_of_division(event.cells)) }
+  if reasons.is_empty() { return none }
+
+  Doubt {
+    kind: event.kind,
+    from: sources.map(fragment => fragment.track.name),
+    to: targets.map(fragment => fragment.track.name),
+    before: sources.map(fragment => fragment.last()).min_by(one => one.frame)
+      else panic("no source"),
+    after: targets.map(fragment => fragment.first()).max_by(one => one.frame)
+      else panic("no target"),
+    cells: event.cells,
+    reasons,
+  }
+}
+
+fn Reviewer.doubts_of_fit(
+  self,
+  event: Event,
+  sources: [Fragment],
+  targets: [Fragment],
+) -> List<Reason> {
+  // Where the tracker kept its number, it's trusted up to the limits.
+  keeps_number = (sources, targets) is ([from], [to]) and from.track.name == to.track.name
+  tolerance = if keeps_number { 1.0 } else { doubtful_misfit }
+  is_unbroken = keeps_number and gap(sources[0], targets[0]) == 0
+
+  var reasons = List<Reason>()
+  if event.link.margin is some(margin) and margin < close_margin { reasons.push(:rival) }
+  if event.link.misfit.place > tolerance { reasons.push(:far) }
+  if event.link.misfit.size > tolerance {
+    has_grown = targets.sum(to => to.first().blob.area) > sources.sum(from => from.last().blob.area)
+    reasons.push(if has_grown { :swelled } else { :shrank })
+  }
+
+  if not is_unbroken
+      and targets.any(to => @film.picture.is_at_edge(to.first().blob, @motion.max_step)) {
+    reasons.push(:edge)
+  }
+
+  reasons
+}
+
+fn Reviewer.doubts_of_division(self, ids: [CellId]) -> List<Reason> {
+  cells = @stitched.lineage.cells
+  (mother, first, second) = (cells[ids[0]], cells[ids[1]], cells[ids[2]])
+
+  var reasons = List<Reason>()
+  if first.first().blob.size_ratio(second.first().blob) > uneven_ratio { reasons.push(:uneven) }
+  if @is_hardly_seen_at_end(mother)
+      or @is_hardly_seen_at_start(first)
+      or @is_hardly_seen_at_start(second) {
+    reasons.push(:brief)
+  }
+
+  is_outsized = @largest_mother is some(largest) and mother.last().blob.area > largest
+  if is_outsized or @swollen.has(ids[0]) or @stitched.from_clump.has(ids[0]) {
+    reasons.push(:maybe_clump)
+  }
+
+  reasons
+}
+
+// A tracker may split one cell in two for a frame, and so may a cell that falls apart as it dies.
+// It's no fault of a cell's if the film is cut off.
+fn Reviewer.is_hardly_seen_at_start(self, cell: Cell) -> Bool {
+  cell.last().frame < @film.last_frame and @are_sparse(cell.sightings().first_items(few_sightings))
+}
+
+fn Reviewer.is_hardly_seen_at_end(self, cell: Cell) -> Bool {
+  cell.first().frame > @film.first_frame and @are_sparse(cell.sightings().last_items(few_sightings))
+}
+
+// Whether there are too few, or they're spread over more frames than one gap explains.
+fn Reviewer.are_sparse(self, sightings: [Sighting]) -> Bool {
+  sightings.size < few_sightings
+    or sightings[few_sightings - 1].frame - sightings[0].frame >= few_sightings + @motion.max_gap
+}
+
+const fewest_mothers_to_compare = 5
+const least_outsized_ratio = 1.3
+
+// Cells that were touching from their first sighting can only be told from a mother by their size.
+// This is Tukey's fence for outliers, which is kept from closing in on very uniform mothers.
+fn largest_ordinary_mother(cells: [Cell]) -> F64? {
+  areas = cells.filter_map(cell => cell.daughters.map(_ => cell.last().blob.area))
+  if areas.size < fewest_mothers_to_compare { return none }
+  (low, middle, high) =
+    (try quantile(areas, 0.25), try quantile(areas, 0.5), try quantile(areas, 0.75))
+  max(high + 1.5 * (high - low), least_outsized_ratio * middle)
+}

@@ -1,0 +1,75 @@
+import ./scenes { analysis_of, still }
+
+// Each doubt's kind and reasons.
+fn doubted(rows: [Text]) -> List<Text> {
+  analysis_of(rows).doubts
+    .map(doubt => "{doubt.kind.text}: {doubt.reasons.map(reason => reason.name).join(" ")}")
+}
+
+const lost_cell = still("a", 0, 9, 50, 50, 100)
+const mother = still("m", 0, 9, 50, 50, 200)
+const daughters = still("p", 10, 20, 44, 50, 100) + still("q", 10, 20, 56, 50, 100)
+
+test "a close join and a clean division raise no doubt" {
+  expect doubted([lost_cell, still("b", 12, 20, 52, 50, 105)]).is_empty()
+  expect doubted([mother, daughters]).is_empty()
+}
+
+test "a join is doubtful if another would do as well" {
+  expect doubted([lost_cell, still("b", 12, 20, 47, 50, 100), still("c", 12, 20, 53, 50, 100)])
+    == ["join: rival"]
+}
+
+test "a change in size is doubtful sooner under a new number than under the same one" {
+  expect doubted([lost_cell, still("b", 10, 20, 50, 50, 140)]) == ["join: swelled"]
+  expect doubted([lost_cell, still("a", 10, 20, 50, 50, 140)]).is_empty()
+}
+
+test "a track that halves or leaps under its own number is doubtful" {
+  expect doubted([mother, still("m", 10, 20, 47, 50, 100)]) == ["join: shrank"]
+  expect doubted([lost_cell, still("a", 10, 20, 90, 50, 100)]) == ["join: far"]
+}
+
+test "a cell that's found again at the edge may be another" {
+  expect doubted([still("a", 0, 9, 3, 50, 100), still(each("a", "b"), 12, 20, 3, 50, 100)])
+    == ["join: edge"]
+}
+
+test "uneven or fleeting daughters are doubtful" {
+  expect doubted([mother, still("p", 10, 20, 47, 50, 140), still("q", 10, 20, 57, 50, 60)])
+    == ["division: uneven"]
+  expect doubted([mother, still("p", 10, 20, 44, 50, 100), still("q", 10, 11, 56, 50, 100)])
+    == ["division: brief"]
+}
+
+test "a cell that's split in two for one frame is a doubtful division" {
+  split = still("p", 10, 10, 44, 50, 100) + still("q", 10, 10, 56, 50, 100)
+  expect doubted([mother, split, still("n", 11, 20, 50, 50, 200)]) == ["division: brief"]
+}
+
+test "a mother that swelled may be a clump" {
+  expect doubted([still("m", 0, 4, 50, 50, 100), still("m", 5, 9, 50, 50, 200), daughters])
+    == ["join: swelled", "division: maybe_clump"]
+}
+
+test "a mother that's much larger than the others may be a clump" {
+  var rows = List<Text>()
+  for i, area in [200, 190, 210, 200, 205, 300] {
+    y = 25 + 30 * i
+    rows.push(still("m{i}", 0, 9, 50, y, area))
+    rows.push(still("p{i}", 10, 20, 44, y, area / 2) + still("q{i}", 10, 20, 56, y, area / 2))
+  }
+
+  expect doubted(rows) == ["division: maybe_clump"]
+  expect analysis_of(rows).doubts[0].from == ["m5"]
+}
+
+test "look-alikes may be mixed up after a long touch, but not after a short one" {
+  last = each(11, 49)
+  rows = [
+    still("a", 0, 9, 44, 50, 100) + still("b", 0, 9, 56, 50, 100),
+    still("c", 10, last, 50, 50, 200),
+    still("d", last + 1, 60, 44, 50, 100) + still("e", last + 1, 60, 56, 50, 100),
+  ]
+  expect doubted(rows).join("") == if last == 11 { "" } else { "parting: swapped" }
+}
