@@ -2,19 +2,27 @@
 import ./doubts { Doubt }
 import ./film { Film, Sighting }
 import ./fragments
+import ./generations { Timing }
 import ./lineage { Cell, CellId }
 import ./links
 import ./motion { Limits, Motion }
 import ./stitch { Stitched }
 
-pub data Analysis { film: Film, motion: Motion, stitched: Stitched, doubts: List<Doubt> }
+pub data Analysis {
+  film: Film,
+  motion: Motion,
+  stitched: Stitched,
+  doubts: List<Doubt>,
+  timings: List<Timing>,
+}
 
 pub fn analyze(take film: Film, limits: Limits) -> Analysis {
   measured = motion.measure(film, limits)
   pieces = fragments.cut(film, measured)
   stitched = stitch.stitch(pieces, links.find(pieces, measured), measured)
   doubtful = doubts.find(film, measured, pieces, stitched)
-  Analysis { film, motion: measured, stitched, doubts: doubtful }
+  timings = generations.find(stitched.lineage, doubtful, limits.max_division_gap)
+  Analysis { film, motion: measured, stitched, doubts: doubtful, timings }
 }
 
 pub fn Analysis.cells(self) -> [Cell] { @stitched.lineage.cells }

@@ -18,6 +18,8 @@ data Options {
   max_gap: Frame = 3,           // the most frames in a row that a cell may be missing from
   max_step: Length?,            // the farthest that a cell moves in one frame (default: measured)
   max_size_ratio: Ratio = 1.5,  // how many times larger or smaller a cell may be after a gap
+  // the most missed frames at a division that still counts as observed
+  max_division_gap: Frame = 0,
 }
 
 Options is cli.Cli { file as "FILE" }
@@ -41,6 +43,7 @@ fn main() -> u8 {
     max_gap: options.max_gap,
     max_step: options.max_step,
     max_size_ratio: options.max_size_ratio,
+    max_division_gap: options.max_division_gap,
   }
 
   output = report.text(analysis.analyze(recording, limits))

@@ -10,6 +10,7 @@ pub data Limits {
   max_gap: Frame = 3,        // The most frames in a row that a cell may be missing from.
   max_step: Length? = none,  // If it's none, it's measured.
   max_size_ratio: Ratio = 1.5,
+  max_division_gap: Frame = 0,  // The most frames that an observed division may have missed.
 }
 
 pub data Motion {

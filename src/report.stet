@@ -1,10 +1,13 @@
 // The report that a person reads.
+import unicode
 import ./analysis { Analysis }
 import ./doubts { Doubt }
+import ./generations { Generation, Omission }
 import ./lineage { CellId }
+import ./motion { quantile }
 
 pub fn text(analysis: Analysis) -> Text {
-  [summary(analysis), trees(analysis), doubt_list(analysis)].join("\n")
+  [summary(analysis), trees(analysis), generation_times(analysis), doubt_list(analysis)].join("\n")
 }
 
 fn summary(analysis: Analysis) -> Text {
@@ -46,21 +49,58 @@ fn tree(analysis: Analysis, founder: CellId) -> Text {
   output
 }
 
-// People count cells from 1.
-pub fn cell_number(id: CellId) -> Int { id + 1 }
+// People count cells and doubts from 1.
+pub fn number(position: Size) -> Text { "{position + 1}" }
+
+// Six places are enough, and hide the noise in a difference such as 0.3 - 0.1.
+pub fn decimal(value: F64) -> Text { value.round_to(6).without_exponent() }
 
 fn describe_cell(analysis: Analysis, id: CellId) -> Text {
   cell = analysis.cells()[id]
   frames = "frames {cell.first().frame}-{cell.last().frame}"
   story = "{analysis.origin(id).text}, {analysis.fate(id).text}"
-  "cell {cell_number(id)}: {frames}, track {cell.track_names().join(" > ")}, {story}"
+  "cell {number(id)}: {frames}, track {cell.track_names().join(" > ")}, {story}"
+}
+
+fn generation_times(analysis: Analysis) -> Text {
+  var rows: List<List<Text>> = [["cell", "time", "at least", "at most", "fit for a figure"]]
+  var fit = List<F64>()
+  for id, timing in analysis.timings {
+    :timed(generation) = timing else continue
+    times = [generation.duration(), generation.at_least(), generation.at_most()]
+    rows.push([number(id)] + times.map(time => decimal(time)) + [verdict(generation)])
+    if generation.is_fit() { fit.push(generation.duration()) }
+  }
+
+  var output = "Generation times\n"
+  if rows.size > 1 {
+    output.add(unicode.format_table(rows, [:right, :right, :right, :right]))
+  }
+
+  output.add("Fit for a figure: {fit.size} of {rows.size - 1}")
+  if quantile(fit, 0.5) is some(median) { output.add(", with a median of {decimal(median)}") }
+  output.add(".\n")
+
+  for omission in Omission.all {
+    count = analysis.timings.count(timing => timing == :omitted(omission))
+    if count > 0 {
+      output.add("No time for {count.with_noun("cell", "cells")}: {omission.text}.\n")
+    }
+  }
+
+  output
+}
+
+fn verdict(generation: Generation) -> Text {
+  if generation.is_fit() { return "yes" }
+  "no, see doubt {generation.doubts.map(index => number(index)).join(", ")}"
 }
 
 fn doubt_list(analysis: Analysis) -> Text {
   if analysis.doubts.is_empty() { return "Doubtful joins: none\n" }
   var output = "Doubtful joins, to check by eye\n"
   for index, doubt in analysis.doubts {
-    output.add("doubt {index + 1}: {describe_doubt(doubt)}\n")
+    output.add("doubt {number(index)}: {describe_doubt(doubt)}\n")
     for reason in doubt.reasons { output.add("  - {reason.text}\n") }
   }
 
@@ -71,6 +111,6 @@ fn describe_doubt(doubt: Doubt) -> Text {
   frames = "frames {doubt.before.frame}-{doubt.after.frame}"
   place = "({doubt.after.blob.x.to_fixed(1)}, {doubt.after.blob.y.to_fixed(1)})"
   tracks = "track {doubt.from.join(" + ")} > {doubt.to.join(" + ")}"
-  cells = doubt.cells.map(id => "{cell_number(id)}").join(", ")
+  cells = doubt.cells.map(id => number(id)).join(", ")
   "{frames} at {place}, {tracks}, {doubt.kind.text} of cell {cells}"
 }

@@ -22,3 +22,25 @@ test "a doubt says where to look, and why" {
 
     """
 }
+
+test "a time is shown with its bounds and its verdict" {
+  area = each(100, 140)
+  rows = [grandmother, middle("b", 10, 19), still("f", 20, 29, 43, 50, area), aunt, granddaughters]
+  (verdict_text, total) = if area == 100 {
+    ("yes", "1 of 1, with a median of 200")
+  } else {
+    ("no, see doubt 1, 2", "0 of 1")
+  }
+
+  expect generation_times(analysis_of(rows)) == """
+    Generation times
+    cell  time  at least  at most  fit for a figure
+       2   200       190      210  {verdict_text}
+    Fit for a figure: {total}.
+    No time for 1 cell: birth not seen.
+    No time for 3 cells: no division seen.
+
+    """
+}
+
+expect decimal(0.3 - 0.1) == "0.2"

@@ -1,0 +1,102 @@
+// Generation times, and which of them are fit for a figure.
+import ./doubts { Doubt }
+import ./film { Frame, Sighting }
+import ./lineage { Cell, CellId, Lineage }
+
+// A division is dated by `after`, the first sighting of either daughter. It took place some time
+// after `before`, the mother's last.
+pub data Division { before: Sighting, after: Sighting }
+
+// `doubts` has the positions of the doubts that concern the cell.
+pub data Generation { birth: Division, division: Division, doubts: List<Size> }
+
+pub fn Generation.duration(self) -> F64 { @division.after.time - @birth.after.time }
+
+pub fn Generation.at_least(self) -> F64 { @division.before.time - @birth.after.time }
+
+pub fn Generation.at_most(self) -> F64 { @division.after.time - @birth.before.time }
+
+pub fn Generation.is_fit(self) -> Bool { @doubts.is_empty() }
+
+pub table Omission | text: Str {
+  no_birth         | "birth not seen"
+  no_division      | "no division seen"
+  birth_in_gap     | "born while out of sight"
+  division_in_gap  | "divided while out of sight"
+}
+
+pub type Timing = timed(Generation) | omitted(Omission)
+
+// The cell divided, and at most `max_missed` frames went by before both daughters were in sight.
+spec fn was_seen_dividing(cells: [Cell], id: Int, max_missed: Int) -> Bool {
+  0 <= id < cells.size
+    and cells[id].daughters is some((a, b))
+    and a < cells.size
+    and b < cells.size
+    and cells[a].first().frame <= cells[id].last().frame + 1 + max_missed
+    and cells[b].first().frame <= cells[id].last().frame + 1 + max_missed
+}
+
+// Returns a Timing for each cell.
+pub fn find(lineage: Lineage, doubts: [Doubt], max_missed: Frame) -> List<Timing> {
+  claim result.size == lineage.cells.size
+
+  // There's a time exactly when both the birth and the division were observed.
+  claim every id, cell in lineage.cells {
+    (result[id] is :timed(_))
+      == (cell.mother is some(mother)
+        and was_seen_dividing(lineage.cells, mother, max_missed)
+        and was_seen_dividing(lineage.cells, id, max_missed))
+  }
+
+  // It's fit exactly when no doubt names the cell.
+  claim every id, timing in result {
+    if timing is :timed(generation) {
+      generation.is_fit() == every doubt in doubts { not doubt.cells.has(id) }
+    }
+  }
+
+  // It lasts a frame or more, and covers all of the time for which the cell was seen.
+  claim every id, timing in result {
+    if timing is :timed(generation) {
+      generation.birth.after.frame
+        <= lineage.cells[id].first().frame
+        <= lineage.cells[id].last().frame
+        < generation.division.after.frame
+    }
+  }
+
+  by_cell = doubts_by_cell(doubts, lineage.cells.size)
+  List.filled_by(lineage.cells.size, id => timing_of(lineage, id, by_cell[id], max_missed))
+}
+
+fn doubts_by_cell(doubts: [Doubt], cell_count: Size) -> List<List<Size>> {
+  claim result.size == cell_count
+  claim every id, found in result {
+    found.is_empty() == every doubt in doubts { not doubt.cells.has(id) }
+  }
+
+  var by_cell = List.filled(cell_count, List<Size>())
+  for index, doubt in doubts {
+    for cell in doubt.cells { by_cell[cell].push(index) }
+  }
+
+  by_cell
+}
+
+fn timing_of(lineage: Lineage, id: CellId, doubts: [Size], max_missed: Frame) -> Timing {
+  mother = lineage.cells[id].mother else return :omitted(:no_birth)
+  if lineage.cells[id].daughters is none { return :omitted(:no_division) }
+  birth = observed_division(lineage, mother, max_missed) else return :omitted(:birth_in_gap)
+  division = observed_division(lineage, id, max_missed) else return :omitted(:division_in_gap)
+  :timed(Generation { birth, division, doubts: copy doubts })
+}
+
+fn observed_division(lineage: Lineage, mother: CellId, max_missed: Frame) -> Division? {
+  (a, b) = try lineage.cells[mother].daughters
+  before = lineage.cells[mother].last()
+  (one, other) = (lineage.cells[a].first(), lineage.cells[b].first())
+  missed = max(one.frame, other.frame) - before.frame - 1
+  if missed > max_missed { return none }
+  Division { before, after: if other.frame < one.frame { other } else { one } }
+}

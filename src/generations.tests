@@ -1,0 +1,43 @@
+import ./scenes { analysis_of, aunt, granddaughters, grandmother, middle, still }
+
+// The timing of the cell between the two divisions.
+fn timing_with(life: Text, max_missed: Frame = 0) -> Timing {
+  found = analysis_of([grandmother, life, aunt, granddaughters])
+  id = found.cells().find_where(cell => cell.track_names()[0] == "b") else panic("b is a cell")
+  find(found.stitched.lineage, found.doubts, max_missed)[id]
+}
+
+test "only a cell with both a birth and a division has a time" {
+  found = analysis_of([grandmother, middle("b", 10, 29), aunt, granddaughters])
+  expect found.timings is [:omitted(:no_birth), :timed(time), :omitted(:no_division), _, _]
+    and (time.at_least(), time.duration(), time.at_most()) == (190.0, 200.0, 210.0)
+}
+
+test "a sure join in mid-life leaves a time fit, and a doubtful one doesn't" {
+  expect timing_with(middle("b", 10, 19) + middle("f", 22, 29)) is :timed(sure) and sure.is_fit()
+  expect timing_with(middle("b", 10, 19) + still("f", 20, 29, 43, 50, 140)) is :timed(unsure)
+    and unsure.doubts == [0, 1]  // It swelled, so its division is in doubt too.
+}
+
+test "a doubt about either division makes the time unfit" {
+  (at_birth, at_end) = each((45, 55), (100, 25))
+  found = analysis_of([
+    grandmother,
+    still("b", 10, 15, 43, 50, at_birth) + still("b", 16, 20, 43, 50, 67) + middle("b", 21, 29),
+    aunt,
+    still("d", 30, 40, 43, 46, 55) + still("e", 30, 40, 43, 52, at_end),
+  ])
+  expect found.doubts.map(doubt => doubt.kind) == [:division]
+  expect found.timings[1] is :timed(time) and time.doubts == [0]
+}
+
+test "there's no time if the birth or the division fell in a gap" {
+  expect timing_with(middle("b", 11, 29)) == :omitted(:birth_in_gap)
+  expect timing_with(middle("b", 10, 28)) == :omitted(:division_in_gap)
+}
+
+test "the user may count a division in a short gap, and the bounds widen" {
+  expect timing_with(middle("b", 11, 28), max_missed: 1) is :timed(time)
+    and (time.at_least(), time.duration(), time.at_most()) == (180.0, 200.0, 210.0)
+  expect timing_with(middle("b", 10, 27), max_missed: 1) == :omitted(:division_in_gap)
+}
