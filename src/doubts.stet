@@ -39,7 +39,8 @@ type Reviewer {
   fragments: [Fragment],
   stitched: read Stitched,
   largest_mother: F64?,
-  swollen: Set<CellId> = Set(),  // The cells that may have picked up another, so far.
+  swollen: Set<CellId> = Set(),         // The cells that may have picked up another, so far.
+  parted_at: Map<CellId, Int> = Map(),  // The frame in which each last came out of a pair.
 }
 
 // Returns the doubts in order of frame.
@@ -60,6 +61,10 @@ fn Reviewer.review(edit self, event: Event) -> Doubt? {
   targets = event.link.shape.targets().map(id => @fragments[id])
   var reasons = @doubts_of_fit(event, sources, targets)
   if reasons.has(:swelled) { @swollen.extend(event.cells) }
+  if event.kind is :parting | :unclear_parting {
+    for cell in event.cells { @parted_at[cell] = targets[0].first().frame }
+  }
+
   if event.kind == :unclear_parting { reasons.push(:swapped) }
   if event.kind == :division { reasons.append(@doubts_of_division(event.cells)) }
   if reasons.is_empty() { return none }
@@ -116,12 +121,26 @@ fn Reviewer.doubts_of_division(self, ids: [CellId]) -> List<Reason> {
     reasons.push(:brief)
   }
 
-  is_outsized = @largest_mother is some(largest) and mother.last().blob.area > largest
-  if is_outsized or @swollen.has(ids[0]) or @stitched.from_clump.has(ids[0]) {
-    reasons.push(:maybe_clump)
-  }
-
+  if @may_be_clump(ids[0]) { reasons.push(:maybe_clump) }
   reasons
+}
+
+// Most cells that touch have parted again within this many frames.
+const usual_touch = 8
+
+// Whether what looks like this mother's division could be a clump that comes apart.
+fn Reviewer.may_be_clump(self, id: CellId) -> Bool {
+  mother = @stitched.lineage.cells[id]
+  is_outsized = @largest_mother is some(largest) and mother.last().blob.area > largest
+  is_recent = @unwatched_until(id) is some(frame) and mother.last().frame - frame < usual_touch
+  is_outsized or is_recent or @swollen.has(id) or @stitched.from_clump.has(id)
+}
+
+// The last time that the cell came out of a pair, or out of nowhere.
+fn Reviewer.unwatched_until(self, id: CellId) -> Int? {
+  cell = @stitched.lineage.cells[id]
+  has_turned_up = cell.mother is none and cell.first().frame > @film.first_frame
+  @parted_at.get(id) else if has_turned_up { cell.first().frame } else { none }
 }
 
 // A tracker may split one cell in two for a frame, and so may a cell that falls apart as it dies.

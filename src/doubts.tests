@@ -73,3 +73,19 @@ test "look-alikes may be mixed up after a long touch, but not after a short one"
   ]
   expect doubted(rows).join("") == if last == 11 { "" } else { "parting: swapped" }
 }
+
+test "something that turns up and soon splits may be a clump" {
+  bystander = still("z", 0, 20, 150, 150, 100)
+  expect doubted([bystander, still("m", 5, 9, 50, 50, 200), daughters]) == ["division: maybe_clump"]
+  expect doubted([bystander, still("m", 1, 9, 50, 50, 200), daughters]).is_empty()
+}
+
+test "a cell that splits soon after a touch may have divided during it" {
+  rows = [
+    still("m", 0, 2, 50, 50, 200) + still("a", 0, 2, 50, 64, 100),
+    still("c", 3, 5, 50, 55, 300),
+    still("n", 6, 9, 50, 50, 200) + still("b", 6, 20, 50, 64, 100),
+    daughters,
+  ]
+  expect doubted(rows) == ["division: maybe_clump"]
+}

@@ -2,16 +2,20 @@
 import cli
 import io
 import system
-import ./analysis
+import ./analysis { Analysis }
 import ./film { Frame }
 import ./motion { Limits, Ratio }
 import ./picture { Length, Picture }
 import ./report
+import ./tables
+
+type Output = report | cells | times | doubts | sightings
 
 // Stitches broken cell tracks into family trees. FILE is a CSV with the columns frame, track, x, y
 // and area, and perhaps time. With no FILE, it reads standard input.
 data Options {
   file: cli.FileOrDash?,
+  print: Output = :report,      // a report to read, or one table as CSV
   width: Length,                // the picture's width, in the units of x
   height: Length,               // the picture's height, in the units of y
   interval: Length = 1.0,       // the time between frames, if there's no time column
@@ -22,7 +26,17 @@ data Options {
   max_division_gap: Frame = 0,
 }
 
-Options is cli.Cli { file as "FILE" }
+Options is cli.Cli { file as "FILE", print as "-p --print" }
+
+fn render(found: Analysis, output: Output) -> Text {
+  match output {
+    :report => report.text(found)
+    :cells => tables.cells(found)
+    :times => tables.times(found)
+    :doubts => tables.doubts(found)
+    :sightings => tables.sightings(found)
+  }
+}
 
 fn report_error(exit_code: u8, message: Str) -> u8 {
   io.report(exit_code, "celltrees: {system.unquoted_line(message)}")
@@ -46,7 +60,7 @@ fn main() -> u8 {
     max_division_gap: options.max_division_gap,
   }
 
-  output = report.text(analysis.analyze(recording, limits))
+  output = render(analysis.analyze(recording, limits), options.print)
   io.with_stdout(add => add(output)) catch e {
     return report_error(3, "the output is incomplete: {e.text()}")
   }

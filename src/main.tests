@@ -1,5 +1,6 @@
 // These tests run the real main on a simulated machine.
 import server/scenarios { CommandResult, run_command }
+import ./scenes { aunt, granddaughters, grandmother, middle }
 
 const one_cell = "frame,track,x,y,area\n0,a,50,50,100\n1,a,51,50,100\n"
 const picture_size = "--width 200 --height 200"
@@ -35,5 +36,27 @@ test "each limit decides whether a fragment is joined" with scenarios {
     for limit in ["--max-gap 1", "--max-step 2", "--max-size-ratio 1.1"] {
       expect run_command("{picture_size} {limit}", input: input).stdout.contains("2 cells")
     }
+  })
+}
+
+test "each table can be printed" with scenarios {
+  (name, header) = each(
+    ("cells", "cell,mother,"),
+    ("times", "cell,born,"),
+    ("doubts", "doubt,kind,"),
+    ("sightings", "cell,frame,"),
+  )
+  with_tool(() => {
+    expect run_command("in.csv {picture_size} --print {name}").stdout.starts_with(header)
+  })
+}
+
+test "a division in a gap is timed only if the user allows it" with scenarios {
+  input = scenes.csv_of([grandmother, middle("b", 10, 28), aunt, granddaughters])
+  command = "{picture_size} --interval 2.5 --print times"
+  with_tool(() => {
+    expect run_command(command, input: input).stdout.lines()[1..].is_empty()
+    expect run_command("{command} --max-division-gap 1", input: input).stdout.lines()[1..]
+      == ["2,25,75,50,45,52.5,yes,"]
   })
 }

@@ -1,0 +1,63 @@
+// Compares the times that are called fit, in simulated cultures, with what really happened.
+import ./analysis { Analysis }
+import ./culture { Conditions, Recording }
+import ./film
+import ./generations { Generation }
+import ./motion { Limits }
+import ./picture { Picture }
+
+// `lived` counts the cells that were born and divided during the film, in view or not.
+data Score { lived: Int = 0, fit: Int = 0, right: Int = 0 }
+
+// Both ends have to be right to the frame.
+fn is_right(recording: Recording, found: Analysis, id: Size, generation: Generation) -> Bool {
+  start = found.cells()[id].fragments[0]
+  some([real]) = recording.truth.get((start.first().frame, start.track.name)) else return false
+  life = recording.lives[real]
+  not life.is_doomed
+    and (life.born, life.ends) == (generation.birth.after.frame, generation.division.after.frame)
+}
+
+fn score(conditions: Conditions) -> Score {
+  var total = Score {}
+  for seed in 0..10 {
+    recording = culture.record(seed, conditions)
+    picture = Picture { width: conditions.side, height: conditions.side }
+    found = analysis.analyze(film.parse(recording.csv, picture, 1.0), Limits {})
+    total.lived += recording.lives.count(life => {
+      life.mother is not none and not life.is_doomed and life.ends < conditions.frames
+    })
+
+    for id, timing in found.timings {
+      :timed(generation) = timing else continue
+      if not generation.is_fit() { continue }
+      total.fit += 1
+      if is_right(recording, found, id, generation) { total.right += 1 }
+    }
+  }
+
+  total
+}
+
+// The first share keeps the program from being safe by calling nothing fit.
+fn expect_percent(conditions: Conditions, fit_of_lived: Int, right_of_fit: Int) {
+  total = score(conditions)
+  expect 100 * total.fit >= fit_of_lived * total.lived
+  expect 100 * total.right >= right_of_fit * total.fit
+}
+
+test "a sparse culture" { expect_percent(Conditions {}, 50, 99) }
+
+test "quick cells" { expect_percent(Conditions { wander: 3.0 }, 30, 98) }
+
+test "cells that keep their course" {
+  expect_percent(Conditions { wander: 1.2, persistence: 0.8 }, 40, 99)
+}
+
+test "a noisy tracker" {
+  expect_percent(Conditions { miss_rate: 0.1, size_noise: 0.1 }, 20, 99)
+}
+
+test "a crowded culture" {
+  expect_percent(Conditions { side: 300.0, wander: 2.5 }, 15, 96)
+}

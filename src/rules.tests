@@ -1,0 +1,143 @@
+// Checks the rules in NOTES.md on the printed tables, for films that make no sense at all.
+import csv
+import ./analysis
+import ./motion { Limits }
+import ./scenes { film_of, still }
+import ./tables
+import ./picture
+import ./film
+import ./report
+
+// With few values, things often share a number, a frame or a place, and sizes often add up.
+type Few = Int where 0 <= it < 4
+type Name = Int where 0 <= it < 16
+data Stint { track: Name, wait: Few, length: Few, place: Few, size: Few, overlaps: Bool }
+
+fn rows_of(stints: [Stint]) -> List<Text> {
+  var rows = List<Text>(), seen = Set<(Int, Int)>(), start = 0, end = -1
+  for stint in stints {
+    if not stint.overlaps { start = end + 1 + stint.wait / 3 }
+    end = start + stint.length
+    for frame in start..=end {
+      if seen.has((stint.track, frame)) { continue }  // The reader refuses these.
+      seen.add((stint.track, frame))
+      area = [100, 200, 100, 300][stint.size]
+      rows.push(still("{stint.track}", frame, frame, 50 + 3 * stint.place, 50, area))
+    }
+  }
+
+  rows
+}
+
+data CellRow { cell: Int, mother: Int?, daughters: Text, first_frame: Int, last_frame: Int }
+data TimeRow { cell: Int, time: Int, at_least: Int, at_most: Int, fit: Text }
+data DoubtRow { cells: Text }
+data SightingRow { cell: Int?, frame: Int, track: Text, x: Int, y: Int, area: Int }
+
+CellRow is csv.Csv
+TimeRow is csv.Csv
+DoubtRow is csv.Csv
+SightingRow is csv.Csv
+
+fn expect_rules(rows: [Text]) {
+  found = analysis.analyze(film_of(rows), Limits {})
+  cells = csv.decode<CellRow>(tables.cells(found), ',')
+  expect_families(cells)
+  expect_sightings(rows, csv.decode<SightingRow>(tables.sightings(found), ','))
+  expect_times(
+    cells,
+    csv.decode<TimeRow>(tables.times(found), ','),
+    csv.decode<DoubtRow>(tables.doubts(found), ','),
+  )
+}
+
+fn expect_families(cells: [CellRow]) {
+  for row in cells {
+    daughters = cells.filter(other => other.mother == row.cell)
+    expect daughters.size is 0 | 2
+    expect row.daughters == daughters.map(daughter => "{daughter.cell}").join(" ")
+    expect daughters.all(daughter => daughter.first_frame > row.last_frame)
+  }
+}
+
+fn expect_sightings(rows: [Text], printed: [SightingRow]) {
+  expect printed.map(row => "{row.frame},{row.track},{row.x},{row.y},{row.area}\n").sorted()
+    == rows.sorted()
+
+  by_cell = printed.filter(row => row.cell is not none).group_by(row => row.cell)
+  for _, own in by_cell {
+    names = Set.of(own.map(row => row.track))
+    frames = printed.filter(row => names.has(row.track)).map(row => row.frame)
+    expect Set.of(frames).size == frames.size
+  }
+}
+
+fn expect_times(cells: [CellRow], times: [TimeRow], doubts: [DoubtRow]) {
+  seen_dividing = cells
+    .filter(row => {
+      cells.count(other => other.mother == row.cell and other.first_frame == row.last_frame + 1)
+        == 2
+    })
+    .map(row => row.cell)
+  timed = cells.filter(row => {
+    seen_dividing.has(row.cell) and row.mother is some(mother) and seen_dividing.has(mother)
+  })
+
+  expect times.map(row => (row.cell, row.time))
+    == timed.map(row => (row.cell, 10 * (row.last_frame + 1 - row.first_frame)))
+  for row in times {
+    expect (row.at_least, row.at_most) == (row.time - 10, row.time + 10)
+    expect (row.fit == "no") == doubts.any(doubt => doubt.cells.words().has("{row.cell}"))
+  }
+}
+
+test "the rules hold for any jumble of tracks" (first: Stint, rest: List<Stint>) {
+  expect_rules(rows_of([first] + rest))
+}
+
+test "the order of the rows makes no difference" (first: Stint, rest: List<Stint>) {
+  rows = rows_of([first] + rest)
+  expect tables.sightings(scenes.analysis_of(rows))
+    == tables.sightings(scenes.analysis_of(rows.reversed()))
+}
+
+// Random stints seldom make two divisions in a row, so this damages a family that has them.
+test "the rules hold for a family with sightings missing and strays added" (
+  missing: List<u8>,
+  strays: List<Stint>,
+) {
+  family = [scenes.grandmother, scenes.middle("b", 10, 29), scenes.aunt, scenes.granddaughters]
+  var rows = family.join("").lines().map(line => "{line}\n")
+  for at in missing.first_items(20) { _ = rows.remove(Int(at) % rows.size) }
+  expect_rules(rows + rows_of(strays))
+}
+
+table Extreme | text: Str {
+  tiny        | "5e-324"
+  small       | "1e-9"
+  one         | "1"
+  near_one    | "1.4"
+  huge        | "1e15"
+}
+
+test "extreme numbers don't cause a panic" (
+  drawn: List<(Few, Few, Extreme, Extreme)>,
+  step: Extreme?,
+) {
+  var rows = Map<(Int, Int), Text>()
+  rows[(0, 0)] = "0,0,0,0,1\n"
+  for (when, track, place, area) in drawn {
+    frame = [0, 1, 2, 1_000_000_000_000_000][when]
+    rows[(frame, track)] = "{frame},{track},{place.text},0,{area.text}\n"
+  }
+
+  view = picture.Picture { width: 1e15, height: 1e15 }
+  limits = Limits { max_gap: 1_000_000_000_000_000, max_step: as_length(step) }
+  found = analysis.analyze(film.parse(scenes.csv_of(rows.values()), view, 1e15), limits)
+  expect tables.sightings(found).lines().size == rows.size + 1
+  expect report.text(found).contains("Family trees")
+}
+
+fn as_length(step: Extreme?) -> picture.Length? {
+  picture.Length.of(try (try step).text.to_float())
+}

@@ -1,0 +1,104 @@
+// The results as CSV, for a plotting program or a spreadsheet.
+import csv
+import ./analysis { Analysis }
+import ./fragments { Fragment }
+import ./report { decimal, number }
+
+// Track names come from the input, so this is the writer that keeps them from running as formulas.
+fn table_with(columns: [Text]) -> csv.Writer {
+  var writer = csv.Writer.for_people(',', line_ending: :lf)
+  writer.write_row(columns)
+  writer
+}
+
+fn numbers(positions: [Size]) -> Text { positions.map(position => number(position)).join(" ") }
+
+pub fn cells(analysis: Analysis) -> Text {
+  var writer = table_with([
+    "cell", "mother", "daughters", "tracks", "first_frame", "last_frame", "origin", "fate",
+    "why_no_time",
+  ])
+  for id, cell in analysis.cells() {
+    writer.write_row([
+      number(id),
+      cell.mother.map(mother => number(mother)) else "",
+      cell.daughters.map(((a, b)) => numbers([a, b])) else "",
+      cell.track_names().join(" > "),
+      "{cell.first().frame}",
+      "{cell.last().frame}",
+      analysis.origin(id).name,
+      analysis.fate(id).name,
+      if analysis.timings[id] is :omitted(omission) { omission.name } else { "" },
+    ])
+  }
+
+  writer.take_text()
+}
+
+pub fn times(analysis: Analysis) -> Text {
+  var writer =
+    table_with(["cell", "born", "divided", "time", "at_least", "at_most", "fit", "doubts"])
+  for id, timing in analysis.timings {
+    :timed(generation) = timing else continue
+    writer.write_row([
+      number(id),
+      decimal(generation.birth.after.time),
+      decimal(generation.division.after.time),
+      decimal(generation.duration()),
+      decimal(generation.at_least()),
+      decimal(generation.at_most()),
+      if generation.is_fit() { "yes" } else { "no" },
+      numbers(generation.doubts),
+    ])
+  }
+
+  writer.take_text()
+}
+
+pub fn doubts(analysis: Analysis) -> Text {
+  var writer = table_with([
+    "doubt", "kind", "from_frame", "to_frame", "x", "y", "from_tracks", "to_tracks", "cells",
+    "reasons",
+  ])
+  for index, doubt in analysis.doubts {
+    writer.write_row([
+      number(index),
+      doubt.kind.text,
+      "{doubt.before.frame}",
+      "{doubt.after.frame}",
+      decimal(doubt.after.blob.x),
+      decimal(doubt.after.blob.y),
+      doubt.from.join(" + "),
+      doubt.to.join(" + "),
+      numbers(doubt.cells),
+      doubt.reasons.map(reason => reason.text).join("; "),
+    ])
+  }
+
+  writer.take_text()
+}
+
+// Every sighting, cell by cell, and then those of clumps, which have no cell.
+pub fn sightings(analysis: Analysis) -> Text {
+  var writer = table_with(["cell", "frame", "time", "track", "x", "y", "area"])
+  for id, cell in analysis.cells() {
+    for fragment in cell.fragments { write_sightings(edit writer, number(id), fragment) }
+  }
+
+  for clump in analysis.stitched.clumps { write_sightings(edit writer, "", clump) }
+  writer.take_text()
+}
+
+fn write_sightings(edit writer: csv.Writer, cell: Str, fragment: Fragment) {
+  for sighting in fragment.sightings() {
+    writer.write_row([
+      cell,
+      "{sighting.frame}",
+      decimal(sighting.time),
+      fragment.track.name,
+      "{sighting.blob.x}",
+      "{sighting.blob.y}",
+      "{sighting.blob.area}",
+    ])
+  }
+}

@@ -1,0 +1,41 @@
+import ./scenes { analysis_of, aunt, granddaughters, grandmother, middle, still }
+
+// Cell 2 is found again a long way off, and then goes back to its place.
+fn family() -> Analysis {
+  life = middle("b", 10, 19) + still("f", 21, 21, 43, 56, 100) + still("f", 22, 22, 43, 53, 100)
+  analysis_of([grandmother, life + middle("f", 23, 29), aunt, granddaughters])
+}
+
+test "the cells, times and doubts of a family" {
+  expect cells(family()) == """
+    cell,mother,daughters,tracks,first_frame,last_frame,origin,fate,why_no_time
+    1,,2 3,a,0,9,at_start,divided,no_birth
+    2,1,4 5,b > f,10,29,born,divided,
+    3,1,,c,10,40,born,at_end,no_division
+    4,2,,d,30,40,born,at_end,no_division
+    5,2,,e,30,40,born,at_end,no_division
+
+    """
+  expect times(family())
+    == "cell,born,divided,time,at_least,at_most,fit,doubts\n2,100,300,200,190,210,no,1\n"
+  expect doubts(family()) == """
+    doubt,kind,from_frame,to_frame,x,y,from_tracks,to_tracks,cells,reasons
+    1,join,19,21,43,56,b,f,2,it moved a long way
+
+    """
+}
+
+test "each sighting has its cell, a clump has none, and a name can't run as a formula" {
+  rows: List<Text> = [
+    "0,a,44,50,100\n0,=b,56,50,100\n1,c,50,50,200\n2,a,44,50,100\n2,d,56.5,50,100\n",
+  ]
+  expect sightings(analysis_of(rows)) == """
+    cell,frame,time,track,x,y,area
+    1,0,0,a,44,50,100
+    1,2,20,a,44,50,100
+    "2","0","0","'=b","56","50","100"
+    2,2,20,d,56.5,50,100
+    ,1,10,c,50,50,200
+
+    """
+}
