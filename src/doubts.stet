@@ -3,7 +3,8 @@ import ./film { Film, Sighting }
 import ./fragments { Fragment }
 import ./lineage { Cell, CellId }
 import ./links { gap }
-import ./motion { Motion, quantile }
+import ./motion { Motion }
+import ./statistics { quantile }
 import ./stitch { Event, EventKind, Stitched }
 
 pub table Reason | text: Str {
@@ -16,6 +17,7 @@ pub table Reason | text: Str {
   uneven         | "the daughters are very uneven"
   brief          | "the mother or a daughter was hardly seen"
   maybe_clump    | "the mother may be several cells"
+  pause          | "the film paused, so the division is poorly timed"
 }
 
 pub data Doubt {
@@ -122,6 +124,10 @@ fn Reviewer.doubts_of_division(self, ids: [CellId]) -> List<Reason> {
   }
 
   if @may_be_clump(ids[0]) { reasons.push(:maybe_clump) }
+  if [first.first(), second.first()].any(born => @film.is_paused_between(mother.last(), born)) {
+    reasons.push(:pause)
+  }
+
   reasons
 }
 

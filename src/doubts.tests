@@ -1,4 +1,6 @@
 import ./scenes { analysis_of, still }
+import ./picture
+import ./analysis
 
 // Each doubt's kind and reasons.
 fn doubted(rows: [Text]) -> List<Text> {
@@ -88,4 +90,19 @@ test "a cell that splits soon after a touch may have divided during it" {
     daughters,
   ]
   expect doubted(rows) == ["division: maybe_clump"]
+}
+
+test "a division during a pause in the film is doubtful" {
+  (time, reasons) = each((40, 0), (90, 1))
+  text = """
+    frame,time,track,x,y,area
+    0,0,m,50,50,200
+    1,10,m,50,50,200
+    2,20,m,50,50,200
+    3,{time},p,44,50,100
+    3,{time},q,56,50,100
+    """
+  view = picture.Picture { width: 200.0, height: 200.0 }
+  found = analysis.analyze(film.parse(text, view, 1.0), motion.Limits {})
+  expect found.doubts.flat_map(doubt => doubt.reasons) == List.filled(reasons, Reason.pause)
 }

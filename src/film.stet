@@ -1,6 +1,7 @@
 // Reads the tracker's sightings, and gathers them into tracks.
 import csv
 import ./picture { Blob, Picture, largest_number }
+import ./statistics { quantile }
 
 pub type Frame = Int where 0 <= it <= 1_000_000_000_000_000
 
@@ -40,6 +41,7 @@ pub data Film {
   tracks: List<Frozen<Track>>,  // In order of appearance, and then of name.
   first_frame: Frame,
   last_frame: Frame,
+  usual_interval: F64?,  // The median time from one frame to the next, unless no two are in a row.
 }
 
 pub data BadInput { message: Text }
@@ -64,7 +66,25 @@ pub fn parse(text: Str, picture: Picture, interval: F64) -> Film {
     tracks: gather_tracks(rows),
     first_frame: rows[0].sighting.frame,
     last_frame: rows[rows.size - 1].sighting.frame,
+    usual_interval: usual_interval(rows),
   }
+}
+
+// The rows are in order of frame.
+fn usual_interval(rows: [Row]) -> F64? {
+  var intervals = List<F64>()
+  for i in 1..rows.size {
+    (a, b) = (rows[i - 1].sighting, rows[i].sighting)
+    if b.frame == a.frame + 1 { intervals.push(b.time - a.time) }
+  }
+
+  quantile(intervals, 0.5)
+}
+
+// Whether the clock ran for more than twice as long as the frames between the two account for.
+pub fn Film.is_paused_between(self, earlier: Sighting, later: Sighting) -> Bool {
+  @usual_interval is some(interval)
+    and later.time - earlier.time > 2.0 * interval * F64(later.frame - earlier.frame)
 }
 
 fn parse_rows(text: Str, picture: Picture, interval: F64) -> List<Row> {

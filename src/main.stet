@@ -53,6 +53,10 @@ fn main() -> u8 {
     return report_error(1, e.message)
   }
 
+  if recording.usual_interval is none and recording.first_frame < recording.last_frame {
+    io.print_error("celltrees: warning: no two frames are in a row, and frames should count by 1")
+  }
+
   limits = Limits {
     max_gap: options.max_gap,
     max_step: options.max_step,

@@ -60,3 +60,13 @@ test "a division in a gap is timed only if the user allows it" with scenarios {
       == ["2,25,75,50,45,52.5,yes,"]
   })
 }
+
+test "frames that don't count by 1 get a warning" with scenarios {
+  with_tool(() => {
+    result = run_command(picture_size, input: "frame,track,x,y,area\n0,a,9,9,9\n10,a,9,9,9\n")
+    expect result.exit_code == 0
+    expect result.stderr
+      == "celltrees: warning: no two frames are in a row, and frames should count by 1\n"
+    expect run_command("in.csv {picture_size}").stderr == ""
+  })
+}

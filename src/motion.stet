@@ -1,7 +1,7 @@
 // How the cells of one film move and grow, measured on the tracks that the tracker did follow.
-import sorted
 import ./film { Film, Frame, Sighting }
 import ./picture { Blob, Length, largest_number, radius_of }
+import ./statistics { quantile }
 
 pub type Ratio = F64 where 1.0 < it <= largest_number, "has to be above 1, and at most 1e15"
 
@@ -32,11 +32,6 @@ fn step_between(from: Sighting, to: Sighting, limits: Limits) -> Step? {
   growth = log_ratio(from.blob, to.blob)
   if to.frame != from.frame + 1 or growth.abs() > limits.max_size_ratio.ln() { return none }
   Step { dx: to.blob.x - from.blob.x, dy: to.blob.y - from.blob.y, growth }
-}
-
-// Returns none if there are no values.
-pub fn quantile(values: [F64], fraction: F64) -> F64? {
-  (try sorted.quantiles(values, [fraction]))[0]
 }
 
 pub fn measure(film: Film, limits: Limits) -> Motion {

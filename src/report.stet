@@ -4,7 +4,7 @@ import ./analysis { Analysis }
 import ./doubts { Doubt }
 import ./generations { Generation, Omission }
 import ./lineage { CellId }
-import ./motion { quantile }
+import ./statistics { quantile }
 
 pub fn text(analysis: Analysis) -> Text {
   [summary(analysis), trees(analysis), generation_times(analysis), doubt_list(analysis)].join("\n")
