@@ -18,9 +18,9 @@ expect_text() {
   grep -qF -- "$2" "$1" || { echo "expected '$2' in $1, but got: $(cat "$1")"; exit 1; }
 }
 
-printf 'frame,track,x,y,area\n0,a,50,50,100\n' > in
-expect_exit 0 "$PROGRAM" in --width 200 --height 200
-expect_text out '1 track'
+examples=$(dirname "$0")/../examples
+expect_exit 0 "$PROGRAM" "$examples/dish.csv" --width 200 --height 200
+diff "$examples/dish.txt" out
 
 printf 'frame\377' > binary
 expect_exit 1 "$PROGRAM" binary --width 200 --height 200
