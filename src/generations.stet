@@ -37,6 +37,15 @@ spec fn was_seen_dividing(cells: [Cell], id: Int, max_missed: Int) -> Bool {
     and cells[b].first().frame <= cells[id].last().frame + 1 + max_missed
 }
 
+// The mother divided, and this is the first frame that shows a daughter.
+spec fn divided_in(cells: [Cell], mother: Int, frame: Int) -> Bool {
+  0 <= mother < cells.size
+    and cells[mother].daughters is some((a, b))
+    and a < cells.size
+    and b < cells.size
+    and frame == min(cells[a].first().frame, cells[b].first().frame)
+}
+
 // Returns a Timing for each cell.
 pub fn find(lineage: Lineage, doubts: [Doubt], max_missed: Frame) -> List<Timing> {
   claim result.size == lineage.cells.size
@@ -53,6 +62,15 @@ pub fn find(lineage: Lineage, doubts: [Doubt], max_missed: Frame) -> List<Timing
   claim every id, timing in result {
     if timing is :timed(generation) {
       generation.is_fit() == every doubt in doubts { not doubt.cells.has(id) }
+    }
+  }
+
+  // It runs from the mother's division to the cell's own.
+  claim every id, timing in result {
+    if timing is :timed(generation) {
+      lineage.cells[id].mother is some(mother)
+        and divided_in(lineage.cells, mother, generation.birth.after.frame)
+        and divided_in(lineage.cells, id, generation.division.after.frame)
     }
   }
 
