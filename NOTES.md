@@ -3,7 +3,7 @@
 ## Open questions
 - **Is a division "observed" if the cells were out of sight when it happened?** Taken as no. The
   mother has to be seen in one frame and both daughters in the next. A division across a gap is in
-  the tree, but gives no generation time.
+  the tree, but gives no generation time, unless `--max-division-gap` allows it.
 - **Is a "fragment" all that has one track number?** Taken as yes, for the rule about the same
   frame. Two numbers that are ever seen together are never one cell, even where the tracker seems to
   have swapped them.
@@ -17,3 +17,35 @@
 4. A time that rests on a doubtful join is never called fit for a figure.
 5. Two cells that are seen to touch and then part are not a division.
 6. None of my sightings is dropped or counted twice.
+
+## Other rules
+- A track is cut wherever it skips a frame, leaps or changes size sharply, and is joined up again
+  unless a division or a touch explains that better. So a daughter may carry her mother's number.
+- A number that comes back within `--max-gap` is believed even past the other limits, and is then
+  doubtful. After a longer gap it's a new cell.
+- A new number is joined if it's within `--max-step`, times the square root of the frames that have
+  passed, of where the cell was heading. Its size is compared with what the film's usual growth
+  predicts. Past 70% of either limit, the join is doubtful.
+- The measured `--max-step` is 2.5 times the step that nine in ten stay under, and at least a usual
+  cell's radius.
+- Only the eight closest fragments are tried at each loose end.
+- Two daughters have to be seen together, side by side, and add up to about their mother. If one is
+  over twice the other it's doubtful, and over three times it isn't a division. So budding isn't
+  recognized.
+- A division is also doubtful if the mother or a daughter was seen fewer than three times around it,
+  if the film paused over it, or if the mother may be a clump. She may be if she swelled suddenly,
+  came out of a clump unrecognized, is far larger than the other mothers (given five or more), or
+  turned up or left a pair fewer than eight frames earlier.
+- A join, a touch or a division is doubtful if another explanation is nearly as good, or if it's at
+  the edge of the picture and the track was broken.
+- Two cells are followed through a touch of any length, by their sizes and places. If those don't
+  say clearly which is which, the parting is doubtful. Where three or more touch, their histories
+  end, and new cells come out.
+- Two cells that touch from their first sighting look like one, and their parting like a division,
+  unless one of the signs of a clump above gives them away.
+- A cell that vanishes at the edge left the picture. Elsewhere it died if it had lost over 30% of its
+  area in its last ten sightings, and otherwise it's lost.
+- These are refused, with their line: a track that's in one frame twice, times that don't rise with
+  the frames, a cell wholly outside the picture, and a number beyond 1e15.
+- Times are printed to six decimal places. In a CSV table, a track name that a spreadsheet would
+  run as a formula gets a ' in front.
