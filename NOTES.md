@@ -41,6 +41,10 @@
 - Two cells are followed through a touch of any length, by their sizes and places. If those don't
   say clearly which is which, the parting is doubtful. Where three or more touch, their histories
   end, and new cells come out.
+- Cells that overlap cover less than their sum. If a cell is lost beside another, and one blob about
+  as large as the larger takes the place of both, that's a doubtful touch. If the blob can be joined
+  to one of them, it has to be clearly larger than that one (by the square root of
+  `--max-size-ratio`), or nearer to the middle of the two.
 - Two cells that touch from their first sighting look like one, and their parting like a division,
   unless one of the signs of a clump above gives them away.
 - A cell that vanishes at the edge left the picture. Elsewhere it died if it had lost over 30% of its

@@ -12,6 +12,7 @@ pub table Reason | text: Str {
   far            | "it moved a long way"
   shrank         | "it shrank, and may have divided"
   swelled        | "it swelled, and may be touching another cell"
+  overlap        | "it's small for two cells, so they overlap or one was lost"
   edge           | "it's at the edge, where another cell could have come in"
   swapped        | "the two cells may be mixed up"
   uneven         | "the daughters are very uneven"
@@ -100,7 +101,7 @@ fn Reviewer.doubts_of_fit(
   if event.link.misfit.place > tolerance { reasons.push(:far) }
   if event.link.misfit.size > tolerance {
     has_grown = targets.sum(to => to.first().blob.area) > sources.sum(from => from.last().blob.area)
-    reasons.push(if has_grown { :swelled } else { :shrank })
+    reasons.push(if has_grown { :swelled } else if sources.size > 1 { :overlap } else { :shrank })
   }
 
   if not is_unbroken

@@ -2,7 +2,7 @@
 import ./choice { Gain, Offer }
 import ./fragments { Fragment }
 import ./motion { Misfit, Motion }
-import ./neighbors
+import ./neighbors { Neighbors }
 import ./picture { Blob }
 
 // Fragments are named by their positions, and the earlier ones come first. A split isn't always a
@@ -39,7 +39,12 @@ const gain_per_point = 1000.0
 
 // No fragment is the source of two links, or the target of two.
 pub fn find(fragments: [Fragment], motion: Motion) -> List<Link> {
-  candidates = find_candidates(fragments, motion)
+  near = neighbors.find(fragments, motion)
+  with_overlaps(best_links(fragments, near, motion), fragments, near, motion)
+}
+
+fn best_links(fragments: [Fragment], near: Neighbors, motion: Motion) -> List<Link> {
+  candidates = find_candidates(fragments, near, motion)
   offers = candidates.map(candidate => candidate.offer(fragments.size))
   choice.choose(offers, 2 * fragments.size).map(chosen => Link {
     shape: candidates[chosen.offer].shape,
@@ -56,8 +61,7 @@ fn Candidate.offer(self, fragment_count: Size) -> Offer {
   Offer { slots, gain: Gain((score * gain_per_point).round().to_int() else panic("it's small")) }
 }
 
-fn find_candidates(fragments: [Fragment], motion: Motion) -> List<Candidate> {
-  near = neighbors.find(fragments, motion)
+fn find_candidates(fragments: [Fragment], near: Neighbors, motion: Motion) -> List<Candidate> {
   var candidates = same_number_joins(fragments, motion)
   for id in 0..fragments.size {
     candidates.append(near.after[id].filter_map(to => new_number_join(fragments, id, to, motion)))
@@ -150,6 +154,87 @@ fn merge(fragments: [Fragment], a: Size, b: Size, to: Size, motion: Motion) -> C
   cost = misfit.cost() + (try cost_as_parts(parts.0, parts.1, motion.reach(frames)))
   score = 3.0 - cost - cost_of_missed_frame * F64(gaps.0 + gaps.1)
   Candidate { shape: :merge(a, b, to), misfit, score }
+}
+
+// Cells that overlap cover less than their sum, so their merge fits badly and loses, or isn't
+// tried. That would leave a cell lost and the clump free to divide. So this goes back to each
+// fragment that came from one cell or from nowhere, and looks for the lost cells that it covers.
+fn with_overlaps(
+  take links: List<Link>,
+  fragments: [Fragment],
+  near: Neighbors,
+  motion: Motion,
+) -> List<Link> {
+  arrivals = arrivals_of(links, fragments.size)
+  var is_lost = List.filled(fragments.size, true)
+  for link in links {
+    for source in link.shape.sources() { is_lost[source] = false }
+  }
+
+  for to, arrival in arrivals {
+    lost = near.before[to].filter(from => is_lost[from])
+    var found = List<Link>()
+    if arrival is some(id) {
+      :join(from, _) = links[id].shape else continue
+      found = lost.filter_map(other => overlap_in_place_of_join(fragments, from, other, to, motion))
+    } else {
+      found = pairs_of(lost).filter_map(((a, b)) => overlap(fragments, a, b, to, motion))
+    }
+
+    best = found.min_by(link => link.misfit.cost()) else continue
+    for source in best.shape.sources() { is_lost[source] = false }
+    if arrival is some(id) { links[id] = best } else { links.push(best) }
+  }
+
+  links
+}
+
+// For each fragment, the position of the link that leads to it.
+pub fn arrivals_of(links: [Link], fragment_count: Size) -> List<Size?> {
+  var arrivals: List<Size?> = List.filled(fragment_count, none)
+  for id, link in links {
+    for target in link.shape.targets() { arrivals[target] = id }
+  }
+
+  arrivals
+}
+
+// The whole has to lie over the middle of the two, and be about as large as the larger or more.
+fn overlap(fragments: [Fragment], a: Size, b: Size, to: Size, motion: Motion) -> Link? {
+  (one, other, whole) = (fragments[a], fragments[b], fragments[to].first())
+  frames = max(gap(one, fragments[to]), gap(other, fragments[to])) + 1
+  parts =
+    (motion.expected(one.sightings(), whole.frame), motion.expected(other.sightings(), whole.frame))
+  both = parts.0.combined_with(parts.1)
+
+  is_in_place = both.distance_to(whole.blob) <= motion.reach(frames) + whole.blob.radius()
+  is_in_size = whole.blob.area <= motion.max_size_ratio * both.area
+    and not motion.is_clearly_larger(max(parts.0.area, parts.1.area), whole.blob.area)
+  are_side_by_side = cost_as_parts(parts.0, parts.1, motion.reach(frames)) is not none
+  if not (is_in_place and is_in_size and are_side_by_side and are_two_things(one, other)) {
+    return none
+  }
+
+  Link { shape: :merge(a, b, to), misfit: motion.misfit(both, whole.blob, frames), margin: none }
+}
+
+// A cell may be lost beside one that's only found again. So the join stands, unless the cell came
+// back clearly larger, or nearer to the middle of the two than to its own place.
+fn overlap_in_place_of_join(
+  fragments: [Fragment],
+  from: Size,
+  lost: Size,
+  to: Size,
+  motion: Motion,
+) -> Link? {
+  whole = fragments[to].first()
+  alone = motion.expected(fragments[from].sightings(), whole.frame)
+  both = alone.combined_with(motion.expected(fragments[lost].sightings(), whole.frame))
+  has_moved_over = both.distance_to(whole.blob) < alone.distance_to(whole.blob)
+  if not (has_moved_over or motion.is_clearly_larger(whole.blob.area, alone.area)) { return none }
+
+  // The join was as good an explanation, so there's no margin.
+  Link { ..try overlap(fragments, from, lost, to, motion), margin: 0.0 }
 }
 
 // Two that are never seen together may be one cell under two numbers.

@@ -109,3 +109,8 @@ pub fn Motion.misfit(self, expected: Blob, found: Blob, frames: Int) -> Misfit {
     size: log_ratio(expected, found).abs() / @max_size_ratio.ln(),
   }
 }
+
+// By more than half of the limit on size, as a track would be cut for.
+pub fn Motion.is_clearly_larger(self, area: F64, other: F64) -> Bool {
+  area > other * @max_size_ratio.sqrt()
+}

@@ -1,7 +1,7 @@
 // Follows the links through the film, and so works out which cell each fragment shows.
 import ./fragments { Fragment }
 import ./lineage { CellId, Lineage }
-import ./links { Link, misfit_between }
+import ./links { Link, arrivals_of, misfit_between }
 import ./motion { Motion }
 
 pub table EventKind | text: Str {
@@ -43,11 +43,6 @@ type Stitcher {
 
 // The fragments are in order of their first frames, so a link's sources are settled before it is.
 pub fn stitch(fragments: [Fragment], links: [Link], motion: Motion) -> Stitched {
-  var arrivals: List<Size?> = List.filled(fragments.size, none)
-  for id, link in links {
-    for target in link.shape.targets() { arrivals[target] = id }
-  }
-
   var stitcher = Stitcher {
     fragments,
     motion,
@@ -55,7 +50,7 @@ pub fn stitch(fragments: [Fragment], links: [Link], motion: Motion) -> Stitched 
     stitched: Stitched { lineage: Lineage.new() },
   }
 
-  for fragment, arrival in arrivals {
+  for fragment, arrival in arrivals_of(links, fragments.size) {
     if stitcher.contents[fragment] is not none { continue }  // It was settled with its sister.
     if arrival is some(id) { stitcher.follow(links[id]) } else { _ = stitcher.found_cell(fragment) }
   }

@@ -1,0 +1,44 @@
+// Rule 5: two cells that are seen to touch and then part are not a division.
+import ./analysis { Analysis }
+import ./scenes { analysis_of, still }
+
+fn division_count(found: Analysis) -> Int {
+  found.cells().count(cell => cell.daughters is not none)
+}
+
+fn histories(found: Analysis) -> List<Text> {
+  found.cells().map(cell => cell.track_names().join(">"))
+}
+
+const neighbors = still("a", 0, 9, 44, 50, 100) + still("b", 0, 9, 56, 50, 100)
+
+fn parted_in(frame: Int) -> Text {
+  still("d", frame, frame + 10, 44, 50, 100) + still("e", frame, frame + 10, 56, 50, 100)
+}
+
+// It's too small for two cells at first, and then they slide apart.
+fn overlapping(track: Str, x: Int) -> Text {
+  still(track, 10, 14, x, 50, 130)
+    + still(track, 15, 17, x, 50, 145)
+    + still(track, 18, 19, 50, 50, 160)
+}
+
+test "cells that overlap are followed through their touch, which is doubtful" {
+  found = analysis_of([neighbors, overlapping(each("a", "b", "c"), each(45, 50)), parted_in(20)])
+  expect histories(found) == ["a>d", "b>e"] and division_count(found) == 0
+  expect found.doubts[0].kind == :touch and found.doubts[0].reasons.has(:overlap)
+}
+
+test "a cell that's lost beside another doesn't keep that one from dividing" {
+  found = analysis_of([
+    still("a", 0, 9, 50, 50, 200) + still("b", 0, 9, 62, 50, 100),
+    still(each("a", "c"), 11, 19, 50, 50, 205),
+    parted_in(20),
+  ])
+  expect division_count(found) == 1 and found.doubts.is_empty()
+}
+
+test "something small or far off isn't the clump of two lost cells" {
+  (y, area) = each((50, 75), (63, 130))
+  expect histories(analysis_of([neighbors, still("c", 10, 19, 50, y, area)])) == ["a", "b", "c"]
+}
