@@ -22,7 +22,7 @@
 - A track is cut wherever it skips a frame, leaps or changes size sharply, and is joined up again
   unless a division or a touch explains that better. So a daughter may carry her mother's number.
 - A number that comes back within `--max-gap` is believed even past the other limits, and is then
-  doubtful. After a longer gap it's a new cell.
+  doubtful. After a longer gap it's a new cell, unless it was a clump.
 - A new number is joined if it's within `--max-step`, times the square root of the frames that have
   passed, of where the cell was heading. Its size is compared with what the film's usual growth
   predicts. Past 70% of either limit, the join is doubtful.
@@ -45,6 +45,9 @@
   as large as the larger takes the place of both, that's a doubtful touch. If the blob can be joined
   to one of them, it has to be clearly larger than that one (by the square root of
   `--max-size-ratio`), or nearer to the middle of the two.
+- A clump that's lost is remembered, however long the gap. What turns up under its number, or where
+  it was (within two steps and a usual cell's width), is still a clump, and new cells come out of
+  it. If that's clearly smaller than the clump, it's a cell that came out of one.
 - Two cells that touch from their first sighting look like one, and their parting like a division,
   unless one of the signs of a clump above gives them away.
 - A cell that vanishes at the edge left the picture. Elsewhere it died if it had lost over 30% of its

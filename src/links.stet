@@ -166,11 +166,7 @@ fn with_overlaps(
   motion: Motion,
 ) -> List<Link> {
   arrivals = arrivals_of(links, fragments.size)
-  var is_lost = List.filled(fragments.size, true)
-  for link in links {
-    for source in link.shape.sources() { is_lost[source] = false }
-  }
-
+  var is_lost = loose_ends(links, fragments.size)
   for to, arrival in arrivals {
     lost = near.before[to].filter(from => is_lost[from])
     var found = List<Link>()
@@ -197,6 +193,16 @@ pub fn arrivals_of(links: [Link], fragment_count: Size) -> List<Size?> {
   }
 
   arrivals
+}
+
+// For each fragment, whether no link leads on from it.
+pub fn loose_ends(links: [Link], fragment_count: Size) -> List<Bool> {
+  var is_loose = List.filled(fragment_count, true)
+  for link in links {
+    for source in link.shape.sources() { is_loose[source] = false }
+  }
+
+  is_loose
 }
 
 // The whole has to lie over the middle of the two, and be about as large as the larger or more.

@@ -1,7 +1,8 @@
 // Follows the links through the film, and so works out which cell each fragment shows.
 import ./fragments { Fragment }
 import ./lineage { CellId, Lineage }
-import ./links { Link, arrivals_of, misfit_between }
+import ./links { Link, arrivals_of, loose_ends, misfit_between }
+import ./lost_clumps { LostClumps }
 import ./motion { Motion }
 
 pub table EventKind | text: Str {
@@ -39,6 +40,8 @@ type Stitcher {
   motion: Motion,
   contents: List<Content?>,  // For each fragment, once it's known.
   stitched: Stitched,
+  is_loose_end: List<Bool>,
+  lost_clumps: LostClumps,
 }
 
 // The fragments are in order of their first frames, so a link's sources are settled before it is.
@@ -48,11 +51,13 @@ pub fn stitch(fragments: [Fragment], links: [Link], motion: Motion) -> Stitched 
     motion,
     contents: List.filled(fragments.size, none),
     stitched: Stitched { lineage: Lineage.new() },
+    is_loose_end: loose_ends(links, fragments.size),
+    lost_clumps: LostClumps.new(fragments, motion),
   }
 
   for fragment, arrival in arrivals_of(links, fragments.size) {
     if stitcher.contents[fragment] is not none { continue }  // It was settled with its sister.
-    if arrival is some(id) { stitcher.follow(links[id]) } else { _ = stitcher.found_cell(fragment) }
+    if arrival is some(id) { stitcher.follow(links[id]) } else { stitcher.turn_up(fragment) }
   }
 
   stitcher.stitched
@@ -60,6 +65,16 @@ pub fn stitch(fragments: [Fragment], links: [Link], motion: Motion) -> Stitched 
 
 fn Stitcher.content(self, fragment: Size) -> Content {
   @contents[fragment] else panic("a link's sources come before its targets")
+}
+
+// A clump that's back after a long gap is still a clump, though it's no longer known of which
+// cells.
+fn Stitcher.turn_up(edit self, fragment: Size) {
+  match @lost_clumps.recover(fragment) {
+    some(:whole) => @add_clump(fragment, :crowd)
+    some(:part) => @found_from_clump(fragment)
+    none => _ = @found_cell(fragment)
+  }
 }
 
 fn Stitcher.follow(edit self, link: Link) {
@@ -116,6 +131,7 @@ fn Stitcher.divide(edit self, link: Link, mother: CellId, a: Size, b: Size) {
 fn Stitcher.add_clump(edit self, fragment: Size, content: Content) {
   @contents[fragment] = content
   @stitched.clumps.push(@fragments[fragment])
+  if @is_loose_end[fragment] { @lost_clumps.add(fragment) }
 }
 
 fn Stitcher.touch(edit self, link: Link, one: Content, other: Content, clump: Size) {

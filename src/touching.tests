@@ -42,3 +42,45 @@ test "something small or far off isn't the clump of two lost cells" {
   (y, area) = each((50, 75), (63, 130))
   expect histories(analysis_of([neighbors, still("c", 10, 19, 50, y, area)])) == ["a", "b", "c"]
 }
+
+const lost_clump = neighbors + still("c", 10, 14, 50, 50, 200)
+
+test "a clump that's back after a long gap is still a clump" {
+  back = each(19, 60)
+  rows = [
+    lost_clump,
+    still(each("a", "c", "f"), back, back + 10, 50, 50, 200),
+    parted_in(back + 11),
+  ]
+  found = analysis_of(rows)
+  expect histories(found) == ["a", "b", "d", "e"] and division_count(found) == 0
+  expect found.origin(2) == :from_clump and found.origin(3) == :from_clump
+}
+
+// Something of this area turns up in frame 19, and splits in two in frame 30.
+fn splitting(track: Str, y: Int, area: Int) -> Text {
+  halves = still("{track}1", 30, 40, 44, y, area / 2) + still("{track}2", 30, 40, 56, y, area / 2)
+  still(track, 19, 29, 50, y, area) + halves
+}
+
+test "a lost clump is known far away only by its number" {
+  expect division_count(analysis_of([lost_clump, splitting("c", 150, 200)])) == 0
+
+  stranger = analysis_of([lost_clump, splitting("f", each(70, 150), 200)])
+  expect division_count(stranger) == 1 and stranger.doubts.is_empty()
+}
+
+test "what's clearly smaller than a lost clump is a cell, but its division is doubtful" {
+  found = analysis_of([lost_clump, splitting(each("c", "f"), 50, 150)])
+  expect found.origin(2) == :from_clump
+  expect found.doubts.map(doubt => doubt.reasons) == [[:maybe_clump]]
+}
+
+test "a lost clump is only found once" {
+  back = each(
+    still("c", 19, 20, 150, 150, 200),
+    still("d", 19, 20, 44, 50, 100) + still("e", 19, 20, 56, 50, 100),
+  )
+  found = analysis_of([lost_clump, back, still("f", 30, 39, 50, 50, 200), parted_in(40)])
+  expect division_count(found) == 1 and found.doubts.is_empty()
+}
