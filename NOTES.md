@@ -19,8 +19,9 @@
 6. None of my sightings is dropped or counted twice.
 
 ## Other rules
-- A track is cut wherever it skips a frame, leaps or changes size sharply, and is joined up again
-  unless a division or a touch explains that better. So a daughter may carry her mother's number.
+- A track is cut wherever it skips a frame, leaps, changes size sharply, or moves toward a
+  neighbor that has just vanished. It's joined up again unless a division or a touch explains that
+  better. So a daughter may carry her mother's number.
 - A number that comes back within `--max-gap` is believed even past the other limits, and is then
   doubtful. After a longer gap it's a new cell, unless it was a clump.
 - A new number is joined if it's within `--max-step`, times the square root of the frames that have

@@ -4,6 +4,7 @@
 // track is cut wherever that may have happened, and is joined up again if nothing else explains it.
 import ./film { Film, Sighting, Track }
 import ./motion { Motion }
+import ./vanishings { Vanishings }
 
 // A run of a track's sightings, from `start` up to but not including `end`.
 pub data Fragment { track: Frozen<Track>, start: Size, end: Size }
@@ -23,16 +24,18 @@ fn is_smooth(motion: Motion, from: Sighting, to: Sighting) -> Bool {
 
 // Returns the fragments in order of their first frames.
 pub fn cut(film: Film, motion: Motion) -> List<Fragment> {
+  vanished = vanishings.find(film)
   var fragments = List<Fragment>()
-  for track in film.tracks { fragments.append(cut_track(track, motion)) }
+  for track in film.tracks { fragments.append(cut_track(track, vanished, motion)) }
   fragments.sort_by_int(fragment => fragment.first().frame)
   fragments
 }
 
-fn cut_track(track: Frozen<Track>, motion: Motion) -> List<Fragment> {
+fn cut_track(track: Frozen<Track>, vanished: Vanishings, motion: Motion) -> List<Fragment> {
   var pieces = List<Fragment>(), start = 0
   for end in 1..track.sightings.size {
-    if not is_smooth(motion, track.sightings[end - 1], track.sightings[end]) {
+    (from, to) = (track.sightings[end - 1], track.sightings[end])
+    if not is_smooth(motion, from, to) or vanished.may_be_under(from, to, motion) {
       pieces.push(Fragment { track, start, end })
       start = end
     }

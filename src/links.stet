@@ -235,8 +235,8 @@ fn overlap_in_place_of_join(
 ) -> Link? {
   whole = fragments[to].first()
   alone = motion.expected(fragments[from].sightings(), whole.frame)
-  both = alone.combined_with(motion.expected(fragments[lost].sightings(), whole.frame))
-  has_moved_over = both.distance_to(whole.blob) < alone.distance_to(whole.blob)
+  other = motion.expected(fragments[lost].sightings(), whole.frame)
+  has_moved_over = whole.blob.is_drawn_from(alone, other)
   if not (has_moved_over or motion.is_clearly_larger(whole.blob.area, alone.area)) { return none }
 
   // The join was as good an explanation, so there's no margin.

@@ -22,6 +22,11 @@ pub fn Blob.combined_with(self, other: Blob) -> Blob {
   Blob { x: @x + (other.x - @x) * share, y: @y + (other.y - @y) * share, area }
 }
 
+// Whether it's nearer to the middle of the two than to the place of the first.
+pub fn Blob.is_drawn_from(self, own: Blob, other: Blob) -> Bool {
+  @distance_to(own.combined_with(other)) < @distance_to(own)
+}
+
 // How many times larger the larger one is.
 pub fn Blob.size_ratio(self, other: Blob) -> F64 { max(@area / other.area, other.area / @area) }
 

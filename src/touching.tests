@@ -29,6 +29,16 @@ test "cells that overlap are followed through their touch, which is doubtful" {
   expect found.doubts[0].kind == :touch and found.doubts[0].reasons.has(:overlap)
 }
 
+// The large cell's track goes on with no leap, and grows by less than a fifth.
+test "a small cell that slips under a large one is a touch too" {
+  found = analysis_of([
+    still("a", 0, 9, 46, 50, 144) + still("b", 0, 9, 58, 50, 73),
+    still("a", 10, 16, 50, 50, 171),
+    still("d", 17, 26, 46, 50, 144) + still("e", 17, 26, 58, 50, 73),
+  ])
+  expect histories(found) == ["a>d", "b>e"] and division_count(found) == 0
+}
+
 test "a cell that's lost beside another doesn't keep that one from dividing" {
   found = analysis_of([
     still("a", 0, 9, 50, 50, 200) + still("b", 0, 9, 62, 50, 100),
