@@ -166,7 +166,7 @@ fn with_overlaps(
   motion: Motion,
 ) -> List<Link> {
   arrivals = arrivals_of(links, fragments.size)
-  var is_lost = loose_ends(links, fragments.size)
+  var is_lost = departures_of(links, fragments.size).map(departure => departure is none)
   for to, arrival in arrivals {
     lost = near.before[to].filter(from => is_lost[from])
     var found = List<Link>()
@@ -195,14 +195,14 @@ pub fn arrivals_of(links: [Link], fragment_count: Size) -> List<Size?> {
   arrivals
 }
 
-// For each fragment, whether no link leads on from it.
-pub fn loose_ends(links: [Link], fragment_count: Size) -> List<Bool> {
-  var is_loose = List.filled(fragment_count, true)
-  for link in links {
-    for source in link.shape.sources() { is_loose[source] = false }
+// For each fragment, the position of the link that leads on from it.
+pub fn departures_of(links: [Link], fragment_count: Size) -> List<Size?> {
+  var departures: List<Size?> = List.filled(fragment_count, none)
+  for id, link in links {
+    for source in link.shape.sources() { departures[source] = id }
   }
 
-  is_loose
+  departures
 }
 
 // The whole has to lie over the middle of the two, and be about as large as the larger or more.

@@ -1,82 +1,87 @@
-// Remembers the clumps that went out of sight, so that one isn't taken for a cell when it's back.
+// Remembers the clumps that are out of sight, so that one isn't taken for a cell when it turns up.
 import ./fragments { Fragment }
-import ./links { gap, misfit_between }
 import ./motion { Motion }
 import ./picture { Blob, radius_of }
+
+// A clump like `blob` is missing from the frames between `after` and `until`, if that ever comes.
+data Absence {
+  blob: Blob,
+  after: Int,
+  until: Int?,
+  part_seen_until: Int? = none,  // The last frame of the latest part of it that turned up.
+}
+
+fn Absence.covers(self, frame: Int) -> Bool {
+  @after < frame and not (@until is some(until) and until <= frame)
+}
 
 // Only the latest few are kept for each square, which keeps a crowded film quick.
 const most_in_a_square = 8
 
-// Fragments are named by their positions.
+// The maps hold positions in `absences`.
 pub type LostClumps {
-  fragments: [Fragment],
   motion: Motion,
-  unfound: Map<Size, F64> = Map(),  // How much of each clump's area hasn't turned up again.
+  absences: List<Absence> = [],
   by_track: Map<Text, Size> = Map(),
   by_square: Map<(Int, Int), List<Size>> = Map(),
 }
 
-pub fn LostClumps.new(fragments: [Fragment], motion: Motion) -> LostClumps {
-  LostClumps { fragments, motion }
-}
+pub fn LostClumps.new(motion: Motion) -> LostClumps { LostClumps { motion } }
 
-pub fn LostClumps.add(edit self, clump: Size) {
-  last = @fragments[clump].last().blob
-  @unfound[clump] = last.area
-  @by_track[@fragments[clump].track.name] = clump
+pub fn LostClumps.add(edit self, track: Str, blob: Blob, after: Int, until: Int?) {
+  absence = Absence { blob, after, until }
+  if not absence.covers(after + 1) { return }
 
-  square = @square_of(last)
-  edit clumps = @by_square.get_or_insert(square, [])
-  if clumps.size == most_in_a_square { _ = clumps.remove(0) }
-  clumps.push(clump)
+  id = @absences.size
+  @absences.push(absence)
+  @by_track[track] = id
+
+  square = @square_of(blob)
+  edit ids = @by_square.get_or_insert(square, [])
+  if ids.size == most_in_a_square { _ = ids.remove(0) }
+  ids.push(id)
 }
 
 pub type Remnant = whole | part
 
-// Says how much of a lost clump this fragment is, if any. Each part is only found once.
-pub fn LostClumps.recover(edit self, fragment: Size) -> Remnant? {
-  clump = try (@with_same_number(fragment) else @in_same_place(fragment))
-  (was, now) = (@fragments[clump].last().blob.area, @fragments[fragment].first().blob.area)
-  remnant: Remnant = if @motion.is_clearly_larger(was, now) { :part } else { :whole }
+// Says how much of a missing clump this fragment is, if any. One part alone may be the whole clump,
+// more tightly packed, so that stays missing until two parts are in sight at once.
+pub fn LostClumps.recover(edit self, fragment: Fragment) -> Remnant? {
+  id = try (@with_same_number(fragment) else @in_same_place(fragment))
+  first = fragment.first()
+  is_part = @motion.is_clearly_larger(@absences[id].blob.area, first.blob.area)
 
-  // What's left after a second part is usually just noise.
-  left = @unfound[clump] - now
-  if left > was / 4.0 { @unfound[clump] = left } else { _ = @unfound.swap_remove(clump) }
-  remnant
+  edit absence = @absences[id]
+  is_second_part = absence.part_seen_until is some(frame) and first.frame <= frame
+  if is_second_part or not is_part { absence.until = first.frame }
+  absence.part_seen_until = fragment.last().frame
+  if is_part { :part } else { :whole }
 }
 
-// A clump is added when it begins, so it may still be in sight.
-fn LostClumps.is_missing_before(self, clump: Size, fragment: Size) -> Bool {
-  @unfound.has(clump) and gap(@fragments[clump], @fragments[fragment]) >= 0
+fn LostClumps.with_same_number(self, fragment: Fragment) -> Size? {
+  id = try @by_track.get(fragment.track.name)
+  if @absences[id].covers(fragment.first().frame) { id } else { none }
 }
 
-fn LostClumps.with_same_number(self, fragment: Size) -> Size? {
-  clump = try @by_track.get(@fragments[fragment].track.name)
-  if @is_missing_before(clump, fragment) { clump } else { none }
-}
-
-// The closest clump that could have got there, of those that were lost within the range.
-fn LostClumps.in_same_place(self, fragment: Size) -> Size? {
-  found = @fragments[fragment].first().blob
-  (column, row) = @square_of(found)
+// The closest clump that could have got there.
+fn LostClumps.in_same_place(self, fragment: Fragment) -> Size? {
+  first = fragment.first()
+  (column, row) = @square_of(first.blob)
   var nearby = List<Size>()
   for x in (column - 1)..=(column + 1) {
     for y in (row - 1)..=(row + 1) {
-      if @by_square.get((x, y)) is some(clumps) { nearby.extend(clumps) }
+      if @by_square.get((x, y)) is some(ids) { nearby.extend(ids) }
     }
   }
 
-  nearby.retain(clump => {
-    @is_missing_before(clump, fragment)
-      and @distance(clump, found) <= @range()
-      and misfit_between(@fragments[clump], @fragments[fragment], @motion).place <= 1.0
+  nearby.retain(id => {
+    absence = @absences[id]
+    absence.covers(first.frame)
+      and absence.blob.distance_to(first.blob)
+        <= min(@range(), @motion.reach(first.frame - absence.after))
   })
 
-  nearby.min_by(clump => @distance(clump, found))
-}
-
-fn LostClumps.distance(self, clump: Size, found: Blob) -> F64 {
-  @fragments[clump].last().blob.distance_to(found)
+  nearby.min_by(id => @absences[id].blob.distance_to(first.blob))
 }
 
 // A cell's reach grows without end, so it's cut off here, or an old loss would taint the picture.

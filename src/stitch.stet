@@ -1,7 +1,7 @@
 // Follows the links through the film, and so works out which cell each fragment shows.
 import ./fragments { Fragment }
 import ./lineage { CellId, Lineage }
-import ./links { Link, arrivals_of, loose_ends, misfit_between }
+import ./links { Link, Shape, arrivals_of, departures_of, misfit_between }
 import ./lost_clumps { LostClumps }
 import ./motion { Motion }
 
@@ -40,7 +40,6 @@ type Stitcher {
   motion: Motion,
   contents: List<Content?>,  // For each fragment, once it's known.
   stitched: Stitched,
-  is_loose_end: List<Bool>,
   lost_clumps: LostClumps,
 }
 
@@ -51,13 +50,17 @@ pub fn stitch(fragments: [Fragment], links: [Link], motion: Motion) -> Stitched 
     motion,
     contents: List.filled(fragments.size, none),
     stitched: Stitched { lineage: Lineage.new() },
-    is_loose_end: loose_ends(links, fragments.size),
-    lost_clumps: LostClumps.new(fragments, motion),
+    lost_clumps: LostClumps.new(motion),
   }
 
+  departures = departures_of(links, fragments.size)
   for fragment, arrival in arrivals_of(links, fragments.size) {
-    if stitcher.contents[fragment] is not none { continue }  // It was settled with its sister.
-    if arrival is some(id) { stitcher.follow(links[id]) } else { stitcher.turn_up(fragment) }
+    // It may have been settled with its sister.
+    if stitcher.contents[fragment] is none {
+      if arrival is some(id) { stitcher.follow(links[id]) } else { stitcher.turn_up(fragment) }
+    }
+
+    stitcher.note_absence(fragment, departures[fragment].map(id => links[id].shape))
   }
 
   stitcher.stitched
@@ -67,10 +70,26 @@ fn Stitcher.content(self, fragment: Size) -> Content {
   @contents[fragment] else panic("a link's sources come before its targets")
 }
 
+// A clump is missing from when it's last seen, or from when its two cells are, until it's next
+// seen.
+fn Stitcher.note_absence(edit self, fragment: Size, departure: Shape?) {
+  if departure is some(:merge(a, b, to)) {
+    if fragment != a { return }
+    after = max(@fragments[a].last().frame, @fragments[b].last().frame)
+    clump = @fragments[to]
+    @lost_clumps.add(clump.track.name, clump.first().blob, after, clump.first().frame)
+  } else if @content(fragment) is not :single(_) {
+    targets = departure?.targets() else []
+    until = targets.map(to => @fragments[to].first().frame).min()
+    clump = @fragments[fragment]
+    @lost_clumps.add(clump.track.name, clump.last().blob, clump.last().frame, until)
+  }
+}
+
 // A clump that's back after a long gap is still a clump, though it's no longer known of which
 // cells.
 fn Stitcher.turn_up(edit self, fragment: Size) {
-  match @lost_clumps.recover(fragment) {
+  match @lost_clumps.recover(@fragments[fragment]) {
     some(:whole) => @add_clump(fragment, :crowd)
     some(:part) => @found_from_clump(fragment)
     none => _ = @found_cell(fragment)
@@ -97,7 +116,7 @@ fn Stitcher.record(edit self, kind: EventKind, link: Link, take cells: List<Cell
 fn Stitcher.join(edit self, link: Link, content: Content, to: Size) {
   if content is :single(cell) {
     if not @continue_cell(cell, to) {
-      _ = @found_cell(to)
+      @turn_up(to)
       return
     }
   } else {
@@ -131,7 +150,6 @@ fn Stitcher.divide(edit self, link: Link, mother: CellId, a: Size, b: Size) {
 fn Stitcher.add_clump(edit self, fragment: Size, content: Content) {
   @contents[fragment] = content
   @stitched.clumps.push(@fragments[fragment])
-  if @is_loose_end[fragment] { @lost_clumps.add(fragment) }
 }
 
 fn Stitcher.touch(edit self, link: Link, one: Content, other: Content, clump: Size) {

@@ -94,3 +94,35 @@ test "a lost clump is only found once" {
   found = analysis_of([lost_clump, back, still("f", 30, 39, 50, 50, 200), parted_in(40)])
   expect division_count(found) == 1 and found.doubts.is_empty()
 }
+
+test "a clump stays missing while only one part of it is back" {
+  found = analysis_of([
+    lost_clump,
+    still("c", 19, 22, 50, 50, 160),
+    still(each("c", "f"), 30, 39, 50, 50, 190),
+    parted_in(40),
+  ])
+  expect division_count(found) == 0
+}
+
+test "a blob that a link skips over is the clump too" {
+  rows = each(
+    still("c", 10, 10, 50, 50, 160) + still("a", 11, 11, 50, 50, 195),
+    still("a", 10, 10, 50, 50, 200)
+      + still("c", 11, 11, 50, 50, 170)
+      + still("a", 12, 12, 50, 50, 200),
+  )
+  found = analysis_of([neighbors, rows, still("b", 13, 24, 50, 50, 160), parted_in(25)])
+  expect division_count(found) == 0
+}
+
+test "a lost clump is recognized even after a join to it is refused" {
+  found = analysis_of([
+    neighbors,
+    still("b", 10, 14, 50, 50, 200),
+    still("a", 20, 28, 50, 50, 155) + still("f", 29, 31, 50, 50, 155),
+    still("b", 32, 41, 50, 50, 180),
+    parted_in(42),
+  ])
+  expect division_count(found) == 0
+}
