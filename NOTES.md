@@ -9,6 +9,11 @@
   have swapped them.
 - **How is a death told from a loss?** Position and size can't say for sure. A cell that shrank
   before it vanished is said to have died, and one that didn't is said to be lost.
+- **When are two cells "seen to touch"?** Taken as when one blob replaces both within `--max-gap`.
+  If it's first seen later, it counts as cells that touch from their first sighting (below). If the
+  tracker gives the blob each cell's number in turn, it may be believed that they're apart.
+- **Is a lost clump that comes back clearly smaller still a clump?** It may be one of its cells. So
+  if it splits, that's shown as a doubtful division, from which no fit time can follow.
 
 ## Rules that must always hold
 1. A cell has at most one mother, and a division has exactly two daughters.

@@ -7,7 +7,8 @@ import ./motion { Limits }
 import ./picture { Picture }
 
 // `lived` counts the cells that were born and divided during the film, in view or not.
-data Score { lived: Int = 0, fit: Int = 0, right: Int = 0 }
+// `unwarned` counts the divisions that were really clumps, and that no doubt is about.
+data Score { lived: Int = 0, fit: Int = 0, right: Int = 0, divisions: Int = 0, unwarned: Int = 0 }
 
 // Both ends have to be right to the frame.
 fn is_right(recording: Recording, found: Analysis, id: Size, generation: Generation) -> Bool {
@@ -16,6 +17,12 @@ fn is_right(recording: Recording, found: Analysis, id: Size, generation: Generat
   life = recording.lives[real]
   not life.is_doomed
     and (life.born, life.ends) == (generation.birth.after.frame, generation.division.after.frame)
+}
+
+fn is_unwarned_clump(recording: Recording, found: Analysis, mother: Size) -> Bool {
+  end = found.cells()[mother].last_fragment()
+  recording.truth[(end.last().frame, end.track.name)].size > 1
+    and not found.doubts.any(doubt => doubt.kind == :division and doubt.cells[0] == mother)
 }
 
 fn score(conditions: Conditions) -> Score {
@@ -27,6 +34,12 @@ fn score(conditions: Conditions) -> Score {
     total.lived += recording.lives.count(life => {
       life.mother is not none and not life.is_doomed and life.ends < conditions.frames
     })
+
+    for id, cell in found.cells() {
+      if cell.daughters is none { continue }
+      total.divisions += 1
+      if is_unwarned_clump(recording, found, id) { total.unwarned += 1 }
+    }
 
     for id, timing in found.timings {
       :timed(generation) = timing else continue
@@ -44,6 +57,7 @@ fn expect_percent(conditions: Conditions, fit_of_lived: Int, right_of_fit: Int) 
   total = score(conditions)
   expect 100 * total.fit >= fit_of_lived * total.lived
   expect 100 * total.right >= right_of_fit * total.fit
+  expect 100 * total.unwarned <= total.divisions
 }
 
 test "a sparse culture" { expect_percent(Conditions {}, 50, 99) }
@@ -60,4 +74,8 @@ test "a noisy tracker" {
 
 test "a crowded culture" {
   expect_percent(Conditions { side: 300.0, wander: 2.5 }, 15, 96)
+}
+
+test "cells that overlap" {
+  expect_percent(Conditions { side: 400.0, wander: 2.5, overlap: 0.6 }, 20, 98)
 }

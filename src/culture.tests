@@ -11,6 +11,7 @@ pub data Conditions {
   persistence: F64 = 0.0,
   miss_rate: F64 = 0.03,  // The chance that the tracker misses a blob in a frame.
   size_noise: F64 = 0.05,
+  overlap: F64 = 0.0,  // How much of each cell but the largest is hidden in a clump.
 }
 
 pub data Life { mother: Size?, born: Int, ends: Int, is_doomed: Bool }
@@ -126,7 +127,8 @@ fn Culture.watch(edit self, frame: Int) {
     area = group.sum(body => body.area)
     x = group.sum(body => body.x * body.area) / area + 0.5 * @rng.normal()
     y = group.sum(body => body.y * body.area) / area + 0.5 * @rng.normal()
-    seen_area = area * (@conditions.size_noise * @rng.normal()).exp()
+    hidden = @conditions.overlap * (area - (group.map(body => body.area).max() else area))
+    seen_area = (area - hidden) * (@conditions.size_noise * @rng.normal()).exp()
     @recording.csv.add("{frame},{number},{x.to_fixed(1)},{y.to_fixed(1)},{seen_area.to_fixed(1)}\n")
     @recording.truth[(frame, "{number}")] = ids
   }

@@ -126,3 +126,62 @@ test "a lost clump is recognized even after a join to it is refused" {
   ])
   expect division_count(found) == 0
 }
+
+type Area = Int where 70 <= it <= 200
+type Frames = Int where 0 <= it < 12
+type Percent = Int where 0 <= it <= 100
+type Heir = left | right | neither  // Which of two cells shares its number with the clump.
+
+// A stretch of a touch. `hidden` is how much of the smaller cell lies under the larger.
+data Spell { missed: Frames, length: Frames, is_renumbered: Bool, hidden: Percent }
+
+data Touch {
+  areas: (Area, Area),
+  giver: Heir,
+  spells: List<Spell>,
+  missed_at_end: Frames,
+  taker: Heir,
+  has_changed_sides: Bool,
+} where 1 <= spells.size <= 5
+
+// Two cells sit side by side, are one blob for a while, and then sit side by side again.
+fn rows_of(touch: Touch) -> List<Text> {
+  (one, other) = touch.areas
+  var rows: List<Text> = [side_by_side(("left", "right"), (one, other), 0)]
+  var frame = 10, track: Text = touch.giver.name
+  for index, spell in touch.spells {
+    // They aren't seen to touch unless the blob is found within the gap that's allowed.
+    frame += if index == 0 { spell.missed % 4 } else { spell.missed }
+    if spell.is_renumbered { track = "clump {index}" }
+    area = one + other - min(one, other) * spell.hidden / 100
+    rows.push(still(track, frame, frame + spell.length, 50, 50, area))
+    frame += spell.length + 1
+  }
+
+  left: Text = if touch.taker == :left { track } else { "d" }
+  right: Text = if touch.taker == :right { track } else { "e" }
+  areas = if touch.has_changed_sides { (other, one) } else { (one, other) }
+  rows + [side_by_side((left, right), areas, frame + touch.missed_at_end)]
+}
+
+// Their center of mass is at 50, 50, and their rims are a pixel or two apart.
+fn side_by_side(tracks: (Str, Str), areas: (Int, Int), frame: Int) -> Text {
+  (one, other) = areas
+  distance = (one / 3).isqrt() + (other / 3).isqrt() + 2
+  left = 50 - distance * other / (one + other)
+  still(tracks.0, frame, frame + 9, left, 50, one)
+    + still(tracks.1, frame, frame + 9, left + distance, 50, other)
+}
+
+test "a touch is never a division, however it's numbered or lost, if the blob keeps its size" (
+  touch: Touch,
+) {
+  spells = touch.spells.map(spell => Spell { ..spell, hidden: touch.spells[0].hidden })
+  expect division_count(analysis_of(rows_of(Touch { ..touch, spells }))) == 0
+}
+
+// A blob that comes back much smaller may really be one cell, which divides.
+test "a touch is never a division without a doubt, however its size swings" (touch: Touch) {
+  found = analysis_of(rows_of(touch))
+  expect division_count(found) == found.doubts.count(doubt => doubt.kind == :division)
+}
