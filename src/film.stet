@@ -1,11 +1,14 @@
 // Reads the tracker's sightings, and gathers them into tracks.
 import csv
-import ./picture { Blob, Picture, largest_number }
+import ./picture { Blob, Length, Picture, largest_number }
 import ./statistics { quantile }
 
 pub type Frame = Int where 0 <= it <= 1_000_000_000_000_000
 
-pub data Sighting { frame: Frame, time: F64, blob: Blob }
+// This has room for the last frame at the longest interval.
+pub type Time = F64 where -1e30 <= it <= 1e30
+
+pub data Sighting { frame: Frame, time: Time, blob: Blob }
 
 // All the sightings to which the tracker gave one number.
 pub data Track { name: Text, sightings: List<Sighting> }
@@ -36,12 +39,35 @@ fn Track.is_seen_in(self, frame: Frame) -> Bool {
   at < @sightings.size and @sightings[at].frame == frame
 }
 
-pub data Film {
-  picture: Picture,
-  tracks: List<Frozen<Track>>,  // In order of appearance, and then of name.
-  first_frame: Frame,
-  last_frame: Frame,
-  usual_interval: F64?,  // The median time from one frame to the next, unless no two are in a row.
+pub type Film {
+  pub readonly picture: Picture,
+  pub readonly tracks: List<Frozen<Track>>,  // In order of appearance, and then of name.
+  pub readonly first_frame: Frame,
+  pub readonly last_frame: Frame,
+  // The median time from one frame to the next, unless no two are in a row.
+  pub readonly usual_interval: F64?,
+}
+  // So a name and a frame pick out one sighting.
+  claim have_own_names(@tracks)
+  claim every one in @tracks {
+    every other in @tracks { share_a_clock(one.value, other.value) }
+  }
+
+pub spec fn have_own_names(tracks: [Frozen<Track>]) -> Bool {
+  every j in 0..tracks.size {
+    every i in 0..j { tracks[i].name != tracks[j].name }
+  }
+}
+
+// A frame has one time, and a later frame has a later one.
+pub spec fn are_in_step(a: Sighting, b: Sighting) -> Bool {
+  (a.frame != b.frame or a.time == b.time) and (a.frame >= b.frame or a.time < b.time)
+}
+
+pub spec fn share_a_clock(a: Track, b: Track) -> Bool {
+  every one in a.sightings {
+    every other in b.sightings { are_in_step(one, other) }
+  }
 }
 
 pub data BadInput { message: Text }
@@ -51,15 +77,40 @@ fn bad_line(line: Int, message: Str) -> BadInput { BadInput { message: "line {li
 data Row { line: Int, track: Text, sighting: Sighting }
 
 // The rows may come in any order. If there's no time column, frames are `interval` apart.
-pub fn parse(text: Str, picture: Picture, interval: F64) -> Film {
-  var rows = parse_rows(text, picture, interval) catch csv.ParseError(e) {
+pub fn parse(text: Str, picture: Picture, interval: Length) -> Film {
+  rows = parse_rows(text, picture, interval) catch csv.ParseError(e) {
     fail bad_line(e.line, "{e.kind.message()}")
   }
+
+  film_from(rows, picture)
+}
+
+// Every row is in its track, and the tracks hold nothing else, and nothing twice.
+spec fn hold_just(tracks: [Frozen<Track>], rows: [Row]) -> Bool {
+  none_is_dropped = every row in rows {
+    any track in tracks {
+      track.name == row.track and is_among(row.sighting, track.sightings)
+    }
+  }
+
+  none_is_made_up = every track in tracks {
+    every sighting in track.sightings { is_read(track.name, sighting, rows) }
+  }
+
+  none_is_dropped and none_is_made_up and tracks.sum(track => track.sightings.size) == rows.size
+}
+
+spec fn is_read(name: Str, sighting: Sighting, rows: [Row]) -> Bool {
+  any row in rows { row.track == name and identical(row.sighting, sighting) }
+}
+
+fn film_from(take rows: List<Row>, picture: Picture) -> Film {
+  claim if succeeds { hold_just(result.tracks, old rows) }
 
   if rows.is_empty() { fail BadInput { message: "there are no sightings" } }
 
   rows.sort_by_int(row => row.sighting.frame)
-  for i in 1..rows.size { check_times(rows[i - 1], rows[i]) }
+  check_clock(rows)
 
   Film {
     picture,
@@ -87,7 +138,7 @@ pub fn Film.is_paused_between(self, earlier: Sighting, later: Sighting) -> Bool 
     and later.time - earlier.time > 2.0 * interval * F64(later.frame - earlier.frame)
 }
 
-fn parse_rows(text: Str, picture: Picture, interval: F64) -> List<Row> {
+fn parse_rows(text: Str, picture: Picture, interval: Length) -> List<Row> {
   var reader = csv.named_reader(text, csv.guess_separator(text))
   reader.rename_columns(name => name.trim().lower_ascii())
 
@@ -96,7 +147,7 @@ fn parse_rows(text: Str, picture: Picture, interval: F64) -> List<Row> {
   rows
 }
 
-fn parse_row(reader: csv.Reader, picture: Picture, interval: F64) -> Row {
+fn parse_row(reader: csv.Reader, picture: Picture, interval: Length) -> Row {
   line = reader.line
   frame = as_frame(number(reader, "frame"))
     else fail bad_line(line, "frame has to be a whole number, from 0 up")
@@ -138,6 +189,20 @@ fn as_frame(value: F64) -> Frame? {
   Frame.of(try value.to_int())
 }
 
+fn check_clock(rows: [Row]) {
+  proved require every j in 0..rows.size {
+    every i in 0..j { rows[i].sighting.frame <= rows[j].sighting.frame }
+  }
+
+  claim if succeeds {
+    every one in rows {
+      every other in rows { are_in_step(one.sighting, other.sighting) }
+    }
+  }
+
+  for i in 1..rows.size { check_times(rows[i - 1], rows[i]) }
+}
+
 fn check_times(earlier: Row, later: Row) {
   (a, b) = (earlier.sighting, later.sighting)
   if a.frame == b.frame and a.time != b.time {
@@ -151,8 +216,48 @@ fn check_times(earlier: Row, later: Row) {
 
 // The rows are in order of frame.
 fn gather_tracks(rows: [Row]) -> List<Frozen<Track>> {
+  claim if succeeds { hold_just(result, rows) and have_own_names(result) }
+
+  var tracks = as_tracks(group_by_track(rows))
+
+  // Comparing the lengths of the names first puts 9 before 10.
+  tracks.sort_by(track => (track.sightings[0].frame, track.name.size, track.name[..]))
+  tracks
+}
+
+spec fn is_among(sighting: Sighting, sightings: [Sighting]) -> Bool {
+  any other in sightings { identical(other, sighting) }
+}
+
+fn group_by_track(rows: [Row]) -> Map<Text, List<Sighting>> {
+  claim if succeeds {
+    every row in rows {
+      result.get(row.track) is some(own) and is_among(row.sighting, own)
+    }
+  }
+
+  claim if succeeds {
+    every name, own in result {
+      every sighting in own { is_read(name, sighting, rows) }
+    }
+  }
+
+  claim if succeeds {
+    result.entry_list().sum(entry => entry.value.size) == rows.size
+  }
+
   var by_name = Map<Text, List<Sighting>>()
-  for row in rows {
+  for at, row in rows {
+    invariant every done in rows[..at] {
+      by_name.get(done.track) is some(own) and is_among(done.sighting, own)
+    }
+
+    invariant every name, own in by_name {
+      every sighting in own { is_read(name, sighting, rows) }
+    }
+
+    invariant by_name.entry_list().sum(entry => entry.value.size) == at
+
     edit sightings = by_name.get_or_insert(row.track, [])
     if sightings.last()?.frame == row.sighting.frame {
       fail bad_line(row.line, "track {row.track} is in frame {row.sighting.frame} twice")
@@ -161,8 +266,19 @@ fn gather_tracks(rows: [Row]) -> List<Frozen<Track>> {
     sightings.push(row.sighting)
   }
 
-  // Comparing the lengths of the names first puts 9 before 10.
-  var tracks = by_name.map((name, sightings) => Frozen.of(Track { name, sightings }))
-  tracks.sort_by(track => (track.sightings[0].frame, track.name.size, track.name[..]))
+  by_name
+}
+
+fn as_tracks(by_name: Map<Text, List<Sighting>>) -> List<Frozen<Track>> {
+  claim result.size == by_name.size
+  claim every i, entry in by_name.entry_list() {
+    result[i].name == entry.key and identical(result[i].sightings, entry.value)
+  }
+
+  claim result.sum(track => track.sightings.size)
+    == by_name.entry_list().sum(entry => entry.value.size)
+
+  var tracks = List<Frozen<Track>>()
+  for name, sightings in by_name { tracks.push(Frozen.of(Track { name, sightings })) }
   tracks
 }
