@@ -16,6 +16,34 @@ pub fn Fragment.first(self) -> Sighting { @track.sightings[@start] }
 
 pub fn Fragment.last(self) -> Sighting { @track.sightings[@end - 1] }
 
+// No sighting is in both.
+pub spec fn are_apart(one: Fragment, other: Fragment) -> Bool {
+  one.track.name != other.track.name
+    or one.last().frame < other.first().frame
+    or other.last().frame < one.first().frame
+}
+
+pub spec fn are_all_apart(fragments: [Fragment]) -> Bool {
+  every j in 0..fragments.size {
+    every i in 0..j { are_apart(fragments[i], fragments[j]) }
+  }
+}
+
+// The fragment has the track's sighting at this position.
+pub spec fn has_sighting(fragment: Fragment, track: Frozen<Track>, at: Int) -> Bool {
+  identical(fragment.track, track) and fragment.start <= at < fragment.end
+}
+
+pub spec fn cover(fragments: [Fragment], track: Frozen<Track>) -> Bool {
+  every at in 0..track.sightings.size {
+    any fragment in fragments { has_sighting(fragment, track, at) }
+  }
+}
+
+pub spec fn is_from(fragment: Fragment, film: Film) -> Bool {
+  any track in film.tracks { identical(fragment.track, track) }
+}
+
 // Half the limit on size is enough for a cut, as a small cell adds little to a large one.
 fn is_smooth(motion: Motion, from: Sighting, to: Sighting) -> Bool {
   misfit = motion.misfit(motion.expected([from], to.frame), to.blob, 1)
@@ -24,16 +52,39 @@ fn is_smooth(motion: Motion, from: Sighting, to: Sighting) -> Bool {
 
 // Returns the fragments in order of their first frames.
 pub fn cut(film: Film, motion: Motion) -> List<Fragment> {
+  // Each of the film's sightings is in exactly one fragment, and they hold no others.
+  claim every track in film.tracks { cover(result, track) }
+  claim are_all_apart(result)
+  claim every fragment in result { is_from(fragment, film) }
+
   vanished = vanishings.find(film)
   var fragments = List<Fragment>()
-  for track in film.tracks { fragments.append(cut_track(track, vanished, motion)) }
+  for at, track in film.tracks {
+    invariant every done in film.tracks[..at] { cover(fragments, done) }
+    invariant are_all_apart(fragments)
+    invariant every fragment in fragments {
+      any done in film.tracks[..at] { identical(fragment.track, done) }
+    }
+
+    fragments.append(cut_track(track, vanished, motion))
+  }
+
   fragments.sort_by_int(fragment => fragment.first().frame)
   fragments
 }
 
 fn cut_track(track: Frozen<Track>, vanished: Vanishings, motion: Motion) -> List<Fragment> {
+  claim cover(result, track) and are_all_apart(result)
+  claim every piece in result { identical(piece.track, track) }
+
   var pieces = List<Fragment>(), start = 0
   for end in 1..track.sightings.size {
+    invariant 0 <= start < end and are_all_apart(pieces)
+    invariant every piece in pieces { identical(piece.track, track) and piece.end <= start }
+    invariant every at in 0..start {
+      any piece in pieces { has_sighting(piece, track, at) }
+    }
+
     (from, to) = (track.sightings[end - 1], track.sightings[end])
     if not is_smooth(motion, from, to) or vanished.may_be_under(from, to, motion) {
       pieces.push(Fragment { track, start, end })
