@@ -1,31 +1,49 @@
 // Runs each stage in turn, and says how each cell began and ended.
 import ./doubts { Doubt }
-import ./film { Film, Sighting }
-import ./fragments
+import ./film { Film, Sighting, Track }
+import ./fragments { Fragment, cover, has_sighting, is_from }
 import ./generations { Timing }
 import ./lineage { Cell, CellId }
 import ./links
 import ./motion { Limits, Motion }
 import ./stitch { Stitched }
 
-pub data Analysis {
-  film: Film,
-  motion: Motion,
-  stitched: Stitched,
-  doubts: List<Doubt>,
-  timings: List<Timing>,
+pub type Analysis {
+  pub readonly film: Film,
+  pub readonly motion: Motion,
+  pub readonly stitched: Stitched,
+  pub readonly doubts: List<Doubt>,
+  pub readonly timings: List<Timing>,
 }
+  // The census is of all the film's sightings and no others, and it's complete.
+  claim every track in @film.tracks { cover(@stitched.census.fragments, track) }
+  claim every fragment in @stitched.census.fragments { is_from(fragment, @film) }
+  claim every content in @stitched.census.contents { content is not none }
 
 pub fn analyze(take film: Film, limits: Limits) -> Analysis {
   measured = motion.measure(film, limits)
   pieces = fragments.cut(film, measured)
   stitched = stitch.stitch(pieces, links.find(pieces, measured), measured)
   doubtful = doubts.find(film, measured, pieces, stitched)
-  timings = generations.find(stitched.lineage, doubtful, limits.max_division_gap)
+  timings = generations.find(stitched.census.lineage, doubtful, limits.max_division_gap)
   Analysis { film, motion: measured, stitched, doubts: doubtful, timings }
 }
 
-pub fn Analysis.cells(self) -> [Cell] { @stitched.lineage.cells }
+pub fn Analysis.cells(self) -> [Cell] { @stitched.census.lineage.cells }
+
+// Rule 6: each sighting is in a cell or in a clump, and never in both. The census shows that it
+// isn't in two cells or two clumps.
+pub proof fn no_sighting_is_dropped(analysis: Analysis, track: Size, at: Size) {
+  require track < analysis.film.tracks.size, at < analysis.film.tracks[track].sightings.size
+
+  spec own = analysis.film.tracks[track]
+  claim (any cell in analysis.cells() { is_in(cell.fragments, own, at) })
+    != is_in(analysis.stitched.census.clumps(), own, at)
+}
+
+spec fn is_in(fragments: [Fragment], track: Frozen<Track>, at: Int) -> Bool {
+  any fragment in fragments { has_sighting(fragment, track, at) }
+}
 
 pub table Origin | text: Str {
   born           | "born"

@@ -48,7 +48,7 @@ type Reviewer {
 
 // Returns the doubts in order of frame.
 pub fn find(film: Film, motion: Motion, fragments: [Fragment], stitched: Stitched) -> List<Doubt> {
-  largest_mother = largest_ordinary_mother(stitched.lineage.cells)
+  largest_mother = largest_ordinary_mother(stitched.census.lineage.cells)
   var reviewer = Reviewer { film, motion, fragments, stitched, largest_mother }
   var doubts = List<Doubt>()
   for event in stitched.events {
@@ -113,7 +113,7 @@ fn Reviewer.doubts_of_fit(
 }
 
 fn Reviewer.doubts_of_division(self, ids: [CellId]) -> List<Reason> {
-  cells = @stitched.lineage.cells
+  cells = @stitched.census.lineage.cells
   (mother, first, second) = (cells[ids[0]], cells[ids[1]], cells[ids[2]])
 
   var reasons = List<Reason>()
@@ -137,7 +137,7 @@ const usual_touch = 8
 
 // Whether what looks like this mother's division could be a clump that comes apart.
 fn Reviewer.may_be_clump(self, id: CellId) -> Bool {
-  mother = @stitched.lineage.cells[id]
+  mother = @stitched.census.lineage.cells[id]
   is_outsized = @largest_mother is some(largest) and mother.last().blob.area > largest
   is_recent = @unwatched_until(id) is some(frame) and mother.last().frame - frame < usual_touch
   is_outsized or is_recent or @swollen.has(id) or @stitched.from_clump.has(id)
@@ -145,7 +145,7 @@ fn Reviewer.may_be_clump(self, id: CellId) -> Bool {
 
 // The last time that the cell came out of a pair, or out of nowhere.
 fn Reviewer.unwatched_until(self, id: CellId) -> Int? {
-  cell = @stitched.lineage.cells[id]
+  cell = @stitched.census.lineage.cells[id]
   has_turned_up = cell.mother is none and cell.first().frame > @film.first_frame
   @parted_at.get(id) else if has_turned_up { cell.first().frame } else { none }
 }

@@ -4,7 +4,7 @@ import ./scenes { analysis_of, aunt, granddaughters, grandmother, middle, still 
 fn timing_with(life: Text, max_missed: Frame = 0) -> Timing {
   found = analysis_of([grandmother, life, aunt, granddaughters])
   id = found.cells().find_where(cell => cell.track_names()[0] == "b") else panic("b is a cell")
-  find(found.stitched.lineage, found.doubts, max_missed)[id]
+  find(found.stitched.census.lineage, found.doubts, max_missed)[id]
 }
 
 test "only a cell with both a birth and a division has a time" {

@@ -187,6 +187,11 @@ fn with_overlaps(
 
 // For each fragment, the position of the link that leads to it.
 pub fn arrivals_of(links: [Link], fragment_count: Size) -> List<Size?> {
+  claim result.size == fragment_count
+  claim every to, arrival in result {
+    if arrival is some(id) { id < links.size and links[id].shape.targets().has(to) }
+  }
+
   var arrivals: List<Size?> = List.filled(fragment_count, none)
   for id, link in links {
     for target in link.shape.targets() { arrivals[target] = id }

@@ -1,6 +1,7 @@
 // Follows the links through the film, and so works out which cell each fragment shows.
-import ./fragments { Fragment }
-import ./lineage { CellId, Lineage }
+import ./census { Census, Content, has_only_grown }
+import ./fragments { Fragment, are_all_apart }
+import ./lineage { CellId }
 import ./links { Link, Shape, arrivals_of, departures_of, misfit_between }
 import ./lost_clumps { LostClumps }
 import ./motion { Motion }
@@ -17,46 +18,36 @@ pub table EventKind | text: Str {
 pub data Event { kind: EventKind, link: Link, cells: List<CellId> }
 
 pub data Stitched {
-  lineage: Lineage,
+  census: Census,
   events: List<Event> = [],         // Each cell's are in order of time.
-  clumps: List<Fragment> = [],      // The fragments that show several cells, and so belong to none.
   in_clump: Set<CellId> = Set(),    // The cells that were last seen joining a clump.
   from_clump: Set<CellId> = Set(),  // The cells that came out of one and weren't recognized.
 }
 
-// What a fragment shows. Cells are followed through a pair, but not through a larger crowd.
-type Content = single(CellId) | pair(CellId, CellId) | crowd
-
-fn Content.cells(self) -> List<CellId> {
-  match self {
-    :single(cell) => [cell]
-    :pair(one, other) => [one, other]
-    :crowd => []
-  }
-}
-
-type Stitcher {
-  fragments: [Fragment],
-  motion: Motion,
-  contents: List<Content?>,  // For each fragment, once it's known.
-  stitched: Stitched,
-  lost_clumps: LostClumps,
-}
+type Stitcher { fragments: [Fragment], motion: Motion, stitched: Stitched, lost_clumps: LostClumps }
 
 // The fragments are in order of their first frames, so a link's sources are settled before it is.
 pub fn stitch(fragments: [Fragment], links: [Link], motion: Motion) -> Stitched {
+  proved require are_all_apart(fragments)
+
+  // Every fragment is found to show something.
+  claim identical(result.census.fragments[..], fragments)
+  claim every content in result.census.contents { content is not none }
+
   var stitcher = Stitcher {
     fragments,
     motion,
-    contents: List.filled(fragments.size, none),
-    stitched: Stitched { lineage: Lineage.new() },
+    stitched: Stitched { census: Census.new(copy fragments) },
     lost_clumps: LostClumps.new(motion),
   }
 
   departures = departures_of(links, fragments.size)
   for fragment, arrival in arrivals_of(links, fragments.size) {
+    invariant identical(stitcher.stitched.census.fragments[..], fragments)
+    invariant every done in 0..fragment { stitcher.stitched.census.contents[done] is not none }
+
     // It may have been settled with its sister.
-    if stitcher.contents[fragment] is none {
+    if stitcher.stitched.census.contents[fragment] is none {
       if arrival is some(id) { stitcher.follow(links[id]) } else { stitcher.turn_up(fragment) }
     }
 
@@ -67,7 +58,7 @@ pub fn stitch(fragments: [Fragment], links: [Link], motion: Motion) -> Stitched 
 }
 
 fn Stitcher.content(self, fragment: Size) -> Content {
-  @contents[fragment] else panic("a link's sources come before its targets")
+  @stitched.census.contents[fragment] else panic("a link's sources come before its targets")
 }
 
 // A clump is missing from when it's last seen, or from when its two cells are, until it's next
@@ -89,20 +80,29 @@ fn Stitcher.note_absence(edit self, fragment: Size, departure: Shape?) {
 // A clump that's back after a long gap is still a clump, though it's no longer known of which
 // cells.
 fn Stitcher.turn_up(edit self, fragment: Size) {
+  claim has_only_grown(old @stitched.census, @stitched.census)
+  claim @stitched.census.contents[fragment] is not none
+
   match @lost_clumps.recover(@fragments[fragment]) {
-    some(:whole) => @add_clump(fragment, :crowd)
+    some(:whole) => @stitched.census.add_clump(fragment, :crowd)
     some(:part) => @found_from_clump(fragment)
-    none => _ = @found_cell(fragment)
+    none => _ = @stitched.census.add_founder(fragment)
   }
 }
 
 fn Stitcher.follow(edit self, link: Link) {
+  claim has_only_grown(old @stitched.census, @stitched.census)
+  claim every to in link.shape.targets() { @stitched.census.contents[to] is not none }
+
   match link.shape {
     :join(from, to) => @join(link, @content(from), to)
     :split(from, a, b) => match @content(from) {
       :single(mother) => @divide(link, mother, a, b)
       :pair(one, other) => @part(link, one, other, a, b)
-      :crowd => for piece in [a, b] { @leave_crowd(piece) }
+      :crowd => {
+        @leave_crowd(a)
+        @leave_crowd(b)
+      }
     }
     :merge(a, b, to) => @touch(link, @content(a), @content(b), to)
   }
@@ -120,36 +120,22 @@ fn Stitcher.join(edit self, link: Link, content: Content, to: Size) {
       return
     }
   } else {
-    @add_clump(to, content)
+    @stitched.census.add_clump(to, content)
   }
 
   @record(:join, link, content.cells())
 }
 
-fn Stitcher.found_cell(edit self, fragment: Size) -> CellId {
-  cell = @stitched.lineage.add_founder(@fragments[fragment])
-  @contents[fragment] = :single(cell)
-  cell
-}
-
 // Returns false if the cell's earlier tracks rule it out.
 fn Stitcher.continue_cell(edit self, cell: CellId, fragment: Size) -> Bool {
-  if not @stitched.lineage.join(cell, @fragments[fragment]) { return false }
-  @contents[fragment] = :single(cell)
+  if not @stitched.census.join(cell, fragment) { return false }
   _ = @stitched.in_clump.swap_remove(cell)
   true
 }
 
 fn Stitcher.divide(edit self, link: Link, mother: CellId, a: Size, b: Size) {
-  (first, second) = @stitched.lineage.divide(mother, @fragments[a], @fragments[b])
-  @contents[a] = :single(first)
-  @contents[b] = :single(second)
+  (first, second) = @stitched.census.divide(mother, a, b)
   @record(:division, link, [mother, first, second])
-}
-
-fn Stitcher.add_clump(edit self, fragment: Size, content: Content) {
-  @contents[fragment] = content
-  @stitched.clumps.push(@fragments[fragment])
 }
 
 fn Stitcher.touch(edit self, link: Link, one: Content, other: Content, clump: Size) {
@@ -157,7 +143,10 @@ fn Stitcher.touch(edit self, link: Link, one: Content, other: Content, clump: Si
     if content is :single(cell) { @stitched.in_clump.add(cell) }
   }
 
-  @add_clump(clump, if (one, other) is (:single(a), :single(b)) { :pair(a, b) } else { :crowd })
+  @stitched.census.add_clump(
+    clump,
+    if (one, other) is (:single(a), :single(b)) { :pair(a, b) } else { :crowd },
+  )
   @record(:touch, link, one.cells() + other.cells())
 }
 
@@ -185,7 +174,7 @@ fn Stitcher.part(edit self, link: Link, one: CellId, other: CellId, a: Size, b: 
 const cost_of_new_number = 0.05
 
 fn Stitcher.cost_as(self, cell: CellId, piece: Size) -> F64 {
-  (before, after) = (@stitched.lineage.cells[cell].last_fragment(), @fragments[piece])
+  (before, after) = (@stitched.census.lineage.cells[cell].last_fragment(), @fragments[piece])
   renumbering = if before.track.name == after.track.name { 0.0 } else { cost_of_new_number }
   misfit_between(before, after, @motion).cost() + renumbering
 }
@@ -195,10 +184,10 @@ const largest_single_cell = 1.5
 
 fn Stitcher.leave_crowd(edit self, piece: Size) {
   is_single = @fragments[piece].first().blob.area <= largest_single_cell * @motion.usual_area
-  if is_single { @found_from_clump(piece) } else { @add_clump(piece, :crowd) }
+  if is_single { @found_from_clump(piece) } else { @stitched.census.add_clump(piece, :crowd) }
 }
 
 fn Stitcher.found_from_clump(edit self, piece: Size) {
-  cell = @found_cell(piece)
+  cell = @stitched.census.add_founder(piece)
   @stitched.from_clump.add(cell)
 }

@@ -85,7 +85,7 @@ pub fn sightings(analysis: Analysis) -> Text {
     for fragment in cell.fragments { write_sightings(edit writer, number(id), fragment) }
   }
 
-  for clump in analysis.stitched.clumps { write_sightings(edit writer, "", clump) }
+  for clump in analysis.stitched.census.clumps() { write_sightings(edit writer, "", clump) }
   writer.take_text()
 }
 
