@@ -31,6 +31,20 @@ pub type Census {
       any at, content in @contents { is_alone(content, id) and identical(@fragments[at], own) }
     }
   }
+  claim every content in @contents {
+    if content is some(:pair(one, other)) {
+      one < @lineage.cells.size and other < @lineage.cells.size
+    }
+  }
+
+// The fragment shows the cell, alone or as one of a pair.
+pub spec fn shows(census: Census, fragment: Int, cell: Int) -> Bool {
+  0 <= fragment < census.contents.size and match census.contents[fragment] {
+    some(:single(id)) => id == cell
+    some(:pair(one, other)) => one == cell or other == cell
+    else => false
+  }
+}
 
 pub spec fn is_among(fragment: Fragment, fragments: [Fragment]) -> Bool {
   any other in fragments { identical(other, fragment) }
@@ -76,6 +90,7 @@ pub fn Census.divide(edit self, mother: CellId, a: Size, b: Size) -> (CellId, Ce
 
 pub fn Census.add_clump(edit self, fragment: Size, content: Content) {
   require @contents[fragment] is none, content is not :single(_)
+  proved require if content is :pair(a, b) { a < @lineage.cells.size and b < @lineage.cells.size }
 
   @contents[fragment] = content
 }
@@ -107,10 +122,12 @@ pub fn Census.clumps(self) -> List<Fragment> {
 
 pub spec fn is_clump(content: Content?) -> Bool { content is some(:pair(_, _) | :crowd) }
 
-// Whatever was settled is as it was.
+// Whatever was settled is as it was, and each cell has the mother that it had.
 pub spec fn has_only_grown(before: Census, after: Census) -> Bool {
   identical(after.fragments, before.fragments)
-    and every at, content in before.contents { content is none or after.contents[at] == content }
+    and (every at, content in before.contents { content is none or after.contents[at] == content })
+    and before.lineage.cells.size <= after.lineage.cells.size
+    and every id, cell in before.lineage.cells { after.lineage.cells[id].mother == cell.mother }
 }
 
 // The harms that the rules above are there to prevent. With `nobody_has_two_mothers`, this one

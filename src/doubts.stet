@@ -1,11 +1,12 @@
 // Picks out the joins that someone should check by eye.
+import ./events { Event, EventKind }
 import ./film { Film, Sighting }
 import ./fragments { Fragment }
 import ./lineage { Cell, CellId }
 import ./links { gap }
 import ./motion { Motion }
 import ./statistics { quantile }
-import ./stitch { Event, EventKind, Stitched }
+import ./stitch { Stitched }
 
 pub table Reason | text: Str {
   rival          | "another match is nearly as good"

@@ -76,6 +76,16 @@ test "look-alikes may be mixed up after a long touch, but not after a short one"
   expect doubted(rows).join("") == if last == 11 { "" } else { "parting: swapped" }
 }
 
+test "a parting whose cells can't be followed names the new cells too" {
+  found = analysis_of([
+    still("a", 0, 9, 44, 50, 100) + still("b", 0, 9, 56, 50, 140),
+    still("c", 10, 14, 51, 50, 235),
+    still("d", 15, 20, 44, 50, 100) + still("a", 15, 20, 56, 50, 140),
+  ])
+  expect found.doubts.map(doubt => (doubt.kind, doubt.cells.sorted()))
+    == [(:unclear_parting, [0, 1, 2, 3])]
+}
+
 test "something that turns up and soon splits may be a clump" {
   bystander = still("z", 0, 20, 150, 150, 100)
   expect doubted([bystander, still("m", 5, 9, 50, 50, 200), daughters]) == ["division: maybe_clump"]

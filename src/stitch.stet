@@ -1,30 +1,27 @@
 // Follows the links through the film, and so works out which cell each fragment shows.
-import ./census { Census, Content, has_only_grown }
+import ./census { Census, Content }
+import ./events { Event, EventKind, explains, one_more_step, tell_all }
 import ./fragments { Fragment, are_all_apart }
 import ./lineage { CellId }
 import ./links { Link, Shape, arrivals_of, departures_of, misfit_between }
 import ./lost_clumps { LostClumps }
 import ./motion { Motion }
 
-pub table EventKind | text: Str {
-  join              | "join"
-  division          | "division"
-  touch             | "touch"
-  parting           | "parting"
-  unclear_parting   | "parting"
-}
-
-// What a link turned out to be, and for which cells. A division has the mother first.
-pub data Event { kind: EventKind, link: Link, cells: List<CellId> }
-
 pub data Stitched {
   census: Census,
-  events: List<Event> = [],         // Each cell's are in order of time.
-  in_clump: Set<CellId> = Set(),    // The cells that were last seen joining a clump.
-  from_clump: Set<CellId> = Set(),  // The cells that came out of one and weren't recognized.
+  events: List<Event>,      // Each cell's are in order of time.
+  in_clump: Set<CellId>,    // The cells that were last seen joining a clump.
+  from_clump: Set<CellId>,  // The cells that came out of one and weren't recognized.
 }
 
-type Stitcher { fragments: [Fragment], motion: Motion, stitched: Stitched, lost_clumps: LostClumps }
+type Stitcher {
+  fragments: [Fragment],
+  motion: Motion,
+  census: Census,
+  lost_clumps: LostClumps,
+  in_clump: Set<CellId> = Set(),
+  from_clump: Set<CellId> = Set(),
+}
 
 // The fragments are in order of their first frames, so a link's sources are settled before it is.
 pub fn stitch(fragments: [Fragment], links: [Link], motion: Motion) -> Stitched {
@@ -34,31 +31,52 @@ pub fn stitch(fragments: [Fragment], links: [Link], motion: Motion) -> Stitched 
   claim identical(result.census.fragments[..], fragments)
   claim every content in result.census.contents { content is not none }
 
+  // Nothing happens to a cell without an event that names it, and that has the link unchanged.
+  claim tell_all(result.events, result.census)
+  claim every event in result.events { is_one_of(event.link, links) }
+
   var stitcher = Stitcher {
     fragments,
     motion,
-    stitched: Stitched { census: Census.new(copy fragments) },
+    census: Census.new(copy fragments),
     lost_clumps: LostClumps.new(motion),
   }
 
+  var events = List<Event>()
   departures = departures_of(links, fragments.size)
   for fragment, arrival in arrivals_of(links, fragments.size) {
-    invariant identical(stitcher.stitched.census.fragments[..], fragments)
-    invariant every done in 0..fragment { stitcher.stitched.census.contents[done] is not none }
+    invariant identical(stitcher.census.fragments[..], fragments)
+    invariant every done in 0..fragment { stitcher.census.contents[done] is not none }
+    invariant tell_all(events, stitcher.census)
+    invariant every event in events { is_one_of(event.link, links) }
 
     // It may have been settled with its sister.
-    if stitcher.stitched.census.contents[fragment] is none {
-      if arrival is some(id) { stitcher.follow(links[id]) } else { stitcher.turn_up(fragment) }
+    if stitcher.census.contents[fragment] is none {
+      spec before = stitcher.census
+      var event: Event? = none
+      if arrival is some(id) {
+        event = stitcher.follow(links[id])
+      } else {
+        stitcher.turn_up(fragment)
+      }
+
+      proof one_more_step(events, event, before, stitcher.census)
+      if event is some(new) { events.push(new) }
     }
 
     stitcher.note_absence(fragment, departures[fragment].map(id => links[id].shape))
   }
 
-  stitcher.stitched
+  Stitcher { census, in_clump, from_clump, .. } = take stitcher
+  Stitched { census, events, in_clump, from_clump }
+}
+
+spec fn is_one_of(link: Link, links: [Link]) -> Bool {
+  any other in links { identical(other, link) }
 }
 
 fn Stitcher.content(self, fragment: Size) -> Content {
-  @stitched.census.contents[fragment] else panic("a link's sources come before its targets")
+  @census.contents[fragment] else panic("a link's sources come before its targets")
 }
 
 // A clump is missing from when it's last seen, or from when its two cells are, until it's next
@@ -77,104 +95,132 @@ fn Stitcher.note_absence(edit self, fragment: Size, departure: Shape?) {
   }
 }
 
-// A clump that's back after a long gap is still a clump, though it's no longer known of which
-// cells.
+// A clump that's back after a long gap is still a clump, though its cells are no longer known.
 fn Stitcher.turn_up(edit self, fragment: Size) {
-  claim has_only_grown(old @stitched.census, @stitched.census)
-  claim @stitched.census.contents[fragment] is not none
+  claim explains(none, old @census, @census) and @census.contents[fragment] is not none
 
   match @lost_clumps.recover(@fragments[fragment]) {
-    some(:whole) => @stitched.census.add_clump(fragment, :crowd)
-    some(:part) => @found_from_clump(fragment)
-    none => _ = @stitched.census.add_founder(fragment)
+    some(:whole) => @census.add_clump(fragment, :crowd)
+    some(:part) => _ = @found_from_clump(fragment)
+    none => _ = @census.add_founder(fragment)
   }
 }
 
-fn Stitcher.follow(edit self, link: Link) {
-  claim has_only_grown(old @stitched.census, @stitched.census)
-  claim every to in link.shape.targets() { @stitched.census.contents[to] is not none }
+// Returns none if the link has no bearing on any cell, as inside a crowd, or if it's refused.
+fn Stitcher.follow(edit self, link: Link) -> Event? {
+  claim explains(result, old @census, @census)
+  claim every to in link.shape.targets() { @census.contents[to] is not none }
+  claim if result is some(event) { identical(event.link, link) }
 
   match link.shape {
-    :join(from, to) => @join(link, @content(from), to)
+    :join(from, to) => @join(link, from, to)
     :split(from, a, b) => match @content(from) {
       :single(mother) => @divide(link, mother, a, b)
       :pair(one, other) => @part(link, one, other, a, b)
       :crowd => {
         @leave_crowd(a)
         @leave_crowd(b)
+        none
       }
     }
-    :merge(a, b, to) => @touch(link, @content(a), @content(b), to)
+    :merge(a, b, to) => @touch(link, a, b, to)
   }
 }
 
-// What happens inside a crowd has no bearing on any cell.
-fn Stitcher.record(edit self, kind: EventKind, link: Link, take cells: List<CellId>) {
-  if not cells.is_empty() { @stitched.events.push(Event { kind, link, cells }) }
+fn event_for(kind: EventKind, link: Link, take cells: List<CellId>) -> Event? {
+  if cells.is_empty() { none } else { Event { kind, link, cells } }
 }
 
-fn Stitcher.join(edit self, link: Link, content: Content, to: Size) {
+fn Stitcher.join(edit self, link: Link, from: Size, to: Size) -> Event? {
+  proved require link.shape == :join(from, to)
+  claim explains(result, old @census, @census) and @census.contents[to] is not none
+  claim if result is some(event) { identical(event.link, link) }
+
+  content = @content(from)
   if content is :single(cell) {
     if not @continue_cell(cell, to) {
       @turn_up(to)
-      return
+      return none
     }
   } else {
-    @stitched.census.add_clump(to, content)
+    @census.add_clump(to, content)
   }
 
-  @record(:join, link, content.cells())
+  event_for(:join, link, content.cells())
 }
 
 // Returns false if the cell's earlier tracks rule it out.
 fn Stitcher.continue_cell(edit self, cell: CellId, fragment: Size) -> Bool {
-  if not @stitched.census.join(cell, fragment) { return false }
-  _ = @stitched.in_clump.swap_remove(cell)
+  if not @census.join(cell, fragment) { return false }
+  _ = @in_clump.swap_remove(cell)
   true
 }
 
-fn Stitcher.divide(edit self, link: Link, mother: CellId, a: Size, b: Size) {
-  (first, second) = @stitched.census.divide(mother, a, b)
-  @record(:division, link, [mother, first, second])
+fn Stitcher.divide(edit self, link: Link, mother: CellId, a: Size, b: Size) -> Event {
+  proved require link.shape is :split(from, x, y)
+    and x == a
+    and y == b
+    and from < @census.contents.size
+    and @census.contents[from] == :single(mother)
+  claim explains(result, old @census, @census) and identical(result.link, link)
+  claim @census.contents[a] is not none and @census.contents[b] is not none
+
+  (first, second) = @census.divide(mother, a, b)
+  Event { kind: :division, link, cells: [mother, first, second] }
 }
 
-fn Stitcher.touch(edit self, link: Link, one: Content, other: Content, clump: Size) {
+fn Stitcher.touch(edit self, link: Link, a: Size, b: Size, clump: Size) -> Event? {
+  proved require link.shape == :merge(a, b, clump)
+  claim explains(result, old @census, @census) and @census.contents[clump] is not none
+  claim if result is some(event) { identical(event.link, link) }
+
+  (one, other) = (@content(a), @content(b))
   for content in [one, other] {
-    if content is :single(cell) { @stitched.in_clump.add(cell) }
+    if content is :single(cell) { @in_clump.add(cell) }
   }
 
-  @stitched.census.add_clump(
+  @census.add_clump(
     clump,
-    if (one, other) is (:single(a), :single(b)) { :pair(a, b) } else { :crowd },
+    if (one, other) is (:single(x), :single(y)) { :pair(x, y) } else { :crowd },
   )
-  @record(:touch, link, one.cells() + other.cells())
+  event_for(:touch, link, one.cells() + other.cells())
 }
 
 // How much better one way of matching a pair has to be than the other, for it to be believed.
 const clear_lead = 0.5
 
 // Gives each cell of a pair the piece that suits it better.
-fn Stitcher.part(edit self, link: Link, one: CellId, other: CellId, a: Size, b: Size) {
+fn Stitcher.part(edit self, link: Link, one: CellId, other: CellId, a: Size, b: Size) -> Event {
+  proved require link.shape is :split(from, x, y)
+    and x == a
+    and y == b
+    and from < @census.contents.size
+    and @census.contents[from] == :pair(one, other)
+  claim explains(result, old @census, @census) and identical(result.link, link)
+  claim @census.contents[a] is not none and @census.contents[b] is not none
+
   straight = @cost_as(one, a) + @cost_as(other, b)
   crossed = @cost_as(one, b) + @cost_as(other, a)
-  matches = if crossed < straight { [(one, b), (other, a)] } else { [(one, a), (other, b)] }
-  var is_clear = (straight - crossed).abs() >= clear_lead
-    and matches.all(((cell, piece)) => @cost_as(cell, piece) <= 1.0)
-  for (cell, piece) in matches {
-    if not @continue_cell(cell, piece) {
-      @found_from_clump(piece)
-      is_clear = false
-    }
-  }
+  (own, others) = if crossed < straight { (b, a) } else { (a, b) }
+  is_clear = (straight - crossed).abs() >= clear_lead
+    and @cost_as(one, own) <= 1.0
+    and @cost_as(other, others) <= 1.0
 
-  @record(if is_clear { :parting } else { :unclear_parting }, link, [one, other])
+  var cells: List<CellId> = [one, other]
+  if not @continue_cell(one, own) { cells.push(@found_from_clump(own)) }
+  if not @continue_cell(other, others) { cells.push(@found_from_clump(others)) }
+  Event {
+    kind: if is_clear and cells.size == 2 { :parting } else { :unclear_parting },
+    link,
+    cells,
+  }
 }
 
 // This settles a tie, and little else, as a tracker is seldom sure who is who after a touch.
 const cost_of_new_number = 0.05
 
 fn Stitcher.cost_as(self, cell: CellId, piece: Size) -> F64 {
-  (before, after) = (@stitched.census.lineage.cells[cell].last_fragment(), @fragments[piece])
+  (before, after) = (@census.lineage.cells[cell].last_fragment(), @fragments[piece])
   renumbering = if before.track.name == after.track.name { 0.0 } else { cost_of_new_number }
   misfit_between(before, after, @motion).cost() + renumbering
 }
@@ -183,11 +229,14 @@ fn Stitcher.cost_as(self, cell: CellId, piece: Size) -> F64 {
 const largest_single_cell = 1.5
 
 fn Stitcher.leave_crowd(edit self, piece: Size) {
+  claim explains(none, old @census, @census) and @census.contents[piece] is not none
+
   is_single = @fragments[piece].first().blob.area <= largest_single_cell * @motion.usual_area
-  if is_single { @found_from_clump(piece) } else { @stitched.census.add_clump(piece, :crowd) }
+  if is_single { _ = @found_from_clump(piece) } else { @census.add_clump(piece, :crowd) }
 }
 
-fn Stitcher.found_from_clump(edit self, piece: Size) {
-  cell = @stitched.census.add_founder(piece)
-  @stitched.from_clump.add(cell)
+fn Stitcher.found_from_clump(edit self, piece: Size) -> CellId {
+  cell = @census.add_founder(piece)
+  @from_clump.add(cell)
+  cell
 }
