@@ -1,8 +1,10 @@
 // Runs each stage in turn, and says how each cell began and ended.
-import ./doubts { Doubt }
+import ./census { shows }
+import ./doubts { Doubt, is_shaky, review_all }
+import ./events { brings, is_division, rests_on, tell_all }
 import ./film { Film, Sighting, Track }
 import ./fragments { Fragment, cover, has_sighting, is_from }
-import ./generations { Timing }
+import ./generations { Timing, are_given_if_observed, heed_doubts }
 import ./lineage { Cell, CellId }
 import ./links
 import ./motion { Limits, Motion }
@@ -10,6 +12,7 @@ import ./stitch { Stitched }
 
 pub type Analysis {
   pub readonly film: Film,
+  pub readonly limits: Limits,
   pub readonly motion: Motion,
   pub readonly stitched: Stitched,
   pub readonly doubts: List<Doubt>,
@@ -19,17 +22,59 @@ pub type Analysis {
   claim every track in @film.tracks { cover(@stitched.census.fragments, track) }
   claim every fragment in @stitched.census.fragments { is_from(fragment, @film) }
   claim every content in @stitched.census.contents { content is not none }
+  // Each later stage was run on what the one before it found.
+  claim tell_all(@stitched.events, @stitched.census)
+  claim review_all(@doubts, @stitched.events, @stitched.census.fragments)
+  claim are_given_if_observed(@timings, @stitched.census.lineage.cells, @limits.max_division_gap)
+  claim heed_doubts(@timings, @doubts)
 
 pub fn analyze(take film: Film, limits: Limits) -> Analysis {
   measured = motion.measure(film, limits)
   pieces = fragments.cut(film, measured)
   stitched = stitch.stitch(pieces, links.find(pieces, measured), measured)
-  doubtful = doubts.find(film, measured, pieces, stitched)
+  doubtful = doubts.find(film, measured, stitched)
   timings = generations.find(stitched.census.lineage, doubtful, limits.max_division_gap)
-  Analysis { film, motion: measured, stitched, doubts: doubtful, timings }
+  Analysis { film, limits, motion: measured, stitched, doubts: doubtful, timings }
 }
 
 pub fn Analysis.cells(self) -> [Cell] { @stitched.census.lineage.cells }
+
+// Rule 4: no listed doubt is about a fragment that shows a cell with a fit time.
+pub proof fn no_fit_time_rests_on_a_doubt(analysis: Analysis, id: CellId) {
+  require has_fit_time(analysis, id)
+  claim every doubt in analysis.doubts { not rests_on(analysis.stitched.census, id, doubt.shape) }
+}
+
+// Nor does one rest on a link that should have been listed. Sure links take the cell from its
+// mother to each fragment that shows it, and then to its daughters.
+pub proof fn a_fit_time_has_only_sure_links(analysis: Analysis, id: CellId) {
+  require has_fit_time(analysis, id)
+
+  spec found = analysis.stitched
+  spec cell = found.census.lineage.cells[id]
+  claim cell.mother is some(mother) and every at in 0..found.census.fragments.size {
+    if shows(found.census, at, id) {
+      any event in found.events {
+        brings(found.census, event.link.shape, at, id, mother)
+          and not is_shaky(event, found.census.fragments)
+      }
+    }
+  }
+
+  claim cell.daughters is some((a, b)) and any event in found.events {
+    is_division(event, id, a, b) and not is_shaky(event, found.census.fragments)
+  }
+
+  prove every event in found.events {
+    if rests_on(found.census, id, event.link.shape) { not is_shaky(event, found.census.fragments) }
+  }
+}
+
+spec fn has_fit_time(analysis: Analysis, id: Int) -> Bool {
+  0 <= id < analysis.timings.size
+    and analysis.timings[id] is :timed(generation)
+    and generation.is_fit()
+}
 
 // Rule 6: each sighting is in a cell or in a clump, and never in both. The census shows that it
 // isn't in two cells or two clumps.

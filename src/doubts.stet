@@ -3,7 +3,7 @@ import ./events { Event, EventKind }
 import ./film { Film, Sighting }
 import ./fragments { Fragment }
 import ./lineage { Cell, CellId }
-import ./links { gap }
+import ./links { Shape, gap }
 import ./motion { Motion }
 import ./statistics { quantile }
 import ./stitch { Stitched }
@@ -24,6 +24,7 @@ pub table Reason | text: Str {
 
 pub data Doubt {
   kind: EventKind,
+  shape: Shape,
   from: List<Text>,  // The tracks before and after.
   to: List<Text>,
   before: Sighting,  // The earliest of the sightings that were joined, and the latest.
@@ -47,12 +48,46 @@ type Reviewer {
   parted_at: Map<CellId, Int> = Map(),  // The frame in which each last came out of a pair.
 }
 
+// The link is doubtful in itself, whatever else is known of its cells. The numbers are written out
+// so that the claims don't follow a slip in the constants.
+pub spec fn is_shaky(event: Event, fragments: [Fragment]) -> Bool {
+  misfit = event.link.misfit
+  keeps_number = event.link.shape is :join(from, to)
+    and fragments.get(from)?.track.name == fragments.get(to)?.track.name
+  limit = if keeps_number { 1.0 } else { 0.7 }
+  has_rival = event.link.margin is some(margin) and margin < 0.4
+  has_rival or misfit.place > limit or misfit.size > limit or event.kind == :unclear_parting
+}
+
+pub spec fn is_about(doubt: Doubt, event: Event) -> Bool {
+  doubt.shape == event.link.shape and doubt.kind == event.kind and doubt.cells == event.cells
+}
+
+// Each doubt names all the cells of its event, and no shaky event is left off the list.
+pub spec fn review_all(doubts: [Doubt], events: [Event], fragments: [Fragment]) -> Bool {
+  all_are_real = every doubt in doubts {
+    any event in events { is_about(doubt, event) }
+  }
+
+  all_are_real and every event in events {
+    if is_shaky(event, fragments) {
+      any doubt in doubts { is_about(doubt, event) }
+    }
+  }
+}
+
 // Returns the doubts in order of frame.
-pub fn find(film: Film, motion: Motion, fragments: [Fragment], stitched: Stitched) -> List<Doubt> {
+pub fn find(film: Film, motion: Motion, stitched: Stitched) -> List<Doubt> {
+  claim review_all(result, stitched.events, stitched.census.fragments)
+
+  fragments = stitched.census.fragments
   largest_mother = largest_ordinary_mother(stitched.census.lineage.cells)
   var reviewer = Reviewer { film, motion, fragments, stitched, largest_mother }
   var doubts = List<Doubt>()
-  for event in stitched.events {
+  for at, event in stitched.events {
+    invariant identical(reviewer.fragments, fragments[..])
+    invariant review_all(doubts, stitched.events[..at], fragments)
+
     if reviewer.review(event) is some(doubt) { doubts.push(doubt) }
   }
 
@@ -61,6 +96,9 @@ pub fn find(film: Film, motion: Motion, fragments: [Fragment], stitched: Stitche
 }
 
 fn Reviewer.review(edit self, event: Event) -> Doubt? {
+  claim if result is some(doubt) { is_about(doubt, event) } else { not is_shaky(event, @fragments) }
+  claim identical(@fragments, old @fragments)
+
   sources = event.link.shape.sources().map(id => @fragments[id])
   targets = event.link.shape.targets().map(id => @fragments[id])
   var reasons = @doubts_of_fit(event, sources, targets)
@@ -75,6 +113,7 @@ fn Reviewer.review(edit self, event: Event) -> Doubt? {
 
   Doubt {
     kind: event.kind,
+    shape: event.link.shape,
     from: sources.map(fragment => fragment.track.name),
     to: targets.map(fragment => fragment.track.name),
     before: sources.map(fragment => fragment.last()).min_by(one => one.frame)

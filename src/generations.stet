@@ -46,24 +46,29 @@ spec fn divided_in(cells: [Cell], mother: Int, frame: Int) -> Bool {
     and frame == min(cells[a].first().frame, cells[b].first().frame)
 }
 
-// Returns a Timing for each cell.
-pub fn find(lineage: Lineage, doubts: [Doubt], max_missed: Frame) -> List<Timing> {
-  claim result.size == lineage.cells.size
-
-  // There's a time exactly when both the birth and the division were observed.
-  claim every id, cell in lineage.cells {
-    (result[id] is :timed(_))
+// There's a time exactly when both the birth and the division were observed.
+pub spec fn are_given_if_observed(timings: [Timing], cells: [Cell], max_missed: Int) -> Bool {
+  timings.size == cells.size and every id, cell in cells {
+    (timings[id] is :timed(_))
       == (cell.mother is some(mother)
-        and was_seen_dividing(lineage.cells, mother, max_missed)
-        and was_seen_dividing(lineage.cells, id, max_missed))
+        and was_seen_dividing(cells, mother, max_missed)
+        and was_seen_dividing(cells, id, max_missed))
   }
+}
 
-  // It's fit exactly when no doubt names the cell.
-  claim every id, timing in result {
+// A time is fit exactly when no doubt names its cell.
+pub spec fn heed_doubts(timings: [Timing], doubts: [Doubt]) -> Bool {
+  every id, timing in timings {
     if timing is :timed(generation) {
       generation.is_fit() == every doubt in doubts { not doubt.cells.has(id) }
     }
   }
+}
+
+// Returns a Timing for each cell.
+pub fn find(lineage: Lineage, doubts: [Doubt], max_missed: Frame) -> List<Timing> {
+  claim are_given_if_observed(result, lineage.cells, max_missed)
+  claim heed_doubts(result, doubts)
 
   // It runs from the mother's division to the cell's own.
   claim every id, timing in result {
