@@ -4,7 +4,7 @@ import ./doubts { Doubt, is_shaky, review_all }
 import ./events { brings, is_division, rests_on, tell_all }
 import ./film { Film, Sighting, Track }
 import ./fragments { Fragment, cover, has_sighting, is_from }
-import ./generations { Timing, are_given_if_observed, heed_doubts }
+import ./generations { Timing, are_given_if_observed, heed_doubts, run_between_divisions }
 import ./lineage { Cell, CellId }
 import ./links
 import ./motion { Limits, Motion }
@@ -27,6 +27,7 @@ pub type Analysis {
   claim review_all(@doubts, @stitched.events, @stitched.census.fragments)
   claim are_given_if_observed(@timings, @stitched.census.lineage.cells, @limits.max_division_gap)
   claim heed_doubts(@timings, @doubts)
+  claim run_between_divisions(@timings, @stitched.census.lineage.cells)
 
 pub fn analyze(take film: Film, limits: Limits) -> Analysis {
   measured = motion.measure(film, limits)

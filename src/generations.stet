@@ -65,19 +65,30 @@ pub spec fn heed_doubts(timings: [Timing], doubts: [Doubt]) -> Bool {
   }
 }
 
+// The division has the mother's last sighting, and the first of whichever daughter was seen first.
+spec fn is_division_of(division: Division, cells: [Cell], mother: Int) -> Bool {
+  divided_in(cells, mother, division.after.frame)
+    and identical(division.before, cells[mother].last())
+    and cells[mother].daughters is some((a, b))
+    and (identical(division.after, cells[a].first()) or identical(division.after, cells[b].first()))
+}
+
+// A generation runs from the mother's division to the cell's own.
+pub spec fn run_between_divisions(timings: [Timing], cells: [Cell]) -> Bool {
+  every id, timing in timings {
+    if timing is :timed(generation) {
+      cells.get(id)?.mother is some(mother)
+        and is_division_of(generation.birth, cells, mother)
+        and is_division_of(generation.division, cells, id)
+    }
+  }
+}
+
 // Returns a Timing for each cell.
 pub fn find(lineage: Lineage, doubts: [Doubt], max_missed: Frame) -> List<Timing> {
   claim are_given_if_observed(result, lineage.cells, max_missed)
   claim heed_doubts(result, doubts)
-
-  // It runs from the mother's division to the cell's own.
-  claim every id, timing in result {
-    if timing is :timed(generation) {
-      lineage.cells[id].mother is some(mother)
-        and divided_in(lineage.cells, mother, generation.birth.after.frame)
-        and divided_in(lineage.cells, id, generation.division.after.frame)
-    }
-  }
+  claim run_between_divisions(result, lineage.cells)
 
   // It lasts a frame or more, and covers all of the time for which the cell was seen.
   claim every id, timing in result {

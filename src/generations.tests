@@ -41,3 +41,12 @@ test "the user may count a division in a short gap, and the bounds widen" {
     and (time.at_least(), time.duration(), time.at_most()) == (180.0, 200.0, 210.0)
   expect timing_with(middle("b", 10, 27), max_missed: 1) == :omitted(:division_in_gap)
 }
+
+test "a division is dated by whichever daughter is seen first" {
+  (upper, lower) = each((30, 31), (31, 30))
+  daughters = still("d", upper, 40, 43, 46, 55) + still("e", lower, 40, 43, 54, 55)
+  found = analysis_of([grandmother, middle("b", 10, 29), aunt, daughters])
+  expect found.timings[1] == :omitted(:division_in_gap)
+  expect find(found.stitched.census.lineage, found.doubts, 1)[1] is :timed(time)
+    and (time.at_least(), time.duration(), time.at_most()) == (190.0, 200.0, 210.0)
+}
