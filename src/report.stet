@@ -1,6 +1,7 @@
 // The report that a person reads.
 import unicode
 import ./analysis { Analysis }
+import ./clock { division_time, times_are_read_off_the_clock }
 import ./doubts { Doubt }
 import ./generations { Generation, Omission }
 import ./lineage { CellId }
@@ -66,10 +67,8 @@ fn generation_times(analysis: Analysis) -> Text {
   var rows: List<List<Text>> = [["cell", "time", "at least", "at most", "fit for a figure"]]
   var fit = List<F64>()
   for id, timing in analysis.timings {
-    :timed(generation) = timing else continue
-    times = [generation.duration(), generation.at_least(), generation.at_most()]
-    rows.push([number(id)] + times.map(time => decimal(time)) + [verdict(generation)])
-    if generation.is_fit() { fit.push(generation.duration()) }
+    if time_row(analysis, id) is some(row) { rows.push(row) }
+    if timing is :timed(generation) and generation.is_fit() { fit.push(generation.duration()) }
   }
 
   var output = "Generation times\n"
@@ -89,6 +88,47 @@ fn generation_times(analysis: Analysis) -> Text {
   }
 
   output
+}
+
+// The three texts are the cell's generation time and its bounds, rounded for printing.
+pub spec fn are_times_of(
+  analysis: Analysis,
+  id: Int,
+  time: Str,
+  at_least: Str,
+  at_most: Str,
+) -> Bool {
+  cells = analysis.cells()
+  some(mother) = cells.get(id)?.mother else return false
+  (born, divided) = (division_time(cells, mother), division_time(cells, id))
+  spells(time, divided - born)
+    and spells(at_least, cells[id].last().time - born)
+    and spells(at_most, divided - cells[mother].last().time)
+}
+
+// The two zeros are equal, but needn't be printed alike.
+pub spec fn spells(text: Str, value: F64) -> Bool {
+  any same: F64 { same == value and text == decimal(same) }
+}
+
+fn time_row(analysis: Analysis, id: CellId) -> List<Text>? {
+  claim (result is not none) == (analysis.timings[id] is :timed(_))
+  claim if result is some(row) {
+    row is [cell, time, at_least, at_most, fit]
+      and cell == number(id)
+      and are_times_of(analysis, id, time, at_least, at_most)
+      and (fit == "yes") == every doubt in analysis.doubts { not doubt.cells.has(id) }
+  }
+
+  :timed(generation) = analysis.timings[id] else return none
+  proof times_are_read_off_the_clock(analysis, id)
+  [
+    number(id),
+    decimal(generation.duration()),
+    decimal(generation.at_least()),
+    decimal(generation.at_most()),
+    verdict(generation),
+  ]
 }
 
 fn verdict(generation: Generation) -> Text {

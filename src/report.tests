@@ -44,3 +44,11 @@ test "a time is shown with its bounds and its verdict" {
 }
 
 expect decimal(0.3 - 0.1) == "0.2"
+
+test "a time is printed to within a millionth" (whole: i32, billionths: u32) {
+  value = F64(whole) + F64(billionths % 1_000_000_000) / 1e9
+  expect decimal(value).to_float() is some(printed) and (printed - value).abs() <= 1e-6
+  expect (decimal(value).cut('.').1 else "").size <= 6
+}
+
+expect decimal(0.1234564) == "0.123456" and decimal(0.1234566) == "0.123457"

@@ -31,7 +31,7 @@ fn rows_of(stints: [Stint]) -> List<Text> {
 
 data CellRow { cell: Int, mother: Int?, daughters: Text, first_frame: Int, last_frame: Int }
 data TimeRow { cell: Int, time: Int, at_least: Int, at_most: Int, fit: Text }
-data DoubtRow { cells: Text }
+data DoubtRow { to_frame: Int, x: Int, y: Int, to_tracks: Text, cells: Text }
 data SightingRow { cell: Int?, frame: Int, track: Text, x: Int, y: Int, area: Int }
 
 CellRow is csv.Csv
@@ -43,12 +43,11 @@ fn expect_rules(rows: [Text]) {
   found = analysis.analyze(film_of(rows), Limits {})
   cells = csv.decode<CellRow>(tables.cells(found), ',')
   expect_families(cells)
-  expect_sightings(rows, csv.decode<SightingRow>(tables.sightings(found), ','))
-  expect_times(
-    cells,
-    csv.decode<TimeRow>(tables.times(found), ','),
-    csv.decode<DoubtRow>(tables.doubts(found), ','),
-  )
+  sightings = csv.decode<SightingRow>(tables.sightings(found), ',')
+  doubts = csv.decode<DoubtRow>(tables.doubts(found), ',')
+  expect_sightings(rows, sightings)
+  expect_doubts(doubts, sightings)
+  expect_times(cells, csv.decode<TimeRow>(tables.times(found), ','), doubts)
 }
 
 fn expect_families(cells: [CellRow]) {
@@ -69,6 +68,17 @@ fn expect_sightings(rows: [Text], printed: [SightingRow]) {
     names = Set.of(own.map(row => row.track))
     frames = printed.filter(row => names.has(row.track)).map(row => row.frame)
     expect Set.of(frames).size == frames.size
+  }
+}
+
+// Someone who looks where a doubt points finds a clump, or a cell that the doubt names.
+fn expect_doubts(doubts: [DoubtRow], sightings: [SightingRow]) {
+  for doubt in doubts {
+    expect sightings.any(row => {
+      (row.frame, row.x, row.y) == (doubt.to_frame, doubt.x, doubt.y)
+        and doubt.to_tracks.words().has(row.track)
+        and (row.cell.map(cell => doubt.cells.words().has("{cell}")) else true)
+    })
   }
 }
 
@@ -110,6 +120,34 @@ test "the rules hold for a family with sightings missing and strays added" (
   var rows = family.join("").lines().map(line => "{line}\n")
   for at in missing.first_items(20) { _ = rows.remove(Int(at) % rows.size) }
   expect_rules(rows + rows_of(strays))
+}
+
+// The family's divisions are at frames 10 and 30, and the sightings next to them may be missing.
+test "times follow an uneven clock, in the table and in the report" (
+  steps: List<u8>,
+  late: Few,
+  early: Few,
+) {
+  var clock: List<Int> = [-1000]
+  for frame in 0..40 { clock.push(clock[frame] + 1 + Int(steps.get(frame) else 0)) }
+
+  var text = "time,frame,track,x,y,area\n"
+  life = scenes.middle("b", 10 + late, 29 - early)
+  for line in [scenes.grandmother, life, scenes.aunt, scenes.granddaughters].join("").lines() {
+    frame = line.cut(',').0.to_int() else panic("a row begins with its frame")
+    text.add("{clock[frame]},{line}\n")
+  }
+
+  view = picture.Picture { width: 200.0, height: 200.0 }
+  found = analysis.analyze(film.parse(text, view, 1.0), Limits { max_division_gap: 3 })
+  times = [clock[30] - clock[10], clock[29 - early] - clock[10], clock[30] - clock[9]]
+  expect csv.decode<TimeRow>(tables.times(found), ',')
+      .map(row => [row.time, row.at_least, row.at_most])
+    == [times]
+  expect report.text(found).lines().any(line => {
+    line.words().filter_map(word => word.to_int()) is [_, time, at_least, at_most, ..]
+      and [time, at_least, at_most] == times
+  })
 }
 
 table Extreme | text: Str {

@@ -1,8 +1,10 @@
 // The results as CSV, for a plotting program or a spreadsheet.
 import csv
 import ./analysis { Analysis }
+import ./clock { division_time, times_are_read_off_the_clock }
 import ./fragments { Fragment }
-import ./report { decimal, number }
+import ./lineage { CellId }
+import ./report { are_times_of, decimal, number, spells }
 
 // Track names come from the input, so this is the writer that keeps them from running as formulas.
 fn table_with(columns: [Text]) -> csv.Writer {
@@ -38,21 +40,37 @@ pub fn cells(analysis: Analysis) -> Text {
 pub fn times(analysis: Analysis) -> Text {
   var writer =
     table_with(["cell", "born", "divided", "time", "at_least", "at_most", "fit", "doubts"])
-  for id, timing in analysis.timings {
-    :timed(generation) = timing else continue
-    writer.write_row([
-      number(id),
-      decimal(generation.birth.after.time),
-      decimal(generation.division.after.time),
-      decimal(generation.duration()),
-      decimal(generation.at_least()),
-      decimal(generation.at_most()),
-      if generation.is_fit() { "yes" } else { "no" },
-      numbers(generation.doubts),
-    ])
+  for id in 0..analysis.timings.size {
+    if time_row(analysis, id) is some(row) { writer.write_row(row) }
   }
 
   writer.take_text()
+}
+
+fn time_row(analysis: Analysis, id: CellId) -> List<Text>? {
+  claim (result is not none) == (analysis.timings[id] is :timed(_))
+  claim if result is some(row) {
+    row is [cell, born, divided, time, at_least, at_most, fit, _]
+      and cell == number(id)
+      and analysis.cells()[id].mother is some(mother)
+      and spells(born, division_time(analysis.cells(), mother))
+      and spells(divided, division_time(analysis.cells(), id))
+      and are_times_of(analysis, id, time, at_least, at_most)
+      and (fit == "yes") == every doubt in analysis.doubts { not doubt.cells.has(id) }
+  }
+
+  :timed(generation) = analysis.timings[id] else return none
+  proof times_are_read_off_the_clock(analysis, id)
+  [
+    number(id),
+    decimal(generation.birth.after.time),
+    decimal(generation.division.after.time),
+    decimal(generation.duration()),
+    decimal(generation.at_least()),
+    decimal(generation.at_most()),
+    if generation.is_fit() { "yes" } else { "no" },
+    numbers(generation.doubts),
+  ]
 }
 
 pub fn doubts(analysis: Analysis) -> Text {

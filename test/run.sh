@@ -22,6 +22,11 @@ examples=$(dirname "$0")/../examples
 expect_exit 0 "$PROGRAM" "$examples/dish.csv" --width 200 --height 200
 diff "$examples/dish.txt" out
 
+if [ -w /dev/full ]; then
+  expect_exit 3 sh -c '"$@" > /dev/full' sh "$PROGRAM" "$examples/dish.csv" --width 200 --height 200
+  expect_text err 'the output is incomplete'
+fi
+
 printf 'frame\377' > binary
 expect_exit 1 "$PROGRAM" binary --width 200 --height 200
 expect_text err "isn't UTF-8"
