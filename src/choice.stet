@@ -19,17 +19,46 @@ type Board {
   owners: List<Size?>,
 }
 
+pub spec fn are_rivals(one: Offer, other: Offer) -> Bool {
+  any slot in one.slots { other.slots.has(slot) }
+}
+
+pub spec fn have_no_rivals(chosen: [Chosen], offers: [Offer]) -> Bool {
+  (every one in chosen { one.offer < offers.size }) and every j in 0..chosen.size {
+    every i in 0..j {
+      not are_rivals(offers[chosen[i].offer], offers[chosen[j].offer])
+    }
+  }
+}
+
+// An offer that owns a slot wants it, and owns all the others that it wants.
+spec fn own_all_or_nothing(offers: [Offer], owners: [Size?]) -> Bool {
+  every slot, owner in owners {
+    if owner is some(id) {
+      id < offers.size
+        and offers[id].slots.has(slot)
+        and every other in offers[id].slots { other < owners.size and owners[other] == owner }
+    }
+  }
+}
+
 // Returns the chosen offers, in their original order. Of two that are equal, the earlier wins.
 pub fn choose(offers: [Offer], slot_count: Size) -> List<Chosen> {
+  claim have_no_rivals(result, offers)
+
   var board = Board.new(offers, slot_count)
   var best_first: List<Size> = List.filled_by(offers.size, offer => offer)
   best_first.sort_by_int(offer => -offers[offer].gain)
   for offer in best_first {
+    invariant identical(board.offers, offers) and own_all_or_nothing(offers, board.owners)
+
     if offers[offer].slots.all(slot => board.owners[slot] is none) { board.set_owner(offer, offer) }
   }
 
   // Each exchange raises the total, which is a whole number, so this ends.
-  while board.improve(best_first) {}
+  while board.improve(best_first) {
+    invariant identical(board.offers, offers) and own_all_or_nothing(offers, board.owners)
+  }
 
   board.chosen()
 }
@@ -46,34 +75,114 @@ fn Board.new(offers: [Offer], slot_count: Size) -> Board {
 fn Board.is_chosen(self, offer: Size) -> Bool { @owners[@offers[offer].slots[0]] == offer }
 
 fn Board.set_owner(edit self, offer: Size, owner: Size?) {
+  claim identical(@offers, old @offers)
+    and @owners.size == old @owners.size
+    and offer < @offers.size
+  claim every slot in @offers[offer].slots { slot < @owners.size }
+  claim every slot, now in @owners {
+    now == if @offers[offer].slots.has(slot) { owner } else { (old @owners)[slot] }
+  }
+
   for slot in @offers[offer].slots { @owners[slot] = owner }
 }
 
 // Tries to bring in each offer, and returns whether anything changed.
 fn Board.improve(edit self, order: [Size]) -> Bool {
+  proved require own_all_or_nothing(@offers, @owners)
+  claim identical(@offers, old @offers) and own_all_or_nothing(@offers, @owners)
+
   var has_changed = false
   for offer in order {
+    invariant identical(@offers, old @offers) and own_all_or_nothing(@offers, @owners)
+
     if @is_chosen(offer) { continue }
     exchange = @exchange_for(offer)
     if exchange.change <= 0 { continue }
 
-    for dropped in exchange.dropped { @set_owner(dropped, none) }
-    for added in exchange.added { @set_owner(added, added) }
+    @make(exchange)
     has_changed = true
   }
 
   has_changed
 }
 
+// What's dropped was chosen. What's added only wants slots that are free or freed, and no two want
+// the same.
+spec fn is_fair(exchange: Exchange, offers: [Offer], owners: [Size?]) -> Bool {
+  are_chosen(exchange.dropped, offers, owners)
+    and fit_in(exchange.added, exchange.dropped, offers, owners)
+}
+
+spec fn are_chosen(ids: [Size], offers: [Offer], owners: [Size?]) -> Bool {
+  every id in ids {
+    id < offers.size
+      and every slot in offers[id].slots { slot < owners.size and owners[slot] == id }
+  }
+}
+
+spec fn has_room(offer: Offer, dropped: [Size], owners: [Size?]) -> Bool {
+  every slot in offer.slots {
+    slot < owners.size and if owners[slot] is some(owner) { dropped.has(owner) }
+  }
+}
+
+spec fn fit_in(added: [Size], dropped: [Size], offers: [Offer], owners: [Size?]) -> Bool {
+  (every id in added { id < offers.size and has_room(offers[id], dropped, owners) })
+    and every j in 0..added.size {
+      every i in 0..j { not are_rivals(offers[added[i]], offers[added[j]]) }
+    }
+}
+
+fn Board.make(edit self, exchange: Exchange) {
+  proved require own_all_or_nothing(@offers, @owners) and is_fair(exchange, @offers, @owners)
+  claim identical(@offers, old @offers) and own_all_or_nothing(@offers, @owners)
+
+  for at, dropped in exchange.dropped {
+    invariant identical(@offers, old @offers) and @owners.size == old @owners.size
+    invariant every slot, was in old @owners {
+      if was is some(owner) and exchange.dropped[..at].has(owner) {
+        @owners[slot] is none
+      } else {
+        @owners[slot] == was
+      }
+    }
+
+    @set_owner(dropped, none)
+  }
+
+  for at, added in exchange.added {
+    invariant identical(@offers, old @offers)
+      and @owners.size == old @owners.size
+      and own_all_or_nothing(@offers, @owners)
+    invariant every later in at..exchange.added.size {
+      every slot in @offers[exchange.added[later]].slots { @owners[slot] is none }
+    }
+
+    @set_owner(added, added)
+  }
+}
+
 // Drops whatever is in the newcomer's way, and refills the slots that this frees, best first.
 fn Board.exchange_for(self, newcomer: Size) -> Exchange {
+  claim if own_all_or_nothing(@offers, @owners) { is_fair(result, @offers, @owners) }
+
   var dropped = List<Size>()
-  for slot in @offers[newcomer].slots {
+  for at, slot in @offers[newcomer].slots {
+    invariant if own_all_or_nothing(@offers, @owners) { are_chosen(dropped, @offers, @owners) }
+    invariant every done in @offers[newcomer].slots[..at] {
+      done < @owners.size and if @owners[done] is some(owner) { dropped.has(owner) }
+    }
+
     if @owners[slot] is some(owner) { dropped.push_unique(owner) }
   }
 
   var added: List<Size> = [newcomer], taken = copy @offers[newcomer].slots
   while @best_refill(dropped, taken) is some(refill) {
+    invariant fit_in(added, dropped, @offers, @owners)
+    invariant every id in added {
+      every slot in @offers[id].slots { taken.has(slot) }
+    }
+
     added.push(refill)
     taken.extend(@offers[refill].slots)
   }
@@ -83,6 +192,12 @@ fn Board.exchange_for(self, newcomer: Size) -> Exchange {
 }
 
 fn Board.best_refill(self, dropped: [Size], taken: [Size]) -> Size? {
+  claim if result is some(id) {
+    id < @offers.size
+      and has_room(@offers[id], dropped, @owners)
+      and every slot in @offers[id].slots { not taken.has(slot) }
+  }
+
   var best: Size? = none, best_gain = 0
   for offer in dropped {
     for freed in @offers[offer].slots {
@@ -107,6 +222,9 @@ fn Board.fits(self, offer: Size, dropped: [Size], taken: [Size]) -> Bool {
 }
 
 fn Board.chosen(self) -> List<Chosen> {
+  proved require own_all_or_nothing(@offers, @owners)
+  claim have_no_rivals(result, @offers)
+
   var margins: List<Int?> = List.filled(@offers.size, none)
   for rival in 0..@offers.size {
     if @is_chosen(rival) { continue }
@@ -117,6 +235,13 @@ fn Board.chosen(self) -> List<Chosen> {
 
   var chosen = List<Chosen>()
   for offer, margin in margins {
+    invariant have_no_rivals(chosen, @offers)
+    invariant every one in chosen {
+      one.offer < offer and every slot in @offers[one.offer].slots {
+        slot < @owners.size and @owners[slot] == one.offer
+      }
+    }
+
     if @is_chosen(offer) { chosen.push(Chosen { offer, margin }) }
   }
 
