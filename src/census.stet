@@ -46,6 +46,10 @@ pub spec fn shows(census: Census, fragment: Int, cell: Int) -> Bool {
   }
 }
 
+pub spec fn is_known(census: Census, fragment: Int) -> Bool {
+  0 <= fragment < census.contents.size and census.contents[fragment] is not none
+}
+
 pub spec fn is_among(fragment: Fragment, fragments: [Fragment]) -> Bool {
   any other in fragments { identical(other, fragment) }
 }
@@ -62,7 +66,7 @@ pub fn Census.new(take fragments: List<Fragment>) -> Census {
 
 // Adds a cell whose mother isn't known.
 pub fn Census.add_founder(edit self, fragment: Size) -> CellId {
-  require @contents[fragment] is none
+  proved require not is_known(self, fragment)
 
   cell = @lineage.add_founder(@fragments[fragment])
   @contents[fragment] = :single(cell)
@@ -71,7 +75,7 @@ pub fn Census.add_founder(edit self, fragment: Size) -> CellId {
 
 // Returns false, and changes nothing, if the cell's earlier tracks rule it out.
 pub fn Census.join(edit self, cell: CellId, fragment: Size) -> Bool {
-  require @contents[fragment] is none
+  proved require not is_known(self, fragment)
 
   if not @lineage.join(cell, @fragments[fragment]) { return false }
   @contents[fragment] = :single(cell)
@@ -80,7 +84,7 @@ pub fn Census.join(edit self, cell: CellId, fragment: Size) -> Bool {
 
 // Returns the two daughters.
 pub fn Census.divide(edit self, mother: CellId, a: Size, b: Size) -> (CellId, CellId) {
-  require a != b, @contents[a] is none, @contents[b] is none
+  proved require a != b and not is_known(self, a) and not is_known(self, b)
 
   (first, second) = @lineage.divide(mother, @fragments[a], @fragments[b])
   @contents[a] = :single(first)
@@ -89,7 +93,7 @@ pub fn Census.divide(edit self, mother: CellId, a: Size, b: Size) -> (CellId, Ce
 }
 
 pub fn Census.add_clump(edit self, fragment: Size, content: Content) {
-  require @contents[fragment] is none, content is not :single(_)
+  proved require not is_known(self, fragment) and content is not :single(_)
   proved require if content is :pair(a, b) { a < @lineage.cells.size and b < @lineage.cells.size }
 
   @contents[fragment] = content

@@ -1,7 +1,7 @@
 // What each link turned out to be, and what it takes for a list of those to tell the whole story.
-import ./census { Census, has_only_grown, is_clump, shows }
+import ./census { Census, has_only_grown, is_clump, is_known, shows }
 import ./lineage { CellId }
-import ./links { Link, Shape }
+import ./links { Link, Shape, leads_to }
 
 pub table EventKind | text: Str {
   join              | "join"
@@ -30,13 +30,6 @@ pub spec fn comes_from(census: Census, cell: Int, shape: Shape) -> Bool {
   }
 }
 
-pub spec fn leads_to(shape: Shape, fragment: Int) -> Bool {
-  match shape {
-    :join(_, to) | :merge(_, _, to) => to == fragment
-    :split(_, a, b) => a == fragment or b == fragment
-  }
-}
-
 // Rule 5: a merge makes a clump, a join keeps it one, and only a cell that's alone divides.
 pub spec fn keeps_clumps(census: Census, event: Event) -> Bool {
   contents = census.contents
@@ -55,10 +48,6 @@ pub spec fn keeps_clumps(census: Census, event: Event) -> Bool {
       and is_known(census, b)
       and (event.kind == :division) != is_clump(contents[from])
   }
-}
-
-pub spec fn is_known(census: Census, fragment: Int) -> Bool {
-  0 <= fragment < census.contents.size and census.contents[fragment] is not none
 }
 
 // The event agrees with the census, and names exactly the cells that rest on it.

@@ -1,5 +1,5 @@
 // Decides what became of each fragment, by weighing every way in which it could go on.
-import ./choice { Gain, Offer }
+import ./choice { Gain, Offer, are_rivals }
 import ./fragments { Fragment }
 import ./motion { Misfit, Motion }
 import ./neighbors { Neighbors }
@@ -23,6 +23,33 @@ pub fn Shape.targets(self) -> List<Size> {
   }
 }
 
+spec fn leads_from(shape: Shape, fragment: Int) -> Bool {
+  match shape {
+    :join(from, _) | :split(from, _, _) => from == fragment
+    :merge(a, b, _) => a == fragment or b == fragment
+  }
+}
+
+pub spec fn leads_to(shape: Shape, fragment: Int) -> Bool {
+  match shape {
+    :join(_, to) | :merge(_, _, to) => to == fragment
+    :split(_, a, b) => a == fragment or b == fragment
+  }
+}
+
+// The two have a source or a target in common.
+spec fn clash(one: Shape, other: Shape) -> Bool {
+  match one {
+    :join(from, to) => leads_from(other, from) or leads_to(other, to)
+    :split(from, a, b) => leads_from(other, from) or leads_to(other, a) or leads_to(other, b)
+    :merge(a, b, to) => leads_from(other, a) or leads_from(other, b) or leads_to(other, to)
+  }
+}
+
+spec fn splits_in_two(shape: Shape) -> Bool {
+  if shape is :split(_, a, b) { a != b }
+}
+
 // A link's score is 1 for each loose end that it explains, less the cost of its misfit and gap.
 data Candidate { shape: Shape, misfit: Misfit, score: F64 }
 
@@ -37,15 +64,32 @@ pub data Link { shape: Shape, misfit: Misfit, margin: F64? }
 
 const gain_per_point = 1000.0
 
-// No fragment is the source of two links, or the target of two.
+// No fragment is the source of two links, or a target twice.
+pub spec fn are_separate(links: [Link]) -> Bool {
+  every j, link in links {
+    splits_in_two(link.shape)
+      and every i, other in links { i == j or not clash(other.shape, link.shape) }
+  }
+}
+
 pub fn find(fragments: [Fragment], motion: Motion) -> List<Link> {
+  claim are_separate(result)
+
   near = neighbors.find(fragments, motion)
   with_overlaps(best_links(fragments, near, motion), fragments, near, motion)
 }
 
 fn best_links(fragments: [Fragment], near: Neighbors, motion: Motion) -> List<Link> {
+  claim are_separate(result)
+
   candidates = find_candidates(fragments, near, motion)
   offers = candidates.map(candidate => candidate.offer(fragments.size))
+  prove every i, one in candidates {
+    every j, other in candidates {
+      if clash(one.shape, other.shape) { are_rivals(offers[i], offers[j]) }
+    }
+  }
+
   choice.choose(offers, 2 * fragments.size).map(chosen => Link {
     shape: candidates[chosen.offer].shape,
     misfit: candidates[chosen.offer].misfit,
@@ -55,13 +99,28 @@ fn best_links(fragments: [Fragment], near: Neighbors, motion: Motion) -> List<Li
 
 // There's a slot for each fragment's end, and then one for each start.
 fn Candidate.offer(self, fragment_count: Size) -> Offer {
+  claim match @shape {
+    :join(from, to) => result.slots.has(from) and has_slot(result, fragment_count + to)
+    :split(from, a, b) => result.slots.has(from)
+      and has_slot(result, fragment_count + a)
+      and has_slot(result, fragment_count + b)
+    :merge(a, b, to) =>
+      result.slots.has(a) and result.slots.has(b) and has_slot(result, fragment_count + to)
+  }
+
   var slots = @shape.sources()
   for target in @shape.targets() { slots.push(fragment_count + target) }
   score = @score.max_ignoring_nan(least_score)
   Offer { slots, gain: Gain((score * gain_per_point).round().to_int() else panic("it's small")) }
 }
 
+spec fn has_slot(offer: Offer, slot: Int) -> Bool {
+  any own in offer.slots { own == slot }
+}
+
 fn find_candidates(fragments: [Fragment], near: Neighbors, motion: Motion) -> List<Candidate> {
+  claim every candidate in result { splits_in_two(candidate.shape) }
+
   var candidates = same_number_joins(fragments, motion)
   for id in 0..fragments.size {
     candidates.append(near.after[id].filter_map(to => new_number_join(fragments, id, to, motion)))
@@ -77,6 +136,8 @@ fn find_candidates(fragments: [Fragment], near: Neighbors, motion: Motion) -> Li
 }
 
 fn pairs_of(ids: [Size]) -> List<(Size, Size)> {
+  claim every pair in result { ids.has(pair.0) and ids.has(pair.1) }
+
   var pairs = List<(Size, Size)>()
   for i, later in ids {
     for earlier in ids[..i] { pairs.push((earlier, later)) }
@@ -165,19 +226,35 @@ fn with_overlaps(
   near: Neighbors,
   motion: Motion,
 ) -> List<Link> {
+  proved require are_separate(links)
+  claim are_separate(result)
+
   arrivals = arrivals_of(links, fragments.size)
   var is_lost = departures_of(links, fragments.size).map(departure => departure is none)
   for to, arrival in arrivals {
-    lost = near.before[to].filter(from => is_lost[from])
-    var found = List<Link>()
-    if arrival is some(id) {
-      :join(from, _) = links[id].shape else continue
-      found = lost.filter_map(other => overlap_in_place_of_join(fragments, from, other, to, motion))
-    } else {
-      found = pairs_of(lost).filter_map(((a, b)) => overlap(fragments, a, b, to, motion))
+    invariant are_separate(links)
+    invariant every from, is_free in is_lost {
+      if is_free {
+        every link in links { not leads_from(link.shape, from) }
+      }
     }
 
-    best = found.min_by(link => link.misfit.cost()) else continue
+    invariant every later in to..arrivals.size {
+      if arrivals[later] is some(id) {
+        id < links.size and leads_to(links[id].shape, later)
+      } else {
+        every link in links { not leads_to(link.shape, later) }
+      }
+    }
+
+    var joined: Size? = none
+    if arrival is some(id) {
+      :join(from, _) = links[id].shape else continue
+      joined = from
+    }
+
+    lost = near.before[to].filter(from => is_lost[from])
+    best = best_overlap(fragments, joined, lost, to, motion) else continue
     for source in best.shape.sources() { is_lost[source] = false }
     if arrival is some(id) { links[id] = best } else { links.push(best) }
   }
@@ -185,11 +262,39 @@ fn with_overlaps(
   links
 }
 
+// `joined` is the fragment that `to` has been joined to, if any.
+fn best_overlap(
+  fragments: [Fragment],
+  joined: Size?,
+  lost: [Size],
+  to: Size,
+  motion: Motion,
+) -> Link? {
+  claim if result is some(link) {
+    link.shape is :merge(a, b, whole)
+      and whole == to
+      and lost.has(b)
+      and (joined == a or lost.has(a))
+  }
+
+  found = if joined is some(from) {
+    lost.filter_map(other => overlap_in_place_of_join(fragments, from, other, to, motion))
+  } else {
+    pairs_of(lost).filter_map(((a, b)) => overlap(fragments, a, b, to, motion))
+  }
+
+  found.min_by(link => link.misfit.cost())
+}
+
 // For each fragment, the position of the link that leads to it.
 pub fn arrivals_of(links: [Link], fragment_count: Size) -> List<Size?> {
   claim result.size == fragment_count
   claim every to, arrival in result {
-    if arrival is some(id) { id < links.size and links[id].shape.targets().has(to) }
+    if arrival is some(id) {
+      id < links.size and leads_to(links[id].shape, to)
+    } else {
+      every link in links { not leads_to(link.shape, to) }
+    }
   }
 
   var arrivals: List<Size?> = List.filled(fragment_count, none)
@@ -202,6 +307,12 @@ pub fn arrivals_of(links: [Link], fragment_count: Size) -> List<Size?> {
 
 // For each fragment, the position of the link that leads on from it.
 pub fn departures_of(links: [Link], fragment_count: Size) -> List<Size?> {
+  claim every from, departure in result {
+    if departure is none {
+      every link in links { not leads_from(link.shape, from) }
+    }
+  }
+
   var departures: List<Size?> = List.filled(fragment_count, none)
   for id, link in links {
     for source in link.shape.sources() { departures[source] = id }
@@ -212,6 +323,8 @@ pub fn departures_of(links: [Link], fragment_count: Size) -> List<Size?> {
 
 // The whole has to lie over the middle of the two, and be about as large as the larger or more.
 fn overlap(fragments: [Fragment], a: Size, b: Size, to: Size, motion: Motion) -> Link? {
+  claim if result is some(link) { link.shape == :merge(a, b, to) }
+
   (one, other, whole) = (fragments[a], fragments[b], fragments[to].first())
   frames = max(gap(one, fragments[to]), gap(other, fragments[to])) + 1
   parts =
@@ -238,6 +351,8 @@ fn overlap_in_place_of_join(
   to: Size,
   motion: Motion,
 ) -> Link? {
+  claim if result is some(link) { link.shape == :merge(from, lost, to) }
+
   whole = fragments[to].first()
   alone = motion.expected(fragments[from].sightings(), whole.frame)
   other = motion.expected(fragments[lost].sightings(), whole.frame)

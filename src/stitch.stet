@@ -1,9 +1,9 @@
 // Follows the links through the film, and so works out which cell each fragment shows.
-import ./census { Census, Content }
+import ./census { Census, Content, is_known }
 import ./events { Event, EventKind, explains, one_more_step, tell_all }
 import ./fragments { Fragment, are_all_apart }
 import ./lineage { CellId }
-import ./links { Link, Shape, arrivals_of, departures_of, misfit_between }
+import ./links { Link, Shape, are_separate, arrivals_of, departures_of, misfit_between }
 import ./lost_clumps { LostClumps }
 import ./motion { Motion }
 
@@ -25,7 +25,7 @@ type Stitcher {
 
 // The fragments are in order of their first frames, so a link's sources are settled before it is.
 pub fn stitch(fragments: [Fragment], links: [Link], motion: Motion) -> Stitched {
-  proved require are_all_apart(fragments)
+  proved require are_all_apart(fragments) and are_separate(links)
 
   // Every fragment is found to show something.
   claim identical(result.census.fragments[..], fragments)
@@ -47,6 +47,7 @@ pub fn stitch(fragments: [Fragment], links: [Link], motion: Motion) -> Stitched 
   for fragment, arrival in arrivals_of(links, fragments.size) {
     invariant identical(stitcher.census.fragments[..], fragments)
     invariant every done in 0..fragment { stitcher.census.contents[done] is not none }
+    invariant every link in links { are_settled_together(link.shape, stitcher.census) }
     invariant tell_all(events, stitcher.census)
     invariant every event in events { is_one_of(event.link, links) }
 
@@ -69,6 +70,31 @@ pub fn stitch(fragments: [Fragment], links: [Link], motion: Motion) -> Stitched 
 
   Stitcher { census, in_clump, from_clump, .. } = take stitcher
   Stitched { census, events, in_clump, from_clump }
+}
+
+spec fn are_settled_together(shape: Shape, census: Census) -> Bool {
+  if shape is :split(_, a, b) { is_known(census, a) == is_known(census, b) }
+}
+
+spec fn are_targets_open(shape: Shape, census: Census) -> Bool {
+  match shape {
+    :join(_, to) | :merge(_, _, to) => not is_known(census, to)
+    :split(_, a, b) => a != b and not is_known(census, a) and not is_known(census, b)
+  }
+}
+
+// These two fragments, which may be one, are settled and no others.
+spec fn settles(before: Census, after: Census, a: Int, b: Int) -> Bool {
+  is_known(after, a) and is_known(after, b) and every at in 0..after.contents.size {
+    at == a or at == b or is_known(after, at) == is_known(before, at)
+  }
+}
+
+spec fn settles_targets(before: Census, after: Census, shape: Shape) -> Bool {
+  match shape {
+    :join(_, to) | :merge(_, _, to) => settles(before, after, to, to)
+    :split(_, a, b) => settles(before, after, a, b)
+  }
 }
 
 spec fn is_one_of(link: Link, links: [Link]) -> Bool {
@@ -97,7 +123,8 @@ fn Stitcher.note_absence(edit self, fragment: Size, departure: Shape?) {
 
 // A clump that's back after a long gap is still a clump, though its cells are no longer known.
 fn Stitcher.turn_up(edit self, fragment: Size) {
-  claim explains(none, old @census, @census) and @census.contents[fragment] is not none
+  proved require not is_known(@census, fragment)
+  claim explains(none, old @census, @census) and settles(old @census, @census, fragment, fragment)
 
   match @lost_clumps.recover(@fragments[fragment]) {
     some(:whole) => @census.add_clump(fragment, :crowd)
@@ -108,8 +135,9 @@ fn Stitcher.turn_up(edit self, fragment: Size) {
 
 // Returns none if the link has no bearing on any cell, as inside a crowd, or if it's refused.
 fn Stitcher.follow(edit self, link: Link) -> Event? {
+  proved require are_targets_open(link.shape, @census)
   claim explains(result, old @census, @census)
-  claim every to in link.shape.targets() { @census.contents[to] is not none }
+  claim settles_targets(old @census, @census, link.shape)
   claim if result is some(event) { identical(event.link, link) }
 
   match link.shape {
@@ -133,7 +161,9 @@ fn event_for(kind: EventKind, link: Link, take cells: List<CellId>) -> Event? {
 
 fn Stitcher.join(edit self, link: Link, from: Size, to: Size) -> Event? {
   proved require link.shape == :join(from, to)
-  claim explains(result, old @census, @census) and @census.contents[to] is not none
+  proved require are_targets_open(link.shape, @census)
+  claim explains(result, old @census, @census)
+  claim settles_targets(old @census, @census, link.shape)
   claim if result is some(event) { identical(event.link, link) }
 
   content = @content(from)
@@ -151,6 +181,8 @@ fn Stitcher.join(edit self, link: Link, from: Size, to: Size) -> Event? {
 
 // Returns false if the cell's earlier tracks rule it out.
 fn Stitcher.continue_cell(edit self, cell: CellId, fragment: Size) -> Bool {
+  proved require not is_known(@census, fragment)
+
   if not @census.join(cell, fragment) { return false }
   _ = @in_clump.swap_remove(cell)
   true
@@ -162,8 +194,9 @@ fn Stitcher.divide(edit self, link: Link, mother: CellId, a: Size, b: Size) -> E
     and y == b
     and from < @census.contents.size
     and @census.contents[from] == :single(mother)
+  proved require are_targets_open(link.shape, @census)
   claim explains(result, old @census, @census) and identical(result.link, link)
-  claim @census.contents[a] is not none and @census.contents[b] is not none
+  claim settles_targets(old @census, @census, link.shape)
 
   (first, second) = @census.divide(mother, a, b)
   Event { kind: :division, link, cells: [mother, first, second] }
@@ -171,7 +204,9 @@ fn Stitcher.divide(edit self, link: Link, mother: CellId, a: Size, b: Size) -> E
 
 fn Stitcher.touch(edit self, link: Link, a: Size, b: Size, clump: Size) -> Event? {
   proved require link.shape == :merge(a, b, clump)
-  claim explains(result, old @census, @census) and @census.contents[clump] is not none
+  proved require are_targets_open(link.shape, @census)
+  claim explains(result, old @census, @census)
+  claim settles_targets(old @census, @census, link.shape)
   claim if result is some(event) { identical(event.link, link) }
 
   (one, other) = (@content(a), @content(b))
@@ -196,8 +231,9 @@ fn Stitcher.part(edit self, link: Link, one: CellId, other: CellId, a: Size, b: 
     and y == b
     and from < @census.contents.size
     and @census.contents[from] == :pair(one, other)
+  proved require are_targets_open(link.shape, @census)
   claim explains(result, old @census, @census) and identical(result.link, link)
-  claim @census.contents[a] is not none and @census.contents[b] is not none
+  claim settles_targets(old @census, @census, link.shape)
 
   straight = @cost_as(one, a) + @cost_as(other, b)
   crossed = @cost_as(one, b) + @cost_as(other, a)
@@ -229,13 +265,16 @@ fn Stitcher.cost_as(self, cell: CellId, piece: Size) -> F64 {
 const largest_single_cell = 1.5
 
 fn Stitcher.leave_crowd(edit self, piece: Size) {
-  claim explains(none, old @census, @census) and @census.contents[piece] is not none
+  proved require not is_known(@census, piece)
+  claim explains(none, old @census, @census) and settles(old @census, @census, piece, piece)
 
   is_single = @fragments[piece].first().blob.area <= largest_single_cell * @motion.usual_area
   if is_single { _ = @found_from_clump(piece) } else { @census.add_clump(piece, :crowd) }
 }
 
 fn Stitcher.found_from_clump(edit self, piece: Size) -> CellId {
+  proved require not is_known(@census, piece)
+
   cell = @census.add_founder(piece)
   @from_clump.add(cell)
   cell
