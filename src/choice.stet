@@ -56,8 +56,13 @@ pub fn choose(offers: [Offer], slot_count: Size) -> List<Chosen> {
   }
 
   // Each exchange raises the total, which is a whole number, so this ends.
-  while board.improve(best_first) {
+  loop {
     invariant identical(board.offers, offers) and own_all_or_nothing(offers, board.owners)
+
+    var newcomers = board.worth_bringing_in()
+    if newcomers.is_empty() { break }
+    newcomers.sort_by_int(offer => -offers[offer].gain)
+    board.improve(newcomers)
   }
 
   board.chosen()
@@ -86,12 +91,21 @@ fn Board.set_owner(edit self, offer: Size, owner: Size?) {
   for slot in @offers[offer].slots { @owners[slot] = owner }
 }
 
-// Tries to bring in each offer, and returns whether anything changed.
-fn Board.improve(edit self, order: [Size]) -> Bool {
+// Few are, and looking in the offers' own order reads memory far faster than going by gain.
+fn Board.worth_bringing_in(self) -> List<Size> {
+  var offers = List<Size>()
+  for offer in 0..@offers.size {
+    if not @is_chosen(offer) and @exchange_for(offer).change > 0 { offers.push(offer) }
+  }
+
+  offers
+}
+
+// Tries to bring in each offer.
+fn Board.improve(edit self, order: [Size]) {
   proved require own_all_or_nothing(@offers, @owners)
   claim identical(@offers, old @offers) and own_all_or_nothing(@offers, @owners)
 
-  var has_changed = false
   for offer in order {
     invariant identical(@offers, old @offers) and own_all_or_nothing(@offers, @owners)
 
@@ -100,10 +114,7 @@ fn Board.improve(edit self, order: [Size]) -> Bool {
     if exchange.change <= 0 { continue }
 
     @make(exchange)
-    has_changed = true
   }
-
-  has_changed
 }
 
 // What's dropped was chosen. What's added only wants slots that are free or freed, and no two want
