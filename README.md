@@ -107,4 +107,13 @@ with the truth. It hasn't been tried on real films.
 | A noisy tracker | 24% | 99.6% |
 | Crowded | 19% | 97.0% |
 
-Five million sightings take about 4 seconds and 1 GB.
+## How fast it is
+The time depends on how many tracks end near one another, far more than on the number of sightings.
+These were measured once or a few times each, on simulated films. It uses one core.
+
+| Film | Sightings | Tracks | Time | Memory |
+|-|-|-|-|-|
+| Cells that are far apart and never touch (test/large.sh, run for longer) | 5,100,000 | 660,000 | 3 s | 1.3 GB |
+| A crowded dish, with touching and lost sightings (test/dish.sh) | 425,000 | 98,000 | 2.5 s | 115 MB |
+| The same cells in a third of the room | 390,000 | 105,000 | 4 s | 120 MB |
+| Ten times that first dish, in cells and in room | 4,300,000 | 990,000 | 50 s | 1.1 GB |
