@@ -66,6 +66,7 @@ pub proof fn a_fit_time_has_only_sure_links(analysis: Analysis, id: CellId) {
     is_division(event, id, a, b) and not is_shaky(event, found.census.fragments)
   }
 
+  // A shaky event has a doubt, which would name the cell.
   prove every event in found.events {
     if rests_on(found.census, id, event.link.shape) { not is_shaky(event, found.census.fragments) }
   }

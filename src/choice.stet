@@ -57,8 +57,6 @@ pub fn choose(offers: [Offer], slot_count: Size) -> List<Chosen> {
 
   // Each exchange raises the total, which is a whole number, so this ends.
   loop {
-    invariant identical(board.offers, offers) and own_all_or_nothing(offers, board.owners)
-
     var newcomers = board.worth_bringing_in()
     if newcomers.is_empty() { break }
     newcomers.sort_by_int(offer => -offers[offer].gain)
@@ -107,8 +105,6 @@ fn Board.improve(edit self, order: [Size]) {
   claim identical(@offers, old @offers) and own_all_or_nothing(@offers, @owners)
 
   for offer in order {
-    invariant identical(@offers, old @offers) and own_all_or_nothing(@offers, @owners)
-
     if @is_chosen(offer) { continue }
     exchange = @exchange_for(offer)
     if exchange.change <= 0 { continue }
@@ -149,7 +145,6 @@ fn Board.make(edit self, exchange: Exchange) {
   claim identical(@offers, old @offers) and own_all_or_nothing(@offers, @owners)
 
   for at, dropped in exchange.dropped {
-    invariant identical(@offers, old @offers) and @owners.size == old @owners.size
     invariant every slot, was in old @owners {
       if was is some(owner) and exchange.dropped[..at].has(owner) {
         @owners[slot] is none
@@ -162,9 +157,6 @@ fn Board.make(edit self, exchange: Exchange) {
   }
 
   for at, added in exchange.added {
-    invariant identical(@offers, old @offers)
-      and @owners.size == old @owners.size
-      and own_all_or_nothing(@offers, @owners)
     invariant every later in at..exchange.added.size {
       every slot in @offers[exchange.added[later]].slots { @owners[slot] is none }
     }
@@ -189,7 +181,6 @@ fn Board.exchange_for(self, newcomer: Size) -> Exchange {
 
   var added: List<Size> = [newcomer], taken = copy @offers[newcomer].slots
   while @best_refill(dropped, taken) is some(refill) {
-    invariant fit_in(added, dropped, @offers, @owners)
     invariant every id in added {
       every slot in @offers[id].slots { taken.has(slot) }
     }
@@ -246,7 +237,6 @@ fn Board.chosen(self) -> List<Chosen> {
 
   var chosen = List<Chosen>()
   for offer, margin in margins {
-    invariant have_no_rivals(chosen, @offers)
     invariant every one in chosen {
       one.offer < offer and every slot in @offers[one.offer].slots {
         slot < @owners.size and @owners[slot] == one.offer

@@ -47,7 +47,6 @@ pub proof fn the_truth_is_within_the_bounds(
     generation.at_least() <= divided - born <= generation.at_most()
   }
 
-  times_are_read_off_the_clock(analysis, id)
   if analysis.timings[id] is :timed(generation) {
     (birth, division) = (generation.birth, generation.division)
     wider_is_longer(born, birth.after.time, division.before.time, divided)
@@ -73,22 +72,12 @@ pub proof fn no_time_is_negative_or_outside_its_bounds(analysis: Analysis, id: C
     prove birth.after.time <= division.before.time
     prove division.before.time < division.after.time
     wider_is_longer(birth.after.time, birth.after.time, division.before.time, division.after.time)
-    wider_is_longer(birth.before.time, birth.after.time, division.after.time, division.after.time)
-    later_is_positive(birth.after.time, division.before.time)
-    later_is_positive(birth.after.time, division.after.time)
   }
 }
 
 // These two hold in spite of rounding.
 proof fn wider_is_longer(earlier: Time, start: Time, end: Time, later: Time) {
   claim if earlier <= start and end <= later { end - start <= later - earlier }
-  prove if end <= later { end - start <= later - start }
-  prove if earlier <= start { later - start <= later - earlier }
-}
-
-proof fn later_is_positive(start: Time, end: Time) {
-  claim if start <= end { end - start >= 0.0 }
-  claim if start < end { end - start > 0.0 }
 }
 
 proof fn all_keep_time(analysis: Analysis) {

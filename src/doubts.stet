@@ -85,7 +85,6 @@ pub fn find(film: Film, motion: Motion, stitched: Stitched) -> List<Doubt> {
   var reviewer = Reviewer { film, motion, fragments, stitched, largest_mother }
   var doubts = List<Doubt>()
   for at, event in stitched.events {
-    invariant identical(reviewer.fragments, fragments[..])
     invariant review_all(doubts, stitched.events[..at], fragments)
 
     if reviewer.review(event) is some(doubt) { doubts.push(doubt) }

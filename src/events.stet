@@ -124,7 +124,5 @@ pub proof fn one_more_step(events: [Event], event: Event?, before: Census, after
 
   spec all = with_event(events, event)
   prove every known in events { is_true(known, after) }
-  prove every known in all { is_true(known, after) }
-  prove tell_every_division(all, after)
   prove tell_every_life(all, after)
 }

@@ -61,7 +61,6 @@ pub fn cut(film: Film, motion: Motion) -> List<Fragment> {
   var fragments = List<Fragment>()
   for at, track in film.tracks {
     invariant every done in film.tracks[..at] { cover(fragments, done) }
-    invariant are_all_apart(fragments)
     invariant every fragment in fragments {
       any done in film.tracks[..at] { identical(fragment.track, done) }
     }

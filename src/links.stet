@@ -84,6 +84,8 @@ fn best_links(fragments: [Fragment], near: Neighbors, motion: Motion) -> List<Li
 
   candidates = find_candidates(fragments, near, motion)
   offers = candidates.map(candidate => candidate.offer(fragments.size))
+
+  // Links with an end in common want the same slot, so only one of them is chosen.
   prove every i, one in candidates {
     every j, other in candidates {
       if clash(one.shape, other.shape) { are_rivals(offers[i], offers[j]) }
@@ -232,7 +234,6 @@ fn with_overlaps(
   arrivals = arrivals_of(links, fragments.size)
   var is_lost = departures_of(links, fragments.size).map(departure => departure is none)
   for to, arrival in arrivals {
-    invariant are_separate(links)
     invariant every from, is_free in is_lost {
       if is_free {
         every link in links { not leads_from(link.shape, from) }

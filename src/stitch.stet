@@ -45,11 +45,11 @@ pub fn stitch(fragments: [Fragment], links: [Link], motion: Motion) -> Stitched 
   var events = List<Event>()
   departures = departures_of(links, fragments.size)
   for fragment, arrival in arrivals_of(links, fragments.size) {
-    invariant identical(stitcher.census.fragments[..], fragments)
     invariant every done in 0..fragment { stitcher.census.contents[done] is not none }
     invariant every link in links { are_settled_together(link.shape, stitcher.census) }
+
+    // The story so far is complete, and each step adds just what it changed.
     invariant tell_all(events, stitcher.census)
-    invariant every event in events { is_one_of(event.link, links) }
 
     // It may have been settled with its sister.
     if stitcher.census.contents[fragment] is none {
