@@ -30,6 +30,8 @@ pub type Analysis {
   claim run_between_divisions(@timings, @stitched.census.lineage.cells)
 
 pub fn analyze(take film: Film, limits: Limits) -> Analysis {
+  claim identical(result.film, old film) and identical(result.limits, limits)
+
   measured = motion.measure(film, limits)
   pieces = fragments.cut(film, measured)
   stitched = stitch.stitch(pieces, links.find(pieces, measured), measured)

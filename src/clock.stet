@@ -75,7 +75,7 @@ pub proof fn no_time_is_negative_or_outside_its_bounds(analysis: Analysis, id: C
   }
 }
 
-// These two hold in spite of rounding.
+// This holds in spite of rounding.
 proof fn wider_is_longer(earlier: Time, start: Time, end: Time, later: Time) {
   claim if earlier <= start and end <= later { end - start <= later - earlier }
 }

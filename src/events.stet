@@ -30,8 +30,8 @@ pub spec fn comes_from(census: Census, cell: Int, shape: Shape) -> Bool {
   }
 }
 
-// Rule 5: a merge makes a clump, a join keeps it one, and only a cell that's alone divides.
-pub spec fn keeps_clumps(census: Census, event: Event) -> Bool {
+// The event's kind suits what its fragments show. Only a cell that's alone divides.
+pub spec fn has_right_kind(census: Census, event: Event) -> Bool {
   contents = census.contents
   match event.link.shape {
     :join(from, to) => event.kind == :join
@@ -52,7 +52,7 @@ pub spec fn keeps_clumps(census: Census, event: Event) -> Bool {
 
 // The event agrees with the census, and names exactly the cells that rest on it.
 pub spec fn is_true(event: Event, census: Census) -> Bool {
-  keeps_clumps(census, event) and every cell: CellId {
+  has_right_kind(census, event) and every cell: CellId {
     event.cells.has(cell) == rests_on(census, cell, event.link.shape)
   }
 }

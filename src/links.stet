@@ -290,6 +290,10 @@ fn best_overlap(
 // For each fragment, the position of the link that leads to it.
 pub fn arrivals_of(links: [Link], fragment_count: Size) -> List<Size?> {
   claim result.size == fragment_count
+  claim every link in links {
+    every to in link.shape.targets() { to < fragment_count }
+  }
+
   claim every to, arrival in result {
     if arrival is some(id) {
       id < links.size and leads_to(links[id].shape, to)

@@ -1,5 +1,5 @@
 // Follows the links through the film, and so works out which cell each fragment shows.
-import ./census { Census, Content, is_known }
+import ./census { Census, Content, has_only_grown, is_clump, is_known, shows }
 import ./events { Event, EventKind, explains, one_more_step, tell_all }
 import ./fragments { Fragment, are_all_apart }
 import ./lineage { CellId }
@@ -35,6 +35,8 @@ pub fn stitch(fragments: [Fragment], links: [Link], motion: Motion) -> Stitched 
   claim tell_all(result.events, result.census)
   claim every event in result.events { is_one_of(event.link, links) }
 
+  claim every link in links { keeps_touch(link.shape, result.census) }
+
   var stitcher = Stitcher {
     fragments,
     motion,
@@ -47,6 +49,10 @@ pub fn stitch(fragments: [Fragment], links: [Link], motion: Motion) -> Stitched 
   for fragment, arrival in arrivals_of(links, fragments.size) {
     invariant every done in 0..fragment { stitcher.census.contents[done] is not none }
     invariant every link in links { are_settled_together(link.shape, stitcher.census) }
+
+    invariant every link in links {
+      are_targets_open(link.shape, stitcher.census) or keeps_touch(link.shape, stitcher.census)
+    }
 
     // The story so far is complete, and each step adds just what it changed.
     invariant tell_all(events, stitcher.census)
@@ -70,6 +76,30 @@ pub fn stitch(fragments: [Fragment], links: [Link], motion: Motion) -> Stitched 
 
   Stitcher { census, in_clump, from_clump, .. } = take stitcher
   Stitched { census, events, in_clump, from_clump }
+}
+
+// Rule 5: a merge makes a clump, a join keeps it one, and nothing is born when it comes apart.
+spec fn keeps_touch(shape: Shape, census: Census) -> Bool {
+  contents = census.contents
+  match shape {
+    :merge(_, _, to) => is_known(census, to) and is_clump(contents[to])
+    :join(from, to) => is_known(census, from)
+      and is_known(census, to)
+      and if is_clump(contents[from]) { contents[to] == contents[from] }
+    :split(from, a, b) => is_known(census, from)
+      and is_known(census, a)
+      and is_known(census, b)
+      and if is_clump(contents[from]) {
+        is_not_born(census, from, a) and is_not_born(census, from, b)
+      }
+  }
+}
+
+// If the piece is a cell, that was in the clump already, or has no mother.
+spec fn is_not_born(census: Census, clump: Int, piece: Int) -> Bool {
+  if census.contents.get(piece) is some(some(:single(id))) {
+    shows(census, clump, id) or (census.lineage.cells.get(id) is some(cell) and cell.mother is none)
+  }
 }
 
 spec fn are_settled_together(shape: Shape, census: Census) -> Bool {
@@ -138,6 +168,7 @@ fn Stitcher.follow(edit self, link: Link) -> Event? {
   proved require are_targets_open(link.shape, @census)
   claim explains(result, old @census, @census)
   claim settles_targets(old @census, @census, link.shape)
+  claim keeps_touch(link.shape, @census)
   claim if result is some(event) { identical(event.link, link) }
 
   match link.shape {
@@ -164,6 +195,7 @@ fn Stitcher.join(edit self, link: Link, from: Size, to: Size) -> Event? {
   proved require are_targets_open(link.shape, @census)
   claim explains(result, old @census, @census)
   claim settles_targets(old @census, @census, link.shape)
+  claim keeps_touch(link.shape, @census)
   claim if result is some(event) { identical(event.link, link) }
 
   content = @content(from)
@@ -197,6 +229,7 @@ fn Stitcher.divide(edit self, link: Link, mother: CellId, a: Size, b: Size) -> E
   proved require are_targets_open(link.shape, @census)
   claim explains(result, old @census, @census) and identical(result.link, link)
   claim settles_targets(old @census, @census, link.shape)
+  claim keeps_touch(link.shape, @census)
 
   (first, second) = @census.divide(mother, a, b)
   Event { kind: :division, link, cells: [mother, first, second] }
@@ -207,6 +240,7 @@ fn Stitcher.touch(edit self, link: Link, a: Size, b: Size, clump: Size) -> Event
   proved require are_targets_open(link.shape, @census)
   claim explains(result, old @census, @census)
   claim settles_targets(old @census, @census, link.shape)
+  claim keeps_touch(link.shape, @census)
   claim if result is some(event) { identical(event.link, link) }
 
   (one, other) = (@content(a), @content(b))
@@ -234,6 +268,7 @@ fn Stitcher.part(edit self, link: Link, one: CellId, other: CellId, a: Size, b: 
   proved require are_targets_open(link.shape, @census)
   claim explains(result, old @census, @census) and identical(result.link, link)
   claim settles_targets(old @census, @census, link.shape)
+  claim keeps_touch(link.shape, @census)
 
   straight = @cost_as(one, a) + @cost_as(other, b)
   crossed = @cost_as(one, b) + @cost_as(other, a)
@@ -244,7 +279,14 @@ fn Stitcher.part(edit self, link: Link, one: CellId, other: CellId, a: Size, b: 
 
   var cells: List<CellId> = [one, other]
   if not @continue_cell(one, own) { cells.push(@found_from_clump(own)) }
+
+  // The first piece is done with, and settling the second leaves it as it is.
+  spec halfway = @census
+  prove has_only_grown(old @census, halfway) and settles(old @census, halfway, own, own)
+
   if not @continue_cell(other, others) { cells.push(@found_from_clump(others)) }
+  prove has_only_grown(halfway, @census) and settles(halfway, @census, others, others)
+
   Event {
     kind: if is_clear and cells.size == 2 { :parting } else { :unclear_parting },
     link,
