@@ -54,7 +54,7 @@
 - A clump that's lost is remembered, however long the gap. What turns up under its number, or where
   it was (within two steps and a usual cell's width), is still a clump, and new cells come out of
   it. If that's clearly smaller than the clump, it's a cell that came out of one, and the clump
-  stays missing until two such are in sight at once.
+  stays missing until two such are in sight at once. Only the last eight are kept for each place.
 - Two cells that touch from their first sighting look like one, and their parting like a division,
   unless one of the signs of a clump above gives them away.
 - A cell that vanishes at the edge left the picture. Elsewhere it died if it had lost over 30% of its

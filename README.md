@@ -80,32 +80,54 @@ Long generations are likelier to be cut off by the end of the film or broken by 
 the fit times lean short. The program doesn't correct for that.
 
 ## How sure it is
-**Proved** of the families that the program builds, for any input:
-- A cell has at most one mother. A division has exactly two different daughters, both first seen
-  after the mother was last seen.
+**Proved** for any input, from the rows as they were read:
+- Every sighting is in exactly one cell or one clump, and none is made up. So a division's two
+  daughters are different sightings, and what was seen has at most one mother.
+- A division has exactly two daughters, both first seen after the mother was last seen.
 - A cell never has two tracks that are visible in the same frame, or two sightings in one frame.
-- A cell has a generation time exactly when its birth and its division were observed. That
-  generation runs from the frame of its mother's division to the frame of its own.
-- A time is fit exactly when no listed doubt names its cell.
+- A cell has a generation time exactly when its birth and its division were observed.
+- That time runs, on the film's clock, from the first sighting of the cell or its sister to the first
+  of a daughter. It's above 0 and between its bounds. The true time is between them too, if the
+  family is right and each cell divided between its last sighting and a daughter's first.
+- In the rows of the report and of the `times` table, the time and its bounds are those numbers,
+  and the verdict is yes exactly when no listed doubt names the cell.
+- A doubt names exactly the cells on either side of its join, alone or in a touching pair. So no fit
+  time rests on a listed doubt.
+- Nor does one rest on a join, touch, parting or division that was measured as having a close rival
+  or as straying too far in place or size, or on a parting that was judged unclear.
+- Once two cells are taken to touch, their blob is a clump, and so is all that's joined to it. No
+  cell is born when a clump comes apart.
 
-**Checked on every run:** a cell that has divided is never continued or divided again.
+**Checked on every run:** a cell that has divided is never continued or divided again, and a mother
+is out of sight before her daughters are seen.
 
-**Only tested:** reading the file, choosing the joins and divisions, following cells that touch,
-deciding what's doubtful and which cells that concerns, turning frames into times, and printing.
-Generated films check on the printed tables that the rules above hold, and that every sighting comes
-out once.
+**Only tested:**
+- Reading the CSV into rows, and accepting a good file.
+- Choosing the joins and divisions, and measuring how well they fit.
+- Noticing that two cells touch, recognizing a clump that was lost, and telling who is who when they
+  part. Generated touches vary the sizes, the overlap, the numbering and the gaps. NOTES.md has the
+  touches that can still pass for a division.
+- The other reasons for doubt: the edge, uneven or fleeting daughters, a pause, and a mother that
+  may be a clump.
+- Rounding to six places, the median, column headings, and all other printing. Generated films check
+  on the printed tables that the rules above hold, and that every sighting comes out once.
 
 The joins are guesses, so a fit time can still be wrong. In the tests' simulated cultures, which have
 missed sightings, touching, death and numbers that are handed on, this is how the fit times compare
-with the truth. It hasn't been tried on real films.
+with the truth. In each, under 1% of divisions are really a clump and raise no doubt. It hasn't been
+tried on real films.
 
 | Culture | Generations that got a fit time | Fit times that are right to the frame |
 |-|-|-|
-| Sparse | 54% | 99.6% |
-| Cells that keep their course | 45% | 99.4% |
+| Sparse | 54% | 99.8% |
+| Cells that keep their course | 44% | 99.8% |
 | Quick cells | 32% | 98.8% |
-| A noisy tracker | 24% | 99.6% |
-| Crowded | 19% | 97.0% |
+| A noisy tracker | 23% | 99.6% |
+| Cells that overlap | 21% | 98.2% |
+| Crowded | 19% | 97.4% |
+
+In the cruder dish of test/dish.sh, where cells pass through one another, 88% of fit times are the
+true 30 frames.
 
 ## How fast it is
 The time depends on how many tracks end near one another, far more than on the number of sightings.
@@ -115,5 +137,5 @@ These were measured once or a few times each, on simulated films. It uses one co
 |-|-|-|-|-|
 | Cells that are far apart and never touch (test/large.sh, run for longer) | 5,100,000 | 660,000 | 3 s | 1.3 GB |
 | A crowded dish, with touching and lost sightings (test/dish.sh) | 425,000 | 98,000 | 2.5 s | 115 MB |
-| The same cells in a third of the room | 390,000 | 105,000 | 4 s | 120 MB |
-| Ten times that first dish, in cells and in room | 4,300,000 | 990,000 | 50 s | 1.1 GB |
+| As many cells in a third of the room | 390,000 | 105,000 | 4 s | 120 MB |
+| Ten times the crowded dish, in cells and in room | 4,300,000 | 990,000 | 50 s | 1.1 GB |
