@@ -256,7 +256,14 @@ fn with_overlaps(
 
     lost = near.before[to].filter(from => is_lost[from])
     best = best_overlap(fragments, joined, lost, to, motion) else continue
+    spec was_lost = is_lost
     for source in best.shape.sources() { is_lost[source] = false }
+
+    // Stating this makes the proof much quicker.
+    prove every from, is_free in is_lost {
+      if is_free { was_lost[from] and not leads_from(best.shape, from) }
+    }
+
     if arrival is some(id) { links[id] = best } else { links.push(best) }
   }
 

@@ -1,5 +1,5 @@
 // Follows the links through the film, and so works out which cell each fragment shows.
-import ./census { Census, Content, has_only_grown, is_clump, is_known, shows }
+import ./census { Census, Content, has_only_grown, is_alone, is_clump, is_known, shows }
 import ./events { Event, EventKind, explains, one_more_step, tell_all }
 import ./fragments { Fragment, are_all_apart }
 import ./lineage { CellId }
@@ -277,21 +277,36 @@ fn Stitcher.part(edit self, link: Link, one: CellId, other: CellId, a: Size, b: 
     and @cost_as(one, own) <= 1.0
     and @cost_as(other, others) <= 1.0
 
+  first = @come_out(one, own)
+  second = @come_out(other, others)
   var cells: List<CellId> = [one, other]
-  if not @continue_cell(one, own) { cells.push(@found_from_clump(own)) }
+  if first != one { cells.push(first) }
+  if second != other { cells.push(second) }
 
-  // The first piece is done with, and settling the second leaves it as it is.
-  spec halfway = @census
-  prove has_only_grown(old @census, halfway) and settles(old @census, halfway, own, own)
-
-  if not @continue_cell(other, others) { cells.push(@found_from_clump(others)) }
-  prove has_only_grown(halfway, @census) and settles(halfway, @census, others, others)
+  // Stating these makes the proof much quicker.
+  prove is_alone(@census.contents[own], first) and is_alone(@census.contents[others], second)
+  prove every cell: CellId {
+    cells.has(cell) == (cell == one or cell == other or cell == first or cell == second)
+  }
 
   Event {
     kind: if is_clear and cells.size == 2 { :parting } else { :unclear_parting },
     link,
     cells,
   }
+}
+
+// Returns the cell that the piece shows, which is a new one if this one's tracks rule it out.
+fn Stitcher.come_out(edit self, cell: CellId, piece: Size) -> CellId {
+  proved require not is_known(@census, piece)
+  claim has_only_grown(old @census, @census) and settles(old @census, @census, piece, piece)
+  claim is_alone(@census.contents[piece], result)
+  claim result == cell or @census.lineage.cells[result].mother is none
+  claim every id, now in @census.lineage.cells {
+    now.daughters == (old @census).lineage.cells.get(id)?.daughters
+  }
+
+  if @continue_cell(cell, piece) { cell } else { @found_from_clump(piece) }
 }
 
 // This settles a tie, and little else, as a tracker is seldom sure who is who after a touch.
