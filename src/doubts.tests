@@ -49,6 +49,22 @@ test "a cell that's split in two for one frame is a doubtful division" {
   expect doubted([mother, split, still("n", 11, 20, 50, 50, 200)]) == ["division: brief"]
 }
 
+test "a split that doesn't last is doubtful, though the cell lives to the end of the film" {
+  split = still("p", 10, 10, 44, 50, 100) + still("q", 10, 10, 56, 50, 100)
+  again = each(12, 30)
+  whole = still("n", 11, again - 1, 50, 50, 200)
+  real = still("d", again, 40, 44, 50, 100) + still("e", again, 40, 56, 50, 100)
+  expect doubted([mother, split, whole, real]).has("division: brief")
+}
+
+test "a division in the film's first or last two frames is doubtful" {
+  expect doubted([still("m", each(8, 9), 9, 50, 50, 200), daughters]) == ["division: brief"]
+
+  last = each(10, 11)
+  expect doubted([mother, still("p", 10, last, 44, 50, 100), still("q", 10, last, 56, 50, 100)])
+    == ["division: brief"]
+}
+
 test "a mother that swelled may be a clump" {
   expect doubted([still("m", 0, 4, 50, 50, 100), still("m", 5, 9, 50, 50, 200), daughters])
     == ["join: swelled", "division: maybe_clump"]
