@@ -132,3 +132,23 @@ test "a division during a pause in the film is doubtful" {
   found = analysis.analyze(film.parse(text, view, 1.0), motion.Limits {})
   expect found.doubts.flat_map(doubt => doubt.reasons) == List.filled(reasons, Reason.pause)
 }
+
+// Cell b is born in frame 10 and divides in frame 30. From `start` to `end` it's seen as two.
+test "no false split of a frame or two gives a wrong fit time, wherever the film ends" {
+  (start, length, film_end) = (each(11..=27), each(1, 2), each(0, 1, 2, 30))
+  end = start + length - 1
+  (upper, after) = each(("p", "n"), ("b", "b"), ("p", "b"))
+  rows = [
+    scenes.grandmother + scenes.aunt + scenes.granddaughters,
+    scenes.middle("b", 10, start - 1) + scenes.middle(after, end + 1, 29),
+    still(upper, start, end, 43, 46, 50) + still("q", start, end, 43, 54, 50),
+  ]
+  shown = rows.join("").lines().filter(row => frame_of(row) <= end + film_end)
+  for timing in analysis_of(shown.map(row => "{row}\n")).timings {
+    expect not (timing is :timed(time) and time.is_fit() and time.duration() != 200.0)
+  }
+}
+
+fn frame_of(row: Str) -> Int {
+  row.cut(',').0.to_int() else panic("a row begins with its frame")
+}
