@@ -39,9 +39,10 @@
   over twice the other it's doubtful, and over three times it isn't a division. So budding isn't
   recognized.
 - A division is also doubtful if the mother or a daughter was seen fewer than three times around it,
-  if the film paused over it, or if the mother may be a clump. She may be if she swelled suddenly,
-  came out of a clump unrecognized, is far larger than the other mothers (given five or more), or
-  turned up or left a pair fewer than eight frames earlier.
+  even at the film's start or end, or if one of the daughters' first three frames shows neither.
+- It's doubtful too if the film paused over it, or if the mother may be a clump. She may be if she
+  swelled suddenly, came out of a clump unrecognized, is far larger than the other mothers (given
+  five or more), or turned up or left a pair fewer than eight frames earlier.
 - A join, a touch or a division is doubtful if another explanation is nearly as good, or if it's at
   the edge of the picture and the track was broken.
 - Two cells are followed through a touch of any length, by their sizes and places. If those don't

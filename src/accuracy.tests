@@ -60,9 +60,9 @@ fn expect_percent(conditions: Conditions, fit_of_lived: Int, right_of_fit: Int) 
   expect 100 * total.unwarned <= total.divisions
 }
 
-test "a sparse culture" { expect_percent(Conditions {}, 50, 99) }
+test "a sparse culture" { expect_percent(Conditions {}, 47, 99) }
 
-test "quick cells" { expect_percent(Conditions { wander: 3.0 }, 30, 98) }
+test "quick cells" { expect_percent(Conditions { wander: 3.0 }, 24, 99) }
 
 test "cells that keep their course" {
   expect_percent(Conditions { wander: 1.2, persistence: 0.8 }, 40, 99)
@@ -73,9 +73,9 @@ test "a noisy tracker" {
 }
 
 test "a crowded culture" {
-  expect_percent(Conditions { side: 300.0, wander: 2.5 }, 15, 96)
+  expect_percent(Conditions { side: 300.0, wander: 2.5 }, 15, 97)
 }
 
 test "cells that overlap" {
-  expect_percent(Conditions { side: 400.0, wander: 2.5, overlap: 0.6 }, 20, 98)
+  expect_percent(Conditions { side: 400.0, wander: 2.5, overlap: 0.6 }, 18, 98)
 }

@@ -157,9 +157,7 @@ fn Reviewer.doubts_of_division(self, ids: [CellId]) -> List<Reason> {
 
   var reasons = List<Reason>()
   if first.first().blob.size_ratio(second.first().blob) > uneven_ratio { reasons.push(:uneven) }
-  if @is_hardly_seen_at_end(mother)
-      or @is_hardly_seen_at_start(first)
-      or @is_hardly_seen_at_start(second) {
+  if @are_sparse(mother.sightings().last_items(few_sightings)) or @are_fleeting(first, second) {
     reasons.push(:brief)
   }
 
@@ -190,13 +188,18 @@ fn Reviewer.unwatched_until(self, id: CellId) -> Int? {
 }
 
 // A tracker may split one cell in two for a frame, and so may a cell that falls apart as it dies.
-// It's no fault of a cell's if the film is cut off.
-fn Reviewer.is_hardly_seen_at_start(self, cell: Cell) -> Bool {
-  cell.last().frame < @film.last_frame and @are_sparse(cell.sightings().first_items(few_sightings))
-}
+// If the film ends first, nothing shows that it didn't.
+fn Reviewer.are_fleeting(self, one: Cell, other: Cell) -> Bool {
+  daughters = [one.sightings(), other.sightings()]
+  if daughters.any(sightings => @are_sparse(sightings.first_items(few_sightings))) { return true }
 
-fn Reviewer.is_hardly_seen_at_end(self, cell: Cell) -> Bool {
-  cell.first().frame > @film.first_frame and @are_sparse(cell.sightings().last_items(few_sightings))
+  // One may be missed, but if both are missing from a frame, they may be one blob again.
+  born = min(one.first().frame, other.first().frame)
+  for frame in born..(born + few_sightings) {
+    if not daughters.any(sightings => sightings.any(seen => seen.frame == frame)) { return true }
+  }
+
+  false
 }
 
 // Whether there are too few, or they're spread over more frames than one gap explains.

@@ -127,6 +127,10 @@ test "a division during a pause in the film is doubtful" {
     2,20,m,50,50,200
     3,{time},p,44,50,100
     3,{time},q,56,50,100
+    4,{time + 10},p,44,50,100
+    4,{time + 10},q,56,50,100
+    5,{time + 20},p,44,50,100
+    5,{time + 20},q,56,50,100
     """
   view = picture.Picture { width: 200.0, height: 200.0 }
   found = analysis.analyze(film.parse(text, view, 1.0), motion.Limits {})
