@@ -156,3 +156,25 @@ test "no false split of a frame or two gives a wrong fit time, wherever the film
 fn frame_of(row: Str) -> Int {
   row.cut(',').0.to_int() else panic("a row begins with its frame")
 }
+
+// The family of scenes.tests, with 10 minutes between frames, and a pause just before one of them.
+fn paused_family(
+  life: Text,
+  before: Int,
+  minutes: Int,
+  max_gap: film.Frame = 3,
+) -> analysis.Analysis {
+  var text = "time,frame,track,x,y,area\n"
+  for row in [scenes.grandmother, life, scenes.aunt, scenes.granddaughters].join("").lines() {
+    frame = frame_of(row)
+    text.add("{10 * frame + if frame >= before { minutes } else { 0 }},{row}\n")
+  }
+
+  view = picture.Picture { width: 200.0, height: 200.0 }
+  analysis.analyze(film.parse(text, view, 1.0), motion.Limits { max_gap })
+}
+
+test "a cell that's followed through a day without pictures has no fit time" {
+  life = scenes.middle("b", 10, 19) + scenes.middle(each("f", "b"), 20, 29)
+  expect paused_family(life, 20, 1440).timings[1] is :timed(time) and not time.is_fit()
+}
