@@ -178,3 +178,16 @@ test "a cell that's followed through a day without pictures has no fit time" {
   life = scenes.middle("b", 10, 19) + scenes.middle(each("f", "b"), 20, 29)
   expect paused_family(life, 20, 1440).timings[1] is :timed(time) and not time.is_fit()
 }
+
+test "a time is fit unless the film stops for longer than a cell may be missing" {
+  (before, max_gap) = (each(11..=29), each(2, 3, 8))
+  life = each(
+    scenes.middle("b", 10, 29),
+    scenes.middle("b", 10, 17) + scenes.middle("b", 20, 29),
+    scenes.middle("b", 10, 17) + scenes.middle("f", 20, 29),
+  )
+  for lost_frames in [0, max_gap, max_gap + 1, 1000] {
+    expect paused_family(life, before, 10 * lost_frames, max_gap).timings[1] is :timed(time)
+      and time.is_fit() == (lost_frames <= max_gap)
+  }
+}
