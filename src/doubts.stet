@@ -19,7 +19,7 @@ pub table Reason | text: Str {
   uneven         | "the daughters are very uneven"
   brief          | "the mother or a daughter was hardly seen"
   maybe_clump    | "the mother may be several cells"
-  pause          | "the film paused, so the division is poorly timed"
+  pause          | "the film paused, so a division may be missed or poorly timed"
 }
 
 pub data Doubt {
@@ -108,6 +108,10 @@ fn Reviewer.review(edit self, event: Event) -> Doubt? {
 
   if event.kind == :unclear_parting { reasons.push(:swapped) }
   if event.kind == :division { reasons.append(@doubts_of_division(event.cells)) }
+
+  before = sources.map(fragment => fragment.last()).min_by(one => one.frame) else panic("no source")
+  after = targets.map(fragment => fragment.first()).max_by(one => one.frame) else panic("no target")
+  if @film.is_stopped_between(before, after, @motion.max_gap) { reasons.push_unique(:pause) }
   if reasons.is_empty() { return none }
 
   Doubt {
@@ -115,10 +119,8 @@ fn Reviewer.review(edit self, event: Event) -> Doubt? {
     shape: event.link.shape,
     from: sources.map(fragment => fragment.track.name),
     to: targets.map(fragment => fragment.track.name),
-    before: sources.map(fragment => fragment.last()).min_by(one => one.frame)
-      else panic("no source"),
-    after: targets.map(fragment => fragment.first()).max_by(one => one.frame)
-      else panic("no target"),
+    before,
+    after,
     cells: event.cells,
     reasons,
   }

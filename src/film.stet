@@ -138,6 +138,13 @@ pub fn Film.is_paused_between(self, earlier: Sighting, later: Sighting) -> Bool 
     and later.time - earlier.time > 2.0 * interval * F64(later.frame - earlier.frame)
 }
 
+// Whether the clock shows a stop in which more than `max_gap` frames could have been taken. An
+// uneven clock is always allowed one.
+pub fn Film.is_stopped_between(self, earlier: Sighting, later: Sighting, max_gap: Frame) -> Bool {
+  allowed = later.frame - earlier.frame + max(max_gap, 1)
+  @usual_interval is some(interval) and later.time - earlier.time > interval * F64(allowed)
+}
+
 fn parse_rows(text: Str, picture: Picture, interval: Length) -> List<Row> {
   var reader = csv.named_reader(text, csv.guess_separator(text))
   reader.rename_columns(name => name.trim().lower_ascii())

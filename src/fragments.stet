@@ -65,14 +65,19 @@ pub fn cut(film: Film, motion: Motion) -> List<Fragment> {
       any done in film.tracks[..at] { identical(fragment.track, done) }
     }
 
-    fragments.append(cut_track(track, vanished, motion))
+    fragments.append(cut_track(track, film, vanished, motion))
   }
 
   fragments.sort_by_int(fragment => fragment.first().frame)
   fragments
 }
 
-fn cut_track(track: Frozen<Track>, vanished: Vanishings, motion: Motion) -> List<Fragment> {
+fn cut_track(
+  track: Frozen<Track>,
+  film: Film,
+  vanished: Vanishings,
+  motion: Motion,
+) -> List<Fragment> {
   claim cover(result, track) and are_all_apart(result)
   claim every piece in result { identical(piece.track, track) }
 
@@ -85,7 +90,9 @@ fn cut_track(track: Frozen<Track>, vanished: Vanishings, motion: Motion) -> List
     }
 
     (from, to) = (track.sightings[end - 1], track.sightings[end])
-    if not is_smooth(motion, from, to) or vanished.may_be_under(from, to, motion) {
+    if not is_smooth(motion, from, to)
+        or vanished.may_be_under(from, to, motion)
+        or film.is_stopped_between(from, to, motion.max_gap) {
       pieces.push(Fragment { track, start, end })
       start = end
     }
