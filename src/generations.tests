@@ -1,4 +1,6 @@
 import ./scenes { analysis_of, aunt, granddaughters, grandmother, middle, still }
+import ./motion
+import ./analysis
 
 // The timing of the cell between the two divisions.
 fn timing_with(life: Text, max_missed: Frame = 0) -> Timing {
@@ -49,4 +51,26 @@ test "a division is dated by whichever daughter is seen first" {
   expect found.timings[1] == :omitted(:division_in_gap)
   expect find(found.stitched.census.lineage, found.doubts, 1)[1] is :timed(time)
     and (time.at_least(), time.duration(), time.at_most()) == (190.0, 200.0, 210.0)
+}
+
+fn analysis_with_ratio(rows: [Text], max_size_ratio: motion.Ratio) -> analysis.Analysis {
+  analysis.analyze(scenes.film_of(rows), motion.Limits { max_size_ratio })
+}
+
+// Track b goes on as a daughter of this area from frame 30, and she divides in frame 50.
+fn handed_on(track: Str, area: Int) -> Text {
+  still(track, 30, 49, 43, 47, area)
+    + still("g", 50, 60, 40, 47, area / 2)
+    + still("h", 50, 60, 46, 47, area / 2)
+}
+
+test "a wide limit on size doesn't hide a division whose daughter keeps her mother's number" {
+  sister = still("e", 30, 60, 43, 53, 50)
+  rows = [grandmother, middle("b", 10, 29), aunt, handed_on("b", 50), sister]
+  expect analysis_with_ratio(rows, 4.5).timings[1] is :timed(time) and time.duration() == 200.0
+}
+
+test "a cell that halves is doubtful, even if the limit on size allows it" {
+  rows = [grandmother, middle("b", 10, 29), aunt, handed_on("b", 50)]
+  expect analysis_with_ratio(rows, 2.1).timings[1] is :timed(time) and not time.is_fit()
 }
