@@ -74,3 +74,12 @@ test "a cell that halves is doubtful, even if the limit on size allows it" {
   rows = [grandmother, middle("b", 10, 29), aunt, handed_on("b", 50)]
   expect analysis_with_ratio(rows, 2.1).timings[1] is :timed(time) and not time.is_fit()
 }
+
+test "no limit on size makes a fit time of two generations" {
+  (ratio, area) = (each(1.1, 1.5, 1.8, 2.0, 3.0, 4.5, 100.0), each(35, 44, 50, 56, 65))
+  sister = each("", still("e", each(30, 32), 60, 43, 53, 100 - area))
+  rows = [grandmother, middle("b", 10, 29), aunt, handed_on(each("b", "d"), area), sister]
+  for timing in analysis_with_ratio(rows, motion.Ratio(ratio)).timings {
+    expect not (timing is :timed(time) and time.is_fit() and time.duration() != 200.0)
+  }
+}
