@@ -32,6 +32,8 @@
 - A new number is joined if it's within `--max-step`, times the square root of the frames that have
   passed, of where the cell was heading. Its size is compared with what the film's usual growth
   predicts. Past 70% of either limit, the join is doubtful.
+- A `--max-size-ratio` above 1.5 only lets more be joined. Cuts, doubts and "clearly larger" go by
+  1.5 then, since a greater change may be a division or a touch.
 - The measured `--max-step` is 2.5 times the step that nine in ten stay under, and at least a usual
   cell's radius.
 - Only the eight closest fragments are tried at each loose end.

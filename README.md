@@ -53,7 +53,7 @@ rows may be in any order, and other columns are ignored.
 | `--width`, `--height` | required | The picture's size, to tell which cells leave it |
 | `--max-gap` | 3 | The most frames in a row that a cell may be missing from |
 | `--max-step` | measured | The farthest that a cell moves in a frame |
-| `--max-size-ratio` | 1.5 | How many times larger or smaller than expected it may be when found again |
+| `--max-size-ratio` | 1.5 | How many times larger or smaller than expected it may be when found again. Past 1.5 it's always doubtful |
 | `--max-division-gap` | 0 | The most missed frames at a division that still counts as observed |
 
 It exits with 1 for bad data, 2 for a bad option or a file that can't be read, and 3 if output was

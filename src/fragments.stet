@@ -44,7 +44,8 @@ pub spec fn is_from(fragment: Fragment, film: Film) -> Bool {
   any track in film.tracks { identical(fragment.track, track) }
 }
 
-// Half the limit on size is enough for a cut, as a small cell adds little to a large one.
+// Half the change in size that's trusted is enough for a cut, as a small cell adds little to a
+// large one.
 fn is_smooth(motion: Motion, from: Sighting, to: Sighting) -> Bool {
   misfit = motion.misfit(motion.expected([from], to.frame), to.blob, 1)
   to.frame == from.frame + 1 and misfit.place <= 1.0 and misfit.size <= 0.5

@@ -71,7 +71,7 @@ test "a wide limit on size doesn't hide a division whose daughter keeps her moth
 }
 
 test "a cell that halves is doubtful, even if the limit on size allows it" {
-  rows = [grandmother, middle("b", 10, 29), aunt, handed_on("b", 50)]
+  rows = [grandmother, middle("b", 10, 29), aunt, handed_on(each("b", "d"), 50)]
   expect analysis_with_ratio(rows, 2.1).timings[1] is :timed(time) and not time.is_fit()
 }
 

@@ -184,7 +184,7 @@ fn same_number_joins(fragments: [Fragment], motion: Motion) -> List<Candidate> {
 // A track is seen with itself, so this leaves out the joins that keep their number.
 fn new_number_join(fragments: [Fragment], from: Size, to: Size, motion: Motion) -> Candidate? {
   candidate = join(fragments, from, to, motion)
-  if not candidate.misfit.is_plausible() { return none }
+  if not motion.allows(candidate.misfit) { return none }
   if fragments[from].track.is_seen_with(fragments[to].track.value) { return none }
   candidate
 }
@@ -197,7 +197,7 @@ fn split(fragments: [Fragment], from: Size, a: Size, b: Size, motion: Motion) ->
 
   expected = motion.expected(whole.sightings(), min(one.first().frame, other.first().frame))
   misfit = motion.misfit(expected, parts.0.combined_with(parts.1), frames)
-  if not misfit.is_plausible() or not are_two_things(one, other) { return none }
+  if not motion.allows(misfit) or not are_two_things(one, other) { return none }
 
   cost = misfit.cost() + (try cost_as_parts(parts.0, parts.1, motion.reach(frames)))
   score = 3.0 - cost - cost_of_missed_frame * F64(gaps.0 + gaps.1)
@@ -212,7 +212,7 @@ fn merge(fragments: [Fragment], a: Size, b: Size, to: Size, motion: Motion) -> C
   parts = (motion.expected(one.sightings(), frame), motion.expected(other.sightings(), frame))
 
   misfit = motion.misfit(parts.0.combined_with(parts.1), whole.first().blob, frames)
-  if not misfit.is_plausible() or not are_two_things(one, other) { return none }
+  if not motion.allows(misfit) or not are_two_things(one, other) { return none }
 
   cost = misfit.cost() + (try cost_as_parts(parts.0, parts.1, motion.reach(frames)))
   score = 3.0 - cost - cost_of_missed_frame * F64(gaps.0 + gaps.1)

@@ -13,6 +13,12 @@ pub data Limits {
   max_division_gap: Frame = 0,  // The most frames that an observed division may have missed.
 }
 
+// A cell that changes in size by more than this may have divided or touched another. So a wider
+// `max_size_ratio` lets more be joined, but makes nothing surer.
+const widest_trusted_ratio = 1.5
+
+fn trusted_ratio(max_size_ratio: Ratio) -> F64 { min(max_size_ratio, widest_trusted_ratio) }
+
 pub data Motion {
   max_gap: Frame,
   max_step: F64,
@@ -27,10 +33,13 @@ data Step { dx: F64, dy: F64, growth: F64 }
 
 fn log_ratio(from: Blob, to: Blob) -> F64 { to.area.ln() - from.area.ln() }
 
-// A change in size past the limit is a division or a collision, and so isn't a step.
+// A change in size that isn't trusted may be a division or a collision, and so isn't a step.
 fn step_between(from: Sighting, to: Sighting, limits: Limits) -> Step? {
   growth = log_ratio(from.blob, to.blob)
-  if to.frame != from.frame + 1 or growth.abs() > limits.max_size_ratio.ln() { return none }
+  if to.frame != from.frame + 1 or growth.abs() > trusted_ratio(limits.max_size_ratio).ln() {
+    return none
+  }
+
   Step { dx: to.blob.x - from.blob.x, dy: to.blob.y - from.blob.y, growth }
 }
 
@@ -96,21 +105,25 @@ pub fn Motion.expected(self, sightings: [Sighting], frame: Frame) -> Blob {
   }
 }
 
-// How far a sighting is from what was expected. Each part is 0 for a match, and 1 at its limit.
+// How far a sighting is from what was expected. Each part is 0 for a match, and 1 at the most
+// that's trusted.
 pub data Misfit { place: F64, size: F64 }
 
 pub fn Misfit.cost(self) -> F64 { @place * @place + @size * @size }
 
-pub fn Misfit.is_plausible(self) -> Bool { @place <= 1.0 and @size <= 1.0 }
+// Whether it's within the user's limits.
+pub fn Motion.allows(self, misfit: Misfit) -> Bool {
+  misfit.place <= 1.0 and misfit.size <= @max_size_ratio.ln() / trusted_ratio(@max_size_ratio).ln()
+}
 
 pub fn Motion.misfit(self, expected: Blob, found: Blob, frames: Int) -> Misfit {
   Misfit {
     place: expected.distance_to(found) / @reach(frames),
-    size: log_ratio(expected, found).abs() / @max_size_ratio.ln(),
+    size: log_ratio(expected, found).abs() / trusted_ratio(@max_size_ratio).ln(),
   }
 }
 
-// By more than half of the limit on size, as a track would be cut for.
+// By more than half of the change that's trusted, as a track would be cut for.
 pub fn Motion.is_clearly_larger(self, area: F64, other: F64) -> Bool {
-  area > other * @max_size_ratio.sqrt()
+  area > other * trusted_ratio(@max_size_ratio).sqrt()
 }
