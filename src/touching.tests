@@ -127,6 +127,16 @@ test "a lost clump is recognized even after a join to it is refused" {
   expect division_count(found) == 0
 }
 
+test "a blob that takes the numbers of its two cells in turn is a clump" {
+  found = analysis_of([
+    still("a", 0, 9, 42, 50, 166) + still("b", 0, 9, 58, 50, 169),
+    still("b", 11, 11, 50, 50, 211) + still("a", 12, 14, 50, 50, 221),
+    still("b", 15, 17, 50, 50, 223) + still("a", 18, 24, 50, 50, 261),
+    still("d", 25, 34, 42, 50, 166) + still("a", 25, 34, 58, 50, 169),
+  ])
+  expect division_count(found) == 0
+}
+
 type Area = Int where 70 <= it <= 200
 type Frames = Int where 0 <= it < 12
 type Percent = Int where 0 <= it <= 100
