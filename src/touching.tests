@@ -142,12 +142,12 @@ type Frames = Int where 0 <= it < 12
 type Percent = Int where 0 <= it <= 100
 type Heir = left | right | neither  // Which of two cells shares its number with the clump.
 
-// A stretch of a touch. `hidden` is how much of the smaller cell lies under the larger.
-data Spell { missed: Frames, length: Frames, is_renumbered: Bool, hidden: Percent }
+// A stretch of a touch. `hidden` is how much of the smaller cell lies under the larger. The blob
+// keeps its number if `giver` is none, and gets a new one if it's `neither`.
+data Spell { missed: Frames, length: Frames, giver: Heir?, hidden: Percent }
 
 data Touch {
   areas: (Area, Area),
-  giver: Heir,
   spells: List<Spell>,
   missed_at_end: Frames,
   taker: Heir,
@@ -158,11 +158,14 @@ data Touch {
 fn rows_of(touch: Touch) -> List<Text> {
   (one, other) = touch.areas
   var rows: List<Text> = [side_by_side(("left", "right"), (one, other), 0)]
-  var frame = 10, track: Text = touch.giver.name
+  var frame = 10, track = "clump"
   for index, spell in touch.spells {
     // They aren't seen to touch unless the blob is found within the gap that's allowed.
     frame += if index == 0 { spell.missed % 4 } else { spell.missed }
-    if spell.is_renumbered { track = "clump {index}" }
+    if spell.giver is some(giver) {
+      track = if giver == :neither { "clump {index}" } else { giver.name }
+    }
+
     area = one + other - min(one, other) * spell.hidden / 100
     rows.push(still(track, frame, frame + spell.length, 50, 50, area))
     frame += spell.length + 1
@@ -194,4 +197,13 @@ test "a touch is never a division, however it's numbered or lost, if the blob ke
 test "a touch is never a division without a doubt, however its size swings" (touch: Touch) {
   found = analysis_of(rows_of(touch))
   expect division_count(found) == found.doubts.count(doubt => doubt.kind == :division)
+}
+
+// Generated touches seldom change number this fast, so every such numbering is tried.
+test "a touch is never a division, whichever number the blob has in each of its first frames" {
+  (areas, hidden) = (each((100, 100), (156, 103), (82, 200)), each(0, 40, 75))
+  spells =
+    [0, each(0, 1), 9].map(length => Spell { missed: 0, length, giver: each(Heir.all), hidden })
+  touch = Touch { areas, spells, missed_at_end: 0, taker: each(Heir.all), has_changed_sides: false }
+  expect division_count(analysis_of(rows_of(touch))) == 0
 }
