@@ -10,8 +10,7 @@
 - **How is a death told from a loss?** Position and size can't say for sure. A cell that shrank
   before it vanished is said to have died, and one that didn't is said to be lost.
 - **When are two cells "seen to touch"?** Taken as when one blob replaces both within `--max-gap`.
-  If it's first seen later, it counts as cells that touch from their first sighting (below). If the
-  tracker gives the blob each cell's number in turn, it may be believed that they're apart.
+  If it's first seen later, it counts as cells that touch from their first sighting (below).
 - **Is a lost clump that comes back clearly smaller still a clump?** It may be one of its cells. So
   if it splits, that's shown as a doubtful division, from which no fit time can follow.
 
@@ -56,6 +55,8 @@
   as large as the larger takes the place of both, that's a doubtful touch. If the blob can be joined
   to one of them, it has to be clearly larger than that one (by the square root of
   `--max-size-ratio`), or nearer to the middle of the two.
+- A join may skip over a blob that could be the cell and a neighbor, and land on that blob. It's
+  then doubtful if two things come out of the blob, and otherwise it isn't made.
 - A clump that's lost is remembered, however long the gap. What turns up under its number, or where
   it was (within two steps and a usual cell's width), is still a clump, and new cells come out of
   it. If that's clearly smaller than the clump, it's a cell that came out of one, and the clump

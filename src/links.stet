@@ -76,7 +76,8 @@ pub fn find(fragments: [Fragment], motion: Motion) -> List<Link> {
   claim are_separate(result)
 
   near = neighbors.find(fragments, motion)
-  with_overlaps(best_links(fragments, near, motion), fragments, near, motion)
+  links = without_skipped_touches(best_links(fragments, near, motion), fragments, near, motion)
+  with_overlaps(links, fragments, near, motion)
 }
 
 fn best_links(fragments: [Fragment], near: Neighbors, motion: Motion) -> List<Link> {
@@ -217,6 +218,59 @@ fn merge(fragments: [Fragment], a: Size, b: Size, to: Size, motion: Motion) -> C
   cost = misfit.cost() + (try cost_as_parts(parts.0, parts.1, motion.reach(frames)))
   score = 3.0 - cost - cost_of_missed_frame * F64(gaps.0 + gaps.1)
   Candidate { shape: :merge(a, b, to), misfit, score }
+}
+
+// A tracker may give one blob the numbers of its two cells in turn, so that each seems to be found
+// again. So a join that skips a touch only stands if two things come out of that, and is doubtful.
+fn without_skipped_touches(
+  links: [Link],
+  fragments: [Fragment],
+  near: Neighbors,
+  motion: Motion,
+) -> List<Link> {
+  proved require are_separate(links)
+  claim are_separate(result)
+
+  var kept = List<Link>()
+  for at, link in links {
+    invariant are_separate(kept)
+    invariant every one in kept {
+      any done in 0..at { links[done].shape == one.shape }
+    }
+
+    if link.shape is :join(from, to)
+        and skipped_blob(fragments, from, to, near, motion) is some(blob) {
+      has_parted = near.after[blob].any(
+        other => other != to and are_in_sight_at_once(fragments[to], fragments[other])
+      )
+      if has_parted { kept.push(Link { ..link, margin: 0.0 }) }
+    } else {
+      kept.push(link)
+    }
+  }
+
+  kept
+}
+
+// A blob in the join's gap that could be the cell and a neighbor, if the join lands on that blob.
+fn skipped_blob(
+  fragments: [Fragment],
+  from: Size,
+  to: Size,
+  near: Neighbors,
+  motion: Motion,
+) -> Size? {
+  found = fragments[to].first()
+  expected = motion.expected(fragments[from].sightings(), found.frame)
+  near.before[to].first_where(blob => {
+    gap(fragments[from], fragments[blob]) >= 0
+      and found.blob.distance_to(fragments[blob].last().blob) < found.blob.distance_to(expected)
+      and near.before[blob].any(other => overlap(fragments, from, other, blob, motion) is not none)
+  })
+}
+
+fn are_in_sight_at_once(one: Fragment, other: Fragment) -> Bool {
+  gap(one, other) < 0 and gap(other, one) < 0
 }
 
 // Cells that overlap cover less than their sum, so their merge fits badly and loses, or isn't
