@@ -22,6 +22,16 @@ test "a join is doubtful if another would do as well" {
     == ["join: rival"]
 }
 
+// Cells in a row are all lost, and then one more than that turn up halfway between their places.
+fn shifted_row(count: Int) -> List<Text> {
+  List.filled_by(count, i => still("a{i}", 0, 9, 20 + 12 * i, 50, 100))
+    + List.filled_by(count + 1, i => still("b{i}", 13, 20, 14 + 12 * i, 50, 100))
+}
+
+test "a row of cells that could have moved either way is doubtful all along" {
+  expect doubted(shifted_row(6)) == List.filled(6, "join: rival")
+}
+
 test "a change in size is doubtful sooner under a new number than under the same one" {
   expect doubted([lost_cell, still("b", 10, 20, 50, 50, 140)]) == ["join: swelled"]
   expect doubted([lost_cell, still("a", 10, 20, 50, 50, 140)]).is_empty()
