@@ -36,3 +36,20 @@ test "no slot is used twice, and no offer beats all that's in its way" (
     expect in_the_way.sum(one => offers[one.offer].gain) >= wanted.gain
   }
 }
+
+// Offers 2i and 2i + 1 give cell i the place on its left and on its right. In a ring, the last
+// place is the first. Moving every cell to the right loses `loss` in all.
+test "a margin is found however many offers have to give way, in a row or a ring" {
+  (count, is_ring, loss) = (each(2..=20), each(false, true), each(0, 30))
+  (worse, place_count) = (each(0, count / 2, count - 1), if is_ring { count } else { count + 1 })
+  var offers = List<Offer>()
+  for i in 0..count {
+    offers.push(offer([Size(i), Size(count + i)], 1000))
+    right = Size(count + (i + 1) % place_count)
+    offers.push(offer([Size(i), right], Gain(if i == worse { 1000 - loss } else { 1000 })))
+  }
+
+  chosen = choose(offers, Size(count + place_count))
+  expect chosen.size == count
+  expect chosen.all(one => one.margin is some(margin) and margin <= loss)
+}
