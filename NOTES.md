@@ -46,6 +46,8 @@
   five or more), or turned up or left a pair fewer than eight frames earlier.
 - A join, a touch or a division is doubtful if another explanation is nearly as good, or if it's at
   the edge of the picture and the track was broken.
+- Other explanations are found by changing one link, and then each that it displaces, in the
+  likeliest way. One that's still nearly as good after eight changes counts as a rival.
 - If the time column shows a stop in which more than `--max-gap` frames (and more than one) could
   have been taken at the film's usual rate, every cell that's followed across it is doubtful there.
 - Two cells are followed through a touch of any length, by their sizes and places. If those don't

@@ -73,9 +73,9 @@ test "a noisy tracker" {
 }
 
 test "a crowded culture" {
-  expect_percent(Conditions { side: 300.0, wander: 2.5 }, 15, 97)
+  expect_percent(Conditions { side: 300.0, wander: 2.5 }, 15, 99)
 }
 
 test "cells that overlap" {
-  expect_percent(Conditions { side: 400.0, wander: 2.5, overlap: 0.6 }, 18, 98)
+  expect_percent(Conditions { side: 400.0, wander: 2.5, overlap: 0.6 }, 17, 99)
 }

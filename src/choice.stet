@@ -42,8 +42,9 @@ spec fn own_all_or_nothing(offers: [Offer], owners: [Size?]) -> Bool {
   }
 }
 
-// Returns the chosen offers, in their original order. Of two that are equal, the earlier wins.
-pub fn choose(offers: [Offer], slot_count: Size) -> List<Chosen> {
+// Returns the chosen offers, in their original order. Of two that are equal, the earlier wins. A
+// margin up to `close` is looked for harder, along chains in which each offer displaces the next.
+pub fn choose(offers: [Offer], slot_count: Size, close: Int = 0) -> List<Chosen> {
   claim have_no_rivals(result, offers)
 
   var board = Board.new(offers, slot_count)
@@ -63,7 +64,7 @@ pub fn choose(offers: [Offer], slot_count: Size) -> List<Chosen> {
     board.improve(newcomers)
   }
 
-  board.chosen()
+  board.chosen(close)
 }
 
 fn Board.new(offers: [Offer], slot_count: Size) -> Board {
@@ -189,7 +190,7 @@ fn Board.exchange_for(self, newcomer: Size) -> Exchange {
     taken.extend(@offers[refill].slots)
   }
 
-  change = added.sum(offer => @offers[offer].gain) - dropped.sum(offer => @offers[offer].gain)
+  change = @total_gain(added) - @total_gain(dropped)
   Exchange { dropped, added, change }
 }
 
@@ -223,16 +224,79 @@ fn Board.fits(self, offer: Size, dropped: [Size], taken: [Size]) -> Bool {
   })
 }
 
-fn Board.chosen(self) -> List<Chosen> {
+// A chain that's still close after this many offers counts as a rival, which keeps a tie quick.
+const longest_chain = 8
+
+// Lowers the margins of what the rival would displace. The offers that it displaces may each fall
+// back on another's slot in turn, as when a whole row of cells could have moved along by one.
+fn Board.lower_margins(self, edit margins: [Int?], rival: Size, close: Int) {
+  var chain: List<Size> = [rival]
+  loop {
+    var dropped = List<Size>(), taken = List<Size>()
+    for offer in chain {
+      taken.extend(@offers[offer].slots)
+      for owner in @owners_in_way(offer, dropped) { dropped.push(owner) }
+    }
+
+    // At best, what's been freed is worth as much as one more of the dropped offers.
+    deficit = @total_gain(dropped) - @total_gain(chain)
+    least_loss = deficit - (dropped.map(offer => @offers[offer].gain).max() else 0)
+    next = if least_loss <= close { @best_knock_on(dropped, taken) } else { none }
+    is_cut_off = next is not none and chain.size == longest_chain
+
+    var loss = deficit
+    while @best_refill(dropped, taken) is some(refill) {
+      loss -= @offers[refill].gain
+      taken.extend(@offers[refill].slots)
+    }
+
+    // A chain may even be better than what was chosen.
+    margin = max(if is_cut_off { min(loss, least_loss) } else { loss }, 0)
+    for offer in dropped { margins[offer] = min(margins[offer] else margin, margin) }
+    if is_cut_off { return }
+    chain.push(next else return)
+  }
+}
+
+fn Board.total_gain(self, ids: [Size]) -> Int { ids.sum(offer => @offers[offer].gain) }
+
+// The chosen offers that have one of this one's slots, apart from those that are dropped already.
+fn Board.owners_in_way(self, offer: Size, dropped: [Size]) -> List<Size> {
+  var owners = List<Size>()
+  for slot in @offers[offer].slots {
+    if @owners[slot] is some(owner) and not dropped.has(owner) { owners.push_unique(owner) }
+  }
+
+  owners
+}
+
+// Of the offers that want a freed slot and would displace yet another, the one that loses least.
+fn Board.best_knock_on(self, dropped: [Size], taken: [Size]) -> Size? {
+  var best: Size? = none, best_change = Int.min_value()
+  for offer in dropped {
+    for freed in @offers[offer].slots {
+      if taken.has(freed) { continue }
+      for bidder in @bidders[freed] {
+        if @offers[bidder].slots.any(slot => taken.has(slot)) { continue }
+        displaced = @owners_in_way(bidder, dropped)
+        change = @offers[bidder].gain - @total_gain(displaced)
+        if not displaced.is_empty() and change > best_change {
+          (best, best_change) = (bidder, change)
+        }
+      }
+    }
+  }
+
+  best
+}
+
+fn Board.chosen(self, close: Int) -> List<Chosen> {
   proved require own_all_or_nothing(@offers, @owners)
   claim have_no_rivals(result, @offers)
 
   var margins: List<Int?> = List.filled(@offers.size, none)
   for rival in 0..@offers.size {
-    if @is_chosen(rival) { continue }
-    exchange = @exchange_for(rival)
-    loss = -exchange.change
-    for offer in exchange.dropped { margins[offer] = min(margins[offer] else loss, loss) }
+    if not @is_chosen(rival) { @lower_margins(edit margins, rival, close) }
   }
 
   var chosen = List<Chosen>()

@@ -49,7 +49,7 @@ test "a margin is found however many offers have to give way, in a row or a ring
     offers.push(offer([Size(i), right], Gain(if i == worse { 1000 - loss } else { 1000 })))
   }
 
-  chosen = choose(offers, Size(count + place_count))
+  chosen = choose(offers, Size(count + place_count), close: 30)
   expect chosen.size == count
   expect chosen.all(one => one.margin is some(margin) and margin <= loss)
 }

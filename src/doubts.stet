@@ -3,7 +3,7 @@ import ./events { Event, EventKind }
 import ./film { Film, Sighting }
 import ./fragments { Fragment }
 import ./lineage { Cell, CellId }
-import ./links { Shape, gap }
+import ./links { Shape, close_margin, gap }
 import ./motion { Motion }
 import ./statistics { quantile }
 import ./stitch { Stitched }
@@ -33,7 +33,6 @@ pub data Doubt {
   reasons: List<Reason>,
 }
 
-const close_margin = 0.4
 const doubtful_misfit = 0.7
 const uneven_ratio = 2.0
 const few_sightings = 3

@@ -62,7 +62,14 @@ const least_score = 0.1
 // `margin` is how much lower the next best explanation scores, if there is one.
 pub data Link { shape: Shape, misfit: Misfit, margin: F64? }
 
+// A link whose margin is under this has a rival that's nearly as good.
+pub const close_margin = 0.4
+
 const gain_per_point = 1000.0
+
+fn in_gain(score: F64) -> Int {
+  (score * gain_per_point).round().to_int() else panic("it's small")
+}
 
 // No fragment is the source of two links, or a target twice.
 pub spec fn are_separate(links: [Link]) -> Bool {
@@ -93,7 +100,7 @@ fn best_links(fragments: [Fragment], near: Neighbors, motion: Motion) -> List<Li
     }
   }
 
-  choice.choose(offers, 2 * fragments.size).map(chosen => Link {
+  choice.choose(offers, 2 * fragments.size, in_gain(close_margin)).map(chosen => Link {
     shape: candidates[chosen.offer].shape,
     misfit: candidates[chosen.offer].misfit,
     margin: chosen.margin.map(gain => F64(gain) / gain_per_point),
@@ -114,7 +121,7 @@ fn Candidate.offer(self, fragment_count: Size) -> Offer {
   var slots = @shape.sources()
   for target in @shape.targets() { slots.push(fragment_count + target) }
   score = @score.max_ignoring_nan(least_score)
-  Offer { slots, gain: Gain((score * gain_per_point).round().to_int() else panic("it's small")) }
+  Offer { slots, gain: Gain(in_gain(score)) }
 }
 
 spec fn has_slot(offer: Offer, slot: Int) -> Bool {
