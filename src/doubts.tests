@@ -47,6 +47,10 @@ test "a cell that's found again at the edge may be another" {
     == ["join: edge"]
 }
 
+test "a cell that was last seen at the edge may have left, though one is found further in" {
+  expect doubted([still("a", 0, 9, 1, 50, 100), still("b", 13, 20, 7, 50, 100)]) == ["join: edge"]
+}
+
 test "uneven or fleeting daughters are doubtful" {
   expect doubted([mother, still("p", 10, 20, 47, 50, 140), still("q", 10, 20, 57, 50, 60)])
     == ["division: uneven"]
