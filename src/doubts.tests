@@ -51,6 +51,20 @@ test "a cell that was last seen at the edge may have left, though one is found f
   expect doubted([still("a", 0, 9, 1, 50, 100), still("b", 13, 20, 7, 50, 100)]) == ["join: edge"]
 }
 
+// The cell's radius is between 5 and 6, and the picture is 200 wide.
+test "a join is doubtful exactly if the cell touches an edge on either side of the gap" {
+  (before, after, side) = (each(2..=8), each(2..=8), each(0..4))
+  places = [before, after].map(depth => {
+    [(depth, 50), (200 - depth, 50), (50, depth), (50, 200 - depth)][side]
+  })
+
+  rows = [
+    still("a", 0, 9, places[0].0, places[0].1, 100),
+    still(each("a", "b"), 13, 20, places[1].0, places[1].1, 100),
+  ]
+  expect doubted(rows).join("") == if min(before, after) <= 5 { "join: edge" } else { "" }
+}
+
 test "uneven or fleeting daughters are doubtful" {
   expect doubted([mother, still("p", 10, 20, 47, 50, 140), still("q", 10, 20, 57, 50, 60)])
     == ["division: uneven"]
