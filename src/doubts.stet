@@ -144,8 +144,8 @@ fn Reviewer.doubts_of_fit(
     reasons.push(if has_grown { :swelled } else if sources.size > 1 { :overlap } else { :shrank })
   }
 
-  if not is_unbroken
-      and targets.any(to => @film.picture.is_at_edge(to.first().blob, @motion.max_step)) {
+  ends = sources.map(from => from.last().blob) + targets.map(to => to.first().blob)
+  if not is_unbroken and ends.any(blob => @film.picture.is_at_edge(blob, @motion.max_step)) {
     reasons.push(:edge)
   }
 
