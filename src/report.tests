@@ -52,3 +52,18 @@ test "a time is printed to within a millionth" (whole: i32, billionths: u32) {
 }
 
 expect decimal(0.1234564) == "0.123456" and decimal(0.1234566) == "0.123457"
+
+// A cell of radius 5.6 is found again far off, at 50.24, 61.74. Lengths are times 10^exponent.
+fn far_join(exponent: Int) -> Analysis {
+  (length, area) = ("e{exponent}", "e{2 * exponent}")
+  rows: List<Text> = [
+    "0,a,50.24{length},55.5{length},100{area}\n",
+    "2,b,50.24{length},61.74{length},100{area}\n",
+  ]
+  analysis_of(rows)
+}
+
+test "a doubt says where to look when lengths are in millimeters" {
+  expect text(far_join(-3)).contains("frames 0-2 at (0.0502, 0.0617)")
+  expect text(far_join(-3)).contains("A cell may move 0.0056 in one frame")
+}
