@@ -1,4 +1,5 @@
 import ./scenes { analysis_of, aunt, granddaughters, grandmother, middle, still }
+import ./tables
 
 test "a family is drawn as a tree" {
   rows = [grandmother, middle("b", 10, 19), middle("f", 22, 29), aunt, granddaughters]
@@ -66,4 +67,20 @@ fn far_join(exponent: Int) -> Analysis {
 test "a doubt says where to look when lengths are in millimeters" {
   expect text(far_join(-3)).contains("frames 0-2 at (0.0502, 0.0617)")
   expect text(far_join(-3)).contains("A cell may move 0.0056 in one frame")
+}
+
+fn number_after(printed: Str, lead: Str, end: Str) -> F64 {
+  rest = printed.cut_text(lead).1 else panic("it's printed")
+  rest.cut_text(end).0.to_float() else panic("it's a number")
+}
+
+test "in any unit, a printed length is off by less than a fiftieth of a cell's width" {
+  exponent = each(-9..=0)
+  (found, unit) = (far_join(exponent), F64(10).powi(exponent))
+  printed = [
+    number_after(text(found), "may move ", " "),
+    number_after(text(found), " at (", ","),
+    number_after(tables.doubts(found), "join,0,2,", ","),
+  ]
+  for i, length in [5.64, 50.24, 50.24] { expect (printed[i] / unit - length).abs() < 0.22 }
 }
