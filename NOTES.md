@@ -69,5 +69,6 @@
   area in its last ten sightings, and otherwise it's lost.
 - These are refused, with their line: a track that's in one frame twice, times that don't rise with
   the frames, a cell wholly outside the picture, and a number beyond 1e15.
-- Times are printed to six decimal places. In a CSV table, a track name that a spreadsheet would
-  run as a formula gets a ' in front.
+- Times are printed to six decimal places. The report gives lengths to a tenth of a usual cell's
+  radius or finer, and the tables give them in full.
+- In a CSV table, a track name that a spreadsheet would run as a formula gets a ' in front.

@@ -5,6 +5,8 @@ import ./clock { division_time, times_are_read_off_the_clock }
 import ./doubts { Doubt }
 import ./generations { Generation, Omission }
 import ./lineage { CellId }
+import ./motion { Motion }
+import ./picture { radius_of }
 import ./statistics { quantile }
 
 pub fn text(analysis: Analysis) -> Text {
@@ -16,9 +18,10 @@ fn summary(analysis: Analysis) -> Text {
   cells = analysis.cells().size.with_noun("cell", "cells")
   divisions =
     analysis.cells().count(cell => cell.daughters is not none).with_noun("division", "divisions")
+  step = length(analysis.motion.max_step, analysis.motion)
   """
     {tracks} in frames {analysis.film.first_frame}-{analysis.film.last_frame}: {cells}, {divisions}.
-    A cell may move {analysis.motion.max_step.to_fixed(1)} in one frame (--max-step).
+    A cell may move {step} in one frame (--max-step).
 
     """
 }
@@ -55,6 +58,12 @@ pub fn number(position: Size) -> Text { "{position + 1}" }
 
 // Six places are enough, and hide the noise in a difference such as 0.3 - 0.1.
 pub fn decimal(value: F64) -> Text { value.round_to(6).without_exponent() }
+
+// Lengths may be in any unit, so this has enough places to show a tenth of a radius or of a step.
+fn length(value: F64, motion: Motion) -> Text {
+  finest = min(radius_of(motion.usual_area), motion.max_step) / 10.0
+  value.to_fixed((-finest.log10()).ceil().to_int_clamped(1, 100))
+}
 
 fn describe_cell(analysis: Analysis, id: CellId) -> Text {
   cell = analysis.cells()[id]
@@ -140,16 +149,16 @@ fn doubt_list(analysis: Analysis) -> Text {
   if analysis.doubts.is_empty() { return "Doubtful joins: none\n" }
   var output = "Doubtful joins, to check by eye\n"
   for index, doubt in analysis.doubts {
-    output.add("doubt {number(index)}: {describe_doubt(doubt)}\n")
+    output.add("doubt {number(index)}: {describe_doubt(doubt, analysis.motion)}\n")
     for reason in doubt.reasons { output.add("  - {reason.text}\n") }
   }
 
   output
 }
 
-fn describe_doubt(doubt: Doubt) -> Text {
+fn describe_doubt(doubt: Doubt, motion: Motion) -> Text {
   frames = "frames {doubt.before.frame}-{doubt.after.frame}"
-  place = "({doubt.after.blob.x.to_fixed(1)}, {doubt.after.blob.y.to_fixed(1)})"
+  place = "({length(doubt.after.blob.x, motion)}, {length(doubt.after.blob.y, motion)})"
   tracks = "track {doubt.from.join(" + ")} > {doubt.to.join(" + ")}"
   cells = doubt.cells.map(id => number(id)).join(", ")
   "{frames} at {place}, {tracks}, {doubt.kind.text} of cell {cells}"

@@ -84,8 +84,8 @@ pub fn doubts(analysis: Analysis) -> Text {
       doubt.kind.text,
       "{doubt.before.frame}",
       "{doubt.after.frame}",
-      decimal(doubt.after.blob.x),
-      decimal(doubt.after.blob.y),
+      "{doubt.after.blob.x}",
+      "{doubt.after.blob.y}",
       doubt.from.join(" + "),
       doubt.to.join(" + "),
       numbers(doubt.cells),
