@@ -20,6 +20,10 @@ test "columns are found by name, and a time column is used" {
     == [Sighting { frame: 0, time: 7.5, blob: Blob { x: 1.0, y: 2.0, area: 30.0 } }]
 }
 
+test "columns that aren't used may share a name" {
+  expect refusal("frame,track,x,y,area,Mean,{each("Mean", "mean")}\n0,a,1,1,9,5,6") == "accepted"
+}
+
 test "a bad row is refused with its line" {
   expect refusal(header + "0,a,1,1,9\n0,a,5,5,9") == "line 3: track a is in frame 0 twice"
   expect refusal(header + "{each("-1", "0.5")},a,1,1,9")
