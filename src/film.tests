@@ -24,6 +24,33 @@ test "columns that aren't used may share a name" {
   expect refusal("frame,track,x,y,area,Mean,{each("Mean", "mean")}\n0,a,1,1,9,5,6") == "accepted"
 }
 
+type Other = note | mean | blank
+
+test "other columns change nothing, whatever their names and places" (others: List<(Other, u8)>) {
+  var columns: List<(Text, Text)> = [
+    ("frame", "3"),
+    ("track", "a"),
+    ("x", "1"),
+    ("y", "2"),
+    ("area", "9"),
+    ("time", "7"),
+  ]
+  for (other, place) in others {
+    name: Text = if other == :blank { "" } else { other.name }
+    columns.insert(Int(place) % (columns.size + 1), (name, "{place}"))
+  }
+
+  text = [columns.map(column => column.0).join(","), columns.map(column => column.1).join(",")]
+  expect film_of(text.join("\n")).tracks.map(track => (track.name, track.sightings))
+    == [("a", [Sighting { frame: 3, time: 7.0, blob: Blob { x: 1.0, y: 2.0, area: 9.0 } }])]
+}
+
+test "a column that's used can't be there twice" {
+  name = each("frame", "Track", "x", " y", "AREA", "time")
+  expect refusal("frame,track,x,y,area,time,{name}\n0,a,1,1,9,0,1")
+    == "line 1: two columns have the same name"
+}
+
 test "a bad row is refused with its line" {
   expect refusal(header + "0,a,1,1,9\n0,a,5,5,9") == "line 3: track a is in frame 0 twice"
   expect refusal(header + "{each("-1", "0.5")},a,1,1,9")
