@@ -145,49 +145,67 @@ pub fn Film.is_stopped_between(self, earlier: Sighting, later: Sighting, max_gap
   @usual_interval is some(interval) and later.time - earlier.time > interval * F64(allowed)
 }
 
+const used_columns: List<Text> = ["frame", "track", "x", "y", "area", "time"]
+
+// A line of the file. csv's own named reader won't do, as it refuses any name that's repeated.
+data Record { line: Int, names: [Text], values: [Text] }
+
+fn Record.get(self, column: Str) -> Str? { @values[try @names.find_where(name => name == column)] }
+
 fn parse_rows(text: Str, picture: Picture, interval: Length) -> List<Row> {
-  var reader = csv.named_reader(text, csv.guess_separator(text))
-  reader.rename_columns(name => name.trim().lower_ascii())
+  var reader = csv.reader(text, csv.guess_separator(text))
+  if not reader.next() { return [] }
+  names = reader.row.map(name => name.trim().lower_ascii())
+  if used_columns.any(column => names.count(name => name == column) > 1) {
+    fail csv.ParseError { line: reader.line, kind: :duplicate_column }
+  }
 
   var rows = List<Row>()
-  while reader.next() { rows.push(parse_row(reader, picture, interval)) }
+  while reader.next() {
+    if reader.row.size != names.size {
+      fail csv.ParseError { line: reader.line, kind: :wrong_cell_count }
+    }
+
+    rows.push(parse_row(Record { line: reader.line, names, values: reader.row }, picture, interval))
+  }
+
   rows
 }
 
-fn parse_row(reader: csv.Reader, picture: Picture, interval: Length) -> Row {
-  line = reader.line
-  frame = as_frame(number(reader, "frame"))
+fn parse_row(record: Record, picture: Picture, interval: Length) -> Row {
+  line = record.line
+  frame = as_frame(number(record, "frame"))
     else fail bad_line(line, "frame has to be a whole number, from 0 up")
-  track = field(reader, "track")
+  track = field(record, "track")
   if track.is_empty() { fail bad_line(line, "track is empty") }
   if track.char_list().any(char => char.is_unsafe_to_print()) {
     fail bad_line(line, "track has a control character in it")
   }
 
-  blob = Blob { x: number(reader, "x"), y: number(reader, "y"), area: number(reader, "area") }
+  blob = Blob { x: number(record, "x"), y: number(record, "y"), area: number(record, "area") }
   if blob.area <= 0.0 { fail bad_line(line, "area has to be above 0") }
   if not picture.shows(blob) {
     fail bad_line(line, "{blob.x}, {blob.y} is outside the picture, so check --width and --height")
   }
 
-  time = if reader.get("time") is none { F64(frame) * interval } else { number(reader, "time") }
+  time = if record.get("time") is none { F64(frame) * interval } else { number(record, "time") }
   Row { line, track, sighting: Sighting { frame, time, blob } }
 }
 
-fn field(reader: csv.Reader, column: Str) -> Text {
-  value = reader.get(column) else fail BadInput {
+fn field(record: Record, column: Str) -> Text {
+  value = record.get(column) else fail BadInput {
     message: "there's no column called {column}, and frame, track, x, y and area are all needed",
   }
 
   value.trim()
 }
 
-fn number(reader: csv.Reader, column: Str) -> F64 {
-  if field(reader, column).to_float() is some(value) and value.abs() <= largest_number {
+fn number(record: Record, column: Str) -> F64 {
+  if field(record, column).to_float() is some(value) and value.abs() <= largest_number {
     return value
   }
 
-  fail bad_line(reader.line, "{column} has to be a number, from -1e15 to 1e15")
+  fail bad_line(record.line, "{column} has to be a number, from -1e15 to 1e15")
 }
 
 // Some trackers write frame 12 as 12.0.

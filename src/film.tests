@@ -60,7 +60,7 @@ test "a bad row is refused with its line" {
     == "line 2: x has to be a number, from -1e15 to 1e15"
   expect refusal(header + "0,a\u{1b}b,1,1,9") == "line 2: track has a control character in it"
   expect refusal(header + "0,a,1,1,0") == "line 2: area has to be above 0"
-  expect refusal(header + "0,a,1,1").starts_with("line 2: ")
+  expect refusal(header + each("0,a,1,1", "0,a,1,1,9,9")).starts_with("line 2: ")
 }
 
 test "a center may be just outside the picture, but not the whole cell" {
