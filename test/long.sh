@@ -18,4 +18,8 @@ expect_whole_cells() {
   grep -qF ': 10 cells, 0 divisions.' out
 }
 
+# A new number in every frame, one number, a new one now and then, and two in turn.
 expect_whole_cells 40000 'frame'
+expect_whole_cells 40000 '0'
+expect_whole_cells 40000 'int(frame / 6)'
+expect_whole_cells 8000 'int(frame / 4) % 2'
