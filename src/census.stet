@@ -75,6 +75,7 @@ pub fn Census.add_founder(edit self, fragment: Size) -> CellId {
 
 // Returns false, and changes nothing, if the cell's earlier tracks rule it out.
 pub fn Census.join(edit self, cell: CellId, fragment: Size) -> Bool {
+  require cell < @lineage.cells.size, fragment < @fragments.size
   proved require not is_known(self, fragment)
 
   if not @lineage.join(cell, @fragments[fragment]) { return false }

@@ -28,9 +28,9 @@ pub fn Track.is_seen_with(self, other: Track) -> Bool {
   @sightings.any(sighting => other.is_seen_in(sighting.frame))
 }
 
-fn Track.ends_before(self, other: Track) -> Bool {
-  @sightings[@sightings.size - 1].frame < other.sightings[0].frame
-}
+pub fn Track.last_frame(self) -> Frame { @sightings[@sightings.size - 1].frame }
+
+fn Track.ends_before(self, other: Track) -> Bool { @last_frame() < other.sightings[0].frame }
 
 fn Track.is_seen_in(self, frame: Frame) -> Bool {
   claim result == any sighting in @sightings { sighting.frame == frame }

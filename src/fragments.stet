@@ -16,11 +16,10 @@ pub fn Fragment.first(self) -> Sighting { @track.sightings[@start] }
 
 pub fn Fragment.last(self) -> Sighting { @track.sightings[@end - 1] }
 
-// No sighting is in both.
+// No sighting is in both. If they have one name, they're different parts of one track.
 pub spec fn are_apart(one: Fragment, other: Fragment) -> Bool {
-  one.track.name != other.track.name
-    or one.last().frame < other.first().frame
-    or other.last().frame < one.first().frame
+  are_in_turn = one.last().frame < other.first().frame or other.last().frame < one.first().frame
+  one.track.name != other.track.name or (identical(one.track, other.track) and are_in_turn)
 }
 
 pub spec fn are_all_apart(fragments: [Fragment]) -> Bool {

@@ -1,6 +1,6 @@
 // Cells and their families. Only this module can change them, and its types hold the rules, so no
 // guess that the rest of the program makes can break one.
-import ./film { Sighting, share_a_frame }
+import ./film { Frame, Sighting, share_a_frame }
 import ./fragments { Fragment }
 
 // A position in a Lineage's cells.
@@ -10,7 +10,9 @@ pub type Cell {
   pub readonly fragments: List<Fragment>,
   pub readonly mother: CellId? = none,
   pub readonly daughters: (CellId, CellId)? = none,
+  tracks_end: Frame,  // None of its tracks is seen after this, as this cell or as another.
 } where fragments.size > 0
+  claim every fragment in @fragments { fragment.track.last_frame() <= @tracks_end }
   claim every j in 0..@fragments.size {
     every i in 0..j { may_be_one_cell(@fragments[i], @fragments[j]) }
   }
@@ -20,6 +22,10 @@ spec fn may_be_one_cell(earlier: Fragment, later: Fragment) -> Bool {
   earlier.last().frame < later.first().frame
     and (earlier.track.name == later.track.name
       or not share_a_frame(earlier.track.value, later.track.value))
+}
+
+fn Cell.new(take fragment: Fragment, mother: CellId?) -> Cell {
+  Cell { tracks_end: fragment.track.last_frame(), fragments: [fragment], mother }
 }
 
 pub fn Cell.last_fragment(self) -> read Fragment { @fragments[@fragments.size - 1] }
@@ -41,14 +47,27 @@ pub fn Cell.track_names(self) -> List<Text> {
   names
 }
 
+// Any of the cell's tracks that has the fragment's name is the fragment's own.
+spec fn agree_on_names(cell: Cell, next: Fragment) -> Bool {
+  every own in cell.fragments {
+    own.track.name != next.track.name or identical(own.track, next.track)
+  }
+}
+
 fn Cell.can_continue_as(self, next: Fragment) -> Bool {
+  proved require agree_on_names(self, next)
   claim result == every fragment in @fragments { may_be_one_cell(fragment, next) }
 
-  @fragments.all(fragment => {
-    fragment.last().frame < next.first().frame
-      and (fragment.track.name == next.track.name
-        or not fragment.track.is_seen_with(next.track.value))
-  })
+  if next.first().frame <= @last().frame { return false }
+
+  // A cell may have thousands of fragments, so the usual cases don't go through them: a track that
+  // begins after all the others, and one that was checked when it was first joined.
+  if @tracks_end < next.track.sightings[0].frame { return true }
+  if @fragments.find_last_where(own => own.track.name == next.track.name) is not none {
+    return true
+  }
+
+  @fragments.all(own => not own.track.is_seen_with(next.track.value))
 }
 
 pub type Lineage { pub readonly cells: List<Cell> = [] }
@@ -76,17 +95,19 @@ pub fn Lineage.new() -> Lineage { Lineage {} }
 
 // Adds a cell whose mother isn't known.
 pub fn Lineage.add_founder(edit self, take fragment: Fragment) -> CellId {
-  @cells.push(Cell { fragments: [fragment] })
+  @cells.push(Cell(fragment, none))
   @cells.size - 1
 }
 
 // Returns false, and changes nothing, if the fragment can't be the same cell.
 pub fn Lineage.join(edit self, id: CellId, take next: Fragment) -> Bool {
   require id < @cells.size, @cells[id].daughters is none
+  proved require agree_on_names(@cells[id], next)
   claim result
     == every fragment in (old @cells)[id].fragments { may_be_one_cell(fragment, old next) }
 
   if not @cells[id].can_continue_as(next) { return false }
+  @cells[id].tracks_end = max(@cells[id].tracks_end, next.track.last_frame())
   @cells[id].fragments.push(next)
   true
 }
@@ -102,8 +123,8 @@ pub fn Lineage.divide(
   require @cells[mother].last().frame < min(first.first().frame, second.first().frame)
 
   daughters = (@cells.size, @cells.size + 1)
-  @cells.push(Cell { fragments: [first], mother })
-  @cells.push(Cell { fragments: [second], mother })
+  @cells.push(Cell(first, mother))
+  @cells.push(Cell(second, mother))
   @cells[mother].daughters = daughters
   daughters
 }
