@@ -75,6 +75,12 @@ test "one half under two numbers isn't two daughters" {
     == ["a>b"]
 }
 
+test "nor is it if those numbers were seen together at some other time" {
+  earlier = still("a", 0, 1, 150, 150, 100) + still("b", 0, 1, 150, 50, 100)
+  half = still("a", 10, 10, 48, 50, 100) + still("b", 11, 20, 50, 50, 100)
+  expect linked([earlier, mother, half]).is_empty()
+}
+
 test "a mother who is still in sight hasn't divided" {
   expect linked([mother, still("a", 9, 20, 44, 50, 100), still("b", 10, 20, 56, 50, 100)])
     .is_empty()

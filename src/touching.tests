@@ -137,6 +137,16 @@ test "a blob that takes the numbers of its two cells in turn is a clump" {
   expect division_count(found) == 0
 }
 
+test "a clump hasn't parted just because it shrinks and takes each cell's number" {
+  found = analysis_of([
+    still("a", 0, 9, 45, 50, 70) + still("b", 0, 9, 55, 50, 70),
+    still("a", 10, 10, 50, 50, 140) + still("a", 11, 11, 50, 50, 73),
+    still("b", 12, 12, 50, 50, 136) + still("b", 17, 25, 50, 50, 140),
+    still("d", 26, 35, 45, 50, 70) + still("b", 26, 35, 55, 50, 70),
+  ])
+  expect division_count(found) == 0
+}
+
 type Area = Int where 70 <= it <= 200
 type Frames = Int where 0 <= it < 12
 type Percent = Int where 0 <= it <= 100
