@@ -179,3 +179,23 @@ test "extreme numbers don't cause a panic" (
 fn as_length(step: Extreme?) -> picture.Length? {
   picture.Length.of(try (try step).text.to_float())
 }
+
+test "two parts are seen together just after they split, or just before they merge" (
+  first: Stint,
+  rest: List<Stint>,
+) {
+  found = scenes.analysis_of(rows_of([first] + rest))
+  pieces = found.stitched.census.fragments
+  for event in found.stitched.events {
+    (a, b, frame, direction) = match event.link.shape {
+      :join(_, _) => continue
+      :split(_, a, b) => (a, b, max(pieces[a].first().frame, pieces[b].first().frame), 1)
+      :merge(a, b, _) => (a, b, min(pieces[a].last().frame, pieces[b].last().frame), -1)
+    }
+
+    expect pieces[a].track.sightings.any(one => {
+      0 <= (one.frame - frame) * direction <= found.limits.max_gap
+        and pieces[b].track.sightings.any(other => other.frame == one.frame)
+    })
+  }
+}
