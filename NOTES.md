@@ -36,9 +36,9 @@
 - The measured `--max-step` is 2.5 times the step that nine in ten stay under, and at least a usual
   cell's radius.
 - Only the eight closest fragments are tried at each loose end.
-- Two daughters have to be seen together, side by side, and add up to about their mother. If one is
-  over twice the other it's doubtful, and over three times it isn't a division. So budding isn't
-  recognized.
+- Two daughters have to be seen together within `--max-gap`, be side by side, and add up to about
+  their mother. If one is over twice the other it's doubtful, and over three times it isn't a
+  division. So budding isn't recognized. The same goes for two cells that touch or part.
 - A division is also doubtful if the mother or a daughter was seen fewer than three times around it,
   even at the film's start or end, or if one of the daughters' first three frames shows neither.
 - It's doubtful too if the film paused over it, or if the mother may be a clump. She may be if she

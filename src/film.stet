@@ -28,6 +28,13 @@ pub fn Track.is_seen_with(self, other: Track) -> Bool {
   @sightings.any(sighting => other.is_seen_in(sighting.frame))
 }
 
+// Whether the two share one of the frames from `first` to `last`.
+pub fn Track.is_seen_with_in(self, other: Track, first: Int, last: Int) -> Bool {
+  start = @sightings.partition_point(sighting => sighting.frame < first)
+  end = @sightings.partition_point(sighting => sighting.frame <= last)
+  @sightings[start..end].any(sighting => other.is_seen_in(sighting.frame))
+}
+
 pub fn Track.last_frame(self) -> Frame { @sightings[@sightings.size - 1].frame }
 
 fn Track.ends_before(self, other: Track) -> Bool { @last_frame() < other.sightings[0].frame }

@@ -205,7 +205,7 @@ fn split(fragments: [Fragment], from: Size, a: Size, b: Size, motion: Motion) ->
 
   expected = motion.expected(whole.sightings(), min(one.first().frame, other.first().frame))
   misfit = motion.misfit(expected, parts.0.combined_with(parts.1), frames)
-  if not motion.allows(misfit) or not are_two_things(one, other) { return none }
+  if not motion.allows(misfit) or not begin_together(one, other, motion) { return none }
 
   cost = misfit.cost() + (try cost_as_parts(parts.0, parts.1, motion.reach(frames)))
   score = 3.0 - cost - cost_of_missed_frame * F64(gaps.0 + gaps.1)
@@ -220,7 +220,7 @@ fn merge(fragments: [Fragment], a: Size, b: Size, to: Size, motion: Motion) -> C
   parts = (motion.expected(one.sightings(), frame), motion.expected(other.sightings(), frame))
 
   misfit = motion.misfit(parts.0.combined_with(parts.1), whole.first().blob, frames)
-  if not motion.allows(misfit) or not are_two_things(one, other) { return none }
+  if not motion.allows(misfit) or not end_together(one, other, motion) { return none }
 
   cost = misfit.cost() + (try cost_as_parts(parts.0, parts.1, motion.reach(frames)))
   score = 3.0 - cost - cost_of_missed_frame * F64(gaps.0 + gaps.1)
@@ -408,7 +408,7 @@ fn overlap(fragments: [Fragment], a: Size, b: Size, to: Size, motion: Motion) ->
   is_in_size = whole.blob.area <= motion.max_size_ratio * both.area
     and not motion.is_clearly_larger(max(parts.0.area, parts.1.area), whole.blob.area)
   are_side_by_side = cost_as_parts(parts.0, parts.1, motion.reach(frames)) is not none
-  if not (is_in_place and is_in_size and are_side_by_side and are_two_things(one, other)) {
+  if not (is_in_place and is_in_size and are_side_by_side and end_together(one, other, motion)) {
     return none
   }
 
@@ -436,9 +436,18 @@ fn overlap_in_place_of_join(
   Link { ..try overlap(fragments, from, lost, to, motion), margin: 0.0 }
 }
 
-// Two that are never seen together may be one cell under two numbers.
-fn are_two_things(one: Fragment, other: Fragment) -> Bool {
-  one.track.name != other.track.name and one.track.is_seen_with(other.track.value)
+// Two that aren't seen together may be one thing under two numbers. Numbers are reused, so it has
+// to be close to the split or the merge.
+fn begin_together(one: Fragment, other: Fragment, motion: Motion) -> Bool {
+  frame = max(one.first().frame, other.first().frame)
+  one.track.name != other.track.name
+    and one.track.is_seen_with_in(other.track.value, frame, frame + motion.max_gap)
+}
+
+fn end_together(one: Fragment, other: Fragment, motion: Motion) -> Bool {
+  frame = min(one.last().frame, other.last().frame)
+  one.track.name != other.track.name
+    and one.track.is_seen_with_in(other.track.value, frame - motion.max_gap, frame)
 }
 
 const most_uneven_parts = 3.0
