@@ -147,6 +147,17 @@ test "a clump hasn't parted just because it shrinks and takes each cell's number
   expect division_count(found) == 0
 }
 
+test "a clump that looks like one cell for a frame is still the clump that it was" {
+  found = analysis_of([
+    still("a", 0, 9, 43, 50, 200) + still("b", 0, 9, 60, 50, 166),
+    still("b", 10, 11, 50, 50, 355) + still("a", 12, 12, 50, 50, 207),
+    still("c", 13, 13, 50, 50, 366) + still("d", 14, 14, 50, 50, 366),
+    still("b", 15, 18, 50, 50, 305),
+    still("b", 19, 28, 43, 50, 200) + still("e", 19, 28, 60, 50, 166),
+  ])
+  expect division_count(found) == 0
+}
+
 type Area = Int where 70 <= it <= 200
 type Frames = Int where 0 <= it < 12
 type Percent = Int where 0 <= it <= 100
