@@ -228,3 +228,14 @@ test "a touch is never a division, whichever number the blob has in each of its 
   touch = Touch { areas, spells, missed_at_end: 0, taker: each(Heir.all), has_changed_sides: false }
   expect division_count(analysis_of(rows_of(touch))) == 0
 }
+
+test "a touch is never a sure division, however it's numbered, if one cell is hidden for a frame" {
+  areas = each((76, 70), (100, 70), (200, 166))
+  spells = [(1, 0), (0, each(80, 96)), (0, 0), (11, each(0, 25))].map(((length, hidden)) => {
+    Spell { missed: 0, length, giver: each(Heir.all), hidden }
+  })
+
+  touch = Touch { areas, spells, missed_at_end: 0, taker: :neither, has_changed_sides: false }
+  found = analysis_of(rows_of(touch))
+  expect division_count(found) == found.doubts.count(doubt => doubt.kind == :division)
+}
