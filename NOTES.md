@@ -57,8 +57,8 @@
   as large as the larger takes the place of both, that's a doubtful touch. If the blob can be joined
   to one of them, it has to be clearly larger than that one (by the square root of
   `--max-size-ratio`), or nearer to the middle of the two.
-- A join may skip over a blob that could be the cell and a neighbor, and land on that blob. It's
-  then doubtful if two things come out of the blob, and otherwise it isn't made.
+- A join or a touch may skip over a blob that could be the cell and a neighbor, and land on that
+  blob. It's then doubtful if two things come out of the blob, and otherwise it isn't made.
 - A clump that's lost is remembered, however long the gap. What turns up under its number, or where
   it was (within two steps and a usual cell's width), is still a clump, and new cells come out of
   it. If that's clearly smaller than the clump, it's a cell that came out of one, and the clump

@@ -228,7 +228,7 @@ fn merge(fragments: [Fragment], a: Size, b: Size, to: Size, motion: Motion) -> C
 }
 
 // A tracker may give one blob the numbers of its two cells in turn, so that each seems to be found
-// again. So a join that skips a touch only stands if two things come out of that, and is doubtful.
+// again. So a link that skips a touch only stands if two things come out of that, and is doubtful.
 fn without_skipped_touches(
   links: [Link],
   fragments: [Fragment],
@@ -245,8 +245,9 @@ fn without_skipped_touches(
       any done in 0..at { links[done].shape == one.shape }
     }
 
-    if link.shape is :join(from, to)
-        and skipped_blob(fragments, from, to, near, motion) is some(blob) {
+    if link.shape is :join(_, to) | :merge(_, _, to)
+        and link.shape.sources().filter_map(from => skipped_blob(fragments, from, to, near, motion))
+          is [blob, ..] {
       has_parted = near.after[blob].any(
         other => other != to and are_in_sight_at_once(fragments[to], fragments[other])
       )
@@ -259,7 +260,7 @@ fn without_skipped_touches(
   kept
 }
 
-// A blob in the join's gap that could be the cell and a neighbor, if the join lands on that blob.
+// A blob in the link's gap that could be the cell and a neighbor, if the link lands on that blob.
 fn skipped_blob(
   fragments: [Fragment],
   from: Size,
