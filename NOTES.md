@@ -8,9 +8,25 @@
   frame. Two numbers that are ever seen together are never one cell, even where the tracker seems to
   have swapped them.
 - **How is a death told from a loss?** Position and size can't say for sure. A cell that shrank
-  before it vanished is said to have died, and one that didn't is said to be lost.
+  before it vanished is said to have died, and one that didn't is said to be lost. A dead cell that
+  stays in sight is "there at the end".
 - **When are two cells "seen to touch"?** Taken as when one blob replaces both within `--max-gap`.
-  If it's first seen later, it counts as cells that touch from their first sighting (below).
+  If it's first seen later, their parting can be a division with no doubt, and give a wrong fit
+  time. The alternative is to doubt whatever turns up where two cells were lost.
+- **Should a division in the film's first eight frames be doubtful?** Taken as no, from the fourth
+  frame on. But two cells that touch as the film starts and then part can give a wrong fit time.
+  A cell that turns up later is doubted for eight frames.
+- **Have sisters divided while they still touch?** Taken as no, so a division is dated by the first
+  frame that shows two blobs. If they stick together for longer, the times and their bounds are off.
+- **Is it worth fewer fit times to doubt a division that was hardly seen?** Taken as yes, as a
+  tracker may split one cell in two for a frame. It costs up to a fifth of them in the tests'
+  cultures, and would cost more where sisters often touch again at once.
+- **Does a film have one rate?** Taken as yes: its median interval. If part of it is taken over four
+  times more slowly, each cell gets a doubt in each frame there, unless `--max-gap` is raised.
+- **Is a clump remembered after it leaves the picture?** Taken as yes. So a cell that enters there,
+  however much later, may be taken for the clump and left out of the trees, with no doubt listed.
+- **Does the tracker report cells that touch the edge?** Taken as yes. If it drops them, a slow cell
+  that leaves is said to be lost, and its joins near the edge aren't doubted.
 - **Is a lost clump that comes back clearly smaller still a clump?** It may be one of its cells. So
   if it splits, that's shown as a doubtful division, from which no fit time can follow.
 
@@ -45,7 +61,7 @@
   swelled suddenly, came out of a clump unrecognized, is far larger than the other mothers (given
   five or more), or turned up or left a pair fewer than eight frames earlier.
 - A join, a touch or a division is doubtful if another explanation is nearly as good, or if it's at
-  the edge of the picture and the track was broken.
+  the edge of the picture at either end and the track was broken.
 - Other explanations are found by changing one link, and then each that it displaces, in the
   likeliest way. One that's still nearly as good after eight changes counts as a rival.
 - If the time column shows a stop in which more than `--max-gap` frames (and more than one) could
@@ -67,8 +83,9 @@
   unless one of the signs of a clump above gives them away.
 - A cell that vanishes at the edge left the picture. Elsewhere it died if it had lost over 30% of its
   area in its last ten sightings, and otherwise it's lost.
-- These are refused, with their line: a track that's in one frame twice, times that don't rise with
-  the frames, a cell wholly outside the picture, and a number beyond 1e15.
+- These are refused, with their line: a used column that's there twice, a track that's in one frame
+  twice, times that don't rise with the frames, a cell wholly outside the picture, and a number
+  beyond 1e15.
 - Times are printed to six decimal places. The report gives lengths to a tenth of a usual cell's
   radius or finer, and the tables give them in full.
 - In a CSV table, a track name that a spreadsheet would run as a formula gets a ' in front.

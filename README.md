@@ -37,8 +37,9 @@ doubt 1: frames 12-15 at (85.5, 60.3), track 5 > 9, join of cell 6
 ```
 
 ## Input
-A CSV file, or standard input, with a row for each sighting. Commas, semicolons and tabs all work,
-rows may be in any order, and other columns are ignored.
+A CSV file in UTF-8, or standard input, with a row for each sighting. Commas, semicolons and tabs
+all work, but numbers need a decimal point, as in 1.5. Rows may be in any order, and other columns
+are ignored.
 
 | Column | |
 |-|-|
@@ -80,7 +81,8 @@ Long generations are likelier to be cut off by the end of the film or broken by 
 the fit times lean short. The program doesn't correct for that.
 
 ## How sure it is
-**Proved** for any input, from the rows as they were read:
+**Proved** for any input, from the rows as they were read. These are about the families that the
+program chose, and don't say that it chose rightly.
 - Every sighting is in exactly one cell or one clump, and none is made up. So a division's two
   daughters are different sightings, and what was seen has at most one mother.
 - A division has exactly two daughters, both first seen after the mother was last seen.
@@ -103,28 +105,29 @@ is out of sight before her daughters are seen.
 
 **Only tested:**
 - Reading the CSV into rows, and accepting a good file.
-- Choosing the joins and divisions, and measuring how well they fit.
+- Choosing the joins and divisions, measuring how well they fit, and finding their rivals. The
+  search for a rival isn't exhaustive.
 - Noticing that two cells touch, recognizing a clump that was lost, and telling who is who when they
   part. Generated touches vary the sizes, the overlap, the numbering and the gaps. NOTES.md has the
   touches that can still pass for a division.
 - The other reasons for doubt: the edge, uneven or fleeting daughters, a pause, and a mother that
   may be a clump.
-- Rounding to six places, the median, column headings, and all other printing. Generated films check
-  on the printed tables that the rules above hold, and that every sighting comes out once.
+- Rounding, the median, which doubts a time refers you to, and all other printing. Generated films
+  check on the printed tables that the rules above hold, and that every sighting comes out once.
 
 The joins are guesses, so a fit time can still be wrong. In the tests' simulated cultures, which have
 missed sightings, touching, death and numbers that are handed on, this is how the fit times compare
-with the truth. In each, under 1% of divisions are really a clump and raise no doubt. It hasn't been
-tried on real films.
+with the truth, over a few hundred times each. In each, under 1% of divisions are really a clump and
+raise no doubt. It hasn't been tried on real films.
 
 | Culture | Generations that got a fit time | Fit times that are right to the frame |
 |-|-|-|
-| Sparse | 54% | 99.8% |
-| Cells that keep their course | 44% | 99.8% |
-| Quick cells | 32% | 98.8% |
-| A noisy tracker | 23% | 99.6% |
-| Cells that overlap | 21% | 98.2% |
-| Crowded | 19% | 97.4% |
+| Sparse | 49% | 99.8% |
+| Cells that keep their course | 41% | 100% |
+| Quick cells | 26% | 100% |
+| A noisy tracker | 22% | 100% |
+| Cells that overlap | 18% | 99.5% |
+| Crowded | 16% | 99.4% |
 
 In the cruder dish of test/dish.sh, where cells pass through one another, 88% of fit times are the
 true 30 frames.
@@ -136,6 +139,6 @@ These were measured once or a few times each, on simulated films. It uses one co
 | Film | Sightings | Tracks | Time | Memory |
 |-|-|-|-|-|
 | Cells that are far apart and never touch (test/large.sh, run for longer) | 5,100,000 | 660,000 | 3 s | 1.3 GB |
-| A crowded dish, with touching and lost sightings (test/dish.sh) | 425,000 | 98,000 | 2.5 s | 115 MB |
-| As many cells in a third of the room | 390,000 | 105,000 | 4 s | 120 MB |
-| Ten times the crowded dish, in cells and in room | 4,300,000 | 990,000 | 50 s | 1.1 GB |
+| A crowded dish, with touching and lost sightings (test/dish.sh) | 425,000 | 98,000 | 5 s | 115 MB |
+| As many cells in a third of the room | 390,000 | 105,000 | 7 s | 120 MB |
+| Ten times the crowded dish, in cells and in room | 4,300,000 | 990,000 | 80 s | 1.1 GB |
