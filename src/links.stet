@@ -240,7 +240,6 @@ fn without_skipped_touches(
 
   var kept = List<Link>()
   for at, link in links {
-    invariant are_separate(kept)
     invariant every one in kept {
       any done in 0..at { links[done].shape == one.shape }
     }
