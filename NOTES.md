@@ -54,7 +54,8 @@
 - Only the eight closest fragments are tried at each loose end.
 - Two daughters have to be seen together within `--max-gap`, be side by side, and add up to about
   their mother. If one is over twice the other it's doubtful, and over three times it isn't a
-  division. So budding isn't recognized. The same goes for two cells that touch or part.
+  division. So budding isn't recognized. Two cells are only taken to touch, or to part, if they're
+  seen together as closely and neither is over three times the other.
 - A division is also doubtful if the mother or a daughter was seen fewer than three times around it,
   even at the film's start or end, or if one of the daughters' first three frames shows neither.
 - It's doubtful too if the film paused over it, or if the mother may be a clump. She may be if she
@@ -81,8 +82,8 @@
   stays missing until two such are in sight at once. Only the last eight are kept for each place.
 - Two cells that touch from their first sighting look like one, and their parting like a division,
   unless one of the signs of a clump above gives them away.
-- A cell that vanishes at the edge left the picture. Elsewhere it died if it had lost over 30% of its
-  area in its last ten sightings, and otherwise it's lost.
+- A cell that vanishes at the edge left the picture. Elsewhere it died if it had lost over 30% of
+  its area in its last ten sightings, and otherwise it's lost.
 - These are refused, with their line: a used column that's there twice, a track that's in one frame
   twice, times that don't rise with the frames, a cell wholly outside the picture, and a number
   beyond 1e15.

@@ -117,7 +117,7 @@ is out of sight before her daughters are seen.
 
 The joins are guesses, so a fit time can still be wrong. In the tests' simulated cultures, which have
 missed sightings, touching, death and numbers that are handed on, this is how the fit times compare
-with the truth, over a few hundred times each. In each, under 1% of divisions are really a clump and
+with the truth, over 150 to 500 times each. In each, under 1% of divisions are really a clump and
 raise no doubt. It hasn't been tried on real films.
 
 | Culture | Generations that got a fit time | Fit times that are right to the frame |

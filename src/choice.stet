@@ -250,7 +250,7 @@ fn Board.lower_margins(self, edit margins: [Int?], rival: Size, close: Int) {
       taken.extend(@offers[refill].slots)
     }
 
-    // A chain may even be better than what was chosen.
+    // If the chain is even better than what was chosen, that counts as a tie.
     margin = max(if is_cut_off { min(loss, least_loss) } else { loss }, 0)
     for offer in dropped { margins[offer] = min(margins[offer] else margin, margin) }
     if is_cut_off { return }
