@@ -1,4 +1,4 @@
-import ./scenes { analysis_of, still }
+import ./scenes { analysis_of, frame_of, still }
 import ./picture
 import ./analysis
 
@@ -179,10 +179,6 @@ test "no false split of a frame or two gives a wrong fit time, wherever the film
   for timing in analysis_of(shown.map(row => "{row}\n")).timings {
     expect not (timing is :timed(time) and time.is_fit() and time.duration() != 200.0)
   }
-}
-
-fn frame_of(row: Str) -> Int {
-  row.cut(',').0.to_int() else panic("a row begins with its frame")
 }
 
 // The family of scenes.tests, with 10 minutes between frames, and a pause just before one of them.

@@ -34,3 +34,27 @@ pub const granddaughters = still("d", 30, 40, 43, 46, 55) + still("e", 30, 40, 4
 
 // The rows for part of b's life.
 pub fn middle(track: Str, first: Int, last: Int) -> Text { still(track, first, last, 43, 50, 100) }
+
+// The same film, with a time for each frame.
+pub fn film_on_clock(rows: [Text], clock: [Int]) -> Film {
+  var text = "time,frame,track,x,y,area\n"
+  for row in rows.join("").lines() { text.add("{clock[frame_of(row)]},{row}\n") }
+  film.parse(text, Picture { width: 200.0, height: 200.0 }, 1.0)
+}
+
+pub fn frame_of(row: Str) -> Int {
+  row.cut(',').0.to_int() else panic("a row begins with its frame")
+}
+
+// The line of a mother of area 200 at x, 100. Tracks d and e are born in frame `born`, and d grows
+// for `life` frames and divides into f and g. Each name ends with the tag.
+pub fn offspring(tag: Str, x: Int, born: Int, life: Int, last: Int) -> Text {
+  var rows = still("e{tag}", born, last, x + 6, 100, 100)
+  for age in 0..life {
+    rows.add(still("d{tag}", born + age, born + age, x - 6, 100, 100 + 100 * age / life))
+  }
+
+  rows
+    + still("f{tag}", born + life, last, x - 6, 94, 100)
+    + still("g{tag}", born + life, last, x - 6, 106, 100)
+}
