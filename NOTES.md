@@ -21,8 +21,6 @@
 - **Is it worth fewer fit times to doubt a division that was hardly seen?** Taken as yes, as a
   tracker may split one cell in two for a frame. It costs up to a fifth of them in the tests'
   cultures, and would cost more where sisters often touch again at once.
-- **Does a film have one rate?** Taken as yes: its median interval. If part of it is taken over four
-  times more slowly, each cell gets a doubt in each frame there, unless `--max-gap` is raised.
 - **Is a clump remembered after it leaves the picture?** Taken as yes. So a cell that enters there,
   however much later, may be taken for the clump and left out of the trees, with no doubt listed.
 - **Does the tracker report cells that touch the edge?** Taken as yes. If it drops them, a slow cell
@@ -67,6 +65,9 @@
   likeliest way. One that's still nearly as good after eight changes counts as a rival.
 - If the time column shows a stop in which more than `--max-gap` frames (and more than one) could
   have been taken at the film's usual rate, every cell that's followed across it is doubtful there.
+- Five or more intervals in a row, of which the longest is at most twice the shortest, are a steady
+  stretch. In looking for pauses and stops, an interval in one counts as no longer than the film's
+  usual one, which is the median. Frames with no rows share their elapsed time evenly.
 - Two cells are followed through a touch of any length, by their sizes and places. If those don't
   say clearly which is which, the parting is doubtful. Where three or more touch, their histories
   end, and new cells come out.

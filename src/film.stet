@@ -2,6 +2,7 @@
 import csv
 import ./picture { Blob, Length, Picture, largest_number }
 import ./statistics { quantile }
+import ./stretches { Span, counted_time, slow_and_steady }
 
 pub type Frame = Int where 0 <= it <= 1_000_000_000_000_000
 
@@ -53,6 +54,7 @@ pub type Film {
   pub readonly last_frame: Frame,
   // The median time from one frame to the next, unless no two are in a row.
   pub readonly usual_interval: F64?,
+  slow_spans: List<Span>,  // Those in a steady stretch that's slower than usual, in order.
 }
   // So a name and a frame pick out one sighting.
   claim have_own_names(@tracks)
@@ -119,37 +121,47 @@ fn film_from(take rows: List<Row>, picture: Picture) -> Film {
   rows.sort_by_int(row => row.sighting.frame)
   check_clock(rows)
 
+  spans = spans_of(rows)
+  in_a_row = spans.filter(span => span.frames() == 1)
+  usual_interval = quantile(in_a_row.map(span => span.interval()), 0.5)
   Film {
     picture,
     tracks: gather_tracks(rows),
     first_frame: rows[0].sighting.frame,
     last_frame: rows[rows.size - 1].sighting.frame,
-    usual_interval: usual_interval(rows),
+    usual_interval,
+    slow_spans: usual_interval.map(usual => slow_and_steady(spans, usual)) else [],
   }
 }
 
 // The rows are in order of frame.
-fn usual_interval(rows: [Row]) -> F64? {
-  var intervals = List<F64>()
+fn spans_of(rows: [Row]) -> List<Span> {
+  var spans = List<Span>()
   for i in 1..rows.size {
-    (a, b) = (rows[i - 1].sighting, rows[i].sighting)
-    if b.frame == a.frame + 1 { intervals.push(b.time - a.time) }
+    (start, end) = (rows[i - 1].sighting, rows[i].sighting)
+    if start.frame < end.frame { spans.push(Span { start, end }) }
   }
 
-  quantile(intervals, 0.5)
+  spans
 }
 
 // Whether the clock ran for more than twice as long as the frames between the two account for.
 pub fn Film.is_paused_between(self, earlier: Sighting, later: Sighting) -> Bool {
-  @usual_interval is some(interval)
-    and later.time - earlier.time > 2.0 * interval * F64(later.frame - earlier.frame)
+  @takes_longer_than(earlier, later, 2 * (later.frame - earlier.frame))
 }
 
 // Whether the clock shows a stop in which more than `max_gap` frames could have been taken. An
 // uneven clock is always allowed one.
 pub fn Film.is_stopped_between(self, earlier: Sighting, later: Sighting, max_gap: Frame) -> Bool {
-  allowed = later.frame - earlier.frame + max(max_gap, 1)
-  @usual_interval is some(interval) and later.time - earlier.time > interval * F64(allowed)
+  @takes_longer_than(earlier, later, later.frame - earlier.frame + max(max_gap, 1))
+}
+
+// An interval in a steady stretch counts as no longer than a usual one. The plain time is tried
+// first, as that's quicker and nearly always settles it.
+fn Film.takes_longer_than(self, earlier: Sighting, later: Sighting, usual_intervals: Int) -> Bool {
+  usual = @usual_interval else return false
+  allowed = usual * F64(usual_intervals)
+  later.time - earlier.time > allowed and counted_time(earlier, later, @slow_spans, usual) > allowed
 }
 
 const used_columns: List<Text> = ["frame", "track", "x", "y", "area", "time"]

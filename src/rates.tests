@@ -108,11 +108,13 @@ test "on any clock, the pauses and stops are those left when steady stretches co
   }
 }
 
-// The cell is missed in frames 14 and 15, and each rate lasts for five intervals or more.
+// Cell d is missed in frames 14 and 15, and each rate lasts for five intervals or more.
 test "a clean family has no doubt, wherever the rate changes and by however much" {
   (change, (early, late)) = (each(5..=19), each((1, 3), (2, 10), (10, 2), (1, 1000), (1000, 1)))
   clock = List.filled_by(25, frame => early * min(frame, change) + late * max(frame - change, 0))
-  life = offspring("", 100, 10, 10, 24).lines().filter(row => scenes.frame_of(row) is not 14 | 15)
+  life = offspring("", 100, 10, 10, 24)
+    .lines()
+    .filter(row => not (row.starts_with("14,d,") or row.starts_with("15,d,")))
   rows = [still("c", 0, 9, 100, 100, 200)] + life.map(row => "{row}\n")
   found = analysis.analyze(film_on_clock(rows, clock), Limits { max_step: 6.0 })
   expect found.doubts.is_empty()
