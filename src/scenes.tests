@@ -46,6 +46,12 @@ pub fn frame_of(row: Str) -> Int {
   row.cut(',').0.to_int() else panic("a row begins with its frame")
 }
 
+// A film whose frames are 1 apart, in which a cell may move 6.
+pub fn counted_analysis(rows: [Text], max_gap: film.Frame = 3) -> Analysis {
+  counted = film.parse(csv_of(rows), Picture { width: 200.0, height: 200.0 }, 1.0)
+  analysis.analyze(counted, Limits { max_gap, max_step: 6.0 })
+}
+
 // The line of a mother of area 200 at x, 100. Tracks d and e are born in frame `born`, and d grows
 // for `life` frames and divides into f and g. Each name ends with the tag.
 pub fn offspring(tag: Str, x: Int, born: Int, life: Int, last: Int) -> Text {
