@@ -1,4 +1,5 @@
 // What turns up where a clump left the picture.
+import ./film
 import ./report
 import ./scenes { counted_analysis, moving, offspring, still }
 import ./tables
@@ -52,4 +53,78 @@ test "a clump that's back at the edge after missing eight frames is still a clum
     6,3,,g,37,41,born,at_end,no_division
 
     """
+}
+
+// Something of this area turns up at x, y, moves inward for ten frames, and splits in two.
+fn comer(track: Str, frame: Int, x: Int, y: Int, area: Int) -> Text {
+  moving(track, frame, frame + 9, x, y, area, 4)
+    + still("{track}1", frame + 10, frame + 14, x + 34, y, area / 2)
+    + still("{track}2", frame + 10, frame + 14, x + 46, y, area / 2)
+}
+
+// How each cell that divided began, and the reasons to doubt its division.
+fn mothers(rows: [Text], max_gap: film.Frame = 3) -> List<Text> {
+  found = counted_analysis(rows, max_gap)
+  var stories = List<Text>()
+  for id, cell in found.cells() {
+    if cell.daughters is none { continue }
+    doubt = found.doubts.first_where(doubt => doubt.kind == :division and doubt.cells[0] == id)
+    reasons = doubt?.reasons.map(reason => reason.name) else []
+    stories.push(([cell.track_names()[0], found.origin(id).name] + reasons).join(" "))
+  }
+
+  stories
+}
+
+// Two cells touch, and their clump comes to rest at x, y. It's last seen eight frames after
+// `start`.
+fn pair_lost_at(tag: Str, start: Int, x: Int, y: Int) -> Text {
+  still("a{tag}", start, start + 3, x + 12, y - 6, 100)
+    + still("b{tag}", start, start + 3, x + 12, y + 6, 100)
+    + moving("p{tag}", start + 4, start + 7, x + 12, y, 200, -4)
+    + still("p{tag}", start + 8, start + 8, x, y, 200)
+}
+
+// The clump's radius is just under 8. What's back with an area of 150 is clearly smaller.
+test "what's in a clump's place is a new cell exactly if that left long ago, and has another number" {
+  (depth, missing, max_gap) = (each(4, 7, 8, 30), each(4, 8, 9, 12, 13, 500), each(0, 3, 12))
+  (track, x, area) = (each("p", "c"), depth + each(0, 8), each(200, 150))
+  has_left = depth < 8 and missing > 8 and missing > max_gap
+  expected: List<Text> = if has_left and track == "c" {
+    ["c {if x == 4 or (x == 7 and area == 200) { "entered" } else { "appeared" }} maybe_clump"]
+  } else if area == 150 and missing > max_gap {
+    ["{track} from_clump maybe_clump"]
+  } else {
+    []
+  }
+
+  rows = [pair_lost_at("", 0, depth, 100), comer(track, 9 + missing, x, 100, area)]
+  expect mothers(rows, max_gap) == expected
+}
+
+test "only what would be taken for the clump is doubted" {
+  expect mothers([leaving_pair, comer("c", 100, 4, 130, 200)]) == ["c entered"]
+  expect mothers([leaving_pair, comer("c", 100, 4, 100, 200), comer("d", 200, 4, 100, 200)])
+    == ["c entered maybe_clump", "d entered"]
+  expect mothers([leaving_pair, comer("c", 100, 4, 100, 150), comer("d", 200, 4, 100, 150)])
+    == ["c entered maybe_clump", "d entered maybe_clump"]
+}
+
+test "a clump is still known by its number after a cell has entered in its place" {
+  expect mothers([
+    leaving_pair,
+    comer("c", 100, 4, 100, 200),
+    comer("p", 200, 4, each(40, 100), 200),
+  ]) == ["c entered maybe_clump"]
+}
+
+test "a clump that's soon back is still a clump, though another left there long ago" {
+  rows = [leaving_pair, pair_lost_at("2", 90, 4, each(100, 106)), comer("c", 105, 4, 100, 200)]
+  expect mothers(rows).is_empty()
+}
+
+test "of two clumps that are long gone, the closer decides" {
+  rows = [leaving_pair, pair_lost_at("2", 30, 20, 100)]
+  expect mothers(rows + [comer("c", 100, 4, 100, 200)]) == ["c entered maybe_clump"]
+  expect mothers(rows + [comer("c", 100, 16, 100, 200)]).is_empty()
 }
