@@ -21,8 +21,6 @@
 - **Is it worth fewer fit times to doubt a division that was hardly seen?** Taken as yes, as a
   tracker may split one cell in two for a frame. It costs up to a fifth of them in the tests'
   cultures, and would cost more where sisters often touch again at once.
-- **Is a clump remembered after it leaves the picture?** Taken as yes. So a cell that enters there,
-  however much later, may be taken for the clump and left out of the trees, with no doubt listed.
 - **Does the tracker report cells that touch the edge?** Taken as yes. If it drops them, a slow cell
   that leaves is said to be lost, and its joins near the edge aren't doubted.
 - **Is a lost clump that comes back clearly smaller still a clump?** It may be one of its cells. So
@@ -81,6 +79,10 @@
   it was (within two steps and a usual cell's width), is still a clump, and new cells come out of
   it. If that's clearly smaller than the clump, it's a cell that came out of one, and the clump
   stays missing until two such are in sight at once. Only the last eight are kept for each place.
+- A clump has left once it's last seen at the edge and is missing from more than eight frames, and
+  more than `--max-gap`. What would be taken for it or part of it by place alone is then a new cell,
+  which entered or appeared, and whose division is doubtful. The clump is still known by its number,
+  even after that. And what could be another clump, missing for no longer than that, is that clump.
 - Two cells that touch from their first sighting look like one, and their parting like a division,
   unless one of the signs of a clump above gives them away.
 - A cell that vanishes at the edge left the picture. Elsewhere it died if it had lost over 30% of

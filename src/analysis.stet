@@ -34,7 +34,7 @@ pub fn analyze(take film: Film, limits: Limits) -> Analysis {
 
   measured = motion.measure(film, limits)
   pieces = fragments.cut(film, measured)
-  stitched = stitch.stitch(pieces, links.find(pieces, measured), measured)
+  stitched = stitch.stitch(pieces, links.find(pieces, measured), film.picture, measured)
   doubtful = doubts.find(film, measured, stitched)
   timings = generations.find(stitched.census.lineage, doubtful, limits.max_division_gap)
   Analysis { film, limits, motion: measured, stitched, doubts: doubtful, timings }

@@ -178,7 +178,8 @@ fn Reviewer.may_be_clump(self, id: CellId) -> Bool {
   mother = @stitched.census.lineage.cells[id]
   is_outsized = @largest_mother is some(largest) and mother.last().blob.area > largest
   is_recent = @unwatched_until(id) is some(frame) and mother.last().frame - frame < usual_touch
-  is_outsized or is_recent or @swollen.has(id) or @stitched.from_clump.has(id)
+  is_in_clumps_place = @stitched.from_clump.has(id) or @stitched.strangers.has(id)
+  is_outsized or is_recent or is_in_clumps_place or @swollen.has(id)
 }
 
 // The last time that the cell came out of a pair, or out of nowhere.

@@ -1,7 +1,7 @@
 // Remembers the clumps that are out of sight, so that one isn't taken for a cell when it turns up.
 import ./fragments { Fragment }
 import ./motion { Motion }
-import ./picture { Blob, radius_of }
+import ./picture { Blob, Picture, radius_of }
 
 // A clump like `blob` is missing from the frames between `after` and `until`, if that ever comes.
 data Absence {
@@ -9,6 +9,7 @@ data Absence {
   after: Int,
   until: Int?,
   part_seen_until: Int? = none,  // The last frame of the latest part of it that turned up.
+  is_replaced: Bool = false,     // A new cell took its place, so it's now only known by its number.
 }
 
 fn Absence.covers(self, frame: Int) -> Bool {
@@ -20,13 +21,16 @@ const most_in_a_square = 8
 
 // The maps hold positions in `absences`.
 pub type LostClumps {
+  picture: Picture,
   motion: Motion,
   absences: List<Absence> = [],
   by_track: Map<Text, Size> = Map(),
   by_square: Map<(Int, Int), List<Size>> = Map(),
 }
 
-pub fn LostClumps.new(motion: Motion) -> LostClumps { LostClumps { motion } }
+pub fn LostClumps.new(picture: Picture, motion: Motion) -> LostClumps {
+  LostClumps { picture, motion }
+}
 
 pub fn LostClumps.add(edit self, track: Str, blob: Blob, after: Int, until: Int?) {
   absence = Absence { blob, after, until }
@@ -42,20 +46,37 @@ pub fn LostClumps.add(edit self, track: Str, blob: Blob, after: Int, until: Int?
   ids.push(id)
 }
 
-pub type Remnant = whole | part
+// A `stranger` is in the place of a clump that has left, and so is more likely a new cell.
+pub type Remnant = whole | part | stranger
 
 // Says how much of a missing clump this fragment is, if any. One part alone may be the whole clump,
 // more tightly packed, so that stays missing until two parts are in sight at once.
 pub fn LostClumps.recover(edit self, fragment: Fragment) -> Remnant? {
-  id = try (@with_same_number(fragment) else @in_same_place(fragment))
+  by_number = @with_same_number(fragment)
+  id = try (by_number else @in_same_place(fragment))
   first = fragment.first()
   is_part = @motion.is_clearly_larger(@absences[id].blob.area, first.blob.area)
+  is_stranger = by_number is none and @has_left(id, first.frame)
 
   edit absence = @absences[id]
   is_second_part = absence.part_seen_until is some(frame) and first.frame <= frame
-  if is_second_part or not is_part { absence.until = first.frame }
+  if is_second_part or not is_part {
+    if is_stranger { absence.is_replaced = true } else { absence.until = first.frame }
+  }
+
   absence.part_seen_until = fragment.last().frame
-  if is_part { :part } else { :whole }
+  if is_stranger { :stranger } else if is_part { :part } else { :whole }
+}
+
+// A clump that's lost at the edge may be missing from this many frames, and still be expected back.
+const longest_excursion = 8
+
+fn LostClumps.is_long_gone(self, id: Size, frame: Int) -> Bool {
+  frame - @absences[id].after - 1 > max(longest_excursion, @motion.max_gap)
+}
+
+fn LostClumps.has_left(self, id: Size, frame: Int) -> Bool {
+  @is_long_gone(id, frame) and @picture.is_at_edge(@absences[id].blob, @motion.max_step)
 }
 
 fn LostClumps.with_same_number(self, fragment: Fragment) -> Size? {
@@ -63,7 +84,8 @@ fn LostClumps.with_same_number(self, fragment: Fragment) -> Size? {
   if @absences[id].covers(fragment.first().frame) { id } else { none }
 }
 
-// The closest clump that could have got there.
+// The closest clump that could have got there. One that has left gives way to one that was just
+// lost.
 fn LostClumps.in_same_place(self, fragment: Fragment) -> Size? {
   first = fragment.first()
   (column, row) = @square_of(first.blob)
@@ -77,11 +99,15 @@ fn LostClumps.in_same_place(self, fragment: Fragment) -> Size? {
   nearby.retain(id => {
     absence = @absences[id]
     absence.covers(first.frame)
+      and not absence.is_replaced
       and absence.blob.distance_to(first.blob)
         <= min(@range(), @motion.reach(first.frame - absence.after))
   })
 
-  nearby.min_by(id => @absences[id].blob.distance_to(first.blob))
+  nearby.sort_by(id => @absences[id].blob.distance_to(first.blob))
+  closest = try nearby.first()
+  if not @has_left(closest, first.frame) { return closest }
+  nearby.first_where(id => not @is_long_gone(id, first.frame)) else closest
 }
 
 // A cell's reach grows without end, so it's cut off here, or an old loss would taint the picture.

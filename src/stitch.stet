@@ -6,12 +6,14 @@ import ./lineage { CellId }
 import ./links { Link, Shape, are_separate, arrivals_of, departures_of, misfit_between }
 import ./lost_clumps { LostClumps }
 import ./motion { Motion }
+import ./picture { Picture }
 
 pub data Stitched {
   census: Census,
   events: List<Event>,      // Each cell's are in order of time.
   in_clump: Set<CellId>,    // The cells that were last seen joining a clump.
   from_clump: Set<CellId>,  // The cells that came out of one and weren't recognized.
+  strangers: Set<CellId>,   // The new cells that turned up where a clump had left the picture.
 }
 
 type Stitcher {
@@ -21,10 +23,11 @@ type Stitcher {
   lost_clumps: LostClumps,
   in_clump: Set<CellId> = Set(),
   from_clump: Set<CellId> = Set(),
+  strangers: Set<CellId> = Set(),
 }
 
 // The fragments are in order of their first frames, so a link's sources are settled before it is.
-pub fn stitch(fragments: [Fragment], links: [Link], motion: Motion) -> Stitched {
+pub fn stitch(fragments: [Fragment], links: [Link], picture: Picture, motion: Motion) -> Stitched {
   proved require are_all_apart(fragments) and are_separate(links)
 
   // Every fragment is found to show something.
@@ -41,7 +44,7 @@ pub fn stitch(fragments: [Fragment], links: [Link], motion: Motion) -> Stitched 
     fragments,
     motion,
     census: Census.new(copy fragments),
-    lost_clumps: LostClumps.new(motion),
+    lost_clumps: LostClumps.new(picture, motion),
   }
 
   var events = List<Event>()
@@ -74,8 +77,8 @@ pub fn stitch(fragments: [Fragment], links: [Link], motion: Motion) -> Stitched 
     stitcher.note_absence(fragment, departures[fragment].map(id => links[id].shape))
   }
 
-  Stitcher { census, in_clump, from_clump, .. } = take stitcher
-  Stitched { census, events, in_clump, from_clump }
+  Stitcher { census, in_clump, from_clump, strangers, .. } = take stitcher
+  Stitched { census, events, in_clump, from_clump, strangers }
 }
 
 // Rule 5: a merge makes a clump, a join keeps it one, and nothing is born when it comes apart.
@@ -159,6 +162,7 @@ fn Stitcher.turn_up(edit self, fragment: Size) {
   match @lost_clumps.recover(@fragments[fragment]) {
     some(:whole) => @census.add_clump(fragment, :crowd)
     some(:part) => _ = @found_from_clump(fragment)
+    some(:stranger) => @strangers.add(@census.add_founder(fragment))
     none => _ = @census.add_founder(fragment)
   }
 }
