@@ -1,6 +1,7 @@
 import ./scenes { analysis_of, frame_of, still }
 import ./picture
 import ./analysis
+import ./tables
 
 // Each doubt's kind and reasons.
 fn doubted(rows: [Text]) -> List<Text> {
@@ -134,6 +135,19 @@ test "something that turns up and soon splits may be a clump" {
   bystander = still("z", 0, 20, 150, 150, 100)
   expect doubted([bystander, still("m", 5, 9, 50, 50, 200), daughters]) == ["division: maybe_clump"]
   expect doubted([bystander, still("m", 1, 9, 50, 50, 200), daughters]).is_empty()
+}
+
+test "a mother that's last seen within the film's first eight frames gives no fit time" {
+  found = scenes.counted_analysis([
+    still("c1", 0, 7, 50, 100, 200) + scenes.offspring("1", 50, 8, 10, 22),
+    still("c2", 0, 8, 150, 100, 200) + scenes.offspring("2", 150, 9, 10, 23),
+  ])
+  expect tables.times(found) == """
+    cell,born,divided,time,at_least,at_most,fit,doubts
+    3,8,18,10,9,11,no,1
+    5,9,19,10,9,11,yes,
+
+    """
 }
 
 test "a cell that splits soon after a touch may have divided during it" {
