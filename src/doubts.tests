@@ -150,6 +150,18 @@ test "a mother that's last seen within the film's first eight frames gives no fi
     """
 }
 
+test "a founder's division is sure exactly if she was watched for over eight frames, from any start" {
+  (film_start, wait, watched) = (each(0, 1, 1000), each(0, 1, 20), each(3..=12))
+  (first, born) = (film_start + wait, film_start + wait + watched)
+  rows = [
+    still("z", film_start, born + 14, 150, 150, 100),
+    still("a", first, first + 1, 50, 100, 200),
+    still(each("a", "b"), first + 2, born - 1, 50, 100, 200),
+    scenes.offspring("", 50, born, 10, born + 14),
+  ]
+  expect doubted(rows).join("") == if watched > 8 { "" } else { "division: maybe_clump" }
+}
+
 test "a cell that splits soon after a touch may have divided during it" {
   rows = [
     still("m", 0, 2, 50, 50, 200) + still("a", 0, 2, 50, 64, 100),
