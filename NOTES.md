@@ -13,9 +13,6 @@
 - **When are two cells "seen to touch"?** Taken as when one blob replaces both within `--max-gap`.
   If it's first seen later, their parting can be a division with no doubt, and give a wrong fit
   time. The alternative is to doubt whatever turns up where two cells were lost.
-- **Should a division in the film's first eight frames be doubtful?** Taken as no, from the fourth
-  frame on. But two cells that touch as the film starts and then part can give a wrong fit time.
-  A cell that turns up later is doubted for eight frames.
 - **Have sisters divided while they still touch?** Taken as no, so a division is dated by the first
   frame that shows two blobs. If they stick together for longer, the times and their bounds are off.
 - **Is it worth fewer fit times to doubt a division that was hardly seen?** Taken as yes, as a
@@ -56,7 +53,8 @@
   even at the film's start or end, or if one of the daughters' first three frames shows neither.
 - It's doubtful too if the film paused over it, or if the mother may be a clump. She may be if she
   swelled suddenly, came out of a clump unrecognized, is far larger than the other mothers (given
-  five or more), or turned up or left a pair fewer than eight frames earlier.
+  five or more), or is last seen within eight frames of leaving a pair, of turning up or of the
+  film's start, counting that frame. A cell that was born isn't doubted for dividing soon.
 - A join, a touch or a division is doubtful if another explanation is nearly as good, or if it's at
   the edge of the picture at either end and the track was broken.
 - Other explanations are found by changing one link, and then each that it displaces, in the

@@ -8,20 +8,20 @@ times are fit for a figure and which joins to check by eye.
     ./celltrees examples/dish.csv --width 200 --height 200
 
 ```
-14 tracks in frames 0-24: 10 cells, 3 divisions.
+14 tracks in frames 0-29: 10 cells, 3 divisions.
 A cell may move 6.4 in one frame (--max-step).
 
 Family trees
-cell 1: frames 0-3, track 1, there at the start, divided
-├─ cell 5: frames 4-18, track 1 > 8, born, divided
-│  ├─ cell 7: frames 19-24, track 11, born, there at the end
-│  └─ cell 8: frames 19-24, track 12, born, there at the end
-└─ cell 6: frames 4-20, track 5 > 9, born, divided
-   ├─ cell 9: frames 21-24, track 13, born, there at the end
-   └─ cell 10: frames 21-24, track 14, born, there at the end
-cell 2: frames 0-24, track 2 > 7, there at the start, there at the end
-cell 3: frames 0-18, track 3 > 10, there at the start, died
-cell 4: frames 0-11, track 4, there at the start, left the picture
+cell 1: frames 0-8, track 1, there at the start, divided
+├─ cell 5: frames 9-23, track 1 > 8, born, divided
+│  ├─ cell 7: frames 24-29, track 11, born, there at the end
+│  └─ cell 8: frames 24-29, track 12, born, there at the end
+└─ cell 6: frames 9-25, track 5 > 9, born, divided
+   ├─ cell 9: frames 26-29, track 13, born, there at the end
+   └─ cell 10: frames 26-29, track 14, born, there at the end
+cell 2: frames 0-29, track 2 > 7, there at the start, there at the end
+cell 3: frames 0-23, track 3 > 10, there at the start, died
+cell 4: frames 0-16, track 4, there at the start, left the picture
 
 Generation times
 cell  time  at least  at most  fit for a figure
@@ -32,7 +32,7 @@ No time for 4 cells: birth not seen.
 No time for 4 cells: no division seen.
 
 Doubtful joins, to check by eye
-doubt 1: frames 12-15 at (85.5, 60.3), track 5 > 9, join of cell 6
+doubt 1: frames 17-20 at (85.5, 60.3), track 5 > 9, join of cell 6
   - it moved a long way
 ```
 

@@ -182,11 +182,10 @@ fn Reviewer.may_be_clump(self, id: CellId) -> Bool {
   is_outsized or is_recent or is_in_clumps_place or @swollen.has(id)
 }
 
-// The last time that the cell came out of a pair, or out of nowhere.
+// The last time that the cell came out of a pair, or else when it was first seen if it wasn't born.
 fn Reviewer.unwatched_until(self, id: CellId) -> Int? {
   cell = @stitched.census.lineage.cells[id]
-  has_turned_up = cell.mother is none and cell.first().frame > @film.first_frame
-  @parted_at.get(id) else if has_turned_up { cell.first().frame } else { none }
+  @parted_at.get(id) else if cell.mother is none { cell.first().frame } else { none }
 }
 
 // A tracker may split one cell in two for a frame, and so may a cell that falls apart as it dies.

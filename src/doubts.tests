@@ -87,7 +87,8 @@ test "a split that doesn't last is doubtful, though the cell lives to the end of
 }
 
 test "a division in the film's first or last two frames is doubtful" {
-  expect doubted([still("m", each(8, 9), 9, 50, 50, 200), daughters]) == ["division: brief"]
+  expect doubted([still("m", each(8, 9), 9, 50, 50, 200), daughters])
+    == ["division: brief maybe_clump"]
 
   last = each(10, 11)
   expect doubted([mother, still("p", 10, last, 44, 50, 100), still("q", 10, last, 56, 50, 100)])
@@ -173,21 +174,9 @@ test "a cell that splits soon after a touch may have divided during it" {
 }
 
 test "a division during a pause in the film is doubtful" {
-  (time, reasons) = each((40, 0), (90, 1))
-  text = """
-    frame,time,track,x,y,area
-    0,0,m,50,50,200
-    1,10,m,50,50,200
-    2,20,m,50,50,200
-    3,{time},p,44,50,100
-    3,{time},q,56,50,100
-    4,{time + 10},p,44,50,100
-    4,{time + 10},q,56,50,100
-    5,{time + 20},p,44,50,100
-    5,{time + 20},q,56,50,100
-    """
-  view = picture.Picture { width: 200.0, height: 200.0 }
-  found = analysis.analyze(film.parse(text, view, 1.0), motion.Limits {})
+  (interval, reasons) = each((20, 0), (70, 1))
+  clock = List.filled_by(21, frame => 10 * frame + if frame >= 10 { interval - 10 } else { 0 })
+  found = analysis.analyze(scenes.film_on_clock([mother, daughters], clock), motion.Limits {})
   expect found.doubts.flat_map(doubt => doubt.reasons) == List.filled(reasons, Reason.pause)
 }
 
