@@ -1,4 +1,5 @@
 // Two neighbors that are lost may come back as one blob.
+import ./film
 import ./report
 import ./scenes { counted_analysis, offspring, still }
 
@@ -31,4 +32,76 @@ test "a mother that turns up where two neighbors were lost is doubted" {
       - the mother may be several cells
 
     """
+}
+
+// Something turns up at 100, y, and splits ten frames later. Its halves go off to opposite sides.
+fn comer(track: Str, frame: Int, y: Int, area: Int) -> Text {
+  still(track, frame, frame + 9, 100, y, area)
+    + scenes.moving("{track}1", frame + 10, frame + 25, 94, y, area / 2, -6)
+    + scenes.moving("{track}2", frame + 10, frame + 25, 106, y, area / 2, 6)
+}
+
+// The tracks of the mothers that may be several cells. Each of the comers has to have divided.
+fn doubted(lost: Text, comers: [Text], max_gap: film.Frame = 3) -> List<Text> {
+  found = counted_analysis([lost, comers.join("")], max_gap)
+  expect found.cells().count(cell => cell.daughters is not none) == comers.size
+  found.doubts.filter(doubt => doubt.reasons.has(:maybe_clump)).flat_map(doubt => copy doubt.from)
+}
+
+// Clearly larger than 100 is over 122, and than 140 is over 171.
+test "a mother in two lost neighbors' place is doubted exactly if she's clearly larger than each" {
+  (other, area) = (each(30, 100, 140), each(100, 122, 123, 171, 172, 600))
+  (track, frame) = (each("a", "c"), each(14, 15, 1_000_000))
+  lost = still("a", 0, 9, 94, 100, 100) + still("b", 0, 9, 106, 100, other)
+  expect doubted(lost, [comer(track, frame, 100, area)]).size
+    == if area > (if other == 140 { 171 } else { 122 }) { 1 } else { 0 }
+}
+
+test "two cells are only a pair if they're lost within the gap of each other" {
+  (max_gap, later) = (each(0, 3, 6), each(0..=7))
+  (left, right) = each((9, 9 + later), (9 + later, 9))
+  lost = still("a", 0, left, 94, 100, 100) + still("b", 0, right, 106, 100, 100)
+  expect doubted(lost, [comer("c", 50, 100, 200)], max_gap).is_empty() == (later > max_gap)
+}
+
+test "two cells are a pair exactly if a blob in the next frame would have been their touch" {
+  (apart, later) = (each(6..=25), each(0, 3))
+  lost = still("a", 0, 9, 100 - apart, 100, 100) + still("b", 0, 9 + later, 100 + apart, 100, 100)
+  at_once = counted_analysis([lost, still("c", 10 + later, 20, 100, 100, 200)])
+  expect doubted(lost, [comer("c", 50, 100, 200)]).is_empty()
+    == at_once.stitched.in_clump.is_empty()
+}
+
+test "their place is as wide as a lost clump's" {
+  (frame, off) = (each(14, 20, 100), each(10..=28))
+  clump = still("a", 0, 4, 94, 100, 100)
+    + still("b", 0, 4, 106, 100, 100)
+    + still("p", 5, 9, 100, 100, 200)
+  blob = comer("c", frame, 100 + off, 200)
+  is_the_clump = counted_analysis([clump, blob]).cells().all(cell => cell.daughters is none)
+  expect doubted(neighbors, [blob]).is_empty() != is_the_clump
+}
+
+test "only the first that's large enough and in their place is doubted" {
+  comers = [
+    comer("small", 50, 100, 110),
+    comer("far", 100, 140, 200),
+    comer("first", 150, 100, 200),
+    comer("second", 200, 100, 200),
+  ]
+  expect doubted(neighbors, comers) == ["first"]
+}
+
+test "two that turn up in their place in the same frame are both doubted" {
+  expect doubted(neighbors, [comer("c", 50, 85, 200), comer("d", 50, 115, 200)]) == ["c", "d"]
+}
+
+test "a pair isn't forgotten however many larger ones are lost there after it" {
+  var lost = copy neighbors
+  for i in 1..=20 {
+    lost.add(still("l{i}", 20 * i, 20 * i + 9, 75, 100, 400))
+    lost.add(still("r{i}", 20 * i, 20 * i + 9, 125, 100, 400))
+  }
+
+  expect doubted(lost, [comer("c", 500, 100, 200)]) == ["c"]
 }
