@@ -10,9 +10,6 @@
 - **How is a death told from a loss?** Position and size can't say for sure. A cell that shrank
   before it vanished is said to have died, and one that didn't is said to be lost. A dead cell that
   stays in sight is "there at the end".
-- **When are two cells "seen to touch"?** Taken as when one blob replaces both within `--max-gap`.
-  If it's first seen later, their parting can be a division with no doubt, and give a wrong fit
-  time. The alternative is to doubt whatever turns up where two cells were lost.
 - **Have sisters divided while they still touch?** Taken as no, so a division is dated by the first
   frame that shows two blobs. If they stick together for longer, the times and their bounds are off.
 - **Is it worth fewer fit times to doubt a division that was hardly seen?** Taken as yes, as a
@@ -81,6 +78,11 @@
   more than `--max-gap`. What would be taken for it or part of it by place alone is then a new cell,
   which entered or appeared, and whose division is doubtful. The clump is still known by its number,
   even after that. And what could be another clump, missing for no longer than that, is that clump.
+- Two cells are "seen to touch" when one blob replaces both within `--max-gap`. If two that are near
+  enough for that are lost within `--max-gap` of each other, the first new cell that turns up in
+  their place and is clearly larger than each is suspected, however much later. Its division is
+  doubtful, and the trees don't change. Their place is their center of mass, with a lost clump's
+  range. If several are first in the same frame, all are suspected.
 - Two cells that touch from their first sighting look like one, and their parting like a division,
   unless one of the signs of a clump above gives them away.
 - A cell that vanishes at the edge left the picture. Elsewhere it died if it had lost over 30% of

@@ -4,6 +4,7 @@ import ./film { Film, Sighting }
 import ./fragments { Fragment }
 import ./lineage { Cell, CellId }
 import ./links { Shape, close_margin, gap }
+import ./lost_pairs
 import ./motion { Motion }
 import ./statistics { quantile }
 import ./stitch { Stitched }
@@ -43,6 +44,7 @@ type Reviewer {
   fragments: [Fragment],
   stitched: read Stitched,
   largest_mother: F64?,
+  suspects: Set<CellId>,                // The new cells that may be two lost neighbors.
   swollen: Set<CellId> = Set(),         // The cells that may have picked up another, so far.
   parted_at: Map<CellId, Int> = Map(),  // The frame in which each last came out of a pair.
 }
@@ -81,7 +83,8 @@ pub fn find(film: Film, motion: Motion, stitched: Stitched) -> List<Doubt> {
 
   fragments = stitched.census.fragments
   largest_mother = largest_ordinary_mother(stitched.census.lineage.cells)
-  var reviewer = Reviewer { film, motion, fragments, stitched, largest_mother }
+  suspects = lost_pairs.suspects(stitched, film.last_frame, motion)
+  var reviewer = Reviewer { film, motion, fragments, stitched, largest_mother, suspects }
   var doubts = List<Doubt>()
   for at, event in stitched.events {
     invariant review_all(doubts, stitched.events[..at], fragments)
@@ -179,7 +182,7 @@ fn Reviewer.may_be_clump(self, id: CellId) -> Bool {
   is_outsized = @largest_mother is some(largest) and mother.last().blob.area > largest
   is_recent = @unwatched_until(id) is some(frame) and mother.last().frame - frame < usual_touch
   is_in_clumps_place = @stitched.from_clump.has(id) or @stitched.strangers.has(id)
-  is_outsized or is_recent or is_in_clumps_place or @swollen.has(id)
+  is_outsized or is_recent or is_in_clumps_place or @suspects.has(id) or @swollen.has(id)
 }
 
 // The last time that the cell came out of a pair, or else when it was first seen if it wasn't born.

@@ -453,11 +453,17 @@ fn end_together(one: Fragment, other: Fragment, motion: Motion) -> Bool {
 const most_uneven_parts = 3.0
 
 // The parts of one thing are best when they're equal and side by side. Returns none if they're too
-// uneven or too far apart. The allowance for distance is wide, since rods part end to end.
+// uneven or too far apart.
 fn cost_as_parts(one: Blob, other: Blob, reach: F64) -> F64? {
   unevenness = one.size_ratio(other).ln() / most_uneven_parts.ln()
-  touching = one.radius() + other.radius()
-  spread = max(one.distance_to(other) - touching, 0.0) / (touching + 2.0 * reach)
+  spread = spread_of(one, other, reach)
   if unevenness > 1.0 or spread > 1.0 { return none }
   0.5 * unevenness * unevenness + spread * spread
+}
+
+// This is 0 for two that touch, and 1 for the farthest apart that two parts of one thing may be.
+// The allowance is wide, since rods part end to end.
+pub fn spread_of(one: Blob, other: Blob, reach: F64) -> F64 {
+  touching = one.radius() + other.radius()
+  max(one.distance_to(other) - touching, 0.0) / (touching + 2.0 * reach)
 }

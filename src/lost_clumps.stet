@@ -1,7 +1,8 @@
 // Remembers the clumps that are out of sight, so that one isn't taken for a cell when it turns up.
 import ./fragments { Fragment }
 import ./motion { Motion }
-import ./picture { Blob, Picture, radius_of }
+import ./picture { Blob, Picture }
+import ./places { Square, is_in_place_of, square_of, squares_around }
 
 // A clump like `blob` is missing from the frames between `after` and `until`, if that ever comes.
 data Absence {
@@ -25,7 +26,7 @@ pub type LostClumps {
   motion: Motion,
   absences: List<Absence> = [],
   by_track: Map<Text, Size> = Map(),
-  by_square: Map<(Int, Int), List<Size>> = Map(),
+  by_square: Map<Square, List<Size>> = Map(),
 }
 
 pub fn LostClumps.new(picture: Picture, motion: Motion) -> LostClumps {
@@ -40,7 +41,7 @@ pub fn LostClumps.add(edit self, track: Str, blob: Blob, after: Int, until: Int?
   @absences.push(absence)
   @by_track[track] = id
 
-  square = @square_of(blob)
+  square = square_of(blob, @motion)
   edit ids = @by_square.get_or_insert(square, [])
   if ids.size == most_in_a_square { _ = ids.remove(0) }
   ids.push(id)
@@ -88,36 +89,20 @@ fn LostClumps.with_same_number(self, fragment: Fragment) -> Size? {
 // lost.
 fn LostClumps.in_same_place(self, fragment: Fragment) -> Size? {
   first = fragment.first()
-  (column, row) = @square_of(first.blob)
   var nearby = List<Size>()
-  for x in (column - 1)..=(column + 1) {
-    for y in (row - 1)..=(row + 1) {
-      if @by_square.get((x, y)) is some(ids) { nearby.extend(ids) }
-    }
+  for square in squares_around(first.blob, @motion) {
+    if @by_square.get(square) is some(ids) { nearby.extend(ids) }
   }
 
   nearby.retain(id => {
     absence = @absences[id]
     absence.covers(first.frame)
       and not absence.is_replaced
-      and absence.blob.distance_to(first.blob)
-        <= min(@range(), @motion.reach(first.frame - absence.after))
+      and is_in_place_of(first, absence.blob, absence.after, @motion)
   })
 
   nearby.sort_by(id => @absences[id].blob.distance_to(first.blob))
   closest = try nearby.first()
   if not @has_left(closest, first.frame) { return closest }
   nearby.first_where(id => not @is_long_gone(id, first.frame)) else closest
-}
-
-// A cell's reach grows without end, so it's cut off here, or an old loss would taint the picture.
-fn LostClumps.range(self) -> F64 { 2.0 * @motion.max_step + 2.0 * radius_of(@motion.usual_area) }
-
-const farthest_square = 1_000_000_000
-
-fn LostClumps.square_of(self, blob: Blob) -> (Int, Int) {
-  (
-    (blob.x / @range()).floor().to_int_clamped(-farthest_square, farthest_square),
-    (blob.y / @range()).floor().to_int_clamped(-farthest_square, farthest_square),
-  )
 }

@@ -1,4 +1,7 @@
 // Two neighbors that are lost may come back as one blob.
+import math
+import random
+import ./analysis
 import ./film
 import ./report
 import ./scenes { counted_analysis, offspring, still }
@@ -96,12 +99,59 @@ test "two that turn up in their place in the same frame are both doubted" {
   expect doubted(neighbors, [comer("c", 50, 85, 200), comer("d", 50, 115, 200)]) == ["c", "d"]
 }
 
+// The bystander keeps the usual area at 100, so that no large cell is itself in the pair's place.
 test "a pair isn't forgotten however many larger ones are lost there after it" {
-  var lost = copy neighbors
+  var lost = neighbors + still("z", 0, 525, 30, 30, 100)
   for i in 1..=20 {
-    lost.add(still("l{i}", 20 * i, 20 * i + 9, 75, 100, 400))
-    lost.add(still("r{i}", 20 * i, 20 * i + 9, 125, 100, 400))
+    lost.add(still("l{i}", 20 * i, 20 * i + 9, 70, 100, 900))
+    lost.add(still("r{i}", 20 * i, 20 * i + 9, 130, 100, 900))
   }
 
   expect doubted(lost, [comer("c", 500, 100, 200)]) == ["c"]
+}
+
+// Every two lost cells against every new cell, from the origins and fates that are printed.
+fn suspects_the_slow_way(found: analysis.Analysis) -> Set<CellId> {
+  ids: List<CellId> = List.filled_by(found.cells().size, id => id)
+  lost =
+    ids.filter(id => found.fate(id) is :lost | :left | :died).map(id => found.cells()[id].last())
+  step = found.motion.max_step
+  widest = 2.0 * step + 2.0 * (found.motion.usual_area / math.pi).sqrt()
+
+  var suspected = Set<CellId>()
+  for at, a in lost {
+    for b in lost[..at] {
+      frames_apart = (a.frame - b.frame).abs()
+      farthest = 2.0 * (a.blob.radius() + b.blob.radius() + step * F64(frames_apart + 1).sqrt())
+      if frames_apart > found.limits.max_gap or a.blob.distance_to(b.blob) > farthest { continue }
+
+      fitting = ids.filter(id => {
+        first = found.cells()[id].first()
+        wait = first.frame - max(a.frame, b.frame)
+        found.origin(id) is :entered | :appeared
+          and wait > 0
+          and first.blob.area > F64(1.5).sqrt() * max(a.blob.area, b.blob.area)
+          and first.blob.distance_to(a.blob.combined_with(b.blob))
+            <= min(widest, step * F64(wait).sqrt())
+      })
+
+      soonest = fitting.map(id => found.cells()[id].first().frame).min()
+      suspected.extend(fitting.filter(id => found.cells()[id].first().frame == soonest))
+    }
+  }
+
+  suspected
+}
+
+test "the suspects among cells that come and go are those of a slow search" (seed: u32) {
+  var rng = random.new(Int(seed))
+  rows = List.filled_by(60, track => {
+    first = rng.below(100)
+    (x, y) = (rng.below(70), rng.below(70))
+    still("{track}", first, first + rng.below(4), x, y, 40 + 20 * rng.below(12))
+  })
+
+  found = counted_analysis(rows, film.Frame(rng.below(5)))
+  expect suspects(found.stitched, found.film.last_frame, found.motion)
+    == suspects_the_slow_way(found)
 }

@@ -86,13 +86,16 @@ test "what's clearly smaller than a lost clump is a cell, but its division is do
   expect found.doubts.map(doubt => doubt.reasons) == [[:maybe_clump]]
 }
 
+// If its two cells are then lost together, they're suspected as any lost neighbors are.
 test "a lost clump is only found once" {
-  back = each(
-    still("c", 19, 20, 150, 150, 200),
-    still("d", 19, 20, 44, 50, 100) + still("e", 19, 20, 56, 50, 100),
+  (back, doubt_count) = each(
+    (still("c", 19, 20, 150, 150, 200), 0),
+    (still("d", 19, 20, 44, 50, 100) + still("e", 19, 24, 56, 50, 100), 0),
+    (still("d", 19, 20, 44, 50, 100) + still("e", 19, 20, 56, 50, 100), 1),
   )
   found = analysis_of([lost_clump, back, still("f", 30, 39, 50, 50, 200), parted_in(40)])
-  expect division_count(found) == 1 and found.doubts.is_empty()
+  expect division_count(found) == 1
+  expect found.doubts.map(doubt => doubt.reasons) == List.filled(doubt_count, [:maybe_clump])
 }
 
 test "a clump stays missing while only one part of it is back" {
