@@ -27,6 +27,7 @@
 4. A time that rests on a doubtful join is never called fit for a figure.
 5. Two cells that are seen to touch and then part are not a division.
 6. None of my sightings is dropped or counted twice.
+7. An unfit time sends me to exactly the doubts that name its cell, once each and in order.
 
 ## Other rules
 - A track is cut wherever it skips a frame, leaps, changes size sharply, or moves toward a

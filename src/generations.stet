@@ -7,7 +7,7 @@ import ./lineage { Cell, CellId, Lineage }
 // after `before`, the mother's last.
 pub data Division { before: Sighting, after: Sighting }
 
-// `doubts` has the positions of the doubts that concern the cell.
+// `doubts` has the positions of the doubts that name the cell.
 pub data Generation { birth: Division, division: Division, doubts: List<Size> }
 
 pub fn Generation.duration(self) -> F64 { @division.after.time - @birth.after.time }
@@ -56,11 +56,21 @@ pub spec fn are_given_if_observed(timings: [Timing], cells: [Cell], max_missed: 
   }
 }
 
-// A time is fit exactly when no doubt names its cell.
+// The positions of the doubts that name the cell, once each and in order.
+pub spec fn are_doubts_of(positions: [Size], doubts: [Doubt], cell: Int) -> Bool {
+  (every at in positions { at < doubts.size and doubts[at].cells.has(cell) })
+    and (every at, doubt in doubts {
+      if doubt.cells.has(cell) { positions.has(at) }
+    })
+    and every i in 1..positions.size { positions[i - 1] < positions[i] }
+}
+
+// A time refers to just the doubts that name its cell, and is fit exactly when there are none.
 pub spec fn heed_doubts(timings: [Timing], doubts: [Doubt]) -> Bool {
   every id, timing in timings {
     if timing is :timed(generation) {
-      generation.is_fit() == every doubt in doubts { not doubt.cells.has(id) }
+      are_doubts_of(generation.doubts, doubts, id)
+        and generation.is_fit() == every doubt in doubts { not doubt.cells.has(id) }
     }
   }
 }
@@ -106,13 +116,23 @@ pub fn find(lineage: Lineage, doubts: [Doubt], max_missed: Frame) -> List<Timing
 
 fn doubts_by_cell(doubts: [Doubt], cell_count: Size) -> List<List<Size>> {
   claim result.size == cell_count
-  claim every id, found in result {
-    found.is_empty() == every doubt in doubts { not doubt.cells.has(id) }
-  }
+  claim every id, found in result { are_doubts_of(found, doubts, id) }
 
   var by_cell = List.filled(cell_count, List<Size>())
   for index, doubt in doubts {
-    for cell in doubt.cells { by_cell[cell].push(index) }
+    invariant every id, found in by_cell { are_doubts_of(found, doubts[..index], id) }
+
+    for at, cell in doubt.cells {
+      invariant every id, found in by_cell {
+        are_doubts_of(
+          found,
+          doubts[..if doubt.cells[..at].has(id) { index + 1 } else { index }],
+          id,
+        )
+      }
+
+      if by_cell[cell].last() != index { by_cell[cell].push(index) }
+    }
   }
 
   by_cell

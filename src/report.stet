@@ -3,7 +3,7 @@ import unicode
 import ./analysis { Analysis }
 import ./clock { division_time, times_are_read_off_the_clock }
 import ./doubts { Doubt }
-import ./generations { Generation, Omission }
+import ./generations { Omission, are_doubts_of }
 import ./lineage { CellId }
 import ./motion { Motion }
 import ./picture { radius_of }
@@ -127,6 +127,9 @@ fn time_row(analysis: Analysis, id: CellId) -> List<Text>? {
       and cell == number(id)
       and are_times_of(analysis, id, time, at_least, at_most)
       and (fit == "yes") == every doubt in analysis.doubts { not doubt.cells.has(id) }
+      and analysis.timings[id] is :timed(generation)
+      and are_doubts_of(generation.doubts, analysis.doubts, id)
+      and (fit == "yes" or fit == referral(generation.doubts))
   }
 
   :timed(generation) = analysis.timings[id] else return none
@@ -136,13 +139,12 @@ fn time_row(analysis: Analysis, id: CellId) -> List<Text>? {
     decimal(generation.duration()),
     decimal(generation.at_least()),
     decimal(generation.at_most()),
-    verdict(generation),
+    if generation.is_fit() { "yes" } else { referral(generation.doubts) },
   ]
 }
 
-fn verdict(generation: Generation) -> Text {
-  if generation.is_fit() { return "yes" }
-  "no, see doubt {generation.doubts.map(index => number(index)).join(", ")}"
+fn referral(doubts: [Size]) -> Text {
+  "no, see doubt {doubts.map(index => number(index)).join(", ")}"
 }
 
 fn doubt_list(analysis: Analysis) -> Text {

@@ -30,8 +30,8 @@ fn rows_of(stints: [Stint]) -> List<Text> {
 }
 
 data CellRow { cell: Int, mother: Int?, daughters: Text, first_frame: Int, last_frame: Int }
-data TimeRow { cell: Int, time: Int, at_least: Int, at_most: Int, fit: Text }
-data DoubtRow { to_frame: Int, x: Int, y: Int, to_tracks: Text, cells: Text }
+data TimeRow { cell: Int, time: Int, at_least: Int, at_most: Int, fit: Text, doubts: Text }
+data DoubtRow { doubt: Int, to_frame: Int, x: Int, y: Int, to_tracks: Text, cells: Text }
 data SightingRow { cell: Int?, frame: Int, track: Text, x: Int, y: Int, area: Int }
 
 CellRow is csv.Csv
@@ -48,6 +48,36 @@ fn expect_rules(rows: [Text]) {
   expect_sightings(rows, sightings)
   expect_doubts(doubts, sightings)
   expect_times(cells, csv.decode<TimeRow>(tables.times(found), ','), doubts)
+  expect_referrals(found)
+}
+
+// In the table and in the report, a time gives the numbers of the doubts that name its cell there.
+fn expect_referrals(found: analysis.Analysis) {
+  doubts = csv.decode<DoubtRow>(tables.doubts(found), ',')
+  printed = report.text(found)
+  for row in csv.decode<TimeRow>(tables.times(found), ',') {
+    cell = "{row.cell}"
+    in_table = doubts.filter(doubt => doubt.cells.words().has(cell)).map(doubt => "{doubt.doubt}")
+    expect row.doubts == in_table.join(" ")
+
+    in_report = printed.lines().filter_map(line => doubt_naming(line, cell))
+    expect in_report == in_table
+    verdict: Text = if in_report.is_empty() {
+      "yes"
+    } else {
+      "no, see doubt {in_report.join(", ")}"
+    }
+
+    expect printed.lines()
+      .any(line => line.words().first() == cell and line.ends_with("  {verdict}"))
+  }
+}
+
+// The number of the doubt on this line of the report, if it names the cell.
+fn doubt_naming(line: Str, cell: Str) -> Text? {
+  (number, rest) = (try line.strip_prefix("doubt ")).cut(':')
+  cells = try (try rest).cut_text(" of cell ").1
+  if cells.split_text(", ").has(cell) { number } else { none }
 }
 
 fn expect_families(cells: [CellRow]) {
@@ -120,6 +150,18 @@ test "the rules hold for a family with sightings missing and strays added" (
   var rows = family.join("").lines().map(line => "{line}\n")
   for at in missing.first_items(20) { _ = rows.remove(Int(at) % rows.size) }
   expect_rules(rows + rows_of(strays))
+}
+
+// Each stop gives a doubt to every cell that lives through it, and to any division that it's in.
+test "times refer to their own doubts, among many that are about other cells" (stops: List<u8>) {
+  clock = List.filled_by(40, frame => {
+    frame + 500 * stops.first_items(6).count(stop => Int(stop) % 40 < frame)
+  })
+
+  stopped = scenes.film_on_clock([scenes.three_families], clock)
+  found = analysis.analyze(stopped, Limits { max_step: 6.0 })
+  expect found.timings.count(timing => timing is :timed(_)) == 3
+  expect_referrals(found)
 }
 
 // The family's divisions are at frames 10 and 30, and the sightings next to them may be missing.

@@ -64,3 +64,11 @@ pub fn offspring(tag: Str, x: Int, born: Int, life: Int, last: Int) -> Text {
     + still("f{tag}", born + life, last, x - 6, 94, 100)
     + still("g{tag}", born + life, last, x - 6, 106, 100)
 }
+
+// Three mothers divide in frame 10, and a daughter of each lives for 10, 20 and 25 frames.
+pub const three_families = still("c1", 0, 9, 40, 100, 200)
+  + offspring("1", 40, 10, 10, 39)
+  + still("c2", 0, 9, 100, 100, 200)
+  + offspring("2", 100, 10, 20, 39)
+  + still("c3", 0, 9, 160, 100, 200)
+  + offspring("3", 160, 10, 25, 39)

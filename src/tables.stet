@@ -3,6 +3,7 @@ import csv
 import ./analysis { Analysis }
 import ./clock { division_time, times_are_read_off_the_clock }
 import ./fragments { Fragment }
+import ./generations { are_doubts_of }
 import ./lineage { CellId }
 import ./report { are_times_of, decimal, number, spells }
 
@@ -50,13 +51,16 @@ pub fn times(analysis: Analysis) -> Text {
 fn time_row(analysis: Analysis, id: CellId) -> List<Text>? {
   claim (result is not none) == (analysis.timings[id] is :timed(_))
   claim if result is some(row) {
-    row is [cell, born, divided, time, at_least, at_most, fit, _]
+    row is [cell, born, divided, time, at_least, at_most, fit, see]
       and cell == number(id)
       and analysis.cells()[id].mother is some(mother)
       and spells(born, division_time(analysis.cells(), mother))
       and spells(divided, division_time(analysis.cells(), id))
       and are_times_of(analysis, id, time, at_least, at_most)
       and (fit == "yes") == every doubt in analysis.doubts { not doubt.cells.has(id) }
+      and analysis.timings[id] is :timed(generation)
+      and are_doubts_of(generation.doubts, analysis.doubts, id)
+      and see == numbers(generation.doubts)
   }
 
   :timed(generation) = analysis.timings[id] else return none

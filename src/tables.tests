@@ -1,3 +1,4 @@
+import ./motion
 import ./scenes { analysis_of, aunt, granddaughters, grandmother, middle, still }
 
 // Cell 2 is found again a long way off, and then goes back to its place.
@@ -36,6 +37,18 @@ test "each sighting has its cell, a clump has none, and a name can't run as a fo
     "2","0","0","'=b","56","50","100"
     2,2,20,d,56.5,50,100
     ,1,10,c,50,50,200
+
+    """
+}
+
+test "each time refers to the doubt about its own cell" {
+  clock = List.filled_by(40, frame => if frame < 15 { frame } else { frame + 500 })
+  stopped = scenes.film_on_clock([scenes.three_families], clock)
+  expect times(analysis.analyze(stopped, motion.Limits { max_step: 6.0 })) == """
+    cell,born,divided,time,at_least,at_most,fit,doubts
+    4,10,520,510,509,511,no,1
+    6,10,530,520,519,521,no,2
+    8,10,535,525,524,526,no,3
 
     """
 }
