@@ -44,6 +44,67 @@ test "a time is shown with its bounds and its verdict" {
     """
 }
 
+test "three fit times are reported with their median" {
+  expect text(scenes.counted_analysis([scenes.three_families])) == """
+    15 tracks in frames 0-39: 15 cells, 6 divisions.
+    A cell may move 6.0 in one frame (--max-step).
+
+    Family trees
+    cell 1: frames 0-9, track c1, there at the start, divided
+    ├─ cell 4: frames 10-19, track d1, born, divided
+    │  ├─ cell 10: frames 20-39, track f1, born, there at the end
+    │  └─ cell 11: frames 20-39, track g1, born, there at the end
+    └─ cell 5: frames 10-39, track e1, born, there at the end
+    cell 2: frames 0-9, track c2, there at the start, divided
+    ├─ cell 6: frames 10-29, track d2, born, divided
+    │  ├─ cell 12: frames 30-39, track f2, born, there at the end
+    │  └─ cell 13: frames 30-39, track g2, born, there at the end
+    └─ cell 7: frames 10-39, track e2, born, there at the end
+    cell 3: frames 0-9, track c3, there at the start, divided
+    ├─ cell 8: frames 10-34, track d3, born, divided
+    │  ├─ cell 14: frames 35-39, track f3, born, there at the end
+    │  └─ cell 15: frames 35-39, track g3, born, there at the end
+    └─ cell 9: frames 10-39, track e3, born, there at the end
+
+    Generation times
+    cell  time  at least  at most  fit for a figure
+       4    10         9       11  yes
+       6    20        19       21  yes
+       8    25        24       26  yes
+    Fit for a figure: 3 of 3, with a median of 20.
+    No time for 3 cells: birth not seen.
+    No time for 9 cells: no division seen.
+
+    Doubtful joins: none
+
+    """
+}
+
+type Life = Int where 10 <= it <= 40
+data Family { life: Life, is_fit: Bool }
+type Families = List<Family> where 1 <= it.size <= 5
+
+// A time is made unfit by a mother that divides too soon after the film starts.
+test "the median is the middle of the fit times, or halfway between two" (families: Families) {
+  var rows = List<Text>()
+  for at, family in families {
+    (x, born) = (20 + 40 * at, if family.is_fit { 10 } else { 5 })
+    rows.push(still("c{at}", 0, born - 1, x, 100, 200))
+    rows.push(scenes.offspring("{at}", x, born, family.life, 55))
+  }
+
+  fit = families.filter(family => family.is_fit).map(family => family.life).sorted()
+  median: Text = if fit.is_empty() {
+    ""
+  } else {
+    ", with a median of {F64(fit[(fit.size - 1) / 2] + fit[fit.size / 2]) / 2.0}"
+  }
+
+  expect generation_times(scenes.counted_analysis(rows))
+    .lines()
+    .has("Fit for a figure: {fit.size} of {families.size}{median}.")
+}
+
 expect decimal(0.3 - 0.1) == "0.2"
 
 test "a time is printed to within a millionth" (whole: i32, billionths: u32) {
