@@ -1,35 +1,30 @@
 # Notes
 
 ## Open questions
-- **Is a division "observed" if the cells were out of sight when it happened?** Taken as no. The
-  mother has to be seen in one frame and both daughters in the next. A division across a gap is in
-  the tree, but gives no generation time, unless `--max-division-gap` allows it.
-- **Is a "fragment" all that has one track number?** Taken as yes, for the rule about the same
-  frame. Two numbers that are ever seen together are never one cell, even where the tracker seems to
-  have swapped them.
-- **How is a death told from a loss?** Position and size can't say for sure. A cell that shrank
-  before it vanished is said to have died, and one that didn't is said to be lost. A dead cell that
-  stays in sight is "there at the end".
-- **Have sisters divided while they still touch?** Taken as no, so a division is dated by the first
-  frame that shows two blobs. If they stick together for longer, the times and their bounds are off.
-- **Is it worth fewer fit times to doubt a division that was hardly seen?** Taken as yes, as a
-  tracker may split one cell in two for a frame. It costs up to a fifth of them in the tests'
-  cultures, and would cost more where sisters often touch again at once.
-- **Does the tracker report cells that touch the edge?** Taken as yes. If it drops them, a slow cell
-  that leaves is said to be lost, and its joins near the edge aren't doubted.
-- **Is a lost clump that comes back clearly smaller still a clump?** It may be one of its cells. So
-  if it splits, that's shown as a doubtful division, from which no fit time can follow.
+- **Can a stop hide among frames with no rows?** Taken as yes. Four such frames in a row make five
+  equal intervals, which are a steady stretch however long they took. So with a `--max-gap` of 4 or
+  more, a cell can be followed across a stop there with no doubt.
+- **Are two neighbors "lost" if they seem to have died or left?** Taken as yes, since that only adds
+  doubts. For the same reason they count however unequal they are, and if never seen together.
+- **Does suspicion pass on?** Taken as no. Only the first new cell in the place of two lost
+  neighbors is suspected, and only what would be taken for a clump that left. If that's lost in turn
+  for more than `--max-gap`, and is back as another new cell, that one's division can be sure.
 
 ## Rules that must always hold
 1. A cell has at most one mother, and a division has exactly two daughters.
 2. Tracks that are visible in the same frame are never joined as one cell.
 3. I get a generation time only if both the birth and the division were observed.
 4. A time that rests on a doubtful join is never called fit for a figure.
-5. Two cells that are seen to touch and then part are not a division.
+5. Two cells that are seen to touch and then part are not a division. If their clump has left the
+   picture (see below) and is back under a new number, it can be a doubtful one.
 6. None of my sightings is dropped or counted twice.
 7. An unfit time sends me to exactly the doubts that name its cell, once each and in order.
 
 ## Other rules
+- A division across a gap is in the tree, but isn't "observed", and so gives no generation time,
+  unless `--max-division-gap` allows it.
+- In rule 2, a track is all that has one number. Two numbers that are ever seen together are never
+  one cell, even where the tracker seems to have swapped them.
 - A track is cut wherever it skips a frame, leaps, changes size sharply, or moves toward a
   neighbor that has just vanished. It's joined up again unless a division or a touch explains that
   better. So a daughter may carry her mother's number.
@@ -47,8 +42,11 @@
   their mother. If one is over twice the other it's doubtful, and over three times it isn't a
   division. So budding isn't recognized. Two cells are only taken to touch, or to part, if they're
   seen together as closely and neither is over three times the other.
+- Sisters haven't divided while they still touch. A division is dated by the first frame that shows
+  two blobs.
 - A division is also doubtful if the mother or a daughter was seen fewer than three times around it,
   even at the film's start or end, or if one of the daughters' first three frames shows neither.
+  That costs fit times, but a tracker may split one cell in two for a frame.
 - It's doubtful too if the film paused over it, or if the mother may be a clump. She may be if she
   swelled suddenly, came out of a clump unrecognized, is far larger than the other mothers (given
   five or more), or is last seen within eight frames of leaving a pair, of turning up or of the
@@ -73,8 +71,9 @@
   blob. It's then doubtful if two things come out of the blob, and otherwise it isn't made.
 - A clump that's lost is remembered, however long the gap. What turns up under its number, or where
   it was (within two steps and a usual cell's width), is still a clump, and new cells come out of
-  it. If that's clearly smaller than the clump, it's a cell that came out of one, and the clump
-  stays missing until two such are in sight at once. Only the last eight are kept for each place.
+  it. If that's clearly smaller than the clump, it's a cell that came out of one, whose division is
+  doubtful, and the clump stays missing until two such are in sight at once. Only the last eight are
+  kept for each place.
 - A clump has left once it's last seen at the edge and is missing from more than eight frames, and
   more than `--max-gap`. What would be taken for it or part of it by place alone is then a new cell,
   which entered or appeared, and whose division is doubtful. The clump is still known by its number,
@@ -83,11 +82,12 @@
   enough for that are lost within `--max-gap` of each other, the first new cell that turns up in
   their place and is clearly larger than each is suspected, however much later. Its division is
   doubtful, and the trees don't change. Their place is their center of mass, with a lost clump's
-  range. If several are first in the same frame, all are suspected.
-- Two cells that touch from their first sighting look like one, and their parting like a division,
-  unless one of the signs of a clump above gives them away.
+  range, and no pair is forgotten. If several are first in the same frame, all are suspected.
 - A cell that vanishes at the edge left the picture. Elsewhere it died if it had lost over 30% of
-  its area in its last ten sightings, and otherwise it's lost.
+  its area in its last ten sightings, and otherwise it's lost. A dead cell that stays in sight is
+  "there at the end".
+- The tracker is taken to report cells that touch the edge. If it drops them, a slow cell that
+  leaves is said to be lost, and its joins near the edge aren't doubted.
 - These are refused, with their line: a used column that's there twice, a track that's in one frame
   twice, times that don't rise with the frames, a cell wholly outside the picture, and a number
   beyond 1e15.

@@ -80,6 +80,13 @@ at any moment between two frames.
 Long generations are likelier to be cut off by the end of the film or broken by a lost sighting, so
 the fit times lean short. The program doesn't correct for that.
 
+## Limits
+- Sisters that stick together are dated by their parting, so their times and bounds are off.
+- A pair that touches from its first sighting for over eight frames can pass for a mother.
+- Budding isn't recognized. One daughter may be at most three times the size of the other.
+- `--max-step` is per frame at any rate of filming. A film may change its rate, but if cells move
+  further between the slower frames, set it for those.
+
 ## How sure it is
 **Proved** for any input, from the rows as they were read. These are about the families that the
 program chose, and don't say that it chose rightly.
@@ -92,7 +99,8 @@ program chose, and don't say that it chose rightly.
   of a daughter. It's above 0 and between its bounds. The true time is between them too, if the
   family is right and each cell divided between its last sighting and a daughter's first.
 - In the rows of the report and of the `times` table, the time and its bounds are those numbers,
-  and the verdict is yes exactly when no listed doubt names the cell.
+  and the verdict is yes exactly when no listed doubt names the cell. Otherwise the row refers to
+  just the doubts that do, once each and in order. Printing their numbers is only tested.
 - A doubt names exactly the cells on either side of its join, alone or in a touching pair. So no fit
   time rests on a listed doubt.
 - Nor does one rest on a join, touch, parting or division that was measured as having a close rival
@@ -108,12 +116,14 @@ is out of sight before her daughters are seen.
 - Choosing the joins and divisions, measuring how well they fit, and finding their rivals. The
   search for a rival isn't exhaustive.
 - Noticing that two cells touch, recognizing a clump that was lost, and telling who is who when they
-  part. Generated touches vary the sizes, the overlap, the numbering and the gaps. NOTES.md has the
-  touches that can still pass for a division.
+  part. Generated touches vary the sizes, the overlap, the numbering and the gaps. The limits above and
+  NOTES.md have the touches that can still pass for a division.
 - The other reasons for doubt: the edge, uneven or fleeting daughters, a pause, and a mother that
-  may be a clump.
-- Rounding, the median, which doubts a time refers you to, and all other printing. Generated films
-  check on the printed tables that the rules above hold, and that every sighting comes out once.
+  may be a clump. Pauses on generated clocks, and the cells that may be two lost neighbors, are
+  compared with slow models.
+- Telling a cell that enters from a clump that left there.
+- Rounding, the median, and all other printing. Generated films check the printed median, that the
+  rules above hold in the printed tables, and that every sighting comes out once.
 
 The joins are guesses, so a fit time can still be wrong. In the tests' simulated cultures, which have
 missed sightings, touching, death and numbers that are handed on, this is how the fit times compare
@@ -122,12 +132,12 @@ raise no doubt. It hasn't been tried on real films.
 
 | Culture | Generations that got a fit time | Fit times that are right to the frame |
 |-|-|-|
-| Sparse | 49% | 99.8% |
-| Cells that keep their course | 41% | 100% |
-| Quick cells | 26% | 100% |
-| A noisy tracker | 22% | 100% |
-| Cells that overlap | 18% | 99.5% |
-| Crowded | 16% | 99.4% |
+| Sparse | 47% | 99.8% |
+| Cells that keep their course | 40% | 100% |
+| Quick cells | 25% | 100% |
+| A noisy tracker | 21% | 100% |
+| Cells that overlap | 18% | 99.4% |
+| Crowded | 15% | 100% |
 
 In the cruder dish of test/dish.sh, where cells pass through one another, 88% of fit times are the
 true 30 frames.
