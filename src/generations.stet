@@ -120,15 +120,10 @@ fn doubts_by_cell(doubts: [Doubt], cell_count: Size) -> List<List<Size>> {
 
   var by_cell = List.filled(cell_count, List<Size>())
   for index, doubt in doubts {
-    invariant every id, found in by_cell { are_doubts_of(found, doubts[..index], id) }
-
     for at, cell in doubt.cells {
       invariant every id, found in by_cell {
-        are_doubts_of(
-          found,
-          doubts[..if doubt.cells[..at].has(id) { index + 1 } else { index }],
-          id,
-        )
+        done = if doubt.cells[..at].has(id) { index + 1 } else { index }
+        are_doubts_of(found, doubts[..done], id)
       }
 
       if by_cell[cell].last() != index { by_cell[cell].push(index) }
