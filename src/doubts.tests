@@ -151,7 +151,7 @@ test "a mother that's last seen within the film's first eight frames gives no fi
     """
 }
 
-test "a founder's division is sure exactly if she was watched for over eight frames, from any start" {
+test "a founder's division is sure exactly if she was watched for over eight frames" {
   (film_start, wait, watched) = (each(0, 1, 1000), each(0, 1, 20), each(3..=12))
   (first, born) = (film_start + wait, film_start + wait + watched)
   rows = [

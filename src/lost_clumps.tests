@@ -86,7 +86,7 @@ fn pair_lost_at(tag: Str, start: Int, x: Int, y: Int) -> Text {
 }
 
 // The clump's radius is just under 8. What's back with an area of 150 is clearly smaller.
-test "what's in a clump's place is a new cell exactly if that left long ago, and has another number" {
+test "a blob in a clump's place is a new cell exactly if that has left, and its number is new" {
   (depth, missing, max_gap) = (each(4, 7, 8, 30), each(4, 8, 9, 12, 13, 500), each(0, 3, 12))
   (track, x, area) = (each("p", "c"), depth + each(0, 8), each(200, 150))
   has_left = depth < 8 and missing > 8 and missing > max_gap
