@@ -1,14 +1,13 @@
 # Notes
 
 ## Open questions
-- **Can a stop hide among frames with no rows?** Taken as yes. Four such frames in a row make five
-  equal intervals, which are a steady stretch however long they took. So with a `--max-gap` of 4 or
-  more, a cell can be followed across a stop there with no doubt.
-- **Are two neighbors "lost" if they seem to have died or left?** Taken as yes, since that only adds
-  doubts. For the same reason they count however unequal they are, and if never seen together.
-- **Does suspicion pass on?** Taken as no. Only the first new cell in the place of two lost
-  neighbors is suspected, and only what would be taken for a clump that left. If that's lost in turn
-  for more than `--max-gap`, and is back as another new cell, that one's division can be sure.
+- **Does a `yes` to a join that swelled also clear the cell's later division?** Taken as no. It says
+  that this is the same cell, and not that it's alone, so that division needs its own verdict.
+- **What if a `yes` puts two tracks that are seen together in one cell, by way of a guessed join?**
+  Taken as today's rule, that the later link gives way. If that's the `yes`, it's refused. If it's
+  the guess, a new cell begins there.
+- **Does a join that rule 2 ruled out come back once the link in its way is undone?** Taken as no,
+  since nothing is guessed anew. A `yes` makes it.
 
 ## Rules that must always hold
 1. A cell has at most one mother, and a division has exactly two daughters.
@@ -16,9 +15,12 @@
 3. I get a generation time only if both the birth and the division were observed.
 4. A time that rests on a doubtful join is never called fit for a figure.
 5. Two cells that are seen to touch and then part are not a division. If their clump has left the
-   picture (see below) and is back under a new number, it can be a doubtful one.
+   picture (see below) and is back under a new number, it can be a doubtful one. So it can if I
+   undo their touch.
 6. None of my sightings is dropped or counted twice.
 7. An unfit time sends me to exactly the doubts that name its cell, once each and in order.
+8. Every verdict is honored in every output, or refused with its line.
+9. Answering `yes` to a whole checklist is accepted and changes no tree.
 
 ## Other rules
 - A division across a gap is in the tree, but isn't "observed", and so gives no generation time,
@@ -83,6 +85,10 @@
   their place and is clearly larger than each is suspected, however much later. Its division is
   doubtful, and the trees don't change. Their place is their center of mass, with a lost clump's
   range, and no pair is forgotten. If several are first in the same frame, all are suspected.
+- Those two count as lost even if they seem to have died or left, however unequal they are, and if
+  they were never seen together.
+- Suspicion doesn't pass on. If a suspect, or what would be taken for a clump that left, is lost for
+  more than `--max-gap` and is back as another new cell, that one's division can be sure.
 - A cell that vanishes at the edge left the picture. Elsewhere it died if it had lost over 30% of
   its area in its last ten sightings, and otherwise it's lost. A dead cell that stays in sight is
   "there at the end".
@@ -94,3 +100,20 @@
 - Times are printed to six decimal places. The report gives lengths to a tenth of a usual cell's
   radius or finer, and the tables give them in full.
 - In a CSV table, a track name that a spreadsheet would run as a formula gets a ' in front.
+- A row of verdicts that has the frames and tracks of a link that was made names that link, even if
+  one of its two tracks has a nearer sighting. Otherwise each of the two is looked for strictly
+  after the lone track's frame, or strictly before it in a touch.
+- Verdicts may have that ' in front of a name, a kind in any letter case, and a + without spaces. A
+  name may have a + in it. If two tracks can then be read in two ways, and neither is a link that
+  was made, the row is refused.
+- `was` is only read on a `yes` to a parting. The checklist leaves it empty if rule 2 kept either
+  cell from coming out.
+- A `no` goes by the kind that the link has once all earlier links are corrected. A clump of three or
+  more that comes apart is a parting, and a `yes` to that is refused only if it has a `was`.
+- Verdicts contradict each other if they say `yes` and `no` to one link of one kind, if they say
+  `yes` to different links or kinds from one sighting or to one, or if their `was` differs. Both
+  lines are named.
+- A `yes` to a join of two tracks that are ever seen together is refused even if they're clumps. Of
+  several that can't be honored, the earliest in the film is named.
+- What turns up after a clump's link is undone is treated like anything else near a lost clump.
+- The report's count of verdicts includes repeats, and a `no` to a link that wasn't there.
