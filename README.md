@@ -70,6 +70,7 @@ lost.
 | `cells` | cell, with its mother, daughters, origin, fate, and why it has no generation time |
 | `times` | generation time, with its bounds, and `fit` as yes or no |
 | `doubts` | doubtful join, with the frames and the place to look at |
+| `checklist` | doubtful join that bears on a generation time, unless it's only doubted for a pause |
 | `sightings` | sighting, with its cell, which is empty while cells touch |
 
 A time is **reported** if both the cell's birth and its division were observed: the mother is seen in

@@ -100,6 +100,14 @@ pub fn Census.add_clump(edit self, fragment: Size, content: Content) {
   @contents[fragment] = content
 }
 
+// The track under which this fragment's cell was last seen alone before it, if it was.
+pub fn Census.track_before(self, fragment: Size) -> Text? {
+  some(:single(id)) = @contents[fragment] else return none
+  own = @lineage.cells[id].fragments
+  at = own.partition_point(earlier => earlier.first().frame < @fragments[fragment].first().frame)
+  own.get(at - 1)?.track.name
+}
+
 // The fragments that show several cells, and so belong to none.
 pub fn Census.clumps(self) -> List<Fragment> {
   claim are_all_apart(result)

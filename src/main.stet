@@ -9,7 +9,7 @@ import ./picture { Length, Picture }
 import ./report
 import ./tables
 
-type Output = report | cells | times | doubts | sightings
+type Output = report | cells | times | doubts | checklist | sightings
 
 // Stitches broken cell tracks into family trees. FILE is a CSV with the columns frame, track, x, y
 // and area, and perhaps time. With no FILE, it reads standard input.
@@ -34,6 +34,7 @@ fn render(found: Analysis, output: Output) -> Text {
     :cells => tables.cells(found)
     :times => tables.times(found)
     :doubts => tables.doubts(found)
+    :checklist => tables.checklist(found)
     :sightings => tables.sightings(found)
   }
 }

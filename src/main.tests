@@ -44,6 +44,7 @@ test "each table can be printed" with scenarios {
     ("cells", "cell,mother,"),
     ("times", "cell,born,"),
     ("doubts", "doubt,kind,"),
+    ("checklist", "doubt,kind,"),
     ("sightings", "cell,frame,"),
   )
   with_tool(() => {

@@ -72,3 +72,26 @@ pub const three_families = still("c1", 0, 9, 40, 100, 200)
   + offspring("2", 100, 10, 20, 39)
   + still("c3", 0, 9, 160, 100, 200)
   + offspring("3", 160, 10, 25, 39)
+
+// The rows for something that stays at x, y, and adds `growth` to its area in each frame.
+pub fn growing(track: Str, first: Int, last: Int, x: Int, y: Int, area: Int, growth: Int) -> Text {
+  var rows = ""
+  for frame in first..=last {
+    rows.add("{frame},{track},{x},{y},{area + growth * (frame - first)}\n")
+  }
+
+  rows
+}
+
+// Sisters d and e touch as p, and come out as q and r, where it's unclear who is who. Then q
+// divides. Far from them, z jumps and goes on as y.
+pub const touching_sisters = still("z", 0, 2, 30, 30, 100)
+  + still("y", 3, 32, 35, 30, 100)
+  + still("m", 0, 5, 100, 100, 200)
+  + still("d", 6, 10, 94, 100, 100)
+  + still("e", 6, 10, 106, 100, 100)
+  + still("p", 11, 13, 100, 100, 200)
+  + growing("q", 14, 23, 101, 94, 100, 10)
+  + still("r", 14, 32, 99, 106, 100)
+  + still("f", 24, 32, 95, 92, 100)
+  + still("g", 24, 32, 107, 92, 100)

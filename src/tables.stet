@@ -2,6 +2,7 @@
 import csv
 import ./analysis { Analysis }
 import ./clock { division_time, times_are_read_off_the_clock }
+import ./doubts { Doubt }
 import ./fragments { Fragment }
 import ./generations { are_doubts_of }
 import ./lineage { CellId }
@@ -77,27 +78,49 @@ fn time_row(analysis: Analysis, id: CellId) -> List<Text>? {
   ]
 }
 
+const doubt_columns: List<Text> = [
+  "doubt", "kind", "from_frame", "to_frame", "x", "y", "from_tracks", "to_tracks", "cells",
+  "reasons",
+]
+
 pub fn doubts(analysis: Analysis) -> Text {
-  var writer = table_with([
-    "doubt", "kind", "from_frame", "to_frame", "x", "y", "from_tracks", "to_tracks", "cells",
-    "reasons",
-  ])
+  var writer = table_with(doubt_columns)
+  for index, doubt in analysis.doubts { writer.write_row(doubt_row(index, doubt)) }
+  writer.take_text()
+}
+
+fn doubt_row(index: Size, doubt: Doubt) -> List<Text> {
+  [
+    number(index),
+    doubt.kind.text,
+    "{doubt.before.frame}",
+    "{doubt.after.frame}",
+    "{doubt.after.blob.x}",
+    "{doubt.after.blob.y}",
+    doubt.from.join(" + "),
+    doubt.to.join(" + "),
+    numbers(doubt.cells),
+    doubt.reasons.map(reason => reason.text).join("; "),
+  ]
+}
+
+// The doubts that bear on a time, and that a look at the film could settle.
+pub fn checklist(analysis: Analysis) -> Text {
+  var writer = table_with(doubt_columns + ["was", "verdict"])
   for index, doubt in analysis.doubts {
-    writer.write_row([
-      number(index),
-      doubt.kind.text,
-      "{doubt.before.frame}",
-      "{doubt.after.frame}",
-      "{doubt.after.blob.x}",
-      "{doubt.after.blob.y}",
-      doubt.from.join(" + "),
-      doubt.to.join(" + "),
-      numbers(doubt.cells),
-      doubt.reasons.map(reason => reason.text).join("; "),
-    ])
+    if doubt.cells.any(id => analysis.timings[id] is :timed(_)) and doubt.reasons != [:pause] {
+      writer.write_row(doubt_row(index, doubt) + [who_was_who(analysis, doubt) else "", ""])
+    }
   }
 
   writer.take_text()
+}
+
+// The tracks under which the two cells of a parting went into their touch. A division has none.
+fn who_was_who(analysis: Analysis, doubt: Doubt) -> Text? {
+  :split(_, a, b) = doubt.shape else return none
+  census = analysis.stitched.census
+  "{try census.track_before(a)} + {try census.track_before(b)}"
 }
 
 // Every sighting, cell by cell, and then those of clumps, which have no cell.

@@ -52,3 +52,30 @@ test "each time refers to the doubt about its own cell" {
 
     """
 }
+
+test "the checklist has the doubts that bear on a time, under their own numbers" {
+  expect checklist(scenes.counted_analysis([scenes.touching_sisters])) == """
+    doubt,kind,from_frame,to_frame,x,y,from_tracks,to_tracks,cells,reasons,was,verdict
+    "2","division","5","6","94","100","m","d + e","1 3 4","the mother may be several cells","",""
+    "3","parting","13","14","101","94","p","q + r","3 4","the two cells may be mixed up","e + d",""
+
+    """
+}
+
+test "the checklist doesn't say who was who if a cell couldn't be followed out" {
+  seen_with_r = still("d", 30, 30, 170, 170, 100)
+  rows = checklist(scenes.counted_analysis([scenes.touching_sisters, seen_with_r])).lines()
+  expect rows.size == 3 and rows[2].contains("parting") and rows[2].ends_with(`mixed up","",""`)
+}
+
+test "the checklist leaves out a doubt that's only about a pause" {
+  clock = List.filled_by(41, frame => if frame < 15 { frame } else { frame + 500 })
+  life = middle("b", 10, 29)
+  paused = scenes.film_on_clock([grandmother, life, aunt, granddaughters], clock)
+  found = analysis.analyze(paused, motion.Limits {})
+  expect times(found).ends_with("no,1\n") and checklist(found).lines().size == 1
+
+  moved = middle("b", 10, 14) + still("f", 15, 15, 43, 55, 100) + middle("f", 16, 29)
+  both = scenes.film_on_clock([grandmother, moved, aunt, granddaughters], clock)
+  expect checklist(analysis.analyze(both, motion.Limits {})).contains("a long way; the film paused")
+}
