@@ -1,6 +1,6 @@
 // Reads the tracker's sightings, and gathers them into tracks.
-import csv
 import ./picture { Blob, Length, Picture, largest_number }
+import ./sheet { BadInput, Sheet, bad_line }
 import ./statistics { quantile }
 import ./stretches { Span, counted_time, slow_and_steady }
 
@@ -79,18 +79,12 @@ pub spec fn share_a_clock(a: Track, b: Track) -> Bool {
   }
 }
 
-pub data BadInput { message: Text }
-
-fn bad_line(line: Int, message: Str) -> BadInput { BadInput { message: "line {line}: {message}" } }
-
 data Row { line: Int, track: Text, sighting: Sighting }
 
 // The rows may come in any order. If there's no time column, frames are `interval` apart.
 pub fn parse(text: Str, picture: Picture, interval: Length) -> Film {
-  rows = parse_rows(text, picture, interval) catch csv.ParseError(e) {
-    fail bad_line(e.line, "{e.kind.message()}")
-  }
-
+  var sheet = Sheet.new(text, used_columns), rows = List<Row>()
+  while sheet.next() { rows.push(parse_row(sheet, picture, interval)) }
   film_from(rows, picture)
 }
 
@@ -166,65 +160,38 @@ fn Film.takes_longer_than(self, earlier: Sighting, later: Sighting, usual_interv
 
 const used_columns: List<Text> = ["frame", "track", "x", "y", "area", "time"]
 
-// A line of the file. csv's own named reader won't do, as it refuses any name that's repeated.
-data Record { line: Int, names: [Text], values: [Text] }
-
-fn Record.get(self, column: Str) -> Str? { @values[try @names.find_where(name => name == column)] }
-
-fn parse_rows(text: Str, picture: Picture, interval: Length) -> List<Row> {
-  var reader = csv.reader(text, csv.guess_separator(text))
-  if not reader.next() { return [] }
-  names = reader.row.map(name => name.trim().lower_ascii())
-  if used_columns.any(column => names.count(name => name == column) > 1) {
-    fail csv.ParseError { line: reader.line, kind: :duplicate_column }
-  }
-
-  var rows = List<Row>()
-  while reader.next() {
-    if reader.row.size != names.size {
-      fail csv.ParseError { line: reader.line, kind: :wrong_cell_count }
-    }
-
-    rows.push(parse_row(Record { line: reader.line, names, values: reader.row }, picture, interval))
-  }
-
-  rows
-}
-
-fn parse_row(record: Record, picture: Picture, interval: Length) -> Row {
-  line = record.line
-  frame = as_frame(number(record, "frame"))
+fn parse_row(sheet: Sheet, picture: Picture, interval: Length) -> Row {
+  line = sheet.line()
+  frame = as_frame(number(sheet, "frame"))
     else fail bad_line(line, "frame has to be a whole number, from 0 up")
-  track = field(record, "track")
+  track = field(sheet, "track")
   if track.is_empty() { fail bad_line(line, "track is empty") }
   if track.char_list().any(char => char.is_unsafe_to_print()) {
     fail bad_line(line, "track has a control character in it")
   }
 
-  blob = Blob { x: number(record, "x"), y: number(record, "y"), area: number(record, "area") }
+  blob = Blob { x: number(sheet, "x"), y: number(sheet, "y"), area: number(sheet, "area") }
   if blob.area <= 0.0 { fail bad_line(line, "area has to be above 0") }
   if not picture.shows(blob) {
     fail bad_line(line, "{blob.x}, {blob.y} is outside the picture, so check --width and --height")
   }
 
-  time = if record.get("time") is none { F64(frame) * interval } else { number(record, "time") }
+  time = if sheet.get("time") is none { F64(frame) * interval } else { number(sheet, "time") }
   Row { line, track, sighting: Sighting { frame, time, blob } }
 }
 
-fn field(record: Record, column: Str) -> Text {
-  value = record.get(column) else fail BadInput {
+fn field(sheet: Sheet, column: Str) -> Text {
+  sheet.get(column) else fail BadInput {
     message: "there's no column called {column}, and frame, track, x, y and area are all needed",
   }
-
-  value.trim()
 }
 
-fn number(record: Record, column: Str) -> F64 {
-  if field(record, column).to_float() is some(value) and value.abs() <= largest_number {
+fn number(sheet: Sheet, column: Str) -> F64 {
+  if field(sheet, column).to_float() is some(value) and value.abs() <= largest_number {
     return value
   }
 
-  fail bad_line(record.line, "{column} has to be a number, from -1e15 to 1e15")
+  fail bad_line(sheet.line(), "{column} has to be a number, from -1e15 to 1e15")
 }
 
 // Some trackers write frame 12 as 12.0.
