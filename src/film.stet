@@ -195,7 +195,7 @@ fn number(sheet: Sheet, column: Str) -> F64 {
 }
 
 // Some trackers write frame 12 as 12.0.
-fn as_frame(value: F64) -> Frame? {
+pub fn as_frame(value: F64) -> Frame? {
   if value != value.floor() { return none }
   Frame.of(try value.to_int())
 }

@@ -30,6 +30,8 @@ pub fn Sheet.next(edit self) -> Bool {
 
 pub fn Sheet.line(self) -> Int { @reader.line }
 
+pub fn Sheet.has(self, column: Str) -> Bool { @names.any(name => name == column) }
+
 // This row's value in the column, if there's such a column.
 pub fn Sheet.get(self, column: Str) -> Str? {
   @reader.row[try @names.find_where(name => name == column)].trim()
