@@ -31,9 +31,13 @@ pub fn Track.is_seen_with(self, other: Track) -> Bool {
 
 // Whether the two share one of the frames from `first` to `last`.
 pub fn Track.is_seen_with_in(self, other: Track, first: Int, last: Int) -> Bool {
+  @sightings_in(first, last).any(sighting => other.is_seen_in(sighting.frame))
+}
+
+pub fn Track.sightings_in(self, first: Int, last: Int) -> [Sighting] {
   start = @sightings.partition_point(sighting => sighting.frame < first)
   end = @sightings.partition_point(sighting => sighting.frame <= last)
-  @sightings[start..end].any(sighting => other.is_seen_in(sighting.frame))
+  @sightings[start..end]
 }
 
 pub fn Track.last_frame(self) -> Frame { @sightings[@sightings.size - 1].frame }

@@ -3,6 +3,7 @@ import ./analysis { Analysis }
 import ./film { Film }
 import ./motion { Limits }
 import ./picture { Picture }
+import ./verdicts { Verdict }
 
 // The rows for something that stays at x, y from the first frame to the last.
 pub fn still(track: Str, first: Int, last: Int, x: Int, y: Int, area: Int) -> Text {
@@ -95,3 +96,10 @@ pub const touching_sisters = still("z", 0, 2, 30, 30, 100)
   + still("r", 14, 32, 99, 106, 100)
   + still("f", 24, 32, 95, 92, 100)
   + still("g", 24, 32, 107, 92, 100)
+
+pub const verdict_header = "kind,from_frame,to_frame,from_tracks,to_tracks,was,verdict\n"
+
+// The first of these is on line 2 of seen.csv.
+pub fn verdicts_of(lines: [Text]) -> List<Verdict> {
+  verdicts.parse("seen.csv", verdict_header + lines.join("\n"))
+}

@@ -1,0 +1,141 @@
+// Finds the sightings that each verdict is about.
+import ./film { Film, Frame, Sighting, Track }
+import ./fragments { Fragment }
+import ./links { Link, Shape }
+import ./verdicts { Verdict }
+
+// A sighting is known by its track and its frame.
+pub data Spot { track: Text, frame: Frame }
+
+pub fn first_spot(fragment: Fragment) -> Spot {
+  Spot { track: fragment.track.name, frame: fragment.first().frame }
+}
+
+pub fn last_spot(fragment: Fragment) -> Spot {
+  Spot { track: fragment.track.name, frame: fragment.last().frame }
+}
+
+// The sightings on either side of a link. Two are in order of name, so that one link has one Ends.
+pub data Ends { sources: List<Spot>, targets: List<Spot> }
+
+fn Ends.new(sources: [Spot], targets: [Spot]) -> Ends {
+  Ends {
+    sources: sources.sorted_by(spot => spot.track[..]),
+    targets: targets.sorted_by(spot => spot.track[..]),
+  }
+}
+
+pub fn ends_of(shape: Shape, fragments: [Fragment]) -> Ends {
+  Ends.new(
+    shape.sources().map(id => last_spot(fragments[id])),
+    shape.targets().map(id => first_spot(fragments[id])),
+  )
+}
+
+// A table gives only the earliest frame and the latest.
+fn Ends.as_printed(self) -> Ends {
+  from = @sources.map(spot => spot.frame).min() else panic("no source")
+  to = @targets.map(spot => spot.frame).max() else panic("no target")
+  Ends {
+    sources: @sources.map(spot => Spot { ..spot, frame: from }),
+    targets: @targets.map(spot => Spot { ..spot, frame: to }),
+  }
+}
+
+pub data Ruling { verdict: Verdict, ends: Ends }
+
+// `made` has the links that aren't joins, by how they're printed.
+type Atlas { tracks: Map<Text, Frozen<Track>>, made: Map<Ends, Ends> }
+
+// Fails if a verdict names what wasn't seen. `links` has those that were made without verdicts.
+pub fn locate(
+  verdicts: [Verdict],
+  film: Film,
+  fragments: [Fragment],
+  links: [Link],
+) -> List<Ruling> {
+  var made = Map<Ends, Ends>()
+  for link in links {
+    if link.shape is :join(_, _) { continue }
+    ends = ends_of(link.shape, fragments)
+    made[ends.as_printed()] = ends
+  }
+
+  atlas = Atlas { tracks: Map.of(film.tracks, track => (track.name, track)), made }
+  verdicts.map(verdict => Ruling { verdict, ends: atlas.find(verdict) })
+}
+
+fn Atlas.find(self, verdict: Verdict) -> Ends {
+  var written = List<Ends>()
+  for from in @names_in(verdict, verdict.from_tracks, verdict.kind.source_count) {
+    for to in @names_in(verdict, verdict.to_tracks, verdict.kind.target_count) {
+      written.push(
+        Ends.new(
+          from.map(track => Spot { track, frame: verdict.from_frame }),
+          to.map(track => Spot { track, frame: verdict.to_frame }),
+        )
+      )
+    }
+  }
+
+  // Numbers are reused, so a link that was made may pass over a nearer sighting of its track.
+  for ends in written {
+    if @made.get(ends) is some(link) { return link }
+  }
+
+  [only] = written else fail verdict.refusal("the two tracks can be read in more than one way")
+  (from, to) = (verdict.from_frame, verdict.to_frame)
+  latest = if only.sources.size == 1 { from } else { to - 1 }
+  earliest = if only.targets.size == 1 { to } else { from + 1 }
+  Ends {
+    sources: only.sources.map(spot => {
+      seen = @sightings_in(verdict, spot.track, from, latest)
+      Spot { ..spot, frame: seen[seen.size - 1].frame }
+    }),
+    targets: only.targets.map(spot => {
+      Spot { ..spot, frame: @sightings_in(verdict, spot.track, earliest, to)[0].frame }
+    }),
+  }
+}
+
+// Fails if there are none.
+fn Atlas.sightings_in(self, verdict: Verdict, name: Str, first: Int, last: Int) -> [Sighting] {
+  track = @tracks.get(name) else panic("the name was looked up")
+  seen = track.sightings_in(first, last)
+  if seen.is_empty() {
+    frames: Text = if first == last { "frame {first}" } else { "frames {first}-{last}" }
+    fail verdict.refusal("track {name} isn't seen in {frames}")
+  }
+
+  seen
+}
+
+// Each way to read the text as that many of the film's tracks. Fails if there's none.
+fn Atlas.names_in(self, verdict: Verdict, text: Str, count: Int) -> List<List<Text>> {
+  if count == 1 and @tracks.has(text) { return [[text]] }
+  pairs = @pairs_in(text)
+  if count == 2 and not pairs.is_empty() { return pairs }
+
+  names = text.split('+').map(name => name.trim())
+  if names.size == count
+      and names.first_where(name => not name.is_empty() and not @tracks.has(name))
+        is some(unknown) {
+    fail verdict.refusal("track {unknown} isn't seen in any frame")
+  }
+
+  kind = verdict.kind
+  sources = kind.source_count.with_noun("track", "tracks")
+  fail verdict.refusal("a {kind.name} goes from {sources} of the film to {kind.target_count}")
+}
+
+// A name may have a + in it, so this tries each as the one between two different tracks.
+fn Atlas.pairs_in(self, text: Str) -> List<List<Text>> {
+  var pairs = List<List<Text>>()
+  for at, byte in text.bytes {
+    if byte != '+' { continue }
+    (one, other) = (text[..at].trim(), text[at + 1..].trim())
+    if one != other and @tracks.has(one) and @tracks.has(other) { pairs.push([one, other]) }
+  }
+
+  pairs
+}
