@@ -2,7 +2,7 @@
 import ./film { Film, Frame, Sighting, Track }
 import ./fragments { Fragment }
 import ./links { Link, Shape }
-import ./verdicts { Verdict }
+import ./verdicts { Kind, Verdict }
 
 // A sighting is known by its track and its frame.
 pub data Spot { track: Text, frame: Frame }
@@ -47,7 +47,8 @@ pub data Ruling { verdict: Verdict, ends: Ends }
 // `made` has the links that aren't joins, by how they're printed.
 type Atlas { tracks: Map<Text, Frozen<Track>>, made: Map<Ends, Ends> }
 
-// Fails if a verdict names what wasn't seen. `links` has those that were made without verdicts.
+// Fails if a verdict names what wasn't seen, or contradicts another. `links` has those that were
+// made without verdicts.
 pub fn locate(
   verdicts: [Verdict],
   film: Film,
@@ -62,7 +63,40 @@ pub fn locate(
   }
 
   atlas = Atlas { tracks: Map.of(film.tracks, track => (track.name, track)), made }
-  verdicts.map(verdict => Ruling { verdict, ends: atlas.find(verdict) })
+  rulings = verdicts.map(verdict => Ruling { verdict, ends: atlas.find(verdict) })
+  check_agreement(rulings)
+  rulings
+}
+
+// What a row has a say in. One link leaves a sighting, and one arrives at it.
+type Question = is_link(Kind, Ends) | departure(Spot) | arrival(Spot)
+
+fn Ruling.questions(self) -> List<Question> {
+  var questions: List<Question> = [:is_link(@verdict.kind, @ends)]
+  if @verdict.is_yes {
+    for spot in @ends.sources { questions.push(:departure(spot)) }
+    for spot in @ends.targets { questions.push(:arrival(spot)) }
+  }
+
+  questions
+}
+
+fn Ruling.repeats(self, other: Ruling) -> Bool {
+  @ends == other.ends
+    and @verdict.kind == other.verdict.kind
+    and @verdict.is_yes == other.verdict.is_yes
+}
+
+fn check_agreement(rulings: [Ruling]) {
+  var first_to_answer = Map<Question, Size>()
+  for at, ruling in rulings {
+    for question in ruling.questions() {
+      earlier = rulings[first_to_answer.get_or_insert(question, at)]
+      if not ruling.repeats(earlier) {
+        fail ruling.verdict.refusal("this contradicts {earlier.verdict.place()}")
+      }
+    }
+  }
 }
 
 fn Atlas.find(self, verdict: Verdict) -> Ends {

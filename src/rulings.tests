@@ -66,3 +66,29 @@ test "a row is refused if it has the wrong number of tracks, or one that isn't s
   expect located([touching_sisters], ["{link},,{each("yes", "no")}"])
     == "seen.csv: line 2: {message}"
 }
+
+test "rows that contradict each other are refused in either order, with both lines" {
+  (one, other) = each(
+    ("join,2,3,z,y,,yes", "join,2,3,z,y,,no"),
+    ("division,5,6,m,d + e,,yes", "division,5,9,m,e + d,,no"),
+    ("division,5,6,m,d + e,,yes", "parting,5,6,m,d + e,,yes"),
+    ("division,5,6,m,d + e,,yes", "join,5,6,m,d,,yes"),
+    ("join,20,21,r,r,,yes", "join,20,24,r,f,,yes"),
+    ("join,20,21,r,r,,yes", "join,2,21,z,r,,yes"),
+    ("touch,10,11,d + e,p,,yes", "join,10,14,e,q,,yes"),
+  )
+  lines = each([one, other], [other, one])
+  expect located([touching_sisters], [lines[0], lines[1]])
+    == "seen.csv: line 3: this contradicts seen.csv: line 2"
+}
+
+test "repeats are fine, and so are rows that only meet" {
+  (one, other) = each(
+    ("division,5,6,m,d + e,,yes", "division,5,9,m,e + d,,yes"),
+    ("join,2,3,z,y,,no", "join,2,3,z,y,,no"),
+    ("parting,13,14,p,q + r,,yes", "division,13,14,p,q + r,,no"),
+    ("division,5,6,m,d + e,,no", "join,5,6,m,d,,yes"),
+    ("join,2,3,z,y,,yes", "join,3,4,y,y,,yes"),
+  )
+  expect not located([touching_sisters], [one, other]).contains("line")
+}
