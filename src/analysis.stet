@@ -1,5 +1,6 @@
 // Runs each stage in turn, and says how each cell began and ended.
 import ./census { shows }
+import ./corrections
 import ./doubts { Doubt, is_shaky, review_all }
 import ./events { brings, is_division, rests_on, tell_all }
 import ./film { Film, Sighting, Track }
@@ -9,6 +10,7 @@ import ./lineage { Cell, CellId }
 import ./links
 import ./motion { Limits, Motion }
 import ./stitch { Stitched }
+import ./verdicts { Verdict }
 
 pub type Analysis {
   pub readonly film: Film,
@@ -29,12 +31,20 @@ pub type Analysis {
   claim heed_doubts(@timings, @doubts)
   claim run_between_divisions(@timings, @stitched.census.lineage.cells)
 
-pub fn analyze(take film: Film, limits: Limits) -> Analysis {
-  claim identical(result.film, old film) and identical(result.limits, limits)
+// Fails if one of the verdicts can't be honored.
+pub fn analyze(take film: Film, limits: Limits, verdicts: [Verdict] = []) -> Analysis {
+  claim if succeeds {
+    identical(result.film, old film) and identical(result.limits, limits)
+  }
 
   measured = motion.measure(film, limits)
   pieces = fragments.cut(film, measured)
-  stitched = stitch.stitch(pieces, links.find(pieces, measured), film.picture, measured)
+  guessed = links.find(pieces, measured)
+  var stitched = stitch.stitch(pieces, guessed, film.picture, measured)
+  if not verdicts.is_empty() {
+    stitched = corrections.apply(verdicts, film, measured, guessed, stitched.census)
+  }
+
   doubtful = doubts.find(film, measured, stitched)
   timings = generations.find(stitched.census.lineage, doubtful, limits.max_division_gap)
   Analysis { film, limits, motion: measured, stitched, doubts: doubtful, timings }

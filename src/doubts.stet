@@ -57,7 +57,10 @@ pub spec fn is_shaky(event: Event, fragments: [Fragment]) -> Bool {
     and fragments.get(from)?.track.name == fragments.get(to)?.track.name
   limit = if keeps_number { 1.0 } else { 0.7 }
   has_rival = event.link.margin is some(margin) and margin < 0.4
-  has_rival or misfit.place > limit or misfit.size > limit or event.kind == :unclear_parting
+  event.kind == :unclear_parting or match event.link.basis {
+    :guessed => has_rival or misfit.place > limit or misfit.size > limit
+    :confirmed => false
+  }
 }
 
 pub spec fn is_about(doubt: Doubt, event: Event) -> Bool {
@@ -114,6 +117,9 @@ fn Reviewer.review(edit self, event: Event) -> Doubt? {
   before = sources.map(fragment => fragment.last()).min_by(one => one.frame) else panic("no source")
   after = targets.map(fragment => fragment.first()).max_by(one => one.frame) else panic("no target")
   if @film.is_stopped_between(before, after, @motion.max_gap) { reasons.push_unique(:pause) }
+
+  // An eye can't see into a pause, and a yes alone doesn't say who is who.
+  if event.link.basis == :confirmed { reasons.retain(reason => reason is :pause | :swapped) }
   if reasons.is_empty() { return none }
 
   Doubt {

@@ -2,7 +2,7 @@
 //
 // A tracker often hands a number on, from a mother to one daughter or from a cell to a clump. So a
 // track is cut wherever that may have happened, and is joined up again if nothing else explains it.
-import ./film { Film, Sighting, Track }
+import ./film { Film, Frame, Sighting, Track }
 import ./motion { Motion }
 import ./vanishings { Vanishings }
 
@@ -15,6 +15,13 @@ pub fn Fragment.sightings(self) -> [Sighting] { @track.sightings[@start..@end] }
 pub fn Fragment.first(self) -> Sighting { @track.sightings[@start] }
 
 pub fn Fragment.last(self) -> Sighting { @track.sightings[@end - 1] }
+
+// A sighting is known by its track and its frame.
+pub data Spot { track: Text, frame: Frame }
+
+pub fn Fragment.first_spot(self) -> Spot { Spot { track: @track.name, frame: @first().frame } }
+
+pub fn Fragment.last_spot(self) -> Spot { Spot { track: @track.name, frame: @last().frame } }
 
 // No sighting is in both. If they have one name, they're different parts of one track.
 pub spec fn are_apart(one: Fragment, other: Fragment) -> Bool {
@@ -50,14 +57,19 @@ fn is_smooth(motion: Motion, from: Sighting, to: Sighting) -> Bool {
   to.frame == from.frame + 1 and misfit.place <= 1.0 and misfit.size <= 0.5
 }
 
-// Returns the fragments in order of their first frames.
-pub fn cut(film: Film, motion: Motion) -> List<Fragment> {
+// Returns the fragments in order of their first frames. One begins at each of `forced`.
+pub fn cut(film: Film, motion: Motion, forced: [Spot] = []) -> List<Fragment> {
   // Each of the film's sightings is in exactly one fragment, and they hold no others.
   claim every track in film.tracks { cover(result, track) }
   claim are_all_apart(result)
   claim every fragment in result { is_from(fragment, film) }
 
   vanished = vanishings.find(film)
+  var forced_frames = Map<Text, Set<Frame>>()
+  for spot in forced {
+    forced_frames.get_or_insert(spot.track, Set()).add(spot.frame)
+  }
+
   var fragments = List<Fragment>()
   for at, track in film.tracks {
     invariant every done in film.tracks[..at] { cover(fragments, done) }
@@ -65,7 +77,7 @@ pub fn cut(film: Film, motion: Motion) -> List<Fragment> {
       any done in film.tracks[..at] { identical(fragment.track, done) }
     }
 
-    fragments.append(cut_track(track, film, vanished, motion))
+    fragments.append(cut_track(track, forced_frames.get(track.name), film, vanished, motion))
   }
 
   fragments.sort_by_int(fragment => fragment.first().frame)
@@ -74,6 +86,7 @@ pub fn cut(film: Film, motion: Motion) -> List<Fragment> {
 
 fn cut_track(
   track: Frozen<Track>,
+  forced_frames: read Set<Frame>?,
   film: Film,
   vanished: Vanishings,
   motion: Motion,
@@ -92,7 +105,8 @@ fn cut_track(
     (from, to) = (track.sightings[end - 1], track.sightings[end])
     if not is_smooth(motion, from, to)
         or vanished.may_be_under(from, to, motion)
-        or film.is_stopped_between(from, to, motion.max_gap) {
+        or film.is_stopped_between(from, to, motion.max_gap)
+        or (forced_frames is some(frames) and frames.has(to.frame)) {
       pieces.push(Fragment { track, start, end })
       start = end
     }

@@ -1,5 +1,6 @@
 // Decides what became of each fragment, by weighing every way in which it could go on.
 import ./choice { Gain, Offer, are_rivals }
+import ./film { Frame }
 import ./fragments { Fragment }
 import ./motion { Misfit, Motion }
 import ./neighbors { Neighbors }
@@ -20,6 +21,15 @@ pub fn Shape.targets(self) -> List<Size> {
   match self {
     :join(_, to) | :merge(_, _, to) => [to]
     :split(_, a, b) => [a, b]
+  }
+}
+
+// The same link, with its two fragments in order.
+pub fn Shape.in_order(self) -> Shape {
+  match self {
+    :join(_, _) => self
+    :split(from, a, b) => :split(from, min(a, b), max(a, b))
+    :merge(a, b, to) => :merge(min(a, b), max(a, b), to)
   }
 }
 
@@ -59,8 +69,11 @@ const same_number_bonus = 1.0
 // A link that's allowed at all is better than loose ends, however long its gap.
 const least_score = 0.1
 
+// A link is `confirmed` if the user said yes to it.
+pub type Basis = guessed | confirmed
+
 // `margin` is how much lower the next best explanation scores, if there is one.
-pub data Link { shape: Shape, misfit: Misfit, margin: F64? }
+pub data Link { shape: Shape, misfit: Misfit, margin: F64?, basis: Basis = :guessed }
 
 // A link whose margin is under this has a rival that's nearly as good.
 pub const close_margin = 0.4
@@ -77,6 +90,27 @@ pub spec fn are_separate(links: [Link]) -> Bool {
     splits_in_two(link.shape)
       and every i, other in links { i == j or not clash(other.shape, link.shape) }
   }
+}
+
+// Links that are taken as they come, so long as their ends are free.
+pub type LinkSet { pub readonly all: List<Link>, is_source: List<Bool>, is_target: List<Bool> }
+  claim are_separate(@all)
+
+pub fn LinkSet.new(fragment_count: Size) -> LinkSet {
+  unused = List.filled(fragment_count, false)
+  LinkSet { all: [], is_source: unused, is_target: unused }
+}
+
+// Returns false, and changes nothing, if an earlier link has one of its ends.
+pub fn LinkSet.add(edit self, link: Link) -> Bool {
+  require if link.shape is :split(_, a, b) { a != b }
+
+  (sources, targets) = (link.shape.sources(), link.shape.targets())
+  if sources.any(id => @is_source[id]) or targets.any(id => @is_target[id]) { return false }
+  for id in sources { @is_source[id] = true }
+  for id in targets { @is_target[id] = true }
+  @all.push(link)
+  true
 }
 
 pub fn find(fragments: [Fragment], motion: Motion) -> List<Link> {
@@ -167,6 +201,29 @@ pub fn misfit_between(earlier: Fragment, later: Fragment, motion: Motion) -> Mis
   motion.misfit(expected, later.first().blob, gap(earlier, later) + 1)
 }
 
+// How well what comes after a link fits what went before it.
+pub fn misfit_of(shape: Shape, fragments: [Fragment], motion: Motion) -> Misfit {
+  match shape {
+    :join(from, to) => misfit_between(fragments[from], fragments[to], motion)
+    :split(from, a, b) => {
+      (whole, one, other) = (fragments[from], fragments[a].first(), fragments[b].first())
+      expected = motion.expected(whole.sightings(), min(one.frame, other.frame))
+      frames = max(one.frame, other.frame) - whole.last().frame
+      motion.misfit(expected, one.blob.combined_with(other.blob), frames)
+    }
+    :merge(a, b, to) => {
+      (one, other, whole) = (fragments[a], fragments[b], fragments[to].first())
+      parts = expected_parts(one, other, whole.frame, motion)
+      frames = whole.frame - min(one.last().frame, other.last().frame)
+      motion.misfit(parts.0.combined_with(parts.1), whole.blob, frames)
+    }
+  }
+}
+
+fn expected_parts(one: Fragment, other: Fragment, frame: Frame, motion: Motion) -> (Blob, Blob) {
+  (motion.expected(one.sightings(), frame), motion.expected(other.sightings(), frame))
+}
+
 fn join(fragments: [Fragment], from: Size, to: Size, motion: Motion) -> Candidate {
   misfit = misfit_between(fragments[from], fragments[to], motion)
   score = 2.0 - misfit.cost() - cost_of_missed_frame * F64(gap(fragments[from], fragments[to]))
@@ -203,8 +260,7 @@ fn split(fragments: [Fragment], from: Size, a: Size, b: Size, motion: Motion) ->
   frames = max(gaps.0, gaps.1) + 1
   parts = (one.first().blob, other.first().blob)
 
-  expected = motion.expected(whole.sightings(), min(one.first().frame, other.first().frame))
-  misfit = motion.misfit(expected, parts.0.combined_with(parts.1), frames)
+  misfit = misfit_of(:split(from, a, b), fragments, motion)
   if not motion.allows(misfit) or not begin_together(one, other, motion) { return none }
 
   cost = misfit.cost() + (try cost_as_parts(parts.0, parts.1, motion.reach(frames)))
@@ -216,12 +272,11 @@ fn merge(fragments: [Fragment], a: Size, b: Size, to: Size, motion: Motion) -> C
   (one, other, whole) = (fragments[a], fragments[b], fragments[to])
   gaps = (gap(one, whole), gap(other, whole))
   frames = max(gaps.0, gaps.1) + 1
-  frame = whole.first().frame
-  parts = (motion.expected(one.sightings(), frame), motion.expected(other.sightings(), frame))
 
-  misfit = motion.misfit(parts.0.combined_with(parts.1), whole.first().blob, frames)
+  misfit = misfit_of(:merge(a, b, to), fragments, motion)
   if not motion.allows(misfit) or not end_together(one, other, motion) { return none }
 
+  parts = expected_parts(one, other, whole.first().frame, motion)
   cost = misfit.cost() + (try cost_as_parts(parts.0, parts.1, motion.reach(frames)))
   score = 3.0 - cost - cost_of_missed_frame * F64(gaps.0 + gaps.1)
   Candidate { shape: :merge(a, b, to), misfit, score }
@@ -400,8 +455,7 @@ fn overlap(fragments: [Fragment], a: Size, b: Size, to: Size, motion: Motion) ->
 
   (one, other, whole) = (fragments[a], fragments[b], fragments[to].first())
   frames = max(gap(one, fragments[to]), gap(other, fragments[to])) + 1
-  parts =
-    (motion.expected(one.sightings(), whole.frame), motion.expected(other.sightings(), whole.frame))
+  parts = expected_parts(one, other, whole.frame, motion)
   both = parts.0.combined_with(parts.1)
 
   is_in_place = both.distance_to(whole.blob) <= motion.reach(frames) + whole.blob.radius()

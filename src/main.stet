@@ -65,7 +65,8 @@ fn main() -> u8 {
     max_division_gap: options.max_division_gap,
   }
 
-  output = render(analysis.analyze(recording, limits), options.print)
+  found = analysis.analyze(recording, limits) catch e { return report_error(1, e.message) }
+  output = render(found, options.print)
   io.with_stdout(add => add(output)) catch e {
     return report_error(3, "the output is incomplete: {e.text()}")
   }

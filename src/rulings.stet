@@ -1,19 +1,8 @@
 // Finds the sightings that each verdict is about.
 import ./film { Film, Frame, Sighting, Track }
-import ./fragments { Fragment }
+import ./fragments { Fragment, Spot }
 import ./links { Link, Shape }
 import ./verdicts { Kind, Verdict }
-
-// A sighting is known by its track and its frame.
-pub data Spot { track: Text, frame: Frame }
-
-pub fn first_spot(fragment: Fragment) -> Spot {
-  Spot { track: fragment.track.name, frame: fragment.first().frame }
-}
-
-pub fn last_spot(fragment: Fragment) -> Spot {
-  Spot { track: fragment.track.name, frame: fragment.last().frame }
-}
 
 // The sightings on either side of a link. Two are in order of name, so that one link has one Ends.
 pub data Ends { sources: List<Spot>, targets: List<Spot> }
@@ -27,8 +16,8 @@ fn Ends.new(sources: [Spot], targets: [Spot]) -> Ends {
 
 pub fn ends_of(shape: Shape, fragments: [Fragment]) -> Ends {
   Ends.new(
-    shape.sources().map(id => last_spot(fragments[id])),
-    shape.targets().map(id => first_spot(fragments[id])),
+    shape.sources().map(id => fragments[id].last_spot()),
+    shape.targets().map(id => fragments[id].first_spot()),
   )
 }
 
@@ -42,7 +31,8 @@ fn Ends.as_printed(self) -> Ends {
   }
 }
 
-pub data Ruling { verdict: Verdict, ends: Ends }
+// `cuts` has the sightings at which a fragment has to begin, for the verdict to be carried out.
+pub data Ruling { verdict: Verdict, ends: Ends, cuts: List<Spot> }
 
 // `made` has the links that aren't joins, by how they're printed.
 type Atlas { tracks: Map<Text, Frozen<Track>>, made: Map<Ends, Ends> }
@@ -63,7 +53,7 @@ pub fn locate(
   }
 
   atlas = Atlas { tracks: Map.of(film.tracks, track => (track.name, track)), made }
-  rulings = verdicts.map(verdict => Ruling { verdict, ends: atlas.find(verdict) })
+  rulings = verdicts.map(verdict => atlas.ruling_for(verdict))
   check_agreement(rulings)
   rulings
 }
@@ -97,6 +87,24 @@ fn check_agreement(rulings: [Ruling]) {
       }
     }
   }
+}
+
+// A track's own steps are there already, and any other link that's there is between fragments.
+fn Atlas.ruling_for(self, verdict: Verdict) -> Ruling {
+  ends = @find(verdict)
+  next = ends.sources.filter_map(spot => @spot_after(spot))
+  is_step = verdict.kind == :join and next == ends.targets
+  needs_cuts = if is_step { not verdict.is_yes } else { verdict.is_yes }
+  Ruling { verdict, ends, cuts: if needs_cuts { next + ends.targets } else { [] } }
+}
+
+fn Atlas.track(self, name: Str) -> read Track {
+  (@tracks.get(name) else panic("the name was looked up")).value
+}
+
+fn Atlas.spot_after(self, spot: Spot) -> Spot? {
+  track = @track(spot.track)
+  Spot { ..spot, frame: try track.sightings_in(spot.frame, track.last_frame()).get(1)?.frame }
 }
 
 fn Atlas.find(self, verdict: Verdict) -> Ends {
@@ -134,8 +142,7 @@ fn Atlas.find(self, verdict: Verdict) -> Ends {
 
 // Fails if there are none.
 fn Atlas.sightings_in(self, verdict: Verdict, name: Str, first: Int, last: Int) -> [Sighting] {
-  track = @tracks.get(name) else panic("the name was looked up")
-  seen = track.sightings_in(first, last)
+  seen = @track(name).sightings_in(first, last)
   if seen.is_empty() {
     frames: Text = if first == last { "frame {first}" } else { "frames {first}-{last}" }
     fail verdict.refusal("track {name} isn't seen in {frames}")

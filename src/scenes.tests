@@ -103,3 +103,9 @@ pub const verdict_header = "kind,from_frame,to_frame,from_tracks,to_tracks,was,v
 pub fn verdicts_of(lines: [Text]) -> List<Verdict> {
   verdicts.parse("seen.csv", verdict_header + lines.join("\n"))
 }
+
+// As `counted_analysis`, with these rows of verdicts.
+pub fn checked_analysis(rows: [Text], lines: [Text], max_gap: film.Frame = 3) -> Analysis {
+  counted = film.parse(csv_of(rows), Picture { width: 200.0, height: 200.0 }, 1.0)
+  analysis.analyze(counted, Limits { max_gap, max_step: 6.0 }, verdicts_of(lines))
+}

@@ -1,0 +1,105 @@
+import ./analysis { Analysis }
+import ./scenes { checked_analysis, counted_analysis, growing, offspring, still, touching_sisters }
+import ./tables
+
+fn histories(found: Analysis) -> List<Text> {
+  found.cells().map(cell => cell.track_names().join(">"))
+}
+
+// Each doubt, as its kind, its first frame and its reasons.
+fn doubted(found: Analysis) -> List<Text> {
+  found.doubts.map(doubt => {
+    "{doubt.kind.text} {doubt.before.frame}: {doubt.reasons.map(reason => reason.name).join(" ")}"
+  })
+}
+
+fn refusal(rows: [Text], lines: [Text]) -> Text {
+  _ = checked_analysis(rows, lines) catch e { return e.message }
+  "accepted"
+}
+
+test "a yes clears its own doubt and no other" {
+  expect doubted(checked_analysis([touching_sisters], ["join,2,3,z,y,,yes"]))
+    == ["division 5: maybe_clump", "parting 13: swapped"]
+  expect doubted(checked_analysis([touching_sisters], ["division,5,6,m,e + d,,yes"]))
+    == ["join 2: far", "parting 13: swapped"]
+}
+
+test "a yes to a parting doesn't say who is who" {
+  expect doubted(checked_analysis([touching_sisters], ["parting,13,14,p,q + r,,yes"]))
+    .has("parting 13: swapped")
+}
+
+test "a yes makes a join whatever the distance, size or gap" {
+  rows = [still("a", 0, 9, 50, 50, 100), still("b", 30, 39, 150, 150, 400)]
+  found = checked_analysis(rows, ["join,9,30,a,b,,yes"])
+  expect histories(found) == ["a>b"] and found.doubts.is_empty()
+}
+
+test "a yes undoes the links that it displaces, even a track's own steps" {
+  rows = [
+    still("a", 0, 9, 50, 50, 100) + still("b", 10, 19, 50, 50, 100),
+    still("c", 10, 19, 150, 50, 100),
+  ]
+  expect histories(checked_analysis(rows, ["join,9,10,a,c,,yes"])) == ["a>c", "b"]
+  expect checked_analysis(rows, ["join,4,15,a,c,,yes"])
+      .cells()
+      .map(cell => (cell.track_names().join(">"), cell.first().frame, cell.last().frame))
+    == [("a>c", 0, 19), ("a>b", 5, 19), ("c", 10, 14)]
+}
+
+test "a yes to a step that was never in question changes nothing" {
+  found = checked_analysis([touching_sisters], ["join,{each("9,10,d,d", "11,12,p,p")},,yes"])
+  plain = counted_analysis([touching_sisters])
+  expect found.stitched.census.fragments.size == plain.stitched.census.fragments.size
+  expect tables.doubts(found) == tables.doubts(plain)
+}
+
+test "a division that's supplied across a gap gives no time" {
+  rows = [still("m", 0, 9, 100, 100, 200), offspring("", 100, each(15, 20), 10, 39)]
+  found = checked_analysis(rows, ["division,9,20,m,d + e,,yes"])
+  expect found.cells()[0].daughters == (1, 2) and found.doubts.is_empty()
+  expect found.timings[1] == :omitted(:birth_in_gap)
+}
+
+test "a yes can't see into a pause" {
+  rows = [still("m", 0, 9, 100, 100, 200), offspring("", 100, 10, 10, 39)]
+  pause = each(2, 500)
+  clock = List.filled_by(40, frame => if frame < 10 { frame } else { frame + pause })
+  found = analysis.analyze(
+    scenes.film_on_clock(rows, clock),
+    motion.Limits { max_step: 6.0 },
+    scenes.verdicts_of(["division,9,10,m,d + e,,yes"]),
+  )
+  expect doubted(found) == ["division 9: pause"]
+}
+
+test "a cell that swelled may still be several, until its division has a yes too" {
+  rows = [
+    still("a", 0, 9, 100, 100, 140) + still("m", 10, 19, 100, 100, 200),
+    still("d", 20, 29, 94, 100, 100) + still("e", 20, 29, 106, 100, 100),
+  ]
+  expect doubted(checked_analysis(rows, ["join,9,10,a,m,,yes"])) == ["division 19: maybe_clump"]
+}
+
+test "a yes that can't be honored is refused" {
+  (link, obstacle) = each(
+    ("join,7,8,d,e", "joins tracks that are seen together"),
+    ("join,12,13,p,y", "joins tracks that are seen together"),
+    ("division,13,14,p,q + r", "divides a clump"),
+    ("parting,5,6,m,d + e", "parts a single cell"),
+  )
+  expect refusal([touching_sisters], ["division,23,24,q,f + g,,yes", "{link},,yes"])
+    == "seen.csv: line 3: this can't be honored, as it {obstacle}"
+}
+
+// Track a is seen again beside c, so one cell can't have both.
+const reused = still("a", 0, 9, 50, 50, 100) + still("a", 25, 25, 150, 150, 100)
+
+test "of two joins that would put tracks that are seen together in a cell, the later gives way" {
+  near = [reused, still("b", 10, 19, 50, 50, 100), still("c", 20, 29, 100, 50, 100)]
+  expect refusal(near, ["join,19,20,b,c,,yes"]).ends_with("joins tracks that are seen together")
+
+  far = [reused, still("b", 10, 19, 100, 50, 100), still("c", 20, 29, 100, 50, 100)]
+  expect histories(checked_analysis(far, ["join,9,10,a,b,,yes"])) == ["a>b", "c", "a"]
+}
