@@ -4,9 +4,10 @@ import ./film { Film }
 import ./fragments { Fragment, Spot }
 import ./links { Link, LinkSet, Shape, are_separate, misfit_of }
 import ./motion { Motion }
+import ./picture { Picture }
 import ./rulings { Ruling }
 import ./stitch { Stitched }
-import ./verdicts { Verdict }
+import ./verdicts { Kind, Verdict }
 
 // `guess` is what the links gave without any verdicts. Fails if one can't be honored.
 pub fn apply(
@@ -22,12 +23,74 @@ pub fn apply(
   index = Index.new(pieces)
   guesses = made.map(link => Link { ..link, shape: index.moved(link.shape, guess.fragments) })
 
-  var links = LinkSet.new(pieces.size)
-  for link in confirmed_links(ruled, guesses, index, motion) { _ = links.add(link) }
-  for link in guesses { _ = links.add(link) }
-  stitched = stitch.stitch(pieces, links.all, film.picture, motion)
+  plan = Plan {
+    index,
+    motion,
+    confirmed: confirmed_links(ruled, guesses, index, motion),
+    guesses,
+    rejected: Set.of(ruled.filter_map(ruling => {
+      if ruling.verdict.is_yes { none } else { (try index.shape_of(ruling), ruling.verdict.kind) }
+    })),
+  }
+
+  stitched = plan.carry_out(film.picture)
   check_honored(ruled, index, stitched.census)
   stitched
+}
+
+// `rejected` has each link that got a no, in order, with the kind that it was said to be.
+type Plan {
+  index: read Index,
+  motion: Motion,
+  confirmed: List<Link>,
+  guesses: List<Link>,
+  rejected: Set<(Shape, Kind)>,
+}
+
+// A no only holds if the link is of its kind, and a split's kind depends on the links before it. So
+// this undoes them all, and tries again for as long as one turns out wrong. Each round settles the
+// earliest of those, which is then never put back, so this ends.
+fn Plan.carry_out(self, picture: Picture) -> Stitched {
+  var disputed = @rejected.map(((shape, _)) => shape)
+  disputed.sort_by_int(shape => shape.sources()[0])
+  var undone = Set.of(disputed), settled = 0
+  loop {
+    stitched = stitch.stitch(@index.fragments, @links_without(undone), picture, @motion)
+    var first_wrong: Int? = none
+    for at, shape in disputed {
+      is_rejected = @rejected.has((shape, kind_of(shape, stitched.census)))
+      if is_rejected == undone.has(shape) or (at < settled and not is_rejected) { continue }
+      if is_rejected { undone.add(shape) } else { _ = undone.swap_remove(shape) }
+      first_wrong = first_wrong else at
+    }
+
+    settled = max(settled, 1 + (first_wrong else return stitched))
+  }
+}
+
+fn Plan.links_without(self, undone: Set<Shape>) -> List<Link> {
+  claim are_separate(result)
+
+  var links = LinkSet.new(@index.fragments.size)
+  for link in @confirmed { _ = links.add(link) }
+  for link in @guesses {
+    if not undone.has(link.shape.in_order()) { _ = links.add(link) }
+  }
+
+  links.all
+}
+
+// The kind that the link has, or would have if it were made.
+fn kind_of(shape: Shape, census: Census) -> Kind {
+  match shape {
+    :join(_, _) => :join
+    :split(from, _, _) => if census.contents[from] is some(:single(_)) {
+      :division
+    } else {
+      :parting
+    }
+    :merge(_, _, _) => :touch
+  }
 }
 
 // A join isn't made if it would give a cell two tracks that are seen together.
@@ -107,9 +170,9 @@ fn obstacle_to(ruling: Ruling, shape: Shape, census: Census) -> Obstacle? {
       are_together = one.name != other.name and one.is_seen_with(other.value)
       if are_together or is_ruled_out(shape, census) { :seen_together } else { none }
     }
-    :split(from, _, _) => match (ruling.verdict.kind, census.contents[from]) {
-      (:parting, some(:single(_))) => :single_cell
-      (:division, some(:pair(_, _) | :crowd)) => :clump
+    :split(_, _, _) => match (ruling.verdict.kind, kind_of(shape, census)) {
+      (:parting, :division) => :single_cell
+      (:division, :parting) => :clump
       else => none
     }
     :merge(_, _, _) => none

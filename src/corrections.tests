@@ -103,3 +103,60 @@ test "of two joins that would put tracks that are seen together in a cell, the l
   far = [reused, still("b", 10, 19, 100, 50, 100), still("c", 20, 29, 100, 50, 100)]
   expect histories(checked_analysis(far, ["join,9,10,a,b,,yes"])) == ["a>b", "c", "a"]
 }
+
+test "a no undoes a join, and nothing is guessed in its place" {
+  rows = [
+    still("a", 0, 9, 50, 50, 100),
+    still("b", 10, 19, 51, 50, 100),
+    still("c", 11, 19, 45, 50, 100),
+  ]
+  expect histories(counted_analysis(rows)) == ["a>b", "c"]
+  expect histories(checked_analysis(rows, ["join,9,10,a,b,,no"])) == ["a", "b", "c"]
+}
+
+test "a no to a track's own step cuts it" {
+  found = checked_analysis([still("a", 0, 9, 50, 50, 100)], ["join,4,5,a,a,,no"])
+  expect found.cells().map(cell => (cell.first().frame, cell.last().frame)) == [(0, 4), (5, 9)]
+}
+
+test "a no changes nothing if the link isn't there, or is of another kind" {
+  link = each(
+    "join,1,3,z,y",
+    "join,15,17,r,r",
+    "join,5,6,m,d",
+    "division,4,6,m,d + e",
+    "division,13,14,p,q + r",
+    "parting,5,6,m,d + e",
+  )
+  found = checked_analysis([touching_sisters], ["{link},,no"])
+  plain = counted_analysis([touching_sisters])
+  expect tables.cells(found) == tables.cells(plain) and tables.doubts(found) == tables.doubts(plain)
+}
+
+test "a no undoes a division or a parting" {
+  undivided = checked_analysis([touching_sisters], ["division,23,24,q,f + g,,no"])
+  expect undivided.fate(3) == :lost and undivided.origin(4) == :appeared
+
+  found = checked_analysis([touching_sisters], ["parting,13,14,p,q + r,,no"])
+  expect histories(found) == ["m", "z>y", "d", "e", "q", "r", "f", "g"]
+  expect found.fate(2) == :in_clump
+    and found.fate(3) == :in_clump
+    and found.cells()[4].mother is none
+}
+
+test "a no goes by the kind that the link has once the links before it are corrected" {
+  no_touch = "touch,10,11,d + e,p,,no"
+  divided = checked_analysis([touching_sisters], [no_touch, "parting,13,14,p,q + r,,no"])
+  expect histories(divided)[4] == "p" and divided.fate(4) == :divided
+
+  lost = checked_analysis([touching_sisters], [no_touch, "division,13,14,p,q + r,,no"])
+  expect histories(lost)[4] == "p" and lost.fate(4) == :lost
+}
+
+test "a join that rule 2 ruled out isn't made once the join in its way is undone" {
+  rows = [reused, still("b", 10, 19, 50, 50, 100), still("c", 20, 29, 50, 50, 100)]
+  expect histories(counted_analysis(rows)) == ["a>b", "c", "a"]
+  expect histories(checked_analysis(rows, ["join,9,10,a,b,,no"])) == ["a", "b", "c", "a"]
+  expect histories(checked_analysis(rows, ["join,9,10,a,b,,no", "join,19,20,b,c,,yes"]))
+    == ["a", "b>c", "a"]
+}
