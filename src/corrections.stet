@@ -2,7 +2,7 @@
 import ./census { Census }
 import ./film { Film }
 import ./fragments { Fragment, Spot }
-import ./links { Link, LinkSet, Shape, are_separate, misfit_of }
+import ./links { Basis, Link, LinkSet, Shape, gap, misfit_of }
 import ./motion { Motion }
 import ./picture { Picture }
 import ./rulings { Ruling }
@@ -23,11 +23,13 @@ pub fn apply(
   index = Index.new(pieces)
   guesses = made.map(link => Link { ..link, shape: index.moved(link.shape, guess.fragments) })
 
+  confirmed = confirmed_links(ruled, guesses, index, motion)
+  is_confirmed = Set.of(confirmed.map(link => link.shape))
   plan = Plan {
     index,
     motion,
-    confirmed: confirmed_links(ruled, guesses, index, motion),
-    guesses,
+    confirmed,
+    guesses: guesses.filter(link => not is_confirmed.has(link.shape)),
     rejected: Set.of(ruled.filter_map(ruling => {
       if ruling.verdict.is_yes { none } else { (try index.shape_of(ruling), ruling.verdict.kind) }
     })),
@@ -55,7 +57,7 @@ fn Plan.carry_out(self, picture: Picture) -> Stitched {
   disputed.sort_by_int(shape => shape.sources()[0])
   var undone = Set.of(disputed), settled = 0
   loop {
-    stitched = stitch.stitch(@index.fragments, @links_without(undone), picture, @motion)
+    stitched = @stitch_without(undone, picture)
     var first_wrong: Int? = none
     for at, shape in disputed {
       is_rejected = @rejected.has((shape, kind_of(shape, stitched.census)))
@@ -68,16 +70,34 @@ fn Plan.carry_out(self, picture: Picture) -> Stitched {
   }
 }
 
-fn Plan.links_without(self, undone: Set<Shape>) -> List<Link> {
-  claim are_separate(result)
-
-  var links = LinkSet.new(@index.fragments.size)
+fn Plan.stitch_without(self, rejected: Set<Shape>, picture: Picture) -> Stitched {
+  fragments = @index.fragments
+  var links = LinkSet.new(fragments.size), undone = List<Shape>()
   for link in @confirmed { _ = links.add(link) }
   for link in @guesses {
-    if not undone.has(link.shape.in_order()) { _ = links.add(link) }
+    if rejected.has(link.shape.in_order()) or not links.add(link) { undone.push(link.shape) }
   }
 
-  links.all
+  // Each of these is only added if both of its ends are loose.
+  for (from, to) in undone.flat_map(shape => @index.steps_at(shape)) {
+    shape = Shape.join(from, to)
+    if gap(fragments[from], fragments[to]) <= @motion.max_gap and not rejected.has(shape) {
+      _ = links.add(new_link(shape, :replacement, fragments, @motion))
+    }
+  }
+
+  var stitched = stitch.stitch(fragments, links.all, picture, @motion)
+  for shape in undone {
+    if shape is :merge(_, _, blob) and stitched.census.contents[blob] is some(:single(cell)) {
+      stitched.once_clumps.add(cell)
+    }
+  }
+
+  stitched
+}
+
+fn new_link(shape: Shape, basis: Basis, fragments: [Fragment], motion: Motion) -> Link {
+  Link { shape, misfit: misfit_of(shape, fragments, motion), margin: none, basis }
 }
 
 // The kind that the link has, or would have if it were made.
@@ -132,16 +152,28 @@ fn Index.moved(self, shape: Shape, before: [Fragment]) -> Shape {
     else panic("a track is still cut wherever it was")
 }
 
-// A link that was guessed stays as it is, since the order of its two fragments can settle a tie. A
-// step inside a fragment needs no link.
+// The steps that the link's tracks take from its sources, and those that they take to its targets.
+fn Index.steps_at(self, shape: Shape) -> List<(Size, Size)> {
+  onward = shape.sources().filter_map(from => {
+    next = try @fragments[from].spot_at(@fragments[from].end)
+    (from, @starts.get(next) else panic("fragments cover their track"))
+  })
+
+  onward + shape.targets().filter_map(to => {
+    previous = try @fragments[to].spot_at(@fragments[to].start - 1)
+    (@ends.get(previous) else panic("fragments cover their track"), to)
+  })
+}
+
+// A step inside a fragment needs no link.
 fn confirmed_links(ruled: [Ruling], guesses: [Link], index: Index, motion: Motion) -> List<Link> {
-  by_shape = Map.of(guesses, link => (link.shape.in_order(), link))
+  // The order of a link's two fragments can settle a tie, so a guess keeps its own.
+  as_guessed = Map.of(guesses, link => (link.shape.in_order(), link))
   ruled.filter_map(ruling => {
     if not ruling.verdict.is_yes { return none }
     shape = try index.shape_of(ruling)
-    link = by_shape.get(shape)
-      else Link { shape, misfit: misfit_of(shape, index.fragments, motion), margin: none }
-    Link { ..link, basis: :confirmed }
+    as_guessed.get(shape).map(link => Link { ..link, basis: :confirmed })
+      else new_link(shape, :confirmed, index.fragments, motion)
   })
 }
 

@@ -160,3 +160,58 @@ test "a join that rule 2 ruled out isn't made once the join in its way is undone
   expect histories(checked_analysis(rows, ["join,9,10,a,b,,no", "join,19,20,b,c,,yes"]))
     == ["a", "b>c", "a"]
 }
+
+// Track m divides in frame 10, and a daughter has its number from frame `back` on.
+fn handed_on(back: Int) -> List<Text> {
+  [
+    still("m", 0, 9, 100, 100, 200) + still("m", back, 29, 94, 100, 100),
+    still("e", 10, 29, 106, 100, 100),
+  ]
+}
+
+test "a track that an undone link leaves loose is joined up again, in doubt" {
+  back = each(10, 13)
+  found = checked_analysis(handed_on(back), ["division,9,{back},m,m + e,,no"])
+  expect histories(found) == ["m", "e"] and found.doubts.size == 1
+  expect found.doubts[0].reasons == [:shrank, :replacement]
+}
+
+test "that join can have a verdict of its own" {
+  no_division = "division,9,10,m,m + e,,no"
+  expect histories(checked_analysis(handed_on(10), [no_division, "join,9,10,m,m,,no"]))
+    == ["m", "m", "e"]
+
+  found = checked_analysis(handed_on(10), [no_division, "join,9,10,m,m,,yes"])
+  expect histories(found) == ["m", "e"] and found.doubts.is_empty()
+}
+
+test "it's only made within --max-gap" {
+  back = each(13, 14)
+  rows = [
+    still("a", 0, 9, 50, 50, 100) + still("a", back, 19, 150, 50, 100),
+    still("b", 10, 10, 50, 50, 50) + still("c", 10, 10, 56, 50, 50),
+  ]
+  expect counted_analysis(rows).fate(0) == :divided
+  found = checked_analysis(rows, ["division,9,10,a,b + c,,no"])
+  expect found.cells()[0].last().frame == if back == 13 { 19 } else { 9 }
+}
+
+test "it's made where only the later end was freed" {
+  rows = handed_on(12) + [still("e", 8, 8, 10, 10, 10)]
+  found = checked_analysis(rows, ["division,9,12,m,m + e,,no"])
+  expect histories(found) == ["m", "e"]
+  expect doubted(found) == ["join 8: far swelled replacement", "join 9: shrank replacement"]
+}
+
+test "a blob whose touch is undone may be several cells, until its division has a yes" {
+  rows = [
+    still("a", 0, 9, 94, 100, 100) + still("b", 0, 9, 106, 100, 100),
+    still("c", 10, 29, 100, 100, 200) + offspring("", 100, 30, 10, 49),
+    still("x", 0, 8, 30, 30, 200),
+  ]
+  undoing = each("touch,9,10,a + b,c,,no", "join,8,10,x,c,,yes")
+  found = checked_analysis(rows, [undoing])
+  expect doubted(found) == ["division 29: maybe_clump"]
+  expect found.timings.count(timing => timing is :timed(time) and not time.is_fit()) == 1
+  expect checked_analysis(rows, [undoing, "division,29,30,c,d + e,,yes"]).doubts.is_empty()
+}

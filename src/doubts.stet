@@ -21,6 +21,7 @@ pub table Reason | text: Str {
   brief          | "the mother or a daughter was hardly seen"
   maybe_clump    | "the mother may be several cells"
   pause          | "the film paused, so a division may be missed or poorly timed"
+  replacement    | "it replaces a link that was undone"
 }
 
 pub data Doubt {
@@ -60,6 +61,7 @@ pub spec fn is_shaky(event: Event, fragments: [Fragment]) -> Bool {
   event.kind == :unclear_parting or match event.link.basis {
     :guessed => has_rival or misfit.place > limit or misfit.size > limit
     :confirmed => false
+    :replacement => true
   }
 }
 
@@ -117,6 +119,7 @@ fn Reviewer.review(edit self, event: Event) -> Doubt? {
   before = sources.map(fragment => fragment.last()).min_by(one => one.frame) else panic("no source")
   after = targets.map(fragment => fragment.first()).max_by(one => one.frame) else panic("no target")
   if @film.is_stopped_between(before, after, @motion.max_gap) { reasons.push_unique(:pause) }
+  if event.link.basis == :replacement { reasons.push(:replacement) }
 
   // An eye can't see into a pause, and a yes alone doesn't say who is who.
   if event.link.basis == :confirmed { reasons.retain(reason => reason is :pause | :swapped) }
@@ -188,7 +191,8 @@ fn Reviewer.may_be_clump(self, id: CellId) -> Bool {
   is_outsized = @largest_mother is some(largest) and mother.last().blob.area > largest
   is_recent = @unwatched_until(id) is some(frame) and mother.last().frame - frame < usual_touch
   is_in_clumps_place = @stitched.from_clump.has(id) or @stitched.strangers.has(id)
-  is_outsized or is_recent or is_in_clumps_place or @suspects.has(id) or @swollen.has(id)
+  is_suspect = @suspects.has(id) or @swollen.has(id) or @stitched.once_clumps.has(id)
+  is_outsized or is_recent or is_in_clumps_place or is_suspect
 }
 
 // The last time that the cell came out of a pair, or else when it was first seen if it wasn't born.

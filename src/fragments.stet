@@ -23,6 +23,11 @@ pub fn Fragment.first_spot(self) -> Spot { Spot { track: @track.name, frame: @fi
 
 pub fn Fragment.last_spot(self) -> Spot { Spot { track: @track.name, frame: @last().frame } }
 
+// The track's sighting at this position, which needn't be in the fragment.
+pub fn Fragment.spot_at(self, at: Int) -> Spot? {
+  Spot { track: @track.name, frame: try @track.sightings.get(at)?.frame }
+}
+
 // No sighting is in both. If they have one name, they're different parts of one track.
 pub spec fn are_apart(one: Fragment, other: Fragment) -> Bool {
   are_in_turn = one.last().frame < other.first().frame or other.last().frame < one.first().frame

@@ -69,8 +69,9 @@ const same_number_bonus = 1.0
 // A link that's allowed at all is better than loose ends, however long its gap.
 const least_score = 0.1
 
-// A link is `confirmed` if the user said yes to it.
-pub type Basis = guessed | confirmed
+// A link is `confirmed` if the user said yes to it. A `replacement` joins a track up again where a
+// verdict undid a link.
+pub type Basis = guessed | confirmed | replacement
 
 // `margin` is how much lower the next best explanation scores, if there is one.
 pub data Link { shape: Shape, misfit: Misfit, margin: F64?, basis: Basis = :guessed }
