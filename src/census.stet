@@ -103,9 +103,7 @@ pub fn Census.add_clump(edit self, fragment: Size, content: Content) {
 // The track under which this fragment's cell was last seen alone before it, if it was.
 pub fn Census.track_before(self, fragment: Size) -> Text? {
   some(:single(id)) = @contents[fragment] else return none
-  own = @lineage.cells[id].fragments
-  at = own.partition_point(earlier => earlier.first().frame < @fragments[fragment].first().frame)
-  own.get(at - 1)?.track.name
+  @lineage.cells[id].track_before(@fragments[fragment].first().frame)
 }
 
 // The fragments that show several cells, and so belong to none.

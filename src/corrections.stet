@@ -23,19 +23,7 @@ pub fn apply(
   index = Index.new(pieces)
   guesses = made.map(link => Link { ..link, shape: index.moved(link.shape, guess.fragments) })
 
-  confirmed = confirmed_links(ruled, guesses, index, motion)
-  is_confirmed = Set.of(confirmed.map(link => link.shape))
-  plan = Plan {
-    index,
-    motion,
-    confirmed,
-    guesses: guesses.filter(link => not is_confirmed.has(link.shape)),
-    rejected: Set.of(ruled.filter_map(ruling => {
-      if ruling.verdict.is_yes { none } else { (try index.shape_of(ruling), ruling.verdict.kind) }
-    })),
-  }
-
-  stitched = plan.carry_out(film.picture)
+  stitched = Plan.new(ruled, guesses, index, motion).carry_out(film.picture)
   check_honored(ruled, index, stitched.census)
   stitched
 }
@@ -47,6 +35,23 @@ type Plan {
   confirmed: List<Link>,
   guesses: List<Link>,
   rejected: Set<(Shape, Kind)>,
+  was: Set<(Size, Text)>,
+}
+
+fn Plan.new(ruled: [Ruling], guesses: [Link], index: Index, motion: Motion) -> Plan {
+  var rejected = Set<(Shape, Kind)>(), was = Set<(Size, Text)>()
+  for ruling in ruled {
+    if not ruling.verdict.is_yes and index.shape_of(ruling) is some(shape) {
+      rejected.add((shape, ruling.verdict.kind))
+    }
+
+    for (piece, track) in ruling.was { was.add((index.start_at(piece), track)) }
+  }
+
+  confirmed = confirmed_links(ruled, guesses, index, motion)
+  settled = Set.of(confirmed.map(link => link.shape))
+  others = guesses.filter(link => not settled.has(link.shape))
+  Plan { index, motion, confirmed, guesses: others, rejected, was }
 }
 
 // A no only holds if the link is of its kind, and a split's kind depends on the links before it. So
@@ -86,7 +91,7 @@ fn Plan.stitch_without(self, rejected: Set<Shape>, picture: Picture) -> Stitched
     }
   }
 
-  var stitched = stitch.stitch(fragments, links.all, picture, @motion)
+  var stitched = stitch.stitch(fragments, links.all, picture, @motion, @was)
   for shape in undone {
     if shape is :merge(_, _, blob) and stitched.census.contents[blob] is some(:single(cell)) {
       stitched.once_clumps.add(cell)
@@ -131,6 +136,10 @@ fn Index.new(fragments: [Fragment]) -> Index {
   Index { fragments, starts, ends }
 }
 
+fn Index.start_at(self, spot: Spot) -> Size {
+  @starts.get(spot) else panic("the track is cut there")
+}
+
 // Returns none if one of the sightings is in the middle of a fragment.
 fn Index.shape_between(self, sources: [Spot], targets: [Spot]) -> Shape? {
   match (sources, targets) {
@@ -156,12 +165,12 @@ fn Index.moved(self, shape: Shape, before: [Fragment]) -> Shape {
 fn Index.steps_at(self, shape: Shape) -> List<(Size, Size)> {
   onward = shape.sources().filter_map(from => {
     next = try @fragments[from].spot_at(@fragments[from].end)
-    (from, @starts.get(next) else panic("fragments cover their track"))
+    (from, @start_at(next))
   })
 
   onward + shape.targets().filter_map(to => {
     previous = try @fragments[to].spot_at(@fragments[to].start - 1)
-    (@ends.get(previous) else panic("fragments cover their track"), to)
+    (@ends.get(previous) else panic("the track is cut there"), to)
   })
 }
 
@@ -192,6 +201,7 @@ table Obstacle  | text: Str {
   seen_together | "joins tracks that are seen together"
   clump         | "divides a clump"
   single_cell   | "parts a single cell"
+  other_pair    | "has a was that isn't the pair that touched"
 }
 
 fn obstacle_to(ruling: Ruling, shape: Shape, census: Census) -> Obstacle? {
@@ -202,11 +212,32 @@ fn obstacle_to(ruling: Ruling, shape: Shape, census: Census) -> Obstacle? {
       are_together = one.name != other.name and one.is_seen_with(other.value)
       if are_together or is_ruled_out(shape, census) { :seen_together } else { none }
     }
-    :split(_, _, _) => match (ruling.verdict.kind, kind_of(shape, census)) {
+    :split(from, a, b) => match (ruling.verdict.kind, kind_of(shape, census)) {
       (:parting, :division) => :single_cell
       (:division, :parting) => :clump
-      else => none
+      else => if ruling.was.is_empty() {
+        none
+      } else {
+        obstacle_to_was(ruling, from, [a, b], census)
+      }
     }
     :merge(_, _, _) => none
   }
+}
+
+fn obstacle_to_was(ruling: Ruling, clump: Size, pieces: [Size], census: Census) -> Obstacle? {
+  is_honored = pieces.all(piece => {
+    census.track_before(piece) is some(track)
+      and ruling.was.has((census.fragments[piece].first_spot(), track))
+  })
+
+  if is_honored { return none }
+
+  some(:pair(one, other)) = census.contents[clump] else return :other_pair
+  is_that_pair = [one, other].all(id => {
+    went_in_as = census.lineage.cells[id].track_before(census.fragments[clump].first().frame)
+    ruling.was.any(((_, track)) => went_in_as == track)
+  })
+
+  if is_that_pair { :seen_together } else { :other_pair }
 }

@@ -215,3 +215,46 @@ test "a blob whose touch is undone may be several cells, until its division has 
   expect found.timings.count(timing => timing is :timed(time) and not time.is_fit()) == 1
   expect checked_analysis(rows, [undoing, "division,29,30,c,d + e,,yes"]).doubts.is_empty()
 }
+
+test "was says who is who, in the order of the row's own tracks" {
+  (pieces, was, expected) = each(
+    ("q + r", "e + d", "d>r e>q"),
+    ("q + r", "d + e", "d>q e>r"),
+    ("r + q", "e + d", "d>q e>r"),
+    ("r + q", "d + e", "d>r e>q"),
+  )
+  found = checked_analysis([touching_sisters], ["parting,13,14,p,{pieces},{was},yes"])
+  expect histories(found)[2..4].join(" ") == expected
+  expect doubted(found) == ["join 2: far", "division 5: maybe_clump"]
+}
+
+test "was is only read on a yes to a parting" {
+  line = each("division,5,6,m,d + e,x,yes", "parting,13,14,p,q + r,x,no")
+  expect refusal([touching_sisters], [line]) == "accepted"
+}
+
+test "a was is refused if it isn't that pair, or joins tracks that are seen together" {
+  rows = [touching_sisters, still("d", 30, 30, 170, 170, 100)]
+  (was, message) = each(
+    ("d", "was has to be two of the film's tracks"),
+    ("d + d", "was has to be two of the film's tracks"),
+    ("d + x", "was has to be two of the film's tracks"),
+    ("d + m", "this can't be honored, as it has a was that isn't the pair that touched"),
+    ("e + d", "this can't be honored, as it joins tracks that are seen together"),
+  )
+  expect refusal(rows, ["parting,13,14,p,q + r,{was},yes"]) == "seen.csv: line 2: {message}"
+  expect refusal(rows, ["parting,13,14,p,q + r,d + e,yes"]) == "accepted"
+  expect refusal(rows, ["parting,13,14,p,q + r,,yes"]) == "accepted"
+}
+
+test "a cell can't be followed through a clump of three" {
+  rows = [
+    still("a", 0, 9, 94, 100, 100) + still("b", 0, 9, 106, 100, 100),
+    still("ab", 10, 14, 100, 100, 200) + still("c", 0, 14, 100, 114, 100),
+    still("abc", 15, 19, 100, 105, 300),
+    still("x", 20, 29, 100, 100, 200) + still("y", 20, 29, 100, 114, 100),
+  ]
+  expect refusal(rows, ["parting,19,20,abc,x + y,,yes"]) == "accepted"
+  expect refusal(rows, ["parting,19,20,abc,x + y,ab + c,yes"]).ends_with("the pair that touched")
+  expect refusal(rows, ["division,19,20,abc,x + y,,yes"]).ends_with("divides a clump")
+}

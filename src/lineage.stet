@@ -47,6 +47,11 @@ pub fn Cell.track_names(self) -> List<Text> {
   names
 }
 
+// The number that it last had before this frame, if it was seen by then.
+pub fn Cell.track_before(self, frame: Frame) -> Text? {
+  @fragments.get(@fragments.partition_point(own => own.first().frame < frame) - 1)?.track.name
+}
+
 // Any of the cell's tracks that has the fragment's name is the fragment's own.
 spec fn agree_on_names(cell: Cell, next: Fragment) -> Bool {
   every own in cell.fragments {

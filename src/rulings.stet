@@ -31,8 +31,12 @@ fn Ends.as_printed(self) -> Ends {
   }
 }
 
-// `cuts` has the sightings at which a fragment has to begin, for the verdict to be carried out.
-pub data Ruling { verdict: Verdict, ends: Ends, cuts: List<Spot> }
+pub data Ruling {
+  verdict: Verdict,
+  ends: Ends,
+  cuts: List<Spot>,        // Where a fragment has to begin, for the verdict to be carried out.
+  was: Set<(Spot, Text)>,  // Each piece of a parting, with the track that it's said to have been.
+}
 
 // `made` has the links that aren't joins, by how they're printed.
 type Atlas { tracks: Map<Text, Frozen<Track>>, made: Map<Ends, Ends> }
@@ -59,7 +63,7 @@ pub fn locate(
 }
 
 // What a row has a say in. One link leaves a sighting, and one arrives at it.
-type Question = is_link(Kind, Ends) | departure(Spot) | arrival(Spot)
+type Question = is_link(Kind, Ends) | departure(Spot) | arrival(Spot) | who_is_who(Ends)
 
 fn Ruling.questions(self) -> List<Question> {
   var questions: List<Question> = [:is_link(@verdict.kind, @ends)]
@@ -68,6 +72,7 @@ fn Ruling.questions(self) -> List<Question> {
     for spot in @ends.targets { questions.push(:arrival(spot)) }
   }
 
+  if not @was.is_empty() { questions.push(:who_is_who(@ends)) }
   questions
 }
 
@@ -75,6 +80,7 @@ fn Ruling.repeats(self, other: Ruling) -> Bool {
   @ends == other.ends
     and @verdict.kind == other.verdict.kind
     and @verdict.is_yes == other.verdict.is_yes
+    and (@was == other.was or @was.is_empty() or other.was.is_empty())
 }
 
 fn check_agreement(rulings: [Ruling]) {
@@ -95,7 +101,23 @@ fn Atlas.ruling_for(self, verdict: Verdict) -> Ruling {
   next = ends.sources.filter_map(spot => @spot_after(spot))
   is_step = verdict.kind == :join and next == ends.targets
   needs_cuts = if is_step { not verdict.is_yes } else { verdict.is_yes }
-  Ruling { verdict, ends, cuts: if needs_cuts { next + ends.targets } else { [] } }
+  cuts = if needs_cuts { next + ends.targets } else { [] }
+  Ruling { verdict, ends, cuts, was: @who_was_who(verdict, ends.targets) }
+}
+
+// `was` is in the order in which the row has its two pieces.
+fn Atlas.who_was_who(self, verdict: Verdict, pieces: [Spot]) -> Set<(Spot, Text)> {
+  var was = Set<(Spot, Text)>()
+  if verdict.kind != :parting or not verdict.is_yes or verdict.was.is_empty() { return was }
+
+  is_in_order = @pairs_in(verdict.to_tracks).has(pieces.map(piece => piece.track))
+  (first, second) = if is_in_order { (pieces[0], pieces[1]) } else { (pieces[1], pieces[0]) }
+  for names in @pairs_in(verdict.was) { was.extend([(first, names[0]), (second, names[1])]) }
+  if was.is_empty() {
+    fail verdict.refusal("was has to be two of the film's tracks")
+  }
+
+  was
 }
 
 fn Atlas.track(self, name: Str) -> read Track {

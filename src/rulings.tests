@@ -75,6 +75,7 @@ test "rows that contradict each other are refused in either order, with both lin
     ("division,5,6,m,d + e,,yes", "join,5,6,m,d,,yes"),
     ("join,20,21,r,r,,yes", "join,20,24,r,f,,yes"),
     ("join,20,21,r,r,,yes", "join,2,21,z,r,,yes"),
+    ("parting,13,14,p,q + r,d + e,yes", "parting,13,14,p,r + q,d + e,yes"),
     ("touch,10,11,d + e,p,,yes", "join,10,14,e,q,,yes"),
   )
   lines = each([one, other], [other, one])
@@ -86,6 +87,8 @@ test "repeats are fine, and so are rows that only meet" {
   (one, other) = each(
     ("division,5,6,m,d + e,,yes", "division,5,9,m,e + d,,yes"),
     ("join,2,3,z,y,,no", "join,2,3,z,y,,no"),
+    ("parting,13,14,p,q + r,d + e,yes", "parting,13,14,p,r + q,e + d,yes"),
+    ("parting,13,14,p,q + r,d + e,yes", "parting,13,14,p,q + r,,yes"),
     ("parting,13,14,p,q + r,,yes", "division,13,14,p,q + r,,no"),
     ("division,5,6,m,d + e,,no", "join,5,6,m,d,,yes"),
     ("join,2,3,z,y,,yes", "join,3,4,y,y,,yes"),

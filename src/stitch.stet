@@ -20,6 +20,7 @@ pub data Stitched {
 type Stitcher {
   fragments: [Fragment],
   motion: Motion,
+  was: read Set<(Size, Text)>,
   census: Census,
   lost_clumps: LostClumps,
   in_clump: Set<CellId> = Set(),
@@ -28,7 +29,14 @@ type Stitcher {
 }
 
 // The fragments are in order of their first frames, so a link's sources are settled before it is.
-pub fn stitch(fragments: [Fragment], links: [Link], picture: Picture, motion: Motion) -> Stitched {
+// `was` has pieces of partings, each with the track under which the user says that it went in.
+pub fn stitch(
+  fragments: [Fragment],
+  links: [Link],
+  picture: Picture,
+  motion: Motion,
+  was: Set<(Size, Text)> = Set(),
+) -> Stitched {
   proved require are_all_apart(fragments) and are_separate(links)
 
   // Every fragment is found to show something.
@@ -44,6 +52,7 @@ pub fn stitch(fragments: [Fragment], links: [Link], picture: Picture, motion: Mo
   var stitcher = Stitcher {
     fragments,
     motion,
+    was,
     census: Census.new(copy fragments),
     lost_clumps: LostClumps.new(picture, motion),
   }
@@ -263,7 +272,7 @@ fn Stitcher.touch(edit self, link: Link, a: Size, b: Size, clump: Size) -> Event
 // How much better one way of matching a pair has to be than the other, for it to be believed.
 const clear_lead = 0.5
 
-// Gives each cell of a pair the piece that suits it better.
+// Gives each cell of a pair the piece that the user named, or else the one that suits it better.
 fn Stitcher.part(edit self, link: Link, one: CellId, other: CellId, a: Size, b: Size) -> Event {
   proved require link.shape is :split(from, x, y)
     and x == a
@@ -275,13 +284,7 @@ fn Stitcher.part(edit self, link: Link, one: CellId, other: CellId, a: Size, b: 
   claim settles_targets(old @census, @census, link.shape)
   claim keeps_touch(link.shape, @census)
 
-  straight = @cost_as(one, a) + @cost_as(other, b)
-  crossed = @cost_as(one, b) + @cost_as(other, a)
-  (own, others) = if crossed < straight { (b, a) } else { (a, b) }
-  is_clear = (straight - crossed).abs() >= clear_lead
-    and @cost_as(one, own) <= 1.0
-    and @cost_as(other, others) <= 1.0
-
+  (own, others, is_clear) = @match_as_told(one, other, a, b) else @match_by_fit(one, other, a, b)
   first = @come_out(one, own)
   second = @come_out(other, others)
   var cells: List<CellId> = [one, other]
@@ -299,6 +302,33 @@ fn Stitcher.part(edit self, link: Link, one: CellId, other: CellId, a: Size, b: 
     link,
     cells,
   }
+}
+
+// These return the first cell's piece, the other's, and whether that's clear.
+fn Stitcher.match_as_told(
+  self,
+  one: CellId,
+  other: CellId,
+  a: Size,
+  b: Size,
+) -> (Size, Size, Bool)? {
+  is_straight = @is_said_to_be(one, a) and @is_said_to_be(other, b)
+  is_crossed = @is_said_to_be(one, b) and @is_said_to_be(other, a)
+  if is_straight == is_crossed { none } else if is_straight { (a, b, true) } else { (b, a, true) }
+}
+
+fn Stitcher.match_by_fit(self, one: CellId, other: CellId, a: Size, b: Size) -> (Size, Size, Bool) {
+  straight = @cost_as(one, a) + @cost_as(other, b)
+  crossed = @cost_as(one, b) + @cost_as(other, a)
+  (own, others) = if crossed < straight { (b, a) } else { (a, b) }
+  is_clear = (straight - crossed).abs() >= clear_lead
+    and @cost_as(one, own) <= 1.0
+    and @cost_as(other, others) <= 1.0
+  (own, others, is_clear)
+}
+
+fn Stitcher.is_said_to_be(self, cell: CellId, piece: Size) -> Bool {
+  @was.has((piece, @census.lineage.cells[cell].last_fragment().track.name))
 }
 
 // Returns the cell that the piece shows, which is a new one if this one's tracks rule it out.
