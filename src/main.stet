@@ -7,7 +7,9 @@ import ./film { Frame }
 import ./motion { Limits, Ratio }
 import ./picture { Length, Picture }
 import ./report
+import ./sheet { BadInput }
 import ./tables
+import ./verdicts { Verdict }
 
 type Output = report | cells | times | doubts | checklist | sightings
 
@@ -24,13 +26,16 @@ data Options {
   max_size_ratio: Ratio = 1.5,  // how many times larger or smaller a cell may be after a gap
   // the most missed frames at a division that still counts as observed
   max_division_gap: Frame = 0,
+  checked: List<cli.File>,  // a checklist with your verdicts filled in
 }
 
-Options is cli.Cli { file as "FILE", print as "-p --print" }
+Options is cli.Cli {
+  file as "FILE", print as "-p --print", checked as "--checked FILE"
+}
 
-fn render(found: Analysis, output: Output) -> Text {
+fn render(found: Analysis, output: Output, checked: [Verdict]?) -> Text {
   match output {
-    :report => report.text(found)
+    :report => report.text(found, checked)
     :cells => tables.cells(found)
     :times => tables.times(found)
     :doubts => tables.doubts(found)
@@ -45,9 +50,20 @@ fn report_error(exit_code: u8, message: Str) -> u8 {
 
 fn read_input(file: cli.FileOrDash?) -> List<u8> { io.reader_or_stdin(file?.path()).read_all() }
 
+fn read_verdicts(files: [cli.File]) -> List<Verdict> {
+  files.flat_map(file => verdicts.parse(file.text(), io.read(file.path())))
+}
+
 fn main() -> u8 {
   options = cli.read<Options>("celltrees") catch e { return cli.report(e) }
   input = read_input(options.file) catch e { return report_error(2, "{e}") }
+  checked = read_verdicts(options.checked) catch e {
+    return match e {
+      io.Error(unread) => report_error(2, "{unread}")
+      BadInput(bad) => report_error(1, bad.message)
+    }
+  }
+
   text = input.utf8() else return report_error(1, "the input isn't UTF-8 text")
   picture = Picture { width: options.width, height: options.height }
   recording = film.parse(text, picture, options.interval) catch e {
@@ -65,8 +81,8 @@ fn main() -> u8 {
     max_division_gap: options.max_division_gap,
   }
 
-  found = analysis.analyze(recording, limits) catch e { return report_error(1, e.message) }
-  output = render(found, options.print)
+  found = analysis.analyze(recording, limits, checked) catch e { return report_error(1, e.message) }
+  output = render(found, options.print, if options.checked.is_empty() { none } else { checked })
   io.with_stdout(add => add(output)) catch e {
     return report_error(3, "the output is incomplete: {e.text()}")
   }

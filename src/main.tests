@@ -1,6 +1,6 @@
 // These tests run the real main on a simulated machine.
 import server/scenarios { CommandResult, run_command }
-import ./scenes { aunt, granddaughters, grandmother, middle }
+import ./scenes { aunt, granddaughters, grandmother, growing, middle, still }
 
 const one_cell = "frame,track,x,y,area\n0,a,50,50,100\n1,a,51,50,100\n"
 const picture_size = "--width 200 --height 200"
@@ -69,5 +69,242 @@ test "frames that don't count by 1 get a warning" with scenarios {
     expect result.stderr
       == "celltrees: warning: no two frames are in a row, and frames should count by 1\n"
     expect run_command("in.csv {picture_size}").stderr == ""
+  })
+}
+
+// Runs the tool on a film in which a cell may move 6, with each of the files as --checked.
+fn expect_checked(film: Str, files: [(Text, Text)], expected: CommandResult) {
+  options = files.map(((name, _)) => "--checked {name}").join(" ")
+  with_tool(() => {
+    for (name, contents) in files { scenarios.write_file(name, contents) }
+    expect run_command("{picture_size} --max-step 6 {options}", input: film) == expected
+  })
+}
+
+fn expect_report(film: Str, files: [(Text, Text)], report: Str) {
+  expect_checked(film, files, CommandResult { exit_code: 0, stdout: report })
+}
+
+fn expect_refusal(film: Str, files: [(Text, Text)], message: Str) {
+  expect_checked(film, files, CommandResult { exit_code: 1, stderr: "celltrees: {message}\n" })
+}
+
+const sisters = scenes.csv_of([scenes.touching_sisters])
+const columns = "kind,from_frame,to_frame,from_tracks,to_tracks,verdict\n"
+
+test "a checklist that's answered with yes makes a time fit" with scenarios {
+  answers = """
+    doubt,kind,from_frame,to_frame,x,y,from_tracks,to_tracks,cells,reasons,was,verdict
+    "2","division","5","6","94","100","m","d + e","1 3 4","the mother may be several cells","","yes"
+    "3","parting","13","14","101","94","p","q + r","3 4","the two cells may be mixed up","e + d","yes"
+
+    """
+  expect_report(sisters, [("checked.csv", answers)], """
+      10 tracks in frames 0-32: 6 cells, 2 divisions.
+      A cell may move 6.0 in one frame (--max-step).
+      Checked by eye: 2 yes, 0 no.
+
+      Family trees
+      cell 1: frames 0-5, track m, there at the start, divided
+      ├─ cell 3: frames 6-32, track d > r, born, there at the end
+      └─ cell 4: frames 6-23, track e > q, born, divided
+         ├─ cell 5: frames 24-32, track f, born, there at the end
+         └─ cell 6: frames 24-32, track g, born, there at the end
+      cell 2: frames 0-32, track z > y, there at the start, there at the end
+
+      Generation times
+      cell  time  at least  at most  fit for a figure
+         4    18        17       19  yes
+      Fit for a figure: 1 of 1, with a median of 18.
+      No time for 2 cells: birth not seen.
+      No time for 3 cells: no division seen.
+
+      Doubtful joins, to check by eye
+      doubt 1: frames 2-3 at (35.0, 30.0), track z > y, join of cell 2
+        - it moved a long way
+
+      """)
+}
+
+test "a spreadsheet's file swaps two cells, and leaves a doubt for later" with scenarios {
+  answers = "kind;from_frame;to_frame;from_tracks;to_tracks;was;verdict;note\r\n"
+    + "parting;13;14;p;r + q;e + d;Yes;swapped\r\n"
+    + "division;5;6;m;d + e;;;later\r\n"
+    + "join;2;3;z;y;;YES;\r\n"
+  expect_report(sisters, [("checked.csv", answers)], """
+      10 tracks in frames 0-32: 6 cells, 2 divisions.
+      A cell may move 6.0 in one frame (--max-step).
+      Checked by eye: 2 yes, 0 no.
+
+      Family trees
+      cell 1: frames 0-5, track m, there at the start, divided
+      ├─ cell 3: frames 6-23, track d > q, born, divided
+      │  ├─ cell 5: frames 24-32, track f, born, there at the end
+      │  └─ cell 6: frames 24-32, track g, born, there at the end
+      └─ cell 4: frames 6-32, track e > r, born, there at the end
+      cell 2: frames 0-32, track z > y, there at the start, there at the end
+
+      Generation times
+      cell  time  at least  at most  fit for a figure
+         3    18        17       19  no, see doubt 1
+      Fit for a figure: 0 of 1.
+      No time for 2 cells: birth not seen.
+      No time for 3 cells: no division seen.
+
+      Doubtful joins, to check by eye
+      doubt 1: frames 5-6 at (94.0, 100.0), track m > d + e, division of cell 1, 3, 4
+        - the mother may be several cells
+
+      """)
+}
+
+test "a rejected division becomes a parting when another file has its touch" with scenarios {
+  film = scenes.csv_of([
+    still("a", 0, 9, 94, 100, 100) + still("b", 0, 9, 106, 100, 100),
+    still("c", 14, 24, 100, 100, 200),
+    growing("d", 25, 34, 94, 100, 100, 10) + still("e", 25, 39, 106, 100, 100),
+    still("f", 35, 39, 94, 94, 100) + still("g", 35, 39, 94, 106, 100),
+  ])
+  files: List<(Text, Text)> = [
+    ("first.csv", columns + "division,24,25,c,d + e,no\n"),
+    ("second.csv", columns + "touch,9,14,a + b,c,yes\n"),
+  ]
+  expect_report(film, each(files, files.reversed()), """
+      7 tracks in frames 0-39: 4 cells, 1 division.
+      A cell may move 6.0 in one frame (--max-step).
+      Checked by eye: 1 yes, 1 no.
+
+      Family trees
+      cell 1: frames 0-34, track a > d, there at the start, divided
+      ├─ cell 3: frames 35-39, track f, born, there at the end
+      └─ cell 4: frames 35-39, track g, born, there at the end
+      cell 2: frames 0-39, track b > e, there at the start, there at the end
+
+      Generation times
+      Fit for a figure: 0 of 0.
+      No time for 2 cells: birth not seen.
+      No time for 2 cells: no division seen.
+
+      Doubtful joins: none
+
+      """)
+}
+
+test "links are supplied, and a division that's moved leaves a doubtful join" with scenarios {
+  film = scenes.csv_of([
+    still("m", 0, 9, 100, 100, 200) + growing("d", 10, 13, 94, 100, 100, 5),
+    growing("h", 20, 27, 70, 100, 160, 5) + still("h", 28, 29, 70, 100, 110),
+    still("h", 30, 34, 70, 95, 100) + still("k", 30, 34, 70, 107, 100),
+    growing("e", 10, 19, 106, 100, 100, 10),
+    still("u", 25, 34, 106, 94, 100) + still("v", 25, 34, 106, 106, 100),
+  ])
+  answers = columns + "division,29,30,h,h + k,yes\njoin,13,20,d,h,yes\ndivision,19,25,e,u + v,yes\n"
+  expect_report(film, [("checked.csv", answers)], """
+      7 tracks in frames 0-34: 7 cells, 3 divisions.
+      A cell may move 6.0 in one frame (--max-step).
+      Checked by eye: 3 yes, 0 no.
+
+      Family trees
+      cell 1: frames 0-9, track m, there at the start, divided
+      ├─ cell 2: frames 10-29, track d > h, born, divided
+      │  ├─ cell 6: frames 30-34, track h, born, there at the end
+      │  └─ cell 7: frames 30-34, track k, born, there at the end
+      └─ cell 3: frames 10-19, track e, born, divided
+         ├─ cell 4: frames 25-34, track u, born, there at the end
+         └─ cell 5: frames 25-34, track v, born, there at the end
+
+      Generation times
+      cell  time  at least  at most  fit for a figure
+         2    20        19       21  no, see doubt 1
+      Fit for a figure: 0 of 1.
+      No time for 1 cell: birth not seen.
+      No time for 4 cells: no division seen.
+      No time for 1 cell: divided while out of sight.
+
+      Doubtful joins, to check by eye
+      doubt 1: frames 27-28 at (70.0, 100.0), track h > h, join of cell 2
+        - it shrank, and may have divided
+        - it replaces a link that was undone
+
+      """)
+}
+
+// The film stops for a long time after frame 14.
+fn stopped_film() -> Text {
+  rows: List<Text> = [
+    still("c", 0, 9, 100, 100, 200) + growing("d", 10, 19, 94, 100, 100, 10),
+    still("e", 10, 24, 106, 100, 100) + still("z", 0, 24, 30, 30, 100),
+    still("f", 20, 24, 94, 94, 100) + still("g", 20, 24, 94, 106, 100),
+  ]
+  var text = "frame,track,x,y,area,time\n"
+  for row in rows.join("").lines() {
+    frame = scenes.frame_of(row)
+    text.add("{row},{if frame < 15 { frame } else { frame + 500 }}\n")
+  }
+
+  text
+}
+
+test "a pause outlasts a yes, and a no cuts a track" with scenarios {
+  answers = columns + "join,14,15,d,d,yes\njoin,14,15,z,z,no\njoin,20,21,e,e,no\n"
+  expect_report(stopped_film(), [("checked.csv", answers)], """
+      6 tracks in frames 0-24: 8 cells, 2 divisions.
+      A cell may move 6.0 in one frame (--max-step).
+      Checked by eye: 1 yes, 2 no.
+
+      Family trees
+      cell 1: frames 0-9, track c, there at the start, divided
+      ├─ cell 3: frames 10-19, track d, born, divided
+      │  ├─ cell 6: frames 20-24, track f, born, there at the end
+      │  └─ cell 7: frames 20-24, track g, born, there at the end
+      └─ cell 4: frames 10-20, track e, born, lost
+      cell 2: frames 0-14, track z, there at the start, lost
+      cell 5: frames 15-24, track z, appeared, there at the end
+      cell 8: frames 21-24, track e, appeared, there at the end
+
+      Generation times
+      cell  time  at least  at most  fit for a figure
+         3   510       509      511  no, see doubt 1
+      Fit for a figure: 0 of 1.
+      No time for 4 cells: birth not seen.
+      No time for 3 cells: no division seen.
+
+      Doubtful joins, to check by eye
+      doubt 1: frames 14-15 at (94.0, 100.0), track d > d, join of cell 3
+        - the film paused, so a division may be missed or poorly timed
+      doubt 2: frames 14-15 at (106.0, 100.0), track e > e, join of cell 4
+        - the film paused, so a division may be missed or poorly timed
+
+      """)
+}
+
+test "a verdict that's refused exits with 1, and names its file and line" with scenarios {
+  expect_refusal(
+    stopped_film(),
+    [("checked.csv", columns + "division,9,10,c,d + e,yes\njoin,19,20,d,e,yes\n")],
+    "checked.csv: line 3: this can't be honored, as it joins tracks that are seen together",
+  )
+}
+
+test "so does one that divides a clump, contradicts another file or can't be read" with scenarios {
+  (second, message) = each(
+    ("division,13,14,p,q + r,yes", "this can't be honored, as it divides a clump"),
+    ("join,2,3,z,y,no", "this contradicts first.csv: line 2"),
+    ("join,2,3,z,y,maybe", "verdict has to be yes or no"),
+  )
+  files: List<(Text, Text)> = [
+    ("first.csv", columns + "join,2,3,z,y,yes\n"),
+    ("second.csv", columns + second),
+  ]
+  expect_refusal(sisters, files, "second.csv: line 2: {message}")
+}
+
+test "a missing file of verdicts exits with 2, and one with no rows is counted" with scenarios {
+  with_tool(() => {
+    expect run_command("in.csv {picture_size} --checked x")
+      == CommandResult { exit_code: 2, stderr: "celltrees: \"x\": no such file or folder\n" }
+    scenarios.write_file("x", columns)
+    expect run_command("in.csv {picture_size} --checked x").stdout.lines()[2]
+      == "Checked by eye: 0 yes, 0 no."
   })
 }

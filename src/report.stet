@@ -8,9 +8,12 @@ import ./lineage { CellId }
 import ./motion { Motion }
 import ./picture { radius_of }
 import ./statistics { quantile }
+import ./verdicts { Verdict }
 
-pub fn text(analysis: Analysis) -> Text {
-  [summary(analysis), trees(analysis), generation_times(analysis), doubt_list(analysis)].join("\n")
+// `checked` has the verdicts, if there was a file of them.
+pub fn text(analysis: Analysis, checked: [Verdict]? = none) -> Text {
+  head = summary(analysis) + (checked.map(verdicts => tally(verdicts)) else "")
+  [head, trees(analysis), generation_times(analysis), doubt_list(analysis)].join("\n")
 }
 
 fn summary(analysis: Analysis) -> Text {
@@ -24,6 +27,11 @@ fn summary(analysis: Analysis) -> Text {
     A cell may move {step} in one frame (--max-step).
 
     """
+}
+
+fn tally(verdicts: [Verdict]) -> Text {
+  yes = verdicts.count(verdict => verdict.is_yes)
+  "Checked by eye: {yes} yes, {verdicts.size - yes} no.\n"
 }
 
 fn trees(analysis: Analysis) -> Text {
