@@ -105,7 +105,8 @@
   after the lone track's frame, or strictly before it in a touch.
 - Verdicts may have that ' in front of a name, a kind in any letter case, and a + without spaces. A
   name may have a + in it. If two tracks can then be read in two ways, and neither is a link that
-  was made, the row is refused.
+  was made, the row is refused. If they read the same in either order, as 1 and "1 + 1" do, `was`
+  doesn't say who is who.
 - `was` is only read on a `yes` to a parting. The checklist leaves it empty if rule 2 kept either
   cell from coming out.
 - A `no` goes by the kind that the link has once all earlier links are corrected. A clump of three or

@@ -258,3 +258,13 @@ test "a cell can't be followed through a clump of three" {
   expect refusal(rows, ["parting,19,20,abc,x + y,ab + c,yes"]).ends_with("the pair that touched")
   expect refusal(rows, ["division,19,20,abc,x + y,,yes"]).ends_with("divides a clump")
 }
+
+test "names that read the same in either order don't say who is who" {
+  (one, other, pieces, was) =
+    each((",d,", ",e,", "q + r", "1 + 1 + 1"), (",q,", ",r,", "1 + 1 + 1", "e + d"))
+  (short, long) = each((one, other), (other, one))
+  rows = [touching_sisters.replace(short, ",1,").replace(long, ",1 + 1,")]
+  found = checked_analysis(rows, ["parting,13,14,p,{pieces},{was},yes"])
+  expect histories(found) == histories(counted_analysis(rows))
+  expect doubted(found).has("parting 13: swapped")
+}

@@ -2,18 +2,18 @@
 import csv
 import ./analysis
 import ./motion { Limits }
-import ./scenes { film_of, still }
+import ./scenes { still }
 import ./tables
 import ./picture
 import ./film
 import ./report
 
 // With few values, things often share a number, a frame or a place, and sizes often add up.
-type Few = Int where 0 <= it < 4
-type Name = Int where 0 <= it < 16
-data Stint { track: Name, wait: Few, length: Few, place: Few, size: Few, overlaps: Bool }
+pub type Few = Int where 0 <= it < 4
+pub type Name = Int where 0 <= it < 16
+pub data Stint { track: Name, wait: Few, length: Few, place: Few, size: Few, overlaps: Bool }
 
-fn rows_of(stints: [Stint]) -> List<Text> {
+pub fn rows_of(stints: [Stint]) -> List<Text> {
   var rows = List<Text>(), seen = Set<(Int, Int)>(), start = 0, end = -1
   for stint in stints {
     if not stint.overlaps { start = end + 1 + stint.wait / 3 }
@@ -39,8 +39,9 @@ TimeRow is csv.Csv
 DoubtRow is csv.Csv
 SightingRow is csv.Csv
 
-fn expect_rules(rows: [Text]) {
-  found = analysis.analyze(film_of(rows), Limits {})
+fn expect_rules(rows: [Text]) { expect_rules_in(scenes.analysis_of(rows), rows) }
+
+pub fn expect_rules_in(found: analysis.Analysis, rows: [Text]) {
   cells = csv.decode<CellRow>(tables.cells(found), ',')
   expect_families(cells)
   sightings = csv.decode<SightingRow>(tables.sightings(found), ',')

@@ -105,14 +105,17 @@ fn Atlas.ruling_for(self, verdict: Verdict) -> Ruling {
   Ruling { verdict, ends, cuts, was: @who_was_who(verdict, ends.targets) }
 }
 
-// `was` is in the order in which the row has its two pieces.
+// `was` is in the order in which the row has its two pieces. Either may read both ways, as
+// "1 + 1 + 1" can, and then both are allowed.
 fn Atlas.who_was_who(self, verdict: Verdict, pieces: [Spot]) -> Set<(Spot, Text)> {
   var was = Set<(Spot, Text)>()
   if verdict.kind != :parting or not verdict.is_yes or verdict.was.is_empty() { return was }
 
-  is_in_order = @pairs_in(verdict.to_tracks).has(pieces.map(piece => piece.track))
-  (first, second) = if is_in_order { (pieces[0], pieces[1]) } else { (pieces[1], pieces[0]) }
-  for names in @pairs_in(verdict.was) { was.extend([(first, names[0]), (second, names[1])]) }
+  for (first, second) in [(pieces[0], pieces[1]), (pieces[1], pieces[0])] {
+    if not @pairs_in(verdict.to_tracks).has([first.track, second.track]) { continue }
+    for names in @pairs_in(verdict.was) { was.extend([(first, names[0]), (second, names[1])]) }
+  }
+
   if was.is_empty() {
     fail verdict.refusal("was has to be two of the film's tracks")
   }
