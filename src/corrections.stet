@@ -1,7 +1,8 @@
 // Corrects the guessed links by the user's verdicts, and follows them through the film again.
 import ./census { Census }
+import ./events { tell_all }
 import ./film { Film }
-import ./fragments { Fragment, Spot }
+import ./fragments { Fragment, Spot, are_all_apart, cover, is_from }
 import ./links { Basis, Link, LinkSet, Shape, gap, misfit_of }
 import ./motion { Motion }
 import ./picture { Picture }
@@ -17,6 +18,13 @@ pub fn apply(
   guessed: [Link],
   guess: Census,
 ) -> Stitched {
+  // Whatever the verdicts are, this is as complete as the first guess was.
+  claim if succeeds {
+    is_complete(result)
+      and (every track in film.tracks { cover(result.census.fragments, track) })
+      and every fragment in result.census.fragments { is_from(fragment, film) }
+  }
+
   made = guessed.filter(link => not is_ruled_out(link.shape, guess))
   ruled = rulings.locate(verdicts, film, guess.fragments, made)
   pieces = fragments.cut(film, motion, ruled.flat_map(ruling => copy ruling.cuts))
@@ -26,6 +34,11 @@ pub fn apply(
   stitched = Plan.new(ruled, guesses, index, motion).carry_out(film.picture)
   check_honored(ruled, index, stitched.census)
   stitched
+}
+
+spec fn is_complete(stitched: Stitched) -> Bool {
+  tell_all(stitched.events, stitched.census)
+    and every content in stitched.census.contents { content is not none }
 }
 
 // `rejected` has each link that got a no, in order, with the kind that it was said to be.
@@ -58,6 +71,8 @@ fn Plan.new(ruled: [Ruling], guesses: [Link], index: Index, motion: Motion) -> P
 // this undoes them all, and tries again for as long as one turns out wrong. Each round settles the
 // earliest of those, which is then never put back, so this ends.
 fn Plan.carry_out(self, picture: Picture) -> Stitched {
+  claim is_complete(result) and identical(result.census.fragments[..], @index.fragments)
+
   var disputed = @rejected.map(((shape, _)) => shape)
   disputed.sort_by_int(shape => shape.sources()[0])
   var undone = Set.of(disputed), settled = 0
@@ -76,6 +91,8 @@ fn Plan.carry_out(self, picture: Picture) -> Stitched {
 }
 
 fn Plan.stitch_without(self, rejected: Set<Shape>, picture: Picture) -> Stitched {
+  claim is_complete(result) and identical(result.census.fragments[..], @index.fragments)
+
   fragments = @index.fragments
   var links = LinkSet.new(fragments.size), undone = List<Shape>()
   for link in @confirmed { _ = links.add(link) }
@@ -125,8 +142,11 @@ fn is_ruled_out(shape: Shape, census: Census) -> Bool {
 
 // The position of the fragment that begins at a sighting, and of the one that ends there.
 type Index { fragments: [Fragment], starts: Map<Spot, Size>, ends: Map<Spot, Size> }
+  claim are_all_apart(@fragments)
 
 fn Index.new(fragments: [Fragment]) -> Index {
+  proved require are_all_apart(fragments)
+
   var starts = Map<Spot, Size>(), ends = Map<Spot, Size>()
   for id, fragment in fragments {
     starts[fragment.first_spot()] = id

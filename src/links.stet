@@ -96,6 +96,12 @@ pub spec fn are_separate(links: [Link]) -> Bool {
 // Links that are taken as they come, so long as their ends are free.
 pub type LinkSet { pub readonly all: List<Link>, is_source: List<Bool>, is_target: List<Bool> }
   claim are_separate(@all)
+  claim every id, is_used in @is_source {
+    is_used or every link in @all { not leads_from(link.shape, id) }
+  }
+  claim every id, is_used in @is_target {
+    is_used or every link in @all { not leads_to(link.shape, id) }
+  }
 
 pub fn LinkSet.new(fragment_count: Size) -> LinkSet {
   unused = List.filled(fragment_count, false)
