@@ -37,6 +37,11 @@ pub fn analyze(take film: Film, limits: Limits, verdicts: [Verdict] = []) -> Ana
     identical(result.film, old film) and identical(result.limits, limits)
   }
 
+  // With no verdicts, no link is spared its doubts.
+  claim if succeeds and verdicts.is_empty() {
+    every event in result.stitched.events { event.link.basis == :guessed }
+  }
+
   measured = motion.measure(film, limits)
   pieces = fragments.cut(film, measured)
   guessed = links.find(pieces, measured)

@@ -2,11 +2,11 @@
 import ./census { Census }
 import ./events { tell_all }
 import ./film { Film }
-import ./fragments { Fragment, Spot, are_all_apart, cover, is_from }
-import ./links { Basis, Link, LinkSet, Shape, gap, misfit_of }
+import ./fragments { Fragment, Spot, are_all_apart, cover, ends_at, is_from, starts_at }
+import ./links { Basis, Link, LinkSet, Shape, are_guessed, gap, misfit_of }
 import ./motion { Motion }
 import ./picture { Picture }
-import ./rulings { Ruling }
+import ./rulings { Ruling, is_about }
 import ./stitch { Stitched }
 import ./verdicts { Kind, Verdict }
 
@@ -18,6 +18,8 @@ pub fn apply(
   guessed: [Link],
   guess: Census,
 ) -> Stitched {
+  proved require are_guessed(guessed)
+
   // Whatever the verdicts are, this is as complete as the first guess was.
   claim if succeeds {
     is_complete(result)
@@ -31,9 +33,35 @@ pub fn apply(
   index = Index.new(pieces)
   guesses = made.map(link => Link { ..link, shape: index.moved(link.shape, guess.fragments) })
 
-  stitched = Plan.new(ruled, guesses, index, motion).carry_out(film.picture)
+  follow(ruled, guesses, index, film.picture, motion)
+}
+
+fn follow(
+  ruled: [Ruling],
+  guesses: [Link],
+  index: Index,
+  picture: Picture,
+  motion: Motion,
+) -> Stitched {
+  proved require are_guessed(guesses)
+  claim if succeeds {
+    is_complete(result) and identical(result.census.fragments[..], index.fragments)
+  }
+
+  // A link is only spared its doubts if the user said yes to that very link.
+  claim if succeeds {
+    every event in result.events {
+      if event.link.basis == :confirmed { has_a_yes(event.link.shape, ruled, index.fragments) }
+    }
+  }
+
+  stitched = Plan.new(ruled, guesses, index, motion).carry_out(picture)
   check_honored(ruled, index, stitched.census)
   stitched
+}
+
+spec fn has_a_yes(shape: Shape, ruled: [Ruling], fragments: [Fragment]) -> Bool {
+  any ruling in ruled { ruling.verdict.is_yes and is_about(ruling, shape, fragments) }
 }
 
 spec fn is_complete(stitched: Stitched) -> Bool {
@@ -50,8 +78,15 @@ type Plan {
   rejected: Set<(Shape, Kind)>,
   was: Set<(Size, Text)>,
 }
+  claim are_guessed(@guesses)
+
+spec fn is_vouched_for(link: Link, confirmed: [Link]) -> Bool {
+  link.basis != :confirmed or any other in confirmed { other.shape == link.shape }
+}
 
 fn Plan.new(ruled: [Ruling], guesses: [Link], index: Index, motion: Motion) -> Plan {
+  proved require are_guessed(guesses)
+
   var rejected = Set<(Shape, Kind)>(), was = Set<(Size, Text)>()
   for ruling in ruled {
     if not ruling.verdict.is_yes and index.shape_of(ruling) is some(shape) {
@@ -72,6 +107,7 @@ fn Plan.new(ruled: [Ruling], guesses: [Link], index: Index, motion: Motion) -> P
 // earliest of those, which is then never put back, so this ends.
 fn Plan.carry_out(self, picture: Picture) -> Stitched {
   claim is_complete(result) and identical(result.census.fragments[..], @index.fragments)
+  claim every event in result.events { is_vouched_for(event.link, @confirmed) }
 
   var disputed = @rejected.map(((shape, _)) => shape)
   disputed.sort_by_int(shape => shape.sources()[0])
@@ -92,6 +128,22 @@ fn Plan.carry_out(self, picture: Picture) -> Stitched {
 
 fn Plan.stitch_without(self, rejected: Set<Shape>, picture: Picture) -> Stitched {
   claim is_complete(result) and identical(result.census.fragments[..], @index.fragments)
+  claim every event in result.events { is_vouched_for(event.link, @confirmed) }
+
+  (links, undone) = @links_without(rejected)
+  var stitched = stitch.stitch(@index.fragments, links.all, picture, @motion, @was)
+  for shape in undone {
+    if shape is :merge(_, _, blob) and stitched.census.contents[blob] is some(:single(cell)) {
+      stitched.once_clumps.add(cell)
+    }
+  }
+
+  stitched
+}
+
+// Also returns the guesses that were rejected or displaced.
+fn Plan.links_without(self, rejected: Set<Shape>) -> (LinkSet, List<Shape>) {
+  claim every link in result.0.all { is_vouched_for(link, @confirmed) }
 
   fragments = @index.fragments
   var links = LinkSet.new(fragments.size), undone = List<Shape>()
@@ -108,14 +160,7 @@ fn Plan.stitch_without(self, rejected: Set<Shape>, picture: Picture) -> Stitched
     }
   }
 
-  var stitched = stitch.stitch(fragments, links.all, picture, @motion, @was)
-  for shape in undone {
-    if shape is :merge(_, _, blob) and stitched.census.contents[blob] is some(:single(cell)) {
-      stitched.once_clumps.add(cell)
-    }
-  }
-
-  stitched
+  (links, undone)
 }
 
 fn new_link(shape: Shape, basis: Basis, fragments: [Fragment], motion: Motion) -> Link {
@@ -143,6 +188,8 @@ fn is_ruled_out(shape: Shape, census: Census) -> Bool {
 // The position of the fragment that begins at a sighting, and of the one that ends there.
 type Index { fragments: [Fragment], starts: Map<Spot, Size>, ends: Map<Spot, Size> }
   claim are_all_apart(@fragments)
+  claim every spot, id in @starts { starts_at(@fragments, id, spot) }
+  claim every spot, id in @ends { ends_at(@fragments, id, spot) }
 
 fn Index.new(fragments: [Fragment]) -> Index {
   proved require are_all_apart(fragments)
@@ -171,6 +218,8 @@ fn Index.shape_between(self, sources: [Spot], targets: [Spot]) -> Shape? {
 }
 
 fn Index.shape_of(self, ruling: Ruling) -> Shape? {
+  claim if result is some(shape) { is_about(ruling, shape, @fragments) }
+
   @shape_between(ruling.ends.sources, ruling.ends.targets)?.in_order()
 }
 
@@ -196,6 +245,8 @@ fn Index.steps_at(self, shape: Shape) -> List<(Size, Size)> {
 
 // A step inside a fragment needs no link.
 fn confirmed_links(ruled: [Ruling], guesses: [Link], index: Index, motion: Motion) -> List<Link> {
+  claim every link in result { has_a_yes(link.shape, ruled, index.fragments) }
+
   // The order of a link's two fragments can settle a tie, so a guess keeps its own.
   as_guessed = Map.of(guesses, link => (link.shape.in_order(), link))
   ruled.filter_map(ruling => {

@@ -105,6 +105,13 @@ fn Reviewer.review(edit self, event: Event) -> Doubt? {
   claim if result is some(doubt) { is_about(doubt, event) } else { not is_shaky(event, @fragments) }
   claim identical(@fragments, old @fragments)
 
+  // After a yes, all that's left is a pause, or who is who at a parting where that's unclear.
+  claim if result is some(doubt) and event.link.basis == :confirmed {
+    every reason in doubt.reasons {
+      reason == :pause or (reason == :swapped and event.kind == :unclear_parting)
+    }
+  }
+
   sources = event.link.shape.sources().map(id => @fragments[id])
   targets = event.link.shape.targets().map(id => @fragments[id])
   var reasons = @doubts_of_fit(event, sources, targets)

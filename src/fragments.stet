@@ -28,6 +28,18 @@ pub fn Fragment.spot_at(self, at: Int) -> Spot? {
   Spot { track: @track.name, frame: try @track.sightings.get(at)?.frame }
 }
 
+pub spec fn starts_at(fragments: [Fragment], id: Int, spot: Spot) -> Bool {
+  0 <= id < fragments.size
+    and fragments[id].track.name == spot.track
+    and fragments[id].first().frame == spot.frame
+}
+
+pub spec fn ends_at(fragments: [Fragment], id: Int, spot: Spot) -> Bool {
+  0 <= id < fragments.size
+    and fragments[id].track.name == spot.track
+    and fragments[id].last().frame == spot.frame
+}
+
 // No sighting is in both. If they have one name, they're different parts of one track.
 pub spec fn are_apart(one: Fragment, other: Fragment) -> Bool {
   are_in_turn = one.last().frame < other.first().frame or other.last().frame < one.first().frame

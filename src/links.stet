@@ -93,6 +93,10 @@ pub spec fn are_separate(links: [Link]) -> Bool {
   }
 }
 
+pub spec fn are_guessed(links: [Link]) -> Bool {
+  every link in links { link.basis == :guessed }
+}
+
 // Links that are taken as they come, so long as their ends are free.
 pub type LinkSet { pub readonly all: List<Link>, is_source: List<Bool>, is_target: List<Bool> }
   claim are_separate(@all)
@@ -121,7 +125,7 @@ pub fn LinkSet.add(edit self, link: Link) -> Bool {
 }
 
 pub fn find(fragments: [Fragment], motion: Motion) -> List<Link> {
-  claim are_separate(result)
+  claim are_separate(result) and are_guessed(result)
 
   near = neighbors.find(fragments, motion)
   links = without_skipped_touches(best_links(fragments, near, motion), fragments, near, motion)
@@ -129,7 +133,7 @@ pub fn find(fragments: [Fragment], motion: Motion) -> List<Link> {
 }
 
 fn best_links(fragments: [Fragment], near: Neighbors, motion: Motion) -> List<Link> {
-  claim are_separate(result)
+  claim are_separate(result) and are_guessed(result)
 
   candidates = find_candidates(fragments, near, motion)
   offers = candidates.map(candidate => candidate.offer(fragments.size))
@@ -297,8 +301,8 @@ fn without_skipped_touches(
   near: Neighbors,
   motion: Motion,
 ) -> List<Link> {
-  proved require are_separate(links)
-  claim are_separate(result)
+  proved require are_separate(links) and are_guessed(links)
+  claim are_separate(result) and are_guessed(result)
 
   var kept = List<Link>()
   for at, link in links {
@@ -351,8 +355,8 @@ fn with_overlaps(
   near: Neighbors,
   motion: Motion,
 ) -> List<Link> {
-  proved require are_separate(links)
-  claim are_separate(result)
+  proved require are_separate(links) and are_guessed(links)
+  claim are_separate(result) and are_guessed(result)
 
   arrivals = arrivals_of(links, fragments.size)
   var is_lost = departures_of(links, fragments.size).map(departure => departure is none)
@@ -406,6 +410,7 @@ fn best_overlap(
       and whole == to
       and lost.has(b)
       and (joined == a or lost.has(a))
+      and link.basis == :guessed
   }
 
   found = if joined is some(from) {
@@ -458,7 +463,7 @@ pub fn departures_of(links: [Link], fragment_count: Size) -> List<Size?> {
 
 // The whole has to lie over the middle of the two, and be about as large as the larger or more.
 fn overlap(fragments: [Fragment], a: Size, b: Size, to: Size, motion: Motion) -> Link? {
-  claim if result is some(link) { link.shape == :merge(a, b, to) }
+  claim if result is some(link) { link.shape == :merge(a, b, to) and link.basis == :guessed }
 
   (one, other, whole) = (fragments[a], fragments[b], fragments[to].first())
   frames = max(gap(one, fragments[to]), gap(other, fragments[to])) + 1
@@ -485,7 +490,9 @@ fn overlap_in_place_of_join(
   to: Size,
   motion: Motion,
 ) -> Link? {
-  claim if result is some(link) { link.shape == :merge(from, lost, to) }
+  claim if result is some(link) {
+    link.shape == :merge(from, lost, to) and link.basis == :guessed
+  }
 
   whole = fragments[to].first()
   alone = motion.expected(fragments[from].sightings(), whole.frame)

@@ -1,6 +1,6 @@
 // Finds the sightings that each verdict is about.
 import ./film { Film, Frame, Sighting, Track }
-import ./fragments { Fragment, Spot }
+import ./fragments { Fragment, Spot, ends_at, starts_at }
 import ./links { Link, Shape }
 import ./verdicts { Kind, Verdict }
 
@@ -36,6 +36,27 @@ pub data Ruling {
   ends: Ends,
   cuts: List<Spot>,        // Where a fragment has to begin, for the verdict to be carried out.
   was: Set<(Spot, Text)>,  // Each piece of a parting, with the track that it's said to have been.
+}
+
+// The link is between just the sightings that the ruling is about.
+pub spec fn is_about(ruling: Ruling, shape: Shape, fragments: [Fragment]) -> Bool {
+  (sources, targets) = (ruling.ends.sources, ruling.ends.targets)
+  match shape {
+    :join(from, to) => sources is [x]
+      and ends_at(fragments, from, x)
+      and targets is [y]
+      and starts_at(fragments, to, y)
+    :split(from, a, b) => sources is [x]
+      and ends_at(fragments, from, x)
+      and targets is [y, z]
+      and ((starts_at(fragments, a, y) and starts_at(fragments, b, z))
+        or (starts_at(fragments, a, z) and starts_at(fragments, b, y)))
+    :merge(a, b, to) => targets is [x]
+      and starts_at(fragments, to, x)
+      and sources is [y, z]
+      and ((ends_at(fragments, a, y) and ends_at(fragments, b, z))
+        or (ends_at(fragments, a, z) and ends_at(fragments, b, y)))
+  }
 }
 
 // `made` has the links that aren't joins, by how they're printed.
