@@ -66,3 +66,17 @@ cut -d, -f2,4 sightings.csv | sort | cmp given -
 
 # Over a thousand times are fit, and their median is the true one.
 grep -qE '^Fit for a figure: [0-9]{4} of [0-9]+, with a median of 30\.$' report
+
+# A yes to each of the checklist's 5,000 rows changes no tree.
+"$PROGRAM" dish.csv --width 4300 --height 4300 --print checklist |
+  sed -E '2,$s/,("")?$/,yes/' > checked.csv
+"$PROGRAM" dish.csv --width 4300 --height 4300 --checked checked.csv > checked_report
+grep -qE '^Checked by eye: [0-9]{4} yes, 0 no\.$' checked_report
+grep 'cell [0-9]*: frames' report > trees
+grep 'cell [0-9]*: frames' checked_report | cmp trees -
+
+# After a no to every doubt, each sighting still comes out once.
+"$PROGRAM" dish.csv --width 4300 --height 4300 --print doubts |
+  sed '1s/$/,verdict/; 2,$s/$/,no/' > rejected.csv
+"$PROGRAM" dish.csv --width 4300 --height 4300 --checked rejected.csv --print sightings > rest.csv
+cut -d, -f2,4 rest.csv | sort | cmp given -

@@ -22,6 +22,14 @@ examples=$(dirname "$0")/../examples
 expect_exit 0 "$PROGRAM" "$examples/dish.csv" --width 200 --height 200
 diff "$examples/dish.txt" out
 
+# The README's round of checking.
+expect_exit 0 "$PROGRAM" "$examples/dish.csv" --width 200 --height 200 --print checklist
+sed '2s/$/yes/' out > checked.csv
+expect_exit 0 "$PROGRAM" "$examples/dish.csv" --width 200 --height 200 --checked checked.csv
+expect_text out 'Checked by eye: 1 yes, 0 no.'
+expect_text out 'Fit for a figure: 2 of 2, with a median of 320.'
+expect_text out 'Doubtful joins: none'
+
 if [ -w /dev/full ]; then
   expect_exit 3 sh -c '"$@" > /dev/full' sh "$PROGRAM" "$examples/dish.csv" --width 200 --height 200
   expect_text err 'the output is incomplete'
