@@ -56,9 +56,10 @@ are ignored.
 | `--max-step` | measured | The farthest that a cell moves in a frame |
 | `--max-size-ratio` | 1.5 | How many times larger or smaller than expected it may be when found again. Past 1.5 it's always doubtful |
 | `--max-division-gap` | 0 | The most missed frames at a division that still counts as observed |
+| `--checked` | none | A CSV of your verdicts on the doubts. It may be repeated |
 
-It exits with 1 for bad data, 2 for a bad option or a file that can't be read, and 3 if output was
-lost.
+It exits with 1 for bad data or a verdict that's refused, 2 for a bad option or a file that can't
+be read, and 3 if output was lost.
 
 ## Output
 `--print` gives one CSV table in place of the report. Cells have the same numbers in all of them.
@@ -81,7 +82,56 @@ at any moment between two frames.
 Long generations are likelier to be cut off by the end of the film or broken by a lost sighting, so
 the fit times lean short. The program doesn't correct for that.
 
+## A round of checking
+Print the checklist, look at each row's frames and place in the film, and fill in `verdict`.
+
+    ./celltrees examples/dish.csv --width 200 --height 200 --print checklist > checked.csv
+
+```
+doubt,kind,from_frame,to_frame,x,y,from_tracks,to_tracks,cells,reasons,was,verdict
+1,join,17,20,85.5,60.3,5,9,6,it moved a long way,,yes
+```
+
+Then run it again with that file, and the same options.
+
+    ./celltrees examples/dish.csv --width 200 --height 200 --checked checked.csv
+
+```
+14 tracks in frames 0-29: 10 cells, 3 divisions.
+A cell may move 6.4 in one frame (--max-step).
+Checked by eye: 1 yes, 0 no.
+...
+Fit for a figure: 2 of 2, with a median of 320.
+...
+Doubtful joins: none
+```
+
+A correction can raise new doubts. For another round, print the checklist with `--checked` into a
+new file, and then pass both. Cells and doubts are numbered afresh, so a row goes by its `kind`,
+`from_frame`, `to_frame`, `from_tracks` and `to_tracks`. Only those and `verdict` are needed, and
+rows with no verdict are ignored.
+
+- **`yes`** makes the link, whatever the distance, size or gap, and undoes any that it displaces.
+  It's no longer doubtful, except for a pause. A division across a gap still gives no time.
+- On a parting, **`was`** has the tracks under which the two cells went into the touch, in the order
+  of `to_tracks`. Swap them if they're wrong. Without it, "the two cells may be mixed up" stays.
+- **`no`** undoes the link, if it's there and of that kind. To turn a division into a parting, add
+  the touch before it.
+- You can add a row for a `join`, `division`, `touch` or `parting` that wasn't made, or for a track's
+  step from one sighting to its next, which is a join. A lone track has to be seen in its frame.
+  Each of two, as in `touch,9,14,a + b,c`, is taken at its sighting in those frames that's nearest
+  the other side.
+- Nothing is guessed anew, except that a track that's left loose at both ends of a step within
+  `--max-gap` is joined up again, as a doubt. If a blob's touch is undone, its division is doubtful.
+
+A row is refused, with its file and line, if it's malformed, names a track that isn't seen there or
+contradicts another. So is a `yes` that joins tracks that are ever seen together, divides a clump,
+parts a single cell, or has a `was` that isn't that pair.
+
 ## Limits
+- You can't follow a cell through a clump of three or more, even with verdicts. New cells come out.
+- A stop can hide among four or more frames in a row that have no rows. So with a `--max-gap` of 4 or
+  more, a cell can be followed across a stop there with no doubt.
 - Sisters that stick together are dated by their parting, so their times and bounds are off.
 - A pair that touches from its first sighting for over eight frames can pass for a mother.
 - Budding isn't recognized. One daughter may be at most three times the size of the other.
@@ -89,8 +139,8 @@ the fit times lean short. The program doesn't correct for that.
   further between the slower frames, set it for those.
 
 ## How sure it is
-**Proved** for any input, from the rows as they were read. These are about the families that the
-program chose, and don't say that it chose rightly.
+**Proved** for any input, from the rows as they were read, with or without verdicts. These are about
+the families that the program chose, and don't say that it chose rightly.
 - Every sighting is in exactly one cell or one clump, and none is made up. So a division's two
   daughters are different sightings, and what was seen has at most one mother.
 - A division has exactly two daughters, both first seen after the mother was last seen.
@@ -105,12 +155,16 @@ program chose, and don't say that it chose rightly.
 - A doubt names exactly the cells on either side of its join, alone or in a touching pair. So no fit
   time rests on a listed doubt.
 - Nor does one rest on a join, touch, parting or division that was measured as having a close rival
-  or as straying too far in place or size, or on a parting that was judged unclear.
-- Once two cells are taken to touch, their blob is a clump, and so is all that's joined to it. No
-  cell is born when a clump comes apart.
+  or as straying too far in place or size, unless it has a `yes`. Nor on a parting that was judged
+  unclear, or on a join that's marked as replacing a link that was undone.
+- A link only has a `yes` if a row that says so was taken to be about just its sightings. It's then
+  doubted for nothing but a pause, or an unclear parting's two cells.
+- Once two cells are taken to touch, and no verdict undoes that, their blob is a clump, and so is
+  all that's joined to it. No cell is born when a clump comes apart.
 
 **Checked on every run:** a cell that has divided is never continued or divided again, and a mother
-is out of sight before her daughters are seen.
+is out of sight before her daughters are seen. A `yes` is refused unless its join, its kind and its
+`was` agree with the cells that were found.
 
 **Only tested:**
 - Reading the CSV into rows, and accepting a good file.
@@ -123,6 +177,10 @@ is out of sight before her daughters are seen.
   may be a clump. Pauses on generated clocks, and the cells that may be two lost neighbors, are
   compared with slow models.
 - Telling a cell that enters from a clump that left there.
+- The checklist, reading verdicts, finding the sightings that a row is about, and making, undoing and
+  replacing links. Generated verdicts on generated films are compared with a slow model. Those tests
+  also check that the rows' order doesn't matter, and that a `yes` to a whole checklist is accepted
+  and changes no tree.
 - Rounding, the median, and all other printing. Generated films check the printed median, that the
   rules above hold in the printed tables, and that every sighting comes out once.
 
@@ -153,3 +211,6 @@ These were measured once or a few times each, on simulated films. It uses one co
 | A crowded dish, with touching and lost sightings (test/dish.sh) | 425,000 | 98,000 | 5 s | 115 MB |
 | As many cells in a third of the room | 390,000 | 105,000 | 7 s | 120 MB |
 | Ten times the crowded dish, in cells and in room | 4,300,000 | 990,000 | 80 s | 1.1 GB |
+
+Verdicts add little. With one on each of its checklist's 53,000 rows, the last film took the same
+time and memory.
