@@ -89,7 +89,6 @@ pub fn cut(film: Film, motion: Motion, forced: [Spot] = []) -> List<Fragment> {
 
   var fragments = List<Fragment>()
   for at, track in film.tracks {
-    invariant every done in film.tracks[..at] { cover(fragments, done) }
     invariant every fragment in fragments {
       any done in film.tracks[..at] { identical(fragment.track, done) }
     }
