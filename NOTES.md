@@ -109,8 +109,8 @@
   doesn't say who is who.
 - `was` is only read on a `yes` to a parting. The checklist leaves it empty if rule 2 kept either
   cell from coming out.
-- A `no` goes by the kind that the link has once all earlier links are corrected. A clump of three or
-  more that comes apart is a parting, and a `yes` to that is refused only if it has a `was`.
+- A `no` goes by the kind that the link has once all earlier links are corrected. A clump of three
+  or more that comes apart is a parting, and a `yes` to that is refused only if it has a `was`.
 - Verdicts contradict each other if they say `yes` and `no` to one link of one kind, if they say
   `yes` to different links or kinds from one sighting or to one, or if their `was` differs. Both
   lines are named.

@@ -117,10 +117,10 @@ rows with no verdict are ignored.
   of `to_tracks`. Swap them if they're wrong. Without it, "the two cells may be mixed up" stays.
 - **`no`** undoes the link, if it's there and of that kind. To turn a division into a parting, add
   the touch before it.
-- You can add a row for a `join`, `division`, `touch` or `parting` that wasn't made, or for a track's
-  step from one sighting to its next, which is a join. A lone track has to be seen in its frame.
-  Each of two, as in `touch,9,14,a + b,c`, is taken at its sighting in those frames that's nearest
-  the other side.
+- You can add a row for a `join`, `division`, `touch` or `parting` that wasn't made, or for a
+  track's step from one sighting to its next, which is a join. A lone track has to be seen in its
+  frame. Each of two, as in `touch,9,14,a + b,c`, is taken at its sighting in those frames that's
+  nearest the other side.
 - Nothing is guessed anew, except that a track that's left loose at both ends of a step within
   `--max-gap` is joined up again, as a doubt. If a blob's touch is undone, its division is doubtful.
 
@@ -130,8 +130,8 @@ parts a single cell, or has a `was` that isn't that pair.
 
 ## Limits
 - You can't follow a cell through a clump of three or more, even with verdicts. New cells come out.
-- A stop can hide among four or more frames in a row that have no rows. So with a `--max-gap` of 4 or
-  more, a cell can be followed across a stop there with no doubt.
+- A stop can hide among four or more frames in a row that have no rows. So with a `--max-gap` of 4
+  or more, a cell can be followed across a stop there with no doubt.
 - Sisters that stick together are dated by their parting, so their times and bounds are off.
 - A pair that touches from its first sighting for over eight frames can pass for a mother.
 - Budding isn't recognized. One daughter may be at most three times the size of the other.
@@ -177,10 +177,10 @@ is out of sight before her daughters are seen. A `yes` is refused unless its joi
   may be a clump. Pauses on generated clocks, and the cells that may be two lost neighbors, are
   compared with slow models.
 - Telling a cell that enters from a clump that left there.
-- The checklist, reading verdicts, finding the sightings that a row is about, and making, undoing and
-  replacing links. Generated verdicts on generated films are compared with a slow model. Those tests
-  also check that the rows' order doesn't matter, and that a `yes` to a whole checklist is accepted
-  and changes no tree.
+- The checklist, reading verdicts, finding the sightings that a row is about, and making, undoing
+  and replacing links. Generated verdicts on generated films are compared with a slow model. Those
+  tests also check that the rows' order doesn't matter, and that a `yes` to a whole checklist is
+  accepted and changes no tree.
 - Rounding, the median, and all other printing. Generated films check the printed median, that the
   rules above hold in the printed tables, and that every sighting comes out once.
 
