@@ -1,35 +1,35 @@
 # Notes
 
 ## Open questions
-- **Does a `yes` to a join that swelled also clear the cell's later division?** Taken as no. It says
-  that this is the same cell, and not that it's alone, so that division needs its own verdict.
-- **What if a `yes` puts two tracks that are seen together in one cell, by way of a guessed join?**
-  Taken as today's rule, that the later link gives way. If that's the `yes`, it's refused. If it's
-  the guess, a new cell begins there.
-- **Does a join that rule 2 ruled out come back once the link in its way is undone?** Taken as no,
-  since nothing is guessed anew. A `yes` makes it.
+- **Are two tracks that only share a skipped frame "visible in the same frame"?** Taken as yes,
+  since rule 2 always holds, and the ticket only sets aside places and sizes. So if the tracker
+  splits a cell into a and b there, and goes on with b, the cell is lost, and a `yes` is refused.
+  Deleting that frame's rows, as well as skipping it, lets the two be joined.
+- **Is a division across skipped frames observed?** Taken as no, by rule 3. They count toward
+  `--max-division-gap`, like any frames in which it wasn't seen.
 
 ## Rules that must always hold
 1. A cell has at most one mother, and a division has exactly two daughters.
-2. Tracks that are visible in the same frame are never joined as one cell.
+2. Tracks that are visible in the same frame, even a skipped one, are never joined as one cell.
 3. I get a generation time only if both the birth and the division were observed.
 4. A time that rests on a doubtful join is never called fit for a figure.
 5. Two cells that are seen to touch and then part are not a division. If their clump has left the
    picture (see below) and is back under a new number, it can be a doubtful one. So it can if I
    undo their touch.
-6. None of my sightings is dropped or counted twice.
+6. None of my sightings is dropped or counted twice. One in a skipped frame is listed with no cell.
 7. An unfit time sends me to exactly the doubts that name its cell, once each and in order.
 8. Every verdict is honored in every output, or refused with its line.
 9. Answering `yes` to a whole checklist is accepted and changes no tree.
+10. Changing the places or sizes in skipped frames changes no tree, time or doubt.
 
 ## Other rules
 - A division across a gap is in the tree, but isn't "observed", and so gives no generation time,
   unless `--max-division-gap` allows it.
 - In rule 2, a track is all that has one number. Two numbers that are ever seen together are never
   one cell, even where the tracker seems to have swapped them.
-- A track is cut wherever it skips a frame, leaps, changes size sharply, or moves toward a
-  neighbor that has just vanished. It's joined up again unless a division or a touch explains that
-  better. So a daughter may carry her mother's number.
+- A track is cut at a missed or skipped frame, and wherever it leaps, changes size sharply, or moves
+  toward a neighbor that has just vanished. It's joined up again unless a division or a touch
+  explains that better. So a daughter may carry her mother's number.
 - A number that comes back within `--max-gap` is believed even past the other limits, and is then
   doubtful. After a longer gap it's a new cell, unless it was a clump.
 - A new number is joined if it's within `--max-step`, times the square root of the frames that have
@@ -118,3 +118,21 @@
   several that can't be honored, the earliest in the film is named.
 - What turns up after a clump's link is undone is treated like anything else near a lost clump.
 - The report's count of verdicts includes repeats, and a `no` to a link that wasn't there.
+- A `yes` to a join that swelled doesn't clear the cell's later division, which needs its own
+  verdict.
+- If a `yes` and a guessed join together would break rule 2, the later gives way. If that's the
+  `yes`, it's refused. If it's the guess, a new cell begins there.
+- A join that rule 2 ruled out doesn't come back once the link in its way is undone. A `yes` makes
+  it.
+- Nothing is missing from a skipped frame. So those frames are left out wherever these rules count
+  frames against `--max-gap`, and from the daughters' first three frames and a lost clump's eight.
+  Nor do they make one link less likely than another.
+- Time still passes in skipped frames. They count toward the eight frames after which a mother is no
+  longer taken for a clump, and their rows' times still show the film's rate, pauses and stops.
+- A track is broken at a skipped frame, so a join across one is doubtful at the edge of the picture.
+- A verdict is only about sightings that aren't skipped. A row that needs one that is skipped is
+  refused, even if it says `no`.
+- Cells are numbered as if the skipped rows weren't there. Those rows come last in the `sightings`
+  table.
+- A list of frames to skip has only digits, hyphens and commas. If the option is repeated, the last
+  list is used.
