@@ -1,6 +1,7 @@
 // Reads the tracker's sightings, and gathers them into tracks.
 import ./picture { Blob, Length, Picture, largest_number }
 import ./sheet { BadInput, Sheet, bad_line }
+import ./skips { Skips }
 import ./statistics { quantile }
 import ./stretches { Span, counted_time, slow_and_steady }
 
@@ -11,13 +12,16 @@ pub type Time = F64 where -1e30 <= it <= 1e30
 
 pub data Sighting { frame: Frame, time: Time, blob: Blob }
 
-// All the sightings to which the tracker gave one number.
-pub data Track { name: Text, sightings: List<Sighting> }
+// The sightings to which the tracker gave one number. Of those that are skipped, a track that's
+// followed has only the frames, so that their places and sizes can't decide anything.
+pub data Track { name: Text, sightings: List<Sighting>, skipped_frames: List<Frame> = [] }
   where sightings.size > 0
-    and every i in 1..sightings.size { sightings[i - 1].frame < sightings[i].frame }
+    and (every i in 1..sightings.size { sightings[i - 1].frame < sightings[i].frame })
+    and every i in 1..skipped_frames.size { skipped_frames[i - 1] < skipped_frames[i] }
 
 pub spec fn share_a_frame(a: Track, b: Track) -> Bool {
-  any one in a.sightings {
+  share_a_skipped_one = any frame in a.skipped_frames { b.skipped_frames.has(frame) }
+  share_a_skipped_one or any one in a.sightings {
     any other in b.sightings { one.frame == other.frame }
   }
 }
@@ -27,9 +31,10 @@ pub fn Track.is_seen_with(self, other: Track) -> Bool {
 
   if @ends_before(other) or other.ends_before(self) { return false }
   @sightings.any(sighting => other.is_seen_in(sighting.frame))
+    or @skipped_frames.any(frame => other.is_skipped_in(frame))
 }
 
-// Whether the two share one of the frames from `first` to `last`.
+// Whether the two share one of the frames from `first` to `last` that aren't skipped.
 pub fn Track.is_seen_with_in(self, other: Track, first: Int, last: Int) -> Bool {
   @sightings_in(first, last).any(sighting => other.is_seen_in(sighting.frame))
 }
@@ -40,9 +45,18 @@ pub fn Track.sightings_in(self, first: Int, last: Int) -> [Sighting] {
   @sightings[start..end]
 }
 
-pub fn Track.last_frame(self) -> Frame { @sightings[@sightings.size - 1].frame }
+// These two may be skipped frames.
+pub fn Track.first_frame(self) -> Frame {
+  first = @sightings[0].frame
+  min(first, @skipped_frames.first() else first)
+}
 
-fn Track.ends_before(self, other: Track) -> Bool { @last_frame() < other.sightings[0].frame }
+pub fn Track.last_frame(self) -> Frame {
+  last = @sightings[@sightings.size - 1].frame
+  max(last, @skipped_frames.last() else last)
+}
+
+fn Track.ends_before(self, other: Track) -> Bool { @last_frame() < other.first_frame() }
 
 fn Track.is_seen_in(self, frame: Frame) -> Bool {
   claim result == any sighting in @sightings { sighting.frame == frame }
@@ -51,11 +65,22 @@ fn Track.is_seen_in(self, frame: Frame) -> Bool {
   at < @sightings.size and @sightings[at].frame == frame
 }
 
+fn Track.is_skipped_in(self, frame: Frame) -> Bool {
+  claim result == @skipped_frames.has(frame)
+
+  at = @skipped_frames.partition_point(skipped => skipped < frame)
+  at < @skipped_frames.size and @skipped_frames[at] == frame
+}
+
 pub type Film {
   pub readonly picture: Picture,
   pub readonly tracks: List<Frozen<Track>>,  // In order of appearance, and then of name.
+  pub readonly skips: Skips,
+  pub readonly skipped: List<Frozen<Track>>,  // The sightings in those frames, in the same order.
+  // The first and last frames that have a sighting and aren't skipped.
   pub readonly first_frame: Frame,
   pub readonly last_frame: Frame,
+  pub readonly file_frames: (Frame, Frame),  // The first and last of all.
   // The median time from one frame to the next, unless no two are in a row.
   pub readonly usual_interval: F64?,
   slow_spans: List<Span>,  // Those in a steady stretch that's slower than usual, in order.
@@ -86,10 +111,10 @@ pub spec fn share_a_clock(a: Track, b: Track) -> Bool {
 data Row { line: Int, track: Text, sighting: Sighting }
 
 // The rows may come in any order. If there's no time column, frames are `interval` apart.
-pub fn parse(text: Str, picture: Picture, interval: Length) -> Film {
+pub fn parse(text: Str, picture: Picture, interval: Length, skips: Skips = Skips.new()) -> Film {
   var sheet = Sheet.new(text, used_columns), rows = List<Row>()
   while sheet.next() { rows.push(parse_row(sheet, picture, interval)) }
-  film_from(rows, picture)
+  film_from(rows, picture, skips)
 }
 
 // Every row is in its track, and the tracks hold nothing else, and nothing twice.
@@ -111,25 +136,45 @@ spec fn is_read(name: Str, sighting: Sighting, rows: [Row]) -> Bool {
   any row in rows { row.track == name and identical(row.sighting, sighting) }
 }
 
-fn film_from(take rows: List<Row>, picture: Picture) -> Film {
-  claim if succeeds { hold_just(result.tracks, old rows) }
+fn film_from(take rows: List<Row>, picture: Picture, skips: Skips) -> Film {
+  claim if succeeds {
+    hold_just(result.tracks, (old rows).filter(row => not skips.has(row.sighting.frame)))
+      and hold_just(result.skipped, (old rows).filter(row => skips.has(row.sighting.frame)))
+  }
 
   if rows.is_empty() { fail BadInput { message: "there are no sightings" } }
 
   rows.sort_by_int(row => row.sighting.frame)
   check_clock(rows)
 
+  // The clock goes by all of the rows.
+  file_frames = (rows[0].sighting.frame, rows[rows.size - 1].sighting.frame)
   spans = spans_of(rows)
   in_a_row = spans.filter(span => span.frames() == 1)
   usual_interval = quantile(in_a_row.map(span => span.interval()), 0.5)
+
+  skipped = gather_tracks(rows.filter(row => skips.has(row.sighting.frame)), [])
+  rows.retain(row => not skips.has(row.sighting.frame))
+  if rows.is_empty() {
+    fail BadInput { message: "every sighting is in a skipped frame" }
+  }
+
   Film {
     picture,
-    tracks: gather_tracks(rows),
+    tracks: gather_tracks(rows, skipped),
+    skips,
+    skipped,
     first_frame: rows[0].sighting.frame,
     last_frame: rows[rows.size - 1].sighting.frame,
+    file_frames,
     usual_interval,
     slow_spans: usual_interval.map(usual => slow_and_steady(spans, usual)) else [],
   }
+}
+
+// How many tracks the file has, even if they're only in skipped frames.
+pub fn Film.track_count(self) -> Int {
+  @tracks.count(track => track.skipped_frames.is_empty()) + @skipped.size
 }
 
 // The rows are in order of frame.
@@ -229,11 +274,11 @@ fn check_times(earlier: Row, later: Row) {
   }
 }
 
-// The rows are in order of frame.
-fn gather_tracks(rows: [Row]) -> List<Frozen<Track>> {
+// The rows are in order of frame. `skipped` has the same tracks' other sightings.
+fn gather_tracks(rows: [Row], skipped: [Frozen<Track>]) -> List<Frozen<Track>> {
   claim if succeeds { hold_just(result, rows) and have_own_names(result) }
 
-  var tracks = as_tracks(group_by_track(rows))
+  var tracks = as_tracks(group_by_track(rows), frames_by_name(skipped))
 
   // Comparing the lengths of the names first puts 9 before 10.
   tracks.sort_by(track => (track.sightings[0].frame, track.name.size, track.name[..]))
@@ -284,7 +329,14 @@ fn group_by_track(rows: [Row]) -> Map<Text, List<Sighting>> {
   by_name
 }
 
-fn as_tracks(by_name: Map<Text, List<Sighting>>) -> List<Frozen<Track>> {
+fn frames_by_name(tracks: [Frozen<Track>]) -> Map<Text, List<Frame>> {
+  Map.of(tracks, track => (track.name, track.sightings.map(sighting => sighting.frame)))
+}
+
+fn as_tracks(
+  by_name: Map<Text, List<Sighting>>,
+  skipped: Map<Text, List<Frame>>,
+) -> List<Frozen<Track>> {
   claim result.size == by_name.size
   claim every i, entry in by_name.entry_list() {
     result[i].name == entry.key and identical(result[i].sightings, entry.value)
@@ -294,6 +346,9 @@ fn as_tracks(by_name: Map<Text, List<Sighting>>) -> List<Frozen<Track>> {
     == by_name.entry_list().sum(entry => entry.value.size)
 
   var tracks = List<Frozen<Track>>()
-  for name, sightings in by_name { tracks.push(Frozen.of(Track { name, sightings })) }
+  for name, sightings in by_name {
+    tracks.push(Frozen.of(Track { name, sightings, skipped_frames: skipped.get(name) else [] }))
+  }
+
   tracks
 }

@@ -67,7 +67,7 @@ fn Cell.can_continue_as(self, next: Fragment) -> Bool {
 
   // A cell may have thousands of fragments, so the usual cases don't go through them: a track that
   // begins after all the others, and one that was checked when it was first joined.
-  if @tracks_end < next.track.sightings[0].frame { return true }
+  if @tracks_end < next.track.first_frame() { return true }
   if @fragments.find_last_where(own => own.track.name == next.track.name) is not none {
     return true
   }

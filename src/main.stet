@@ -70,7 +70,8 @@ fn main() -> u8 {
     return report_error(1, e.message)
   }
 
-  if recording.usual_interval is none and recording.first_frame < recording.last_frame {
+  (first, last) = recording.file_frames
+  if recording.usual_interval is none and first < last {
     io.print_error("celltrees: warning: no two frames are in a row, and frames should count by 1")
   }
 

@@ -3,6 +3,7 @@ import unicode
 import ./analysis { Analysis }
 import ./clock { division_time, times_are_read_off_the_clock }
 import ./doubts { Doubt }
+import ./film { Film }
 import ./generations { Omission, are_doubts_of }
 import ./lineage { CellId }
 import ./motion { Motion }
@@ -12,18 +13,20 @@ import ./verdicts { Verdict }
 
 // `checked` has the verdicts, if there was a file of them.
 pub fn text(analysis: Analysis, checked: [Verdict]? = none) -> Text {
-  head = summary(analysis) + (checked.map(verdicts => tally(verdicts)) else "")
+  head =
+    summary(analysis) + (checked.map(verdicts => tally(verdicts)) else "") + skipped(analysis.film)
   [head, trees(analysis), generation_times(analysis), doubt_list(analysis)].join("\n")
 }
 
 fn summary(analysis: Analysis) -> Text {
-  tracks = analysis.film.tracks.size.with_noun("track", "tracks")
+  tracks = analysis.film.track_count().with_noun("track", "tracks")
   cells = analysis.cells().size.with_noun("cell", "cells")
   divisions =
     analysis.cells().count(cell => cell.daughters is not none).with_noun("division", "divisions")
+  (first, last) = analysis.film.file_frames
   step = length(analysis.motion.max_step, analysis.motion)
   """
-    {tracks} in frames {analysis.film.first_frame}-{analysis.film.last_frame}: {cells}, {divisions}.
+    {tracks} in frames {first}-{last}: {cells}, {divisions}.
     A cell may move {step} in one frame (--max-step).
 
     """
@@ -32,6 +35,12 @@ fn summary(analysis: Analysis) -> Text {
 fn tally(verdicts: [Verdict]) -> Text {
   yes = verdicts.count(verdict => verdict.is_yes)
   "Checked by eye: {yes} yes, {verdicts.size - yes} no.\n"
+}
+
+fn skipped(film: Film) -> Text {
+  if film.skips.is_empty() { return "" }
+  (first, last) = film.file_frames
+  "Skipped {film.skips.count_in(first, last).with_noun("frame", "frames")}.\n"
 }
 
 fn trees(analysis: Analysis) -> Text {

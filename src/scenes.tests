@@ -3,6 +3,7 @@ import ./analysis { Analysis }
 import ./film { Film }
 import ./motion { Limits }
 import ./picture { Picture }
+import ./skips { Skips }
 import ./verdicts { Verdict }
 
 // The rows for something that stays at x, y from the first frame to the last.
@@ -107,5 +108,13 @@ pub fn verdicts_of(lines: [Text]) -> List<Verdict> {
 // As `counted_analysis`, with these rows of verdicts.
 pub fn checked_analysis(rows: [Text], lines: [Text], max_gap: film.Frame = 3) -> Analysis {
   counted = film.parse(csv_of(rows), Picture { width: 200.0, height: 200.0 }, 1.0)
+  analysis.analyze(counted, Limits { max_gap, max_step: 6.0 }, verdicts_of(lines))
+}
+
+pub fn skips_of(list: Str) -> Skips { Skips.read(list) else panic("it's a list of frames") }
+
+// As `checked_analysis`, with the frames in this list skipped.
+pub fn skipping(list: Str, rows: [Text], lines: [Text] = [], max_gap: film.Frame = 3) -> Analysis {
+  counted = film.parse(csv_of(rows), Picture { width: 200.0, height: 200.0 }, 1.0, skips_of(list))
   analysis.analyze(counted, Limits { max_gap, max_step: 6.0 }, verdicts_of(lines))
 }

@@ -1,4 +1,4 @@
-fn skips_of(text: Str) -> Skips { Skips.read(text) else panic("it's a list") }
+import ./scenes { skips_of }
 
 test "a list has frames and ranges, in any order, and they may overlap" {
   expect "{skips_of(each("12,40-45", "43-45,12-12,40-43,41", "012,40-045"))}" == "12-12,40-45"

@@ -3,7 +3,7 @@ import csv
 import ./analysis { Analysis }
 import ./clock { division_time, times_are_read_off_the_clock }
 import ./doubts { Doubt }
-import ./fragments { Fragment }
+import ./film { Sighting }
 import ./generations { are_doubts_of }
 import ./lineage { CellId }
 import ./report { are_times_of, decimal, number, spells }
@@ -123,24 +123,33 @@ fn who_was_who(analysis: Analysis, doubt: Doubt) -> Text? {
   "{try census.track_before(a)} + {try census.track_before(b)}"
 }
 
-// Every sighting, cell by cell, and then those of clumps, which have no cell.
+// Every sighting, cell by cell, and then those of clumps and skipped frames, which have no cell.
 pub fn sightings(analysis: Analysis) -> Text {
   var writer = table_with(["cell", "frame", "time", "track", "x", "y", "area"])
   for id, cell in analysis.cells() {
-    for fragment in cell.fragments { write_sightings(edit writer, number(id), fragment) }
+    for fragment in cell.fragments {
+      write_sightings(edit writer, number(id), fragment.track.name, fragment.sightings())
+    }
   }
 
-  for clump in analysis.stitched.census.clumps() { write_sightings(edit writer, "", clump) }
+  for clump in analysis.stitched.census.clumps() {
+    write_sightings(edit writer, "", clump.track.name, clump.sightings())
+  }
+
+  for track in analysis.film.skipped {
+    write_sightings(edit writer, "", track.name, track.sightings)
+  }
+
   writer.take_text()
 }
 
-fn write_sightings(edit writer: csv.Writer, cell: Str, fragment: Fragment) {
-  for sighting in fragment.sightings() {
+fn write_sightings(edit writer: csv.Writer, cell: Str, track: Str, seen: [Sighting]) {
+  for sighting in seen {
     writer.write_row([
       cell,
       "{sighting.frame}",
       decimal(sighting.time),
-      fragment.track.name,
+      track,
       "{sighting.blob.x}",
       "{sighting.blob.y}",
       "{sighting.blob.area}",

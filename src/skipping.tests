@@ -1,0 +1,99 @@
+// What becomes of cells when frames are skipped.
+import ./analysis { Analysis }
+import ./film
+import ./picture { Picture }
+import ./report
+import ./scenes { csv_of, moving, skipping, skips_of, still }
+import ./tables
+import ./sheet
+import ./motion
+
+// Each cell's tracks, frames, origin and fate.
+fn stories(found: Analysis) -> List<Text> {
+  List.filled_by(found.cells().size, id => {
+    cell = found.cells()[id]
+    frames = "{cell.first().frame}-{cell.last().frame}"
+    "{cell.track_names().join(">")} {frames} {found.origin(id).name} {found.fate(id).name}"
+  })
+}
+
+fn refusal(list: Str, rows: [Text], lines: [Text] = []) -> Text {
+  _ = skipping(list, rows, lines) catch e { return e.message }
+  "accepted"
+}
+
+const one_cell = still("a", 0, 9, 50, 50, 100)
+
+test "a speck makes no cell, but its track is counted and its sightings are listed" {
+  found = skipping("1", [still("a", 0, 2, 50, 50, 100), still("s", 1, 1, 9, 9, 5)])
+  expect report.text(found).starts_with("2 tracks in frames 0-2: 1 cell, 0 divisions.")
+  expect tables.sightings(found) == """
+    cell,frame,time,track,x,y,area
+    1,0,0,a,50,50,100
+    1,2,2,a,50,50,100
+    ,1,1,a,50,50,100
+    ,1,1,s,9,9,5
+
+    """
+}
+
+test "the film starts and ends with the frames that have a sighting and aren't skipped" {
+  rows = [still("s", 0, 1, 9, 9, 5), still("a", 3, 7, 50, 50, 100), still("a", 9, 9, 50, 50, 100)]
+  expect stories(skipping("0-1,9", rows)) == ["a 3-7 at_start at_end"]
+  expect refusal("0-1,3-7,9", rows) == "every sighting is in a skipped frame"
+}
+
+test "the report counts the listed frames from the file's first to its last, with rows or not" {
+  (list, line) = each(
+    ("12", "Skipped 1 frame."),
+    ("0-10,19-99", "Skipped 3 frames."),
+    ("13-17,14-15", "Skipped 5 frames."),
+    ("9,21", "Skipped 0 frames."),
+  )
+  rows = [still("a", 10, 12, 50, 50, 100), still("a", 18, 20, 50, 50, 100)]
+  expect report.text(skipping(list, rows)).lines()[2..4] == [line, ""]
+}
+
+test "a bad row is refused in a skipped frame too" {
+  (row, message) = each(
+    ("5,a,9,9,9", "track a is in frame 5 twice"),
+    ("5,s,9,9,0", "area has to be above 0"),
+    ("5,s,9,900,9", "9, 900 is outside the picture, so check --width and --height"),
+  )
+  expect refusal("5", [one_cell, row]) == "line 12: {message}"
+  timed = "frame,track,x,y,area,time\n0,a,9,9,9,5\n1,a,9,9,9,5\n"
+  expect film.parse(
+    timed,
+    Picture { width: 20.0, height: 20.0 },
+    1.0,
+    skips_of("1"),
+  ) fails sheet.BadInput { message: "line 3: frame 1 has to have a later time than frame 0" }
+}
+
+test "steps and sizes in skipped frames aren't measured" {
+  rows = [
+    still("a", 0, 3, 50, 50, 314),
+    moving("a", 4, 9, 70, 50, 314, 20),
+    still("s", 4, 9, 9, 9, 5),
+  ]
+  blurred = film.parse(csv_of(rows), Picture { width: 200.0, height: 200.0 }, 1.0, skips_of("4-9"))
+  measured = motion.measure(blurred, motion.Limits {})
+  expect measured.max_step.is_near(10.0, 0.01) and measured.usual_area == 314.0
+}
+
+test "tracks that are seen together in a skipped frame aren't joined, even through a third" {
+  later = still("b", 11, 19, 50, 50, 100)
+  expect stories(skipping("10", [one_cell, "10,b,9,9,9\n", later])) == ["a>b 0-19 at_start at_end"]
+  expect stories(skipping("10", [one_cell, "10,a,50,50,50\n10,b,9,9,9\n", later]))
+    == ["a 0-9 at_start lost", "b 11-19 appeared at_end"]
+
+  // They meet before either is followed, after both are, or in between.
+  frame = each(0, 15, 30)
+  rows = [
+    still("a", 1, 9, 50, 50, 100)
+      + still("b", 10, 14, 50, 50, 100)
+      + still("c", 16, 29, 50, 50, 100),
+    "{frame},a,9,9,9\n{frame},c,90,90,9\n",
+  ]
+  expect stories(skipping("{frame}", rows)) == ["a>b 1-14 at_start lost", "c 16-29 appeared at_end"]
+}
