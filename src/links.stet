@@ -206,6 +206,11 @@ pub fn gap(earlier: Fragment, later: Fragment) -> Int {
   later.first().frame - earlier.last().frame - 1
 }
 
+// Those of them that aren't skipped, in which the tracker should have seen it.
+pub fn missed(earlier: Fragment, later: Fragment, motion: Motion) -> Int {
+  motion.skips.missed_between(earlier.last().frame, later.first().frame)
+}
+
 // How well `later` fits as the same thing as `earlier`.
 pub fn misfit_between(earlier: Fragment, later: Fragment, motion: Motion) -> Misfit {
   expected = motion.expected(earlier.sightings(), later.first().frame)
@@ -237,7 +242,8 @@ fn expected_parts(one: Fragment, other: Fragment, frame: Frame, motion: Motion) 
 
 fn join(fragments: [Fragment], from: Size, to: Size, motion: Motion) -> Candidate {
   misfit = misfit_between(fragments[from], fragments[to], motion)
-  score = 2.0 - misfit.cost() - cost_of_missed_frame * F64(gap(fragments[from], fragments[to]))
+  misses = missed(fragments[from], fragments[to], motion)
+  score = 2.0 - misfit.cost() - cost_of_missed_frame * F64(misses)
   Candidate { shape: :join(from, to), misfit, score }
 }
 
@@ -246,7 +252,7 @@ fn same_number_joins(fragments: [Fragment], motion: Motion) -> List<Candidate> {
   var candidates = List<Candidate>(), latest = Map<Text, Size>()
   for to, fragment in fragments {
     if latest.get(fragment.track.name) is some(from)
-        and gap(fragments[from], fragment) <= motion.max_gap {
+        and missed(fragments[from], fragment, motion) <= motion.max_gap {
       candidate = join(fragments, from, to, motion)
       candidates.push(Candidate { ..candidate, score: candidate.score + same_number_bonus })
     }
@@ -267,29 +273,29 @@ fn new_number_join(fragments: [Fragment], from: Size, to: Size, motion: Motion) 
 
 fn split(fragments: [Fragment], from: Size, a: Size, b: Size, motion: Motion) -> Candidate? {
   (whole, one, other) = (fragments[from], fragments[a], fragments[b])
-  gaps = (gap(whole, one), gap(whole, other))
-  frames = max(gaps.0, gaps.1) + 1
+  frames = max(gap(whole, one), gap(whole, other)) + 1
+  misses = missed(whole, one, motion) + missed(whole, other, motion)
   parts = (one.first().blob, other.first().blob)
 
   misfit = misfit_of(:split(from, a, b), fragments, motion)
   if not motion.allows(misfit) or not begin_together(one, other, motion) { return none }
 
   cost = misfit.cost() + (try cost_as_parts(parts.0, parts.1, motion.reach(frames)))
-  score = 3.0 - cost - cost_of_missed_frame * F64(gaps.0 + gaps.1)
+  score = 3.0 - cost - cost_of_missed_frame * F64(misses)
   Candidate { shape: :split(from, a, b), misfit, score }
 }
 
 fn merge(fragments: [Fragment], a: Size, b: Size, to: Size, motion: Motion) -> Candidate? {
   (one, other, whole) = (fragments[a], fragments[b], fragments[to])
-  gaps = (gap(one, whole), gap(other, whole))
-  frames = max(gaps.0, gaps.1) + 1
+  frames = max(gap(one, whole), gap(other, whole)) + 1
+  misses = missed(one, whole, motion) + missed(other, whole, motion)
 
   misfit = misfit_of(:merge(a, b, to), fragments, motion)
   if not motion.allows(misfit) or not end_together(one, other, motion) { return none }
 
   parts = expected_parts(one, other, whole.first().frame, motion)
   cost = misfit.cost() + (try cost_as_parts(parts.0, parts.1, motion.reach(frames)))
-  score = 3.0 - cost - cost_of_missed_frame * F64(gaps.0 + gaps.1)
+  score = 3.0 - cost - cost_of_missed_frame * F64(misses)
   Candidate { shape: :merge(a, b, to), misfit, score }
 }
 
@@ -509,13 +515,21 @@ fn overlap_in_place_of_join(
 fn begin_together(one: Fragment, other: Fragment, motion: Motion) -> Bool {
   frame = max(one.first().frame, other.first().frame)
   one.track.name != other.track.name
-    and one.track.is_seen_with_in(other.track.value, frame, frame + motion.max_gap)
+    and one.track.is_seen_with_in(
+      other.track.value,
+      frame,
+      motion.skips.advance(frame, motion.max_gap),
+    )
 }
 
 fn end_together(one: Fragment, other: Fragment, motion: Motion) -> Bool {
   frame = min(one.last().frame, other.last().frame)
   one.track.name != other.track.name
-    and one.track.is_seen_with_in(other.track.value, frame - motion.max_gap, frame)
+    and one.track.is_seen_with_in(
+      other.track.value,
+      motion.skips.advance(frame, -motion.max_gap),
+      frame,
+    )
 }
 
 const most_uneven_parts = 3.0

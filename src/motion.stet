@@ -1,6 +1,7 @@
 // How the cells of one film move and grow, measured on the tracks that the tracker did follow.
 import ./film { Film, Frame, Sighting }
 import ./picture { Blob, Length, largest_number, radius_of }
+import ./skips { Skips }
 import ./statistics { quantile }
 
 pub type Ratio = F64 where 1.0 < it <= largest_number, "has to be above 1, and at most 1e15"
@@ -21,6 +22,7 @@ fn trusted_ratio(max_size_ratio: Ratio) -> F64 { min(max_size_ratio, widest_trus
 
 pub data Motion {
   max_gap: Frame,
+  skips: Skips,  // These frames don't count toward `max_gap`, though cells move and grow in them.
   max_step: F64,
   max_size_ratio: Ratio,
   usual_area: F64,
@@ -66,6 +68,7 @@ pub fn measure(film: Film, limits: Limits) -> Motion {
   usual_area = quantile(areas, 0.5) else panic("a film has a sighting")
   Motion {
     max_gap: limits.max_gap,
+    skips: film.skips,
     max_step: limits.max_step else generous_step(usual_area, distances),
     max_size_ratio: limits.max_size_ratio,
     usual_area,

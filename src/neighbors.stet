@@ -10,7 +10,7 @@ pub data Neighbors { after: List<List<Size>>, before: List<List<Size>> }
 
 data Start { frame: Int, x: F64, y: F64, fragment: Size }
 
-// `remoteness` is in steps, and counts a frame of waiting as one.
+// `remoteness` is in steps, and counts a frame of waiting as one, unless it's skipped.
 data Neighbor { fragment: Size, remoteness: F64 }
 
 pub fn find(fragments: [Fragment], motion: Motion) -> Neighbors {
@@ -44,7 +44,8 @@ fn closest_after(fragment: Fragment, by_frame: [[Start]], motion: Motion) -> Lis
   var closest = List<Neighbor>()
   for starts in by_frame[by_frame.partition_point(starts => starts[0].frame <= last.frame)..] {
     frames = starts[0].frame - last.frame
-    if frames > motion.max_gap + 1 { break }
+    missed = motion.skips.missed_between(last.frame, starts[0].frame)
+    if missed > motion.max_gap { break }
 
     // This is wider than a cell's reach, since daughters and clumps are off to one side.
     range = 2.0 * motion.reach(frames) + 4.0 * last.blob.radius()
@@ -54,7 +55,7 @@ fn closest_after(fragment: Fragment, by_frame: [[Start]], motion: Motion) -> Lis
       if (start.y - center.y).abs() > range { continue }
 
       distance = (start.x - center.x).hypot(start.y - center.y)
-      remoteness = distance / motion.max_step + F64(frames)
+      remoteness = distance / motion.max_step + F64(missed + 1)
       keep_closest(edit closest, Neighbor { fragment: start.fragment, remoteness })
     }
   }

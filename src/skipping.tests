@@ -3,7 +3,7 @@ import ./analysis { Analysis }
 import ./film
 import ./picture { Picture }
 import ./report
-import ./scenes { csv_of, moving, skipping, skips_of, still }
+import ./scenes { csv_of, moving, offspring, skipping, skips_of, still }
 import ./tables
 import ./sheet
 import ./motion
@@ -14,6 +14,13 @@ fn stories(found: Analysis) -> List<Text> {
     cell = found.cells()[id]
     frames = "{cell.first().frame}-{cell.last().frame}"
     "{cell.track_names().join(">")} {frames} {found.origin(id).name} {found.fate(id).name}"
+  })
+}
+
+// Each doubt's kind and reasons.
+fn doubted(found: Analysis) -> List<Text> {
+  found.doubts.map(doubt => {
+    "{doubt.kind.text}: {doubt.reasons.map(reason => reason.name).join(" ")}"
   })
 }
 
@@ -96,4 +103,75 @@ test "tracks that are seen together in a skipped frame aren't joined, even throu
     "{frame},a,9,9,9\n{frame},c,90,90,9\n",
   ]
   expect stories(skipping("{frame}", rows)) == ["a>b 1-14 at_start lost", "c 16-29 appeared at_end"]
+}
+
+test "a cell is followed across any number of skipped frames, and only the others count as its gap" {
+  (name, skipped, max_gap) = (each("a", "b"), each(1, 6, 1_000_000_000_000), each(0, 3))
+  (before, after) = (each(0..=2), each(0..=2))
+  back = 10 + before + skipped + after
+  rows = [one_cell, still(name, back, back + 5, 50, 50, 100)]
+  found = skipping("{10 + before}-{9 + before + skipped}", rows, [], max_gap)
+  expect found.cells().size == if before + after <= max_gap { 1 } else { 2 }
+  expect found.doubts.is_empty()
+}
+
+// In 16 frames it may move 24, and 70% of that is 16.8.
+test "how far it may move goes by all the frames that have passed" {
+  (distance, cells, doubts) = each((16, 1, 0), (17, 1, 1), (24, 1, 1), (25, 2, 0))
+  found = skipping("10-24", [one_cell, still("b", 25, 30, 50 + distance, 50, 100)])
+  expect (found.cells().size, found.doubts.size) == (cells, doubts)
+}
+
+// It grows by a tenth in each frame, so it's expected to be about 2.6 times as large.
+test "so does how large it should be" {
+  before = "0,a,50,50,100\n1,a,50,50,110\n2,a,50,50,121\n"
+  expect stories(skipping("3-11", [before, "12,b,50,50,314\n"])) == ["a>b 0-12 at_start at_end"]
+  expect skipping("3-11", [before, "12,b,50,50,121\n"]).cells().size == 2
+  expect doubted(skipping("3-11", [before, "12,a,50,50,121\n"])) == ["join: shrank"]
+}
+
+test "a long run of skipped frames doesn't make neighbors each other's rivals" {
+  back = each(15, 50, 5000)
+  rows = [
+    one_cell + still("b", 0, 9, 50, 70, 100),
+    still("a", back, back + 5, 50, 50, 100) + still("b", back, back + 5, 50, 70, 100),
+  ]
+  found = skipping("10-{back - 1}", rows)
+  expect found.cells().size == 2 and found.doubts.is_empty()
+}
+
+test "a join across skipped frames is doubted at the edge, like any other" {
+  expect doubted(skipping("10", [still("a", 0, 19, 4, 50, 100)])) == ["join: edge"]
+}
+
+test "a division in skipped frames is in the tree, but isn't observed" {
+  found = skipping("7-11", [still("c", 0, 6, 100, 100, 200), offspring("", 100, 12, 10, 30)])
+  expect found.cells().count(cell => cell.daughters is not none) == 2
+  expect found.timings[1] == :omitted(:birth_in_gap)
+}
+
+test "cells that touch or part in skipped frames haven't divided" {
+  rows = [
+    still("a", 0, 9, 44, 50, 100) + still("b", 0, 9, 56, 50, 140),
+    still("p", 10, 39, 51, 50, 240),
+    still("d", 40, 59, 44, 50, 100) + still("e", 40, 59, 56, 50, 140),
+  ]
+  expect stories(skipping(each("7-14", "20-29", "35-44", "7-14,20-29,35-44"), rows))
+    == ["a>d 0-59 at_start at_end", "b>e 0-59 at_start at_end"]
+}
+
+// Each is seen alone on one side of the skipped frames, and they're together on the other.
+test "two parts may be seen together on the far side of skipped frames, but not just in them" {
+  mother = still("m", 0, 9, 50, 50, 200)
+  daughters = "10,d,44,50,100\n11,e,56,50,100\n" + still("d", 12, 25, 44, 50, 100)
+  expect skipping("12-19", [mother, daughters, still("e", 20, 25, 56, 50, 100)])
+      .cells()[0].daughters
+    is not none
+  expect skipping("12-19", [mother, daughters, still("e", 12, 19, 56, 50, 100)])
+      .cells()[0].daughters
+    is none
+
+  pair = still("a", 0, 5, 44, 50, 100) + still("b", 0, 5, 56, 50, 100)
+  rows = [pair, "14,a,44,50,100\n15,b,56,50,100\n", still("p", 16, 20, 50, 50, 200)]
+  expect stories(skipping("6-13", rows)) == ["a 0-14 at_start in_clump", "b 0-15 at_start in_clump"]
 }
