@@ -216,7 +216,8 @@ fn Reviewer.are_fleeting(self, one: Cell, other: Cell) -> Bool {
 
   // One may be missed, but if both are missing from a frame, they may be one blob again.
   born = min(one.first().frame, other.first().frame)
-  for frame in born..(born + few_sightings) {
+  for age in 0..few_sightings {
+    frame = @motion.skips.advance(born, age)
     if not daughters.any(sightings => sightings.any(seen => seen.frame == frame)) { return true }
   }
 
@@ -226,7 +227,8 @@ fn Reviewer.are_fleeting(self, one: Cell, other: Cell) -> Bool {
 // Whether there are too few, or they're spread over more frames than one gap explains.
 fn Reviewer.are_sparse(self, sightings: [Sighting]) -> Bool {
   sightings.size < few_sightings
-    or sightings[few_sightings - 1].frame - sightings[0].frame >= few_sightings + @motion.max_gap
+    or sightings[few_sightings - 1].frame
+      >= @motion.skips.advance(sightings[0].frame, few_sightings + @motion.max_gap)
 }
 
 const fewest_mothers_to_compare = 5

@@ -34,11 +34,10 @@ pub fn LostClumps.new(picture: Picture, motion: Motion) -> LostClumps {
 }
 
 pub fn LostClumps.add(edit self, track: Str, blob: Blob, after: Int, until: Int?) {
-  absence = Absence { blob, after, until }
-  if not absence.covers(after + 1) { return }
+  if until is some(back) and @motion.skips.missed_between(after, back) == 0 { return }
 
   id = @absences.size
-  @absences.push(absence)
+  @absences.push(Absence { blob, after, until })
   @by_track[track] = id
 
   square = square_of(blob, @motion)
@@ -73,7 +72,7 @@ pub fn LostClumps.recover(edit self, fragment: Fragment) -> Remnant? {
 const longest_excursion = 8
 
 fn LostClumps.is_long_gone(self, id: Size, frame: Int) -> Bool {
-  frame - @absences[id].after - 1 > max(longest_excursion, @motion.max_gap)
+  @motion.skips.missed_between(@absences[id].after, frame) > max(longest_excursion, @motion.max_gap)
 }
 
 fn LostClumps.has_left(self, id: Size, frame: Int) -> Bool {

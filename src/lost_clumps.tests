@@ -1,7 +1,7 @@
 // What turns up where a clump left the picture.
 import ./film
 import ./report
-import ./scenes { counted_analysis, moving, offspring, still }
+import ./scenes { counted_analysis, moving, offspring, skipping, still }
 import ./tables
 
 // Two cells touch, and their clump is last seen at the edge in frame 8.
@@ -127,4 +127,20 @@ test "of two clumps that are long gone, the closer decides" {
   rows = [leaving_pair, pair_lost_at("2", 30, 20, 100)]
   expect mothers(rows + [comer("c", 100, 4, 100, 200)]) == ["c entered maybe_clump"]
   expect mothers(rows + [comer("c", 100, 16, 100, 200)]).is_empty()
+}
+
+test "a clump isn't missing from skipped frames, so it doesn't leave in them" {
+  missing = each(8, 9)
+  found = skipping("11-60", [leaving_pair, comer("c", 59 + missing, 4, 100, 200)])
+  expect found.stitched.strangers.is_empty() == (missing == 8)
+}
+
+// Clump q is followed past each of nine skipped frames, close to where p was lost.
+test "a clump that's only out of sight in skipped frames doesn't push out one that's lost" {
+  neighbor = still("u", 20, 23, 105, 109, 100)
+    + still("v", 20, 23, 117, 109, 100)
+    + still("q", 24, 70, 111, 109, 200)
+  rows = [pair_lost_at("", 0, 93, 93), neighbor, comer("c", 100, 80, 88, 200)]
+  found = skipping("30,32,34,36,38,40,42,44,46", rows)
+  expect found.cells().all(cell => cell.daughters is none)
 }

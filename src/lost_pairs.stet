@@ -39,10 +39,11 @@ data Seen { cell: CellId, sighting: Sighting }
 // the next frame could be their touch. Each item of `by_frame` has one frame's, from left to right.
 fn smaller_neighbors(larger: Seen, by_frame: [[Seen]], motion: Motion) -> List<Sighting> {
   (frame, blob) = (larger.sighting.frame, larger.sighting.blob)
-  earliest = by_frame.partition_point(lost => lost[0].sighting.frame < frame - motion.max_gap)
+  earliest = motion.skips.advance(frame, -motion.max_gap)
+  latest = motion.skips.advance(frame, motion.max_gap)
   var neighbors = List<Sighting>()
-  for lost in by_frame[earliest..] {
-    if lost[0].sighting.frame > frame + motion.max_gap { break }
+  for lost in by_frame[by_frame.partition_point(lost => lost[0].sighting.frame < earliest)..] {
+    if lost[0].sighting.frame > latest { break }
 
     reach = motion.reach((lost[0].sighting.frame - frame).abs() + 1)
     range = 4.0 * blob.radius() + 2.0 * reach

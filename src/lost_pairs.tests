@@ -155,3 +155,11 @@ test "the suspects among cells that come and go are those of a slow search" (see
   expect suspects(found.stitched, found.film.last_frame, found.motion)
     == suspects_the_slow_way(found)
 }
+
+test "skipped frames don't count toward the gap between two that are lost" {
+  later = each(1..=5)
+  (left, right) = each((9, 29 + later), (29 + later, 9))
+  lost = still("a", 0, left, 94, 100, 100) + still("b", 0, right, 106, 100, 100)
+  found = scenes.skipping("10-29", [lost, comer("c", 50, 100, 200)])
+  expect found.doubts.any(doubt => doubt.reasons.has(:maybe_clump)) == (later <= 3)
+}

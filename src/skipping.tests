@@ -175,3 +175,27 @@ test "two parts may be seen together on the far side of skipped frames, but not 
   rows = [pair, "14,a,44,50,100\n15,b,56,50,100\n", still("p", 16, 20, 50, 50, 200)]
   expect stories(skipping("6-13", rows)) == ["a 0-14 at_start in_clump", "b 0-15 at_start in_clump"]
 }
+
+const family = still("c", 0, 11, 100, 100, 200) + offspring("", 100, 12, 40, 70)
+
+test "skipped frames next to a division don't make its cells hardly seen" {
+  found = skipping(each("3-10", "2-9", "13", "13-20", "14-21", "44-50", "53-60"), [family])
+  expect found.doubts.all(doubt => not doubt.reasons.has(:brief))
+  expect found.timings[1] is :timed(time) and time.duration() == 40.0
+}
+
+test "but daughters that are both missing after those frames are" {
+  rows = family.lines().filter(row => not row.starts_with("16,")).map(row => "{row}\n")
+  expect doubted(skipping("13-15", rows)) == ["division: brief"]
+}
+
+test "a stop among skipped frames is doubted, and their own time isn't a stop" {
+  stop = each(0, 500)
+  var text = "frame,track,x,y,area,time\n"
+  for frame in 0..30 {
+    text.add("{frame},a,50,50,100,{frame + if frame > 15 { stop } else { 0 }}\n")
+  }
+
+  timed = film.parse(text, Picture { width: 200.0, height: 200.0 }, 1.0, skips_of("10-20"))
+  expect doubted(analysis.analyze(timed, motion.Limits {})).has("join: pause") == (stop > 0)
+}
