@@ -3,7 +3,7 @@ import ./census { Census }
 import ./events { tell_all }
 import ./film { Film }
 import ./fragments { Fragment, Spot, are_all_apart, cover, ends_at, is_from, starts_at }
-import ./links { Basis, Link, LinkSet, Shape, are_guessed, gap, misfit_of }
+import ./links { Basis, Link, LinkSet, Shape, are_guessed, misfit_of, missed }
 import ./motion { Motion }
 import ./picture { Picture }
 import ./rulings { Ruling, is_about }
@@ -155,7 +155,8 @@ fn Plan.links_without(self, rejected: Set<Shape>) -> (LinkSet, List<Shape>) {
   // Each of these is only added if both of its ends are loose.
   for (from, to) in undone.flat_map(shape => @index.steps_at(shape)) {
     shape = Shape.join(from, to)
-    if gap(fragments[from], fragments[to]) <= @motion.max_gap and not rejected.has(shape) {
+    is_short = missed(fragments[from], fragments[to], @motion) <= @motion.max_gap
+    if is_short and not rejected.has(shape) {
       _ = links.add(new_link(shape, :replacement, fragments, @motion))
     }
   }

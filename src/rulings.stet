@@ -60,7 +60,7 @@ pub spec fn is_about(ruling: Ruling, shape: Shape, fragments: [Fragment]) -> Boo
 }
 
 // `made` has the links that aren't joins, by how they're printed.
-type Atlas { tracks: Map<Text, Frozen<Track>>, made: Map<Ends, Ends> }
+type Atlas { tracks: Map<Text, Frozen<Track>>, skipped: [Frozen<Track>], made: Map<Ends, Ends> }
 
 // Fails if a verdict names what wasn't seen, or contradicts another. `links` has those that were
 // made without verdicts.
@@ -77,7 +77,8 @@ pub fn locate(
     made[ends.as_printed()] = ends
   }
 
-  atlas = Atlas { tracks: Map.of(film.tracks, track => (track.name, track)), made }
+  tracks = Map.of(film.tracks, track => (track.name, track))
+  atlas = Atlas { tracks, skipped: film.skipped, made }
   rulings = verdicts.map(verdict => atlas.ruling_for(verdict))
   check_agreement(rulings)
   rulings
@@ -190,11 +191,19 @@ fn Atlas.find(self, verdict: Verdict) -> Ends {
 fn Atlas.sightings_in(self, verdict: Verdict, name: Str, first: Int, last: Int) -> [Sighting] {
   seen = @track(name).sightings_in(first, last)
   if seen.is_empty() {
+    @refuse_if_skipped(verdict, name, first, last)
     frames: Text = if first == last { "frame {first}" } else { "frames {first}-{last}" }
     fail verdict.refusal("track {name} isn't seen in {frames}")
   }
 
   seen
+}
+
+// The user can see such a track in their file, so it would be no help to say that it isn't seen.
+fn Atlas.refuse_if_skipped(self, verdict: Verdict, name: Str, first: Int, last: Int) {
+  if @skipped.any(track => track.name == name and not track.sightings_in(first, last).is_empty()) {
+    fail verdict.refusal("this needs a sighting of track {name} in a frame that's skipped")
+  }
 }
 
 // Each way to read the text as that many of the film's tracks. Fails if there's none.
@@ -207,6 +216,7 @@ fn Atlas.names_in(self, verdict: Verdict, text: Str, count: Int) -> List<List<Te
   if names.size == count
       and names.first_where(name => not name.is_empty() and not @tracks.has(name))
         is some(unknown) {
+    @refuse_if_skipped(verdict, unknown, 0, Int.max_value())
     fail verdict.refusal("track {unknown} isn't seen in any frame")
   }
 

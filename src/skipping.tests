@@ -199,3 +199,48 @@ test "a stop among skipped frames is doubted, and their own time isn't a stop" {
   timed = film.parse(text, Picture { width: 200.0, height: 200.0 }, 1.0, skips_of("10-20"))
   expect doubted(analysis.analyze(timed, motion.Limits {})).has("join: pause") == (stop > 0)
 }
+
+test "a track's step across skipped frames can be confirmed or undone" {
+  rows = [still("a", 0, 19, 4, 50, 100)]
+  expect skipping("8-13", rows, ["join,7,14,a,a,,yes"]).doubts.is_empty()
+  expect stories(skipping("8-13", rows, ["join,7,14,a,a,,no"]))
+    == ["a 0-7 at_start left", "a 14-19 entered at_end"]
+}
+
+test "a track that a verdict leaves loose is joined up again across skipped frames" {
+  rows = [
+    still("m", 0, 9, 50, 50, 200),
+    still("m", 10, 25, 44, 50, 100),
+    still("e", 10, 25, 56, 50, 100),
+  ]
+  found = skipping("10-19", rows, ["division,9,20,m,m + e,,no"])
+  expect stories(found) == ["m 0-25 at_start at_end", "e 20-25 appeared at_end"]
+  expect doubted(found) == ["join: shrank replacement"]
+}
+
+test "each of a verdict's two tracks is taken at its nearest sighting that isn't skipped" {
+  rows = [
+    still("m", 0, 9, 50, 50, 200),
+    still("d", 10, 25, 20, 90, 30),
+    still("e", 10, 25, 150, 50, 30),
+  ]
+  expect stories(skipping("10-12", rows, ["division,9,20,m,d + e,,yes"]))
+    == ["m 0-9 at_start divided", "d 13-25 born at_end", "e 13-25 born at_end"]
+}
+
+test "a verdict on a skipped sighting is refused" {
+  (link, track) = each(
+    ("join,4,5,a,a", "a"),
+    ("join,5,6,a,a", "a"),
+    ("join,4,5,a,s", "s"),
+    ("division,4,6,a,a + s", "s"),
+  )
+  expect refusal("5", [one_cell, "5,s,9,9,9"], ["{link},,{each("yes", "no")}"])
+    == "seen.csv: line 2: this needs a sighting of track {track} in a frame that's skipped"
+}
+
+test "so is a yes to a join of tracks that share a skipped frame" {
+  rows = [one_cell, still("b", 9, 19, 50, 50, 100)]
+  expect refusal("9", rows, ["join,8,10,a,b,,yes"])
+    == "seen.csv: line 2: this can't be honored, as it joins tracks that are seen together"
+}
