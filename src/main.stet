@@ -8,6 +8,7 @@ import ./motion { Limits, Ratio }
 import ./picture { Length, Picture }
 import ./report
 import ./sheet { BadInput }
+import ./skips { Skips }
 import ./tables
 import ./verdicts { Verdict }
 
@@ -27,10 +28,14 @@ data Options {
   // the most missed frames at a division that still counts as observed
   max_division_gap: Frame = 0,
   checked: List<cli.File>,  // a checklist with your verdicts filled in
+  skip_frames: Skips?,      // the frames that are out of focus, as in 12,40-45
 }
 
 Options is cli.Cli {
-  file as "FILE", print as "-p --print", checked as "--checked FILE"
+  file as "FILE",
+  print as "-p --print",
+  checked as "--checked FILE",
+  skip_frames as "--skip-frames LIST"
 }
 
 fn render(found: Analysis, output: Output, checked: [Verdict]?) -> Text {
@@ -66,7 +71,8 @@ fn main() -> u8 {
 
   text = input.utf8() else return report_error(1, "the input isn't UTF-8 text")
   picture = Picture { width: options.width, height: options.height }
-  recording = film.parse(text, picture, options.interval) catch e {
+  skipped = options.skip_frames else Skips.new()
+  recording = film.parse(text, picture, options.interval, skipped) catch e {
     return report_error(1, e.message)
   }
 
