@@ -5,6 +5,7 @@ import ./film
 import ./generations { Generation }
 import ./motion { Limits }
 import ./picture { Picture }
+import ./skips { Range, Skips }
 
 // `lived` counts the cells that were born and divided during the film, in view or not.
 // `unwarned` counts the divisions that were really clumps, and that no doubt is about.
@@ -25,12 +26,12 @@ fn is_unwarned_clump(recording: Recording, found: Analysis, mother: Size) -> Boo
     and not found.doubts.any(doubt => doubt.kind == :division and doubt.cells[0] == mother)
 }
 
-fn score(conditions: Conditions) -> Score {
+fn score(conditions: Conditions, skipped: Skips) -> Score {
   var total = Score {}
   for seed in 0..10 {
     recording = culture.record(seed, conditions)
     picture = Picture { width: conditions.side, height: conditions.side }
-    found = analysis.analyze(film.parse(recording.csv, picture, 1.0), Limits {})
+    found = analysis.analyze(film.parse(recording.csv, picture, 1.0, skipped), Limits {})
     total.lived += recording.lives.count(life => {
       life.mother is not none and not life.is_doomed and life.ends < conditions.frames
     })
@@ -53,8 +54,13 @@ fn score(conditions: Conditions) -> Score {
 }
 
 // The first share keeps the program from being safe by calling nothing fit.
-fn expect_percent(conditions: Conditions, fit_of_lived: Int, right_of_fit: Int) {
-  total = score(conditions)
+fn expect_percent(
+  conditions: Conditions,
+  fit_of_lived: Int,
+  right_of_fit: Int,
+  skipped: Skips = Skips.new(),
+) {
+  total = score(conditions, skipped)
   expect 100 * total.fit >= fit_of_lived * total.lived
   expect 100 * total.right >= right_of_fit * total.fit
   expect 100 * total.unwarned <= total.divisions
@@ -78,4 +84,8 @@ test "a crowded culture" {
 
 test "cells that overlap" {
   expect_percent(Conditions { side: 400.0, wander: 2.5, overlap: 0.6 }, 17, 99)
+}
+
+test "a sparse culture with five frames skipped" {
+  expect_percent(Conditions {}, 39, 99, Skips.new([Range { first: 60, last: 64 }]))
 }

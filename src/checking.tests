@@ -1,6 +1,7 @@
 // Gives generated verdicts on generated films, and compares the result with a slow model.
 import csv
 import ./analysis { Analysis }
+import ./blurring { Blur, film_with }
 import ./census { Content }
 import ./culture { Conditions }
 import ./film { Film }
@@ -136,6 +137,11 @@ fn breaks_rule_2(found: Analysis, ends: Ends) -> Bool {
   })
 }
 
+fn frames_missed(film: Film, ends: Ends) -> Int {
+  (from, to) = (ends.sources[0].frame, ends.targets[0].frame)
+  List.filled_by(to - from - 1, at => from + 1 + at).count(frame => not film.skips.has(frame))
+}
+
 // Works the links out from the ticket's words, a sighting at a time.
 fn expect_model(film: Film, verdicts: [Verdict]) {
   (plain, found) = (analyzed(film, []), analyzed(film, verdicts))
@@ -160,7 +166,7 @@ fn expect_model(film: Film, verdicts: [Verdict]) {
     .filter(ends => {
       undone.any(other => share_an_end(ends, other))
         and not standing.any(other => share_an_end(ends, other))
-        and ends.targets[0].frame - ends.sources[0].frame <= 4
+        and frames_missed(film, ends) <= 3
         and not no.has(ends)
     })
 
@@ -250,6 +256,15 @@ test "verdicts on any jumble of tracks" (first: Stint, rest: List<Stint>, draws:
 test "verdicts on a family among strays" (strays: List<Stint>, draws: List<Draw>) {
   rows = scenes.touching_sisters.lines().map(line => "{line}\n") + rows_of(strays)
   expect_rules_in(expect_checking(film_of(rows), draws), rows)
+}
+
+test "verdicts on a family with frames skipped" (
+  strays: List<Stint>,
+  blurs: List<Blur>,
+  draws: List<Draw>,
+) {
+  rows = scenes.touching_sisters.lines().map(line => "{line}\n") + rows_of(strays)
+  expect_rules_in(expect_checking(film_with(rows, blurs.first_items(4)), draws), rows)
 }
 
 fn crowded_culture(seed: Int, founders: Int) -> Film {

@@ -219,6 +219,19 @@ test "extreme numbers don't cause a panic" (
   expect report.text(found).contains("Family trees")
 }
 
+// Cells that grow or shrink are expected to be infinite or nothing after so long.
+test "nor does the longest run of skipped frames" (first: Stint, rest: List<Stint>, growth: Few) {
+  before = rows_of([first] + rest.first_items(20))
+    + [scenes.growing("g", 0, 90, 150, 150, 900, 3 * growth - 6)]
+  after = before.join("").lines().map(row => {
+    "{scenes.frame_of(row) + 999_999_999_999_000},{row.cut(',').1 else panic("it has a track")}\n"
+  })
+
+  found = scenes.skipping("100-999999999998999", before + after)
+  expect tables.sightings(found).lines().size == 2 * after.size + 1
+  expect report.text(found).contains("Skipped 999,999,999,998,900 frames.")
+}
+
 fn as_length(step: Extreme?) -> picture.Length? {
   picture.Length.of(try (try step).text.to_float())
 }
