@@ -80,3 +80,18 @@ grep 'cell [0-9]*: frames' checked_report | cmp trees -
   sed '1s/$/,verdict/; 2,$s/$/,no/' > rejected.csv
 "$PROGRAM" dish.csv --width 4300 --height 4300 --checked rejected.csv --print sightings > rest.csv
 cut -d, -f2,4 rest.csv | sort | cmp given -
+
+# Blurs five frames, by moving each blob and multiplying its area by up to this much.
+blur() {
+  awk -F, -v OFS=, -v most="$1" 'NR > 1 && $1 >= 50 && $1 <= 54 {
+    $3 += ($3 < 2000 ? 1 : -1) * (NR * most % 29)
+    $5 *= 1 + NR % most
+  } 1' dish.csv
+}
+
+# With those skipped, at least 700 times are still fit, whatever is in them.
+blur 3 | "$PROGRAM" --width 4300 --height 4300 --skip-frames 50-54 > skipped_report
+grep -qE '^Fit for a figure: ([7-9][0-9]{2}|[0-9]{4}) of [0-9]+, with a median of 30\.$' skipped_report
+blur 7 | "$PROGRAM" --width 4300 --height 4300 --skip-frames 50-54 | cmp skipped_report -
+"$PROGRAM" dish.csv --width 4300 --height 4300 --skip-frames 50-54 --print sightings > rest.csv
+cut -d, -f2,4 rest.csv | sort | cmp given -

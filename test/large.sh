@@ -23,3 +23,10 @@ awk 'BEGIN {
 "$PROGRAM" large.csv --width 2100 --height 2100 > out
 grep -qxF 'Fit for a figure: 76800 of 76800, with a median of 20.' out
 grep -qxF 'Doubtful joins: none' out
+
+# Six frames are skipped around each miss, which is twice the gap that's allowed.
+list=$(awk 'BEGIN { for (at = 7; at < 1000; at += 20) print at "-" at + 5 }' | paste -sd, -)
+"$PROGRAM" large.csv --width 2100 --height 2100 --skip-frames "$list" > out
+grep -qxF 'Skipped 300 frames.' out
+grep -qxF 'Fit for a figure: 76800 of 76800, with a median of 20.' out
+grep -qxF 'Doubtful joins: none' out
