@@ -95,14 +95,23 @@ spec fn has_fit_time(analysis: Analysis, id: Int) -> Bool {
     and generation.is_fit()
 }
 
-// Rule 6: each sighting is in a cell or in a clump, and never in both. The census shows that it
-// isn't in two cells or two clumps.
+// Rule 6: each sighting that isn't skipped is in a cell or in a clump, and never in both. The
+// census shows that it isn't in two cells or two clumps.
 pub proof fn no_sighting_is_dropped(analysis: Analysis, track: Size, at: Size) {
   require track < analysis.film.tracks.size, at < analysis.film.tracks[track].sightings.size
 
   spec own = analysis.film.tracks[track]
   claim (any cell in analysis.cells() { is_in(cell.fragments, own, at) })
     != is_in(analysis.stitched.census.clumps(), own, at)
+}
+
+// No cell begins, ends or is seen in a skipped frame.
+pub proof fn no_cell_is_in_a_skipped_frame(analysis: Analysis, id: CellId) {
+  require id < analysis.cells().size
+
+  claim every fragment in analysis.cells()[id].fragments {
+    every sighting in fragment.sightings() { not analysis.film.skips.has(sighting.frame) }
+  }
 }
 
 spec fn is_in(fragments: [Fragment], track: Frozen<Track>, at: Int) -> Bool {

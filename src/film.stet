@@ -90,6 +90,13 @@ pub type Film {
   claim every one in @tracks {
     every other in @tracks { share_a_clock(one.value, other.value) }
   }
+  claim every track in @tracks {
+    every sighting in track.sightings { not @skips.has(sighting.frame) }
+  }
+  claim every track in @skipped {
+    every sighting in track.sightings { @skips.has(sighting.frame) }
+  }
+  claim know_their_frames(@tracks, @skipped)
 
 pub spec fn have_own_names(tracks: [Frozen<Track>]) -> Bool {
   every j in 0..tracks.size {
@@ -136,10 +143,20 @@ spec fn is_read(name: Str, sighting: Sighting, rows: [Row]) -> Bool {
   any row in rows { row.track == name and identical(row.sighting, sighting) }
 }
 
+// Each track has the frames of its skipped sightings, and no others.
+spec fn know_their_frames(tracks: [Frozen<Track>], skipped: [Frozen<Track>]) -> Bool {
+  every track in tracks {
+    every frame: Frame {
+      track.skipped_frames.has(frame) == any rest in skipped {
+        rest.name == track.name and any sighting in rest.sightings { sighting.frame == frame }
+      }
+    }
+  }
+}
+
 fn film_from(take rows: List<Row>, picture: Picture, skips: Skips) -> Film {
   claim if succeeds {
-    hold_just(result.tracks, (old rows).filter(row => not skips.has(row.sighting.frame)))
-      and hold_just(result.skipped, (old rows).filter(row => skips.has(row.sighting.frame)))
+    hold_just(result.tracks + result.skipped, old rows) and identical(result.skips, skips)
   }
 
   if rows.is_empty() { fail BadInput { message: "there are no sightings" } }
@@ -153,15 +170,18 @@ fn film_from(take rows: List<Row>, picture: Picture, skips: Skips) -> Film {
   in_a_row = spans.filter(span => span.frames() == 1)
   usual_interval = quantile(in_a_row.map(span => span.interval()), 0.5)
 
-  skipped = gather_tracks(rows.filter(row => skips.has(row.sighting.frame)), [])
-  rows.retain(row => not skips.has(row.sighting.frame))
+  spec all = rows
+  skipped_rows = take_skipped(edit rows, skips)
+  skipped = gather_tracks(skipped_rows, [])
   if rows.is_empty() {
     fail BadInput { message: "every sighting is in a skipped frame" }
   }
 
+  tracks = gather_tracks(rows, skipped)
+  proof both_hold_all(tracks, skipped, rows, skipped_rows, all)
   Film {
     picture,
-    tracks: gather_tracks(rows, skipped),
+    tracks,
     skips,
     skipped,
     first_frame: rows[0].sighting.frame,
@@ -170,6 +190,48 @@ fn film_from(take rows: List<Row>, picture: Picture, skips: Skips) -> Film {
     usual_interval,
     slow_spans: usual_interval.map(usual => slow_and_steady(spans, usual)) else [],
   }
+}
+
+// Removes and returns the rows that are in skipped frames.
+fn take_skipped(edit rows: List<Row>, skips: Skips) -> List<Row> {
+  claim are_parts_of(rows, result, old rows)
+  claim every row in rows { not skips.has(row.sighting.frame) }
+  claim every row in result { skips.has(row.sighting.frame) }
+
+  proof each_is_skipped_or_not(rows, skips)
+  skipped = rows.filter(row => skips.has(row.sighting.frame))
+  prove skipped.size == rows.count(row => skips.has(row.sighting.frame))
+  rows.retain(row => not skips.has(row.sighting.frame))
+  prove rows.size == (old rows).count(row => not skips.has(row.sighting.frame))
+  skipped
+}
+
+proof fn each_is_skipped_or_not(rows: [Row], skips: Skips) {
+  claim rows.count(row => skips.has(row.sighting.frame))
+      + rows.count(row => not skips.has(row.sighting.frame))
+    == rows.size
+
+  if rows.size > 0 { each_is_skipped_or_not(rows[..rows.size - 1], skips) }
+}
+
+spec fn are_parts_of(one: [Row], other: [Row], all: [Row]) -> Bool {
+  one.size + other.size == all.size
+    and (every row in all {
+      is_read(row.track, row.sighting, one) or is_read(row.track, row.sighting, other)
+    })
+    and (every row in one { is_read(row.track, row.sighting, all) })
+    and every row in other { is_read(row.track, row.sighting, all) }
+}
+
+proof fn both_hold_all(
+  a: [Frozen<Track>],
+  b: [Frozen<Track>],
+  one: [Row],
+  other: [Row],
+  all: [Row],
+) {
+  require hold_just(a, one), hold_just(b, other), are_parts_of(one, other, all)
+  claim hold_just(a + b, all)
 }
 
 // How many tracks the file has, even if they're only in skipped frames.
@@ -276,7 +338,9 @@ fn check_times(earlier: Row, later: Row) {
 
 // The rows are in order of frame. `skipped` has the same tracks' other sightings.
 fn gather_tracks(rows: [Row], skipped: [Frozen<Track>]) -> List<Frozen<Track>> {
+  proved require have_own_names(skipped)
   claim if succeeds { hold_just(result, rows) and have_own_names(result) }
+  claim if succeeds { know_their_frames(result, skipped) }
 
   var tracks = as_tracks(group_by_track(rows), frames_by_name(skipped))
 
@@ -341,6 +405,8 @@ fn as_tracks(
   claim every i, entry in by_name.entry_list() {
     result[i].name == entry.key and identical(result[i].sightings, entry.value)
   }
+
+  claim every track in result { track.skipped_frames == (skipped.get(track.name) else []) }
 
   claim result.sum(track => track.sightings.size)
     == by_name.entry_list().sum(entry => entry.value.size)

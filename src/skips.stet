@@ -9,13 +9,38 @@ data Run { first: Size, last: Size, earlier: Int }
 // How many frames are skipped up to the end of this run.
 fn Run.total(self) -> Int { @earlier + @last - @first + 1 }
 
-// The runs are in order, and no frame is in two.
 pub type Skips { runs: List<Run> }
+  claim are_in_order(@runs)
+
+// No frame is in two.
+spec fn are_in_order(runs: [Run]) -> Bool {
+  (every run in runs { run.first <= run.last }) and every j in 0..runs.size {
+    every i in 0..j { runs[i].last < runs[j].first }
+  }
+}
+
+spec fn cover(runs: [Run], frame: Int) -> Bool {
+  any run in runs { run.first <= frame <= run.last }
+}
+
+spec fn is_listed(frame: Int, listed: [Range]) -> Bool {
+  any range in listed { range.first <= frame <= range.last }
+}
 
 // The ranges may be in any order, and may overlap.
 pub fn Skips.new(listed: [Range] = []) -> Skips {
+  claim every frame: Int { cover(result.runs, frame) == is_listed(frame, listed) }
+
+  in_order = listed.sorted_by(range => range.first)
   var runs = List<Run>()
-  for range in listed.sorted_by(range => range.first) {
+  for at, range in in_order {
+    invariant are_in_order(runs)
+    invariant every run in runs {
+      every later in in_order[at..] { run.first <= later.first }
+    }
+
+    invariant every frame: Int { cover(runs, frame) == is_listed(frame, in_order[..at]) }
+
     if runs.last() is some(latest) and range.first <= latest.last {
       runs[runs.size - 1].last = max(latest.last, range.last)
     } else {
@@ -29,6 +54,8 @@ pub fn Skips.new(listed: [Range] = []) -> Skips {
 pub fn Skips.is_empty(self) -> Bool { @runs.is_empty() }
 
 pub fn Skips.has(self, frame: Int) -> Bool {
+  claim result == cover(@runs, frame)
+
   at = @runs.partition_point(run => run.last < frame)
   at < @runs.size and @runs[at].first <= frame
 }
