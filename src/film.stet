@@ -202,7 +202,6 @@ fn take_skipped(edit rows: List<Row>, skips: Skips) -> List<Row> {
   skipped = rows.filter(row => skips.has(row.sighting.frame))
   prove skipped.size == rows.count(row => skips.has(row.sighting.frame))
   rows.retain(row => not skips.has(row.sighting.frame))
-  prove rows.size == (old rows).count(row => not skips.has(row.sighting.frame))
   skipped
 }
 

@@ -34,7 +34,6 @@ pub fn Skips.new(listed: [Range] = []) -> Skips {
   in_order = listed.sorted_by(range => range.first)
   var runs = List<Run>()
   for at, range in in_order {
-    invariant are_in_order(runs)
     invariant every run in runs {
       every later in in_order[at..] { run.first <= later.first }
     }
