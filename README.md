@@ -57,6 +57,7 @@ are ignored.
 | `--max-size-ratio` | 1.5 | How many times larger or smaller than expected it may be when found again. Past 1.5 it's always doubtful |
 | `--max-division-gap` | 0 | The most missed frames at a division that still counts as observed |
 | `--checked` | none | A CSV of your verdicts on the doubts. It may be repeated |
+| `--skip-frames` | none | The frames that are out of focus, as in `12,40-45` |
 
 It exits with 1 for bad data or a verdict that's refused, 2 for a bad option or a file that can't
 be read, and 3 if output was lost.
@@ -72,15 +73,34 @@ be read, and 3 if output was lost.
 | `times` | generation time, with its bounds, and `fit` as yes or no |
 | `doubts` | doubtful join, with the frames and the place to look at |
 | `checklist` | doubtful join that bears on a generation time, unless it's only doubted for a pause |
-| `sightings` | sighting, with its cell, which is empty while cells touch |
+| `sightings` | sighting, with its cell, which is empty while cells touch and in skipped frames |
 
-A time is **reported** if both the cell's birth and its division were observed: the mother is seen in
-one frame and both daughters in the next. It's **fit for a figure** if, as well, no doubtful join
+A time is **reported** if both the cell's birth and its division were observed: the mother is seen
+in one frame and both daughters in the next. It's **fit for a figure** if, as well, no doubtful join
 lies on that birth, that division or the life between. The bounds allow for a division's happening
 at any moment between two frames.
 
 Long generations are likelier to be cut off by the end of the film or broken by a lost sighting, so
 the fit times lean short. The program doesn't correct for that.
+
+## Frames that are out of focus
+Leave their rows in the file, and list them, as frames and inclusive ranges with commas between.
+They may be in any order, overlap, or lie outside the film.
+
+    ./celltrees examples/dish.csv --width 200 --height 200 --skip-frames 12-14
+
+- The places and sizes in a skipped frame decide nothing, not even the measured `--max-step`. No
+  cell begins or ends there, so a speck makes no cell. Bad rows are still refused.
+- Skipped frames don't count toward `--max-gap`, so a cell is followed across any number of them.
+  How far it may move and how much it should grow go by all the frames that have passed.
+- Frames keep their times, so a generation includes the skipped frames within it. A division in them
+  isn't observed, so it gives no time unless `--max-division-gap` allows that many frames.
+- Two tracks that share a frame are never one cell, even if it's skipped. If the tracker splits a
+  cell in two there and goes on with the new number, delete that frame's rows as well.
+- "There at the start" and "there at the end" go by the first and last frames that have a sighting
+  and aren't skipped. If there's none, it exits with 1.
+- The report's first line counts the whole file. `Skipped 3 frames.` counts the listed frames from
+  the file's first to its last.
 
 ## A round of checking
 Print the checklist, look at each row's frames and place in the film, and fill in `verdict`.
@@ -124,14 +144,16 @@ rows with no verdict are ignored.
 - Nothing is guessed anew, except that a track that's left loose at both ends of a step within
   `--max-gap` is joined up again, as a doubt. If a blob's touch is undone, its division is doubtful.
 
-A row is refused, with its file and line, if it's malformed, names a track that isn't seen there or
-contradicts another. So is a `yes` that joins tracks that are ever seen together, divides a clump,
-parts a single cell, or has a `was` that isn't that pair.
+A row is refused, with its file and line, if it's malformed, names a track that isn't seen there,
+needs a sighting that's skipped or contradicts another. So is a `yes` that joins tracks that are
+ever seen together, divides a clump, parts a single cell, or has a `was` that isn't that pair.
 
 ## Limits
 - You can't follow a cell through a clump of three or more, even with verdicts. New cells come out.
 - A stop can hide among four or more frames in a row that have no rows. So with a `--max-gap` of 4
-  or more, a cell can be followed across a stop there with no doubt.
+  or more, or if they're skipped, a cell can be followed across a stop there with no doubt.
+- The more frames in a row are skipped, the further a cell may move, and the likelier it is to be
+  taken for another. A run that's nearly as long as a generation can hide a division.
 - Sisters that stick together are dated by their parting, so their times and bounds are off.
 - A pair that touches from its first sighting for over eight frames can pass for a mother.
 - Budding isn't recognized. One daughter may be at most three times the size of the other.
@@ -141,14 +163,16 @@ parts a single cell, or has a `was` that isn't that pair.
 ## How sure it is
 **Proved** for any input, from the rows as they were read, with or without verdicts. These are about
 the families that the program chose, and don't say that it chose rightly.
-- Every sighting is in exactly one cell or one clump, and none is made up. So a division's two
-  daughters are different sightings, and what was seen has at most one mother.
+- Every sighting that isn't skipped is in exactly one cell or one clump, and none is made up. So a
+  division's two daughters are different sightings, and what was seen has at most one mother.
+- The sightings that are set aside are exactly those in the list's ranges, and no cell has one.
 - A division has exactly two daughters, both first seen after the mother was last seen.
-- A cell never has two tracks that are visible in the same frame, or two sightings in one frame.
+- A cell never has two tracks that are visible in the same frame, even a skipped one, or two
+  sightings in one frame.
 - A cell has a generation time exactly when its birth and its division were observed.
-- That time runs, on the film's clock, from the first sighting of the cell or its sister to the first
-  of a daughter. It's above 0 and between its bounds. The true time is between them too, if the
-  family is right and each cell divided between its last sighting and a daughter's first.
+- That time runs, on the film's clock, from the first sighting of the cell or its sister to the
+  first of a daughter. It's above 0 and between its bounds. The true time is between them too, if
+  the family is right and each cell divided between its last sighting and a daughter's first.
 - In the rows of the report and of the `times` table, the time and its bounds are those numbers,
   and the verdict is yes exactly when no listed doubt names the cell. Otherwise the row refers to
   just the doubts that do, once each and in order. Printing their numbers is only tested.
@@ -171,12 +195,15 @@ is out of sight before her daughters are seen. A `yes` is refused unless its joi
 - Choosing the joins and divisions, measuring how well they fit, and finding their rivals. The
   search for a rival isn't exhaustive.
 - Noticing that two cells touch, recognizing a clump that was lost, and telling who is who when they
-  part. Generated touches vary the sizes, the overlap, the numbering and the gaps. The limits above and
-  NOTES.md have the touches that can still pass for a division.
+  part. Generated touches vary the sizes, the overlap, the numbering and the gaps. The limits above
+  and NOTES.md have the touches that can still pass for a division.
 - The other reasons for doubt: the edge, uneven or fleeting daughters, a pause, and a mother that
   may be a clump. Pauses on generated clocks, and the cells that may be two lost neighbors, are
   compared with slow models.
 - Telling a cell that enters from a clump that left there.
+- Reading the list of frames to skip, counting frames without them, and following cells across them.
+  The counts, and a lone cell's gaps, are compared with slow models. Generated films check that
+  other places and sizes in skipped frames change no tree, time or doubt.
 - The checklist, reading verdicts, finding the sightings that a row is about, and making, undoing
   and replacing links. Generated verdicts on generated films are compared with a slow model. Those
   tests also check that the rows' order doesn't matter, and that a `yes` to a whole checklist is
@@ -184,14 +211,15 @@ is out of sight before her daughters are seen. A `yes` is refused unless its joi
 - Rounding, the median, and all other printing. Generated films check the printed median, that the
   rules above hold in the printed tables, and that every sighting comes out once.
 
-The joins are guesses, so a fit time can still be wrong. In the tests' simulated cultures, which have
-missed sightings, touching, death and numbers that are handed on, this is how the fit times compare
-with the truth, over 150 to 500 times each. In each, under 1% of divisions are really a clump and
-raise no doubt. It hasn't been tried on real films.
+The joins are guesses, so a fit time can still be wrong. In the tests' simulated cultures, which
+have missed sightings, touching, death and numbers that are handed on, this is how the fit times
+compare with the truth, over 150 to 500 times each. In each, under 1% of divisions are really a
+clump and raise no doubt. It hasn't been tried on real films.
 
 | Culture | Generations that got a fit time | Fit times that are right to the frame |
 |-|-|-|
 | Sparse | 47% | 99.8% |
+| Sparse, with five frames in a row skipped | 39% | 99.3% |
 | Cells that keep their course | 40% | 100% |
 | Quick cells | 25% | 100% |
 | A noisy tracker | 21% | 100% |
@@ -213,4 +241,5 @@ These were measured once or a few times each, on simulated films. It uses one co
 | Ten times the crowded dish, in cells and in room | 4,300,000 | 990,000 | 80 s | 1.1 GB |
 
 Verdicts add little. With one on each of its checklist's 53,000 rows, the last film took the same
-time and memory.
+time and memory. So it did with 12 frames skipped. Every track is joined up again after each run of
+skipped frames, so skipping every other frame took the crowded dish three times as long.
