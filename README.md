@@ -161,37 +161,38 @@ ever seen together, divides a clump, parts a single cell, or has a `was` that is
   further between the slower frames, set it for those.
 
 ## How sure it is
-**Proved** for any input, from the rows as they were read, with or without verdicts. These are about
-the families that the program chose, and don't say that it chose rightly.
-- Every sighting that isn't skipped is in exactly one cell or one clump, and none is made up. So a
-  division's two daughters are different sightings, and what was seen has at most one mother.
-- The sightings that are set aside are exactly those in the list's ranges, and no cell has one.
-- A division has exactly two daughters, both first seen after the mother was last seen.
-- A cell never has two tracks that are visible in the same frame, even a skipped one, or two
-  sightings in one frame.
+**Proved** for any input that's accepted, from the rows as they were read, with or without verdicts.
+These are about the families that the program chose, and don't say that it chose rightly. A *link*
+is a join, a division, a touch or a parting, and a *clump* is a blob of cells that touch.
+- Every sighting that isn't skipped is in exactly one cell or one clump, and none is made up.
+- Just the sightings in the listed frames are skipped, and no cell has one of them.
+- A cell has at most one mother, and a division has exactly two daughters.
+- A cell never has two sightings in one frame. Nor does it have two tracks that are ever visible in
+  the same frame, even a skipped one.
+- Two cells that are found to touch are a clump for as long as their blob is followed, unless a
+  verdict undoes the touch. No cell is born when that clump comes apart. But one that's lost, and
+  isn't recognized when it's back, can pass for a mother with no doubt.
 - A cell has a generation time exactly when its birth and its division were observed.
 - That time runs, on the film's clock, from the first sighting of the cell or its sister to the
   first of a daughter. It's above 0 and between its bounds. The true time is between them too, if
   the family is right and each cell divided between its last sighting and a daughter's first.
-- In the rows of the report and of the `times` table, the time and its bounds are those numbers,
-  and the verdict is yes exactly when no listed doubt names the cell. Otherwise the row refers to
-  just the doubts that do, once each and in order. Printing their numbers is only tested.
-- A doubt names exactly the cells on either side of its join, alone or in a touching pair. So no fit
-  time rests on a listed doubt.
-- Nor does one rest on a join, touch, parting or division that was measured as having a close rival
-  or as straying too far in place or size, unless it has a `yes`. Nor on a parting that was judged
-  unclear, or on a join that's marked as replacing a link that was undone.
-- A link only has a `yes` if a row that says so was taken to be about just its sightings. It's then
-  doubted for nothing but a pause, or an unclear parting's two cells.
-- Once two cells are taken to touch, and no verdict undoes that, their blob is a clump, and so is
-  all that's joined to it. No cell is born when a clump comes apart.
+- A doubt names exactly the cells on either side of its link, alone or in a touching pair.
+- The report and the `times` table call a time fit exactly when no doubt names its cell. Otherwise
+  they refer to just the doubts that do. The time and the bounds in that row are the cell's own.
+- A time isn't fit if it rests on a link that was found to have a close rival, to stray too far in
+  place or size, or to replace one that was undone, unless that link has a `yes`. Nor is it fit if
+  it rests on a parting whose two cells may be mixed up.
+- A `yes` only clears the link that its row was matched to. That link can then be doubted only for a
+  pause, or because a parting's two cells may be mixed up.
 
-**Checked on every run:** a cell that has divided is never continued or divided again, and a mother
-is out of sight before her daughters are seen. A `yes` is refused unless its join, its kind and its
-`was` agree with the cells that were found.
+**Checked on every run:** a mother is out of sight before her daughters are seen, and a cell that
+has divided is never continued or divided again. A `yes` is refused unless its link, its kind and
+its `was` agree with the cells that were found.
 
 **Only tested:**
 - Reading the CSV into rows, and accepting a good file.
+- Noticing a gap, a leap or a sharp change of size within one track. A step that isn't noticed is no
+  link, so it's never doubted.
 - Choosing the joins and divisions, measuring how well they fit, and finding their rivals. The
   search for a rival isn't exhaustive.
 - Noticing that two cells touch, recognizing a clump that was lost, and telling who is who when they
@@ -208,8 +209,10 @@ is out of sight before her daughters are seen. A `yes` is refused unless its joi
   and replacing links. Generated verdicts on generated films are compared with a slow model. Those
   tests also check that the rows' order doesn't matter, and that a `yes` to a whole checklist is
   accepted and changes no tree.
-- Rounding, the median, and all other printing. Generated films check the printed median, that the
-  rules above hold in the printed tables, and that every sighting comes out once.
+- The frames, place and tracks that a doubt sends you to, and how a cell is said to begin and end.
+- Rounding, the median, and all printing, including the numbers of cells and doubts. Generated films
+  check the printed median, that the rules above hold in the printed tables, and that every sighting
+  comes out once.
 
 The joins are guesses, so a fit time can still be wrong. In the tests' simulated cultures, which
 have missed sightings, touching, death and numbers that are handed on, this is how the fit times
