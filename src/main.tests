@@ -506,3 +506,11 @@ test "skipping every other frame doesn't get the warning about how frames count"
     expect run_command("{picture_size} --skip-frames 1,3", input: film).stderr == ""
   })
 }
+
+const times_header = "cell,born,divided,time,at_least,at_most,fit,doubts\n"
+
+test "a track that jumps to 0, 0 doesn't swap two cells that are far from it" with scenarios {
+  stray = still("z", 0, 2, 180, 180, 100) + "3,z,0,0,100\n" + still("z", 4, 44, 180, 180, 100)
+  film = scenes.csv_of([scenes.passing_swimmers, stray])
+  expect_printed("--print times", film, times_header + "4,10,30,20,19,21,yes,\n")
+}

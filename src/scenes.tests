@@ -118,3 +118,16 @@ pub fn skipping(list: Str, rows: [Text], lines: [Text] = [], max_gap: film.Frame
   counted = film.parse(csv_of(rows), Picture { width: 200.0, height: 200.0 }, 1.0, skips_of(list))
   analysis.analyze(counted, Limits { max_gap, max_step: 6.0 }, verdicts_of(lines))
 }
+
+// Cells a and b swim past each other while they're missed for three frames, and go on as c and d.
+// Cell a was born 20 frames before it divides, and b divides ten frames later.
+pub const passing_swimmers = moving("m", 0, 9, 20, 91, 200, 3)
+  + moving("a", 10, 19, 50, 97, 100, 3)
+  + moving("s", 10, 34, 50, 85, 100, 3)
+  + moving("b", 0, 19, 146, 103, 100, -3)
+  + moving("c", 23, 29, 89, 97, 100, 3)
+  + moving("d", 23, 39, 77, 103, 100, -3)
+  + moving("e", 30, 34, 106, 97, 50, 3)
+  + moving("f", 30, 34, 114, 97, 50, 3)
+  + moving("g", 40, 44, 22, 103, 50, -3)
+  + moving("h", 40, 44, 30, 103, 50, -3)
