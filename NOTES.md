@@ -39,6 +39,9 @@
   1.5 then, since a greater change may be a division or a touch.
 - The measured `--max-step` is 2.5 times the step that nine in ten stay under, and at least a usual
   cell's radius.
+- Where a cell was heading goes by its last step, and by how well the film's cells keep their
+  course. That's measured without any step that's longer than `--max-step`, or that differs from the
+  one before by more than the measured one. So a stray row only costs the cells near it.
 - Only the eight closest fragments are tried at each loose end.
 - Two daughters have to be seen together within `--max-gap`, be side by side, and add up to about
   their mother. If one is over twice the other it's doubtful, and over three times it isn't a

@@ -45,36 +45,53 @@ fn step_between(from: Sighting, to: Sighting, limits: Limits) -> Step? {
   Step { dx: to.blob.x - from.blob.x, dy: to.blob.y - from.blob.y, growth }
 }
 
+fn Step.length(self) -> F64 { @dx.hypot(@dy) }
+
 pub fn measure(film: Film, limits: Limits) -> Motion {
-  var distances = List<F64>(), growths = List<F64>(), repeated = 0.0, traveled = 0.0
+  var distances = List<F64>(), growths = List<F64>()
+  for track in film.tracks {
+    for i in 1..track.sightings.size {
+      step = step_between(track.sightings[i - 1], track.sightings[i], limits) else continue
+      distances.push(step.length())
+      growths.push(step.growth)
+    }
+  }
+
+  areas = film.tracks.flat_map(track => track.sightings.map(sighting => sighting.blob.area))
+  usual_area = quantile(areas, 0.5) else panic("a film has a sighting")
+  measured_step = generous_step(usual_area, distances)
+  Motion {
+    max_gap: limits.max_gap,
+    skips: film.skips,
+    max_step: limits.max_step else measured_step,
+    max_size_ratio: limits.max_size_ratio,
+    usual_area,
+    growth: quantile(growths, 0.5) else 0.0,
+    persistence: measure_persistence(film, limits, measured_step),
+  }
+}
+
+// A step weighs as its square here, so one slip of the tracker could outweigh all the cells. So
+// this leaves out the steps that no cell takes, and also sharp jerks, which a wide limit lets by.
+fn measure_persistence(film: Film, limits: Limits, measured_step: F64) -> F64 {
+  max_step = limits.max_step else measured_step
+  var repeated = 0.0, traveled = 0.0
   for track in film.tracks {
     var previous: Step? = none
     for i in 1..track.sightings.size {
-      current = step_between(track.sightings[i - 1], track.sightings[i], limits)
-      if current is some(step) {
-        distances.push(step.dx.hypot(step.dy))
-        growths.push(step.growth)
-        if previous is some(before) {
-          repeated += before.dx * step.dx + before.dy * step.dy
-          traveled += before.dx * before.dx + before.dy * before.dy
-        }
+      var current = step_between(track.sightings[i - 1], track.sightings[i], limits)
+      if current is some(step) and step.length() > max_step { current = none }
+      if (previous, current) is (some(before), some(step))
+          and (step.dx - before.dx).hypot(step.dy - before.dy) <= measured_step {
+        repeated += before.dx * step.dx + before.dy * step.dy
+        traveled += before.dx * before.dx + before.dy * before.dy
       }
 
       previous = current
     }
   }
 
-  areas = film.tracks.flat_map(track => track.sightings.map(sighting => sighting.blob.area))
-  usual_area = quantile(areas, 0.5) else panic("a film has a sighting")
-  Motion {
-    max_gap: limits.max_gap,
-    skips: film.skips,
-    max_step: limits.max_step else generous_step(usual_area, distances),
-    max_size_ratio: limits.max_size_ratio,
-    usual_area,
-    growth: quantile(growths, 0.5) else 0.0,
-    persistence: if traveled > 0.0 { (repeated / traveled).clamp(0.0, 1.0) } else { 0.0 },
-  }
+  if traveled > 0.0 { (repeated / traveled).clamp(0.0, 1.0) } else { 0.0 }
 }
 
 // Well beyond the longer steps that were seen. Even a cell that sits still can be placed a radius

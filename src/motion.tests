@@ -24,3 +24,9 @@ test "the user's step replaces the measured one, and a misfit is 1 at the limits
   misfit = motion.misfit(Blob { x: 0.0, y: 0.0, area: 2.0 }, Blob { x: 0.0, y: 6.0, area: 3.0 }, 4)
   expect misfit.place == 1.0 and misfit.size.is_near(1.0, 0.000001)
 }
+
+test "a few swimmers among still cells keep their course, if the user's step allows for them" {
+  rows = List.filled_by(12, i => still("{i}", 0, 9, 10 + 15 * i, 150, 100))
+  film = film_of(rows + [moving("a", 0, 9, 10, 50, 100, 8)])
+  expect measure(film, Limits { max_step: 12.0 }).persistence == 1.0
+}
