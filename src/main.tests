@@ -514,3 +514,37 @@ test "a track that jumps to 0, 0 doesn't swap two cells that are far from it" wi
   film = scenes.csv_of([scenes.passing_swimmers, stray])
   expect_printed("--print times", film, times_header + "4,10,30,20,19,21,yes,\n")
 }
+
+const twice_blurred = scenes.csv_of([
+  still("c", 0, 9, 100, 100, 200),
+  still("d", 10, 17, 90, 100, 100) + still("d", 18, 19, 115, 115, 300),
+  still("d", 20, 23, 90, 100, 100) + "24,d,115,115,300\n" + still("d", 25, 29, 90, 100, 100),
+  still("e", 10, 17, 110, 100, 100) + still("e", 18, 19, 135, 115, 300),
+  still("e", 20, 23, 110, 100, 100) + "24,e,135,115,300\n" + still("e", 25, 44, 110, 100, 100),
+  still("f", 30, 44, 90, 94, 50) + still("g", 30, 44, 90, 106, 50),
+])
+
+test "two lists of frames to skip add up" with scenarios {
+  expect_printed("--skip-frames 18-19 --skip-frames 19,24", twice_blurred, """
+      5 tracks in frames 0-44: 5 cells, 2 divisions.
+      A cell may move 5.6 in one frame (--max-step).
+      Skipped 3 frames.
+
+      Family trees
+      cell 1: frames 0-9, track c, there at the start, divided
+      ├─ cell 2: frames 10-29, track d, born, divided
+      │  ├─ cell 4: frames 30-44, track f, born, there at the end
+      │  └─ cell 5: frames 30-44, track g, born, there at the end
+      └─ cell 3: frames 10-44, track e, born, there at the end
+
+      Generation times
+      cell  time  at least  at most  fit for a figure
+         2    20        19       21  yes
+      Fit for a figure: 1 of 1, with a median of 20.
+      No time for 1 cell: birth not seen.
+      No time for 3 cells: no division seen.
+
+      Doubtful joins: none
+
+      """)
+}
