@@ -1,5 +1,6 @@
 // These tests run the real main on a simulated machine.
 import server/scenarios { CommandResult, run_command }
+import ./rules
 import ./scenes { aunt, granddaughters, grandmother, growing, middle, still }
 
 const one_cell = "frame,track,x,y,area\n0,a,50,50,100\n1,a,51,50,100\n"
@@ -547,4 +548,39 @@ test "two lists of frames to skip add up" with scenarios {
       Doubtful joins: none
 
       """)
+}
+
+type Listed = Int where 0 <= it < 20
+data Mention { first: Listed, extra: rules.Few, begins_a_list: Bool }
+
+test "just the frames that are listed are skipped, however the lists are split" (
+  first: Mention,
+  rest: List<Mention>,
+) with scenarios {
+  mentions = [first] + rest.first_items(6)
+  var options = ""
+  for at, one in mentions {
+    options.add(if at == 0 or one.begins_a_list { " --skip-frames " } else { "," })
+    options.add("{one.first}-{one.first + one.extra}")
+  }
+
+  film = scenes.csv_of([still("a", 0, 29, 50, 50, 100)])
+  with_tool(() => {
+    rows = run_command("{picture_size} --print sightings{options}", input: film).stdout.lines()
+    for frame in 0..30 {
+      is_listed = mentions.any(one => one.first <= frame <= one.first + one.extra)
+      expect rows.has("{if is_listed { "" } else { "1" }},{frame},{frame},a,50,50,100")
+    }
+  })
+}
+
+test "a bad list is refused wherever it stands" with scenarios {
+  (bad, place) = (each("9-5", "3,", "x"), each(0..3))
+  lists = List.filled_by(3, at => "--skip-frames {if at == place { bad } else { "7" }}")
+  with_tool(() => {
+    expect run_command("in.csv {picture_size} {lists.join(" ")}") == CommandResult {
+      exit_code: 2,
+      stderr: "celltrees: --skip-frames has to be frames and forward ranges, as in 12,40-45 (see --help)\n",
+    }
+  })
 }
