@@ -1,12 +1,7 @@
 # Notes
 
 ## Open questions
-- **Are two tracks that only share a skipped frame "visible in the same frame"?** Taken as yes,
-  since rule 2 always holds, and the ticket only sets aside places and sizes. So if the tracker
-  splits a cell into a and b there, and goes on with b, the cell is lost, and a `yes` is refused.
-  Deleting that frame's rows, as well as skipping it, lets the two be joined.
-- **Is a division across skipped frames observed?** Taken as no, by rule 3. They count toward
-  `--max-division-gap`, like any frames in which it wasn't seen.
+None.
 
 ## Rules that must always hold
 1. A cell has at most one mother, and a division has exactly two daughters.
@@ -21,6 +16,7 @@
 8. Every verdict is honored in every output, or refused with its line.
 9. Answering `yes` to a whole checklist is accepted and changes no tree.
 10. Changing the places or sizes in skipped frames changes no tree, time or doubt.
+11. Every frame that I list is skipped.
 
 ## Other rules
 - A division across a gap is in the tree, but isn't "observed", and so gives no generation time,
@@ -137,5 +133,4 @@
   refused, even if it says `no`.
 - Cells are numbered as if the skipped rows weren't there. Those rows come last in the `sightings`
   table.
-- A list of frames to skip has only digits, hyphens and commas. If the option is repeated, the last
-  list is used.
+- A list of frames to skip has only digits, hyphens and commas.

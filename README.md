@@ -57,7 +57,7 @@ are ignored.
 | `--max-size-ratio` | 1.5 | How many times larger or smaller than expected it may be when found again. Past 1.5 it's always doubtful |
 | `--max-division-gap` | 0 | The most missed frames at a division that still counts as observed |
 | `--checked` | none | A CSV of your verdicts on the doubts. It may be repeated |
-| `--skip-frames` | none | The frames that are out of focus, as in `12,40-45` |
+| `--skip-frames` | none | The frames that are out of focus, as in `12,40-45`. It may be repeated, and the lists add up |
 
 It exits with 1 for bad data or a verdict that's refused, 2 for a bad option or a file that can't
 be read, and 3 if output was lost.

@@ -27,8 +27,8 @@ data Options {
   max_size_ratio: Ratio = 1.5,  // how many times larger or smaller a cell may be after a gap
   // the most missed frames at a division that still counts as observed
   max_division_gap: Frame = 0,
-  checked: List<cli.File>,  // a checklist with your verdicts filled in
-  skip_frames: Skips?,      // the frames that are out of focus, as in 12,40-45
+  checked: List<cli.File>,   // a checklist with your verdicts filled in
+  skip_frames: List<Skips>,  // the frames that are out of focus, as in 12,40-45
 }
 
 Options is cli.Cli {
@@ -71,7 +71,7 @@ fn main() -> u8 {
 
   text = input.utf8() else return report_error(1, "the input isn't UTF-8 text")
   picture = Picture { width: options.width, height: options.height }
-  skipped = options.skip_frames else Skips.new()
+  skipped = Skips.union_of(options.skip_frames)
   recording = film.parse(text, picture, options.interval, skipped) catch e {
     return report_error(1, e.message)
   }

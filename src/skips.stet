@@ -50,6 +50,29 @@ pub fn Skips.new(listed: [Range] = []) -> Skips {
   Skips { runs }
 }
 
+pub fn Skips.union_of(lists: [Skips]) -> Skips {
+  claim every frame: Int {
+    cover(result.runs, frame) == any list in lists { cover(list.runs, frame) }
+  }
+
+  var listed = List<Range>()
+  for at, list in lists {
+    invariant every frame: Int {
+      is_listed(frame, listed) == any done in lists[..at] { cover(done.runs, frame) }
+    }
+
+    listed.append(list.ranges())
+  }
+
+  Skips.new(listed)
+}
+
+fn Skips.ranges(self) -> List<Range> {
+  claim every frame: Int { is_listed(frame, result) == cover(@runs, frame) }
+
+  @runs.map(run => Range { first: run.first, last: run.last })
+}
+
 pub fn Skips.is_empty(self) -> Bool { @runs.is_empty() }
 
 pub fn Skips.has(self, frame: Int) -> Bool {
