@@ -584,3 +584,21 @@ test "a bad list is refused wherever it stands" with scenarios {
     }
   })
 }
+
+// Sisters f and g are born in frame 30, touch as h and part. Cell n really divides, a frame later.
+test "sisters that are born in skipped frames don't pass for their mother" with scenarios {
+  film = scenes.csv_of([
+    still("c", 0, 9, 100, 100, 200) + still("m", 0, 9, 100, 40, 200),
+    growing("d", 10, 29, 90, 100, 100, 5) + growing("e", 10, 44, 110, 100, 100, 5),
+    growing("n", 10, 36, 90, 40, 100, 5) + growing("o", 10, 44, 112, 40, 100, 5),
+    still("f", 30, 33, 90, 94, 100) + still("g", 30, 33, 90, 106, 100),
+    still("h", 34, 35, 90, 100, 220),
+    still("f", 36, 44, 90, 94, 115) + still("g", 36, 44, 90, 106, 115),
+    still("p", 37, 44, 90, 34, 115) + still("q", 37, 44, 90, 46, 115),
+  ])
+  expect_printed(
+    "--skip-frames 30-33 --print times",
+    film,
+    times_header + "3,10,36,26,25,27,no,1\n5,10,37,27,26,28,yes,\n",
+  )
+}
