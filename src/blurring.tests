@@ -101,7 +101,7 @@ test "skipping a frame that's outside the film changes nothing" (strays: List<St
   expect findings(analyzed(rows, [])) == findings(scenes.analysis_of(rows))
 }
 
-type Glimpse = seen | renumbered | missed | skipped
+pub type Glimpse = seen | renumbered | missed | skipped
 
 // The slow model walks through the frames, and counts those that the cell has been missing from.
 test "a lone cell is lost exactly when it's missed for too long" (

@@ -1,9 +1,10 @@
 // What becomes of cells when frames are skipped.
 import ./analysis { Analysis }
+import ./blurring
 import ./film
 import ./picture { Picture }
 import ./report
-import ./scenes { csv_of, moving, offspring, skipping, skips_of, still }
+import ./scenes { csv_of, frame_of, moving, offspring, skipping, skips_of, still }
 import ./tables
 import ./sheet
 import ./motion
@@ -243,4 +244,40 @@ test "so is a yes to a join of tracks that share a skipped frame" {
   rows = [one_cell, still("b", 9, 19, 50, 50, 100)]
   expect refusal("9", rows, ["join,8,10,a,b,,yes"])
     == "seen.csv: line 2: this can't be honored, as it joins tracks that are seen together"
+}
+
+// Cell d is born in frame 12, and is last seen in frame 51. Each of the seven frames before that
+// shows it, misses it or is skipped.
+test "a mother may be several cells exactly if she's seen once or twice since a skipped frame" (
+  glimpses: [blurring.Glimpse; 7],
+) {
+  var list = "1000", missed = Set<Int>(), seen_since: Int? = none
+  for at, glimpse in glimpses {
+    match glimpse {
+      :seen | :renumbered => seen_since = seen_since.map(count => count + 1)
+      :missed => missed.add(44 + at)
+      :skipped => {
+        list.add(",{44 + at}")
+        seen_since = 0
+      }
+    }
+  }
+
+  rows = family.lines().filter(row => not (row.contains(",d,") and missed.has(frame_of(row))))
+  film = rows.map(row => "{row}\n")
+  found = skipping(list, film, [], 7)
+  is_doubted = seen_since is some(count) and count + 1 <= 2
+  expect found.doubts.any(doubt => doubt.reasons.has(:maybe_clump)) == is_doubted
+  expect found.timings[1] is :timed(time) and time.duration() == 40.0
+  expect tables.cells(found) == tables.cells(scenes.counted_analysis([family]))
+
+  checked = skipping(list, film, ["division,51,52,d,f + g,,yes"], 7)
+  expect checked.doubts.all(doubt => doubt.kind != :division)
+}
+
+test "skipped frames after a mother's last sighting, or before the film, don't make her several" {
+  expect doubted(skipping("52-53", [family])).is_empty()
+
+  rows = [still("c", 5, 16, 100, 100, 200), offspring("", 100, 17, 2, 30)]
+  expect doubted(skipping("0-4", rows)) == doubted(scenes.counted_analysis(rows))
 }
