@@ -95,6 +95,8 @@ They may be in any order, overlap, or lie outside the film.
   How far it may move and how much it should grow go by all the frames that have passed.
 - Frames keep their times, so a generation includes the skipped frames within it. A division in them
   isn't observed, so it gives no time unless `--max-division-gap` allows that many frames.
+- A division is doubtful if the mother was seen only once or twice since a skipped frame, as she may
+  be two sisters that were born in it and touch. Three sightings are enough, and so is a `yes`.
 - Two tracks that share a frame are never one cell, even if it's skipped. If the tracker splits a
   cell in two there and goes on with the new number, delete that frame's rows as well.
 - "There at the start" and "there at the end" go by the first and last frames that have a sighting

@@ -87,5 +87,5 @@ test "cells that overlap" {
 }
 
 test "a sparse culture with five frames skipped" {
-  expect_percent(Conditions {}, 39, 99, Skips.new([Range { first: 60, last: 64 }]))
+  expect_percent(Conditions {}, 35, 99, Skips.new([Range { first: 60, last: 64 }]))
 }

@@ -199,7 +199,15 @@ fn Reviewer.may_be_clump(self, id: CellId) -> Bool {
   is_recent = @unwatched_until(id) is some(frame) and mother.last().frame - frame < usual_touch
   is_in_clumps_place = @stitched.from_clump.has(id) or @stitched.strangers.has(id)
   is_suspect = @suspects.has(id) or @swollen.has(id) or @stitched.once_clumps.has(id)
-  is_outsized or is_recent or is_in_clumps_place or is_suspect
+  is_outsized or is_recent or is_in_clumps_place or is_suspect or @is_just_back_in_focus(mother)
+}
+
+// Whether she was seen only once or twice since a skipped frame, in which she may have divided
+// into sisters that then touched.
+fn Reviewer.is_just_back_in_focus(self, mother: Cell) -> Bool {
+  sightings = mother.sightings()
+  since = sightings.get(sightings.size - few_sightings)?.frame else @film.file_frames.0
+  @motion.skips.count_in(since, mother.last().frame) > 0
 }
 
 // The last time that the cell came out of a pair, or else when it was first seen if it wasn't born.
