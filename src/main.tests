@@ -602,3 +602,42 @@ test "sisters that are born in skipped frames don't pass for their mother" with 
     times_header + "3,10,36,26,25,27,no,1\n5,10,37,27,26,28,yes,\n",
   )
 }
+
+test "a no to a join that swelled leaves the later division doubtful" with scenarios {
+  film = scenes.csv_of([
+    still("a", 0, 14, 100, 100, 100) + still("a", 15, 29, 100, 100, 200),
+    still("q", 30, 49, 100, 94, 100) + still("r", 30, 54, 100, 107, 100),
+    still("e", 50, 54, 96, 94, 50) + still("f", 50, 54, 104, 94, 50),
+  ])
+  with_tool(() => {
+    scenarios.write_file("checked.csv", columns + "join,14,15,a,a,no\n")
+    expect run_command("{picture_size} --checked checked.csv", input: film) == CommandResult {
+      exit_code: 0,
+      stdout: """
+        5 tracks in frames 0-54: 6 cells, 2 divisions.
+        A cell may move 5.6 in one frame (--max-step).
+        Checked by eye: 0 yes, 1 no.
+
+        Family trees
+        cell 1: frames 0-14, track a, there at the start, lost
+        cell 2: frames 15-29, track a, appeared, divided
+        ├─ cell 3: frames 30-49, track q, born, divided
+        │  ├─ cell 5: frames 50-54, track e, born, there at the end
+        │  └─ cell 6: frames 50-54, track f, born, there at the end
+        └─ cell 4: frames 30-54, track r, born, there at the end
+
+        Generation times
+        cell  time  at least  at most  fit for a figure
+           3    20        19       21  no, see doubt 1
+        Fit for a figure: 0 of 1.
+        No time for 2 cells: birth not seen.
+        No time for 3 cells: no division seen.
+
+        Doubtful joins, to check by eye
+        doubt 1: frames 29-30 at (100.0, 94.0), track a > q + r, division of cell 2, 3, 4
+          - the mother may be several cells
+
+        """,
+    }
+  })
+}
