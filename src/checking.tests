@@ -188,7 +188,10 @@ fn expect_model(film: Film, verdicts: [Verdict]) {
       or reasons_for(found, ends).last() == :replacement
   }
 
-  for blob in undone.filter(ends => ends.sources.size == 2).map(ends => ends.targets[0]) {
+  // A blob may be several cells if its touch is undone, or if it swelled, whatever is said of that.
+  swellings = made.filter(ends => reasons_for(plain, ends).has(:swelled))
+  suspect = undone.filter(ends => ends.sources.size == 2) + swellings
+  for blob in suspect.flat_map(ends => copy ends.targets) {
     some(:single(id)) = content_at(found, blob) else continue
     last = found.cells()[id].last_fragment().last_spot()
     for ends in actual {
@@ -265,6 +268,13 @@ test "verdicts on a family with frames skipped" (
 ) {
   rows = scenes.touching_sisters.lines().map(line => "{line}\n") + rows_of(strays)
   expect_rules_in(expect_checking(film_with(rows, blurs.first_items(4)), draws), rows)
+}
+
+test "verdicts on a blob that swells and later splits" (strays: List<Stint>, draws: List<Draw>) {
+  swelling = still("a", 0, 4, 100, 100, 100) + still("a", 5, 14, 100, 100, 200)
+  family = swelling + scenes.offspring("", 100, 15, 4, 22)
+  rows = family.lines().map(line => "{line}\n") + rows_of(strays.first_items(4))
+  expect_rules_in(expect_checking(film_of(rows), draws), rows)
 }
 
 fn crowded_culture(seed: Int, founders: Int) -> Film {

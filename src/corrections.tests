@@ -82,6 +82,45 @@ test "a cell that swelled may still be several, until its division has a yes too
   expect doubted(checked_analysis(rows, ["join,9,10,a,m,,yes"])) == ["division 19: maybe_clump"]
 }
 
+// Each film has a link that swelled into blob m, and perhaps a verdict that brings that link about.
+test "no verdict on a swelling makes the blob's division sure, but its own yes does" {
+  (before, link, earlier) = each(
+    (still("m", 0, 9, 100, 100, 100), "join,9,10,m,m", ""),
+    (still("a", 0, 7, 100, 100, 140), "join,7,10,a,m", ""),
+    (
+      still("a", 0, 9, 107, 100, 260) + still("s", 10, 39, 118, 100, 170),
+      "division,9,10,a,m + s",
+      "",
+    ),
+    (
+      still("m", 0, 9, 30, 100, 100)
+        + still("n", 10, 39, 30, 100, 100)
+        + still("a", 0, 9, 100, 100, 200),
+      "join,9,10,m,m",
+      "join,9,10,a,m,,no",
+    ),
+  )
+  others = still("x", 0, 9, 30, 30, 200) + still("y", 10, 39, 170, 170, 100)
+  rows = [before, others, still("m", 10, 29, 100, 100, 200), offspring("", 100, 30, 10, 49)]
+  expect checked_analysis(rows, [earlier]).doubts.any(doubt => doubt.reasons.has(:swelled))
+
+  verdict = each("{link},,yes", "{link},,no")
+  expect doubted(checked_analysis(rows, [earlier, verdict])).has("division 29: maybe_clump")
+  found = checked_analysis(rows, [earlier, verdict, "division,29,30,m,d + e,,yes"])
+  expect found.doubts.all(doubt => doubt.before.frame != 29)
+}
+
+test "nor does a yes that displaces the swelling, but a no to a sound join casts no doubt" {
+  (area, expected) = each((140, "division 29: maybe_clump"), (200, ""))
+  rows = [
+    still("a", 0, 9, 100, 100, area) + still("x", 0, 9, 30, 30, 200),
+    still("m", 10, 29, 100, 100, 200) + still("y", 10, 39, 170, 170, area),
+    offspring("", 100, 30, 10, 49),
+  ]
+  verdict = each("join,9,10,x,m,,yes", "join,9,10,a,y,,yes", "join,9,10,a,m,,no")
+  expect doubted(checked_analysis(rows, [verdict])).join(", ") == expected
+}
+
 test "a yes that can't be honored is refused" {
   (link, obstacle) = each(
     ("join,7,8,d,e", "joins tracks that are seen together"),
