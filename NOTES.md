@@ -17,6 +17,8 @@ None.
 9. Answering `yes` to a whole checklist is accepted and changes no tree.
 10. Changing the places or sizes in skipped frames changes no tree, time or doubt.
 11. Every frame that I list is skipped.
+12. If a blob may be several cells because it swelled, no verdict on that swelling makes its
+    division sure.
 
 ## Other rules
 - A division across a gap is in the tree, but isn't "observed", and so gives no generation time,
@@ -117,8 +119,8 @@ None.
   several that can't be honored, the earliest in the film is named.
 - What turns up after a clump's link is undone is treated like anything else near a lost clump.
 - The report's count of verdicts includes repeats, and a `no` to a link that wasn't there.
-- A `yes` to a join that swelled doesn't clear the cell's later division, which needs its own
-  verdict.
+- A blob that swelled stays suspect if a `yes` to another link displaces the swelling. So do both
+  pieces of a split that swelled and is undone.
 - If a `yes` and a guessed join together would break rule 2, the later gives way. If that's the
   `yes`, it's refused. If it's the guess, a new cell begins there.
 - A join that rule 2 ruled out doesn't come back once the link in its way is undone. A `yes` makes

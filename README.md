@@ -144,7 +144,9 @@ rows with no verdict are ignored.
   frame. Each of two, as in `touch,9,14,a + b,c`, is taken at its sighting in those frames that's
   nearest the other side.
 - Nothing is guessed anew, except that a track that's left loose at both ends of a step within
-  `--max-gap` is joined up again, as a doubt. If a blob's touch is undone, its division is doubtful.
+  `--max-gap` is joined up again, as a doubt.
+- If a blob's touch is undone, its division is doubtful until that has its own verdict. So it is if
+  the blob swelled, whatever you say of that link.
 
 A row is refused, with its file and line, if it's malformed, names a track that isn't seen there,
 needs a sighting that's skipped or contradicts another. So is a `yes` that joins tracks that are

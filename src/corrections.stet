@@ -1,5 +1,6 @@
 // Corrects the guessed links by the user's verdicts, and follows them through the film again.
 import ./census { Census }
+import ./doubts { has_swelled }
 import ./events { tell_all }
 import ./film { Film }
 import ./fragments { Fragment, Spot, are_all_apart, cover, ends_at, is_from, starts_at }
@@ -132,33 +133,37 @@ fn Plan.stitch_without(self, rejected: Set<Shape>, picture: Picture) -> Stitched
 
   (links, undone) = @links_without(rejected)
   var stitched = stitch.stitch(@index.fragments, links.all, picture, @motion, @was)
-  for shape in undone {
-    if shape is :merge(_, _, blob) and stitched.census.contents[blob] is some(:single(cell)) {
-      stitched.once_clumps.add(cell)
+
+  // Undoing the link that made a blob look like several cells doesn't show that it's one.
+  for link in undone {
+    if link.shape.sources().size == 1 and not has_swelled(link, @index.fragments) { continue }
+    for blob in link.shape.targets() {
+      if stitched.census.contents[blob] is some(:single(cell)) { stitched.maybe_clumps.add(cell) }
     }
   }
 
   stitched
 }
 
-// Also returns the guesses that were rejected or displaced.
-fn Plan.links_without(self, rejected: Set<Shape>) -> (LinkSet, List<Shape>) {
+// Also returns the guesses that were rejected or displaced, and the replacements that were
+// rejected.
+fn Plan.links_without(self, rejected: Set<Shape>) -> (LinkSet, List<Link>) {
   claim every link in result.0.all { is_vouched_for(link, @confirmed) }
 
   fragments = @index.fragments
-  var links = LinkSet.new(fragments.size), undone = List<Shape>()
+  var links = LinkSet.new(fragments.size), undone = List<Link>()
   for link in @confirmed { _ = links.add(link) }
   for link in @guesses {
-    if rejected.has(link.shape.in_order()) or not links.add(link) { undone.push(link.shape) }
+    if rejected.has(link.shape.in_order()) or not links.add(link) { undone.push(link) }
   }
 
-  // Each of these is only added if both of its ends are loose.
-  for (from, to) in undone.flat_map(shape => @index.steps_at(shape)) {
+  // A track's step replaces what was undone, if both of its ends are loose.
+  for (from, to) in undone.flat_map(link => @index.steps_at(link.shape)) {
     shape = Shape.join(from, to)
     is_short = missed(fragments[from], fragments[to], @motion) <= @motion.max_gap
-    if is_short and not rejected.has(shape) {
-      _ = links.add(new_link(shape, :replacement, fragments, @motion))
-    }
+    if not is_short or not links.has_room_for(shape) { continue }
+    replacement = new_link(shape, :replacement, fragments, @motion)
+    if rejected.has(shape) { undone.push(replacement) } else { _ = links.add(replacement) }
   }
 
   (links, undone)

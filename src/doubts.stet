@@ -3,7 +3,7 @@ import ./events { Event, EventKind }
 import ./film { Film, Sighting }
 import ./fragments { Fragment }
 import ./lineage { Cell, CellId }
-import ./links { Shape, close_margin, gap }
+import ./links { Link, Shape, close_margin, gap }
 import ./lost_pairs
 import ./motion { Motion }
 import ./statistics { quantile }
@@ -54,9 +54,9 @@ type Reviewer {
 // so that the claims don't follow a slip in the constants.
 pub spec fn is_shaky(event: Event, fragments: [Fragment]) -> Bool {
   misfit = event.link.misfit
-  keeps_number = event.link.shape is :join(from, to)
+  has_one_number = event.link.shape is :join(from, to)
     and fragments.get(from)?.track.name == fragments.get(to)?.track.name
-  limit = if keeps_number { 1.0 } else { 0.7 }
+  limit = if has_one_number { 1.0 } else { 0.7 }
   has_rival = event.link.margin is some(margin) and margin < 0.4
   event.kind == :unclear_parting or match event.link.basis {
     :guessed => has_rival or misfit.place > limit or misfit.size > limit
@@ -150,17 +150,16 @@ fn Reviewer.doubts_of_fit(
   sources: [Fragment],
   targets: [Fragment],
 ) -> List<Reason> {
-  // Where the tracker kept its number, it's trusted up to the limits.
-  keeps_number = (sources, targets) is ([from], [to]) and from.track.name == to.track.name
-  tolerance = if keeps_number { 1.0 } else { doubtful_misfit }
-  is_unbroken = keeps_number and gap(sources[0], targets[0]) == 0
+  tolerance = tolerance_of(event.link.shape, @fragments)
+  is_unbroken = keeps_number(event.link.shape, @fragments) and gap(sources[0], targets[0]) == 0
 
   var reasons = List<Reason>()
   if event.link.margin is some(margin) and margin < close_margin { reasons.push(:rival) }
   if event.link.misfit.place > tolerance { reasons.push(:far) }
-  if event.link.misfit.size > tolerance {
-    has_grown = targets.sum(to => to.first().blob.area) > sources.sum(from => from.last().blob.area)
-    reasons.push(if has_grown { :swelled } else if sources.size > 1 { :overlap } else { :shrank })
+  if has_swelled(event.link, @fragments) {
+    reasons.push(:swelled)
+  } else if event.link.misfit.size > tolerance {
+    reasons.push(if sources.size > 1 { :overlap } else { :shrank })
   }
 
   ends = sources.map(from => from.last().blob) + targets.map(to => to.first().blob)
@@ -169,6 +168,21 @@ fn Reviewer.doubts_of_fit(
   }
 
   reasons
+}
+
+fn keeps_number(shape: Shape, fragments: [Fragment]) -> Bool {
+  shape is :join(from, to) and fragments[from].track.name == fragments[to].track.name
+}
+
+// Where the tracker kept its number, it's trusted up to the limits.
+fn tolerance_of(shape: Shape, fragments: [Fragment]) -> F64 {
+  if keeps_number(shape, fragments) { 1.0 } else { doubtful_misfit }
+}
+
+pub fn has_swelled(link: Link, fragments: [Fragment]) -> Bool {
+  link.misfit.size > tolerance_of(link.shape, fragments)
+    and link.shape.targets().sum(to => fragments[to].first().blob.area)
+      > link.shape.sources().sum(from => fragments[from].last().blob.area)
 }
 
 fn Reviewer.doubts_of_division(self, ids: [CellId]) -> List<Reason> {
@@ -198,7 +212,7 @@ fn Reviewer.may_be_clump(self, id: CellId) -> Bool {
   is_outsized = @largest_mother is some(largest) and mother.last().blob.area > largest
   is_recent = @unwatched_until(id) is some(frame) and mother.last().frame - frame < usual_touch
   is_in_clumps_place = @stitched.from_clump.has(id) or @stitched.strangers.has(id)
-  is_suspect = @suspects.has(id) or @swollen.has(id) or @stitched.once_clumps.has(id)
+  is_suspect = @suspects.has(id) or @swollen.has(id) or @stitched.maybe_clumps.has(id)
   is_outsized or is_recent or is_in_clumps_place or is_suspect or @is_just_back_in_focus(mother)
 }
 

@@ -112,14 +112,17 @@ pub fn LinkSet.new(fragment_count: Size) -> LinkSet {
   LinkSet { all: [], is_source: unused, is_target: unused }
 }
 
+pub fn LinkSet.has_room_for(self, shape: Shape) -> Bool {
+  not shape.sources().any(id => @is_source[id]) and not shape.targets().any(id => @is_target[id])
+}
+
 // Returns false, and changes nothing, if an earlier link has one of its ends.
 pub fn LinkSet.add(edit self, link: Link) -> Bool {
   require if link.shape is :split(_, a, b) { a != b }
 
-  (sources, targets) = (link.shape.sources(), link.shape.targets())
-  if sources.any(id => @is_source[id]) or targets.any(id => @is_target[id]) { return false }
-  for id in sources { @is_source[id] = true }
-  for id in targets { @is_target[id] = true }
+  if not @has_room_for(link.shape) { return false }
+  for id in link.shape.sources() { @is_source[id] = true }
+  for id in link.shape.targets() { @is_target[id] = true }
   @all.push(link)
   true
 }

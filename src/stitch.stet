@@ -10,11 +10,12 @@ import ./picture { Picture }
 
 pub data Stitched {
   census: Census,
-  events: List<Event>,  // Each cell's are in order of time.
-  in_clump: Set<CellId>,  // The cells that were last seen joining a clump.
+  events: List<Event>,      // Each cell's are in order of time.
+  in_clump: Set<CellId>,    // The cells that were last seen joining a clump.
   from_clump: Set<CellId>,  // The cells that came out of one and weren't recognized.
-  strangers: Set<CellId>,  // The new cells that turned up where a clump had left the picture.
-  once_clumps: Set<CellId> = Set(),  // The cells that have a blob whose touch a verdict undid.
+  strangers: Set<CellId>,   // The new cells that turned up where a clump had left the picture.
+  // The cells that have a blob whose touch or swelling a verdict undid.
+  maybe_clumps: Set<CellId> = Set(),
 }
 
 type Stitcher {
