@@ -1,7 +1,7 @@
 // These tests run the real main on a simulated machine.
 import server/scenarios { CommandResult, run_command }
 import ./rules
-import ./scenes { aunt, granddaughters, grandmother, growing, middle, still }
+import ./scenes { aunt, granddaughters, grandmother, growing, middle, moving, still }
 
 const one_cell = "frame,track,x,y,area\n0,a,50,50,100\n1,a,51,50,100\n"
 const picture_size = "--width 200 --height 200"
@@ -640,4 +640,18 @@ test "a no to a join that swelled leaves the later division doubtful" with scena
         """,
     }
   })
+}
+
+// Clump k is back as z. Cell n turns up at the same time, far off, and has the only generation.
+test "a clump that drifts while it's lost isn't a mother" with scenarios {
+  film = scenes.csv_of([
+    moving("a", 0, 9, 20, 94, 100, 2) + moving("b", 0, 9, 20, 106, 100, 2),
+    moving("k", 10, 14, 40, 100, 200, 2) + moving("z", 27, 39, 74, 100, 200, 2),
+    moving("c", 40, 49, 100, 94, 100, 2) + moving("d", 40, 54, 100, 106, 100, 2),
+    moving("e", 50, 54, 116, 94, 50, 2) + moving("f", 50, 54, 124, 94, 50, 2),
+    moving("n", 27, 39, 74, 160, 200, 2),
+    moving("u", 40, 49, 100, 154, 100, 2) + moving("v", 40, 54, 100, 166, 100, 2),
+    moving("w", 50, 54, 116, 154, 50, 2) + moving("x", 50, 54, 124, 154, 50, 2),
+  ])
+  expect_printed("--print times", film, times_header + "6,40,50,10,9,11,yes,\n")
 }
