@@ -72,11 +72,15 @@ None.
   `--max-size-ratio`), or nearer to the middle of the two.
 - A join or a touch may skip over a blob that could be the cell and a neighbor, and land on that
   blob. It's then doubtful if two things come out of the blob, and otherwise it isn't made.
-- A clump that's lost is remembered, however long the gap. What turns up under its number, or where
-  it was (within two steps and a usual cell's width), is still a clump, and new cells come out of
-  it. If that's clearly smaller than the clump, it's a cell that came out of one, whose division is
-  doubtful, and the clump stays missing until two such are in sight at once. Only the last eight are
-  kept for each place.
+- A clump that's lost is remembered, however long the gap. What turns up under its number, where it
+  was or where it was heading (within two steps and a usual cell's width), is still a clump, and new
+  cells come out of it. If that's clearly smaller than the clump, it's a cell that came out of one,
+  whose division is doubtful, and the clump stays missing until two such are in sight at once. Only
+  the last eight are kept for each place.
+- A lost clump heads on from its last step as a cell would, through skipped frames too. If its last
+  eight steps gained over 70% of the distance that they covered, it's also expected straight on at
+  their mean speed, whatever the other cells do. If it was only seen once, it goes by the steps of
+  what it came from.
 - A clump has left once it's last seen at the edge and is missing from more than eight frames, and
   more than `--max-gap`. What would be taken for it or part of it by place alone is then a new cell,
   which entered or appeared, and whose division is doubtful. The clump is still known by its number,

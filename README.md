@@ -159,6 +159,9 @@ ever seen together, divides a clump, parts a single cell, or has a `was` that is
 - The more frames in a row are skipped, the further a cell may move, and the likelier it is to be
   taken for another. A run that's nearly as long as a generation can hide a division.
 - Sisters that stick together are dated by their parting, so their times and bounds are off.
+- A lost clump is known by its number, where it was and where it was heading. One that turns while
+  it's lost may go unrecognized, and can then pass for a mother with no doubt. So can two neighbors
+  that are lost before they touch, and drift away.
 - A pair that touches from its first sighting for over eight frames can pass for a mother.
 - Budding isn't recognized. One daughter may be at most three times the size of the other.
 - `--max-step` is per frame at any rate of filming. A film may change its rate, but if cells move

@@ -1,8 +1,9 @@
 // Remembers the clumps that are out of sight, so that one isn't taken for a cell when it turns up.
+import ./courses { Course, Headings }
 import ./fragments { Fragment }
 import ./motion { Motion }
 import ./picture { Blob, Picture }
-import ./places { Square, is_in_place_of, square_of, squares_around }
+import ./places { Square, is_in_place_of, keep_latest, square_of, squares_around }
 
 // A clump like `blob` is missing from the frames between `after` and `until`, if that ever comes.
 data Absence {
@@ -17,33 +18,37 @@ fn Absence.covers(self, frame: Int) -> Bool {
   @after < frame and not (@until is some(until) and until <= frame)
 }
 
-// Only the latest few are kept for each square, which keeps a crowded film quick.
-const most_in_a_square = 8
+fn Absence.is_known_by_place(self, frame: Int) -> Bool { @covers(frame) and not @is_replaced }
 
-// The maps hold positions in `absences`.
+// The maps and the headings hold positions in `absences`.
 pub type LostClumps {
   picture: Picture,
   motion: Motion,
+  headings: Headings,
   absences: List<Absence> = [],
   by_track: Map<Text, Size> = Map(),
   by_square: Map<Square, List<Size>> = Map(),
 }
 
 pub fn LostClumps.new(picture: Picture, motion: Motion) -> LostClumps {
-  LostClumps { picture, motion }
+  LostClumps { picture, motion, headings: Headings.new(picture, motion) }
 }
 
-pub fn LostClumps.add(edit self, track: Str, blob: Blob, after: Int, until: Int?) {
+pub fn LostClumps.add(
+  edit self,
+  track: Str,
+  blob: Blob,
+  after: Int,
+  until: Int?,
+  courses: [Course] = [],
+) {
   if until is some(back) and @motion.skips.missed_between(after, back) == 0 { return }
 
   id = @absences.size
   @absences.push(Absence { blob, after, until })
   @by_track[track] = id
-
-  square = square_of(blob, @motion)
-  edit ids = @by_square.get_or_insert(square, [])
-  if ids.size == most_in_a_square { _ = ids.remove(0) }
-  ids.push(id)
+  keep_latest(edit @by_square.get_or_insert(square_of(blob, @motion), []), id)
+  for course in courses { @headings.add(id, course) }
 }
 
 // A `stranger` is in the place of a clump that has left, and so is more likely a new cell.
@@ -84,23 +89,25 @@ fn LostClumps.with_same_number(self, fragment: Fragment) -> Size? {
   if @absences[id].covers(fragment.first().frame) { id } else { none }
 }
 
-// The closest clump that could have got there. One that has left gives way to one that was just
-// lost.
-fn LostClumps.in_same_place(self, fragment: Fragment) -> Size? {
+// The closest clump that could have got there, from where it was or where it was heading. One that
+// has left gives way to one that was just lost.
+fn LostClumps.in_same_place(edit self, fragment: Fragment) -> Size? {
   first = fragment.first()
-  var nearby = List<Size>()
+  var places = List<(Size, Blob)>()
   for square in squares_around(first.blob, @motion) {
-    if @by_square.get(square) is some(ids) { nearby.extend(ids) }
+    if @by_square.get(square) is some(ids) {
+      places.append(ids.map(id => (id, @absences[id].blob)))
+    }
   }
 
-  nearby.retain(id => {
-    absence = @absences[id]
-    absence.covers(first.frame)
-      and not absence.is_replaced
-      and is_in_place_of(first, absence.blob, absence.after, @motion)
+  places.append(@headings.near(first, id => @absences[id].is_known_by_place(first.frame)))
+  places.retain(((id, place)) => {
+    @absences[id].is_known_by_place(first.frame)
+      and is_in_place_of(first, place, @absences[id].after, @motion)
   })
 
-  nearby.sort_by(id => @absences[id].blob.distance_to(first.blob))
+  places.sort_by(((_, place)) => place.distance_to(first.blob))
+  nearby = places.map(((id, _)) => id)
   closest = try nearby.first()
   if not @has_left(closest, first.frame) { return closest }
   nearby.first_where(id => not @is_long_gone(id, first.frame)) else closest

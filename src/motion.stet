@@ -103,6 +103,13 @@ fn generous_step(usual_area: F64, distances: [F64]) -> F64 {
 // How far a cell may stray from its expected place in so many frames.
 pub fn Motion.reach(self, frames: Int) -> F64 { @max_step * F64(frames).sqrt() }
 
+// How many times its last step something goes in so many frames. This is the sum of `persistence`
+// to the powers 1 to `frames`.
+pub fn coasting(persistence: F64, frames: F64) -> F64 {
+  if persistence == 1.0 { return frames }
+  persistence * (1.0 - persistence.pow(frames)) / (1.0 - persistence)
+}
+
 // Where the cell with these consecutive sightings should be in a later frame, and how large.
 pub fn Motion.expected(self, sightings: [Sighting], frame: Frame) -> Blob {
   require sightings.size > 0
@@ -110,17 +117,10 @@ pub fn Motion.expected(self, sightings: [Sighting], frame: Frame) -> Blob {
   last = sightings[sightings.size - 1]
   before = sightings[max(sightings.size - 2, 0)]
   frames = F64(frame - last.frame)
-
-  // The sum of persistence to the powers 1 to frames.
-  coasting = if @persistence == 1.0 {
-    frames
-  } else {
-    @persistence * (1.0 - @persistence.pow(frames)) / (1.0 - @persistence)
-  }
-
+  steps = coasting(@persistence, frames)
   Blob {
-    x: last.blob.x + (last.blob.x - before.blob.x) * coasting,
-    y: last.blob.y + (last.blob.y - before.blob.y) * coasting,
+    x: last.blob.x + (last.blob.x - before.blob.x) * steps,
+    y: last.blob.y + (last.blob.y - before.blob.y) * steps,
     area: last.blob.area * (@growth * frames).exp(),
   }
 }

@@ -34,7 +34,7 @@ pub fn Blob.size_ratio(self, other: Blob) -> F64 { max(@area / other.area, other
 pub data Picture { width: Length, height: Length }
 
 // How far the blob's center is from the nearest edge. It's negative outside the picture.
-fn Picture.depth(self, blob: Blob) -> F64 {
+pub fn Picture.depth(self, blob: Blob) -> F64 {
   min(min(blob.x, @width - blob.x), min(blob.y, @height - blob.y))
 }
 

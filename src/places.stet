@@ -9,7 +9,7 @@ pub fn is_in_place_of(found: Sighting, lost: Blob, lost_after: Int, motion: Moti
 }
 
 // A cell's reach grows without end, so it's cut off here, or an old loss would taint the picture.
-fn range(motion: Motion) -> F64 { 2.0 * motion.max_step + 2.0 * radius_of(motion.usual_area) }
+pub fn range(motion: Motion) -> F64 { 2.0 * motion.max_step + 2.0 * radius_of(motion.usual_area) }
 
 pub type Square = (Int, Int)
 
@@ -22,8 +22,17 @@ pub fn square_of(blob: Blob, motion: Motion) -> Square {
   )
 }
 
-// Whatever this blob is in the place of was lost in one of these.
-pub fn squares_around(blob: Blob, motion: Motion) -> List<Square> {
+// Whatever this blob is in the place of was lost in one of the first ring of these.
+pub fn squares_around(blob: Blob, motion: Motion, rings: Int = 1) -> List<Square> {
   (column, row) = square_of(blob, motion)
-  List.filled_by(9, at => (column - 1 + at / 3, row - 1 + at % 3))
+  side = 2 * rings + 1
+  List.filled_by(side * side, at => (column - rings + at / side, row - rings + at % side))
+}
+
+// Only the latest few clumps are kept for each square, which keeps a crowded film quick.
+const most_in_a_square = 8
+
+pub fn keep_latest(edit ids: List<Size>, id: Size) {
+  ids.push_unique(id)
+  if ids.size > most_in_a_square { _ = ids.remove(0) }
 }

@@ -1,5 +1,6 @@
 // Follows the links through the film, and so works out which cell each fragment shows.
 import ./census { Census, Content, has_only_grown, is_alone, is_clump, is_known, shows }
+import ./courses { Trails }
 import ./events { Event, EventKind, explains, one_more_step, tell_all }
 import ./fragments { Fragment, are_all_apart }
 import ./lineage { CellId }
@@ -60,7 +61,9 @@ pub fn stitch(
 
   var events = List<Event>()
   departures = departures_of(links, fragments.size)
-  for fragment, arrival in arrivals_of(links, fragments.size) {
+  arrivals = arrivals_of(links, fragments.size)
+  trails = Trails { fragments, links, arrivals }
+  for fragment, arrival in arrivals {
     invariant every done in 0..fragment { stitcher.census.contents[done] is not none }
     invariant every link in links { are_settled_together(link.shape, stitcher.census) }
 
@@ -85,7 +88,7 @@ pub fn stitch(
       if event is some(new) { events.push(new) }
     }
 
-    stitcher.note_absence(fragment, departures[fragment].map(id => links[id].shape))
+    stitcher.note_absence(fragment, departures[fragment].map(id => links[id].shape), trails)
   }
 
   Stitcher { census, in_clump, from_clump, strangers, .. } = take stitcher
@@ -151,7 +154,7 @@ fn Stitcher.content(self, fragment: Size) -> Content {
 
 // A clump is missing from when it's last seen, or from when its two cells are, until it's next
 // seen.
-fn Stitcher.note_absence(edit self, fragment: Size, departure: Shape?) {
+fn Stitcher.note_absence(edit self, fragment: Size, departure: Shape?, trails: Trails) {
   if departure is some(:merge(a, b, to)) {
     if fragment != a { return }
     after = max(@fragments[a].last().frame, @fragments[b].last().frame)
@@ -161,7 +164,8 @@ fn Stitcher.note_absence(edit self, fragment: Size, departure: Shape?) {
     targets = departure?.targets() else []
     until = targets.map(to => @fragments[to].first().frame).min()
     clump = @fragments[fragment]
-    @lost_clumps.add(clump.track.name, clump.last().blob, clump.last().frame, until)
+    courses = trails.courses_after(fragment, @motion)
+    @lost_clumps.add(clump.track.name, clump.last().blob, clump.last().frame, until, courses)
   }
 }
 
