@@ -8,9 +8,9 @@ None.
 2. Tracks that are visible in the same frame, even a skipped one, are never joined as one cell.
 3. I get a generation time only if both the birth and the division were observed.
 4. A time that rests on a doubtful join is never called fit for a figure.
-5. Two cells that are seen to touch and then part are not a division. If their clump has left the
-   picture (see below) and is back under a new number, it can be a doubtful one. So it can if I
-   undo their touch.
+5. Cells that are seen to touch and then part are not a division, however many touch at once. If
+   their clump has left the picture (see below) and is back under a new number, it can be a doubtful
+   one. So it can if I undo their touch.
 6. None of my sightings is dropped or counted twice. One in a skipped frame is listed with no cell.
 7. An unfit time sends me to exactly the doubts that name its cell, once each and in order.
 8. Every verdict is honored in every output, or refused with its line.
@@ -66,6 +66,13 @@ None.
 - Two cells are followed through a touch of any length, by their sizes and places. If those don't
   say clearly which is which, the parting is doubtful. Where three or more touch, their histories
   end, and new cells come out.
+- Three or more touch at once if one blob replaces them within `--max-gap`, lies over their middle,
+  and is within `--max-size-ratio` of their sum. Each has to be near enough to another to touch it.
+  One is left out if the rest fit the blob better without it, in both place and size, unless the
+  blob lies over it. A speck, of under a fifth of a cell's area, is left out too. This touch
+  overrides any link that would skip over the blob. It's never doubted, since no time rests on it.
+- When a clump of three or more ends, whatever turns up beside it or its other pieces within
+  `--max-gap` came out of it. A piece of over 1.5 times the usual area is still a clump.
 - Cells that overlap cover less than their sum. If a cell is lost beside another, and one blob about
   as large as the larger takes the place of both, that's a doubtful touch. If the blob can be joined
   to one of them, it has to be clearly larger than that one (by the square root of
@@ -121,7 +128,8 @@ None.
   lines are named.
 - A `yes` to a join of two tracks that are ever seen together is refused even if they're clumps. Of
   several that can't be honored, the earliest in the film is named.
-- What turns up after a clump's link is undone is treated like anything else near a lost clump.
+- What turns up after a clump's link is undone is treated like anything else near a clump that
+  has ended there.
 - The report's count of verdicts includes repeats, and a `no` to a link that wasn't there.
 - A blob that swelled stays suspect if a `yes` to another link displaces the swelling. So do both
   pieces of a split that swelled and is undone.

@@ -143,6 +143,8 @@ rows with no verdict are ignored.
   track's step from one sighting to its next, which is a join. A lone track has to be seen in its
   frame. Each of two, as in `touch,9,14,a + b,c`, is taken at its sighting in those frames that's
   nearest the other side.
+- Where three or more touch at once, a `touch` row names any two of them. A `no` undoes it for them
+  all. A `yes` leaves the others in the clump, unless another row undoes that.
 - Nothing is guessed anew, except that a track that's left loose at both ends of a step within
   `--max-gap` is joined up again, as a doubt.
 - If a blob's touch is undone, its division is doubtful until that has its own verdict. So it is if

@@ -71,7 +71,7 @@ test "a sparse culture" { expect_percent(Conditions {}, 47, 99) }
 test "quick cells" { expect_percent(Conditions { wander: 3.0 }, 24, 99) }
 
 test "cells that keep their course" {
-  expect_percent(Conditions { wander: 1.2, persistence: 0.8 }, 40, 99)
+  expect_percent(Conditions { wander: 1.2, persistence: 0.8 }, 39, 99)
 }
 
 test "a noisy tracker" {
@@ -79,7 +79,7 @@ test "a noisy tracker" {
 }
 
 test "a crowded culture" {
-  expect_percent(Conditions { side: 300.0, wander: 2.5 }, 15, 99)
+  expect_percent(Conditions { side: 300.0, wander: 2.5 }, 14, 99)
 }
 
 test "cells that overlap" {

@@ -117,7 +117,7 @@ fn content_at(found: Analysis, spot: Spot) -> Content? {
 }
 
 fn kind_in(found: Analysis, ends: Ends) -> Kind {
-  if ends.sources.size == 2 { return :touch }
+  if ends.sources.size > 1 { return :touch }
   if ends.targets.size == 1 { return :join }
   if content_at(found, ends.sources[0]) is some(:single(_)) { :division } else { :parting }
 }
@@ -125,6 +125,13 @@ fn kind_in(found: Analysis, ends: Ends) -> Kind {
 fn share_an_end(one: Ends, other: Ends) -> Bool {
   one.sources.any(spot => other.sources.has(spot))
     or one.targets.any(spot => other.targets.has(spot))
+}
+
+// The touch is that of two among three or more.
+fn is_part_of(touch: Ends, crowd: Ends) -> Bool {
+  2 == touch.sources.size < crowd.sources.size
+    and touch.targets == crowd.targets
+    and touch.sources.all(spot => crowd.sources.has(spot))
 }
 
 // The join would give its cell a track that's seen with one that it has had.
@@ -157,10 +164,13 @@ fn expect_model(film: Film, verdicts: [Verdict]) {
     .map(link => ends_of(link.shape, pieces))
     .filter(ends => not breaks_rule_2(plain, ends))
   undone = made.filter(ends => {
-    not yes.has(ends) and (no.has(ends) or yes.any(other => share_an_end(ends, other)))
+    is_rejected = no.any(other => other == ends or is_part_of(other, ends))
+    is_displaced = yes.any(other => share_an_end(ends, other) and not is_part_of(other, ends))
+    not yes.has(ends) and (is_rejected or is_displaced)
   })
 
-  standing = yes + made.filter(ends => not undone.has(ends))
+  kept = made.filter(ends => not undone.has(ends))
+  standing = yes.filter(ends => not kept.any(crowd => is_part_of(ends, crowd))) + kept
   replacements = film.tracks
     .flat_map(track => steps_of(track.name, track.sightings))
     .filter(ends => {
@@ -170,12 +180,14 @@ fn expect_model(film: Film, verdicts: [Verdict]) {
         and not no.has(ends)
     })
 
-  // No event tells of a link inside a crowd, or of a guess that rule 2 stops.
+  // No event tells of three that touch at once, of a link inside a crowd, or of a guess that rule 2
+  // stops.
   (expected, actual) =
     (Set.of(standing + replacements), Set.of(told_links(found) + inner_steps(found)))
   expect expected.has_all(actual)
   for ends in expected.difference(actual) {
-    is_in_crowd = ends.sources.all(spot => content_at(found, spot) == :crowd)
+    inside = if ends.sources.size > 2 { ends.targets } else { ends.sources }
+    is_in_crowd = inside.all(spot => content_at(found, spot) == :crowd)
     expect is_in_crowd or (breaks_rule_2(found, ends) and not yes.has(ends))
   }
 
@@ -190,7 +202,7 @@ fn expect_model(film: Film, verdicts: [Verdict]) {
 
   // A blob may be several cells if its touch is undone, or if it swelled, whatever is said of that.
   swellings = made.filter(ends => reasons_for(plain, ends).has(:swelled))
-  suspect = undone.filter(ends => ends.sources.size == 2) + swellings
+  suspect = undone.filter(ends => ends.sources.size > 1) + swellings
   for blob in suspect.flat_map(ends => copy ends.targets) {
     some(:single(id)) = content_at(found, blob) else continue
     last = found.cells()[id].last_fragment().last_spot()
@@ -274,6 +286,18 @@ test "verdicts on a blob that swells and later splits" (strays: List<Stint>, dra
   swelling = still("a", 0, 4, 100, 100, 100) + still("a", 5, 14, 100, 100, 200)
   family = swelling + scenes.offspring("", 100, 15, 4, 22)
   rows = family.lines().map(line => "{line}\n") + rows_of(strays.first_items(4))
+  expect_rules_in(expect_checking(film_of(rows), draws), rows)
+}
+
+test "verdicts on three cells that touch at once" (strays: List<Stint>, draws: List<Draw>) {
+  crowd = still("a", 0, 1, 94, 96, 100)
+    + still("b", 0, 1, 106, 96, 100)
+    + still("c", 0, 1, 100, 108, 100)
+    + still("a", 2, 3, 100, 100, 300)
+    + still("a", 4, 5, 94, 96, 100)
+    + still("d", 4, 5, 106, 96, 100)
+    + still("c", 4, 5, 100, 108, 100)
+  rows = crowd.lines().map(line => "{line}\n") + rows_of(strays.first_items(2))
   expect_rules_in(expect_checking(film_of(rows), draws), rows)
 }
 

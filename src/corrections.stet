@@ -76,10 +76,30 @@ type Plan {
   motion: Motion,
   confirmed: List<Link>,
   guesses: List<Link>,
+  gathers: Gathers,
   rejected: Set<(Shape, Kind)>,
   was: Set<(Size, Text)>,
 }
   claim are_guessed(@guesses)
+
+// For each blob that three or more are guessed to have touched in at once, their fragments.
+type Gathers { by_blob: Map<Size, List<Size>> }
+
+fn Gathers.new(guesses: [Link]) -> Gathers {
+  var by_blob = Map<Size, List<Size>>()
+  for link in guesses {
+    if link.shape is :gather(parts, to) { by_blob[to] = parts }
+  }
+
+  Gathers { by_blob }
+}
+
+// A row can only name two of them, so this finds the gather that such a touch is part of.
+fn Gathers.around(self, shape: Shape) -> Shape? {
+  :merge(a, b, to) = shape else return none
+  parts = try @by_blob.get(to)
+  if parts.has(a) and parts.has(b) { :gather(parts, to) } else { none }
+}
 
 spec fn is_vouched_for(link: Link, confirmed: [Link]) -> Bool {
   link.basis != :confirmed or any other in confirmed { other.shape == link.shape }
@@ -88,10 +108,11 @@ spec fn is_vouched_for(link: Link, confirmed: [Link]) -> Bool {
 fn Plan.new(ruled: [Ruling], guesses: [Link], index: Index, motion: Motion) -> Plan {
   proved require are_guessed(guesses)
 
+  gathers = Gathers.new(guesses)
   var rejected = Set<(Shape, Kind)>(), was = Set<(Size, Text)>()
   for ruling in ruled {
     if not ruling.verdict.is_yes and index.shape_of(ruling) is some(shape) {
-      rejected.add((shape, ruling.verdict.kind))
+      rejected.add((gathers.around(shape) else shape, ruling.verdict.kind))
     }
 
     for (piece, track) in ruling.was { was.add((index.start_at(piece), track)) }
@@ -100,7 +121,7 @@ fn Plan.new(ruled: [Ruling], guesses: [Link], index: Index, motion: Motion) -> P
   confirmed = confirmed_links(ruled, guesses, index, motion)
   settled = Set.of(confirmed.map(link => link.shape))
   others = guesses.filter(link => not settled.has(link.shape))
-  Plan { index, motion, confirmed, guesses: others, rejected, was }
+  Plan { index, motion, confirmed, guesses: others, gathers, rejected, was }
 }
 
 // A no only holds if the link is of its kind, and a split's kind depends on the links before it. So
@@ -152,9 +173,17 @@ fn Plan.links_without(self, rejected: Set<Shape>) -> (LinkSet, List<Link>) {
 
   fragments = @index.fragments
   var links = LinkSet.new(fragments.size), undone = List<Link>()
-  for link in @confirmed { _ = links.add(link) }
+  for link in @confirmed {
+    if @gathers.around(link.shape) is none { _ = links.add(link) }
+  }
+
   for link in @guesses {
     if rejected.has(link.shape.in_order()) or not links.add(link) { undone.push(link) }
+  }
+
+  // Two of a crowd do touch, so a yes to them only makes a pair if the crowd was undone.
+  for link in @confirmed {
+    if @gathers.around(link.shape) is not none { _ = links.add(link) }
   }
 
   // A track's step replaces what was undone, if both of its ends are loose.
@@ -182,13 +211,15 @@ fn kind_of(shape: Shape, census: Census) -> Kind {
     } else {
       :parting
     }
-    :merge(_, _, _) => :touch
+    :merge(_, _, _) | :gather(_, _) => :touch
   }
 }
 
 // A join isn't made if it would give a cell two tracks that are seen together.
 fn is_ruled_out(shape: Shape, census: Census) -> Bool {
-  shape is :join(from, to) and census.contents[from] != census.contents[to]
+  shape is :join(from, to)
+    and census.contents[from] is some(:single(_))
+    and census.contents[from] != census.contents[to]
 }
 
 // The position of the fragment that begins at a sighting, and of the one that ends there.
@@ -213,13 +244,16 @@ fn Index.start_at(self, spot: Spot) -> Size {
   @starts.get(spot) else panic("the track is cut there")
 }
 
+fn Index.end_at(self, spot: Spot) -> Size { @ends.get(spot) else panic("the track is cut there") }
+
 // Returns none if one of the sightings is in the middle of a fragment.
 fn Index.shape_between(self, sources: [Spot], targets: [Spot]) -> Shape? {
   match (sources, targets) {
     ([from], [to]) => :join(try @ends.get(from), try @starts.get(to))
     ([from], [a, b]) => :split(try @ends.get(from), try @starts.get(a), try @starts.get(b))
     ([a, b], [to]) => :merge(try @ends.get(a), try @ends.get(b), try @starts.get(to))
-    else => panic("a link has two or three ends")
+    (_, [to]) => :gather(sources.map(from => @end_at(from)).sorted(), @start_at(to))
+    else => panic("a link has one source or one target")
   }
 }
 
@@ -245,7 +279,7 @@ fn Index.steps_at(self, shape: Shape) -> List<(Size, Size)> {
 
   onward + shape.targets().filter_map(to => {
     previous = try @fragments[to].spot_at(@fragments[to].start - 1)
-    (@ends.get(previous) else panic("the track is cut there"), to)
+    (@end_at(previous), to)
   })
 }
 
@@ -298,7 +332,7 @@ fn obstacle_to(ruling: Ruling, shape: Shape, census: Census) -> Obstacle? {
         obstacle_to_was(ruling, from, [a, b], census)
       }
     }
-    :merge(_, _, _) => none
+    :merge(_, _, _) | :gather(_, _) => none
   }
 }
 

@@ -298,6 +298,30 @@ test "a cell can't be followed through a clump of three" {
   expect refusal(rows, ["division,19,20,abc,x + y,,yes"]).ends_with("divides a clump")
 }
 
+// Three cells touch at once as k. Cell c could also be x, far away.
+const three_at_once = still("a", 0, 9, 94, 96, 100)
+  + still("b", 0, 9, 106, 96, 100)
+  + still("c", 0, 9, 100, 108, 100)
+  + still("k", 10, 29, 100, 100, 300)
+  + still("d", 30, 39, 93, 100, 150)
+  + still("e", 30, 39, 107, 100, 150)
+  + still("x", 10, 39, 30, 30, 100)
+
+test "a yes to two of three that touch at once leaves the third in their clump" {
+  found = checked_analysis([three_at_once], ["touch,9,10,{each("a + b", "c + a")},k,,yes"])
+  expect tables.cells(found) == tables.cells(counted_analysis([three_at_once]))
+  expect found.fate(2) == :in_clump
+}
+
+test "a no to two of them, or a yes that takes one away, undoes the whole touch" {
+  undoing = each("touch,9,10,b + c,k,,no", "join,9,10,c,x,,yes")
+  found = checked_analysis([three_at_once], [undoing])
+  expect found.fate(0) == :lost and doubted(found) == ["division 29: maybe_clump"]
+
+  pair = checked_analysis([three_at_once], [undoing, "touch,9,10,a + b,k,,yes"])
+  expect histories(pair)[..2] == ["a>d", "b>e"] and pair.fate(2) != :in_clump
+}
+
 test "names that read the same in either order don't say who is who" {
   (one, other, pieces, was) =
     each((",d,", ",e,", "q + r", "1 + 1 + 1"), (",q,", ",r,", "1 + 1 + 1", "e + d"))

@@ -20,6 +20,7 @@ pub spec fn rests_on(census: Census, cell: Int, shape: Shape) -> Bool {
     :join(a, b) => shows(census, a, cell) or shows(census, b, cell)
     :split(a, b, c) | :merge(a, b, c) =>
       shows(census, a, cell) or shows(census, b, cell) or shows(census, c, cell)
+    :gather(parts, to) => shows(census, to, cell) or any part in parts { shows(census, part, cell) }
   }
 }
 
@@ -27,6 +28,7 @@ pub spec fn comes_from(census: Census, cell: Int, shape: Shape) -> Bool {
   match shape {
     :join(from, _) | :split(from, _, _) => shows(census, from, cell)
     :merge(a, b, _) => shows(census, a, cell) or shows(census, b, cell)
+    :gather(parts, _) => any part in parts { shows(census, part, cell) }
   }
 }
 
@@ -47,6 +49,7 @@ pub spec fn has_right_kind(census: Census, event: Event) -> Bool {
       and is_known(census, a)
       and is_known(census, b)
       and (event.kind == :division) != is_clump(contents[from])
+    :gather(_, _) => false  // No time rests on one, so it's never an event.
   }
 }
 

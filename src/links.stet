@@ -1,5 +1,6 @@
 // Decides what became of each fragment, by weighing every way in which it could go on.
 import ./choice { Gain, Offer, are_rivals }
+import ./crowds
 import ./film { Frame }
 import ./fragments { Fragment }
 import ./motion { Misfit, Motion }
@@ -7,27 +8,32 @@ import ./neighbors { Neighbors }
 import ./picture { Blob }
 
 // Fragments are named by their positions, and the earlier ones come first. A split isn't always a
-// division, since it may be a clump that comes apart.
-pub type Shape = join(Size, Size) | split(Size, Size, Size) | merge(Size, Size, Size)
+// division, since it may be a clump that comes apart. In a gather, three or more touch at once.
+pub type Shape =
+  | join(Size, Size)
+  | split(Size, Size, Size)
+  | merge(Size, Size, Size)
+  | gather(List<Size>, Size)
 
 pub fn Shape.sources(self) -> List<Size> {
   match self {
     :join(from, _) | :split(from, _, _) => [from]
     :merge(a, b, _) => [a, b]
+    :gather(parts, _) => copy parts
   }
 }
 
 pub fn Shape.targets(self) -> List<Size> {
   match self {
-    :join(_, to) | :merge(_, _, to) => [to]
+    :join(_, to) | :merge(_, _, to) | :gather(_, to) => [to]
     :split(_, a, b) => [a, b]
   }
 }
 
-// The same link, with its two fragments in order.
+// The same link, with its two fragments in order. A gather's are in order already.
 pub fn Shape.in_order(self) -> Shape {
   match self {
-    :join(_, _) => self
+    :join(_, _) | :gather(_, _) => self
     :split(from, a, b) => :split(from, min(a, b), max(a, b))
     :merge(a, b, to) => :merge(min(a, b), max(a, b), to)
   }
@@ -37,12 +43,13 @@ spec fn leads_from(shape: Shape, fragment: Int) -> Bool {
   match shape {
     :join(from, _) | :split(from, _, _) => from == fragment
     :merge(a, b, _) => a == fragment or b == fragment
+    :gather(parts, _) => any part in parts { part == fragment }
   }
 }
 
 pub spec fn leads_to(shape: Shape, fragment: Int) -> Bool {
   match shape {
-    :join(_, to) | :merge(_, _, to) => to == fragment
+    :join(_, to) | :merge(_, _, to) | :gather(_, to) => to == fragment
     :split(_, a, b) => a == fragment or b == fragment
   }
 }
@@ -53,6 +60,7 @@ spec fn clash(one: Shape, other: Shape) -> Bool {
     :join(from, to) => leads_from(other, from) or leads_to(other, to)
     :split(from, a, b) => leads_from(other, from) or leads_to(other, a) or leads_to(other, b)
     :merge(a, b, to) => leads_from(other, a) or leads_from(other, b) or leads_to(other, to)
+    :gather(parts, to) => leads_to(other, to) or any part in parts { leads_from(other, part) }
   }
 }
 
@@ -127,12 +135,25 @@ pub fn LinkSet.add(edit self, link: Link) -> Bool {
   true
 }
 
+fn LinkSet.into_list(take self) -> List<Link> { take @all }
+
 pub fn find(fragments: [Fragment], motion: Motion) -> List<Link> {
   claim are_separate(result) and are_guessed(result)
 
   near = neighbors.find(fragments, motion)
   links = without_skipped_touches(best_links(fragments, near, motion), fragments, near, motion)
-  with_overlaps(links, fragments, near, motion)
+  with_crowds(with_overlaps(links, fragments, near, motion), fragments, motion)
+}
+
+// A gather displaces the links that have its ends.
+fn with_crowds(links: [Link], fragments: [Fragment], motion: Motion) -> List<Link> {
+  proved require are_separate(links) and are_guessed(links)
+  claim are_separate(result) and are_guessed(result)
+
+  var all = LinkSet.new(fragments.size)
+  for link in crowds.gatherings(links, fragments, motion) { _ = all.add(link) }
+  for link in links { _ = all.add(link) }
+  all.into_list()
 }
 
 fn best_links(fragments: [Fragment], near: Neighbors, motion: Motion) -> List<Link> {
@@ -164,6 +185,8 @@ fn Candidate.offer(self, fragment_count: Size) -> Offer {
       and has_slot(result, fragment_count + b)
     :merge(a, b, to) =>
       result.slots.has(a) and result.slots.has(b) and has_slot(result, fragment_count + to)
+    :gather(parts, to) => has_slot(result, fragment_count + to)
+      and every part in parts { result.slots.has(part) }
   }
 
   var slots = @shape.sources()
@@ -236,6 +259,7 @@ pub fn misfit_of(shape: Shape, fragments: [Fragment], motion: Motion) -> Misfit 
       frames = whole.frame - min(one.last().frame, other.last().frame)
       motion.misfit(parts.0.combined_with(parts.1), whole.blob, frames)
     }
+    :gather(parts, to) => crowds.misfit_of(parts, to, fragments, motion)
   }
 }
 

@@ -131,9 +131,16 @@ pub data Misfit { place: F64, size: F64 }
 
 pub fn Misfit.cost(self) -> F64 { @place * @place + @size * @size }
 
+// In place, in size or in both.
+pub fn Misfit.is_nearer_than(self, other: Misfit) -> Bool {
+  @place < other.place or @size < other.size
+}
+
 // Whether it's within the user's limits.
-pub fn Motion.allows(self, misfit: Misfit) -> Bool {
-  misfit.place <= 1.0 and misfit.size <= @max_size_ratio.ln() / trusted_ratio(@max_size_ratio).ln()
+pub fn Motion.allows(self, misfit: Misfit) -> Bool { misfit.place <= 1.0 and @allows_size(misfit) }
+
+pub fn Motion.allows_size(self, misfit: Misfit) -> Bool {
+  misfit.size <= @max_size_ratio.ln() / trusted_ratio(@max_size_ratio).ln()
 }
 
 pub fn Motion.misfit(self, expected: Blob, found: Blob, frames: Int) -> Misfit {

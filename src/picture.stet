@@ -15,12 +15,18 @@ pub fn Blob.radius(self) -> F64 { radius_of(@area) }
 
 pub fn Blob.distance_to(self, other: Blob) -> F64 { (@x - other.x).hypot(@y - other.y) }
 
+// Whether the other's center lies under it.
+pub fn Blob.covers(self, other: Blob) -> Bool { @distance_to(other) < @radius() }
+
 // The two as one blob, at their center of mass.
 pub fn Blob.combined_with(self, other: Blob) -> Blob {
   area = @area + other.area
   share = other.area / area
   Blob { x: @x + (other.x - @x) * share, y: @y + (other.y - @y) * share, area }
 }
+
+// What's left of a combined blob.
+pub fn Blob.without(self, part: Blob) -> Blob { @combined_with(Blob { ..part, area: -part.area }) }
 
 // Whether it's nearer to the middle of the two than to the place of the first.
 pub fn Blob.is_drawn_from(self, own: Blob, other: Blob) -> Bool {

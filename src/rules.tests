@@ -244,7 +244,7 @@ test "two parts are seen together just after they split, or just before they mer
   pieces = found.stitched.census.fragments
   for event in found.stitched.events {
     (a, b, frame, direction) = match event.link.shape {
-      :join(_, _) => continue
+      :join(_, _) | :gather(_, _) => continue
       :split(_, a, b) => (a, b, max(pieces[a].first().frame, pieces[b].first().frame), 1)
       :merge(a, b, _) => (a, b, min(pieces[a].last().frame, pieces[b].last().frame), -1)
     }

@@ -56,10 +56,11 @@ pub spec fn is_about(ruling: Ruling, shape: Shape, fragments: [Fragment]) -> Boo
       and sources is [y, z]
       and ((ends_at(fragments, a, y) and ends_at(fragments, b, z))
         or (ends_at(fragments, a, z) and ends_at(fragments, b, y)))
+    :gather(_, _) => false  // A row has two tracks at most.
   }
 }
 
-// `made` has the links that aren't joins, by how they're printed.
+// `made` has the splits and merges, by how they're printed.
 type Atlas { tracks: Map<Text, Frozen<Track>>, skipped: [Frozen<Track>], made: Map<Ends, Ends> }
 
 // Fails if a verdict names what wasn't seen, or contradicts another. `links` has those that were
@@ -72,7 +73,7 @@ pub fn locate(
 ) -> List<Ruling> {
   var made = Map<Ends, Ends>()
   for link in links {
-    if link.shape is :join(_, _) { continue }
+    if link.shape is :join(_, _) | :gather(_, _) { continue }
     ends = ends_of(link.shape, fragments)
     made[ends.as_printed()] = ends
   }

@@ -1,6 +1,7 @@
 // Follows the links through the film, and so works out which cell each fragment shows.
 import ./census { Census, Content, has_only_grown, is_alone, is_clump, is_known, shows }
 import ./courses { Trails }
+import ./crowds { Pieces }
 import ./events { Event, EventKind, explains, one_more_step, tell_all }
 import ./fragments { Fragment, are_all_apart }
 import ./lineage { CellId }
@@ -25,6 +26,7 @@ type Stitcher {
   was: read Set<(Size, Text)>,
   census: Census,
   lost_clumps: LostClumps,
+  pieces: Pieces,
   in_clump: Set<CellId> = Set(),
   from_clump: Set<CellId> = Set(),
   strangers: Set<CellId> = Set(),
@@ -51,17 +53,18 @@ pub fn stitch(
 
   claim every link in links { keeps_touch(link.shape, result.census) }
 
+  arrivals = arrivals_of(links, fragments.size)
   var stitcher = Stitcher {
     fragments,
     motion,
     was,
     census: Census.new(copy fragments),
     lost_clumps: LostClumps.new(picture, motion),
+    pieces: Pieces.new(fragments, arrivals, motion),
   }
 
   var events = List<Event>()
   departures = departures_of(links, fragments.size)
-  arrivals = arrivals_of(links, fragments.size)
   trails = Trails { fragments, links, arrivals }
   for fragment, arrival in arrivals {
     invariant every done in 0..fragment { stitcher.census.contents[done] is not none }
@@ -95,14 +98,18 @@ pub fn stitch(
   Stitched { census, events, in_clump, from_clump, strangers }
 }
 
-// Rule 5: a merge makes a clump, a join keeps it one, and nothing is born when it comes apart.
+// Rule 5: a touch makes a clump, a join keeps it one, and nothing is born when it comes apart. A
+// crowd that comes apart at once may be joined to one of its pieces.
 spec fn keeps_touch(shape: Shape, census: Census) -> Bool {
   contents = census.contents
   match shape {
-    :merge(_, _, to) => is_known(census, to) and is_clump(contents[to])
+    :merge(_, _, to) | :gather(_, to) => is_known(census, to) and is_clump(contents[to])
     :join(from, to) => is_known(census, from)
       and is_known(census, to)
-      and if is_clump(contents[from]) { contents[to] == contents[from] }
+      and if is_clump(contents[from]) {
+        contents[to] == contents[from]
+          or (contents[from] == :crowd and is_not_born(census, from, to))
+      }
     :split(from, a, b) => is_known(census, from)
       and is_known(census, a)
       and is_known(census, b)
@@ -125,7 +132,7 @@ spec fn are_settled_together(shape: Shape, census: Census) -> Bool {
 
 spec fn are_targets_open(shape: Shape, census: Census) -> Bool {
   match shape {
-    :join(_, to) | :merge(_, _, to) => not is_known(census, to)
+    :join(_, to) | :merge(_, _, to) | :gather(_, to) => not is_known(census, to)
     :split(_, a, b) => a != b and not is_known(census, a) and not is_known(census, b)
   }
 }
@@ -139,7 +146,7 @@ spec fn settles(before: Census, after: Census, a: Int, b: Int) -> Bool {
 
 spec fn settles_targets(before: Census, after: Census, shape: Shape) -> Bool {
   match shape {
-    :join(_, to) | :merge(_, _, to) => settles(before, after, to, to)
+    :join(_, to) | :merge(_, _, to) | :gather(_, to) => settles(before, after, to, to)
     :split(_, a, b) => settles(before, after, a, b)
   }
 }
@@ -152,12 +159,13 @@ fn Stitcher.content(self, fragment: Size) -> Content {
   @census.contents[fragment] else panic("a link's sources come before its targets")
 }
 
-// A clump is missing from when it's last seen, or from when its two cells are, until it's next
+// A clump is missing from when it's last seen, or from when its cells are, until it's next
 // seen.
 fn Stitcher.note_absence(edit self, fragment: Size, departure: Shape?, trails: Trails) {
-  if departure is some(:merge(a, b, to)) {
-    if fragment != a { return }
-    after = max(@fragments[a].last().frame, @fragments[b].last().frame)
+  if departure is some(shape) and shape is :merge(_, _, to) | :gather(_, to) {
+    sources = shape.sources()
+    if fragment != sources[0] { return }
+    after = sources.map(from => @fragments[from].last().frame).max() else panic("no source")
     clump = @fragments[to]
     @lost_clumps.add(clump.track.name, clump.first().blob, after, clump.first().frame)
   } else if @content(fragment) is not :single(_) {
@@ -166,6 +174,7 @@ fn Stitcher.note_absence(edit self, fragment: Size, departure: Shape?, trails: T
     clump = @fragments[fragment]
     courses = trails.courses_after(fragment, @motion)
     @lost_clumps.add(clump.track.name, clump.last().blob, clump.last().frame, until, courses)
+    if @content(fragment) == :crowd { @pieces.add_crowd(fragment, targets) }
   }
 }
 
@@ -174,15 +183,17 @@ fn Stitcher.turn_up(edit self, fragment: Size) {
   proved require not is_known(@census, fragment)
   claim explains(none, old @census, @census) and settles(old @census, @census, fragment, fragment)
 
+  is_piece = @pieces.has(fragment)
   match @lost_clumps.recover(@fragments[fragment]) {
     some(:whole) => @census.add_clump(fragment, :crowd)
+    _ if is_piece => @leave_crowd(fragment)
     some(:part) => _ = @found_from_clump(fragment)
     some(:stranger) => @strangers.add(@census.add_founder(fragment))
     none => _ = @census.add_founder(fragment)
   }
 }
 
-// Returns none if the link has no bearing on any cell, as inside a crowd, or if it's refused.
+// Returns none if no cell is followed past the link, as inside a crowd, or if it's refused.
 fn Stitcher.follow(edit self, link: Link) -> Event? {
   proved require are_targets_open(link.shape, @census)
   claim explains(result, old @census, @census)
@@ -202,6 +213,11 @@ fn Stitcher.follow(edit self, link: Link) -> Event? {
       }
     }
     :merge(a, b, to) => @touch(link, a, b, to)
+    :gather(parts, to) => {
+      for part in parts { @in_clump.extend(@content(part).cells()) }
+      @census.add_clump(to, :crowd)
+      none
+    }
   }
 }
 
@@ -223,6 +239,8 @@ fn Stitcher.join(edit self, link: Link, from: Size, to: Size) -> Event? {
       @turn_up(to)
       return none
     }
+  } else if content == :crowd and link.basis == :guessed and @pieces.has(to) {
+    @leave_crowd(to)  // It's just one of the crowd's pieces.
   } else {
     @census.add_clump(to, content)
   }
