@@ -252,8 +252,7 @@ fn Index.shape_between(self, sources: [Spot], targets: [Spot]) -> Shape? {
     ([from], [to]) => :join(try @ends.get(from), try @starts.get(to))
     ([from], [a, b]) => :split(try @ends.get(from), try @starts.get(a), try @starts.get(b))
     ([a, b], [to]) => :merge(try @ends.get(a), try @ends.get(b), try @starts.get(to))
-    (_, [to]) => :gather(sources.map(from => @end_at(from)).sorted(), @start_at(to))
-    else => panic("a link has one source or one target")
+    else => panic("a row has two or three ends")
   }
 }
 
@@ -266,6 +265,10 @@ fn Index.shape_of(self, ruling: Ruling) -> Shape? {
 // The same link, now that the tracks are cut in more places.
 fn Index.moved(self, shape: Shape, before: [Fragment]) -> Shape {
   sources = shape.sources().map(id => before[id].last_spot())
+  if shape is :gather(_, to) {
+    return :gather(sources.map(spot => @end_at(spot)), @start_at(before[to].first_spot()))
+  }
+
   @shape_between(sources, shape.targets().map(id => before[id].first_spot()))
     else panic("a track is still cut wherever it was")
 }

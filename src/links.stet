@@ -30,7 +30,7 @@ pub fn Shape.targets(self) -> List<Size> {
   }
 }
 
-// The same link, with its two fragments in order. A gather's are in order already.
+// The same link, with its two fragments in order. A gather is left as it is.
 pub fn Shape.in_order(self) -> Shape {
   match self {
     :join(_, _) | :gather(_, _) => self
