@@ -33,6 +33,12 @@ pub fn gatherings(links: [Link], fragments: [Fragment], motion: Motion) -> List<
         links[id].shape.sources().map(from => Part.expected(from, whole.frame, fragments, motion))
     }
 
+    // Nearly every blob is one cell that was found again, and has no room for two more.
+    if linked is [joined]
+        and is_speck(whole.blob.area - joined.blob.area, joined.blob.area, motion) {
+      continue
+    }
+
     parts = parts_of(whole.blob, linked, missing.parts, taken, motion) else continue
     if parts.size < 3 { continue }
 
@@ -189,6 +195,11 @@ fn pieces_of(whole: Blob, linked: [Part], others: [Part], motion: Motion) -> Lis
 // What has less than this share of a cell's area is a speck, which can't be told from noise.
 const speck_share = 0.2
 
+// Clumps can set a small film's usual area, so this also goes by a neighbor's.
+fn is_speck(area: F64, neighbors: F64, motion: Motion) -> Bool {
+  area < speck_share * min(neighbors, motion.usual_area)
+}
+
 // Goes on from the linked parts, or else from the nearest of the others, and from neighbor to
 // neighbor until there's twice the whole's area. Those nearest to the whole come first. `others` is
 // from left to right.
@@ -225,9 +236,7 @@ fn neighbors_of(
   }
 
   largest = parts.map(part => part.blob.area).max() else panic("there's a first")
-  parts[linked.size..].filter(
-    part => part.blob.area >= speck_share * min(largest, motion.usual_area)
-  )
+  parts[linked.size..].filter(part => not is_speck(part.blob.area, largest, motion))
 }
 
 // The positions of the parts that are near enough to touch this blob.
