@@ -46,8 +46,14 @@ pub fn analyze(take film: Film, limits: Limits, verdicts: [Verdict] = []) -> Ana
   pieces = fragments.cut(film, measured)
   guessed = links.find(pieces, measured)
   var stitched = stitch.stitch(pieces, guessed, film.picture, measured)
+
+  // Verdicts begin from the links that rule 2 allows. So does the answer without them, or else a
+  // yes could change a tree, since a link bears on what's taken to come out of a clump.
+  made = guessed.filter(link => not corrections.is_ruled_out(link.shape, stitched.census))
   if not verdicts.is_empty() {
-    stitched = corrections.apply(verdicts, film, measured, guessed, stitched.census)
+    stitched = corrections.apply(verdicts, film, measured, made, stitched.census)
+  } else if made.size < guessed.size {
+    stitched = stitch.stitch(pieces, made, film.picture, measured)
   }
 
   doubtful = doubts.find(film, measured, stitched)

@@ -11,15 +11,16 @@ import ./rulings { Ruling, is_about }
 import ./stitch { Stitched }
 import ./verdicts { Kind, Verdict }
 
-// `guess` is what the links gave without any verdicts. Fails if one can't be honored.
+// `made` has the links between the fragments of `guess`, without any verdicts. Fails if one can't
+// be honored.
 pub fn apply(
   verdicts: [Verdict],
   film: Film,
   motion: Motion,
-  guessed: [Link],
+  made: [Link],
   guess: Census,
 ) -> Stitched {
-  proved require are_guessed(guessed)
+  proved require are_guessed(made)
 
   // Whatever the verdicts are, this is as complete as the first guess was.
   claim if succeeds {
@@ -28,7 +29,6 @@ pub fn apply(
       and every fragment in result.census.fragments { is_from(fragment, film) }
   }
 
-  made = guessed.filter(link => not is_ruled_out(link.shape, guess))
   ruled = rulings.locate(verdicts, film, guess.fragments, made)
   pieces = fragments.cut(film, motion, ruled.flat_map(ruling => copy ruling.cuts))
   index = Index.new(pieces)
@@ -216,7 +216,7 @@ fn kind_of(shape: Shape, census: Census) -> Kind {
 }
 
 // A join isn't made if it would give a cell two tracks that are seen together.
-fn is_ruled_out(shape: Shape, census: Census) -> Bool {
+pub fn is_ruled_out(shape: Shape, census: Census) -> Bool {
   shape is :join(from, to)
     and census.contents[from] is some(:single(_))
     and census.contents[from] != census.contents[to]

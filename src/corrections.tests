@@ -322,6 +322,17 @@ test "a no to two of them, or a yes that takes one away, undoes the whole touch"
   expect histories(pair)[..2] == ["a>d", "b>e"] and pair.fate(2) != :in_clump
 }
 
+// Track t is joined to u, but rule 2 keeps it from going on as w, which is beside the crowd.
+test "a yes changes no tree where rule 2 ruled out a join to a crowd's piece" {
+  rows = [
+    three_at_once + still("t", 0, 9, 100, 124, 100) + still("u", 10, 29, 100, 124, 100),
+    still("w", 30, 39, 100, 122, 100) + still("t", 35, 35, 170, 170, 100),
+  ]
+  plain = counted_analysis(rows)
+  expect histories(plain).has("t>u") and histories(plain).has("w")
+  expect tables.cells(checked_analysis(rows, ["join,9,10,t,u,,yes"])) == tables.cells(plain)
+}
+
 test "names that read the same in either order don't say who is who" {
   (one, other, pieces, was) =
     each((",d,", ",e,", "q + r", "1 + 1 + 1"), (",q,", ",r,", "1 + 1 + 1", "e + d"))
