@@ -1,7 +1,9 @@
 # Notes
 
 ## Open questions
-None.
+- **Should two neighbors that are lost before they touch also be suspected where they were
+  heading?** Taken as no, since they were never seen as a clump, and everything else was to stay as
+  it is. So if they drift, touch unseen and come back as one blob, its parting is a sure division.
 
 ## Rules that must always hold
 1. A cell has at most one mother, and a division has exactly two daughters.

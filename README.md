@@ -164,6 +164,7 @@ ever seen together, divides a clump, parts a single cell, or has a `was` that is
 - A lost clump is known by its number, where it was and where it was heading. One that turns while
   it's lost may go unrecognized, and can then pass for a mother with no doubt. So can two neighbors
   that are lost before they touch, and drift away.
+- A cell that's under a third of a clump's size can join or leave it alone without being noticed.
 - A pair that touches from its first sighting for over eight frames can pass for a mother.
 - Budding isn't recognized. One daughter may be at most three times the size of the other.
 - `--max-step` is per frame at any rate of filming. A film may change its rate, but if cells move
@@ -178,9 +179,9 @@ is a join, a division, a touch or a parting, and a *clump* is a blob of cells th
 - A cell has at most one mother, and a division has exactly two daughters.
 - A cell never has two sightings in one frame. Nor does it have two tracks that are ever visible in
   the same frame, even a skipped one.
-- Two cells that are found to touch are a clump for as long as their blob is followed, unless a
-  verdict undoes the touch. No cell is born when that clump comes apart. But one that's lost, and
-  isn't recognized when it's back, can pass for a mother with no doubt.
+- Cells that are found to touch become a clump, however many they are, unless a verdict undoes the
+  touch. A pair stays one for as long as its blob is followed. No link out of a clump gives birth to
+  a cell. But a clump or a piece of one that isn't recognized can pass for a mother with no doubt.
 - A cell has a generation time exactly when its birth and its division were observed.
 - That time runs, on the film's clock, from the first sighting of the cell or its sister to the
   first of a daughter. It's above 0 and between its bounds. The true time is between them too, if
@@ -204,16 +205,18 @@ its `was` agree with the cells that were found.
   link, so it's never doubted.
 - Choosing the joins and divisions, measuring how well they fit, and finding their rivals. The
   search for a rival isn't exhaustive.
-- Noticing that two cells touch, recognizing a clump that was lost, and telling who is who when they
-  part. Generated touches vary the sizes, the overlap, the numbering and the gaps. The limits above
-  and NOTES.md have the touches that can still pass for a division.
+- Measuring how cells move, so that a stray row only costs the cells near it.
+- Noticing that cells touch, finding all the pieces of a clump, recognizing one that was lost, and
+  telling who is who when a pair parts. Generated touches have up to 14 cells, and vary the sizes,
+  the overlap, the numbering, the gaps and the drift. The limits above and NOTES.md have the touches
+  that can still pass for a division.
 - The other reasons for doubt: the edge, uneven or fleeting daughters, a pause, and a mother that
-  may be a clump. Pauses on generated clocks, and the cells that may be two lost neighbors, are
-  compared with slow models.
+  may be a clump, as after a swelling or a skipped frame. Pauses on generated clocks, and the cells
+  that may be two lost neighbors, are compared with slow models.
 - Telling a cell that enters from a clump that left there.
-- Reading the list of frames to skip, counting frames without them, and following cells across them.
-  The counts, and a lone cell's gaps, are compared with slow models. Generated films check that
-  other places and sizes in skipped frames change no tree, time or doubt.
+- Reading the lists of frames to skip, counting frames without them, and following cells across
+  them. The counts, and a lone cell's gaps, are compared with slow models. Generated films check
+  that other places and sizes in skipped frames change no tree, time or doubt.
 - The checklist, reading verdicts, finding the sightings that a row is about, and making, undoing
   and replacing links. Generated verdicts on generated films are compared with a slow model. Those
   tests also check that the rows' order doesn't matter, and that a `yes` to a whole checklist is
@@ -231,14 +234,14 @@ clump and raise no doubt. It hasn't been tried on real films.
 | Culture | Generations that got a fit time | Fit times that are right to the frame |
 |-|-|-|
 | Sparse | 47% | 99.8% |
-| Sparse, with five frames in a row skipped | 39% | 99.3% |
+| Sparse, with five frames in a row skipped | 35% | 100% |
 | Cells that keep their course | 40% | 100% |
 | Quick cells | 25% | 100% |
 | A noisy tracker | 21% | 100% |
 | Cells that overlap | 18% | 99.4% |
 | Crowded | 15% | 100% |
 
-In the cruder dish of test/dish.sh, where cells pass through one another, 88% of fit times are the
+In the cruder dish of test/dish.sh, where cells pass through one another, 89% of fit times are the
 true 30 frames.
 
 ## How fast it is
