@@ -144,8 +144,8 @@
   Nor do they make one link less likely than another.
 - Time still passes in skipped frames. They count toward the eight frames after which a mother is no
   longer taken for a clump, and their rows' times still show the film's rate, pauses and stops.
-- A mother may also be several cells if she was seen only once or twice since one of the film's
-  frames that's skipped. Skipped frames after her last sighting don't count for this.
+- A mother may also be several cells if she was seen only once or twice since a skipped frame.
+  Those after her last sighting don't count for this, nor those before the film's start.
 - A track is broken at a skipped frame, so a join across one is doubtful at the edge of the picture.
 - A verdict is only about sightings that aren't skipped. A row that needs one that is skipped is
   refused, even if it says `no`.

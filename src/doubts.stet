@@ -220,7 +220,7 @@ fn Reviewer.may_be_clump(self, id: CellId) -> Bool {
 // into sisters that then touched.
 fn Reviewer.is_just_back_in_focus(self, mother: Cell) -> Bool {
   sightings = mother.sightings()
-  since = sightings.get(sightings.size - few_sightings)?.frame else @film.file_frames.0
+  since = sightings.get(sightings.size - few_sightings)?.frame else @film.first_frame
   @motion.skips.count_in(since, mother.last().frame) > 0
 }
 

@@ -279,5 +279,6 @@ test "skipped frames after a mother's last sighting, or before the film, don't m
   expect doubted(skipping("52-53", [family])).is_empty()
 
   rows = [still("c", 5, 16, 100, 100, 200), offspring("", 100, 17, 2, 30)]
-  expect doubted(skipping("0-4", rows)) == doubted(scenes.counted_analysis(rows))
+  junk = each("", still("s", 0, 4, 9, 9, 5))
+  expect doubted(skipping("0-4", rows + [junk])) == doubted(scenes.counted_analysis(rows))
 }
