@@ -184,3 +184,40 @@ test "nor is it if they aren't neighbors" {
   rows = [apart, still("c", 0, 9, 100, 130, 100), still("k", 10, 20, 100, 100, 300)]
   expect fates(analyzed(rows)) == ["lost", "lost", "lost"]
 }
+
+// The two pairs are most of the film, so the usual area is that of two cells.
+test "a piece that's twice any cell that went in is a clump, whatever the film's usual area" {
+  (left, right) = (still("a", 0, 9, 94, 94, 100), still("b", 0, 9, 94, 106, 100))
+  touch = each(
+    still("c", 0, 9, 106, 94, 100) + still("d", 0, 9, 106, 106, 100),
+    still("c", 0, 4, 106, 94, 100)
+      + still("d", 0, 4, 106, 106, 100)
+      + still("cd", 5, 9, 106, 100, 200),
+  )
+  found = analyzed([
+    left + right + touch + still("k", 10, 14, 100, 100, 400),
+    still("p", 15, 99, 92, 100, 200) + still("s", 15, 89, 108, 100, 200),
+    still("q", 90, 99, 108, 94, 100) + still("r", 90, 99, 108, 106, 100),
+  ])
+  expect found.motion.usual_area == 200.0
+  expect found.cells().all(cell => cell.daughters is none)
+}
+
+test "so is one of three that come out at once" {
+  cells = List.filled_by(6, at => still("c{at}", 0, 9, 87 + 13 * (at / 2), 94 + 12 * (at % 2), 100))
+  pairs = List.filled_by(3, at => still("p{at}", 15, 49 + 20 * at, 83 + 17 * at, 100, 200))
+  halves = List.filled_by(6, at => {
+    still(
+      "h{at}",
+      50 + 20 * (at / 2),
+      54 + 20 * (at / 2),
+      83 + 17 * (at / 2),
+      94 + 12 * (at % 2),
+      100,
+    )
+  })
+
+  found = analyzed(cells + pairs + halves + [still("k", 10, 14, 100, 100, 600)])
+  expect found.motion.usual_area == 200.0
+  expect found.cells().all(cell => cell.daughters is none)
+}
