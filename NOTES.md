@@ -74,7 +74,8 @@
   blob lies over it. A speck, of under a fifth of a cell's area, is left out too. This touch
   overrides any link that would skip over the blob. It's never doubted, since no time rests on it.
 - When a clump of three or more ends, whatever turns up beside it or its other pieces within
-  `--max-gap` came out of it. A piece of over 1.5 times the usual area is still a clump.
+  `--max-gap` came out of it. A piece is still a clump if it's over 1.5 times the usual area, or
+  over 1.5 times what the largest cell that went in should have grown to.
 - Cells that overlap cover less than their sum. If a cell is lost beside another, and one blob about
   as large as the larger takes the place of both, that's a doubtful touch. If the blob can be joined
   to one of them, it has to be clearly larger than that one (by the square root of

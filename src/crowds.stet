@@ -107,7 +107,7 @@ pub type Pieces {
   motion: Motion,
   loose: List<Size>,  // The fragments that no link leads to.
   endings: Heap<Ending> = Heap(),
-  found: Set<Size> = Set(),
+  crowds: Map<Size, Size> = Map(),  // For each piece that's been found.
 }
 
 pub fn Pieces.new(fragments: [Fragment], arrivals: [Size?], motion: Motion) -> Pieces {
@@ -124,8 +124,8 @@ pub fn Pieces.add_crowd(edit self, crowd: Size, take targets: List<Size>) {
   @endings.push(ending, (a, b) => a.frame < b.frame)
 }
 
-// Whether the fragment came out of one of the crowds that have been added.
-pub fn Pieces.has(edit self, id: Size) -> Bool {
+// The crowd that the fragment came out of, if it's one of those that have been added.
+pub fn Pieces.crowd_of(edit self, id: Size) -> Size? {
   while @endings.peek()?.frame is some(frame) and frame < @fragments[id].first().frame {
     others = @starts_after(frame)
     while @endings.peek()?.frame == frame {
@@ -133,11 +133,13 @@ pub fn Pieces.has(edit self, id: Size) -> Bool {
       whole =
         @motion.expected(@fragments[ending.crowd].sightings(), @motion.skips.advance(frame, 1))
       linked = ending.targets.map(to => @part(to, frame))
-      @found.extend(pieces_of(whole, linked, others, @motion).map(part => part.fragment))
+      for piece in pieces_of(whole, linked, others, @motion) {
+        @crowds[piece.fragment] = ending.crowd
+      }
     }
   }
 
-  @found.has(id)
+  @crowds.get(id)
 }
 
 // The loose fragments that begin within `max_gap` of the frame, from left to right.

@@ -3,6 +3,7 @@ import ./census { Census, Content, has_only_grown, is_alone, is_clump, is_known,
 import ./courses { Trails }
 import ./crowds { Pieces }
 import ./events { Event, EventKind, explains, one_more_step, tell_all }
+import ./film { Sighting }
 import ./fragments { Fragment, are_all_apart }
 import ./lineage { CellId }
 import ./links { Link, Shape, are_separate, arrivals_of, departures_of, misfit_between }
@@ -27,6 +28,7 @@ type Stitcher {
   census: Census,
   lost_clumps: LostClumps,
   pieces: Pieces,
+  largest_in: Map<Size, Sighting> = Map(),  // The largest cell that went into each clump.
   in_clump: Set<CellId> = Set(),
   from_clump: Set<CellId> = Set(),
   strangers: Set<CellId> = Set(),
@@ -91,7 +93,9 @@ pub fn stitch(
       if event is some(new) { events.push(new) }
     }
 
-    stitcher.note_absence(fragment, departures[fragment].map(id => links[id].shape), trails)
+    departure = departures[fragment].map(id => links[id].shape)
+    stitcher.note_absence(fragment, departure, trails)
+    if departure is some(shape) { stitcher.pass_on_largest(fragment, shape) }
   }
 
   Stitcher { census, in_clump, from_clump, strangers, .. } = take stitcher
@@ -178,15 +182,26 @@ fn Stitcher.note_absence(edit self, fragment: Size, departure: Shape?, trails: T
   }
 }
 
+fn Stitcher.pass_on_largest(edit self, from: Size, shape: Shape) {
+  is_cell = @content(from) is :single(_)
+  if is_cell and shape is :join(_, _) | :split(_, _, _) { return }
+
+  largest = if is_cell { @fragments[from].last() } else { @largest_in.get(from) else return }
+  for to in shape.targets() {
+    edit known = @largest_in.get_or_insert(to, largest)
+    if known.blob.area < largest.blob.area { known = largest }
+  }
+}
+
 // A clump that's back after a long gap is still a clump, though its cells are no longer known.
 fn Stitcher.turn_up(edit self, fragment: Size) {
   proved require not is_known(@census, fragment)
   claim explains(none, old @census, @census) and settles(old @census, @census, fragment, fragment)
 
-  is_piece = @pieces.has(fragment)
+  crowd = @pieces.crowd_of(fragment)
   match @lost_clumps.recover(@fragments[fragment]) {
     some(:whole) => @census.add_clump(fragment, :crowd)
-    _ if is_piece => @leave_crowd(fragment)
+    _ if crowd is some(from) => @leave_crowd(from, fragment)
     some(:part) => _ = @found_from_clump(fragment)
     some(:stranger) => @strangers.add(@census.add_founder(fragment))
     none => _ = @census.add_founder(fragment)
@@ -207,8 +222,8 @@ fn Stitcher.follow(edit self, link: Link) -> Event? {
       :single(mother) => @divide(link, mother, a, b)
       :pair(one, other) => @part(link, one, other, a, b)
       :crowd => {
-        @leave_crowd(a)
-        @leave_crowd(b)
+        @leave_crowd(from, a)
+        @leave_crowd(from, b)
         none
       }
     }
@@ -239,8 +254,8 @@ fn Stitcher.join(edit self, link: Link, from: Size, to: Size) -> Event? {
       @turn_up(to)
       return none
     }
-  } else if content == :crowd and link.basis == :guessed and @pieces.has(to) {
-    @leave_crowd(to)  // It's just one of the crowd's pieces.
+  } else if content == :crowd and link.basis == :guessed and @pieces.crowd_of(to) is not none {
+    @leave_crowd(from, to)  // It's just one of the crowd's pieces.
   } else {
     @census.add_clump(to, content)
   }
@@ -379,11 +394,19 @@ fn Stitcher.cost_as(self, cell: CellId, piece: Size) -> F64 {
 // A cell that's about to divide is about this many times the usual area.
 const largest_single_cell = 1.5
 
-fn Stitcher.leave_crowd(edit self, piece: Size) {
+fn Stitcher.leave_crowd(edit self, crowd: Size, piece: Size) {
   proved require not is_known(@census, piece)
   claim explains(none, old @census, @census) and settles(old @census, @census, piece, piece)
 
-  is_single = @fragments[piece].first().blob.area <= largest_single_cell * @motion.usual_area
+  // Clumps can set a small film's usual area, so this also goes by the cells that went in.
+  first = @fragments[piece].first()
+  var area = @motion.usual_area
+  if @largest_in.get(crowd) is some(largest) {
+    area = min(area, @motion.expected([largest], first.frame).area)
+    @largest_in[piece] = largest
+  }
+
+  is_single = first.blob.area <= largest_single_cell * area
   if is_single { _ = @found_from_clump(piece) } else { @census.add_clump(piece, :crowd) }
 }
 
