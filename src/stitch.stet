@@ -163,8 +163,7 @@ fn Stitcher.content(self, fragment: Size) -> Content {
   @census.contents[fragment] else panic("a link's sources come before its targets")
 }
 
-// A clump is missing from when it's last seen, or from when its cells are, until it's next
-// seen.
+// A clump is missing from when it's last seen, or from when its cells are, until it's next seen.
 fn Stitcher.note_absence(edit self, fragment: Size, departure: Shape?, trails: Trails) {
   if departure is some(shape) and shape is :merge(_, _, to) | :gather(_, to) {
     sources = shape.sources()
