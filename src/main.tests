@@ -705,3 +705,151 @@ test "none of three uneven cells that touch at once is lost" with scenarios {
 
       """)
 }
+
+test "the report says how each cell began and ended" with scenarios {
+  film = scenes.csv_of([
+    still("a", 0, 9, 50, 50, 100) + "10,a,50,50,85\n11,a,50,50,72\n12,a,50,50,61\n",
+    moving("b", 5, 14, 4, 100, 100, 4) + moving("c", 0, 9, 160, 40, 100, 4),
+    still("d", 20, 29, 100, 170, 100) + still("z", 0, 29, 150, 150, 100),
+  ])
+  expect_printed("--max-step 6", film, """
+      5 tracks in frames 0-29: 5 cells, 0 divisions.
+      A cell may move 6.0 in one frame (--max-step).
+
+      Family trees
+      cell 1: frames 0-12, track a, there at the start, died
+      cell 2: frames 0-9, track c, there at the start, left the picture
+      cell 3: frames 0-29, track z, there at the start, there at the end
+      cell 4: frames 5-14, track b, entered the picture, lost
+      cell 5: frames 20-29, track d, appeared, there at the end
+
+      Generation times
+      Fit for a figure: 0 of 0.
+      No time for 5 cells: birth not seen.
+
+      Doubtful joins: none
+
+      """)
+}
+
+test "a rival, the edge, and uneven or fleeting daughters are put in words" with scenarios {
+  film = scenes.csv_of([
+    still("a", 0, 9, 50, 50, 100) + still("e", 0, 9, 3, 100, 100) + still("f", 13, 20, 3, 100, 100),
+    still("b", 12, 20, 48, 50, 100) + still("c", 12, 20, 53, 50, 100),
+    still("m", 0, 14, 150, 50, 200) + still("n", 0, 15, 150, 150, 200),
+    still("p", 15, 20, 147, 50, 140) + still("q", 15, 20, 157, 50, 60),
+    still("r", 16, 20, 144, 150, 100) + still("s", 16, 17, 156, 150, 100),
+  ])
+  expect_printed("--max-step 6 --print doubts", film, """
+      doubt,kind,from_frame,to_frame,x,y,from_tracks,to_tracks,cells,reasons
+      1,join,9,12,48,50,a,b,1,another match is nearly as good
+      2,join,9,13,3,100,e,f,2,"it's at the edge, where another cell could have come in"
+      "3","division","14","15","147","50","m","p + q","3 6 7","the daughters are very uneven"
+      "4","division","15","16","144","150","n","r + s","4 8 9","the mother or a daughter was hardly seen"
+
+      """)
+}
+
+test "the sightings of a clump and of a skipped frame come last, with no cell" with scenarios {
+  film = scenes.csv_of([
+    still("a", 0, 1, 94, 100, 100) + still("b", 0, 1, 106, 100, 100),
+    "2,k,100,100,200\n3,s,20,20,5\n4,d,94,100,100\n4,e,106,100,100\n",
+  ])
+  expect_printed("--max-step 6 --interval 2.5 --skip-frames 3 --print sightings", film, """
+      cell,frame,time,track,x,y,area
+      1,0,0,a,94,100,100
+      1,1,2.5,a,94,100,100
+      1,4,10,d,94,100,100
+      2,0,0,b,106,100,100
+      2,1,2.5,b,106,100,100
+      2,4,10,e,106,100,100
+      ,2,5,k,100,100,200
+      ,3,7.5,s,20,20,5
+
+      """)
+}
+
+test "a division in a gap that's allowed widens the bounds" with scenarios {
+  film = scenes.csv_of([
+    still("c", 0, 9, 100, 100, 200),
+    still("d", 10, 28, 90, 100, 100) + still("e", 10, 44, 110, 100, 100),
+    still("f", 30, 44, 90, 94, 50) + still("g", 30, 44, 90, 106, 50),
+  ])
+  expect_printed(
+    "--max-step 6 --interval 5 --max-division-gap 1 --print times",
+    film,
+    times_header + "2,50,150,100,90,105,yes,\n",
+  )
+}
+
+test "wider limits join more, but a swelling and an overlap are still doubted" with scenarios {
+  film = scenes.csv_of([
+    still("a", 0, 9, 50, 40, 100) + still("p", 15, 24, 50, 40, 180),
+    still("b", 0, 9, 50, 100, 100) + still("q", 16, 24, 50, 100, 100),
+    still("c", 0, 9, 50, 160, 100) + still("r", 12, 24, 50, 160, 210),
+    still("u", 0, 9, 144, 100, 100) + still("v", 0, 9, 156, 100, 100),
+    still("w", 10, 24, 150, 100, 130),
+  ])
+  expect_printed("--max-step 6 --max-gap 5 --max-size-ratio 2", film, """
+      9 tracks in frames 0-24: 7 cells, 0 divisions.
+      A cell may move 6.0 in one frame (--max-step).
+
+      Family trees
+      cell 1: frames 0-24, track a > p, there at the start, there at the end
+      cell 2: frames 0-9, track b, there at the start, lost
+      cell 3: frames 0-9, track c, there at the start, lost
+      cell 4: frames 0-9, track u, there at the start, last seen joining a clump
+      cell 5: frames 0-9, track v, there at the start, last seen joining a clump
+      cell 6: frames 12-24, track r, appeared, there at the end
+      cell 7: frames 16-24, track q, appeared, there at the end
+
+      Generation times
+      Fit for a figure: 0 of 0.
+      No time for 7 cells: birth not seen.
+
+      Doubtful joins, to check by eye
+      doubt 1: frames 9-10 at (150.0, 100.0), track u + v > w, touch of cell 4, 5
+        - it's small for two cells, so they overlap or one was lost
+      doubt 2: frames 9-15 at (50.0, 40.0), track a > p, join of cell 1
+        - it swelled, and may be touching another cell
+
+      """)
+}
+
+test "a no to two of three that touch at once leaves a doubtful division" with scenarios {
+  film = scenes.csv_of([
+    still("a", 0, 9, 94, 96, 100) + still("b", 0, 9, 106, 96, 100),
+    still("c", 0, 9, 100, 108, 100) + still("k", 10, 29, 100, 100, 300),
+    still("d", 30, 39, 93, 100, 150) + still("e", 30, 39, 107, 100, 150),
+  ])
+  with_tool(() => {
+    scenarios.write_file("checked.csv", columns + "touch,9,10,b + c,k,no\n")
+    command = "{picture_size} --max-step 6 --checked checked.csv --print doubts"
+    expect run_command(command, input: film) == CommandResult {
+      exit_code: 0,
+      stdout: """
+        doubt,kind,from_frame,to_frame,x,y,from_tracks,to_tracks,cells,reasons
+        "1","division","29","30","93","100","k","d + e","4 5 6","the mother may be several cells"
+
+        """,
+    }
+  })
+}
+
+test "a no to a touch gets the yes to its parting refused" with scenarios {
+  film = scenes.csv_of([
+    still("a", 0, 9, 94, 100, 100) + still("b", 0, 9, 106, 100, 100),
+    still("k", 10, 14, 100, 100, 200),
+    still("d", 15, 24, 94, 100, 100) + still("e", 15, 24, 106, 100, 100),
+  ])
+  expect_refusal(
+    film,
+    [("checked.csv", columns + "touch,9,10,a + b,k,no\nparting,14,15,k,d + e,yes\n")],
+    "checked.csv: line 3: this can't be honored, as it parts a single cell",
+  )
+}
+
+test "a track that's in one frame twice is refused" with scenarios {
+  film = "frame,track,x,y,area\n0,a,50,50,100\n1,a,50,50,100\n1,a,90,50,100\n"
+  expect_refusal(film, [], "line 4: track a is in frame 1 twice")
+}
