@@ -3,8 +3,9 @@ import ./census { Census }
 import ./doubts { has_swelled }
 import ./events { tell_all }
 import ./film { Film }
-import ./fragments { Fragment, Spot, are_all_apart, cover, ends_at, is_from, starts_at }
-import ./links { Basis, Link, LinkSet, Shape, are_guessed, misfit_of, missed }
+import ./fragments { Fragment, Spot, are_all_apart, cover, ends_at, is_from, missed, starts_at }
+import ./links { Basis, Link, LinkSet, Shape, are_guessed }
+import ./misfits { misfit_of }
 import ./motion { Motion }
 import ./picture { Picture }
 import ./rulings { Ruling, is_about }

@@ -3,18 +3,11 @@
 // among the ends that the links left unexplained.
 import ./film { Frame }
 import ./fragments { Fragment }
-import ./links { Link, arrivals_of, departures_of, spread_of }
-import ./motion { Misfit, Motion }
-import ./picture { Blob }
-
-// What may be part of a whole that's so many frames away.
-data Part { fragment: Size, blob: Blob, frames: Int }
-
-// Where the fragment should have got to by a later frame.
-fn Part.expected(id: Size, frame: Frame, fragments: [Fragment], motion: Motion) -> Part {
-  blob = motion.expected(fragments[id].sightings(), frame)
-  Part { fragment: id, blob, frames: frame - fragments[id].last().frame }
-}
+import ./links { Link, arrivals_of, departures_of }
+import ./misfits { misfit_of }
+import ./motion { Motion }
+import ./parts { Part, frames_of, sum_of }
+import ./picture { Blob, spread_of }
 
 // Returns a link for each such blob. It may have ends in common with those that are given.
 pub fn gatherings(links: [Link], fragments: [Fragment], motion: Motion) -> List<Link> {
@@ -44,18 +37,11 @@ pub fn gatherings(links: [Link], fragments: [Fragment], motion: Motion) -> List<
 
     sources = parts.map(part => part.fragment).sorted()
     taken.extend(sources)
-    misfit = misfit_of(sources, to, fragments, motion)
+    misfit = misfit_of(:gather(sources, to), fragments, motion)
     found.push(Link { shape: :gather(sources, to), misfit, margin: none })
   }
 
   found
-}
-
-// How well a blob fits as all of these.
-pub fn misfit_of(sources: [Size], to: Size, fragments: [Fragment], motion: Motion) -> Misfit {
-  whole = fragments[to].first()
-  parts = sources.map(id => Part.expected(id, whole.frame, fragments, motion))
-  motion.misfit(sum_of(parts), whole.blob, frames_of(parts))
 }
 
 // The fragments that are out of sight in one frame, and were seen within `max_gap` of it.
@@ -280,11 +266,3 @@ fn needless(whole: Blob, parts: [Part], kept: Size, frames: Int, motion: Motion)
 
   best
 }
-
-fn sum_of(parts: [Part]) -> Blob {
-  var sum = parts[0].blob
-  for part in parts[1..] { sum = sum.combined_with(part.blob) }
-  sum
-}
-
-fn frames_of(parts: [Part]) -> Int { parts.map(part => part.frames).max() else panic("no parts") }

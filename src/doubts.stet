@@ -1,9 +1,9 @@
 // Picks out the joins that someone should check by eye.
 import ./events { Event, EventKind }
 import ./film { Film, Sighting }
-import ./fragments { Fragment }
+import ./fragments { Fragment, gap }
 import ./lineage { Cell, CellId }
-import ./links { Link, Shape, close_margin, gap }
+import ./links { Link, Shape, close_margin }
 import ./lost_pairs
 import ./motion { Motion }
 import ./statistics { quantile }

@@ -16,6 +16,20 @@ pub fn Fragment.first(self) -> Sighting { @track.sightings[@start] }
 
 pub fn Fragment.last(self) -> Sighting { @track.sightings[@end - 1] }
 
+// The number of frames between two fragments.
+pub fn gap(earlier: Fragment, later: Fragment) -> Int {
+  later.first().frame - earlier.last().frame - 1
+}
+
+// Those of them that aren't skipped, in which the tracker should have seen it.
+pub fn missed(earlier: Fragment, later: Fragment, motion: Motion) -> Int {
+  motion.skips.missed_between(earlier.last().frame, later.first().frame)
+}
+
+pub fn are_in_sight_at_once(one: Fragment, other: Fragment) -> Bool {
+  gap(one, other) < 0 and gap(other, one) < 0
+}
+
 // A sighting is known by its track and its frame.
 pub data Spot { track: Text, frame: Frame }
 

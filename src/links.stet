@@ -1,11 +1,11 @@
 // Decides what became of each fragment, by weighing every way in which it could go on.
 import ./choice { Gain, Offer, are_rivals }
 import ./crowds
-import ./film { Frame }
-import ./fragments { Fragment }
+import ./fragments { Fragment, are_in_sight_at_once, gap, missed }
+import ./misfits { misfit_between, misfit_of }
 import ./motion { Misfit, Motion }
 import ./neighbors { Neighbors }
-import ./picture { Blob }
+import ./parts { begin_together, cost_as_parts, end_together, expected_parts }
 
 // Fragments are named by their positions, and the earlier ones come first. A split isn't always a
 // division, since it may be a clump that comes apart. In a gather, three or more touch at once.
@@ -227,46 +227,6 @@ fn pairs_of(ids: [Size]) -> List<(Size, Size)> {
   pairs
 }
 
-// The number of frames between two fragments.
-pub fn gap(earlier: Fragment, later: Fragment) -> Int {
-  later.first().frame - earlier.last().frame - 1
-}
-
-// Those of them that aren't skipped, in which the tracker should have seen it.
-pub fn missed(earlier: Fragment, later: Fragment, motion: Motion) -> Int {
-  motion.skips.missed_between(earlier.last().frame, later.first().frame)
-}
-
-// How well `later` fits as the same thing as `earlier`.
-pub fn misfit_between(earlier: Fragment, later: Fragment, motion: Motion) -> Misfit {
-  expected = motion.expected(earlier.sightings(), later.first().frame)
-  motion.misfit(expected, later.first().blob, gap(earlier, later) + 1)
-}
-
-// How well what comes after a link fits what went before it.
-pub fn misfit_of(shape: Shape, fragments: [Fragment], motion: Motion) -> Misfit {
-  match shape {
-    :join(from, to) => misfit_between(fragments[from], fragments[to], motion)
-    :split(from, a, b) => {
-      (whole, one, other) = (fragments[from], fragments[a].first(), fragments[b].first())
-      expected = motion.expected(whole.sightings(), min(one.frame, other.frame))
-      frames = max(one.frame, other.frame) - whole.last().frame
-      motion.misfit(expected, one.blob.combined_with(other.blob), frames)
-    }
-    :merge(a, b, to) => {
-      (one, other, whole) = (fragments[a], fragments[b], fragments[to].first())
-      parts = expected_parts(one, other, whole.frame, motion)
-      frames = whole.frame - min(one.last().frame, other.last().frame)
-      motion.misfit(parts.0.combined_with(parts.1), whole.blob, frames)
-    }
-    :gather(parts, to) => crowds.misfit_of(parts, to, fragments, motion)
-  }
-}
-
-fn expected_parts(one: Fragment, other: Fragment, frame: Frame, motion: Motion) -> (Blob, Blob) {
-  (motion.expected(one.sightings(), frame), motion.expected(other.sightings(), frame))
-}
-
 fn join(fragments: [Fragment], from: Size, to: Size, motion: Motion) -> Candidate {
   misfit = misfit_between(fragments[from], fragments[to], motion)
   misses = missed(fragments[from], fragments[to], motion)
@@ -373,10 +333,6 @@ fn skipped_blob(
       and found.blob.distance_to(fragments[blob].last().blob) < found.blob.distance_to(expected)
       and near.before[blob].any(other => overlap(fragments, from, other, blob, motion) is not none)
   })
-}
-
-fn are_in_sight_at_once(one: Fragment, other: Fragment) -> Bool {
-  gap(one, other) < 0 and gap(other, one) < 0
 }
 
 // Cells that overlap cover less than their sum, so their merge fits badly and loses, or isn't
@@ -535,44 +491,4 @@ fn overlap_in_place_of_join(
 
   // The join was as good an explanation, so there's no margin.
   Link { ..try overlap(fragments, from, lost, to, motion), margin: 0.0 }
-}
-
-// Two that aren't seen together may be one thing under two numbers. Numbers are reused, so it has
-// to be close to the split or the merge.
-fn begin_together(one: Fragment, other: Fragment, motion: Motion) -> Bool {
-  frame = max(one.first().frame, other.first().frame)
-  one.track.name != other.track.name
-    and one.track.is_seen_with_in(
-      other.track.value,
-      frame,
-      motion.skips.advance(frame, motion.max_gap),
-    )
-}
-
-fn end_together(one: Fragment, other: Fragment, motion: Motion) -> Bool {
-  frame = min(one.last().frame, other.last().frame)
-  one.track.name != other.track.name
-    and one.track.is_seen_with_in(
-      other.track.value,
-      motion.skips.advance(frame, -motion.max_gap),
-      frame,
-    )
-}
-
-const most_uneven_parts = 3.0
-
-// The parts of one thing are best when they're equal and side by side. Returns none if they're too
-// uneven or too far apart.
-fn cost_as_parts(one: Blob, other: Blob, reach: F64) -> F64? {
-  unevenness = one.size_ratio(other).ln() / most_uneven_parts.ln()
-  spread = spread_of(one, other, reach)
-  if unevenness > 1.0 or spread > 1.0 { return none }
-  0.5 * unevenness * unevenness + spread * spread
-}
-
-// This is 0 for two that touch, and 1 for the farthest apart that two parts of one thing may be.
-// The allowance is wide, since rods part end to end.
-pub fn spread_of(one: Blob, other: Blob, reach: F64) -> F64 {
-  touching = one.radius() + other.radius()
-  max(one.distance_to(other) - touching, 0.0) / (touching + 2.0 * reach)
 }

@@ -1,8 +1,8 @@
 // Two neighbors that are lost may touch while they're out of sight, and turn up as one blob.
 import ./film { Frame, Sighting }
 import ./lineage { Cell, CellId }
-import ./links { spread_of }
 import ./motion { Motion }
+import ./picture { spread_of }
 import ./places { Square, is_in_place_of, square_of, squares_around }
 import ./stitch { Stitched }
 

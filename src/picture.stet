@@ -36,6 +36,13 @@ pub fn Blob.is_drawn_from(self, own: Blob, other: Blob) -> Bool {
 // How many times larger the larger one is.
 pub fn Blob.size_ratio(self, other: Blob) -> F64 { max(@area / other.area, other.area / @area) }
 
+// This is 0 for two that touch, and 1 for the farthest apart that two parts of one thing may be.
+// The allowance is wide, since rods part end to end.
+pub fn spread_of(one: Blob, other: Blob, reach: F64) -> F64 {
+  touching = one.radius() + other.radius()
+  max(one.distance_to(other) - touching, 0.0) / (touching + 2.0 * reach)
+}
+
 // The field of view, which has a corner at 0, 0.
 pub data Picture { width: Length, height: Length }
 

@@ -6,8 +6,9 @@ import ./events { Event, EventKind, explains, one_more_step, tell_all }
 import ./film { Sighting }
 import ./fragments { Fragment, are_all_apart }
 import ./lineage { CellId }
-import ./links { Link, Shape, are_separate, arrivals_of, departures_of, misfit_between }
+import ./links { Link, Shape, are_separate, arrivals_of, departures_of }
 import ./lost_clumps { LostClumps }
+import ./misfits { misfit_between }
 import ./motion { Motion }
 import ./picture { Picture }
 

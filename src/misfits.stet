@@ -1,0 +1,38 @@
+// Measures how well the two sides of a link agree in place and size.
+import ./fragments { Fragment, gap }
+import ./links { Shape }
+import ./motion { Misfit, Motion }
+import ./parts { Part, expected_parts, frames_of, sum_of }
+
+// How well `later` fits as the same thing as `earlier`.
+pub fn misfit_between(earlier: Fragment, later: Fragment, motion: Motion) -> Misfit {
+  expected = motion.expected(earlier.sightings(), later.first().frame)
+  motion.misfit(expected, later.first().blob, gap(earlier, later) + 1)
+}
+
+// How well what comes after a link fits what went before it.
+pub fn misfit_of(shape: Shape, fragments: [Fragment], motion: Motion) -> Misfit {
+  match shape {
+    :join(from, to) => misfit_between(fragments[from], fragments[to], motion)
+    :split(from, a, b) => {
+      (whole, one, other) = (fragments[from], fragments[a].first(), fragments[b].first())
+      expected = motion.expected(whole.sightings(), min(one.frame, other.frame))
+      frames = max(one.frame, other.frame) - whole.last().frame
+      motion.misfit(expected, one.blob.combined_with(other.blob), frames)
+    }
+    :merge(a, b, to) => {
+      (one, other, whole) = (fragments[a], fragments[b], fragments[to].first())
+      parts = expected_parts(one, other, whole.frame, motion)
+      frames = whole.frame - min(one.last().frame, other.last().frame)
+      motion.misfit(parts.0.combined_with(parts.1), whole.blob, frames)
+    }
+    :gather(parts, to) => misfit_of_gather(parts, to, fragments, motion)
+  }
+}
+
+// How well a blob fits as all of these.
+fn misfit_of_gather(sources: [Size], to: Size, fragments: [Fragment], motion: Motion) -> Misfit {
+  whole = fragments[to].first()
+  parts = sources.map(id => Part.expected(id, whole.frame, fragments, motion))
+  motion.misfit(sum_of(parts), whole.blob, frames_of(parts))
+}
