@@ -7,7 +7,7 @@ import ./film { Film, Sighting, Track }
 import ./fragments { Fragment, cover, has_sighting, is_from }
 import ./generations { Timing, are_given_if_observed, heed_doubts, run_between_divisions }
 import ./lineage { Cell, CellId }
-import ./links
+import ./linking
 import ./motion { Limits, Motion }
 import ./stitch { Stitched }
 import ./verdicts { Verdict }
@@ -44,7 +44,7 @@ pub fn analyze(take film: Film, limits: Limits, verdicts: [Verdict] = []) -> Ana
 
   measured = motion.measure(film, limits)
   pieces = fragments.cut(film, measured)
-  guessed = links.find(pieces, measured)
+  guessed = linking.find(pieces, measured)
   var stitched = stitch.stitch(pieces, guessed, film.picture, measured)
 
   // Verdicts begin from the links that rule 2 allows. So does the answer without them, or else a

@@ -6,7 +6,7 @@ import ./census { Content }
 import ./culture { Conditions }
 import ./film { Film }
 import ./fragments { Spot }
-import ./links
+import ./linking
 import ./motion { Limits }
 import ./picture { Picture }
 import ./report
@@ -153,7 +153,7 @@ fn frames_missed(film: Film, ends: Ends) -> Int {
 fn expect_model(film: Film, verdicts: [Verdict]) {
   (plain, found) = (analyzed(film, []), analyzed(film, verdicts))
   pieces = plain.stitched.census.fragments
-  guessed = links.find(pieces, plain.motion)
+  guessed = linking.find(pieces, plain.motion)
   ruled = rulings.locate(verdicts, film, pieces, guessed)
   yes = ruled.filter(one => one.verdict.is_yes).map(one => one.ends)
   no = ruled

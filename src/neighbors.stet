@@ -67,3 +67,14 @@ fn keep_closest(edit closest: List<Neighbor>, neighbor: Neighbor) {
   closest.insert(closest.partition_point(kept => kept.remoteness <= neighbor.remoteness), neighbor)
   closest.truncate(most_neighbors)
 }
+
+pub fn pairs_of(ids: [Size]) -> List<(Size, Size)> {
+  claim every pair in result { ids.has(pair.0) and ids.has(pair.1) }
+
+  var pairs = List<(Size, Size)>()
+  for i, later in ids {
+    for earlier in ids[..i] { pairs.push((earlier, later)) }
+  }
+
+  pairs
+}

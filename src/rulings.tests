@@ -1,4 +1,5 @@
 import ./scenes { film_of, still, touching_sisters, verdicts_of }
+import ./linking
 import ./motion
 
 // The sightings that each row is about, or else why the rows are refused.
@@ -6,7 +7,7 @@ fn located(rows: [Text], lines: [Text]) -> Text {
   film = film_of(rows)
   measured = motion.measure(film, motion.Limits { max_step: 6.0 })
   pieces = fragments.cut(film, measured)
-  found = locate(verdicts_of(lines), film, pieces, links.find(pieces, measured)) catch e {
+  found = locate(verdicts_of(lines), film, pieces, linking.find(pieces, measured)) catch e {
     return e.message
   }
 
