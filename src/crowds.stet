@@ -1,16 +1,26 @@
-// Finds where one blob takes the place of three or more neighbors at once, and where such a crowd
-// comes apart at once. There are too many such groups to weigh them all as links, so this looks
-// among the ends that the links left unexplained.
+// Finds where one blob takes the place of three or more neighbors at once. There are too many such
+// groups to weigh them all as links, so this looks among the ends that the links left unexplained.
 import ./film { Frame }
 import ./fragments { Fragment }
-import ./links { Link, arrivals_of, departures_of }
+import ./links { Link, LinkSet, are_guessed, are_separate, arrivals_of, departures_of }
 import ./misfits { misfit_of }
 import ./motion { Motion }
-import ./parts { Part, frames_of, sum_of }
-import ./picture { Blob, spread_of }
+import ./parts { Part, frames_of, is_speck, neighbors_of, sum_of }
+import ./picture { Blob }
+
+// A gather displaces the links that have its ends.
+pub fn with_crowds(links: [Link], fragments: [Fragment], motion: Motion) -> List<Link> {
+  proved require are_separate(links) and are_guessed(links)
+  claim are_separate(result) and are_guessed(result)
+
+  var all = LinkSet.new(fragments.size)
+  for link in gatherings(links, fragments, motion) { _ = all.add(link) }
+  for link in links { _ = all.add(link) }
+  all.into_list()
+}
 
 // Returns a link for each such blob. It may have ends in common with those that are given.
-pub fn gatherings(links: [Link], fragments: [Fragment], motion: Motion) -> List<Link> {
+fn gatherings(links: [Link], fragments: [Fragment], motion: Motion) -> List<Link> {
   claim every link in result { link.shape is :gather(_, _) and link.basis == :guessed }
 
   var missing = Missing.new(links, fragments, motion), taken = Set<Size>(), found = List<Link>()
@@ -84,63 +94,6 @@ fn Missing.move_to(edit self, frame: Frame) {
   @parts.sort_by(part => part.blob.x)
 }
 
-// A crowd's last fragment and frame, and the fragments that its link leads to.
-data Ending { frame: Frame, crowd: Size, targets: List<Size> }
-
-// A link only follows a crowd into two pieces. This finds the others.
-pub type Pieces {
-  fragments: [Fragment],
-  motion: Motion,
-  loose: List<Size>,  // The fragments that no link leads to.
-  endings: Heap<Ending> = Heap(),
-  crowds: Map<Size, Size> = Map(),  // For each piece that's been found.
-}
-
-pub fn Pieces.new(fragments: [Fragment], arrivals: [Size?], motion: Motion) -> Pieces {
-  var loose = List<Size>()
-  for id, arrival in arrivals {
-    if arrival is none { loose.push(id) }
-  }
-
-  Pieces { fragments, motion, loose }
-}
-
-pub fn Pieces.add_crowd(edit self, crowd: Size, take targets: List<Size>) {
-  ending = Ending { frame: @fragments[crowd].last().frame, crowd, targets }
-  @endings.push(ending, (a, b) => a.frame < b.frame)
-}
-
-// The crowd that the fragment came out of, if it's one of those that have been added.
-pub fn Pieces.crowd_of(edit self, id: Size) -> Size? {
-  while @endings.peek()?.frame is some(frame) and frame < @fragments[id].first().frame {
-    others = @starts_after(frame)
-    while @endings.peek()?.frame == frame {
-      ending = @endings.pop((a, b) => a.frame < b.frame) else panic("it was there")
-      whole =
-        @motion.expected(@fragments[ending.crowd].sightings(), @motion.skips.advance(frame, 1))
-      linked = ending.targets.map(to => @part(to, frame))
-      for piece in pieces_of(whole, linked, others, @motion) {
-        @crowds[piece.fragment] = ending.crowd
-      }
-    }
-  }
-
-  @crowds.get(id)
-}
-
-// The loose fragments that begin within `max_gap` of the frame, from left to right.
-fn Pieces.starts_after(self, frame: Frame) -> List<Part> {
-  latest = @motion.skips.advance(frame, @motion.max_gap + 1)
-  start = @loose.partition_point(id => @fragments[id].first().frame <= frame)
-  end = @loose.partition_point(id => @fragments[id].first().frame <= latest)
-  @loose[start..end].map(id => @part(id, frame)).sorted_by(part => part.blob.x)
-}
-
-fn Pieces.part(self, id: Size, after: Frame) -> Part {
-  first = @fragments[id].first()
-  Part { fragment: id, blob: first.blob, frames: first.frame - after }
-}
-
 // The neighbors that add up to about the whole, if they explain it better than those that are
 // `linked` to it do alone.
 fn parts_of(
@@ -165,88 +118,6 @@ fn parts_of(
   // Its center may be off by as much as that of two cells that overlap.
   is_in_place = sum_of(parts).distance_to(whole) <= motion.reach(frames) + whole.radius()
   if is_better and is_in_place and motion.allows_size(misfit) { parts } else { none }
-}
-
-// Whatever turns up beside a crowd, or beside its other pieces. Those needn't add up, since some
-// may have overlapped, or be linked to the crowd next door.
-fn pieces_of(whole: Blob, linked: [Part], others: [Part], motion: Motion) -> List<Part> {
-  if linked is [joined] and joined.blob.area >= whole.area { return [] }
-
-  loose = beside(whole, 1, whole, others, Set(), motion).map(at => others[at])
-    + neighbors_of(whole, linked, others, Set(), motion)
-  if loose.is_empty() { return [] }
-
-  // What it's joined to is still the crowd, unless that's clearly smaller.
-  loose + linked.filter(piece => motion.is_clearly_larger(whole.area, piece.blob.area))
-}
-
-// What has less than this share of a cell's area is a speck, which can't be told from noise.
-const speck_share = 0.2
-
-// Clumps can set a small film's usual area, so this also goes by a neighbor's.
-fn is_speck(area: F64, neighbors: F64, motion: Motion) -> Bool {
-  area < speck_share * min(neighbors, motion.usual_area)
-}
-
-// Goes on from the linked parts, or else from the nearest of the others, and from neighbor to
-// neighbor until there's twice the whole's area. Those nearest to the whole come first. `others` is
-// from left to right.
-fn neighbors_of(
-  whole: Blob,
-  linked: [Part],
-  others: [Part],
-  taken: Set<Size>,
-  motion: Motion,
-) -> List<Part> {
-  var parts = copy linked, met = Set<Size>(), pending = Heap<(F64, Size)>()
-  if linked.is_empty() {
-    nearest = beside(whole, 1, whole, others, taken, motion)
-        .min_by(at => others[at].blob.distance_to(whole))
-      else return []
-    met.add(nearest)
-    parts.push(others[nearest])
-  }
-
-  var area = 0.0, done = 0
-  while parts.get(done) is some(part) {
-    for at in beside(part.blob, part.frames, whole, others, taken, motion) {
-      if met.has(at) { continue }
-      met.add(at)
-      pending.push((others[at].blob.distance_to(whole), at), (a, b) => a.0 < b.0)
-    }
-
-    area += part.blob.area
-    done += 1
-    if done == parts.size and area <= 2.0 * whole.area {
-      (_, next) = pending.pop((a, b) => a.0 < b.0) else break
-      parts.push(others[next])
-    }
-  }
-
-  largest = parts.map(part => part.blob.area).max() else panic("there's a first")
-  parts[linked.size..].filter(part => not is_speck(part.blob.area, largest, motion))
-}
-
-// The positions of the parts that are near enough to touch this blob.
-fn beside(
-  blob: Blob,
-  frames: Int,
-  whole: Blob,
-  parts: [Part],
-  taken: Set<Size>,
-  motion: Motion,
-) -> List<Size> {
-  reach = motion.reach(frames)
-  range = 2.0 * (blob.radius() + whole.radius() + reach)
-  var found = List<Size>()
-  for at in parts.partition_point(part => part.blob.x < blob.x - range)..parts.size {
-    other = parts[at].blob
-    if other.x > blob.x + range { break }
-    if (other.y - blob.y).abs() > range or taken.has(parts[at].fragment) { continue }
-    if spread_of(blob, other, reach) <= 1.0 { found.push(at) }
-  }
-
-  found
 }
 
 // The position of the part that the rest do best without, if any. The first `kept` are needed. One

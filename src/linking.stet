@@ -1,9 +1,9 @@
 // Guesses what became of each fragment.
 import ./bypasses { without_bypasses }
 import ./candidates { best_links }
-import ./crowds
+import ./crowds { with_crowds }
 import ./fragments { Fragment }
-import ./links { Link, LinkSet, are_guessed, are_separate }
+import ./links { Link, are_guessed, are_separate }
 import ./motion { Motion }
 import ./neighbors
 import ./overlaps { with_overlaps }
@@ -24,15 +24,4 @@ pub fn find(fragments: [Fragment], motion: Motion) -> List<Link> {
   // This comes last. It adds cells to the touches of two that the others found, and the links that
   // it displaces aren't to be made again.
   with_crowds(overlapped, fragments, motion)
-}
-
-// A gather displaces the links that have its ends.
-fn with_crowds(links: [Link], fragments: [Fragment], motion: Motion) -> List<Link> {
-  proved require are_separate(links) and are_guessed(links)
-  claim are_separate(result) and are_guessed(result)
-
-  var all = LinkSet.new(fragments.size)
-  for link in crowds.gatherings(links, fragments, motion) { _ = all.add(link) }
-  for link in links { _ = all.add(link) }
-  all.into_list()
 }

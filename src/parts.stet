@@ -64,3 +64,72 @@ pub fn cost_as_parts(one: Blob, other: Blob, reach: F64) -> F64? {
   if unevenness > 1.0 or spread > 1.0 { return none }
   0.5 * unevenness * unevenness + spread * spread
 }
+
+// What has less than this share of a cell's area is a speck, which can't be told from noise.
+const speck_share = 0.2
+
+// Clumps can set a small film's usual area, so this also goes by a neighbor's.
+pub fn is_speck(area: F64, neighbors: F64, motion: Motion) -> Bool {
+  area < speck_share * min(neighbors, motion.usual_area)
+}
+
+// Goes on from the linked parts, or else from the nearest of the others, and from neighbor to
+// neighbor until there's twice the whole's area. Those nearest to the whole come first. `others` is
+// from left to right.
+pub fn neighbors_of(
+  whole: Blob,
+  linked: [Part],
+  others: [Part],
+  taken: Set<Size>,
+  motion: Motion,
+) -> List<Part> {
+  var parts = copy linked, met = Set<Size>(), pending = Heap<(F64, Size)>()
+  if linked.is_empty() {
+    nearest = beside(whole, 1, whole, others, taken, motion)
+        .min_by(at => others[at].blob.distance_to(whole))
+      else return []
+    met.add(nearest)
+    parts.push(others[nearest])
+  }
+
+  var area = 0.0, done = 0
+  while parts.get(done) is some(part) {
+    for at in beside(part.blob, part.frames, whole, others, taken, motion) {
+      if met.has(at) { continue }
+      met.add(at)
+      pending.push((others[at].blob.distance_to(whole), at), (a, b) => a.0 < b.0)
+    }
+
+    area += part.blob.area
+    done += 1
+    if done == parts.size and area <= 2.0 * whole.area {
+      (_, next) = pending.pop((a, b) => a.0 < b.0) else break
+      parts.push(others[next])
+    }
+  }
+
+  largest = parts.map(part => part.blob.area).max() else panic("there's a first")
+  parts[linked.size..].filter(part => not is_speck(part.blob.area, largest, motion))
+}
+
+// The positions of the parts that are near enough to touch this blob.
+pub fn beside(
+  blob: Blob,
+  frames: Int,
+  whole: Blob,
+  parts: [Part],
+  taken: Set<Size>,
+  motion: Motion,
+) -> List<Size> {
+  reach = motion.reach(frames)
+  range = 2.0 * (blob.radius() + whole.radius() + reach)
+  var found = List<Size>()
+  for at in parts.partition_point(part => part.blob.x < blob.x - range)..parts.size {
+    other = parts[at].blob
+    if other.x > blob.x + range { break }
+    if (other.y - blob.y).abs() > range or taken.has(parts[at].fragment) { continue }
+    if spread_of(blob, other, reach) <= 1.0 { found.push(at) }
+  }
+
+  found
+}

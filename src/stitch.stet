@@ -1,7 +1,6 @@
 // Follows the links through the film, and so works out which cell each fragment shows.
 import ./census { Census, Content, has_only_grown, is_alone, is_clump, is_known, shows }
 import ./courses { Trails }
-import ./crowds { Pieces }
 import ./events { Event, EventKind, explains, one_more_step, tell_all }
 import ./film { Sighting }
 import ./fragments { Fragment, are_all_apart }
@@ -11,6 +10,7 @@ import ./lost_clumps { LostClumps }
 import ./misfits { misfit_between }
 import ./motion { Motion }
 import ./picture { Picture }
+import ./pieces { Pieces }
 
 pub data Stitched {
   census: Census,
