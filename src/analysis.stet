@@ -8,6 +8,7 @@ import ./fragments { Fragment, cover, has_sighting, is_from }
 import ./generations { Timing, are_given_if_observed, heed_doubts, run_between_divisions }
 import ./lineage { Cell, CellId }
 import ./linking
+import ./links { Link }
 import ./motion { Limits, Motion }
 import ./stitch { Stitched }
 import ./verdicts { Verdict }
@@ -50,13 +51,15 @@ pub fn analyze(take film: Film, limits: Limits, verdicts: [Verdict] = []) -> Ana
   // Verdicts begin from the links that rule 2 allows. So does the answer without them, or else a
   // yes could change a tree, since a link bears on what's taken to come out of a clump.
   made = guessed.filter(link => not corrections.is_ruled_out(link.shape, stitched.census))
+  var undone = List<Link>()
   if not verdicts.is_empty() {
-    stitched = corrections.apply(verdicts, film, measured, made, stitched.census)
+    corrected = corrections.apply(verdicts, film, measured, made, stitched.census)
+    (stitched, undone) = (take corrected.stitched, take corrected.undone)
   } else if made.size < guessed.size {
     stitched = stitch.stitch(pieces, made, film.picture, measured)
   }
 
-  doubtful = doubts.find(film, measured, stitched)
+  doubtful = doubts.find(film, measured, stitched, undone)
   timings = generations.find(stitched.census.lineage, doubtful, limits.max_division_gap)
   Analysis { film, limits, motion: measured, stitched, doubts: doubtful, timings }
 }

@@ -1,6 +1,5 @@
 // Corrects the guessed links by the user's verdicts, and follows them through the film again.
 import ./census { Census }
-import ./doubts { has_swelled }
 import ./events { tell_all }
 import ./film { Film }
 import ./fragments { Fragment, Spot, are_all_apart, cover, ends_at, is_from, missed, starts_at }
@@ -12,6 +11,10 @@ import ./rulings { Ruling, is_about }
 import ./stitch { Stitched }
 import ./verdicts { Kind, Verdict }
 
+// `undone` has the guesses that were rejected or displaced, and the replacements that were
+// rejected.
+pub data Corrected { stitched: Stitched, undone: List<Link> }
+
 // `made` has the links between the fragments of `guess`, without any verdicts. Fails if one can't
 // be honored.
 pub fn apply(
@@ -20,14 +23,14 @@ pub fn apply(
   motion: Motion,
   made: [Link],
   guess: Census,
-) -> Stitched {
+) -> Corrected {
   proved require are_guessed(made)
 
   // Whatever the verdicts are, this is as complete as the first guess was.
   claim if succeeds {
-    is_complete(result)
-      and (every track in film.tracks { cover(result.census.fragments, track) })
-      and every fragment in result.census.fragments { is_from(fragment, film) }
+    is_complete(result.stitched)
+      and (every track in film.tracks { cover(result.stitched.census.fragments, track) })
+      and every fragment in result.stitched.census.fragments { is_from(fragment, film) }
   }
 
   ruled = rulings.locate(verdicts, film, guess.fragments, made)
@@ -44,22 +47,23 @@ fn follow(
   index: Index,
   picture: Picture,
   motion: Motion,
-) -> Stitched {
+) -> Corrected {
   proved require are_guessed(guesses)
   claim if succeeds {
-    is_complete(result) and identical(result.census.fragments[..], index.fragments)
+    is_complete(result.stitched)
+      and identical(result.stitched.census.fragments[..], index.fragments)
   }
 
   // A link is only spared its doubts if the user said yes to that very link.
   claim if succeeds {
-    every event in result.events {
+    every event in result.stitched.events {
       if event.link.basis == :confirmed { has_a_yes(event.link.shape, ruled, index.fragments) }
     }
   }
 
-  stitched = Plan.new(ruled, guesses, index, motion).carry_out(picture)
-  check_honored(ruled, index, stitched.census)
-  stitched
+  corrected = Plan.new(ruled, guesses, index, motion).carry_out(picture)
+  check_honored(ruled, index, corrected.stitched.census)
+  corrected
 }
 
 spec fn has_a_yes(shape: Shape, ruled: [Ruling], fragments: [Fragment]) -> Bool {
@@ -128,47 +132,30 @@ fn Plan.new(ruled: [Ruling], guesses: [Link], index: Index, motion: Motion) -> P
 // A no only holds if the link is of its kind, and a split's kind depends on the links before it. So
 // this undoes them all, and tries again for as long as one turns out wrong. Each round settles the
 // earliest of those, which is then never put back, so this ends.
-fn Plan.carry_out(self, picture: Picture) -> Stitched {
-  claim is_complete(result) and identical(result.census.fragments[..], @index.fragments)
-  claim every event in result.events { is_vouched_for(event.link, @confirmed) }
+fn Plan.carry_out(self, picture: Picture) -> Corrected {
+  claim is_complete(result.stitched)
+    and identical(result.stitched.census.fragments[..], @index.fragments)
+  claim every event in result.stitched.events { is_vouched_for(event.link, @confirmed) }
 
   var disputed = @rejected.map(((shape, _)) => shape)
   disputed.sort_by_int(shape => shape.sources()[0])
-  var undone = Set.of(disputed), settled = 0
+  var left_out = Set.of(disputed), settled = 0
   loop {
-    stitched = @stitch_without(undone, picture)
+    (links, undone) = @links_without(left_out)
+    stitched = stitch.stitch(@index.fragments, links.all, picture, @motion, @was)
     var first_wrong: Int? = none
     for at, shape in disputed {
       is_rejected = @rejected.has((shape, kind_of(shape, stitched.census)))
-      if is_rejected == undone.has(shape) or (at < settled and not is_rejected) { continue }
-      if is_rejected { undone.add(shape) } else { _ = undone.swap_remove(shape) }
+      if is_rejected == left_out.has(shape) or (at < settled and not is_rejected) { continue }
+      if is_rejected { left_out.add(shape) } else { _ = left_out.swap_remove(shape) }
       first_wrong = first_wrong else at
     }
 
-    settled = max(settled, 1 + (first_wrong else return stitched))
+    settled = max(settled, 1 + (first_wrong else return Corrected { stitched, undone }))
   }
 }
 
-fn Plan.stitch_without(self, rejected: Set<Shape>, picture: Picture) -> Stitched {
-  claim is_complete(result) and identical(result.census.fragments[..], @index.fragments)
-  claim every event in result.events { is_vouched_for(event.link, @confirmed) }
-
-  (links, undone) = @links_without(rejected)
-  var stitched = stitch.stitch(@index.fragments, links.all, picture, @motion, @was)
-
-  // Undoing the link that made a blob look like several cells doesn't show that it's one.
-  for link in undone {
-    if link.shape.sources().size == 1 and not has_swelled(link, @index.fragments) { continue }
-    for blob in link.shape.targets() {
-      if stitched.census.contents[blob] is some(:single(cell)) { stitched.maybe_clumps.add(cell) }
-    }
-  }
-
-  stitched
-}
-
-// Also returns the guesses that were rejected or displaced, and the replacements that were
-// rejected.
+// Returns the links that stand, and those that are undone.
 fn Plan.links_without(self, rejected: Set<Shape>) -> (LinkSet, List<Link>) {
   claim every link in result.0.all { is_vouched_for(link, @confirmed) }
 

@@ -4,10 +4,10 @@ import ./film { Film, Sighting }
 import ./fragments { Fragment, gap }
 import ./lineage { Cell, CellId }
 import ./links { Link, Shape, close_margin }
-import ./lost_pairs
+import ./misfits { has_swelled, keeps_number, tolerance_of }
 import ./motion { Motion }
-import ./statistics { quantile }
 import ./stitch { Stitched }
+import ./suspicion { Suspicion }
 
 pub table Reason | text: Str {
   rival          | "another match is nearly as good"
@@ -35,7 +35,6 @@ pub data Doubt {
   reasons: List<Reason>,
 }
 
-const doubtful_misfit = 0.7
 const uneven_ratio = 2.0
 const few_sightings = 3
 
@@ -44,10 +43,7 @@ type Reviewer {
   motion: Motion,
   fragments: [Fragment],
   stitched: read Stitched,
-  largest_mother: F64?,
-  suspects: Set<CellId>,                // The new cells that may be two lost neighbors.
-  swollen: Set<CellId> = Set(),         // The cells that may have picked up another, so far.
-  parted_at: Map<CellId, Int> = Map(),  // The frame in which each last came out of a pair.
+  suspicion: Suspicion,
 }
 
 // The link is doubtful in itself, whatever else is known of its cells. The numbers are written out
@@ -82,14 +78,13 @@ pub spec fn review_all(doubts: [Doubt], events: [Event], fragments: [Fragment]) 
   }
 }
 
-// Returns the doubts in order of frame.
-pub fn find(film: Film, motion: Motion, stitched: Stitched) -> List<Doubt> {
+// Returns the doubts in order of frame. `undone` has the links that verdicts undid.
+pub fn find(film: Film, motion: Motion, stitched: Stitched, undone: [Link]) -> List<Doubt> {
   claim review_all(result, stitched.events, stitched.census.fragments)
 
   fragments = stitched.census.fragments
-  largest_mother = largest_ordinary_mother(stitched.census.lineage.cells)
-  suspects = lost_pairs.suspects(stitched, film.last_frame, motion)
-  var reviewer = Reviewer { film, motion, fragments, stitched, largest_mother, suspects }
+  suspicion = Suspicion.new(film, motion, stitched, undone)
+  reviewer = Reviewer { film, motion, fragments, stitched, suspicion }
   var doubts = List<Doubt>()
   for at, event in stitched.events {
     invariant review_all(doubts, stitched.events[..at], fragments)
@@ -101,9 +96,8 @@ pub fn find(film: Film, motion: Motion, stitched: Stitched) -> List<Doubt> {
   doubts
 }
 
-fn Reviewer.review(edit self, event: Event) -> Doubt? {
+fn Reviewer.review(self, event: Event) -> Doubt? {
   claim if result is some(doubt) { is_about(doubt, event) } else { not is_shaky(event, @fragments) }
-  claim identical(@fragments, old @fragments)
 
   // After a yes, all that's left is a pause, or who is who at a parting where that's unclear.
   claim if result is some(doubt) and event.link.basis == :confirmed {
@@ -115,11 +109,6 @@ fn Reviewer.review(edit self, event: Event) -> Doubt? {
   sources = event.link.shape.sources().map(id => @fragments[id])
   targets = event.link.shape.targets().map(id => @fragments[id])
   var reasons = @doubts_of_fit(event, sources, targets)
-  if reasons.has(:swelled) { @swollen.extend(event.cells) }
-  if event.kind is :parting | :unclear_parting {
-    for cell in event.cells { @parted_at[cell] = targets[0].first().frame }
-  }
-
   if event.kind == :unclear_parting { reasons.push(:swapped) }
   if event.kind == :division { reasons.append(@doubts_of_division(event.cells)) }
 
@@ -170,21 +159,6 @@ fn Reviewer.doubts_of_fit(
   reasons
 }
 
-fn keeps_number(shape: Shape, fragments: [Fragment]) -> Bool {
-  shape is :join(from, to) and fragments[from].track.name == fragments[to].track.name
-}
-
-// Where the tracker kept its number, it's trusted up to the limits.
-fn tolerance_of(shape: Shape, fragments: [Fragment]) -> F64 {
-  if keeps_number(shape, fragments) { 1.0 } else { doubtful_misfit }
-}
-
-pub fn has_swelled(link: Link, fragments: [Fragment]) -> Bool {
-  link.misfit.size > tolerance_of(link.shape, fragments)
-    and link.shape.targets().sum(to => fragments[to].first().blob.area)
-      > link.shape.sources().sum(from => fragments[from].last().blob.area)
-}
-
 fn Reviewer.doubts_of_division(self, ids: [CellId]) -> List<Reason> {
   cells = @stitched.census.lineage.cells
   (mother, first, second) = (cells[ids[0]], cells[ids[1]], cells[ids[2]])
@@ -195,39 +169,12 @@ fn Reviewer.doubts_of_division(self, ids: [CellId]) -> List<Reason> {
     reasons.push(:brief)
   }
 
-  if @may_be_clump(ids[0]) { reasons.push(:maybe_clump) }
+  if @suspicion.may_be_several_cells(ids[0]) { reasons.push(:maybe_clump) }
   if [first.first(), second.first()].any(born => @film.is_paused_between(mother.last(), born)) {
     reasons.push(:pause)
   }
 
   reasons
-}
-
-// Most cells that touch have parted again within this many frames.
-const usual_touch = 8
-
-// Whether what looks like this mother's division could be a clump that comes apart.
-fn Reviewer.may_be_clump(self, id: CellId) -> Bool {
-  mother = @stitched.census.lineage.cells[id]
-  is_outsized = @largest_mother is some(largest) and mother.last().blob.area > largest
-  is_recent = @unwatched_until(id) is some(frame) and mother.last().frame - frame < usual_touch
-  is_in_clumps_place = @stitched.from_clump.has(id) or @stitched.strangers.has(id)
-  is_suspect = @suspects.has(id) or @swollen.has(id) or @stitched.maybe_clumps.has(id)
-  is_outsized or is_recent or is_in_clumps_place or is_suspect or @is_just_back_in_focus(mother)
-}
-
-// Whether she was seen only once or twice since a skipped frame, in which she may have divided
-// into sisters that then touched.
-fn Reviewer.is_just_back_in_focus(self, mother: Cell) -> Bool {
-  sightings = mother.sightings()
-  since = sightings.get(sightings.size - few_sightings)?.frame else @film.first_frame
-  @motion.skips.count_in(since, mother.last().frame) > 0
-}
-
-// The last time that the cell came out of a pair, or else when it was first seen if it wasn't born.
-fn Reviewer.unwatched_until(self, id: CellId) -> Int? {
-  cell = @stitched.census.lineage.cells[id]
-  @parted_at.get(id) else if cell.mother is none { cell.first().frame } else { none }
 }
 
 // A tracker may split one cell in two for a frame, and so may a cell that falls apart as it dies.
@@ -251,17 +198,4 @@ fn Reviewer.are_sparse(self, sightings: [Sighting]) -> Bool {
   sightings.size < few_sightings
     or sightings[few_sightings - 1].frame
       >= @motion.skips.advance(sightings[0].frame, few_sightings + @motion.max_gap)
-}
-
-const fewest_mothers_to_compare = 5
-const least_outsized_ratio = 1.3
-
-// Cells that were touching from their first sighting can only be told from a mother by their size.
-// This is Tukey's fence for outliers, which is kept from closing in on very uniform mothers.
-fn largest_ordinary_mother(cells: [Cell]) -> F64? {
-  areas = cells.filter_map(cell => cell.daughters.map(_ => cell.last().blob.area))
-  if areas.size < fewest_mothers_to_compare { return none }
-  (low, middle, high) =
-    (try quantile(areas, 0.25), try quantile(areas, 0.5), try quantile(areas, 0.75))
-  max(high + 1.5 * (high - low), least_outsized_ratio * middle)
 }

@@ -132,7 +132,7 @@ test "of two clumps that are long gone, the closer decides" {
 test "a clump isn't missing from skipped frames, so it doesn't leave in them" {
   missing = each(8, 9)
   found = skipping("11-60", [leaving_pair, comer("c", 59 + missing, 4, 100, 200)])
-  expect found.stitched.strangers.is_empty() == (missing == 8)
+  expect found.stitched.in_place_of_departed_clump.is_empty() == (missing == 8)
 }
 
 // Clump q is followed past each of nine skipped frames, close to where p was lost.

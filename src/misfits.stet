@@ -1,6 +1,6 @@
 // Measures how well the two sides of a link agree in place and size.
 import ./fragments { Fragment, gap }
-import ./links { Shape }
+import ./links { Link, Shape }
 import ./motion { Misfit, Motion }
 import ./parts { Part, expected_parts, frames_of, sum_of }
 
@@ -35,4 +35,22 @@ fn misfit_of_gather(sources: [Size], to: Size, fragments: [Fragment], motion: Mo
   whole = fragments[to].first()
   parts = sources.map(id => Part.expected(id, whole.frame, fragments, motion))
   motion.misfit(sum_of(parts), whole.blob, frames_of(parts))
+}
+
+pub fn keeps_number(shape: Shape, fragments: [Fragment]) -> Bool {
+  shape is :join(from, to) and fragments[from].track.name == fragments[to].track.name
+}
+
+const doubtful_misfit = 0.7
+
+// A misfit above this is doubtful. Where the tracker kept its number, it's trusted up to the
+// limits.
+pub fn tolerance_of(shape: Shape, fragments: [Fragment]) -> F64 {
+  if keeps_number(shape, fragments) { 1.0 } else { doubtful_misfit }
+}
+
+pub fn has_swelled(link: Link, fragments: [Fragment]) -> Bool {
+  link.misfit.size > tolerance_of(link.shape, fragments)
+    and link.shape.targets().sum(to => fragments[to].first().blob.area)
+      > link.shape.sources().sum(from => fragments[from].last().blob.area)
 }

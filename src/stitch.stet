@@ -17,9 +17,8 @@ pub data Stitched {
   events: List<Event>,      // Each cell's are in order of time.
   in_clump: Set<CellId>,    // The cells that were last seen joining a clump.
   from_clump: Set<CellId>,  // The cells that came out of one and weren't recognized.
-  strangers: Set<CellId>,   // The new cells that turned up where a clump had left the picture.
-  // The cells that have a blob whose touch or swelling a verdict undid.
-  maybe_clumps: Set<CellId> = Set(),
+  // The new cells that turned up where a clump had left the picture.
+  in_place_of_departed_clump: Set<CellId>,
 }
 
 type Stitcher {
@@ -32,7 +31,7 @@ type Stitcher {
   largest_in: Map<Size, Sighting> = Map(),  // The largest cell that went into each clump.
   in_clump: Set<CellId> = Set(),
   from_clump: Set<CellId> = Set(),
-  strangers: Set<CellId> = Set(),
+  in_place_of_departed_clump: Set<CellId> = Set(),
 }
 
 // The fragments are in order of their first frames, so a link's sources are settled before it is.
@@ -99,8 +98,8 @@ pub fn stitch(
     if departure is some(shape) { stitcher.pass_on_largest(fragment, shape) }
   }
 
-  Stitcher { census, in_clump, from_clump, strangers, .. } = take stitcher
-  Stitched { census, events, in_clump, from_clump, strangers }
+  Stitcher { census, in_clump, from_clump, in_place_of_departed_clump, .. } = take stitcher
+  Stitched { census, events, in_clump, from_clump, in_place_of_departed_clump }
 }
 
 // Rule 5: a touch makes a clump, a join keeps it one, and nothing is born when it comes apart. A
@@ -203,7 +202,7 @@ fn Stitcher.turn_up(edit self, fragment: Size) {
     some(:whole) => @census.add_clump(fragment, :crowd)
     _ if crowd is some(from) => @leave_crowd(from, fragment)
     some(:part) => _ = @found_from_clump(fragment)
-    some(:stranger) => @strangers.add(@census.add_founder(fragment))
+    some(:stranger) => @in_place_of_departed_clump.add(@census.add_founder(fragment))
     none => _ = @census.add_founder(fragment)
   }
 }
