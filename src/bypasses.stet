@@ -24,7 +24,7 @@ pub fn without_bypasses(
       any done in 0..at { links[done].shape == one.shape }
     }
 
-    if link.shape is :join(_, to) | :merge(_, _, to)
+    if link.shape is :join(_, to) | :touch(_, to)
         and link.shape.sources()
             .filter_map(from => bypassed_blob(fragments, from, to, near, motion))
           is [blob, ..] {

@@ -2,10 +2,10 @@
 import ./choice { Gain, Offer, are_rivals }
 import ./fragments { Fragment, gap, missed }
 import ./links { Link, Shape, are_guessed, are_separate, clash, close_margin, splits_in_two }
-import ./misfits { misfit_between, misfit_of }
+import ./misfits { misfit_as_whole, misfit_between, misfit_of }
 import ./motion { Misfit, Motion }
 import ./neighbors { Neighbors, pairs_of }
-import ./parts { begin_together, cost_as_parts, end_together, expected_parts }
+import ./parts { Part, begin_together, cost_as_parts, end_together, frames_of }
 
 // A link's score is 1 for each loose end that it explains, less the cost of its misfit and gap.
 data Candidate { shape: Shape, misfit: Misfit, score: F64 }
@@ -49,10 +49,8 @@ fn Candidate.offer(self, fragment_count: Size) -> Offer {
     :split(from, a, b) => result.slots.has(from)
       and has_slot(result, fragment_count + a)
       and has_slot(result, fragment_count + b)
-    :merge(a, b, to) =>
-      result.slots.has(a) and result.slots.has(b) and has_slot(result, fragment_count + to)
-    :gather(parts, to) => has_slot(result, fragment_count + to)
-      and every part in parts { result.slots.has(part) }
+    :touch(sources, to) => has_slot(result, fragment_count + to)
+      and every from in sources { result.slots.has(from) }
   }
 
   var slots = @shape.sources()
@@ -74,9 +72,7 @@ fn find_candidates(fragments: [Fragment], near: Neighbors, motion: Motion) -> Li
     candidates.append(
       pairs_of(near.after[id]).filter_map(((a, b)) => split(fragments, id, a, b, motion))
     )
-    candidates.append(
-      pairs_of(near.before[id]).filter_map(((a, b)) => merge(fragments, a, b, id, motion))
-    )
+    candidates.append(touches(fragments, near.before[id], id, motion))
   }
 
   candidates
@@ -127,16 +123,27 @@ fn split(fragments: [Fragment], from: Size, a: Size, b: Size, motion: Motion) ->
   Candidate { shape: :split(from, a, b), misfit, score }
 }
 
-fn merge(fragments: [Fragment], a: Size, b: Size, to: Size, motion: Motion) -> Candidate? {
-  (one, other, whole) = (fragments[a], fragments[b], fragments[to])
-  frames = max(gap(one, whole), gap(other, whole)) + 1
-  misses = missed(one, whole, motion) + missed(other, whole, motion)
+// Only touches of two are weighed here. crowds.stet finds those of more.
+fn touches(fragments: [Fragment], before: [Size], to: Size, motion: Motion) -> List<Candidate> {
+  claim every candidate in result { candidate.shape is :touch(_, _) }
 
-  misfit = misfit_of(:merge(a, b, to), fragments, motion)
+  if before.size < 2 { return [] }
+  parts = before.map(from => Part.expected(from, fragments[to].first().frame, fragments, motion))
+  var candidates = List<Candidate>()
+  for at, other in parts {
+    candidates.append(parts[..at].filter_map(one => touch(fragments, one, other, to, motion)))
+  }
+
+  candidates
+}
+
+fn touch(fragments: [Fragment], a: Part, b: Part, to: Size, motion: Motion) -> Candidate? {
+  (one, other, whole) = (fragments[a.fragment], fragments[b.fragment], fragments[to])
+  misfit = misfit_as_whole([a, b], whole.first().blob, motion)
   if not motion.allows(misfit) or not end_together(one, other, motion) { return none }
 
-  parts = expected_parts(one, other, whole.first().frame, motion)
-  cost = misfit.cost() + (try cost_as_parts(parts.0, parts.1, motion.reach(frames)))
+  misses = missed(one, whole, motion) + missed(other, whole, motion)
+  cost = misfit.cost() + (try cost_as_parts(a.blob, b.blob, motion.reach(frames_of([a, b]))))
   score = 3.0 - cost - cost_of_missed_frame * F64(misses)
-  Candidate { shape: :merge(a, b, to), misfit, score }
+  Candidate { shape: :touch([a.fragment, b.fragment], to), misfit, score }
 }

@@ -93,7 +93,7 @@ type Gathers { by_blob: Map<Size, List<Size>> }
 fn Gathers.new(guesses: [Link]) -> Gathers {
   var by_blob = Map<Size, List<Size>>()
   for link in guesses {
-    if link.shape is :gather(parts, to) { by_blob[to] = parts }
+    if link.shape is :touch(parts, to) and parts.size > 2 { by_blob[to] = parts }
   }
 
   Gathers { by_blob }
@@ -101,9 +101,9 @@ fn Gathers.new(guesses: [Link]) -> Gathers {
 
 // A row can only name two of them, so this finds the gather that such a touch is part of.
 fn Gathers.around(self, shape: Shape) -> Shape? {
-  :merge(a, b, to) = shape else return none
+  :touch([a, b], to) = shape else return none
   parts = try @by_blob.get(to)
-  if parts.has(a) and parts.has(b) { :gather(parts, to) } else { none }
+  if parts.has(a) and parts.has(b) { Shape.touch(parts, to).in_order() } else { none }
 }
 
 spec fn is_vouched_for(link: Link, confirmed: [Link]) -> Bool {
@@ -199,7 +199,7 @@ fn kind_of(shape: Shape, census: Census) -> Kind {
     } else {
       :parting
     }
-    :merge(_, _, _) | :gather(_, _) => :touch
+    :touch(_, _) => :touch
   }
 }
 
@@ -235,30 +235,28 @@ fn Index.start_at(self, spot: Spot) -> Size {
 fn Index.end_at(self, spot: Spot) -> Size { @ends.get(spot) else panic("the track is cut there") }
 
 // Returns none if one of the sightings is in the middle of a fragment.
-fn Index.shape_between(self, sources: [Spot], targets: [Spot]) -> Shape? {
-  match (sources, targets) {
-    ([from], [to]) => :join(try @ends.get(from), try @starts.get(to))
-    ([from], [a, b]) => :split(try @ends.get(from), try @starts.get(a), try @starts.get(b))
-    ([a, b], [to]) => :merge(try @ends.get(a), try @ends.get(b), try @starts.get(to))
-    else => panic("a row has two or three ends")
-  }
-}
-
 fn Index.shape_of(self, ruling: Ruling) -> Shape? {
   claim if result is some(shape) { is_about(ruling, shape, @fragments) }
 
-  @shape_between(ruling.ends.sources, ruling.ends.targets)?.in_order()
+  shape: Shape = match (ruling.ends.sources[..], ruling.ends.targets[..]) {
+    ([from], [to]) => :join(try @ends.get(from), try @starts.get(to))
+    ([from], [a, b]) => :split(try @ends.get(from), try @starts.get(a), try @starts.get(b))
+    ([a, b], [to]) => :touch([try @ends.get(a), try @ends.get(b)], try @starts.get(to))
+    else => panic("a row has two or three ends")
+  }
+
+  shape.in_order()
 }
 
 // The same link, now that the tracks are cut in more places.
 fn Index.moved(self, shape: Shape, before: [Fragment]) -> Shape {
-  sources = shape.sources().map(id => before[id].last_spot())
-  if shape is :gather(_, to) {
-    return :gather(sources.map(spot => @end_at(spot)), @start_at(before[to].first_spot()))
+  sources = shape.sources().map(id => @end_at(before[id].last_spot()))
+  targets = shape.targets().map(id => @start_at(before[id].first_spot()))
+  match shape {
+    :join(_, _) => :join(sources[0], targets[0])
+    :split(_, _, _) => :split(sources[0], targets[0], targets[1])
+    :touch(_, _) => :touch(sources, targets[0])
   }
-
-  @shape_between(sources, shape.targets().map(id => before[id].first_spot()))
-    else panic("a track is still cut wherever it was")
 }
 
 // The steps that the link's tracks take from its sources, and those that they take to its targets.
@@ -323,7 +321,7 @@ fn obstacle_to(ruling: Ruling, shape: Shape, census: Census) -> Obstacle? {
         obstacle_to_was(ruling, from, [a, b], census)
       }
     }
-    :merge(_, _, _) | :gather(_, _) => none
+    :touch(_, _) => none
   }
 }
 

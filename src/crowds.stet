@@ -2,26 +2,26 @@
 // groups to weigh them all as links, so this looks among the ends that the links left unexplained.
 import ./film { Frame }
 import ./fragments { Fragment }
-import ./links { Link, LinkSet, are_guessed, are_separate, arrivals_of, departures_of }
+import ./links { Link, LinkSet, Shape, are_guessed, are_separate, arrivals_of, departures_of }
 import ./misfits { misfit_of }
 import ./motion { Motion }
 import ./parts { Part, frames_of, is_speck, neighbors_of, sum_of }
 import ./picture { Blob }
 
-// A gather displaces the links that have its ends.
+// Such a touch displaces the links that have its ends.
 pub fn with_crowds(links: [Link], fragments: [Fragment], motion: Motion) -> List<Link> {
   proved require are_separate(links) and are_guessed(links)
   claim are_separate(result) and are_guessed(result)
 
   var all = LinkSet.new(fragments.size)
-  for link in gatherings(links, fragments, motion) { _ = all.add(link) }
+  for link in touches_of_many(links, fragments, motion) { _ = all.add(link) }
   for link in links { _ = all.add(link) }
   all.into_list()
 }
 
 // Returns a link for each such blob. It may have ends in common with those that are given.
-fn gatherings(links: [Link], fragments: [Fragment], motion: Motion) -> List<Link> {
-  claim every link in result { link.shape is :gather(_, _) and link.basis == :guessed }
+fn touches_of_many(links: [Link], fragments: [Fragment], motion: Motion) -> List<Link> {
+  claim every link in result { link.shape is :touch(_, _) and link.basis == :guessed }
 
   var missing = Missing.new(links, fragments, motion), taken = Set<Size>(), found = List<Link>()
   for to, arrival in arrivals_of(links, fragments.size) {
@@ -47,8 +47,8 @@ fn gatherings(links: [Link], fragments: [Fragment], motion: Motion) -> List<Link
 
     sources = parts.map(part => part.fragment).sorted()
     taken.extend(sources)
-    misfit = misfit_of(:gather(sources, to), fragments, motion)
-    found.push(Link { shape: :gather(sources, to), misfit, margin: none })
+    shape = Shape.touch(sources, to)
+    found.push(Link { shape, misfit: misfit_of(shape, fragments, motion), margin: none })
   }
 
   found

@@ -18,17 +18,16 @@ pub data Event { kind: EventKind, link: Link, cells: List<CellId> }
 pub spec fn rests_on(census: Census, cell: Int, shape: Shape) -> Bool {
   match shape {
     :join(a, b) => shows(census, a, cell) or shows(census, b, cell)
-    :split(a, b, c) | :merge(a, b, c) =>
-      shows(census, a, cell) or shows(census, b, cell) or shows(census, c, cell)
-    :gather(parts, to) => shows(census, to, cell) or any part in parts { shows(census, part, cell) }
+    :split(a, b, c) => shows(census, a, cell) or shows(census, b, cell) or shows(census, c, cell)
+    :touch(sources, to) => shows(census, to, cell)
+      or any from in sources { shows(census, from, cell) }
   }
 }
 
 pub spec fn comes_from(census: Census, cell: Int, shape: Shape) -> Bool {
   match shape {
     :join(from, _) | :split(from, _, _) => shows(census, from, cell)
-    :merge(a, b, _) => shows(census, a, cell) or shows(census, b, cell)
-    :gather(parts, _) => any part in parts { shows(census, part, cell) }
+    :touch(sources, _) => any from in sources { shows(census, from, cell) }
   }
 }
 
@@ -40,7 +39,8 @@ pub spec fn has_right_kind(census: Census, event: Event) -> Bool {
       and is_known(census, from)
       and is_known(census, to)
       and contents[to] == contents[from]
-    :merge(a, b, to) => event.kind == :touch
+    :touch(sources, to) => event.kind == :touch
+      and sources is [a, b]  // No time rests on a touch of more, so that's never an event.
       and is_known(census, a)
       and is_known(census, b)
       and is_known(census, to)
@@ -49,7 +49,6 @@ pub spec fn has_right_kind(census: Census, event: Event) -> Bool {
       and is_known(census, a)
       and is_known(census, b)
       and (event.kind == :division) != is_clump(contents[from])
-    :gather(_, _) => false  // No time rests on one, so it's never an event.
   }
 }
 

@@ -2,48 +2,42 @@
 import ./motion { Misfit }
 
 // Fragments are named by their positions, and the earlier ones come first. A split isn't always a
-// division, since it may be a clump that comes apart. In a gather, three or more touch at once.
-pub type Shape =
-  | join(Size, Size)
-  | split(Size, Size, Size)
-  | merge(Size, Size, Size)
-  | gather(List<Size>, Size)
+// division, since it may be a clump that comes apart. A touch has two or more sources.
+pub type Shape = join(Size, Size) | split(Size, Size, Size) | touch(List<Size>, Size)
 
 pub fn Shape.sources(self) -> List<Size> {
   match self {
     :join(from, _) | :split(from, _, _) => [from]
-    :merge(a, b, _) => [a, b]
-    :gather(parts, _) => copy parts
+    :touch(sources, _) => copy sources
   }
 }
 
 pub fn Shape.targets(self) -> List<Size> {
   match self {
-    :join(_, to) | :merge(_, _, to) | :gather(_, to) => [to]
+    :join(_, to) | :touch(_, to) => [to]
     :split(_, a, b) => [a, b]
   }
 }
 
-// The same link, with its two fragments in order. A gather is left as it is.
+// The same link, with the fragments on each side in order.
 pub fn Shape.in_order(self) -> Shape {
   match self {
-    :join(_, _) | :gather(_, _) => self
+    :join(_, _) => self
     :split(from, a, b) => :split(from, min(a, b), max(a, b))
-    :merge(a, b, to) => :merge(min(a, b), max(a, b), to)
+    :touch(sources, to) => :touch(sources.sorted(), to)
   }
 }
 
 pub spec fn leads_from(shape: Shape, fragment: Int) -> Bool {
   match shape {
     :join(from, _) | :split(from, _, _) => from == fragment
-    :merge(a, b, _) => a == fragment or b == fragment
-    :gather(parts, _) => any part in parts { part == fragment }
+    :touch(sources, _) => any from in sources { from == fragment }
   }
 }
 
 pub spec fn leads_to(shape: Shape, fragment: Int) -> Bool {
   match shape {
-    :join(_, to) | :merge(_, _, to) | :gather(_, to) => to == fragment
+    :join(_, to) | :touch(_, to) => to == fragment
     :split(_, a, b) => a == fragment or b == fragment
   }
 }
@@ -53,8 +47,7 @@ pub spec fn clash(one: Shape, other: Shape) -> Bool {
   match one {
     :join(from, to) => leads_from(other, from) or leads_to(other, to)
     :split(from, a, b) => leads_from(other, from) or leads_to(other, a) or leads_to(other, b)
-    :merge(a, b, to) => leads_from(other, a) or leads_from(other, b) or leads_to(other, to)
-    :gather(parts, to) => leads_to(other, to) or any part in parts { leads_from(other, part) }
+    :touch(sources, to) => leads_to(other, to) or any from in sources { leads_from(other, from) }
   }
 }
 

@@ -2,7 +2,8 @@
 import ./fragments { Fragment, gap }
 import ./links { Link, Shape }
 import ./motion { Misfit, Motion }
-import ./parts { Part, expected_parts, frames_of, sum_of }
+import ./parts { Part, frames_of, sum_of }
+import ./picture { Blob }
 
 // How well `later` fits as the same thing as `earlier`.
 pub fn misfit_between(earlier: Fragment, later: Fragment, motion: Motion) -> Misfit {
@@ -20,21 +21,17 @@ pub fn misfit_of(shape: Shape, fragments: [Fragment], motion: Motion) -> Misfit 
       frames = max(one.frame, other.frame) - whole.last().frame
       motion.misfit(expected, one.blob.combined_with(other.blob), frames)
     }
-    :merge(a, b, to) => {
-      (one, other, whole) = (fragments[a], fragments[b], fragments[to].first())
-      parts = expected_parts(one, other, whole.frame, motion)
-      frames = whole.frame - min(one.last().frame, other.last().frame)
-      motion.misfit(parts.0.combined_with(parts.1), whole.blob, frames)
+    :touch(sources, to) => {
+      whole = fragments[to].first()
+      parts = sources.map(from => Part.expected(from, whole.frame, fragments, motion))
+      misfit_as_whole(parts, whole.blob, motion)
     }
-    :gather(parts, to) => misfit_of_gather(parts, to, fragments, motion)
   }
 }
 
-// How well a blob fits as all of these.
-fn misfit_of_gather(sources: [Size], to: Size, fragments: [Fragment], motion: Motion) -> Misfit {
-  whole = fragments[to].first()
-  parts = sources.map(id => Part.expected(id, whole.frame, fragments, motion))
-  motion.misfit(sum_of(parts), whole.blob, frames_of(parts))
+// How well a blob fits as all of these together.
+pub fn misfit_as_whole(parts: [Part], whole: Blob, motion: Motion) -> Misfit {
+  motion.misfit(sum_of(parts), whole, frames_of(parts))
 }
 
 pub fn keeps_number(shape: Shape, fragments: [Fragment]) -> Bool {

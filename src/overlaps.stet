@@ -1,12 +1,13 @@
 // Finds the touches of two cells that overlap.
 //
-// They cover less than their sum, so their merge fits badly and loses, or isn't tried. That would
+// They cover less than their sum, so their touch fits badly and loses, or isn't tried. That would
 // leave a cell lost and the clump free to divide.
-import ./fragments { Fragment, gap }
+import ./fragments { Fragment }
 import ./links { Link, are_guessed, are_separate, arrivals_of, departures_of, leads_from, leads_to }
+import ./misfits { misfit_as_whole }
 import ./motion { Motion }
 import ./neighbors { Neighbors, pairs_of }
-import ./parts { cost_as_parts, end_together, expected_parts }
+import ./parts { Part, cost_as_parts, end_together, frames_of, sum_of }
 
 // Goes back to each fragment that came from one cell or from nowhere, and looks for the lost cells
 // that it covers.
@@ -67,7 +68,7 @@ fn best_overlap(
   motion: Motion,
 ) -> Link? {
   claim if result is some(link) {
-    link.shape is :merge(a, b, whole)
+    link.shape is :touch([a, b], whole)
       and whole == to
       and lost.has(b)
       and (joined == a or lost.has(a))
@@ -85,22 +86,22 @@ fn best_overlap(
 
 // The whole has to lie over the middle of the two, and be about as large as the larger or more.
 pub fn overlap(fragments: [Fragment], a: Size, b: Size, to: Size, motion: Motion) -> Link? {
-  claim if result is some(link) { link.shape == :merge(a, b, to) and link.basis == :guessed }
+  claim if result is some(link) { link.shape == :touch([a, b], to) and link.basis == :guessed }
 
-  (one, other, whole) = (fragments[a], fragments[b], fragments[to].first())
-  frames = max(gap(one, fragments[to]), gap(other, fragments[to])) + 1
-  parts = expected_parts(one, other, whole.frame, motion)
-  both = parts.0.combined_with(parts.1)
+  whole = fragments[to].first()
+  one = Part.expected(a, whole.frame, fragments, motion)
+  other = Part.expected(b, whole.frame, fragments, motion)
+  (both, reach) = (sum_of([one, other]), motion.reach(frames_of([one, other])))
 
-  is_in_place = both.distance_to(whole.blob) <= motion.reach(frames) + whole.blob.radius()
+  is_in_place = both.distance_to(whole.blob) <= reach + whole.blob.radius()
   is_in_size = whole.blob.area <= motion.max_size_ratio * both.area
-    and not motion.is_clearly_larger(max(parts.0.area, parts.1.area), whole.blob.area)
-  are_side_by_side = cost_as_parts(parts.0, parts.1, motion.reach(frames)) is not none
-  if not (is_in_place and is_in_size and are_side_by_side and end_together(one, other, motion)) {
-    return none
-  }
+    and not motion.is_clearly_larger(max(one.blob.area, other.blob.area), whole.blob.area)
+  are_side_by_side = cost_as_parts(one.blob, other.blob, reach) is not none
+  if not (is_in_place and is_in_size and are_side_by_side) { return none }
+  if not end_together(fragments[a], fragments[b], motion) { return none }
 
-  Link { shape: :merge(a, b, to), misfit: motion.misfit(both, whole.blob, frames), margin: none }
+  misfit = misfit_as_whole([one, other], whole.blob, motion)
+  Link { shape: :touch([a, b], to), misfit, margin: none }
 }
 
 // A cell may be lost beside one that's only found again. So the join stands, unless the cell came
@@ -113,7 +114,7 @@ fn overlap_in_place_of_join(
   motion: Motion,
 ) -> Link? {
   claim if result is some(link) {
-    link.shape == :merge(from, lost, to) and link.basis == :guessed
+    link.shape == :touch([from, lost], to) and link.basis == :guessed
   }
 
   whole = fragments[to].first()

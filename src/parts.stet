@@ -19,21 +19,13 @@ pub fn sum_of(parts: [Part]) -> Blob {
   sum
 }
 
+// How far the farthest of them is from the whole.
 pub fn frames_of(parts: [Part]) -> Int {
-  parts.map(part => part.frames).max() else panic("no parts")
-}
-
-pub fn expected_parts(
-  one: Fragment,
-  other: Fragment,
-  frame: Frame,
-  motion: Motion,
-) -> (Blob, Blob) {
-  (motion.expected(one.sightings(), frame), motion.expected(other.sightings(), frame))
+  parts.max_by(part => part.frames)?.frames else panic("no parts")
 }
 
 // Two that aren't seen together may be one thing under two numbers. Numbers are reused, so it has
-// to be close to the split or the merge.
+// to be close to the split or the touch.
 pub fn begin_together(one: Fragment, other: Fragment, motion: Motion) -> Bool {
   frame = max(one.first().frame, other.first().frame)
   one.track.name != other.track.name

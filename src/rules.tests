@@ -236,7 +236,7 @@ fn as_length(step: Extreme?) -> picture.Length? {
   picture.Length.of(try (try step).text.to_float())
 }
 
-test "two parts are seen together just after they split, or just before they merge" (
+test "two parts are seen together just after they split, or just before they touch" (
   first: Stint,
   rest: List<Stint>,
 ) {
@@ -244,9 +244,10 @@ test "two parts are seen together just after they split, or just before they mer
   pieces = found.stitched.census.fragments
   for event in found.stitched.events {
     (a, b, frame, direction) = match event.link.shape {
-      :join(_, _) | :gather(_, _) => continue
+      :join(_, _) => continue
       :split(_, a, b) => (a, b, max(pieces[a].first().frame, pieces[b].first().frame), 1)
-      :merge(a, b, _) => (a, b, min(pieces[a].last().frame, pieces[b].last().frame), -1)
+      :touch([a, b], _) => (a, b, min(pieces[a].last().frame, pieces[b].last().frame), -1)
+      :touch(_, _) => panic("only a touch of two is an event")
     }
 
     expect pieces[a].track.sightings.any(one => {

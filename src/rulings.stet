@@ -51,16 +51,16 @@ pub spec fn is_about(ruling: Ruling, shape: Shape, fragments: [Fragment]) -> Boo
       and targets is [y, z]
       and ((starts_at(fragments, a, y) and starts_at(fragments, b, z))
         or (starts_at(fragments, a, z) and starts_at(fragments, b, y)))
-    :merge(a, b, to) => targets is [x]
+    :touch(touching, to) => touching is [a, b]  // A row has two tracks at most.
+      and targets is [x]
       and starts_at(fragments, to, x)
       and sources is [y, z]
       and ((ends_at(fragments, a, y) and ends_at(fragments, b, z))
         or (ends_at(fragments, a, z) and ends_at(fragments, b, y)))
-    :gather(_, _) => false  // A row has two tracks at most.
   }
 }
 
-// `made` has the splits and merges, by how they're printed.
+// `made` has the splits and touches, by how they're printed.
 type Atlas { tracks: Map<Text, Frozen<Track>>, skipped: [Frozen<Track>], made: Map<Ends, Ends> }
 
 // Fails if a verdict names what wasn't seen, or contradicts another. `links` has those that were
@@ -73,7 +73,7 @@ pub fn locate(
 ) -> List<Ruling> {
   var made = Map<Ends, Ends>()
   for link in links {
-    if link.shape is :join(_, _) | :gather(_, _) { continue }
+    if link.shape is :join(_, _) { continue }
     ends = ends_of(link.shape, fragments)
     made[ends.as_printed()] = ends
   }

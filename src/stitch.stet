@@ -107,7 +107,7 @@ pub fn stitch(
 spec fn keeps_touch(shape: Shape, census: Census) -> Bool {
   contents = census.contents
   match shape {
-    :merge(_, _, to) | :gather(_, to) => is_known(census, to) and is_clump(contents[to])
+    :touch(_, to) => is_known(census, to) and is_clump(contents[to])
     :join(from, to) => is_known(census, from)
       and is_known(census, to)
       and if is_clump(contents[from]) {
@@ -136,7 +136,7 @@ spec fn are_settled_together(shape: Shape, census: Census) -> Bool {
 
 spec fn are_targets_open(shape: Shape, census: Census) -> Bool {
   match shape {
-    :join(_, to) | :merge(_, _, to) | :gather(_, to) => not is_known(census, to)
+    :join(_, to) | :touch(_, to) => not is_known(census, to)
     :split(_, a, b) => a != b and not is_known(census, a) and not is_known(census, b)
   }
 }
@@ -150,7 +150,7 @@ spec fn settles(before: Census, after: Census, a: Int, b: Int) -> Bool {
 
 spec fn settles_targets(before: Census, after: Census, shape: Shape) -> Bool {
   match shape {
-    :join(_, to) | :merge(_, _, to) | :gather(_, to) => settles(before, after, to, to)
+    :join(_, to) | :touch(_, to) => settles(before, after, to, to)
     :split(_, a, b) => settles(before, after, a, b)
   }
 }
@@ -165,8 +165,7 @@ fn Stitcher.content(self, fragment: Size) -> Content {
 
 // A clump is missing from when it's last seen, or from when its cells are, until it's next seen.
 fn Stitcher.note_absence(edit self, fragment: Size, departure: Shape?, trails: Trails) {
-  if departure is some(shape) and shape is :merge(_, _, to) | :gather(_, to) {
-    sources = shape.sources()
+  if departure is some(:touch(sources, to)) {
     if fragment != sources[0] { return }
     after = sources.map(from => @fragments[from].last().frame).max() else panic("no source")
     clump = @fragments[to]
@@ -226,12 +225,7 @@ fn Stitcher.follow(edit self, link: Link) -> Event? {
         none
       }
     }
-    :merge(a, b, to) => @touch(link, a, b, to)
-    :gather(parts, to) => {
-      for part in parts { @in_clump.extend(@content(part).cells()) }
-      @census.add_clump(to, :crowd)
-      none
-    }
+    :touch(sources, to) => @touch(link, sources, to)
   }
 }
 
@@ -286,23 +280,24 @@ fn Stitcher.divide(edit self, link: Link, mother: CellId, a: Size, b: Size) -> E
   Event { kind: :division, link, cells: [mother, first, second] }
 }
 
-fn Stitcher.touch(edit self, link: Link, a: Size, b: Size, clump: Size) -> Event? {
-  proved require link.shape == :merge(a, b, clump)
+// Two lone cells make a pair, and anything else makes a crowd.
+fn Stitcher.touch(edit self, link: Link, sources: [Size], clump: Size) -> Event? {
+  proved require link.shape is :touch(own, to) and own == sources and to == clump
   proved require are_targets_open(link.shape, @census)
   claim explains(result, old @census, @census)
   claim settles_targets(old @census, @census, link.shape)
   claim keeps_touch(link.shape, @census)
   claim if result is some(event) { identical(event.link, link) }
 
-  (one, other) = (@content(a), @content(b))
-  for content in [one, other] {
+  contents = sources.map(from => @content(from))
+  for content in contents {
     if content is :single(cell) { @in_clump.add(cell) }
   }
 
-  @census.add_clump(
-    clump,
-    if (one, other) is (:single(x), :single(y)) { :pair(x, y) } else { :crowd },
-  )
+  @census.add_clump(clump, if contents is [:single(x), :single(y)] { :pair(x, y) } else { :crowd })
+
+  // No time rests on a touch of three or more at once, so there's nothing to doubt.
+  [one, other] = contents else return none
   event_for(:touch, link, one.cells() + other.cells())
 }
 

@@ -25,7 +25,7 @@ pub type Suspicion {
 // blob is one cell, so those still count.
 pub fn Suspicion.new(film: Film, motion: Motion, stitched: Stitched, undone: [Link]) -> Suspicion {
   census = stitched.census
-  undone_touches = undone.filter(link => link.shape.sources().size > 1)
+  undone_touches = undone.filter(link => link.shape is :touch(_, _))
   Suspicion {
     film,
     stitched,
