@@ -3,7 +3,7 @@ import ./census { Census }
 import ./events { tell_all }
 import ./film { Film }
 import ./fragments { Fragment, Spot, are_all_apart, cover, ends_at, is_from, missed, starts_at }
-import ./links { Basis, Link, LinkSet, Shape, are_guessed }
+import ./links { Basis, Link, LinkSet, Shape, are_guessed, arrivals_of }
 import ./misfits { misfit_of }
 import ./motion { Motion }
 import ./picture { Picture }
@@ -75,58 +75,73 @@ spec fn is_complete(stitched: Stitched) -> Bool {
     and every content in stitched.census.contents { content is not none }
 }
 
-// `rejected` has each link that got a no, in order, with the kind that it was said to be.
 type Plan {
   index: read Index,
   motion: Motion,
-  confirmed: List<Link>,
-  guesses: List<Link>,
-  gathers: Gathers,
-  rejected: Set<(Shape, Kind)>,
+  wanted: List<Link>,            // Of two that have an end in common, the earlier is made.
+  rejected: Set<(Shape, Kind)>,  // Each link that got a no, in order, with the kind in its row.
   was: Set<(Size, Text)>,
 }
-  claim are_guessed(@guesses)
 
-// For each blob that three or more are guessed to have touched in at once, their fragments.
-type Gathers { by_blob: Map<Size, List<Size>> }
+// The links that were made without verdicts. `arrivals` has positions in `links`.
+type Guesses { links: [Link], arrivals: List<Size?> }
 
-fn Gathers.new(guesses: [Link]) -> Gathers {
-  var by_blob = Map<Size, List<Size>>()
-  for link in guesses {
-    if link.shape is :touch(parts, to) and parts.size > 2 { by_blob[to] = parts }
+// The guess that a row with this shape is about. A row names a touch by any two of its tracks.
+fn Guesses.named_by(self, shape: Shape) -> read Link? {
+  guess = @links[try @arrivals[shape.targets()[0]]]
+  is_named = if shape is :touch(named, _) and guess.shape is :touch(sources, _) {
+    named.all(from => sources.has(from))
+  } else {
+    guess.shape.in_order() == shape
   }
 
-  Gathers { by_blob }
+  if is_named { guess } else { none }
 }
 
-// A row can only name two of them, so this finds the gather that such a touch is part of.
-fn Gathers.around(self, shape: Shape) -> Shape? {
-  :touch([a, b], to) = shape else return none
-  parts = try @by_blob.get(to)
-  if parts.has(a) and parts.has(b) { Shape.touch(parts, to).in_order() } else { none }
+spec fn is_vouched_for(link: Link, wanted: [Link]) -> Bool {
+  link.basis != :confirmed
+    or any other in wanted { other.basis == :confirmed and other.shape == link.shape }
 }
 
-spec fn is_vouched_for(link: Link, confirmed: [Link]) -> Bool {
-  link.basis != :confirmed or any other in confirmed { other.shape == link.shape }
-}
+fn Plan.new(ruled: [Ruling], guessed: [Link], index: Index, motion: Motion) -> Plan {
+  proved require are_guessed(guessed)
 
-fn Plan.new(ruled: [Ruling], guesses: [Link], index: Index, motion: Motion) -> Plan {
-  proved require are_guessed(guesses)
-
-  gathers = Gathers.new(guesses)
+  guesses = Guesses { links: guessed, arrivals: arrivals_of(guessed, index.fragments.size) }
   var rejected = Set<(Shape, Kind)>(), was = Set<(Size, Text)>()
   for ruling in ruled {
     if not ruling.verdict.is_yes and index.shape_of(ruling) is some(shape) {
-      rejected.add((gathers.around(shape) else shape, ruling.verdict.kind))
+      rejected.add((guesses.named_by(shape)?.shape.in_order() else shape, ruling.verdict.kind))
     }
 
     for (piece, track) in ruling.was { was.add((index.start_at(piece), track)) }
   }
 
-  confirmed = confirmed_links(ruled, guesses, index, motion)
-  settled = Set.of(confirmed.map(link => link.shape))
-  others = guesses.filter(link => not settled.has(link.shape))
-  Plan { index, motion, confirmed, guesses: others, gathers, rejected, was }
+  Plan { index, motion, wanted: wanted_links(ruled, guesses, index, motion), rejected, was }
+}
+
+// The links that got a yes come before the guesses, and so displace them. But two of a crowd do
+// touch, so a yes to them comes last, and only makes a pair if the crowd's touch is undone.
+fn wanted_links(ruled: [Ruling], guesses: Guesses, index: Index, motion: Motion) -> List<Link> {
+  proved require are_guessed(guesses.links)
+  claim every link in result {
+    if link.basis == :confirmed { has_a_yes(link.shape, ruled, index.fragments) }
+  }
+
+  var first = List<Link>(), last = List<Link>()
+  for ruling in ruled {
+    if not ruling.verdict.is_yes { continue }
+    shape = index.shape_of(ruling) else continue  // A step inside a fragment needs no link.
+    match guesses.named_by(shape) {
+      // The order of a link's two fragments can settle a tie, so a guess keeps its own.
+      some(guess) if guess.shape.in_order() == shape =>
+        first.push(Link { ..guess, basis: :confirmed })
+      some(_) => last.push(new_link(shape, :confirmed, index.fragments, motion))
+      none => first.push(new_link(shape, :confirmed, index.fragments, motion))
+    }
+  }
+
+  settled = Set.of(first.map(link => link.shape))
+  first + guesses.links.filter(link => not settled.has(link.shape)) + last
 }
 
 // A no only holds if the link is of its kind, and a split's kind depends on the links before it. So
@@ -135,7 +150,7 @@ fn Plan.new(ruled: [Ruling], guesses: [Link], index: Index, motion: Motion) -> P
 fn Plan.carry_out(self, picture: Picture) -> Corrected {
   claim is_complete(result.stitched)
     and identical(result.stitched.census.fragments[..], @index.fragments)
-  claim every event in result.stitched.events { is_vouched_for(event.link, @confirmed) }
+  claim every event in result.stitched.events { is_vouched_for(event.link, @wanted) }
 
   var disputed = @rejected.map(((shape, _)) => shape)
   disputed.sort_by_int(shape => shape.sources()[0])
@@ -157,21 +172,16 @@ fn Plan.carry_out(self, picture: Picture) -> Corrected {
 
 // Returns the links that stand, and those that are undone.
 fn Plan.links_without(self, rejected: Set<Shape>) -> (LinkSet, List<Link>) {
-  claim every link in result.0.all { is_vouched_for(link, @confirmed) }
+  claim every link in result.0.all { is_vouched_for(link, @wanted) }
 
   fragments = @index.fragments
   var links = LinkSet.new(fragments.size), undone = List<Link>()
-  for link in @confirmed {
-    if @gathers.around(link.shape) is none { _ = links.add(link) }
-  }
-
-  for link in @guesses {
-    if rejected.has(link.shape.in_order()) or not links.add(link) { undone.push(link) }
-  }
-
-  // Two of a crowd do touch, so a yes to them only makes a pair if the crowd was undone.
-  for link in @confirmed {
-    if @gathers.around(link.shape) is not none { _ = links.add(link) }
+  for link in @wanted {
+    if link.basis == :confirmed {
+      _ = links.add(link)
+    } else if rejected.has(link.shape.in_order()) or not links.add(link) {
+      undone.push(link)
+    }
   }
 
   // A track's step replaces what was undone, if both of its ends are loose.
@@ -269,20 +279,6 @@ fn Index.steps_at(self, shape: Shape) -> List<(Size, Size)> {
   onward + shape.targets().filter_map(to => {
     previous = try @fragments[to].spot_at(@fragments[to].start - 1)
     (@end_at(previous), to)
-  })
-}
-
-// A step inside a fragment needs no link.
-fn confirmed_links(ruled: [Ruling], guesses: [Link], index: Index, motion: Motion) -> List<Link> {
-  claim every link in result { has_a_yes(link.shape, ruled, index.fragments) }
-
-  // The order of a link's two fragments can settle a tie, so a guess keeps its own.
-  as_guessed = Map.of(guesses, link => (link.shape.in_order(), link))
-  ruled.filter_map(ruling => {
-    if not ruling.verdict.is_yes { return none }
-    shape = try index.shape_of(ruling)
-    as_guessed.get(shape).map(link => Link { ..link, basis: :confirmed })
-      else new_link(shape, :confirmed, index.fragments, motion)
   })
 }
 
