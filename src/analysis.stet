@@ -4,7 +4,7 @@ import ./corrections
 import ./doubts { Doubt, is_shaky, review_all }
 import ./events { brings, is_division, rests_on, tell_all }
 import ./film { Film, Sighting, Track }
-import ./fragments { Fragment, cover, has_sighting, is_from }
+import ./fragments { Fragment, cover, cut, has_sighting, is_from }
 import ./generations { Timing, are_given_if_observed, heed_doubts, run_between_divisions }
 import ./lineage { Cell, CellId }
 import ./linking
@@ -44,9 +44,9 @@ pub fn analyze(take film: Film, limits: Limits, verdicts: [Verdict] = []) -> Ana
   }
 
   measured = motion.measure(film, limits)
-  pieces = fragments.cut(film, measured)
-  guessed = linking.find(pieces, measured)
-  var stitched = stitch.stitch(pieces, guessed, film.picture, measured)
+  fragments = cut(film, measured)
+  guessed = linking.find(fragments, measured)
+  var stitched = stitch.stitch(fragments, guessed, film.picture, measured)
 
   // Verdicts begin from the links that rule 2 allows. So does the answer without them, or else a
   // yes could change a tree, since a link bears on what's taken to come out of a clump.
@@ -56,7 +56,7 @@ pub fn analyze(take film: Film, limits: Limits, verdicts: [Verdict] = []) -> Ana
     corrected = corrections.apply(verdicts, film, measured, made, stitched.census)
     (stitched, undone) = (take corrected.stitched, take corrected.undone)
   } else if made.size < guessed.size {
-    stitched = stitch.stitch(pieces, made, film.picture, measured)
+    stitched = stitch.stitch(fragments, made, film.picture, measured)
   }
 
   doubtful = doubts.find(film, measured, stitched, undone)

@@ -4,7 +4,7 @@ import ./fragments { Fragment, gap, missed }
 import ./links { Link, Shape, are_guessed, are_separate, clash, close_margin, splits_in_two }
 import ./misfits { misfit_as_whole, misfit_between, misfit_of }
 import ./motion { Misfit, Motion }
-import ./neighbors { Neighbors, pairs_of }
+import ./neighbors { Neighbors, each_two }
 import ./parts { Part, begin_together, cost_as_parts, end_together, frames_of }
 
 // A link's score is 1 for each loose end that it explains, less the cost of its misfit and gap.
@@ -70,7 +70,7 @@ fn find_candidates(fragments: [Fragment], near: Neighbors, motion: Motion) -> Li
   for id in 0..fragments.size {
     candidates.append(near.after[id].filter_map(to => new_number_join(fragments, id, to, motion)))
     candidates.append(
-      pairs_of(near.after[id]).filter_map(((a, b)) => split(fragments, id, a, b, motion))
+      each_two(near.after[id]).filter_map(((a, b)) => split(fragments, id, a, b, motion))
     )
     candidates.append(touches(fragments, near.before[id], id, motion))
   }

@@ -30,7 +30,7 @@ fn steps_of(track: Str, seen: [film.Sighting]) -> List<Ends> {
 }
 
 fn inner_steps(found: Analysis) -> List<Ends> {
-  found.stitched.census.fragments.flat_map(piece => steps_of(piece.track.name, piece.sightings()))
+  found.stitched.census.fragments.flat_map(own => steps_of(own.track.name, own.sightings()))
 }
 
 fn told_links(found: Analysis) -> List<Ends> {
@@ -110,8 +110,8 @@ fn accepted_rows(film: Film, draws: [Draw]) -> List<Text> {
 fn content_at(found: Analysis, spot: Spot) -> Content? {
   census = found.stitched.census
   census.contents[
-    try census.fragments.find_where(piece => {
-      piece.track.name == spot.track and piece.first().frame <= spot.frame <= piece.last().frame
+    try census.fragments.find_where(own => {
+      own.track.name == spot.track and own.first().frame <= spot.frame <= own.last().frame
     })
   ]
 }
@@ -152,16 +152,16 @@ fn frames_missed(film: Film, ends: Ends) -> Int {
 // Works the links out from the ticket's words, a sighting at a time.
 fn expect_model(film: Film, verdicts: [Verdict]) {
   (plain, found) = (analyzed(film, []), analyzed(film, verdicts))
-  pieces = plain.stitched.census.fragments
-  guessed = linking.find(pieces, plain.motion)
-  ruled = rulings.locate(verdicts, film, pieces, guessed)
+  fragments = plain.stitched.census.fragments
+  guessed = linking.find(fragments, plain.motion)
+  ruled = rulings.locate(verdicts, film, fragments, guessed)
   yes = ruled.filter(one => one.verdict.is_yes).map(one => one.ends)
   no = ruled
     .filter(one => not one.verdict.is_yes and one.verdict.kind == kind_in(found, one.ends))
     .map(one => one.ends)
 
   made = inner_steps(plain) + guessed
-    .map(link => ends_of(link.shape, pieces))
+    .map(link => ends_of(link.shape, fragments))
     .filter(ends => not breaks_rule_2(plain, ends))
   undone = made.filter(ends => {
     is_rejected = no.any(other => other == ends or is_part_of(other, ends))

@@ -2,7 +2,9 @@
 import ./census { Census }
 import ./events { tell_all }
 import ./film { Film }
-import ./fragments { Fragment, Spot, are_all_apart, cover, ends_at, is_from, missed, starts_at }
+import ./fragments {
+  Fragment, Spot, are_all_apart, cover, cut, ends_at, is_from, missed, starts_at,
+}
 import ./links { Basis, Link, LinkSet, Shape, are_guessed, arrivals_of }
 import ./misfits { misfit_of }
 import ./motion { Motion }
@@ -34,8 +36,8 @@ pub fn apply(
   }
 
   ruled = rulings.locate(verdicts, film, guess.fragments, made)
-  pieces = fragments.cut(film, motion, ruled.flat_map(ruling => copy ruling.cuts))
-  index = Index.new(pieces)
+  fragments = cut(film, motion, ruled.flat_map(ruling => copy ruling.cuts))
+  index = Index.new(fragments)
   guesses = made.map(link => Link { ..link, shape: index.moved(link.shape, guess.fragments) })
 
   follow(ruled, guesses, index, film.picture, motion)

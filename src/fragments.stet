@@ -1,4 +1,4 @@
-// Cuts tracks into the pieces that can be trusted to follow one thing.
+// Cuts tracks into the runs that can be trusted to follow one thing.
 //
 // A tracker often hands a number on, from a mother to one daughter or from a cell to a clump. So a
 // track is cut wherever that may have happened, and is joined up again if nothing else explains it.
@@ -54,7 +54,7 @@ pub spec fn ends_at(fragments: [Fragment], id: Int, spot: Spot) -> Bool {
     and fragments[id].last().frame == spot.frame
 }
 
-// No sighting is in both. If they have one name, they're different parts of one track.
+// No sighting is in both. If they have one name, they're different runs of one track.
 pub spec fn are_apart(one: Fragment, other: Fragment) -> Bool {
   are_in_turn = one.last().frame < other.first().frame or other.last().frame < one.first().frame
   one.track.name != other.track.name or (identical(one.track, other.track) and are_in_turn)
@@ -122,14 +122,17 @@ fn cut_track(
   motion: Motion,
 ) -> List<Fragment> {
   claim cover(result, track) and are_all_apart(result)
-  claim every piece in result { identical(piece.track, track) }
+  claim every fragment in result { identical(fragment.track, track) }
 
-  var pieces = List<Fragment>(), start = 0
+  var fragments = List<Fragment>(), start = 0
   for end in 1..track.sightings.size {
-    invariant 0 <= start < end and are_all_apart(pieces)
-    invariant every piece in pieces { identical(piece.track, track) and piece.end <= start }
+    invariant 0 <= start < end and are_all_apart(fragments)
+    invariant every fragment in fragments {
+      identical(fragment.track, track) and fragment.end <= start
+    }
+
     invariant every at in 0..start {
-      any piece in pieces { has_sighting(piece, track, at) }
+      any fragment in fragments { has_sighting(fragment, track, at) }
     }
 
     (from, to) = (track.sightings[end - 1], track.sightings[end])
@@ -137,11 +140,11 @@ fn cut_track(
         or vanished.may_be_under(from, to, motion)
         or film.is_stopped_between(from, to, motion.max_gap)
         or (forced_frames is some(frames) and frames.has(to.frame)) {
-      pieces.push(Fragment { track, start, end })
+      fragments.push(Fragment { track, start, end })
       start = end
     }
   }
 
-  pieces.push(Fragment { track, start, end: track.sightings.size })
-  pieces
+  fragments.push(Fragment { track, start, end: track.sightings.size })
+  fragments
 }

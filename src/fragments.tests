@@ -3,7 +3,7 @@ import ./scenes { film_of, still }
 fn spans(rows: [Text]) -> List<Text> {
   film = film_of(rows)
   cut(film, motion.measure(film, motion.Limits {}))
-    .map(piece => "{piece.track.name} {piece.first().frame}-{piece.last().frame}")
+    .map(fragment => "{fragment.track.name} {fragment.first().frame}-{fragment.last().frame}")
 }
 
 test "a smooth track stays whole" {

@@ -1,14 +1,15 @@
+import ./fragments { cut }
 import ./scenes { film_of, moving, still }
 
 // Each link, as the track numbers before and after it.
 fn linked(rows: [Text]) -> List<Text> {
   film = film_of(rows)
   measured = motion.measure(film, motion.Limits {})
-  pieces = fragments.cut(film, measured)
-  find(pieces, measured)
+  fragments = cut(film, measured)
+  find(fragments, measured)
     .map(link => {
-      sources = link.shape.sources().map(id => pieces[id].track.name).join("+")
-      targets = link.shape.targets().map(id => pieces[id].track.name).join("+")
+      sources = link.shape.sources().map(id => fragments[id].track.name).join("+")
+      targets = link.shape.targets().map(id => fragments[id].track.name).join("+")
       "{sources}>{targets}"
     })
     .sorted()

@@ -1,8 +1,19 @@
 // The links between fragments, and sets of them in which no two have an end in common.
+//
+// These words have one meaning throughout the program:
+// - A fragment is a run of one track's sightings. It shows a single cell or a clump.
+// - A link leads from the ends of its sources to the starts of its targets. A join is from one to
+//   one, a split from one to two, and a touch from two or more to one.
+// - A clump is a blob of several cells, and is what every touch makes. It's a pair if it's two
+//   known cells, which are followed through it. Any other clump is a crowd, whose cells aren't
+//   followed: one of three or more, whether they touched at once or in turn, or one that was lost
+//   and is back.
+// - A split is a division if its source is a single cell, and a parting if that's a clump.
+// - A piece is what comes out of a clump. It may be a cell, or still a crowd.
+// - The parts of a whole are the blobs that add up to it, before a touch or after a split.
 import ./motion { Misfit }
 
-// Fragments are named by their positions, and the earlier ones come first. A split isn't always a
-// division, since it may be a clump that comes apart. A touch has two or more sources.
+// Fragments are named by their positions, and the earlier ones come first.
 pub type Shape = join(Size, Size) | split(Size, Size, Size) | touch(List<Size>, Size)
 
 pub fn Shape.sources(self) -> List<Size> {

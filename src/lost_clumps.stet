@@ -10,8 +10,8 @@ data Absence {
   blob: Blob,
   after: Int,
   until: Int?,
-  part_seen_until: Int? = none,  // The last frame of the latest part of it that turned up.
-  is_replaced: Bool = false,     // A new cell took its place, so it's now only known by its number.
+  piece_seen_until: Int? = none,  // The last frame of the latest piece of it that turned up.
+  is_replaced: Bool = false,  // A new cell took its place, so it's now only known by its number.
 }
 
 fn Absence.covers(self, frame: Int) -> Bool {
@@ -52,25 +52,25 @@ pub fn LostClumps.add(
 }
 
 // A `stranger` is in the place of a clump that has left, and so is more likely a new cell.
-pub type Remnant = whole | part | stranger
+pub type Remnant = whole | piece | stranger
 
-// Says how much of a missing clump this fragment is, if any. One part alone may be the whole clump,
-// more tightly packed, so that stays missing until two parts are in sight at once.
+// Says how much of a missing clump this fragment is, if any. One piece alone may be the whole
+// clump, more tightly packed, so that stays missing until two pieces are in sight at once.
 pub fn LostClumps.recover(edit self, fragment: Fragment) -> Remnant? {
   by_number = @with_same_number(fragment)
   id = try (by_number else @in_same_place(fragment))
   first = fragment.first()
-  is_part = @motion.is_clearly_larger(@absences[id].blob.area, first.blob.area)
+  is_piece = @motion.is_clearly_larger(@absences[id].blob.area, first.blob.area)
   is_stranger = by_number is none and @has_left(id, first.frame)
 
   edit absence = @absences[id]
-  is_second_part = absence.part_seen_until is some(frame) and first.frame <= frame
-  if is_second_part or not is_part {
+  is_second_piece = absence.piece_seen_until is some(frame) and first.frame <= frame
+  if is_second_piece or not is_piece {
     if is_stranger { absence.is_replaced = true } else { absence.until = first.frame }
   }
 
-  absence.part_seen_until = fragment.last().frame
-  if is_stranger { :stranger } else if is_part { :part } else { :whole }
+  absence.piece_seen_until = fragment.last().frame
+  if is_stranger { :stranger } else if is_piece { :piece } else { :whole }
 }
 
 // A clump that's lost at the edge may be missing from this many frames, and still be expected back.

@@ -60,14 +60,14 @@ test "a mother in two lost neighbors' place is doubted exactly if she's clearly 
     == if area > (if other == 140 { 171 } else { 122 }) { 1 } else { 0 }
 }
 
-test "two cells are only a pair if they're lost within the gap of each other" {
+test "two cells are only lost neighbors if they're lost within the gap of each other" {
   (max_gap, later) = (each(0, 3, 6), each(0..=7))
   (left, right) = each((9, 9 + later), (9 + later, 9))
   lost = still("a", 0, left, 94, 100, 100) + still("b", 0, right, 106, 100, 100)
   expect doubted(lost, [comer("c", 50, 100, 200)], max_gap).is_empty() == (later > max_gap)
 }
 
-test "two cells are a pair exactly if a blob in the next frame would have been their touch" {
+test "two cells are lost neighbors exactly if a blob in the next frame would have been their touch" {
   (apart, later) = (each(6..=25), each(0, 3))
   lost = still("a", 0, 9, 100 - apart, 100, 100) + still("b", 0, 9 + later, 100 + apart, 100, 100)
   at_once = counted_analysis([lost, still("c", 10 + later, 20, 100, 100, 200)])
@@ -99,8 +99,8 @@ test "two that turn up in their place in the same frame are both doubted" {
   expect doubted(neighbors, [comer("c", 50, 85, 200), comer("d", 50, 115, 200)]) == ["c", "d"]
 }
 
-// The bystander keeps the usual area at 100, so that no large cell is itself in the pair's place.
-test "a pair isn't forgotten however many larger ones are lost there after it" {
+// The bystander keeps the usual area at 100, so that no large cell is itself in their place.
+test "lost neighbors aren't forgotten however many larger ones are lost there later" {
   var lost = neighbors + still("z", 0, 525, 30, 30, 100)
   for i in 1..=20 {
     lost.add(still("l{i}", 20 * i, 20 * i + 9, 70, 100, 900))

@@ -125,7 +125,7 @@ pub fn Motion.expected(self, sightings: [Sighting], frame: Frame) -> Blob {
   }
 }
 
-// How far a sighting is from what was expected. Each part is 0 for a match, and 1 at the most
+// How far a sighting is from what was expected. Each number is 0 for a match, and 1 at the most
 // that's trusted.
 pub data Misfit { place: F64, size: F64 }
 

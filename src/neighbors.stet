@@ -68,13 +68,13 @@ fn keep_closest(edit closest: List<Neighbor>, neighbor: Neighbor) {
   closest.truncate(most_neighbors)
 }
 
-pub fn pairs_of(ids: [Size]) -> List<(Size, Size)> {
-  claim every pair in result { ids.has(pair.0) and ids.has(pair.1) }
+pub fn each_two(ids: [Size]) -> List<(Size, Size)> {
+  claim every two in result { ids.has(two.0) and ids.has(two.1) }
 
-  var pairs = List<(Size, Size)>()
+  var twos = List<(Size, Size)>()
   for i, later in ids {
-    for earlier in ids[..i] { pairs.push((earlier, later)) }
+    for earlier in ids[..i] { twos.push((earlier, later)) }
   }
 
-  pairs
+  twos
 }

@@ -6,7 +6,7 @@ import ./fragments { Fragment }
 import ./links { Link, are_guessed, are_separate, arrivals_of, departures_of, leads_from, leads_to }
 import ./misfits { misfit_as_whole }
 import ./motion { Motion }
-import ./neighbors { Neighbors, pairs_of }
+import ./neighbors { Neighbors, each_two }
 import ./parts { Part, cost_as_parts, end_together, frames_of, sum_of }
 
 // Goes back to each fragment that came from one cell or from nowhere, and looks for the lost cells
@@ -78,7 +78,7 @@ fn best_overlap(
   found = if joined is some(from) {
     lost.filter_map(other => overlap_in_place_of_join(fragments, from, other, to, motion))
   } else {
-    pairs_of(lost).filter_map(((a, b)) => overlap(fragments, a, b, to, motion))
+    each_two(lost).filter_map(((a, b)) => overlap(fragments, a, b, to, motion))
   }
 
   found.min_by(link => link.misfit.cost())

@@ -241,18 +241,18 @@ test "two parts are seen together just after they split, or just before they tou
   rest: List<Stint>,
 ) {
   found = scenes.analysis_of(rows_of([first] + rest))
-  pieces = found.stitched.census.fragments
+  fragments = found.stitched.census.fragments
   for event in found.stitched.events {
     (a, b, frame, direction) = match event.link.shape {
       :join(_, _) => continue
-      :split(_, a, b) => (a, b, max(pieces[a].first().frame, pieces[b].first().frame), 1)
-      :touch([a, b], _) => (a, b, min(pieces[a].last().frame, pieces[b].last().frame), -1)
+      :split(_, a, b) => (a, b, max(fragments[a].first().frame, fragments[b].first().frame), 1)
+      :touch([a, b], _) => (a, b, min(fragments[a].last().frame, fragments[b].last().frame), -1)
       :touch(_, _) => panic("only a touch of two is an event")
     }
 
-    expect pieces[a].track.sightings.any(one => {
+    expect fragments[a].track.sightings.any(one => {
       0 <= (one.frame - frame) * direction <= found.limits.max_gap
-        and pieces[b].track.sightings.any(other => other.frame == one.frame)
+        and fragments[b].track.sightings.any(other => other.frame == one.frame)
     })
   }
 }

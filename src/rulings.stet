@@ -135,8 +135,8 @@ fn Atlas.who_was_who(self, verdict: Verdict, pieces: [Spot]) -> Set<(Spot, Text)
   if verdict.kind != :parting or not verdict.is_yes or verdict.was.is_empty() { return was }
 
   for (first, second) in [(pieces[0], pieces[1]), (pieces[1], pieces[0])] {
-    if not @pairs_in(verdict.to_tracks).has([first.track, second.track]) { continue }
-    for names in @pairs_in(verdict.was) { was.extend([(first, names[0]), (second, names[1])]) }
+    if not @as_two_names(verdict.to_tracks).has([first.track, second.track]) { continue }
+    for names in @as_two_names(verdict.was) { was.extend([(first, names[0]), (second, names[1])]) }
   }
 
   if was.is_empty() {
@@ -210,8 +210,8 @@ fn Atlas.refuse_if_skipped(self, verdict: Verdict, name: Str, first: Int, last: 
 // Each way to read the text as that many of the film's tracks. Fails if there's none.
 fn Atlas.names_in(self, verdict: Verdict, text: Str, count: Int) -> List<List<Text>> {
   if count == 1 and @tracks.has(text) { return [[text]] }
-  pairs = @pairs_in(text)
-  if count == 2 and not pairs.is_empty() { return pairs }
+  readings = @as_two_names(text)
+  if count == 2 and not readings.is_empty() { return readings }
 
   names = text.split('+').map(name => name.trim())
   if names.size == count
@@ -227,13 +227,13 @@ fn Atlas.names_in(self, verdict: Verdict, text: Str, count: Int) -> List<List<Te
 }
 
 // A name may have a + in it, so this tries each as the one between two different tracks.
-fn Atlas.pairs_in(self, text: Str) -> List<List<Text>> {
-  var pairs = List<List<Text>>()
+fn Atlas.as_two_names(self, text: Str) -> List<List<Text>> {
+  var readings = List<List<Text>>()
   for at, byte in text.bytes {
     if byte != '+' { continue }
     (one, other) = (text[..at].trim(), text[at + 1..].trim())
-    if one != other and @tracks.has(one) and @tracks.has(other) { pairs.push([one, other]) }
+    if one != other and @tracks.has(one) and @tracks.has(other) { readings.push([one, other]) }
   }
 
-  pairs
+  readings
 }

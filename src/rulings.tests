@@ -1,3 +1,4 @@
+import ./fragments { cut }
 import ./scenes { film_of, still, touching_sisters, verdicts_of }
 import ./linking
 import ./motion
@@ -6,8 +7,8 @@ import ./motion
 fn located(rows: [Text], lines: [Text]) -> Text {
   film = film_of(rows)
   measured = motion.measure(film, motion.Limits { max_step: 6.0 })
-  pieces = fragments.cut(film, measured)
-  found = locate(verdicts_of(lines), film, pieces, linking.find(pieces, measured)) catch e {
+  fragments = cut(film, measured)
+  found = locate(verdicts_of(lines), film, fragments, linking.find(fragments, measured)) catch e {
     return e.message
   }
 

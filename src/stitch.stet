@@ -200,7 +200,7 @@ fn Stitcher.turn_up(edit self, fragment: Size) {
   match @lost_clumps.recover(@fragments[fragment]) {
     some(:whole) => @census.add_clump(fragment, :crowd)
     _ if crowd is some(from) => @leave_crowd(from, fragment)
-    some(:part) => _ = @found_from_clump(fragment)
+    some(:piece) => _ = @found_from_clump(fragment)
     some(:stranger) => @in_place_of_departed_clump.add(@census.add_founder(fragment))
     none => _ = @census.add_founder(fragment)
   }

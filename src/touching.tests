@@ -98,7 +98,7 @@ test "a lost clump is only found once" {
   expect found.doubts.map(doubt => doubt.reasons) == List.filled(doubt_count, [:maybe_clump])
 }
 
-test "a clump stays missing while only one part of it is back" {
+test "a clump stays missing while only one piece of it is back" {
   found = analysis_of([
     lost_clump,
     still("c", 19, 22, 50, 50, 160),
@@ -108,7 +108,7 @@ test "a clump stays missing while only one part of it is back" {
   expect division_count(found) == 0
 }
 
-test "a blob that a link skips over is the clump too" {
+test "a blob that a link bypasses is the clump too" {
   rows = each(
     still("c", 10, 10, 50, 50, 160) + still("a", 11, 11, 50, 50, 195),
     still("a", 10, 10, 50, 50, 200)
