@@ -2,7 +2,8 @@
 import ./film { Frame, Sighting }
 import ./lineage { Cell, CellId }
 import ./motion { Motion }
-import ./picture { spread_of }
+import ./nearby { Placed, within }
+import ./picture { spread_of, widest_spread }
 import ./places { Square, is_in_place_of, square_of, squares_around }
 import ./stitch { Stitched }
 
@@ -35,6 +36,10 @@ pub fn suspects(stitched: Stitched, last_frame: Frame, motion: Motion) -> Set<Ce
 
 data Seen { cell: CellId, sighting: Sighting }
 
+Seen is Placed {
+  fn place(self) -> (F64, F64) { @sighting.blob.place() }
+}
+
 // The smaller cells that were lost at about the same time as this one, near enough that a blob in
 // the next frame could be their touch. Each item of `by_frame` has one frame's, from left to right.
 fn smaller_neighbors(larger: Seen, by_frame: [[Seen]], motion: Motion) -> List<Sighting> {
@@ -46,12 +51,12 @@ fn smaller_neighbors(larger: Seen, by_frame: [[Seen]], motion: Motion) -> List<S
     if lost[0].sighting.frame > latest { break }
 
     reach = motion.reach((lost[0].sighting.frame - frame).abs() + 1)
-    range = 4.0 * blob.radius() + 2.0 * reach
-    for seen in lost[lost.partition_point(seen => seen.sighting.blob.x < blob.x - range)..] {
-      other = seen.sighting.blob
-      if other.x > blob.x + range { break }
-      if (other.y - blob.y).abs() > range { continue }
 
+    // The neighbor is at most as large as this one, so it can't be further off and still touch.
+    range = widest_spread(blob.radius(), blob.radius(), reach)
+    for at in within(lost, blob, range) {
+      seen = lost[at]
+      other = seen.sighting.blob
       is_smaller = other.area < blob.area or (other.area == blob.area and seen.cell < larger.cell)
       if is_smaller and spread_of(blob, other, reach) <= 1.0 { neighbors.push(seen.sighting) }
     }

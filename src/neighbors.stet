@@ -1,6 +1,7 @@
 // Finds which fragments begin soon after and close to where another ends.
 import ./fragments { Fragment }
 import ./motion { Motion }
+import ./nearby { Placed, within }
 
 // Only this many of the closest are tried for each end, which keeps a crowded film quick.
 const most_neighbors = 8
@@ -9,6 +10,10 @@ const most_neighbors = 8
 pub data Neighbors { after: List<List<Size>>, before: List<List<Size>> }
 
 data Start { frame: Int, x: F64, y: F64, fragment: Size }
+
+Start is Placed {
+  fn place(self) -> (F64, F64) { (@x, @y) }
+}
 
 // `remoteness` is in steps, and counts a frame of waiting as one, unless it's skipped.
 data Neighbor { fragment: Size, remoteness: F64 }
@@ -50,10 +55,8 @@ fn closest_after(fragment: Fragment, by_frame: [[Start]], motion: Motion) -> Lis
     // This is wider than a cell's reach, since daughters and clumps are off to one side.
     range = 2.0 * motion.reach(frames) + 4.0 * last.blob.radius()
     center = motion.expected(fragment.sightings(), starts[0].frame)
-    for start in starts[starts.partition_point(start => start.x < center.x - range)..] {
-      if start.x > center.x + range { break }
-      if (start.y - center.y).abs() > range { continue }
-
+    for at in within(starts, center, range) {
+      start = starts[at]
       distance = (start.x - center.x).hypot(start.y - center.y)
       remoteness = distance / motion.max_step + F64(missed + 1)
       keep_closest(edit closest, Neighbor { fragment: start.fragment, remoteness })

@@ -2,10 +2,15 @@
 import ./film { Frame }
 import ./fragments { Fragment }
 import ./motion { Motion }
-import ./picture { Blob, spread_of }
+import ./nearby { Placed, within }
+import ./picture { Blob, spread_of, widest_spread }
 
 // What may be part of a whole that's so many frames away.
 pub data Part { fragment: Size, blob: Blob, frames: Int }
+
+Part is Placed {
+  fn place(self) -> (F64, F64) { @blob.place() }
+}
 
 // Where the fragment should have got to by a later frame.
 pub fn Part.expected(id: Size, frame: Frame, fragments: [Fragment], motion: Motion) -> Part {
@@ -114,14 +119,11 @@ pub fn beside(
   motion: Motion,
 ) -> List<Size> {
   reach = motion.reach(frames)
-  range = 2.0 * (blob.radius() + whole.radius() + reach)
-  var found = List<Size>()
-  for at in parts.partition_point(part => part.blob.x < blob.x - range)..parts.size {
-    other = parts[at].blob
-    if other.x > blob.x + range { break }
-    if (other.y - blob.y).abs() > range or taken.has(parts[at].fragment) { continue }
-    if spread_of(blob, other, reach) <= 1.0 { found.push(at) }
-  }
 
-  found
+  // A part is taken to be at most as large as the whole, so it can't be further off and still
+  // touch.
+  range = widest_spread(blob.radius(), whole.radius(), reach)
+  within(parts, blob, range).filter(at => {
+    not taken.has(parts[at].fragment) and spread_of(blob, parts[at].blob, reach) <= 1.0
+  })
 }

@@ -43,6 +43,9 @@ pub fn spread_of(one: Blob, other: Blob, reach: F64) -> F64 {
   max(one.distance_to(other) - touching, 0.0) / (touching + 2.0 * reach)
 }
 
+// The distance between the centers of two blobs with these radii at which their spread is 1.
+pub fn widest_spread(one: F64, other: F64, reach: F64) -> F64 { 2.0 * (one + other + reach) }
+
 // The field of view, which has a corner at 0, 0.
 pub data Picture { width: Length, height: Length }
 

@@ -1,6 +1,7 @@
 // Where cells went out of sight, to tell whether one may have slipped under its neighbor.
 import ./film { Film, Frame, Sighting }
 import ./motion { Motion }
+import ./nearby { within }
 import ./picture { Blob }
 
 // For each frame, the blobs whose tracks aren't in the next, from left to right.
@@ -26,10 +27,8 @@ pub fn Vanishings.may_be_under(self, from: Sighting, to: Sighting, motion: Motio
 
   // This allows for a neighbor that's twice as wide.
   range = 3.0 * from.blob.radius() + 2.0 * motion.max_step
-  for other in blobs[blobs.partition_point(blob => blob.x < from.blob.x - range)..] {
-    if other.x > from.blob.x + range { break }
-    if (other.y - from.blob.y).abs() > range { continue }
-
+  for at in within(blobs, from.blob, range) {
+    other = blobs[at]
     apart = from.blob.distance_to(other) - from.blob.radius() - other.radius()
     if apart <= 2.0 * motion.max_step and to.blob.is_drawn_from(from.blob, other) { return true }
   }
