@@ -111,14 +111,13 @@ fn new_number_join(fragments: [Fragment], from: Size, to: Size, motion: Motion) 
 
 fn split(fragments: [Fragment], from: Size, a: Size, b: Size, motion: Motion) -> Candidate? {
   (whole, one, other) = (fragments[from], fragments[a], fragments[b])
-  frames = max(gap(whole, one), gap(whole, other)) + 1
-  misses = missed(whole, one, motion) + missed(whole, other, motion)
-  parts = (one.first().blob, other.first().blob)
-
   misfit = misfit_of(:split(from, a, b), fragments, motion)
   if not motion.allows(misfit) or not begin_together(one, other, motion) { return none }
 
-  cost = misfit.cost() + (try cost_as_parts(parts.0, parts.1, motion.reach(frames)))
+  frames = max(gap(whole, one), gap(whole, other)) + 1
+  misses = missed(whole, one, motion) + missed(whole, other, motion)
+  cost =
+    misfit.cost() + (try cost_as_parts(one.first().blob, other.first().blob, motion.reach(frames)))
   score = 3.0 - cost - cost_of_missed_frame * F64(misses)
   Candidate { shape: :split(from, a, b), misfit, score }
 }

@@ -124,6 +124,6 @@ pub fn beside(
   // touch.
   range = widest_spread(blob.radius(), whole.radius(), reach)
   within(parts, blob, range).filter(at => {
-    not taken.has(parts[at].fragment) and spread_of(blob, parts[at].blob, reach) <= 1.0
+    spread_of(blob, parts[at].blob, reach) <= 1.0 and not taken.has(parts[at].fragment)
   })
 }
