@@ -1,8 +1,10 @@
-import ./scenes { analysis_of, moving, still }
+import ./scenes { Setup, moving, still }
+
+const setup = Setup { interval: 10.0 }
 
 // Each cell's tracks, origin and fate.
 fn stories(rows: [Text]) -> List<Text> {
-  found = analysis_of(rows)
+  found = setup.analyze(rows)
   List.filled_by(found.cells().size, id => {
     "{found.cells()[id].track_names().join(">")} {found.origin(id).name} {found.fate(id).name}"
   })

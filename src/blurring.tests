@@ -2,13 +2,12 @@
 import csv
 import random
 import ./analysis { Analysis }
-import ./film { Film }
-import ./motion { Limits }
-import ./picture { Picture }
 import ./report
 import ./rules { Few, Stint, expect_rules_in, rows_of }
-import ./scenes { csv_of, frame_of, skips_of, still }
+import ./scenes { Setup, frame_of, lines_of, still }
 import ./tables
+
+const setup = Setup { interval: 10.0 }
 
 type Start = Int where 0 <= it < 40
 pub data Blur { start: Start, extra: Few }
@@ -20,20 +19,9 @@ fn is_blurred(frame: Int, blurs: [Blur]) -> Bool {
 // Frame 99 is never skipped, so there's always a sighting left.
 const last_row = still("z", 99, 99, 150, 150, 100)
 
-fn lines_of(rows: [Text]) -> List<Text> { rows.join("").lines().map(line => "{line}\n") }
-
-pub fn film_with(rows: [Text], blurs: [Blur]) -> Film {
-  ranges = blurs.map(blur => "{blur.start}-{blur.start + blur.extra}") + ["1000"]
-  film.parse(
-    csv_of(rows),
-    Picture { width: 200.0, height: 200.0 },
-    10.0,
-    skips_of(ranges.join(",")),
-  )
-}
-
-fn analyzed(rows: [Text], blurs: [Blur]) -> Analysis {
-  analysis.analyze(film_with(rows, blurs), Limits {})
+// The blurs as a list of frames to skip.
+pub fn list_of(blurs: [Blur]) -> Text {
+  blurs.map(blur => "{blur.start}-{blur.start + blur.extra}").join(",")
 }
 
 // All that's printed, apart from the sightings and the counts in the report's opening lines.
@@ -57,7 +45,7 @@ test "the rules hold, and no cell is seen in a skipped frame" (
 ) {
   (rows, blurs) =
     (lines_of([scenes.touching_sisters, last_row] + rows_of(strays)), drawn.first_items(4))
-  found = analyzed(rows, blurs)
+  found = setup.analyze(rows, skip: list_of(blurs))
   expect_rules_in(found, rows)
   for row in csv.decode<SightingRow>(tables.sightings(found), ',') {
     expect row.cell is none or not is_blurred(row.frame, blurs)
@@ -79,7 +67,8 @@ test "other places and sizes in skipped frames change nothing" (
     still(track, frame, frame, rng.below(200), rng.below(200), 1 + rng.below(900))
   })
 
-  expect findings(analyzed(changed, blurs)) == findings(analyzed(rows, blurs))
+  expect findings(setup.analyze(changed, skip: list_of(blurs)))
+    == findings(setup.analyze(rows, skip: list_of(blurs)))
 }
 
 test "junk under numbers of its own is as good as no rows" (
@@ -93,12 +82,14 @@ test "junk under numbers of its own is as good as no rows" (
     "{frame_of(row)},junk{row.cut(',').1 else panic("a row has a track")}"
   })
 
-  expect findings(analyzed(kept + junk, blurs)) == findings(analyzed(kept, blurs))
+  expect findings(setup.analyze(kept + junk, skip: list_of(blurs)))
+    == findings(setup.analyze(kept, skip: list_of(blurs)))
 }
 
+// A hundred strays are over before frame 1000.
 test "skipping a frame that's outside the film changes nothing" (strays: List<Stint>) {
   rows = [scenes.touching_sisters] + rows_of(strays.first_items(100))
-  expect findings(analyzed(rows, [])) == findings(scenes.analysis_of(rows))
+  expect findings(setup.analyze(rows, skip: "1000")) == findings(setup.analyze(rows))
 }
 
 pub type Glimpse = seen | renumbered | missed | skipped
@@ -108,14 +99,14 @@ test "a lone cell is lost exactly when it's missed for too long" (
   frames: List<Glimpse>,
   max_gap: Few,
 ) {
-  var rows: List<Text> = [still("0", 0, 0, 50, 50, 100)], list = "1000000", track = 0
+  var rows: List<Text> = [still("0", 0, 0, 50, 50, 100)], skipped = List<Text>(), track = 0
   var lives: List<(Int, Int)> = [(0, 0)], missing = 0
   for at, glimpse in frames {
     frame = at + 1
     match glimpse {
       :missed => missing += 1
       :skipped => {
-        list.add(",{frame}")
+        skipped.push("{frame}")
         rows.push(still("{track}", frame, frame, 150, 20, 700))
       }
       :seen | :renumbered => {
@@ -127,6 +118,6 @@ test "a lone cell is lost exactly when it's missed for too long" (
     }
   }
 
-  found = scenes.skipping(list, rows, [], max_gap)
+  found = Setup { max_step: 6.0, max_gap }.analyze(rows, skip: skipped.join(","))
   expect found.cells().map(cell => (Int(cell.first().frame), Int(cell.last().frame))) == lives
 }

@@ -1,7 +1,7 @@
 // Gives generated verdicts on generated films, and compares the result with a slow model.
 import csv
 import ./analysis { Analysis }
-import ./blurring { Blur, film_with }
+import ./blurring { Blur, list_of }
 import ./census { Content }
 import ./culture { Conditions }
 import ./film { Film }
@@ -12,10 +12,12 @@ import ./picture { Picture }
 import ./report
 import ./rules { Stint, expect_rules_in, rows_of }
 import ./rulings { Ends, Ruling, ends_of }
-import ./scenes { film_of, still, verdicts_of }
+import ./scenes { Setup, lines_of, still, verdicts_of }
 import ./tables
 import ./verdicts { Kind, Verdict }
 import ./doubts
+
+const setup = Setup { interval: 10.0 }
 
 fn analyzed(film: Film, verdicts: [Verdict]) -> Analysis {
   analysis.analyze(film, Limits {}, verdicts)
@@ -149,7 +151,7 @@ fn frames_missed(film: Film, ends: Ends) -> Int {
   List.filled_by(to - from - 1, at => from + 1 + at).count(frame => not film.skips.has(frame))
 }
 
-// Works the links out from the ticket's words, a sighting at a time.
+// The slow model. It works the links out a sighting at a time, by README.md's rules for verdicts.
 fn expect_model(film: Film, verdicts: [Verdict]) {
   (plain, found) = (analyzed(film, []), analyzed(film, verdicts))
   fragments = plain.stitched.census.fragments
@@ -265,12 +267,12 @@ fn expect_checking(film: Film, draws: [Draw]) -> Analysis {
 
 test "verdicts on any jumble of tracks" (first: Stint, rest: List<Stint>, draws: List<Draw>) {
   rows = rows_of([first] + rest)
-  expect_rules_in(expect_checking(film_of(rows), draws), rows)
+  expect_rules_in(expect_checking(setup.film(rows), draws), rows)
 }
 
 test "verdicts on a family among strays" (strays: List<Stint>, draws: List<Draw>) {
-  rows = scenes.touching_sisters.lines().map(line => "{line}\n") + rows_of(strays)
-  expect_rules_in(expect_checking(film_of(rows), draws), rows)
+  rows = lines_of([scenes.touching_sisters]) + rows_of(strays)
+  expect_rules_in(expect_checking(setup.film(rows), draws), rows)
 }
 
 test "verdicts on a family with frames skipped" (
@@ -278,15 +280,18 @@ test "verdicts on a family with frames skipped" (
   blurs: List<Blur>,
   draws: List<Draw>,
 ) {
-  rows = scenes.touching_sisters.lines().map(line => "{line}\n") + rows_of(strays)
-  expect_rules_in(expect_checking(film_with(rows, blurs.first_items(4)), draws), rows)
+  rows = lines_of([scenes.touching_sisters]) + rows_of(strays)
+  expect_rules_in(
+    expect_checking(setup.film(rows, skip: list_of(blurs.first_items(4))), draws),
+    rows,
+  )
 }
 
 test "verdicts on a blob that swells and later splits" (strays: List<Stint>, draws: List<Draw>) {
   swelling = still("a", 0, 4, 100, 100, 100) + still("a", 5, 14, 100, 100, 200)
   family = swelling + scenes.offspring("", 100, 15, 4, 22)
-  rows = family.lines().map(line => "{line}\n") + rows_of(strays.first_items(4))
-  expect_rules_in(expect_checking(film_of(rows), draws), rows)
+  rows = lines_of([family]) + rows_of(strays.first_items(4))
+  expect_rules_in(expect_checking(setup.film(rows), draws), rows)
 }
 
 test "verdicts on three cells that touch at once" (strays: List<Stint>, draws: List<Draw>) {
@@ -297,8 +302,8 @@ test "verdicts on three cells that touch at once" (strays: List<Stint>, draws: L
     + still("a", 4, 5, 94, 96, 100)
     + still("d", 4, 5, 106, 96, 100)
     + still("c", 4, 5, 100, 108, 100)
-  rows = crowd.lines().map(line => "{line}\n") + rows_of(strays.first_items(2))
-  expect_rules_in(expect_checking(film_of(rows), draws), rows)
+  rows = lines_of([crowd]) + rows_of(strays.first_items(2))
+  expect_rules_in(expect_checking(setup.film(rows), draws), rows)
 }
 
 fn crowded_culture(seed: Int, founders: Int) -> Film {
@@ -329,11 +334,11 @@ test "a checklist can be answered whatever the tracks are called" (numbers: [u8;
     names[name] = unused.remove(Int(numbers[at]) % unused.size)
   }
 
-  rows = scenes.touching_sisters.lines().map(line => {
+  rows = lines_of([scenes.touching_sisters]).map(line => {
     name = line.split(',').get(1) else panic("a row has a track")
-    line.replace(",{name},", ",\"{names.get(name) else panic("it has a name")}\",") + "\n"
+    line.replace(",{name},", ",\"{names.get(name) else panic("it has a name")}\",")
   })
 
-  expect tables.checklist(analyzed(film_of(rows), [])).lines().size > 2
-  expect_yes_changes_no_tree(film_of(rows), [])
+  expect tables.checklist(analyzed(setup.film(rows), [])).lines().size > 2
+  expect_yes_changes_no_tree(setup.film(rows), [])
 }

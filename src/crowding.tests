@@ -1,9 +1,8 @@
 // Rule 5 for three or more cells that touch at once.
 import ./analysis { Analysis }
-import ./film
-import ./motion { Limits }
-import ./picture { Picture }
-import ./scenes { csv_of, skips_of, still }
+import ./scenes { Setup, still }
+
+const setup = Setup { width: 1000.0, height: 1000.0 }
 
 type Area = Int where 80 <= it <= 130
 type Few = Int where 0 <= it <= 3
@@ -77,11 +76,6 @@ fn Crowd.partings(self, size: Int) -> Text {
   rows
 }
 
-fn analyzed(rows: [Text], list: Str = "9999") -> Analysis {
-  view = Picture { width: 1000.0, height: 1000.0 }
-  analysis.analyze(film.parse(csv_of(rows), view, 1.0, skips_of(list)), Limits {})
-}
-
 // The fates of the cells that were there at the start, apart from the distant ones.
 fn fates(found: Analysis) -> List<Text> {
   var names = List<Text>()
@@ -94,13 +88,13 @@ fn fates(found: Analysis) -> List<Text> {
 }
 
 test "each of the cells that one blob replaces is last seen joining a clump" (crowd: Crowd) {
-  expect fates(analyzed([crowd.touch()])) == List.filled(crowd.members.size, "in_clump")
+  expect fates(setup.analyze([crowd.touch()])) == List.filled(crowd.members.size, "in_clump")
 }
 
 type PieceSize = Int where 1 <= it <= 3
 
 fn expect_no_division(crowd: Crowd, size: PieceSize) {
-  found = analyzed([crowd.touch(), crowd.partings(size)])
+  found = setup.analyze([crowd.touch(), crowd.partings(size)])
   expect found.cells().all(cell => cell.daughters is none)
   expect fates(found) == List.filled(crowd.members.size, "in_clump")
   expect found.stitched.from_clump.size == crowd.members.size
@@ -141,7 +135,7 @@ fn even_crowd(count: Int, columns: Columns) -> Crowd {
 }
 
 test "they may touch in skipped frames" {
-  found = analyzed([even_crowd(each(3, 4, 9), 3).touch()], each("5-13", "11-15"))
+  found = setup.analyze([even_crowd(each(3, 4, 9), 3).touch()], skip: each("5-13", "11-15"))
   expect fates(found).all(fate => fate == "in_clump")
 }
 
@@ -152,7 +146,7 @@ test "there may be hundreds, in a block or in a chain" {
   })
 
   blob = still("k", 3, 5, 94 + 6 * columns, 94 + 6 * rows, 100 * cells.size)
-  expect fates(analyzed(cells + [blob])) == List.filled(cells.size, "in_clump")
+  expect fates(setup.analyze(cells + [blob])) == List.filled(cells.size, "in_clump")
 }
 
 const pair = still("a", 0, 9, 94, 100, 100) + still("b", 0, 9, 106, 100, 100)
@@ -161,11 +155,11 @@ test "a neighbor that the blob has no room for isn't in it" {
   (area, back) = (each(10, 60, 100), each("", still("c", 12, 30, 100, 112, 100)))
   parted = still("d", 15, 30, 94, 100, 100) + still("e", 15, 30, 106, 100, 100)
   third = still("c", 0, 9, 100, 112, area)
-  found = analyzed([pair, third, back, still("k", 10, 14, 100, 100, each(200, 204)), parted])
+  found = setup.analyze([pair, third, back, still("k", 10, 14, 100, 100, each(200, 204)), parted])
   expect fates(found) == ["at_end", "at_end", if back.is_empty() { "lost" } else { "at_end" }]
 
   beside = still("n", 0, 11, 187, 200, 100)
-  expect fates(analyzed([even_crowd(4, 2).touch(), beside])).sorted()
+  expect fates(setup.analyze([even_crowd(4, 2).touch(), beside])).sorted()
     == ["in_clump", "in_clump", "in_clump", "in_clump", "lost"]
 }
 
@@ -176,13 +170,13 @@ test "a blob that's late, far off or far from their sum isn't their clump" {
     still("k", 10, 20, 100, 140, 300),
     still("k", 10, 20, 100, 104, 460),
   )
-  expect fates(analyzed([three, blob])) == ["lost", "lost", "lost"]
+  expect fates(setup.analyze([three, blob])) == ["lost", "lost", "lost"]
 }
 
 test "nor is it if they aren't neighbors" {
   apart = still("a", 0, 9, 75, 85, 100) + still("b", 0, 9, 125, 85, 100)
   rows = [apart, still("c", 0, 9, 100, 130, 100), still("k", 10, 20, 100, 100, 300)]
-  expect fates(analyzed(rows)) == ["lost", "lost", "lost"]
+  expect fates(setup.analyze(rows)) == ["lost", "lost", "lost"]
 }
 
 // The two pairs are most of the film, so the usual area is that of two cells.
@@ -194,7 +188,7 @@ test "a piece that's twice any cell that went in is a clump, whatever the film's
       + still("d", 0, 4, 106, 106, 100)
       + still("cd", 5, 9, 106, 100, 200),
   )
-  found = analyzed([
+  found = setup.analyze([
     left + right + touch + still("k", 10, 14, 100, 100, 400),
     still("p", 15, 99, 92, 100, 200) + still("s", 15, 89, 108, 100, 200),
     still("q", 90, 99, 108, 94, 100) + still("r", 90, 99, 108, 106, 100),
@@ -217,7 +211,7 @@ test "so is one of three that come out at once" {
     )
   })
 
-  found = analyzed(cells + pairs + halves + [still("k", 10, 14, 100, 100, 600)])
+  found = setup.analyze(cells + pairs + halves + [still("k", 10, 14, 100, 100, 600)])
   expect found.motion.usual_area == 200.0
   expect found.cells().all(cell => cell.daughters is none)
 }

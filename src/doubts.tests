@@ -1,11 +1,12 @@
-import ./scenes { analysis_of, frame_of, still }
-import ./picture
+import ./scenes { Setup, frame_of, lines_of, still }
 import ./analysis
 import ./tables
 
+const setup = Setup { interval: 10.0 }
+
 // Each doubt's kind and reasons.
 fn doubted(rows: [Text]) -> List<Text> {
-  analysis_of(rows).doubts
+  setup.analyze(rows).doubts
     .map(doubt => "{doubt.kind.text}: {doubt.reasons.map(reason => reason.name).join(" ")}")
 }
 
@@ -109,7 +110,7 @@ test "a mother that's much larger than the others may be a clump" {
   }
 
   expect doubted(rows) == ["division: maybe_clump"]
-  expect analysis_of(rows).doubts[0].from == ["m5"]
+  expect setup.analyze(rows).doubts[0].from == ["m5"]
 }
 
 test "look-alikes may be mixed up after a long touch, but not after a short one" {
@@ -123,7 +124,7 @@ test "look-alikes may be mixed up after a long touch, but not after a short one"
 }
 
 test "a parting whose cells can't be followed names the new cells too" {
-  found = analysis_of([
+  found = setup.analyze([
     still("a", 0, 9, 44, 50, 100) + still("b", 0, 9, 56, 50, 140),
     still("c", 10, 14, 51, 50, 235),
     still("d", 15, 20, 44, 50, 100) + still("a", 15, 20, 56, 50, 140),
@@ -139,7 +140,7 @@ test "something that turns up and soon splits may be a clump" {
 }
 
 test "a mother that's last seen within the film's first eight frames gives no fit time" {
-  found = scenes.counted_analysis([
+  found = Setup { max_step: 6.0 }.analyze([
     still("c1", 0, 7, 50, 100, 200) + scenes.offspring("1", 50, 8, 10, 22),
     still("c2", 0, 8, 150, 100, 200) + scenes.offspring("2", 150, 9, 10, 23),
   ])
@@ -176,7 +177,7 @@ test "a cell that splits soon after a touch may have divided during it" {
 test "a division during a pause in the film is doubtful" {
   (interval, reasons) = each((20, 0), (70, 1))
   clock = List.filled_by(21, frame => 10 * frame + if frame >= 10 { interval - 10 } else { 0 })
-  found = analysis.analyze(scenes.film_on_clock([mother, daughters], clock), motion.Limits {})
+  found = Setup { clock }.analyze([mother, daughters])
   expect found.doubts.flat_map(doubt => doubt.reasons) == List.filled(reasons, Reason.pause)
 }
 
@@ -190,8 +191,8 @@ test "no false split of a frame or two gives a wrong fit time, wherever the film
     scenes.middle("b", 10, start - 1) + scenes.middle(after, end + 1, 29),
     still(upper, start, end, 43, 46, 50) + still("q", start, end, 43, 54, 50),
   ]
-  shown = rows.join("").lines().filter(row => frame_of(row) <= end + film_end)
-  for timing in analysis_of(shown.map(row => "{row}\n")).timings {
+  shown = lines_of(rows).filter(row => frame_of(row) <= end + film_end)
+  for timing in setup.analyze(shown).timings {
     expect not (timing is :timed(time) and time.is_fit() and time.duration() != 200.0)
   }
 }
@@ -203,14 +204,8 @@ fn paused_family(
   minutes: Int,
   max_gap: film.Frame = 3,
 ) -> analysis.Analysis {
-  var text = "time,frame,track,x,y,area\n"
-  for row in [scenes.grandmother, life, scenes.aunt, scenes.granddaughters].join("").lines() {
-    frame = frame_of(row)
-    text.add("{10 * frame + if frame >= before { minutes } else { 0 }},{row}\n")
-  }
-
-  view = picture.Picture { width: 200.0, height: 200.0 }
-  analysis.analyze(film.parse(text, view, 1.0), motion.Limits { max_gap })
+  clock = List.filled_by(41, frame => 10 * frame + if frame >= before { minutes } else { 0 })
+  Setup { clock, max_gap }.analyze([scenes.grandmother, life, scenes.aunt, scenes.granddaughters])
 }
 
 test "a cell that's followed through a day without pictures has no fit time" {

@@ -1,10 +1,7 @@
 // Rule 5 for a pair that keeps moving while it's lost.
 import random
 import ./analysis { Analysis }
-import ./film
-import ./motion { Limits }
-import ./picture { Picture }
-import ./scenes { csv_of, skips_of }
+import ./scenes { Setup }
 
 type Speed = Int where -4 <= it <= 4
 type Seen = Int where 1 <= it <= 12
@@ -70,9 +67,8 @@ fn wanderers() -> Text {
 
 fn Drift.analysis_with(self, comer: Text) -> Analysis {
   rows = [@lost_pair(), comer, if @has_wanderers { wanderers() } else { "" }]
-  list: Text = if @skipped == 0 { "9999" } else { "{@back() - @skipped}-{@back() - 1}" }
-  view = Picture { width: 3000.0, height: 2000.0 }
-  analysis.analyze(film.parse(csv_of(rows), view, 1.0, skips_of(list)), Limits {})
+  skip: Text = if @skipped == 0 { "" } else { "{@back() - @skipped}-{@back() - 1}" }
+  Setup { width: 3000.0, height: 2000.0 }.analyze(rows, skip: skip)
 }
 
 fn division_count(found: Analysis) -> Int {

@@ -1,7 +1,9 @@
-import ./scenes { film_of, still }
+import ./scenes { Setup, still }
+
+const setup = Setup { interval: 10.0 }
 
 fn spans(rows: [Text]) -> List<Text> {
-  film = film_of(rows)
+  film = setup.film(rows)
   cut(film, motion.measure(film, motion.Limits {}))
     .map(fragment => "{fragment.track.name} {fragment.first().frame}-{fragment.last().frame}")
 }

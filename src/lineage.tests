@@ -1,8 +1,10 @@
-import ./scenes { film_of, still }
+import ./scenes { Setup, still }
+
+const setup = Setup { interval: 10.0 }
 
 // One track, with a sighting in each of these frames.
 fn track_in(name: Str, frames: [Int]) -> Frozen<film.Track> {
-  film_of(frames.map(frame => still(name, frame, frame, 50, 50, 100))).tracks[0]
+  setup.film(frames.map(frame => still(name, frame, frame, 50, 50, 100))).tracks[0]
 }
 
 fn whole(name: Str, frames: [Int]) -> Fragment {

@@ -1,9 +1,11 @@
 import ./fragments { cut }
-import ./scenes { film_of, moving, still }
+import ./scenes { Setup, moving, still }
+
+const setup = Setup { interval: 10.0 }
 
 // Each link, as the track numbers before and after it.
 fn linked(rows: [Text]) -> List<Text> {
-  film = film_of(rows)
+  film = setup.film(rows)
   measured = motion.measure(film, motion.Limits {})
   fragments = cut(film, measured)
   find(fragments, measured)

@@ -1,8 +1,10 @@
 // What turns up where a clump left the picture.
 import ./film
 import ./report
-import ./scenes { counted_analysis, moving, offspring, skipping, still }
+import ./scenes { Setup, moving, offspring, still }
 import ./tables
+
+const setup = Setup { max_step: 6.0 }
 
 // Two cells touch, and their clump is last seen at the edge in frame 8.
 const leaving_pair = still("a", 0, 3, 20, 94, 100)
@@ -15,7 +17,7 @@ fn entering(track: Str, frame: Int) -> Text {
 }
 
 test "a cell that enters long after a clump left there is in the trees" {
-  expect report.text(counted_analysis([leaving_pair, entering("c", 100)])) == """
+  expect report.text(setup.analyze([leaving_pair, entering("c", 100)])) == """
     8 tracks in frames 0-124: 7 cells, 2 divisions.
     A cell may move 6.0 in one frame (--max-step).
 
@@ -43,7 +45,7 @@ test "a cell that enters long after a clump left there is in the trees" {
 }
 
 test "a clump that's back at the edge after missing eight frames is still a clump" {
-  expect tables.cells(counted_analysis([leaving_pair, entering("c", 17)])) == """
+  expect tables.cells(setup.analyze([leaving_pair, entering("c", 17)])) == """
     cell,mother,daughters,tracks,first_frame,last_frame,origin,fate,why_no_time
     1,,,a,0,3,at_start,in_clump,no_birth
     2,,,b,0,3,at_start,in_clump,no_birth
@@ -64,7 +66,7 @@ fn comer(track: Str, frame: Int, x: Int, y: Int, area: Int) -> Text {
 
 // How each cell that divided began, and the reasons to doubt its division.
 fn mothers(rows: [Text], max_gap: film.Frame = 3) -> List<Text> {
-  found = counted_analysis(rows, max_gap)
+  found = Setup { ..setup, max_gap }.analyze(rows)
   var stories = List<Text>()
   for id, cell in found.cells() {
     if cell.daughters is none { continue }
@@ -131,7 +133,7 @@ test "of two clumps that are long gone, the closer decides" {
 
 test "a clump isn't missing from skipped frames, so it doesn't leave in them" {
   missing = each(8, 9)
-  found = skipping("11-60", [leaving_pair, comer("c", 59 + missing, 4, 100, 200)])
+  found = setup.analyze([leaving_pair, comer("c", 59 + missing, 4, 100, 200)], skip: "11-60")
   expect found.stitched.in_place_of_departed_clump.is_empty() == (missing == 8)
 }
 
@@ -141,6 +143,6 @@ test "a clump that's only out of sight in skipped frames doesn't push out one th
     + still("v", 20, 23, 117, 109, 100)
     + still("q", 24, 70, 111, 109, 200)
   rows = [pair_lost_at("", 0, 93, 93), neighbor, comer("c", 100, 80, 88, 200)]
-  found = skipping("30,32,34,36,38,40,42,44,46", rows)
+  found = setup.analyze(rows, skip: "30,32,34,36,38,40,42,44,46")
   expect found.cells().all(cell => cell.daughters is none)
 }

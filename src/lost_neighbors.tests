@@ -4,13 +4,15 @@ import random
 import ./analysis
 import ./film
 import ./report
-import ./scenes { counted_analysis, offspring, still }
+import ./scenes { Setup, offspring, still }
+
+const setup = Setup { max_step: 6.0 }
 
 const neighbors = still("a", 0, 9, 94, 100, 100) + still("b", 0, 9, 106, 100, 100)
 
 test "a mother that turns up where two neighbors were lost is doubted" {
   rows = [neighbors, still("c", 14, 24, 100, 100, 200), offspring("", 100, 25, 10, 39)]
-  expect report.text(counted_analysis(rows)) == """
+  expect report.text(setup.analyze(rows)) == """
     7 tracks in frames 0-39: 7 cells, 2 divisions.
     A cell may move 6.0 in one frame (--max-step).
 
@@ -46,7 +48,7 @@ fn comer(track: Str, frame: Int, y: Int, area: Int) -> Text {
 
 // The tracks of the mothers that may be several cells. Each of the comers has to have divided.
 fn doubted(lost: Text, comers: [Text], max_gap: film.Frame = 3) -> List<Text> {
-  found = counted_analysis([lost, comers.join("")], max_gap)
+  found = Setup { ..setup, max_gap }.analyze([lost, comers.join("")])
   expect found.cells().count(cell => cell.daughters is not none) == comers.size
   found.doubts.filter(doubt => doubt.reasons.has(:maybe_clump)).flat_map(doubt => copy doubt.from)
 }
@@ -70,7 +72,7 @@ test "two cells are only lost neighbors if they're lost within the gap of each o
 test "two cells are lost neighbors exactly if a blob in the next frame would have been their touch" {
   (apart, later) = (each(6..=25), each(0, 3))
   lost = still("a", 0, 9, 100 - apart, 100, 100) + still("b", 0, 9 + later, 100 + apart, 100, 100)
-  at_once = counted_analysis([lost, still("c", 10 + later, 20, 100, 100, 200)])
+  at_once = setup.analyze([lost, still("c", 10 + later, 20, 100, 100, 200)])
   expect doubted(lost, [comer("c", 50, 100, 200)]).is_empty()
     == at_once.stitched.in_clump.is_empty()
 }
@@ -81,7 +83,7 @@ test "their place is as wide as a lost clump's" {
     + still("b", 0, 4, 106, 100, 100)
     + still("p", 5, 9, 100, 100, 200)
   blob = comer("c", frame, 100 + off, 200)
-  is_the_clump = counted_analysis([clump, blob]).cells().all(cell => cell.daughters is none)
+  is_the_clump = setup.analyze([clump, blob]).cells().all(cell => cell.daughters is none)
   expect doubted(neighbors, [blob]).is_empty() != is_the_clump
 }
 
@@ -151,7 +153,7 @@ test "the suspects among cells that come and go are those of a slow search" (see
     still("{track}", first, first + rng.below(4), x, y, 40 + 20 * rng.below(12))
   })
 
-  found = counted_analysis(rows, film.Frame(rng.below(5)))
+  found = Setup { ..setup, max_gap: film.Frame(rng.below(5)) }.analyze(rows)
   expect suspects(found.stitched, found.film.last_frame, found.motion)
     == suspects_the_slow_way(found)
 }
@@ -160,6 +162,6 @@ test "skipped frames don't count toward the gap between two that are lost" {
   later = each(1..=5)
   (left, right) = each((9, 29 + later), (29 + later, 9))
   lost = still("a", 0, left, 94, 100, 100) + still("b", 0, right, 106, 100, 100)
-  found = scenes.skipping("10-29", [lost, comer("c", 50, 100, 200)])
+  found = setup.analyze([lost, comer("c", 50, 100, 200)], skip: "10-29")
   expect found.doubts.any(doubt => doubt.reasons.has(:maybe_clump)) == (later <= 3)
 }

@@ -237,13 +237,7 @@ fn stopped_film() -> Text {
     still("e", 10, 24, 106, 100, 100) + still("z", 0, 24, 30, 30, 100),
     still("f", 20, 24, 94, 94, 100) + still("g", 20, 24, 94, 106, 100),
   ]
-  var text = "frame,track,x,y,area,time\n"
-  for row in rows.join("").lines() {
-    frame = scenes.frame_of(row)
-    text.add("{row},{if frame < 15 { frame } else { frame + 500 }}\n")
-  }
-
-  text
+  scenes.csv_of(rows, List.filled_by(25, frame => if frame < 15 { frame } else { frame + 500 }))
 }
 
 test "a pause outlasts a yes, and a no cuts a track" with scenarios {
@@ -365,10 +359,9 @@ test "skipping the blurred frames gives a fit time" with scenarios {
 }
 
 test "a generation includes the time of its skipped frames" with scenarios {
-  rows = blurred_family.lines().map(row => "{row},{10 * scenes.frame_of(row)}\n")
   expect_printed(
     "--max-step 6 --skip-frames 21-23,18-22 --print times",
-    "frame,track,x,y,area,time\n" + rows.join(""),
+    scenes.csv_of([blurred_family], List.filled_by(38, frame => 10 * frame)),
     "cell,born,divided,time,at_least,at_most,fit,doubts\n2,120,320,200,190,210,yes,\n",
   )
 }

@@ -1,8 +1,7 @@
 // A change in the rate of filming isn't a pause or a stop.
 import ./analysis { Analysis }
-import ./motion { Limits }
 import ./report
-import ./scenes { film_on_clock, offspring, still }
+import ./scenes { Setup, lines_of, offspring, still }
 import ./tables
 
 // Frames are 2 minutes apart up to frame 24, and then 10. The film stops just before frame 35.
@@ -12,7 +11,7 @@ fn two_rate_family(stop: Int) -> Analysis {
   })
 
   rows = [still("c", 0, 29, 100, 100, 200), offspring("", 100, 30, 10, 44)]
-  analysis.analyze(film_on_clock(rows, clock), Limits { max_step: 6.0 })
+  Setup { clock, max_step: 6.0 }.analyze(rows)
 }
 
 test "clean tracks in a film with two rates raise no doubt" {
@@ -95,7 +94,7 @@ test "on any clock, the pauses and stops are those left when steady stretches co
 ) {
   (intervals, frames) = schedule(runs, usual_first)
   rows = frames.map(frame => still("a", frame, frame, 50, 50, 100))
-  filmed = film_on_clock(rows, clock_of(intervals))
+  filmed = Setup { clock: clock_of(intervals) }.film(rows)
   counted = clock_of(as_counted(intervals, 120))
   seen = filmed.tracks[0].sightings
   for at, later in seen {
@@ -112,11 +111,10 @@ test "on any clock, the pauses and stops are those left when steady stretches co
 test "a clean family has no doubt, wherever the rate changes and by however much" {
   (change, (early, late)) = (each(5..=19), each((1, 3), (2, 10), (10, 2), (1, 1000), (1000, 1)))
   clock = List.filled_by(25, frame => early * min(frame, change) + late * max(frame - change, 0))
-  life = offspring("", 100, 10, 10, 24)
-    .lines()
+  life = lines_of([offspring("", 100, 10, 10, 24)])
     .filter(row => not (row.starts_with("14,d,") or row.starts_with("15,d,")))
-  rows = [still("c", 0, 9, 100, 100, 200)] + life.map(row => "{row}\n")
-  found = analysis.analyze(film_on_clock(rows, clock), Limits { max_step: 6.0 })
+  rows = [still("c", 0, 9, 100, 100, 200)] + life
+  found = Setup { clock, max_step: 6.0 }.analyze(rows)
   expect found.doubts.is_empty()
   expect found.timings[1] is :timed(time) and time.duration() == F64(clock[20] - clock[10])
 }

@@ -1,9 +1,11 @@
-import ./scenes { analysis_of, aunt, granddaughters, grandmother, middle, still }
+import ./scenes { Setup, aunt, granddaughters, grandmother, middle, still }
 import ./tables
+
+const setup = Setup { interval: 10.0 }
 
 test "a family is drawn as a tree" {
   rows = [grandmother, middle("b", 10, 19), middle("f", 22, 29), aunt, granddaughters]
-  expect trees(analysis_of(rows)) == """
+  expect trees(setup.analyze(rows)) == """
     Family trees
     cell 1: frames 0-9, track a, there at the start, divided
     ├─ cell 2: frames 10-29, track b > f, born, divided
@@ -16,7 +18,7 @@ test "a family is drawn as a tree" {
 
 test "a doubt says where to look, and why" {
   rows = [middle("a", 0, 9), still("b", 11, 20, 50, 50, 100)]
-  expect doubt_list(analysis_of(rows)) == """
+  expect doubt_list(setup.analyze(rows)) == """
     Doubtful joins, to check by eye
     doubt 1: frames 9-11 at (50.0, 50.0), track a > b, join of cell 1
       - it moved a long way
@@ -33,7 +35,7 @@ test "a time is shown with its bounds and its verdict" {
     ("no, see doubt 1, 2", "0 of 1")
   }
 
-  expect generation_times(analysis_of(rows)) == """
+  expect generation_times(setup.analyze(rows)) == """
     Generation times
     cell  time  at least  at most  fit for a figure
        2   200       190      210  {verdict_text}
@@ -45,7 +47,7 @@ test "a time is shown with its bounds and its verdict" {
 }
 
 test "three fit times are reported with their median" {
-  expect text(scenes.counted_analysis([scenes.three_families])) == """
+  expect text(Setup { max_step: 6.0 }.analyze([scenes.three_families])) == """
     15 tracks in frames 0-39: 15 cells, 6 divisions.
     A cell may move 6.0 in one frame (--max-step).
 
@@ -100,7 +102,7 @@ test "the median is the middle of the fit times, or halfway between two" (famili
     ", with a median of {F64(fit[(fit.size - 1) / 2] + fit[fit.size / 2]) / 2.0}"
   }
 
-  expect generation_times(scenes.counted_analysis(rows))
+  expect generation_times(Setup { max_step: 6.0 }.analyze(rows))
     .lines()
     .has("Fit for a figure: {fit.size} of {families.size}{median}.")
 }
@@ -122,7 +124,7 @@ fn far_join(exponent: Int) -> Analysis {
     "0,a,50.24{length},55.5{length},100{area}\n",
     "2,b,50.24{length},61.74{length},100{area}\n",
   ]
-  analysis_of(rows)
+  setup.analyze(rows)
 }
 
 test "a doubt says where to look when lengths are in millimeters" {

@@ -1,12 +1,12 @@
 // Checks the rules in NOTES.md on the printed tables, for films that make no sense at all.
 import csv
 import ./analysis
-import ./motion { Limits }
-import ./scenes { still }
+import ./scenes { Setup, lines_of, still }
 import ./tables
 import ./picture
-import ./film
 import ./report
+
+const setup = Setup { interval: 10.0 }
 
 // With few values, things often share a number, a frame or a place, and sizes often add up.
 pub type Few = Int where 0 <= it < 4
@@ -39,7 +39,7 @@ TimeRow is csv.Csv
 DoubtRow is csv.Csv
 SightingRow is csv.Csv
 
-fn expect_rules(rows: [Text]) { expect_rules_in(scenes.analysis_of(rows), rows) }
+fn expect_rules(rows: [Text]) { expect_rules_in(setup.analyze(rows), rows) }
 
 pub fn expect_rules_in(found: analysis.Analysis, rows: [Text]) {
   cells = csv.decode<CellRow>(tables.cells(found), ',')
@@ -138,8 +138,7 @@ test "the rules hold for any jumble of tracks" (first: Stint, rest: List<Stint>)
 
 test "the order of the rows makes no difference" (first: Stint, rest: List<Stint>) {
   rows = rows_of([first] + rest)
-  expect tables.sightings(scenes.analysis_of(rows))
-    == tables.sightings(scenes.analysis_of(rows.reversed()))
+  expect tables.sightings(setup.analyze(rows)) == tables.sightings(setup.analyze(rows.reversed()))
 }
 
 // Random stints seldom make two divisions in a row, so this damages a family that has them.
@@ -148,7 +147,7 @@ test "the rules hold for a family with sightings missing and strays added" (
   strays: List<Stint>,
 ) {
   family = [scenes.grandmother, scenes.middle("b", 10, 29), scenes.aunt, scenes.granddaughters]
-  var rows = family.join("").lines().map(line => "{line}\n")
+  var rows = lines_of(family)
   for at in missing.first_items(20) { _ = rows.remove(Int(at) % rows.size) }
   expect_rules(rows + rows_of(strays))
 }
@@ -159,8 +158,7 @@ test "times refer to their own doubts, among many that are about other cells" (s
     frame + 500 * stops.first_items(6).count(stop => Int(stop) % 40 < frame)
   })
 
-  stopped = scenes.film_on_clock([scenes.three_families], clock)
-  found = analysis.analyze(stopped, Limits { max_step: 6.0 })
+  found = Setup { clock, max_step: 6.0 }.analyze([scenes.three_families])
   expect found.timings.count(timing => timing is :timed(_)) == 3
   expect_referrals(found)
 }
@@ -174,15 +172,9 @@ test "times follow an uneven clock, in the table and in the report" (
   var clock: List<Int> = [-1000]
   for frame in 0..40 { clock.push(clock[frame] + 1 + Int(steps.get(frame) else 0)) }
 
-  var text = "time,frame,track,x,y,area\n"
   life = scenes.middle("b", 10 + late, 29 - early)
-  for line in [scenes.grandmother, life, scenes.aunt, scenes.granddaughters].join("").lines() {
-    frame = line.cut(',').0.to_int() else panic("a row begins with its frame")
-    text.add("{clock[frame]},{line}\n")
-  }
-
-  view = picture.Picture { width: 200.0, height: 200.0 }
-  found = analysis.analyze(film.parse(text, view, 1.0), Limits { max_division_gap: 3 })
+  rows = [scenes.grandmother, life, scenes.aunt, scenes.granddaughters]
+  found = Setup { clock, max_division_gap: 3 }.analyze(rows)
   times = [clock[30] - clock[10], clock[29 - early] - clock[10], clock[30] - clock[9]]
   expect csv.decode<TimeRow>(tables.times(found), ',')
       .map(row => [row.time, row.at_least, row.at_most])
@@ -212,9 +204,8 @@ test "extreme numbers don't cause a panic" (
     rows[(frame, track)] = "{frame},{track},{place.text},0,{area.text}\n"
   }
 
-  view = picture.Picture { width: 1e15, height: 1e15 }
-  limits = Limits { max_gap: 1_000_000_000_000_000, max_step: as_length(step) }
-  found = analysis.analyze(film.parse(scenes.csv_of(rows.values()), view, 1e15), limits)
+  vast = Setup { width: 1e15, height: 1e15, interval: 1e15, max_gap: 1_000_000_000_000_000 }
+  found = Setup { ..vast, max_step: as_length(step) }.analyze(rows.values())
   expect tables.sightings(found).lines().size == rows.size + 1
   expect report.text(found).contains("Family trees")
 }
@@ -223,11 +214,11 @@ test "extreme numbers don't cause a panic" (
 test "nor does the longest run of skipped frames" (first: Stint, rest: List<Stint>, growth: Few) {
   before = rows_of([first] + rest.first_items(20))
     + [scenes.growing("g", 0, 90, 150, 150, 900, 3 * growth - 6)]
-  after = before.join("").lines().map(row => {
-    "{scenes.frame_of(row) + 999_999_999_999_000},{row.cut(',').1 else panic("it has a track")}\n"
+  after = lines_of(before).map(row => {
+    "{scenes.frame_of(row) + 999_999_999_999_000},{row.cut(',').1 else panic("it has a track")}"
   })
 
-  found = scenes.skipping("100-999999999998999", before + after)
+  found = Setup { max_step: 6.0 }.analyze(before + after, skip: "100-999999999998999")
   expect tables.sightings(found).lines().size == 2 * after.size + 1
   expect report.text(found).contains("Skipped 999,999,999,998,900 frames.")
 }
@@ -240,7 +231,7 @@ test "two parts are seen together just after they split, or just before they tou
   first: Stint,
   rest: List<Stint>,
 ) {
-  found = scenes.analysis_of(rows_of([first] + rest))
+  found = setup.analyze(rows_of([first] + rest))
   fragments = found.stitched.census.fragments
   for event in found.stitched.events {
     (a, b, frame, direction) = match event.link.shape {

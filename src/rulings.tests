@@ -1,11 +1,13 @@
 import ./fragments { cut }
-import ./scenes { film_of, still, touching_sisters, verdicts_of }
+import ./scenes { Setup, still, touching_sisters, verdicts_of }
 import ./linking
 import ./motion
 
+const setup = Setup { interval: 10.0 }
+
 // The sightings that each row is about, or else why the rows are refused.
 fn located(rows: [Text], lines: [Text]) -> Text {
-  film = film_of(rows)
+  film = setup.film(rows)
   measured = motion.measure(film, motion.Limits { max_step: 6.0 })
   fragments = cut(film, measured)
   found = locate(verdicts_of(lines), film, fragments, linking.find(fragments, measured)) catch e {

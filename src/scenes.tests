@@ -1,8 +1,8 @@
-// Helpers that build small films for the tests. Each is 200 by 200, with frames 10 minutes apart.
+// Helpers that build and analyze small films, and the families that several tests use.
 import ./analysis { Analysis }
-import ./film { Film }
-import ./motion { Limits }
-import ./picture { Picture }
+import ./film { Film, Frame }
+import ./motion { Limits, Ratio }
+import ./picture { Length, Picture }
 import ./skips { Skips }
 import ./verdicts { Verdict }
 
@@ -21,13 +21,74 @@ pub fn moving(track: Str, first: Int, last: Int, x: Int, y: Int, area: Int, spee
   rows
 }
 
-pub fn csv_of(rows: [Text]) -> Text { "frame,track,x,y,area\n" + rows.join("") }
+// The rows for something that stays at x, y, and adds `growth` to its area in each frame.
+pub fn growing(track: Str, first: Int, last: Int, x: Int, y: Int, area: Int, growth: Int) -> Text {
+  var rows = ""
+  for frame in first..=last {
+    rows.add("{frame},{track},{x},{y},{area + growth * (frame - first)}\n")
+  }
 
-pub fn film_of(rows: [Text]) -> Film {
-  film.parse(csv_of(rows), Picture { width: 200.0, height: 200.0 }, 10.0)
+  rows
 }
 
-pub fn analysis_of(rows: [Text]) -> Analysis { analysis.analyze(film_of(rows), Limits {}) }
+// The rows one at a time, each with its line break.
+pub fn lines_of(rows: [Text]) -> List<Text> { rows.join("").lines().map(line => "{line}\n") }
+
+pub fn frame_of(row: Str) -> Int {
+  row.cut(',').0.to_int() else panic("a row begins with its frame")
+}
+
+// With a clock, which has the time of each frame, there's a time column too.
+pub fn csv_of(rows: [Text], clock: List<Int>? = none) -> Text {
+  times = clock else return "frame,track,x,y,area\n" + rows.join("")
+  "time,frame,track,x,y,area\n" + lines_of(rows).map(row => "{times[frame_of(row)]},{row}").join("")
+}
+
+pub fn skips_of(list: Str) -> Skips { Skips.read(list) else panic("it's a list of frames") }
+
+const verdict_header = "kind,from_frame,to_frame,from_tracks,to_tracks,was,verdict\n"
+
+// The first of these is on line 2 of seen.csv.
+pub fn verdicts_of(lines: [Text]) -> List<Verdict> {
+  verdicts.parse("seen.csv", verdict_header + lines.join("\n"))
+}
+
+// How a film was taken, and the options that it's analyzed with. The defaults are the command's
+// own, in a picture of 200 by 200.
+pub data Setup {
+  width: Length = 200.0,
+  height: Length = 200.0,
+  interval: Length = 1.0,
+  clock: List<Int>? = none,
+  max_gap: Frame = 3,
+  max_step: Length? = none,
+  max_size_ratio: Ratio = 1.5,
+  max_division_gap: Frame = 0,
+}
+
+// `skip` is a list as for --skip-frames, or is empty if no frame is skipped.
+pub fn Setup.film(self, rows: [Text], skip: Str = "") -> Film {
+  skips = if skip.is_empty() { Skips.new() } else { skips_of(skip) }
+  film.parse(csv_of(rows, @clock), Picture { width: @width, height: @height }, @interval, skips)
+}
+
+// `verdicts` has rows as for `verdicts_of`.
+pub fn Setup.analyze(self, rows: [Text], verdicts: [Text] = [], skip: Str = "") -> Analysis {
+  limits = Limits {
+    max_gap: @max_gap,
+    max_step: @max_step,
+    max_size_ratio: @max_size_ratio,
+    max_division_gap: @max_division_gap,
+  }
+
+  analysis.analyze(@film(rows, skip), limits, verdicts_of(verdicts))
+}
+
+// Why the rows or the verdicts are refused, or else "accepted".
+pub fn Setup.refusal(self, rows: [Text], verdicts: [Text] = [], skip: Str = "") -> Text {
+  _ = @analyze(rows, verdicts, skip) catch e { return e.message }
+  "accepted"
+}
 
 // Track a divides in frame 10, and its daughter b in frame 30. The other daughter, c, lives on.
 pub const grandmother = still("a", 0, 9, 50, 50, 200)
@@ -36,23 +97,6 @@ pub const granddaughters = still("d", 30, 40, 43, 46, 55) + still("e", 30, 40, 4
 
 // The rows for part of b's life.
 pub fn middle(track: Str, first: Int, last: Int) -> Text { still(track, first, last, 43, 50, 100) }
-
-// The same film, with a time for each frame.
-pub fn film_on_clock(rows: [Text], clock: [Int]) -> Film {
-  var text = "time,frame,track,x,y,area\n"
-  for row in rows.join("").lines() { text.add("{clock[frame_of(row)]},{row}\n") }
-  film.parse(text, Picture { width: 200.0, height: 200.0 }, 1.0)
-}
-
-pub fn frame_of(row: Str) -> Int {
-  row.cut(',').0.to_int() else panic("a row begins with its frame")
-}
-
-// A film whose frames are 1 apart, in which a cell may move 6.
-pub fn counted_analysis(rows: [Text], max_gap: film.Frame = 3) -> Analysis {
-  counted = film.parse(csv_of(rows), Picture { width: 200.0, height: 200.0 }, 1.0)
-  analysis.analyze(counted, Limits { max_gap, max_step: 6.0 })
-}
 
 // The line of a mother of area 200 at x, 100. Tracks d and e are born in frame `born`, and d grows
 // for `life` frames and divides into f and g. Each name ends with the tag.
@@ -75,16 +119,6 @@ pub const three_families = still("c1", 0, 9, 40, 100, 200)
   + still("c3", 0, 9, 160, 100, 200)
   + offspring("3", 160, 10, 25, 39)
 
-// The rows for something that stays at x, y, and adds `growth` to its area in each frame.
-pub fn growing(track: Str, first: Int, last: Int, x: Int, y: Int, area: Int, growth: Int) -> Text {
-  var rows = ""
-  for frame in first..=last {
-    rows.add("{frame},{track},{x},{y},{area + growth * (frame - first)}\n")
-  }
-
-  rows
-}
-
 // Sisters d and e touch as p, and come out as q and r, where it's unclear who is who. Then q
 // divides. Far from them, z jumps and goes on as y.
 pub const touching_sisters = still("z", 0, 2, 30, 30, 100)
@@ -97,27 +131,6 @@ pub const touching_sisters = still("z", 0, 2, 30, 30, 100)
   + still("r", 14, 32, 99, 106, 100)
   + still("f", 24, 32, 95, 92, 100)
   + still("g", 24, 32, 107, 92, 100)
-
-pub const verdict_header = "kind,from_frame,to_frame,from_tracks,to_tracks,was,verdict\n"
-
-// The first of these is on line 2 of seen.csv.
-pub fn verdicts_of(lines: [Text]) -> List<Verdict> {
-  verdicts.parse("seen.csv", verdict_header + lines.join("\n"))
-}
-
-// As `counted_analysis`, with these rows of verdicts.
-pub fn checked_analysis(rows: [Text], lines: [Text], max_gap: film.Frame = 3) -> Analysis {
-  counted = film.parse(csv_of(rows), Picture { width: 200.0, height: 200.0 }, 1.0)
-  analysis.analyze(counted, Limits { max_gap, max_step: 6.0 }, verdicts_of(lines))
-}
-
-pub fn skips_of(list: Str) -> Skips { Skips.read(list) else panic("it's a list of frames") }
-
-// As `checked_analysis`, with the frames in this list skipped.
-pub fn skipping(list: Str, rows: [Text], lines: [Text] = [], max_gap: film.Frame = 3) -> Analysis {
-  counted = film.parse(csv_of(rows), Picture { width: 200.0, height: 200.0 }, 1.0, skips_of(list))
-  analysis.analyze(counted, Limits { max_gap, max_step: 6.0 }, verdicts_of(lines))
-}
 
 // Cells a and b swim past each other while they're missed for three frames, and go on as c and d.
 // Cell a was born 20 frames before it divides, and b divides ten frames later.

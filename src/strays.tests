@@ -4,7 +4,7 @@ import ./culture { Conditions }
 import ./film
 import ./motion { Limits }
 import ./picture { Length, Picture }
-import ./scenes { csv_of, passing_swimmers, skips_of, still }
+import ./scenes { Setup, passing_swimmers, skips_of, still }
 import ./skips { Skips }
 
 // Each cell's tracks and frames, and whether it has a fit time.
@@ -17,8 +17,8 @@ fn findings(found: Analysis) -> List<Text> {
 }
 
 fn apart_from_z(rows: [Text], max_step: Length?) -> List<Text> {
-  wide = film.parse(csv_of(rows), Picture { width: 2000.0, height: 200.0 }, 1.0)
-  findings(analysis.analyze(wide, Limits { max_step })).filter(line => not line.starts_with("z"))
+  findings(Setup { width: 2000.0, max_step }.analyze(rows))
+    .filter(line => not line.starts_with("z"))
 }
 
 type When = Int where 0 <= it < 45

@@ -1,6 +1,8 @@
 // Rule 5: two cells that are seen to touch and then part are not a division.
 import ./analysis { Analysis }
-import ./scenes { analysis_of, still }
+import ./scenes { Setup, still }
+
+const setup = Setup { interval: 10.0 }
 
 fn division_count(found: Analysis) -> Int {
   found.cells().count(cell => cell.daughters is not none)
@@ -24,14 +26,14 @@ fn overlapping(track: Str, x: Int) -> Text {
 }
 
 test "cells that overlap are followed through their touch, which is doubtful" {
-  found = analysis_of([neighbors, overlapping(each("a", "b", "c"), each(45, 50)), parted_in(20)])
+  found = setup.analyze([neighbors, overlapping(each("a", "b", "c"), each(45, 50)), parted_in(20)])
   expect histories(found) == ["a>d", "b>e"] and division_count(found) == 0
   expect found.doubts[0].kind == :touch and found.doubts[0].reasons.has(:overlap)
 }
 
 // The large cell's track goes on with no leap, and grows by less than a fifth.
 test "a small cell that slips under a large one is a touch too" {
-  found = analysis_of([
+  found = setup.analyze([
     still("a", 0, 9, 46, 50, 144) + still("b", 0, 9, 58, 50, 73),
     still("a", 10, 16, 50, 50, 171),
     still("d", 17, 26, 46, 50, 144) + still("e", 17, 26, 58, 50, 73),
@@ -40,7 +42,7 @@ test "a small cell that slips under a large one is a touch too" {
 }
 
 test "a cell that's lost beside another doesn't keep that one from dividing" {
-  found = analysis_of([
+  found = setup.analyze([
     still("a", 0, 9, 50, 50, 200) + still("b", 0, 9, 62, 50, 100),
     still(each("a", "c"), 11, 19, 50, 50, 205),
     parted_in(20),
@@ -50,7 +52,7 @@ test "a cell that's lost beside another doesn't keep that one from dividing" {
 
 test "something small or far off isn't the clump of two lost cells" {
   (y, area) = each((50, 75), (63, 130))
-  expect histories(analysis_of([neighbors, still("c", 10, 19, 50, y, area)])) == ["a", "b", "c"]
+  expect histories(setup.analyze([neighbors, still("c", 10, 19, 50, y, area)])) == ["a", "b", "c"]
 }
 
 const lost_clump = neighbors + still("c", 10, 14, 50, 50, 200)
@@ -62,7 +64,7 @@ test "a clump that's back after a long gap is still a clump" {
     still(each("a", "c", "f"), back, back + 10, 50, 50, 200),
     parted_in(back + 11),
   ]
-  found = analysis_of(rows)
+  found = setup.analyze(rows)
   expect histories(found) == ["a", "b", "d", "e"] and division_count(found) == 0
   expect found.origin(2) == :from_clump and found.origin(3) == :from_clump
 }
@@ -74,14 +76,14 @@ fn splitting(track: Str, y: Int, area: Int) -> Text {
 }
 
 test "a lost clump is known far away only by its number" {
-  expect division_count(analysis_of([lost_clump, splitting("c", 150, 200)])) == 0
+  expect division_count(setup.analyze([lost_clump, splitting("c", 150, 200)])) == 0
 
-  stranger = analysis_of([lost_clump, splitting("f", each(70, 150), 200)])
+  stranger = setup.analyze([lost_clump, splitting("f", each(70, 150), 200)])
   expect division_count(stranger) == 1 and stranger.doubts.is_empty()
 }
 
 test "what's clearly smaller than a lost clump is a cell, but its division is doubtful" {
-  found = analysis_of([lost_clump, splitting(each("c", "f"), 50, 150)])
+  found = setup.analyze([lost_clump, splitting(each("c", "f"), 50, 150)])
   expect found.origin(2) == :from_clump
   expect found.doubts.map(doubt => doubt.reasons) == [[:maybe_clump]]
 }
@@ -93,13 +95,13 @@ test "a lost clump is only found once" {
     (still("d", 19, 20, 44, 50, 100) + still("e", 19, 24, 56, 50, 100), 0),
     (still("d", 19, 20, 44, 50, 100) + still("e", 19, 20, 56, 50, 100), 1),
   )
-  found = analysis_of([lost_clump, back, still("f", 30, 39, 50, 50, 200), parted_in(40)])
+  found = setup.analyze([lost_clump, back, still("f", 30, 39, 50, 50, 200), parted_in(40)])
   expect division_count(found) == 1
   expect found.doubts.map(doubt => doubt.reasons) == List.filled(doubt_count, [:maybe_clump])
 }
 
 test "a clump stays missing while only one piece of it is back" {
-  found = analysis_of([
+  found = setup.analyze([
     lost_clump,
     still("c", 19, 22, 50, 50, 160),
     still(each("c", "f"), 30, 39, 50, 50, 190),
@@ -115,12 +117,12 @@ test "a blob that a link bypasses is the clump too" {
       + still("c", 11, 11, 50, 50, 170)
       + still("a", 12, 12, 50, 50, 200),
   )
-  found = analysis_of([neighbors, rows, still("b", 13, 24, 50, 50, 160), parted_in(25)])
+  found = setup.analyze([neighbors, rows, still("b", 13, 24, 50, 50, 160), parted_in(25)])
   expect division_count(found) == 0
 }
 
 test "a lost clump is recognized even after a join to it is refused" {
-  found = analysis_of([
+  found = setup.analyze([
     neighbors,
     still("b", 10, 14, 50, 50, 200),
     still("a", 20, 28, 50, 50, 155) + still("f", 29, 31, 50, 50, 155),
@@ -131,7 +133,7 @@ test "a lost clump is recognized even after a join to it is refused" {
 }
 
 test "a blob that takes the numbers of its two cells in turn is a clump" {
-  found = analysis_of([
+  found = setup.analyze([
     still("a", 0, 9, 42, 50, 166) + still("b", 0, 9, 58, 50, 169),
     still("b", 11, 11, 50, 50, 211) + still("a", 12, 14, 50, 50, 221),
     still("b", 15, 17, 50, 50, 223) + still("a", 18, 24, 50, 50, 261),
@@ -141,7 +143,7 @@ test "a blob that takes the numbers of its two cells in turn is a clump" {
 }
 
 test "a clump hasn't parted just because it shrinks and takes each cell's number" {
-  found = analysis_of([
+  found = setup.analyze([
     still("a", 0, 9, 45, 50, 70) + still("b", 0, 9, 55, 50, 70),
     still("a", 10, 10, 50, 50, 140) + still("a", 11, 11, 50, 50, 73),
     still("b", 12, 12, 50, 50, 136) + still("b", 17, 25, 50, 50, 140),
@@ -151,7 +153,7 @@ test "a clump hasn't parted just because it shrinks and takes each cell's number
 }
 
 test "a clump that looks like one cell for a frame is still the clump that it was" {
-  found = analysis_of([
+  found = setup.analyze([
     still("a", 0, 9, 43, 50, 200) + still("b", 0, 9, 60, 50, 166),
     still("b", 10, 11, 50, 50, 355) + still("a", 12, 12, 50, 50, 207),
     still("c", 13, 13, 50, 50, 366) + still("d", 14, 14, 50, 50, 366),
@@ -214,12 +216,12 @@ test "a touch is never a division, however it's numbered or lost, if the blob ke
   touch: Touch,
 ) {
   spells = touch.spells.map(spell => Spell { ..spell, hidden: touch.spells[0].hidden })
-  expect division_count(analysis_of(rows_of(Touch { ..touch, spells }))) == 0
+  expect division_count(setup.analyze(rows_of(Touch { ..touch, spells }))) == 0
 }
 
 // A blob that comes back much smaller may really be one cell, which divides.
 test "a touch is never a division without a doubt, however its size swings" (touch: Touch) {
-  found = analysis_of(rows_of(touch))
+  found = setup.analyze(rows_of(touch))
   expect division_count(found) == found.doubts.count(doubt => doubt.kind == :division)
 }
 
@@ -229,7 +231,7 @@ test "a touch is never a division, whichever number the blob has in each of its 
   spells =
     [0, each(0, 1), 9].map(length => Spell { missed: 0, length, giver: each(Heir.all), hidden })
   touch = Touch { areas, spells, missed_at_end: 0, taker: each(Heir.all), has_changed_sides: false }
-  expect division_count(analysis_of(rows_of(touch))) == 0
+  expect division_count(setup.analyze(rows_of(touch))) == 0
 }
 
 test "a touch is never a sure division, however it's numbered, if one cell is hidden for a frame" {
@@ -239,6 +241,6 @@ test "a touch is never a sure division, however it's numbered, if one cell is hi
   })
 
   touch = Touch { areas, spells, missed_at_end: 0, taker: :neither, has_changed_sides: false }
-  found = analysis_of(rows_of(touch))
+  found = setup.analyze(rows_of(touch))
   expect division_count(found) == found.doubts.count(doubt => doubt.kind == :division)
 }
