@@ -1,19 +1,8 @@
-import ./analysis { Analysis }
 import ./scenes { Setup, offspring, still, touching_sisters }
+import ./summaries { doubted, histories }
 import ./tables
 
 const setup = Setup { max_step: 6.0 }
-
-fn histories(found: Analysis) -> List<Text> {
-  found.cells().map(cell => cell.track_names().join(">"))
-}
-
-// Each doubt, as its kind, its first frame and its reasons.
-fn doubted(found: Analysis) -> List<Text> {
-  found.doubts.map(doubt => {
-    "{doubt.kind.text} {doubt.before.frame}: {doubt.reasons.map(reason => reason.name).join(" ")}"
-  })
-}
 
 test "a yes clears its own doubt and no other" {
   expect doubted(setup.analyze([touching_sisters], ["join,2,3,z,y,,yes"]))

@@ -1,27 +1,25 @@
 import ./scenes { Setup, frame_of, lines_of, still }
+import ./summaries { doubted }
 import ./analysis
 import ./tables
 
 const setup = Setup { interval: 10.0 }
-
-// Each doubt's kind and reasons.
-fn doubted(rows: [Text]) -> List<Text> {
-  setup.analyze(rows).doubts
-    .map(doubt => "{doubt.kind.text}: {doubt.reasons.map(reason => reason.name).join(" ")}")
-}
 
 const lost_cell = still("a", 0, 9, 50, 50, 100)
 const mother = still("m", 0, 9, 50, 50, 200)
 const daughters = still("p", 10, 20, 44, 50, 100) + still("q", 10, 20, 56, 50, 100)
 
 test "a close join and a clean division raise no doubt" {
-  expect doubted([lost_cell, still("b", 12, 20, 52, 50, 105)]).is_empty()
-  expect doubted([mother, daughters]).is_empty()
+  expect doubted(setup.analyze([lost_cell, still("b", 12, 20, 52, 50, 105)])).is_empty()
+  expect doubted(setup.analyze([mother, daughters])).is_empty()
 }
 
 test "a join is doubtful if another would do as well" {
-  expect doubted([lost_cell, still("b", 12, 20, 47, 50, 100), still("c", 12, 20, 53, 50, 100)])
-    == ["join: rival"]
+  expect doubted(setup.analyze([
+    lost_cell,
+    still("b", 12, 20, 47, 50, 100),
+    still("c", 12, 20, 53, 50, 100),
+  ])) == ["join 9: rival"]
 }
 
 // Cells in a row are all lost, and then one more than that turn up halfway between their places.
@@ -31,26 +29,29 @@ fn shifted_row(count: Int) -> List<Text> {
 }
 
 test "a row of cells that could have moved either way is doubtful all along" {
-  expect doubted(shifted_row(6)) == List.filled(6, "join: rival")
+  expect doubted(setup.analyze(shifted_row(6))) == List.filled(6, "join 9: rival")
 }
 
 test "a change in size is doubtful sooner under a new number than under the same one" {
-  expect doubted([lost_cell, still("b", 10, 20, 50, 50, 140)]) == ["join: swelled"]
-  expect doubted([lost_cell, still("a", 10, 20, 50, 50, 140)]).is_empty()
+  expect doubted(setup.analyze([lost_cell, still("b", 10, 20, 50, 50, 140)])) == ["join 9: swelled"]
+  expect doubted(setup.analyze([lost_cell, still("a", 10, 20, 50, 50, 140)])).is_empty()
 }
 
 test "a track that halves or leaps under its own number is doubtful" {
-  expect doubted([mother, still("m", 10, 20, 47, 50, 100)]) == ["join: shrank"]
-  expect doubted([lost_cell, still("a", 10, 20, 90, 50, 100)]) == ["join: far"]
+  expect doubted(setup.analyze([mother, still("m", 10, 20, 47, 50, 100)])) == ["join 9: shrank"]
+  expect doubted(setup.analyze([lost_cell, still("a", 10, 20, 90, 50, 100)])) == ["join 9: far"]
 }
 
 test "a cell that's found again at the edge may be another" {
-  expect doubted([still("a", 0, 9, 3, 50, 100), still(each("a", "b"), 12, 20, 3, 50, 100)])
-    == ["join: edge"]
+  expect doubted(setup.analyze([
+    still("a", 0, 9, 3, 50, 100),
+    still(each("a", "b"), 12, 20, 3, 50, 100),
+  ])) == ["join 9: edge"]
 }
 
 test "a cell that was last seen at the edge may have left, though one is found further in" {
-  expect doubted([still("a", 0, 9, 1, 50, 100), still("b", 13, 20, 7, 50, 100)]) == ["join: edge"]
+  expect doubted(setup.analyze([still("a", 0, 9, 1, 50, 100), still("b", 13, 20, 7, 50, 100)]))
+    == ["join 9: edge"]
 }
 
 // The cell's radius is between 5 and 6, and the picture is 200 wide.
@@ -64,19 +65,27 @@ test "a join is doubtful exactly if the cell touches an edge on either side of t
     still("a", 0, 9, places[0].0, places[0].1, 100),
     still(each("a", "b"), 13, 20, places[1].0, places[1].1, 100),
   ]
-  expect doubted(rows).join("") == if min(before, after) <= 5 { "join: edge" } else { "" }
+  expect doubted(setup.analyze(rows)).join("")
+    == if min(before, after) <= 5 { "join 9: edge" } else { "" }
 }
 
 test "uneven or fleeting daughters are doubtful" {
-  expect doubted([mother, still("p", 10, 20, 47, 50, 140), still("q", 10, 20, 57, 50, 60)])
-    == ["division: uneven"]
-  expect doubted([mother, still("p", 10, 20, 44, 50, 100), still("q", 10, 11, 56, 50, 100)])
-    == ["division: brief"]
+  expect doubted(setup.analyze([
+    mother,
+    still("p", 10, 20, 47, 50, 140),
+    still("q", 10, 20, 57, 50, 60),
+  ])) == ["division 9: uneven"]
+  expect doubted(setup.analyze([
+    mother,
+    still("p", 10, 20, 44, 50, 100),
+    still("q", 10, 11, 56, 50, 100),
+  ])) == ["division 9: brief"]
 }
 
 test "a cell that's split in two for one frame is a doubtful division" {
   split = still("p", 10, 10, 44, 50, 100) + still("q", 10, 10, 56, 50, 100)
-  expect doubted([mother, split, still("n", 11, 20, 50, 50, 200)]) == ["division: brief"]
+  expect doubted(setup.analyze([mother, split, still("n", 11, 20, 50, 50, 200)]))
+    == ["division 9: brief"]
 }
 
 test "a split that doesn't last is doubtful, though the cell lives to the end of the film" {
@@ -84,21 +93,27 @@ test "a split that doesn't last is doubtful, though the cell lives to the end of
   again = each(12, 30)
   whole = still("n", 11, again - 1, 50, 50, 200)
   real = still("d", again, 40, 44, 50, 100) + still("e", again, 40, 56, 50, 100)
-  expect doubted([mother, split, whole, real]).has("division: brief")
+  expect doubted(setup.analyze([mother, split, whole, real])).has("division 9: brief")
 }
 
 test "a division in the film's first or last two frames is doubtful" {
-  expect doubted([still("m", each(8, 9), 9, 50, 50, 200), daughters])
-    == ["division: brief maybe_clump"]
+  expect doubted(setup.analyze([still("m", each(8, 9), 9, 50, 50, 200), daughters]))
+    == ["division 9: brief maybe_clump"]
 
   last = each(10, 11)
-  expect doubted([mother, still("p", 10, last, 44, 50, 100), still("q", 10, last, 56, 50, 100)])
-    == ["division: brief"]
+  expect doubted(setup.analyze([
+    mother,
+    still("p", 10, last, 44, 50, 100),
+    still("q", 10, last, 56, 50, 100),
+  ])) == ["division 9: brief"]
 }
 
 test "a mother that swelled may be a clump" {
-  expect doubted([still("m", 0, 4, 50, 50, 100), still("m", 5, 9, 50, 50, 200), daughters])
-    == ["join: swelled", "division: maybe_clump"]
+  expect doubted(setup.analyze([
+    still("m", 0, 4, 50, 50, 100),
+    still("m", 5, 9, 50, 50, 200),
+    daughters,
+  ])) == ["join 4: swelled", "division 9: maybe_clump"]
 }
 
 test "a mother that's much larger than the others may be a clump" {
@@ -109,7 +124,7 @@ test "a mother that's much larger than the others may be a clump" {
     rows.push(still("p{i}", 10, 20, 44, y, area / 2) + still("q{i}", 10, 20, 56, y, area / 2))
   }
 
-  expect doubted(rows) == ["division: maybe_clump"]
+  expect doubted(setup.analyze(rows)) == ["division 9: maybe_clump"]
   expect setup.analyze(rows).doubts[0].from == ["m5"]
 }
 
@@ -120,7 +135,8 @@ test "look-alikes may be mixed up after a long touch, but not after a short one"
     still("c", 10, last, 50, 50, 200),
     still("d", last + 1, 60, 44, 50, 100) + still("e", last + 1, 60, 56, 50, 100),
   ]
-  expect doubted(rows).join("") == if last == 11 { "" } else { "parting: swapped" }
+  expect doubted(setup.analyze(rows)).join("")
+    == if last == 11 { "" } else { "parting {last}: swapped" }
 }
 
 test "a parting whose cells can't be followed names the new cells too" {
@@ -135,8 +151,9 @@ test "a parting whose cells can't be followed names the new cells too" {
 
 test "something that turns up and soon splits may be a clump" {
   bystander = still("z", 0, 20, 150, 150, 100)
-  expect doubted([bystander, still("m", 5, 9, 50, 50, 200), daughters]) == ["division: maybe_clump"]
-  expect doubted([bystander, still("m", 1, 9, 50, 50, 200), daughters]).is_empty()
+  expect doubted(setup.analyze([bystander, still("m", 5, 9, 50, 50, 200), daughters]))
+    == ["division 9: maybe_clump"]
+  expect doubted(setup.analyze([bystander, still("m", 1, 9, 50, 50, 200), daughters])).is_empty()
 }
 
 test "a mother that's last seen within the film's first eight frames gives no fit time" {
@@ -161,7 +178,8 @@ test "a founder's division is sure exactly if she was watched for over eight fra
     still(each("a", "b"), first + 2, born - 1, 50, 100, 200),
     scenes.offspring("", 50, born, 10, born + 14),
   ]
-  expect doubted(rows).join("") == if watched > 8 { "" } else { "division: maybe_clump" }
+  expect doubted(setup.analyze(rows)).join("")
+    == if watched > 8 { "" } else { "division {born - 1}: maybe_clump" }
 }
 
 test "a cell that splits soon after a touch may have divided during it" {
@@ -171,7 +189,7 @@ test "a cell that splits soon after a touch may have divided during it" {
     still("n", 6, 9, 50, 50, 200) + still("b", 6, 20, 50, 64, 100),
     daughters,
   ]
-  expect doubted(rows) == ["division: maybe_clump"]
+  expect doubted(setup.analyze(rows)) == ["division 9: maybe_clump"]
 }
 
 test "a division during a pause in the film is doubtful" {

@@ -2,6 +2,7 @@
 import random
 import ./analysis { Analysis }
 import ./scenes { Setup }
+import ./summaries { division_count }
 
 type Speed = Int where -4 <= it <= 4
 type Seen = Int where 1 <= it <= 12
@@ -69,10 +70,6 @@ fn Drift.analysis_with(self, comer: Text) -> Analysis {
   rows = [@lost_pair(), comer, if @has_wanderers { wanderers() } else { "" }]
   skip: Text = if @skipped == 0 { "" } else { "{@back() - @skipped}-{@back() - 1}" }
   Setup { width: 3000.0, height: 2000.0 }.analyze(rows, skip: skip)
-}
-
-fn division_count(found: Analysis) -> Int {
-  found.cells().count(cell => cell.daughters is not none)
 }
 
 test "a pair that's back on its course hasn't divided" (drift: Drift) {

@@ -5,6 +5,7 @@ import ./analysis
 import ./film
 import ./report
 import ./scenes { Setup, offspring, still }
+import ./summaries { division_count }
 
 const setup = Setup { max_step: 6.0 }
 
@@ -47,9 +48,9 @@ fn comer(track: Str, frame: Int, y: Int, area: Int) -> Text {
 }
 
 // The tracks of the mothers that may be several cells. Each of the comers has to have divided.
-fn doubted(lost: Text, comers: [Text], max_gap: film.Frame = 3) -> List<Text> {
+fn suspected_mothers(lost: Text, comers: [Text], max_gap: film.Frame = 3) -> List<Text> {
   found = Setup { ..setup, max_gap }.analyze([lost, comers.join("")])
-  expect found.cells().count(cell => cell.daughters is not none) == comers.size
+  expect division_count(found) == comers.size
   found.doubts.filter(doubt => doubt.reasons.has(:maybe_clump)).flat_map(doubt => copy doubt.from)
 }
 
@@ -58,7 +59,7 @@ test "a mother in two lost neighbors' place is doubted exactly if she's clearly 
   (other, area) = (each(30, 100, 140), each(100, 122, 123, 171, 172, 600))
   (track, frame) = (each("a", "c"), each(14, 15, 1_000_000))
   lost = still("a", 0, 9, 94, 100, 100) + still("b", 0, 9, 106, 100, other)
-  expect doubted(lost, [comer(track, frame, 100, area)]).size
+  expect suspected_mothers(lost, [comer(track, frame, 100, area)]).size
     == if area > (if other == 140 { 171 } else { 122 }) { 1 } else { 0 }
 }
 
@@ -66,14 +67,15 @@ test "two cells are only lost neighbors if they're lost within the gap of each o
   (max_gap, later) = (each(0, 3, 6), each(0..=7))
   (left, right) = each((9, 9 + later), (9 + later, 9))
   lost = still("a", 0, left, 94, 100, 100) + still("b", 0, right, 106, 100, 100)
-  expect doubted(lost, [comer("c", 50, 100, 200)], max_gap).is_empty() == (later > max_gap)
+  expect suspected_mothers(lost, [comer("c", 50, 100, 200)], max_gap).is_empty()
+    == (later > max_gap)
 }
 
 test "two cells are lost neighbors exactly if a blob in the next frame would have been their touch" {
   (apart, later) = (each(6..=25), each(0, 3))
   lost = still("a", 0, 9, 100 - apart, 100, 100) + still("b", 0, 9 + later, 100 + apart, 100, 100)
   at_once = setup.analyze([lost, still("c", 10 + later, 20, 100, 100, 200)])
-  expect doubted(lost, [comer("c", 50, 100, 200)]).is_empty()
+  expect suspected_mothers(lost, [comer("c", 50, 100, 200)]).is_empty()
     == at_once.stitched.in_clump.is_empty()
 }
 
@@ -84,7 +86,7 @@ test "their place is as wide as a lost clump's" {
     + still("p", 5, 9, 100, 100, 200)
   blob = comer("c", frame, 100 + off, 200)
   is_the_clump = setup.analyze([clump, blob]).cells().all(cell => cell.daughters is none)
-  expect doubted(neighbors, [blob]).is_empty() != is_the_clump
+  expect suspected_mothers(neighbors, [blob]).is_empty() != is_the_clump
 }
 
 test "only the first that's large enough and in their place is doubted" {
@@ -94,11 +96,12 @@ test "only the first that's large enough and in their place is doubted" {
     comer("first", 150, 100, 200),
     comer("second", 200, 100, 200),
   ]
-  expect doubted(neighbors, comers) == ["first"]
+  expect suspected_mothers(neighbors, comers) == ["first"]
 }
 
 test "two that turn up in their place in the same frame are both doubted" {
-  expect doubted(neighbors, [comer("c", 50, 85, 200), comer("d", 50, 115, 200)]) == ["c", "d"]
+  expect suspected_mothers(neighbors, [comer("c", 50, 85, 200), comer("d", 50, 115, 200)])
+    == ["c", "d"]
 }
 
 // The bystander keeps the usual area at 100, so that no large cell is itself in their place.
@@ -109,7 +112,7 @@ test "lost neighbors aren't forgotten however many larger ones are lost there la
     lost.add(still("r{i}", 20 * i, 20 * i + 9, 130, 100, 900))
   }
 
-  expect doubted(lost, [comer("c", 500, 100, 200)]) == ["c"]
+  expect suspected_mothers(lost, [comer("c", 500, 100, 200)]) == ["c"]
 }
 
 // Every two lost cells against every new cell, from the origins and fates that are printed.

@@ -1,28 +1,12 @@
 // What becomes of cells when frames are skipped.
-import ./analysis { Analysis }
 import ./blurring
 import ./report
 import ./scenes { Setup, frame_of, lines_of, moving, offspring, still }
+import ./summaries { division_count, doubted, stories }
 import ./tables
 import ./motion
 
 const setup = Setup { max_step: 6.0 }
-
-// Each cell's tracks, frames, origin and fate.
-fn stories(found: Analysis) -> List<Text> {
-  List.filled_by(found.cells().size, id => {
-    cell = found.cells()[id]
-    frames = "{cell.first().frame}-{cell.last().frame}"
-    "{cell.track_names().join(">")} {frames} {found.origin(id).name} {found.fate(id).name}"
-  })
-}
-
-// Each doubt's kind and reasons.
-fn doubted(found: Analysis) -> List<Text> {
-  found.doubts.map(doubt => {
-    "{doubt.kind.text}: {doubt.reasons.map(reason => reason.name).join(" ")}"
-  })
-}
 
 const one_cell = still("a", 0, 9, 50, 50, 100)
 
@@ -119,7 +103,7 @@ test "so does how large it should be" {
   expect stories(setup.analyze([before, "12,b,50,50,314\n"], skip: "3-11"))
     == ["a>b 0-12 at_start at_end"]
   expect setup.analyze([before, "12,b,50,50,121\n"], skip: "3-11").cells().size == 2
-  expect doubted(setup.analyze([before, "12,a,50,50,121\n"], skip: "3-11")) == ["join: shrank"]
+  expect doubted(setup.analyze([before, "12,a,50,50,121\n"], skip: "3-11")) == ["join 2: shrank"]
 }
 
 test "a long run of skipped frames doesn't make neighbors each other's rivals" {
@@ -133,13 +117,13 @@ test "a long run of skipped frames doesn't make neighbors each other's rivals" {
 }
 
 test "a join across skipped frames is doubted at the edge, like any other" {
-  expect doubted(setup.analyze([still("a", 0, 19, 4, 50, 100)], skip: "10")) == ["join: edge"]
+  expect doubted(setup.analyze([still("a", 0, 19, 4, 50, 100)], skip: "10")) == ["join 9: edge"]
 }
 
 test "a division in skipped frames is in the tree, but isn't observed" {
   found =
     setup.analyze([still("c", 0, 6, 100, 100, 200), offspring("", 100, 12, 10, 30)], skip: "7-11")
-  expect found.cells().count(cell => cell.daughters is not none) == 2
+  expect division_count(found) == 2
   expect found.timings[1] == :omitted(:birth_in_gap)
 }
 
@@ -181,14 +165,14 @@ test "skipped frames next to a division don't make its cells hardly seen" {
 
 test "but daughters that are both missing after those frames are" {
   rows = lines_of([family]).filter(row => not row.starts_with("16,"))
-  expect doubted(setup.analyze(rows, skip: "13-15")) == ["division: brief"]
+  expect doubted(setup.analyze(rows, skip: "13-15")) == ["division 11: brief"]
 }
 
 test "a stop among skipped frames is doubted, and their own time isn't a stop" {
   stop = each(0, 500)
   clock = List.filled_by(30, frame => frame + if frame > 15 { stop } else { 0 })
   found = Setup { clock }.analyze([still("a", 0, 29, 50, 50, 100)], skip: "10-20")
-  expect doubted(found).has("join: pause") == (stop > 0)
+  expect doubted(found).has("join 9: pause") == (stop > 0)
 }
 
 test "a track's step across skipped frames can be confirmed or undone" {
@@ -206,7 +190,7 @@ test "a track that a verdict leaves loose is joined up again across skipped fram
   ]
   found = setup.analyze(rows, ["division,9,20,m,m + e,,no"], skip: "10-19")
   expect stories(found) == ["m 0-25 at_start at_end", "e 20-25 appeared at_end"]
-  expect doubted(found) == ["join: shrank replacement"]
+  expect doubted(found) == ["join 9: shrank replacement"]
 }
 
 test "each of a verdict's two tracks is taken at its nearest sighting that isn't skipped" {

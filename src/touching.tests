@@ -1,16 +1,8 @@
 // Rule 5: two cells that are seen to touch and then part are not a division.
-import ./analysis { Analysis }
 import ./scenes { Setup, still }
+import ./summaries { division_count, histories }
 
 const setup = Setup { interval: 10.0 }
-
-fn division_count(found: Analysis) -> Int {
-  found.cells().count(cell => cell.daughters is not none)
-}
-
-fn histories(found: Analysis) -> List<Text> {
-  found.cells().map(cell => cell.track_names().join(">"))
-}
 
 const neighbors = still("a", 0, 9, 44, 50, 100) + still("b", 0, 9, 56, 50, 100)
 
