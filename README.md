@@ -1,8 +1,12 @@
 # celltrees
 
-Stitches broken microscope tracks into family trees of cells. It joins tracks across short gaps,
-tells divisions from lost sightings and from cells that only touched, and says which generation
-times are fit for a figure and which joins to check by eye.
+Software that tracks cells in a time-lapse film often loses a cell, and gives it a new number when
+it turns up again. celltrees is a command that stitches those broken tracks into family trees. It
+measures each cell's generation time, from its birth to its division, and says which of those times
+are fit for a figure. Where it's unsure, it tells you which frames to check by eye.
+
+To try it, run these two commands in this folder. The first builds the program. The second gives it
+a tracker's CSV file and the size of the picture, and prints the report below.
 
     stet build -o celltrees
     ./celltrees examples/dish.csv --width 200 --height 200
@@ -36,12 +40,27 @@ doubt 1: frames 17-20 at (85.5, 60.3), track 5 > 9, join of cell 6
   - it moved a long way
 ```
 
-## Input
-A CSV file in UTF-8, or standard input, with a row for each sighting. Commas, semicolons and tabs
-all work, but numbers need a decimal point, as in 1.5. Rows may be in any order, and other columns
-are ignored.
+Here `track 1 > 8` means that the tracker called one cell 1 and later 8. Cell 5's time can be used
+as it is. Cell 6's rests on a doubtful guess, which you can settle as "A round of checking" shows.
 
-| Column | |
+## The words used here
+- A **blob** is whatever the tracker sees as one thing, and a **sighting** is one blob in one frame.
+  A **track** is all of the sightings that have one number.
+- A **clump** is a blob of several cells that touch. If it's two known cells, it's a **pair**, and
+  they're followed through it. Any other clump is a **crowd**, and the histories of its cells end
+  there. A **piece** is a blob that comes out of a clump.
+- A **link** says what became of a blob, and there are four kinds. In a **join**, it goes on as the
+  same cell or clump. In a **division**, a mother is replaced by two daughters. In a **touch**, two
+  or more blobs become a clump, and in a **parting**, a clump comes apart.
+- A **doubt** is a link that the program is unsure of. The report calls them all doubtful joins. A
+  **verdict** is your `yes` or `no` to a link, once you've looked at the film.
+
+## Input
+The program reads a CSV file in UTF-8, or standard input, with a row for each sighting. Commas,
+semicolons and tabs all work, but numbers need a decimal point, as in 1.5. Rows may be in any order,
+and other columns are ignored.
+
+| Column | What it holds |
 |-|-|
 | `frame` | A whole number that counts up by 1 |
 | `track` | The number or name that your tracker gave |
@@ -49,7 +68,7 @@ are ignored.
 | `area` | In the units of x and y, squared |
 | `time` | Optional, in any unit. Without it, frames are `--interval` apart, which is 1 by default |
 
-| Option | Default | |
+| Option | Default | What it sets |
 |-|-|-|
 | `--width`, `--height` | required | The picture's size, to tell which cells leave it |
 | `--max-gap` | 3 | The most frames in a row that a cell may be missing from |
@@ -84,8 +103,8 @@ Long generations are likelier to be cut off by the end of the film or broken by 
 the fit times lean short. The program doesn't correct for that.
 
 ## Frames that are out of focus
-Leave their rows in the file, and list them, as frames and inclusive ranges with commas between.
-They may be in any order, overlap, or lie outside the film.
+Leave the rows of such frames in the file, and list the frames to skip, as single frames and
+inclusive ranges with commas between. They may be in any order, overlap, or lie outside the film.
 
     ./celltrees examples/dish.csv --width 200 --height 200 --skip-frames 12-14
 
@@ -105,16 +124,24 @@ They may be in any order, overlap, or lie outside the film.
   the file's first to its last.
 
 ## A round of checking
-Print the checklist, look at each row's frames and place in the film, and fill in `verdict`.
+First print the checklist, which has the doubts that bear on a generation time.
 
-    ./celltrees examples/dish.csv --width 200 --height 200 --print checklist > checked.csv
+    ./celltrees examples/dish.csv --width 200 --height 200 --print checklist > checklist.csv
+    cat checklist.csv
 
 ```
 doubt,kind,from_frame,to_frame,x,y,from_tracks,to_tracks,cells,reasons,was,verdict
-1,join,17,20,85.5,60.3,5,9,6,it moved a long way,,yes
+1,join,17,20,85.5,60.3,5,9,6,it moved a long way,,
 ```
 
-Then run it again with that file, and the same options.
+Look at each row's frames and place in the film, and write `yes` or `no` in its last column,
+`verdict`. You can do that in a spreadsheet. For this example, the next command writes `yes` in the
+only row, and saves the result as checked.csv.
+
+    sed '2s/$/yes/' checklist.csv > checked.csv
+
+Then run the program again with that file, and the same options. The `...` stand for lines that are
+left out here.
 
     ./celltrees examples/dish.csv --width 200 --height 200 --checked checked.csv
 
@@ -154,26 +181,58 @@ A row is refused, with its file and line, if it's malformed, names a track that 
 needs a sighting that's skipped or contradicts another. So is a `yes` that joins tracks that are
 ever seen together, divides a clump, parts a single cell, or has a `was` that isn't that pair.
 
+One verdict can get another refused. After a `no` to a touch, its blob counts as a single cell, so a
+`yes` to that blob's parting is refused because "it parts a single cell". To mend that, add a `yes`
+to the touch that did happen, or take out the `yes` to the parting.
+
 ## Limits
+**A wrong time can be called fit,** with no doubt to warn you, in these cases:
+- The tracker splits one cell in two for three frames, which passes for a division.
+- Two daughters are large and one keeps her mother's number, so the division is missed.
+- A cell is missed for two frames, and then slips under its neighbor little by little.
+- A cell that's under a third of a clump's size joins or leaves it alone.
+- Two cells touch from their first sighting for over eight frames, and so pass for a mother.
+- Two cells are lost twice, first as neighbors and then as one blob.
+- Two neighbors are lost before they touch, and drift away. Or a clump turns while it's lost, since
+  it's only known by its number, where it was and where it was heading.
+- A piece of a doubtful split is itself two cells, whose parting then passes for a sure division.
+- A stop in the filming hides a division. A stop goes unnoticed if it's no longer than `--max-gap`
+  frames, or if it falls among four or more frames in a row that have no rows. A cell is followed
+  across those if they're skipped, or with a `--max-gap` of 4 or more.
+- A slow stretch hides a division, since five long intervals in a row count as a change of rate. So
+  can a run of skipped frames that's nearly as long as a generation.
+- Sisters stick together. They're dated by their parting, so their times and bounds are off.
+
+**Some cells can't be followed:**
 - You can't follow a cell through a clump of three or more, even with verdicts. New cells come out.
-- A stop can hide among four or more frames in a row that have no rows. So with a `--max-gap` of 4
-  or more, or if they're skipped, a cell can be followed across a stop there with no doubt.
-- The more frames in a row are skipped, the further a cell may move, and the likelier it is to be
-  taken for another. A run that's nearly as long as a generation can hide a division.
-- Sisters that stick together are dated by their parting, so their times and bounds are off.
-- A lost clump is known by its number, where it was and where it was heading. One that turns while
-  it's lost may go unrecognized, and can then pass for a mother with no doubt. So can two neighbors
-  that are lost before they touch, and drift away.
-- A cell that's under a third of a clump's size can join or leave it alone without being noticed.
-- A pair that touches from its first sighting for over eight frames can pass for a mother.
+- Size alone says whether a piece of such a clump is one cell. So a large cell can be left out of
+  the trees, and two small ones can give a doubtful division.
 - Budding isn't recognized. One daughter may be at most three times the size of the other.
+- The more frames in a row are skipped, the further a cell may move, and the likelier it is to be
+  taken for another.
+- A cell can be lost across skipped frames, with no doubt, if its old and new numbers share one of
+  them. So can a moving cell that's seen just once between a missed or skipped frame and them.
 - `--max-step` is per frame at any rate of filming. A film may change its rate, but if cells move
   further between the slower frames, set it for those.
 
+**Doubts and verdicts can mislead:**
+- A tracker that gives new numbers in every frame can leave no time fit, as rivals are found that
+  aren't there. `--max-gap 0` helps.
+- "It swelled" can be said of a cell that's much smaller than expected, if it's any larger than it
+  was. After many skipped frames, that cell may have divided.
+- A `no` that matches no link does nothing, though the report counts it. Check its frames and kind.
+- If two cells have the same two numbers after a touch as before it, you can't swap them with `was`,
+  since those tracks are seen together.
+
+**Some runs are slow:**
+- A number that keeps coming back, between other numbers for the same cell, makes a long film slow.
+  Ten such cells over 20,000 frames take minutes.
+- Very wide limits, such as `--max-gap 1000` or `--max-step 100`, can take minutes on a large film.
+
 ## How sure it is
-**Proved** for any input that's accepted, from the rows as they were read, with or without verdicts.
-These are about the families that the program chose, and don't say that it chose rightly. A *link*
-is a join, a division, a touch or a parting, and a *clump* is a blob of cells that touch.
+**These rules are proved** for any input that's accepted, from the rows as they were read, with or
+without verdicts. They're about the families that the program chose, and don't say that it chose
+rightly.
 - Every sighting that isn't skipped is in exactly one cell or one clump, and none is made up.
 - Just the sightings in the listed frames are skipped, and no cell has one of them.
 - A cell has at most one mother, and a division has exactly two daughters.
@@ -195,11 +254,11 @@ is a join, a division, a touch or a parting, and a *clump* is a blob of cells th
 - A `yes` only clears the link that its row was matched to. That link can then be doubted only for a
   pause, or because a parting's two cells may be mixed up.
 
-**Checked on every run:** a mother is out of sight before her daughters are seen, and a cell that
-has divided is never continued or divided again. A `yes` is refused unless its link, its kind and
-its `was` agree with the cells that were found.
+**These are checked on every run.** A mother is out of sight before her daughters are seen, and a
+cell that has divided is never continued or divided again. A `yes` is refused unless its link, its
+kind and its `was` agree with the cells that were found.
 
-**Only tested:**
+**These jobs are only tested:**
 - Reading the CSV into rows, and accepting a good file.
 - Noticing a gap, a leap or a sharp change of size within one track. A step that isn't noticed is no
   link, so it's never doubted.
@@ -210,18 +269,19 @@ its `was` agree with the cells that were found.
   telling who is who when a pair parts. Generated touches have up to 14 cells, and vary the sizes,
   the overlap, the numbering, the gaps and the drift. The limits above and NOTES.md have the touches
   that can still pass for a division.
-- The other reasons for doubt: the edge, uneven or fleeting daughters, a pause, and a mother that
-  may be a clump, as after a swelling or a skipped frame. Pauses on generated clocks, and the cells
-  that may be two lost neighbors, are compared with slow models.
+- Finding the other reasons for doubt: the edge, uneven or fleeting daughters, a pause, and a mother
+  that may be a clump, as after a swelling or a skipped frame. Pauses on generated clocks, and the
+  cells that may be two lost neighbors, are compared with slow models.
 - Telling a cell that enters from a clump that left there.
 - Reading the lists of frames to skip, counting frames without them, and following cells across
   them. The counts, and a lone cell's gaps, are compared with slow models. Generated films check
   that other places and sizes in skipped frames change no tree, time or doubt.
-- The checklist, reading verdicts, finding the sightings that a row is about, and making, undoing
-  and replacing links. Generated verdicts on generated films are compared with a slow model. Those
-  tests also check that the rows' order doesn't matter, and that a `yes` to a whole checklist is
-  accepted and changes no tree.
-- The frames, place and tracks that a doubt sends you to, and how a cell is said to begin and end.
+- Making the checklist, reading verdicts, finding the sightings that a row is about, and making,
+  undoing and replacing links. Generated verdicts on generated films are compared with a slow model.
+  Those tests also check that the rows' order doesn't matter, and that a `yes` to a whole checklist
+  is accepted and changes no tree.
+- Picking the frames, place and tracks that a doubt sends you to, and saying how a cell began and
+  ended.
 - Rounding, the median, and all printing, including the numbers of cells and doubts. Generated films
   check the printed median, that the rules above hold in the printed tables, and that every sighting
   comes out once.

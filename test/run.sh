@@ -24,6 +24,7 @@ diff "$examples/dish.txt" out
 
 # The README's round of checking.
 expect_exit 0 "$PROGRAM" "$examples/dish.csv" --width 200 --height 200 --print checklist
+expect_text out '1,join,17,20,85.5,60.3,5,9,6,it moved a long way,,'
 sed '2s/$/yes/' out > checked.csv
 expect_exit 0 "$PROGRAM" "$examples/dish.csv" --width 200 --height 200 --checked checked.csv
 expect_text out 'Checked by eye: 1 yes, 0 no.'
